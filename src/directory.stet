@@ -1,0 +1,78 @@
+// The shared directory of corporate groups. Everyone reads it, and the firm keeps it.
+import calls
+import unicode
+import server/backend { Staff, Tx, User }
+import ./rows/company { Company, Group, name_key }
+import ./state { State }
+
+pub type BusinessName = company.BusinessName
+
+pub data ListedCompany { key id: Text, name: BusinessName, added_at: Moment }
+pub data ListedGroup { key id: Text, name: BusinessName, companies: List<ListedCompany> }
+
+// Groups, and the companies in each, are in the order of their names.
+export query list(_: User, db: State) -> List<ListedGroup> {
+  db.groups.all_by(it => it.name).map(row => ListedGroup {
+    id: row.key(),
+    name: row.value().name,
+    companies: companies_in(db, row.key()),
+  })
+}
+
+fn companies_in(db: State, group_id: Str) -> List<ListedCompany> {
+  listed = db.companies.all_with_key(it => it.group, group_id).map(row => {
+    ListedCompany { id: row.key(), name: row.value().name, added_at: row.value().added_at }
+  })
+
+  listed.sorted_by(it => name_key(it.name))
+}
+
+// `companies` has a name on each line.
+export mutation add_group(
+  _: Staff,
+  edit db: State,
+  edit tx: Tx,
+  name: BusinessName,
+  companies: Text,
+) {
+  if db.groups.find(it => it.name, name_key(name)) is not none {
+    fail calls.invalid("The directory already has a group with that name.", field: "name")
+  }
+
+  id = tx.new_id()
+  db.groups.insert(id, Group { name })
+  insert_companies(edit db, edit tx, id, companies)
+}
+
+fn insert_companies(edit db: State, edit tx: Tx, group_id: Str, lines: Str) {
+  for name in read_names(lines) {
+    if listed_elsewhere(db, name) is some(reason) { fail calls.invalid(reason, field: "companies") }
+    db.companies.insert(tx.new_id(), Company { name, group_id, added_at: tx.now })
+  }
+}
+
+fn read_names(lines: Str) -> List<BusinessName> {
+  var names = List<BusinessName>()
+  for line in lines.lines() {
+    trimmed = unicode.trim(line)
+    if trimmed.is_empty() { continue }
+    name = BusinessName.of(trimmed)
+      else fail calls.invalid("Keep each name to 120 characters.", field: "companies")
+    names.push(name)
+  }
+
+  if names.is_empty() {
+    fail calls.invalid("Enter at least one company.", field: "companies")
+  }
+
+  names
+}
+
+fn listed_elsewhere(db: State, name: Str) -> Text? {
+  (_, listed) = try db.companies.find(it => it.name, name_key(name))
+  "{listed.name} is already listed, under {group_name(db, listed.group_id)}."
+}
+
+pub fn group_name(db: State, group_id: Str) -> Text {
+  db.groups.get(group_id)?.name else panic("a group that has companies isn't removed")
+}

@@ -1,0 +1,49 @@
+import test_tabs { css }
+import server/scenarios { anonymous }
+import ./account { joined, signed_in }
+import ./main { play }
+
+with scenarios
+
+test "the firm adds groups, and a lawyer finds one by a company's name" with test_tabs {
+  play(() => {
+    office = signed_in("admin").open_tab("/directory")
+    expect office.is_visible("The firm hasn't listed any companies yet.")
+    for (name, companies) in [
+      ("Grupo Voa", "Voa Milhas\n\n Voa Aérea "),
+      ("Águia", "Banco Águia"),
+    ] {
+      office.click("New group")
+      office.type("Group's name", name)
+      office.type("Companies, one on each line", companies)
+      office.click("Add group")
+    }
+
+    tab = joined("ana").open_tab("/directory")
+    expect tab.texts(css(".group h2")) == ["Águia", "Grupo Voa"]
+    tab.type("Search", "aerea")
+    expect tab.texts(css(".group li")) == ["Voa Aérea", "Voa Milhas"]
+    expect not tab.is_visible("New group")
+  })
+}
+
+test "a name is listed once, however it's spelled, and a refusal adds nothing" {
+  play(() => {
+    firm = signed_in("admin")
+    firm.send(Server.directory.add_group("Águia", "Banco Águia"))
+    expect firm.send(Server.directory.add_group("aguia ", "Outra")) fails e
+      and e.message == "The directory already has a group with that name."
+    expect firm.send(Server.directory.add_group("Nova", "Outra\nBANCO  AGUIA")) fails e
+      and e.message == "Banco Águia is already listed, under Águia."
+    expect firm.send(Server.directory.add_group("Nova", " \n")) fails e
+      and e.message == "Enter at least one company."
+    expect firm.send(Server.directory.list()).size == 1
+  })
+}
+
+test "a lawyer can't add to the directory, and a visitor can't read it" {
+  play(() => {
+    expect joined("ana").send(Server.directory.add_group("A", "B")) fails e and e.kind is :forbidden
+    expect anonymous().send(Server.directory.list()) fails e and e.kind is :signed_out
+  })
+}

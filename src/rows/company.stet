@@ -1,0 +1,33 @@
+// The directory's rows. Every company belongs to one corporate group.
+import text_search
+import unicode
+import server/store
+
+pub type BusinessName = Text
+  where not it.is_blank() and it.char_count() <= 120, "Enter a name of up to 120 characters."
+
+pub data Group { name: BusinessName }
+pub data Company { name: BusinessName, group_id: Text, added_at: Moment }
+
+// A company that was listed twice could be in two groups, and slip past a conflict. So names count
+// as the same whatever their case, accents and spacing.
+pub fn name_key(name: Str) -> Text {
+  text_search.fold(unicode.trim(name)).words().list().join(" ")
+}
+
+expect name_key(" Crédito  FÁCIL ") == name_key("credito facil")
+
+pub data GroupIndexes { name: store.Index<Text> }
+
+pub GroupIndexes is store.Indexes<Text, Group> {
+  fn add_keys(edit self, _id: Text, group: Group) { @name.add_unique(name_key(group.name)) }
+}
+
+pub data CompanyIndexes { name: store.Index<Text>, group: store.Index<Text> }
+
+pub CompanyIndexes is store.Indexes<Text, Company> {
+  fn add_keys(edit self, _id: Text, company: Company) {
+    @name.add_unique(name_key(company.name))
+    @group.add(company.group_id)
+  }
+}
