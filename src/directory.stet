@@ -1,5 +1,5 @@
 // The shared directory of corporate groups. Everyone reads it, and the firm keeps it.
-import calls
+import calls { Edit }
 import unicode
 import server/backend { Staff, Tx, User }
 import ./rows/company { Company, Group, name_key }
@@ -35,13 +35,73 @@ export mutation add_group(
   name: BusinessName,
   companies: Text,
 ) {
-  if db.groups.find(it => it.name, name_key(name)) is not none {
-    fail calls.invalid("The directory already has a group with that name.", field: "name")
-  }
-
+  check_group_name(db, name)
   id = tx.new_id()
   db.groups.insert(id, Group { name })
   insert_companies(edit db, edit tx, id, companies)
+}
+
+export mutation rename_group(
+  _: Staff,
+  edit db: State,
+  id: Text,
+  name: Edit<BusinessName>,
+) -> BusinessName {
+  saved = find_group(db, id)
+  new_name = name.over(saved.name)
+  if name_key(new_name) != name_key(saved.name) { check_group_name(db, new_name) }
+  db.groups.put(id, Group { name: new_name })
+  new_name
+}
+
+export mutation remove_group(_: Staff, edit db: State, id: Text) {
+  if db.companies.count_by(it => it.group, id) > 0 {
+    fail calls.invalid("That group still has companies. Move them to another first.")
+  }
+
+  db.groups.remove(id)
+}
+
+export mutation add_companies(
+  _: Staff,
+  edit db: State,
+  edit tx: Tx,
+  group_id: Text,
+  companies: Text,
+) {
+  _ = find_group(db, group_id)
+  insert_companies(edit db, edit tx, group_id, companies)
+}
+
+pub data CompanyDetails { name: BusinessName, group_id: Text }
+
+// Renames a company, or moves it to the group that has bought it.
+export mutation update_company(
+  _: Staff,
+  edit db: State,
+  id: Text,
+  change: Edit<CompanyDetails>,
+) -> CompanyDetails {
+  saved = db.companies.get(id) else fail calls.not_found()
+  details = change.over(CompanyDetails { name: saved.name, group_id: saved.group_id })
+  _ = find_group(db, details.group_id)
+  if name_key(details.name) != name_key(saved.name)
+      and listed_elsewhere(db, details.name) is some(reason) {
+    fail calls.invalid(reason, field: "name")
+  }
+
+  db.companies.put(id, Company { ..saved, name: details.name, group_id: details.group_id })
+  details
+}
+
+fn find_group(db: State, id: Str) -> Group {
+  db.groups.get(id) else fail calls.not_found("That group has been removed.")
+}
+
+fn check_group_name(db: State, name: Str) {
+  if db.groups.find(it => it.name, name_key(name)) is not none {
+    fail calls.invalid("The directory already has a group with that name.", field: "name")
+  }
 }
 
 fn insert_companies(edit db: State, edit tx: Tx, group_id: Str, lines: Str) {

@@ -47,3 +47,48 @@ test "a lawyer can't add to the directory, and a visitor can't read it" {
     expect anonymous().send(Server.directory.list()) fails e and e.kind is :signed_out
   })
 }
+
+test "the firm merges one group into another" with test_tabs {
+  play(() => {
+    firm = signed_in("admin")
+    firm.send(Server.directory.add_group("Águia", "Banco Águia"))
+    firm.send(Server.directory.add_group("Voa", "Voa Milhas"))
+    tab = firm.open_tab("/directory")
+    tab.click("Edit Voa Milhas")
+    tab.type("Company's name", "Águia Milhas")
+    tab.type("Group", "Águia")
+    tab.click("Save")
+    tab.click("Change Voa")
+    tab.click("Remove")
+
+    tab.click("Change Águia")
+    tab.click("Add companies")
+    tab.type("Companies, one on each line", "Cartão Águia")
+    tab.click("Add")
+    tab.click("Change Águia")
+    tab.click("Rename")
+    tab.type("Group's name", "Grupo Águia")
+    tab.click("Save")
+    expect tab.texts(css(".group h2")) == ["Grupo Águia"]
+    expect tab.texts(css(".group li")) == ["Águia Milhas", "Banco Águia", "Cartão Águia"]
+  })
+}
+
+test "a company can't be left without a group, or take another's name" {
+  play(() => {
+    firm = signed_in("admin")
+    firm.send(Server.directory.add_group("Águia", "Banco Águia\nCartão Águia"))
+    group = copy firm.send(Server.directory.list())[0]
+    expect firm.send(Server.directory.remove_group(group.id)) fails e
+      and e.message == "That group still has companies. Move them to another first."
+
+    (id, saved) =
+      (group.companies[0].id, CompanyDetails { name: "Banco Águia", group_id: group.id })
+    moved = Edit.of(saved, CompanyDetails { ..saved, group_id: "gone" })
+    expect firm.send(Server.directory.update_company(id, moved)) fails e
+      and e.message == "That group has been removed."
+    renamed = Edit.of(saved, CompanyDetails { ..saved, name: "cartao aguia" })
+    expect firm.send(Server.directory.update_company(id, renamed)) fails e
+      and e.message == "Cartão Águia is already listed, under Águia."
+  })
+}

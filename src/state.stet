@@ -57,4 +57,20 @@ pub State is saved_state.Stored {
     kept_companies = tx.keeps_rule("a company never leaves the directory", companies_stay)
     proved require kept_companies
   }
+
+  // These are also tested on all the rows that a new release starts with.
+  fn invariants(before: State, after: State, edit checks: saved_state.Checks) {
+    State { groups, companies, .. } = after
+
+    groups_exist = companies.all_new_values(
+      before.companies,
+      it => it.group_id,
+      id => groups.has(id),
+    )
+      and groups.all_changes(before.groups, (id, _, _) => {
+        groups.has(id) or companies.count_by(it => it.group, id) == 0
+      })
+
+    checks.guard_rule("every company is in a group", groups_exist)
+  }
 }

@@ -42,3 +42,9 @@ test "a company never leaves the directory" {
   expect broken_by("firm", db => db.companies.remove("card"))
     == "a company never leaves the directory"
 }
+
+test "every company is in a group" {
+  expect broken_by("firm", db => db.groups.remove("travel")) == "every company is in a group"
+  expect broken_by("firm", db => list_company(edit db, "card", "gone"))
+    == "every company is in a group"
+}

@@ -1,6 +1,7 @@
 // The dialogs in which the firm keeps the directory.
+import editing { Draft }
 import widgets/dialog { Dialog }
-import ../../src/directory
+import ../../src/directory { CompanyDetails, ListedCompany, ListedGroup }
 import ./layout { Field, FormButtons }
 
 pub view NewGroupDialog(on.close) {
@@ -15,6 +16,70 @@ pub view NewGroupDialog(on.close) {
       <Field label="Group's name" name="name" required autocomplete="off" autofocus/>
       <CompaniesField/>
       <FormButtons label="Add group" on.cancel={on.close()}/>
+    </form>
+  </Dialog>
+}
+
+pub view AddCompaniesDialog(group: ListedGroup, on.close) {
+  <Dialog aria-label="Add companies" on.close={on.close()}>
+    <h2>"Add to {group.name}"</h2>
+    <form
+      on.submit={
+        await Server.directory.add_companies(group.id, form)
+        on.close()
+      }
+    >
+      <CompaniesField/>
+      <FormButtons label="Add" on.cancel={on.close()}/>
+    </form>
+  </Dialog>
+}
+
+pub view RenameGroupDialog(group: ListedGroup, on.close) {
+  var draft = Draft.of(group.name)
+
+  <Dialog aria-label="Rename the group" on.close={on.close()}>
+    <h2>"Rename the group"</h2>
+    <form
+      edits={edit @draft}
+      key={group.id}
+      on.submit={
+        await Server.directory.rename_group(group.id, form)
+        on.close()
+      }
+    >
+      <Field label="Group's name" value={edit @draft} required autofocus/>
+      <FormButtons label="Save" on.cancel={on.close()}/>
+    </form>
+  </Dialog>
+}
+
+pub view CompanyDialog(company: ListedCompany, group_id: Str, groups: [ListedGroup], on.close) {
+  var draft = Draft.of(CompanyDetails { name: company.name, group_id })
+
+  <Dialog aria-label="Edit the company" on.close={on.close()}>
+    <h2>"Edit the company"</h2>
+    <form
+      edits={edit @draft}
+      key={company.id}
+      on.submit={
+        await Server.directory.update_company(company.id, form)
+        on.close()
+      }
+    >
+      <Field label="Company's name" value={edit @draft.name} required autofocus/>
+      <label>
+        "Group"
+        <select value={edit @draft.group_id}>
+          for group in groups { <option value={group.id}>{group.name}</option> }
+        </select>
+      </label>
+      if @draft.group_id.text() != group_id {
+        <p class="alert warning">
+          "Conflicts follow the new group at once. A lawyer whom that rules out is taken off their coming hearings for it."
+        </p>
+      }
+      <FormButtons label="Save" on.cancel={on.close()}/>
     </form>
   </Dialog>
 }
