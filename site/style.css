@@ -14,6 +14,7 @@
 .signed-in small { display: block; color: var(--muted-foreground); text-transform: capitalize }
 .short-form { max-width: 30rem }
 .cards { display: grid; gap: 1rem; grid-template-columns: repeat(auto-fill, minmax(min(18rem, 100%), 1fr)) }
+.fields { display: grid; gap: 1rem; align-items: start; grid-template-columns: repeat(auto-fit, minmax(min(10rem, 100%), 1fr)) }
 textarea { min-height: 6rem }
 main { overflow-wrap: break-word }
 

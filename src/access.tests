@@ -1,9 +1,12 @@
+import calls { Edit }
 import server/access_test { Customer }
 import server/scenarios { anonymous }
 import server/two_worlds
 import ./account { joined, signed_in }
 import ./main { play }
 import ./people { invited }
+import ./profiles { in_campinas }
+import ./rows/profile { Details }
 
 // This fails if a user can see or change what's another's, or use what's only for staff. It finds
 // each export by itself. What the app is meant to share is listed here.
@@ -45,6 +48,8 @@ fn set_up_users(name: Str) -> Customer {
   expect signed_out.post("/_calls/sign_out", "").status() == 204
   ((clerk, _), (leaver, leaver_id)) =
     (invited("clerk-{name}", :coordinator), invited("left-{name}", :coordinator))
+  details = Details { ..in_campinas(name.size), pix_key: "pix-{name}" }
+  _ = user.send(Server.profiles.save(Edit.of(none, some(details))))
   Customer {
     people: [user],
     staff: [copy admin, copy clerk],  // They may see every user's data.

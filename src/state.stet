@@ -5,6 +5,7 @@ import server/saved_state
 import server/store
 import ./roles { Role }
 import ./rows/company { Company, CompanyIndexes, Group, GroupIndexes }
+import ./rows/profile { Profile, ProfileIndexes }
 
 // A form shows the message that follows each `where`.
 pub type UserName = Text
@@ -17,6 +18,9 @@ pub type State {
   // The directory, which everyone who is signed in may read.
   pub groups: store.Table<Text, Group, store.InMemory, GroupIndexes> = store.Table(),
   pub companies: store.Table<Text, Company, store.InMemory, CompanyIndexes> = store.Table(),
+
+  // By lawyer.
+  pub profiles: store.Table<Text, Profile, store.InMemory, ProfileIndexes> = store.Table(),
 }
 
 pub State is store.Tables
@@ -42,7 +46,7 @@ pub State is saved_state.Stored {
   // This runs after every change, and nothing is saved if a rule is broken. Each `proved require`
   // has `stet prove` show that no mutation can break that rule.
   fn rules(before: State, after: State, edit tx: saved_state.Tx) {
-    State { names, groups, companies } = after
+    State { names, groups, companies, profiles } = after
     is_firm = roles.is_firm(tx.role)
 
     only_own_name = names.all_changes(before.names, (id, _, _) => id == tx.user_id or is_firm)
@@ -56,6 +60,10 @@ pub State is saved_state.Stored {
     companies_stay = companies.all_changes(before.companies, (_, _, company) => company is not none)
     kept_companies = tx.keeps_rule("a company never leaves the directory", companies_stay)
     proved require kept_companies
+
+    only_own_details = profiles.all_changes(before.profiles, (id, _, _) => id == tx.user_id)
+    kept_details = tx.keeps_rule("only a lawyer changes their details", only_own_details)
+    proved require kept_details
   }
 
   // These are also tested on all the rows that a new release starts with.

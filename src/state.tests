@@ -1,5 +1,6 @@
 // These tests break each rule on purpose. The mutations never do, so nothing else would notice if
 // a rule were weakened or removed.
+import ./profiles { in_campinas }
 
 // The bank and the card are in one group, and the airline is in another.
 fn sample() -> State {
@@ -47,4 +48,11 @@ test "every company is in a group" {
   expect broken_by("firm", db => db.groups.remove("travel")) == "every company is in a group"
   expect broken_by("firm", db => list_company(edit db, "card", "gone"))
     == "every company is in a group"
+}
+
+test "only a lawyer changes their details" {
+  profile = Profile { details: in_campinas(1), joined_at: Moment.epoch() }
+  expect broken_by("ana", db => db.profiles.put("ana", profile)) == ""
+  expect broken_by(each("bia", "firm"), db => db.profiles.put("ana", profile))
+    == "only a lawyer changes their details"
 }

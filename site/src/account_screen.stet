@@ -1,12 +1,30 @@
 // A user's own account.
 import ../../src/account
-import ./layout { Field, Shell }
+import ../../src/profiles
+import ./fields { Field }
+import ./layout { Shell }
+import ./profile_form { ProfileForm }
 
 view AccountScreen() at "/account" in Shell {
-  var is_changed = false
+  live me = await Server.account.me()
 
   <title>"Your account"</title>
   <h1>"Your account"</h1>
+  if @me.role is :lawyer {
+    <section class="stack"><h2>"Your details"</h2><OwnProfile/></section>
+  }
+  <section class="stack"><h2>"Password"</h2><PasswordForm/></section>
+}
+
+view OwnProfile() {
+  live profile = Server.profiles.mine()
+
+  if @profile is some(loaded) { <ProfileForm saved={loaded}/> }
+}
+
+view PasswordForm() {
+  var is_changed = false
+
   <form
     class="card short-form"
     on.submit={
@@ -30,7 +48,7 @@ view AccountScreen() at "/account" in Shell {
       required
       autocomplete="new-password"
     />
-    <button class="primary">"Change password"</button>
+    <footer><button>"Change password"</button></footer>
     <p role="status">
       if @is_changed { "Your password has been changed." }
     </p>

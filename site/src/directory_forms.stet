@@ -2,7 +2,7 @@
 import editing { Draft }
 import widgets/dialog { Dialog }
 import ../../src/directory { CompanyDetails, ListedCompany, ListedGroup }
-import ./layout { Field, FormButtons }
+import ./fields { Field, FormButtons }
 
 pub view NewGroupDialog(on.close) {
   <Dialog aria-label="New group" on.close={on.close()}>

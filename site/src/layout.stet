@@ -70,20 +70,3 @@ view NavLink(to: Str, label: Str, children: view()) {
     children(){label}
   </a>
 }
-
-// An input and its label. If what's typed is refused, Stet puts the reason after the label, inside
-// the div.
-pub view Field(label: Str, hint: Str = "", ...input) {
-  <div>
-    <label>{label} <input .../></label>
-    if not hint.is_empty() { <small class="muted">{hint}</small> }
-  </div>
-}
-
-// A dialog's buttons.
-pub view FormButtons(label: Str, on.cancel) {
-  <footer>
-    <button class="primary">{label}</button>
-    <button type="button" on.click={on.cancel()}>"Cancel"</button>
-  </footer>
-}

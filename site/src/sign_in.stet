@@ -3,7 +3,7 @@ import calls
 import icons { Icon }
 import ../../share/joining { anyone_may_join }
 import ../../src/account
-import ./layout { Field }
+import ./fields { Field }
 
 pub view Welcome() {
   <div class="welcome">

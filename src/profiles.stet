@@ -1,0 +1,27 @@
+// A lawyer's own details.
+import calls { Edit }
+import server/backend { Now, User }
+import ./access
+import ./rows/profile { Details, Profile }
+import ./state { State }
+
+// This is none until they've been filled in.
+export query mine(user: User, db: State) -> Details? {
+  access.own_profile(db, access.lawyer(user))?.details
+}
+
+export mutation save(user: User, edit db: State, now: Now, change: Edit<Details?>) -> Details? {
+  lawyer = access.lawyer(user)
+  saved = access.own_profile(db, lawyer)
+  details = change.over(saved?.details) else fail calls.invalid("Fill in your details.")
+  holder = db.profiles.find(it => it.registration, details.registration())
+  if holder is some((id, _)) and id != lawyer.id {
+    fail calls.invalid(
+      "Another account has that OAB number. If it's yours, tell the firm.",
+      field: "oab_number",
+    )
+  }
+
+  db.profiles.put(lawyer.id, Profile { details, joined_at: saved?.joined_at else now })
+  details
+}
