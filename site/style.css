@@ -43,3 +43,5 @@ fieldset[name=code] { display: contents }
 .group h2 { font-size: 1.125rem }
 .group ul { margin: 0.5rem 0 0; padding: 0; list-style: none }
 .group li { display: flex; align-items: center; justify-content: space-between; gap: 0.5rem; min-height: 2.25rem; margin: 0; border-top: 1px solid var(--border) }
+.company-option { display: flex; flex: 1; justify-content: space-between; gap: 1rem }
+.company-option small { color: var(--muted-foreground) }

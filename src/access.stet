@@ -1,7 +1,9 @@
 // Who may see and do what. An export for the firm takes `Staff`, and any other asks this file.
 import calls
 import server/backend { User }
+import server/private_rows
 import ./roles
+import ./rows/conflict_list { ConflictList }
 import ./rows/profile { Profile }
 import ./state { State }
 
@@ -15,3 +17,9 @@ pub fn lawyer(user: User) -> Lawyer {
 }
 
 pub fn own_profile(db: State, lawyer: Lawyer) -> Profile? { db.profiles.get(lawyer.id) }
+
+// This is the only way to see a conflict list, and the firm can't get a Lawyer to ask with.
+pub fn own_conflicts(db: State, lawyer: Lawyer) -> ConflictList {
+  stored = db.conflicts.get(lawyer.id) else return ConflictList {}
+  stored.read(private_rows.read_as(lawyer.id)) else panic("a list is saved under its owner's id")
+}

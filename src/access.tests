@@ -7,6 +7,8 @@ import ./main { play }
 import ./people { invited }
 import ./profiles { in_campinas }
 import ./rows/profile { Details }
+import ./world { declare }
+import ./directory
 
 // This fails if a user can see or change what's another's, or use what's only for staff. It finds
 // each export by itself. What the app is meant to share is listed here.
@@ -16,6 +18,7 @@ test "each route keeps users apart" with scenarios {
     :shared("/_calls/account/join"),
     :shared("/_calls/reset/*"),
     :shared("/_calls/directory/list"),
+    :shared_input("/_calls/conflicts/*", "company_id"),
   ])
 }
 
@@ -50,6 +53,8 @@ fn set_up_users(name: Str) -> Customer {
     (invited("clerk-{name}", :coordinator), invited("left-{name}", :coordinator))
   details = Details { ..in_campinas(name.size), pix_key: "pix-{name}" }
   _ = user.send(Server.profiles.save(Edit.of(none, some(details))))
+  admin.send(Server.directory.add_group("Group {name.size}", "Company {name.size}"))
+  declare(user, "Company {name.size}")
   Customer {
     people: [user],
     staff: [copy admin, copy clerk],  // They may see every user's data.

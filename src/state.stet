@@ -1,10 +1,12 @@
 // What the server saves, and the rules that it follows. Rows are held in memory, and each change is
 // synced to a log on disk before the reply is sent.
 import server/members
+import server/private_rows { Private }
 import server/saved_state
 import server/store
 import ./roles { Role }
 import ./rows/company { Company, CompanyIndexes, Group, GroupIndexes }
+import ./rows/conflict_list { ConflictList }
 import ./rows/profile { Profile, ProfileIndexes }
 
 // A form shows the message that follows each `where`.
@@ -21,6 +23,7 @@ pub type State {
 
   // By lawyer.
   pub profiles: store.Table<Text, Profile, store.InMemory, ProfileIndexes> = store.Table(),
+  pub conflicts: store.Table<Text, Private<ConflictList>> = store.Table(),
 }
 
 pub State is store.Tables
@@ -46,7 +49,7 @@ pub State is saved_state.Stored {
   // This runs after every change, and nothing is saved if a rule is broken. Each `proved require`
   // has `stet prove` show that no mutation can break that rule.
   fn rules(before: State, after: State, edit tx: saved_state.Tx) {
-    State { names, groups, companies, profiles } = after
+    State { names, groups, companies, profiles, conflicts } = after
     is_firm = roles.is_firm(tx.role)
 
     only_own_name = names.all_changes(before.names, (id, _, _) => id == tx.user_id or is_firm)
@@ -64,6 +67,13 @@ pub State is saved_state.Stored {
     only_own_details = profiles.all_changes(before.profiles, (id, _, _) => id == tx.user_id)
     kept_details = tx.keeps_rule("only a lawyer changes their details", only_own_details)
     proved require kept_details
+
+    only_own_conflicts = conflicts.all_changes(before.conflicts, (id, _, list) => {
+      id == tx.user_id and list?.owner == id
+    })
+
+    kept_conflicts = tx.keeps_rule("only a lawyer changes their conflict list", only_own_conflicts)
+    proved require kept_conflicts
   }
 
   // These are also tested on all the rows that a new release starts with.

@@ -16,6 +16,10 @@ fn list_company(edit db: State, id: Str, group_id: Str) {
   db.companies.put(id, Company { name: "The {id}", group_id, added_at: Moment.epoch() })
 }
 
+fn declare(edit db: State, lawyer_id: Str, company_id: Str) {
+  db.conflicts.put(lawyer_id, Private(lawyer_id, ConflictList { company_ids: [company_id] }))
+}
+
 // Returns the name of the rule that this edit breaks, or "" if it's allowed. The user "firm" is a
 // coordinator, and any other is a lawyer.
 fn broken_by(user_id: Str, before: State = sample(), make_edit: fn(edit State)) -> Text {
@@ -55,4 +59,11 @@ test "only a lawyer changes their details" {
   expect broken_by("ana", db => db.profiles.put("ana", profile)) == ""
   expect broken_by(each("bia", "firm"), db => db.profiles.put("ana", profile))
     == "only a lawyer changes their details"
+}
+
+test "only a lawyer changes their conflict list" {
+  rule = "only a lawyer changes their conflict list"
+  expect broken_by("ana", db => declare(edit db, "ana", "bank")) == ""
+  expect broken_by(each("bia", "firm"), db => declare(edit db, "ana", "bank")) == rule
+  expect broken_by("ana", db => db.conflicts.put("ana", Private("bia", ConflictList {}))) == rule
 }

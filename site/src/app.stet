@@ -1,6 +1,7 @@
 // The page. Each screen is a view with an address, in one of the files that's imported here.
 import calls { CallError }
 import site
+import ./conflicts_screen
 import ./layout { Lobby }
 import ./account_screen
 import ./directory_screen

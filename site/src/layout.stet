@@ -34,6 +34,9 @@ pub view Shell(children: view()) in Layout {
       <Brand/>
       <nav>
         <NavLink to="" label="Hearings"><Icon name={icons.gavel}/></NavLink>
+        if @me.role is :lawyer {
+          <NavLink to="conflicts" label="Conflicts"><Icon name={icons.shield}/></NavLink>
+        }
         <NavLink to="directory" label="Directory"><Icon name={icons.network}/></NavLink>
         if @me.role is not :lawyer {
           <NavLink to="people" label="People"><Icon name={icons.users}/></NavLink>

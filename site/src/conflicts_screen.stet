@@ -1,0 +1,123 @@
+// A lawyer's private list of conflicts.
+import icons { Icon }
+import locale
+import widgets/combobox { Combobox, Option }
+import widgets/dialog
+import widgets/toasts
+import ../../src/conflicts { OwnConflicts }
+import ../../src/directory { ListedCompany, ListedGroup }
+import ./companies { CompanyOption }
+import ./layout { Shell }
+
+view ConflictsScreen() at "/conflicts" in Shell {
+  live mine = await Server.conflicts.mine()
+  live groups = await Server.directory.list()
+
+  <title>"Your conflicts"</title>
+  <header>
+    <hgroup>
+      <h1>"Your conflicts"</h1>
+      <p>"The companies that you can't act for. The firm is never shown this list."</p>
+    </hgroup>
+  </header>
+  <ConflictEditor mine={@mine} groups={@groups}/>
+}
+
+pub view ConflictEditor(mine: OwnConflicts, groups: [ListedGroup]) {
+  live blocked = groups.filter(group => group.companies.any(it => mine.company_ids.has(it.id)))
+
+  <div class="stack">
+    <CompanyPicker mine={mine} groups={groups}/>
+    if @blocked.is_empty() {
+      <p class="empty">"You haven't listed any conflicts."</p>
+    }
+    <div class="cards">
+      for group in @blocked {
+        <BlockedGroup group={group} declared={mine.company_ids}/>
+      }
+    </div>
+    <Confirmation mine={mine}/>
+  </div>
+}
+
+view CompanyPicker(mine: OwnConflicts, groups: [ListedGroup]) {
+  var typed = ""
+  live options = companies.matching(groups, @typed).filter(it => not mine.company_ids.has(it.value))
+
+  action add(company: Option) {
+    queue if running
+
+    @typed = ""
+    await Server.conflicts.add(company.value)
+  }
+
+  <Combobox
+    aria-label="Add a company"
+    placeholder="Add a company, by its name or its group's"
+    text={@typed}
+    options={@options}
+    no_options="The directory has no other company with that name."
+    on.input={@typed = value}
+    on.pick={add(value)}
+  >
+    view row(option) { <CompanyOption option={option} groups={groups}/> }
+  </Combobox>
+}
+
+view BlockedGroup(group: ListedGroup, declared: [Text]) {
+  <article class="card group">
+    <header><h2>{group.name}</h2><span class="badge danger">"Blocked"</span></header>
+    <ul>
+      for company in group.companies {
+        if declared.has(company.id) {
+          <DeclaredCompany company={company}/>
+        } else {
+          <li class="muted"><span>{company.name}</span><small>"Same group"</small></li>
+        }
+      }
+    </ul>
+  </article>
+}
+
+view DeclaredCompany(company: ListedCompany) {
+  <li>
+    <strong>{company.name}</strong>
+    <button
+      class="ghost small"
+      aria-label="Remove {company.name}"
+      on.click={
+        if await dialog.confirm(
+          "Are you free to act for {company.name} again?",
+          accept: "Yes, remove it",
+        ) {
+          await Server.conflicts.remove(company.id)
+        }
+      }
+    >
+      "Remove"
+    </button>
+  </li>
+}
+
+view Confirmation(mine: OwnConflicts) {
+  if not mine.added_since.is_empty() {
+    <p class="alert warning">
+      "New in the directory since you last checked: {locale.list(mine.added_since)}."
+    </p>
+  }
+  <div class="row">
+    <button
+      class.primary={mine.confirmed_at is none or not mine.added_since.is_empty()}
+      on.click={
+        await Server.conflicts.confirm()
+        toasts.show("Your list is confirmed.", kind: :success)
+      }
+    >
+      <Icon name={icons.shield_check}/>
+      if mine.company_ids.is_empty() { "I have no conflicts" } else { "My list is complete" }
+    </button>
+    if mine.confirmed_at is some(confirmed) {
+      <span class="muted">"Last confirmed on {locale.moment_date(confirmed)}"</span>
+    }
+  </div>
+}
