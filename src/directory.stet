@@ -133,6 +133,15 @@ fn listed_elsewhere(db: State, name: Str) -> Text? {
   "{listed.name} is already listed, under {group_name(db, listed.group_id)}."
 }
 
-pub fn group_name(db: State, group_id: Str) -> Text {
+pub data Party { key id: Text, name: Text, group: Text }
+
+pub fn parties(db: State, company_ids: [Text]) -> List<Party> {
+  company_ids.map(id => {
+    listed = db.companies.get(id) else panic("a company never leaves the directory")
+    Party { id, name: listed.name, group: group_name(db, listed.group_id) }
+  })
+}
+
+fn group_name(db: State, group_id: Str) -> Text {
   db.groups.get(group_id)?.name else panic("a group that has companies isn't removed")
 }

@@ -5,6 +5,8 @@ import ./account
 import ./account_mail
 import ./conflicts
 import ./directory
+import ./dossier
+import ./hearings
 import ./people
 import ./profiles
 import ./reset
@@ -22,6 +24,8 @@ pub fn add(edit router: backend.Router) {
   account.add_routes(edit router)
   conflicts.add_routes(edit router)
   directory.add_routes(edit router)
+  dossier.add_routes(edit router)
+  hearings.add_routes(edit router)
   people.add_routes(edit router)
   profiles.add_routes(edit router)
   reset.add_routes(edit router)

@@ -7,6 +7,7 @@ import server/store
 import ./roles { Role }
 import ./rows/company { Company, CompanyIndexes, Group, GroupIndexes }
 import ./rows/conflict_list { ConflictList }
+import ./rows/hearing { CaseFile, Hearing }
 import ./rows/profile { Profile, ProfileIndexes }
 
 // A form shows the message that follows each `where`.
@@ -24,6 +25,10 @@ pub type State {
   // By lawyer.
   pub profiles: store.Table<Text, Profile, store.InMemory, ProfileIndexes> = store.Table(),
   pub conflicts: store.Table<Text, Private<ConflictList>> = store.Table(),
+
+  // By hearing.
+  pub hearings: store.Table<Text, Hearing> = store.Table(),
+  pub case_files: store.Table<Text, Private<CaseFile>> = store.Table(),
 }
 
 pub State is store.Tables
@@ -49,7 +54,7 @@ pub State is saved_state.Stored {
   // This runs after every change, and nothing is saved if a rule is broken. Each `proved require`
   // has `stet prove` show that no mutation can break that rule.
   fn rules(before: State, after: State, edit tx: saved_state.Tx) {
-    State { names, groups, companies, profiles, conflicts } = after
+    State { names, groups, companies, profiles, conflicts, hearings, case_files } = after
     is_firm = roles.is_firm(tx.role)
 
     only_own_name = names.all_changes(before.names, (id, _, _) => id == tx.user_id or is_firm)
@@ -74,6 +79,11 @@ pub State is saved_state.Stored {
 
     kept_conflicts = tx.keeps_rule("only a lawyer changes their conflict list", only_own_conflicts)
     proved require kept_conflicts
+
+    firm_writes_cases = case_files.all_changes(before.case_files, (_, _, _) => is_firm)
+      and hearings.all_changes(before.hearings, (_, _, _) => is_firm)
+    kept_cases = tx.keeps_rule("only the firm writes up a case", firm_writes_cases)
+    proved require kept_cases
   }
 
   // These are also tested on all the rows that a new release starts with.

@@ -1,6 +1,8 @@
 // These tests break each rule on purpose. The mutations never do, so nothing else would notice if
 // a rule were weakened or removed.
 import ./profiles { in_campinas }
+import ./schedule
+import ./world { listing_at, usual_notes }
 
 // The bank and the card are in one group, and the airline is in another.
 fn sample() -> State {
@@ -14,6 +16,17 @@ fn sample() -> State {
 
 fn list_company(edit db: State, id: Str, group_id: Str) {
   db.companies.put(id, Company { name: "The {id}", group_id, added_at: Moment.epoch() })
+}
+
+fn hearing_at(start: Str) -> Hearing {
+  listing = listing_at(2, start)
+  Hearing {
+    listing,
+    span: schedule.span_of(listing),
+    parties: ["bank"],
+    stage: :open,
+    posted_by: "firm",
+  }
 }
 
 fn declare(edit db: State, lawyer_id: Str, company_id: Str) {
@@ -66,4 +79,13 @@ test "only a lawyer changes their conflict list" {
   expect broken_by("ana", db => declare(edit db, "ana", "bank")) == ""
   expect broken_by(each("bia", "firm"), db => declare(edit db, "ana", "bank")) == rule
   expect broken_by("ana", db => db.conflicts.put("ana", Private("bia", ConflictList {}))) == rule
+}
+
+test "only the firm writes up a case" {
+  rule = "only the firm writes up a case"
+  notes = Private("morning", CaseFile { notes: usual_notes, updated_at: Moment.epoch() })
+  expect broken_by("firm", db => db.case_files.put("morning", notes)) == ""
+  expect broken_by("ana", db => db.case_files.put("morning", notes)) == rule
+  expect broken_by("firm", db => db.hearings.put("new", hearing_at("09:00"))) == ""
+  expect broken_by("ana", db => db.hearings.put("new", hearing_at("09:00"))) == rule
 }

@@ -1,8 +1,13 @@
 // The firm, the directory and the lawyers that most scenes start from.
-import calls { Edit }
+import calls { Edit, ExportCall }
+import time
 import server/scenarios { TestClient }
+import ../share/listing { Listing }
 import ./account { joined, signed_in }
+import ./dossier
+import ./hearings { NewHearing, Terms }
 import ./profiles { in_campinas }
+import ./rows/hearing { CaseNotes, Parties }
 import ./rows/profile { OabNumber }
 import ./directory
 import ./conflicts
@@ -30,4 +35,41 @@ pub fn ready_lawyer(name: Str, oab_number: OabNumber) -> TestClient {
   _ = lawyer.send(Server.profiles.save(Edit.of(none, some(in_campinas(oab_number)))))
   lawyer.send(Server.conflicts.confirm())
   lawyer
+}
+
+// An hour's hearing in Campinas, on a day in March 2027. A scene starts at 06:00 there on the 1st.
+pub fn listing_at(day: Int, start: Str) -> Listing {
+  Listing {
+    town: "Campinas",
+    uf: :sp,
+    day: time.Date.of(2027, 3, day) else panic("no such day"),
+    start: time.TimeOfDay.parse(start) else panic("no such time"),
+    subject: :banking,
+  }
+}
+
+pub const usual_notes = CaseNotes {
+  case_number: "1002345-67.2026.8.26.0114",
+  court: "2nd Small Claims Court",
+  instructions: "Settle for up to R$ 3,000.",
+}
+
+pub fn posting(
+  firm: TestClient,
+  listing: Listing,
+  companies: [Str],
+  notes: CaseNotes = usual_notes,
+) -> ExportCall<Text> {
+  parties = Parties.of(companies.map(name => company_id(firm, name))) else panic("no companies")
+  Server.hearings.post(NewHearing { terms: Terms { listing, parties }, notes })
+}
+
+// Posts a hearing that involves one company, and returns its id.
+pub fn post(firm: TestClient, listing: Listing, company: Str = "Banco Águia") -> Text {
+  firm.send(posting(firm, listing, [company]))
+}
+
+pub fn relist(firm: TestClient, id: Str, listing: Listing) {
+  terms = firm.send(Server.dossier.get(id)).terms
+  _ = firm.send(Server.hearings.change_terms(id, Edit.of(terms, Terms { ..terms, listing })))
 }

@@ -1,0 +1,74 @@
+// The firm posts hearings, and keeps their details and case notes up to date.
+import calls { Edit }
+import server/backend { Now, Staff, Tx }
+import server/private_rows { Private }
+import ../share/listing { Listing }
+import ./access
+import ./rows/hearing { CaseFile, CaseNotes, Hearing, Parties }
+import ./schedule { Span }
+import ./state { State }
+
+// What decides who may take a hearing, and for how much.
+pub data Terms { listing: Listing, parties: Parties }
+
+pub data NewHearing { terms: Terms, notes: CaseNotes }
+
+export mutation post(staff: Staff, edit db: State, edit tx: Tx, new: NewHearing) -> Text {
+  Terms { listing, parties } = new.terms
+  span = checked_span(db, new.terms, tx.now)
+  id = tx.new_id()
+  db.hearings.insert(id, Hearing { listing, span, parties, stage: :open, posted_by: staff.id })
+  db.case_files.insert(id, Private(id, CaseFile { notes: new.notes, updated_at: tx.now }))
+  id
+}
+
+export mutation change_terms(
+  staff: Staff,
+  edit db: State,
+  now: Now,
+  id: Text,
+  change: Edit<Terms>,
+) -> Terms {
+  saved = access.hearing(db, staff, id)
+  terms = change.over(terms_of(saved))
+  if terms == terms_of(saved) { return terms }
+  span = checked_span(db, terms, now)
+  db.hearings.put(id, Hearing { ..saved, listing: terms.listing, span, parties: terms.parties })
+  terms
+}
+
+export mutation change_notes(
+  staff: Staff,
+  edit db: State,
+  now: Now,
+  id: Text,
+  change: Edit<CaseNotes>,
+) -> CaseNotes {
+  notes = change.over(access.file_for_firm(db, staff, id).notes)
+  db.case_files.put(id, Private(id, CaseFile { notes, updated_at: now }))
+  notes
+}
+
+pub fn terms_of(hearing: Hearing) -> Terms {
+  Terms { listing: hearing.listing, parties: hearing.parties }
+}
+
+// Two years. A date beyond that is a slip of the hand.
+const longest_notice = 24h * 731
+
+fn checked_span(db: State, terms: Terms, now: Moment) -> Span {
+  if not terms.parties.all(id => db.companies.has(id)) {
+    fail calls.invalid("Choose the companies from the directory.")
+  }
+
+  span = schedule.span_of(terms.listing)
+  if span.starts <= now {
+    fail calls.invalid("That time has already passed in {terms.listing.town}.")
+  }
+
+  if span.starts > now + longest_notice {
+    fail calls.invalid("That's over two years away. Check the date.")
+  }
+
+  span
+}

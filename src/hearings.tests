@@ -1,0 +1,58 @@
+import time
+import server/scenarios { kill, start }
+import ./account { joined }
+import ./dossier
+import ./main { play }
+import ./world { listing_at, open_firm, post, posting, relist, usual_notes }
+
+with scenarios
+
+test "a hearing is posted once, even if it's sent again after the server is killed" {
+  play(() => {
+    firm = open_firm()
+    call = posting(firm, listing_at(2, "09:00"), ["Voa Milhas", "Banco Águia"])
+    same_call = firm.with_header("idempotency-key", "first")
+    id = same_call.send(call)
+    kill()
+    start([])
+    expect same_call.send(call) == id
+
+    saved = firm.send(Server.dossier.get(id))
+    expect saved.parties.map(it => it.group) == ["Grupo Voa", "Grupo Águia"]
+    expect saved.terms.listing == listing_at(2, "09:00") and saved.notes == usual_notes
+  })
+}
+
+test "a hearing has to be ahead by its court's clock, but not absurdly" {
+  play(() => {
+    firm = open_firm()
+    expect post(firm, listing_at(1, "05:30")) fails e
+      and e.message == "That time has already passed in Campinas."
+    id = post(firm, Listing { ..listing_at(1, "05:30"), town: "Manaus", uf: :am })
+    far_off = Listing {
+      ..listing_at(1, "09:00"),
+      day: time.Date { year: 9999, month: 12, day: 31 },
+    }
+
+    expect relist(firm, id, far_off) fails e and e.message.contains("over two years away")
+  })
+}
+
+test "a hearing's companies come from the directory" {
+  play(() => {
+    terms = Terms { listing: listing_at(2, "09:00"), parties: ["made up"] }
+    expect open_firm().send(Server.hearings.post(NewHearing { terms, notes: usual_notes })) fails e
+      and e.message == "Choose the companies from the directory."
+  })
+}
+
+test "a lawyer can't post a hearing, or open or change the firm's file on one" {
+  play(() => {
+    (firm, ana) = (open_firm(), joined("ana"))
+    id = post(firm, listing_at(2, "09:00"))
+    expect post(ana, listing_at(2, "09:00")) fails e and e.kind is :forbidden
+    expect ana.send(Server.dossier.get(id)) fails e and e.kind is :forbidden
+    expect ana.send(Server.hearings.change_notes(id, Edit.of(usual_notes, usual_notes))) fails e
+      and e.kind is :forbidden
+  })
+}

@@ -1,0 +1,22 @@
+// A hearing, and the notes on its case.
+import ../../share/listing { Listing }
+import ../schedule { Span }
+
+// The ids of the companies that a case involves.
+pub type Parties = List<Text> where 1 <= it.size <= 20, "Choose from 1 to 20 companies."
+
+pub type Line = Text
+  where not it.is_blank() and it.char_count() <= 200, "Enter up to 200 characters."
+
+pub type Prose = Text where it.char_count() <= 20_000, "Keep this to 20,000 characters."
+
+// `court` is kept with the notes, since with the time it would be enough to look the case up.
+pub data CaseNotes { case_number: Line, court: Line, instructions: Prose }
+
+pub data CaseFile { notes: CaseNotes, updated_at: Moment }
+
+pub type Stage = open
+
+pub data Hearing { listing: Listing, span: Span, parties: Parties, stage: Stage, posted_by: Text }
+
+pub fn Hearing.has_begun(self, now: Moment) -> Bool { now >= @span.starts }

@@ -1,0 +1,31 @@
+// When a hearing really is. Brazil has four time zones, and each court goes by its own clock.
+import tzdata
+import zone
+import ../share/listing { Listing }
+import ../share/places { Uf }
+import ./rows/company { name_key }
+
+// A hearing is under way at `starts`, and over at `ends`.
+pub data Span { starts: Moment, ends: Moment } where starts < ends
+
+pub fn span_of(listing: Listing) -> Span {
+  clock = tzdata.load(zone_name(listing.town, listing.uf)) else panic("tzdata has all of Brazil")
+  starts = match clock.to_moment(zone.LocalTime { date: listing.day, time: listing.start }) {
+    :unique(moment) | :ambiguous(moment, _) | :skipped(_, moment) => moment
+  }
+
+  Span { starts, ends: starts + 1m * listing.minutes }
+}
+
+fn zone_name(town: Str, uf: Uf) -> Text {
+  key = name_key(town)
+  if uf is :am and western_amazonas.has(key) { return "America/Eirunepe" }
+  if uf is :pe and key == "fernando de noronha" { return "America/Noronha" }
+  uf.zone
+}
+
+// These towns keep Acre's time, and not their own capital's.
+const western_amazonas: List<Text> = [
+  "atalaia do norte", "benjamin constant", "boca do acre", "eirunepe", "envira", "guajara",
+  "ipixuna", "itamarati", "jutai", "labrea", "pauini", "sao paulo de olivenca", "tabatinga",
+]
