@@ -39,9 +39,19 @@ fieldset[name=code] { display: contents }
 
 /* ## The directory */
 
-.group > header { display: flex; align-items: center; justify-content: space-between; gap: 0.5rem }
-.group h2 { font-size: 1.125rem }
 .group ul { margin: 0.5rem 0 0; padding: 0; list-style: none }
 .group li { display: flex; align-items: center; justify-content: space-between; gap: 0.5rem; min-height: 2.25rem; margin: 0; border-top: 1px solid var(--border) }
 .company-option { display: flex; flex: 1; justify-content: space-between; gap: 1rem }
 .company-option small { color: var(--muted-foreground) }
+
+/* ## Hearings */
+
+.halves { display: grid; gap: 1.5rem; align-items: start; grid-template-columns: repeat(auto-fit, minmax(min(24rem, 100%), 1fr)) }
+.card h2 { display: flex; align-items: center; gap: 0.5rem; font-size: 1.125rem }
+.card h2 svg { color: var(--primary-text) }
+.card > header { display: flex; align-items: center; justify-content: space-between; gap: 0.5rem }
+.field { display: grid; gap: 0.375rem }
+.facts { display: grid; grid-template-columns: auto minmax(0, 1fr); gap: 0.5rem 1.5rem; margin: 0 }
+.facts dt { color: var(--muted-foreground); font-weight: 400 }
+.facts dd { margin: 0 }
+.prose { padding-top: 1rem; border-top: 1px solid var(--border); white-space: pre-wrap }

@@ -1,3 +1,4 @@
+import test_tabs { css, role }
 import time
 import server/scenarios { kill, start }
 import ./account { joined }
@@ -54,5 +55,45 @@ test "a lawyer can't post a hearing, or open or change the firm's file on one" {
     expect ana.send(Server.dossier.get(id)) fails e and e.kind is :forbidden
     expect ana.send(Server.hearings.change_notes(id, Edit.of(usual_notes, usual_notes))) fails e
       and e.kind is :forbidden
+  })
+}
+
+// ## Through the page
+
+test "a coordinator posts a hearing, moves it and edits its notes" with test_tabs {
+  play(() => {
+    tab = open_firm().open_tab("/hearings/new")
+    tab.type("Town", "Manaus")
+    tab.type("State", "Amazonas")
+    tab.type("Date", "2027-03-04")
+    tab.type("Time at the court", "14:30")
+    tab.type("Minutes to allow", "45")
+    tab.type("Subject", "Flights and baggage")
+    tab.type("Case number", "0001-23")
+    tab.type("Court and address", "1st Court")
+    tab.click("Post hearing")
+    expect tab.is_visible("Choose from 1 to 20 companies.")
+    tab.type("Companies involved", "milhas")
+    tab.click(css("[role=option]"))
+    tab.click("Post hearing")
+    expect tab.texts(css("hgroup > *")) == [
+      "Manaus, AM",
+      "Thursday, March 4, 2027, 14:30–15:15 local time",
+      "Conciliation · Flights and baggage",
+    ]
+
+    tab.click("Change")
+    tab.type("Date", "2027-02-05")
+    tab.click("Save")
+    expect tab.is_visible("That time has already passed in Manaus.")
+    tab.type("Date", "2027-03-05")
+    tab.click("Save")
+    expect tab.is_visible("Friday, March 5, 2027, 14:30–15:15 local time")
+
+    tab.click("Edit notes")
+    tab.type("Instructions", "Don't settle.")
+    tab.click("Save")
+    expect tab.texts(css(".case :is(dd, p)"))
+      == ["Voa Milhas Grupo Voa", "0001-23", "1st Court", "Don't settle."]
   })
 }

@@ -2,6 +2,8 @@
 import calls { CallError }
 import site
 import ./conflicts_screen
+import ./hearing_forms
+import ./hearing_screen
 import ./layout { Lobby }
 import ./account_screen
 import ./directory_screen

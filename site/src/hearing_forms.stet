@@ -1,0 +1,154 @@
+// Posting a hearing, and changing one.
+import editing { Draft }
+import icons { Icon }
+import router
+import widgets/combobox { MultiSelect, Option }
+import widgets/dialog { Dialog }
+import ../../share/listing { Kind, Listing, Subject }
+import ../../src/directory { ListedGroup }
+import ../../src/dossier { Dossier }
+import ../../src/hearings { NewHearing }
+import ../../src/rows/hearing { CaseNotes, Parties }
+import ./companies { CompanyOption }
+import ./fields { Field, FormButtons, StateField }
+import ./layout { Shell }
+
+view NewHearingScreen() at "/hearings/new" in Shell {
+  live groups = await Server.directory.list()
+  var draft = Draft<NewHearing>.blank()
+
+  <title>"Post a hearing"</title>
+  <h1>"Post a hearing"</h1>
+  <form
+    edits={edit @draft}
+    key={1}
+    on.submit={
+      id = await Server.hearings.post(form)
+      router.replace("/hearings/{id}")
+    }
+  >
+    <div class="halves">
+      <div class="card stack">
+        <hgroup>
+          <h2><Icon name={icons.eye}/>"On the board"</h2>
+          <p>"Every lawyer who has no conflict sees this."</p>
+        </hgroup>
+        <ListingFields listing={edit @draft.terms.listing}/>
+      </div>
+      <div class="card stack">
+        <hgroup>
+          <h2><Icon name={icons.lock}/>"Confidential"</h2>
+          <p>"Only the firm and the lawyer whom you hire see this."</p>
+        </hgroup>
+        <PartiesField parties={edit @draft.terms.parties} groups={@groups}/>
+        <NotesFields notes={edit @draft.notes}/>
+      </div>
+    </div>
+    <FormButtons label="Post hearing" on.cancel={router.push("/hearings")}/>
+  </form>
+}
+
+pub view TermsDialog(hearing: Dossier, groups: [ListedGroup], on.close) {
+  var draft = Draft.of(hearing.terms)
+
+  <Dialog aria-label="Change the hearing" on.close={on.close()}>
+    <h2>"Change the hearing"</h2>
+    <form
+      edits={edit @draft}
+      key={hearing.id}
+      on.submit={
+        await Server.hearings.change_terms(hearing.id, form)
+        on.close()
+      }
+    >
+      <ListingFields listing={edit @draft.listing}/>
+      <PartiesField parties={edit @draft.parties} groups={groups}/>
+      <FormButtons label="Save" on.cancel={on.close()}/>
+    </form>
+  </Dialog>
+}
+
+pub view NotesDialog(hearing: Dossier, on.close) {
+  var draft = Draft.of(hearing.notes)
+
+  <Dialog aria-label="Edit the case notes" on.close={on.close()}>
+    <h2>"Edit the case notes"</h2>
+    <form
+      edits={edit @draft}
+      key={hearing.id}
+      on.submit={
+        await Server.hearings.change_notes(hearing.id, form)
+        on.close()
+      }
+    >
+      <NotesFields notes={edit @draft}/>
+      <FormButtons label="Save" on.cancel={on.close()}/>
+    </form>
+  </Dialog>
+}
+
+view ListingFields(edit listing: Draft<Listing>) {
+  <div class="fields">
+    <Field label="Town" value={edit @listing.town} required/>
+    <StateField uf={edit @listing.uf}/>
+  </div>
+  <div class="fields">
+    <Field label="Date" type="date" value={edit @listing.day} required/>
+    <Field label="Time at the court" type="time" value={edit @listing.start} required/>
+  </div>
+  <div class="fields">
+    <Field label="Minutes to allow" inputmode="numeric" value={edit @listing.minutes} required/>
+    <label>
+      "Kind"
+      <select value={edit @listing.kind}>
+        for kind in Kind.all { <option value={kind.name}>{kind.title}</option> }
+      </select>
+    </label>
+  </div>
+  <div>
+    <label>
+      "Subject"
+      <select value={edit @listing.subject} required>
+        <option value="">"Choose…"</option>
+        for subject in Subject.all { <option value={subject.name}>{subject.title}</option> }
+      </select>
+    </label>
+  </div>
+}
+
+view PartiesField(edit parties: Draft<Parties>, groups: [ListedGroup]) {
+  var typed = ""
+  live ids = @parties.map(party => party.text())
+  live chosen = companies.matching(groups, "").filter(option => @ids.has(option.value))
+
+  <div class="field" form-part={edit @parties}>
+    <label for="parties">"Companies involved"</label>
+    <MultiSelect
+      id="parties"
+      chosen={@chosen}
+      options={companies.matching(groups, @typed)}
+      no_options="No such company. Add it in the directory first."
+      on.search={@typed = value}
+      on.change={
+        @parties.clear()
+        for option in value { @parties.add().set(option.value) }
+      }
+    >
+      view row(option) { <CompanyOption option={option} groups={groups}/> }
+    </MultiSelect>
+    <small class="muted">
+      "List every one, on either side. Conflicts are checked against their groups."
+    </small>
+  </div>
+}
+
+// What's typed here isn't kept on the device, which may be shared.
+view NotesFields(edit notes: Draft<CaseNotes>) {
+  <Field label="Case number" value={edit @notes.case_number} required data-never-store=""/>
+  <Field label="Court and address" value={edit @notes.court} required data-never-store=""/>
+  <div>
+    <label>
+      "Instructions" <textarea value={edit @notes.instructions} data-never-store=""></textarea>
+    </label>
+  </div>
+}

@@ -1,0 +1,30 @@
+// One hearing, as the firm sees it.
+import ../../src/directory
+import ../../src/dossier
+import ./hearing_forms { NotesDialog, TermsDialog }
+import ./layout { Shell }
+import ./parts { CaseCard, ListingHeading }
+
+type Editor = terms | notes
+
+view HearingScreen(id: Text) at "/hearings/{id}" in Shell {
+  live hearing = await Server.dossier.get(id)
+  live groups = await Server.directory.list()
+  var editor: Editor? = none
+
+  <title>{@hearing.terms.listing.place()}</title>
+  <header>
+    <ListingHeading listing={@hearing.terms.listing}/>
+    <button on.click={@editor = :terms}>"Change"</button>
+  </header>
+  <div class="halves">
+    <CaseCard parties={@hearing.parties} notes={@hearing.notes}>
+      <button class="ghost small" on.click={@editor = :notes}>"Edit notes"</button>
+    </CaseCard>
+  </div>
+  match @editor {
+    some(:terms) => <TermsDialog hearing={@hearing} groups={@groups} on.close={@editor = none}/>
+    some(:notes) => <NotesDialog hearing={@hearing} on.close={@editor = none}/>
+    none => {}
+  }
+}

@@ -1,0 +1,36 @@
+// How hearings and cases are drawn, on the firm's screens and the lawyers' alike.
+import icons { Icon }
+import locale
+import ../../share/listing { Listing }
+import ../../src/directory { Party }
+import ../../src/rows/hearing { CaseNotes }
+
+pub fn subject_line(listing: Listing) -> Text { "{listing.kind.title} · {listing.subject.title}" }
+
+pub view ListingHeading(listing: Listing) {
+  <hgroup>
+    <h1>{listing.place()}</h1>
+    <p>"{locale.date(listing.day, :full)}, {listing.hours()} local time"</p>
+    <p>{subject_line(listing)}</p>
+  </hgroup>
+}
+
+// The children go beside the heading.
+pub view CaseCard(parties: [Party], notes: CaseNotes, children: view()) {
+  <article class="card stack case">
+    <header><h2><Icon name={icons.lock}/>"Case notes"</h2>children()</header>
+    <dl class="facts">
+      <dt>"Companies"</dt>
+      <dd>
+        for party in parties {
+          <div>{party.name}" "<small class="muted">{party.group}</small></div>
+        }
+      </dd>
+      <dt>"Case number"</dt>
+      <dd>{notes.case_number}</dd>
+      <dt>"Court"</dt>
+      <dd>{notes.court}</dd>
+    </dl>
+    if not notes.instructions.is_blank() { <p class="prose">{notes.instructions}</p> }
+  </article>
+}
