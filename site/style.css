@@ -55,3 +55,16 @@ fieldset[name=code] { display: contents }
 .facts dt { color: var(--muted-foreground); font-weight: 400 }
 .facts dd { margin: 0 }
 .prose { padding-top: 1rem; border-top: 1px solid var(--border); white-space: pre-wrap }
+
+/* ## The board */
+
+.toolbar { display: flex; flex-wrap: wrap; align-items: end; gap: 0.75rem 1.5rem }
+.toolbar > [role=tablist] { flex: 100 1 18rem }
+.toolbar > input { flex: 1 1 14rem; width: auto }
+.day h2 { margin-block: 0.5rem; font-size: 1.0625rem }
+.agenda { margin: 0; padding: 0; list-style: none }
+.agenda > li { display: flex; flex-wrap: wrap; align-items: center; gap: 0.5rem 1.25rem; margin: 0; padding: 0.875rem 1.25rem }
+.agenda > li + li { border-top: 1px solid var(--border) }
+.agenda > li > div:first-of-type { flex: 1 1 11rem; min-width: 0 }
+.agenda small { display: block; color: var(--muted-foreground) }
+.hours { color: var(--primary-text); font-weight: 600; font-variant-numeric: tabular-nums }

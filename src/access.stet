@@ -2,10 +2,12 @@
 import calls
 import server/backend { Staff, User }
 import server/private_rows
+import ../share/listing { Listing }
 import ./roles
 import ./rows/conflict_list { ConflictList }
 import ./rows/hearing { CaseFile, Hearing }
 import ./rows/profile { Profile }
+import ./screening { has_conflict }
 import ./state { State }
 
 // A caller who is an independent lawyer. Only this file can make one, so an export can't skip the
@@ -23,6 +25,37 @@ pub fn own_profile(db: State, lawyer: Lawyer) -> Profile? { db.profiles.get(lawy
 pub fn own_conflicts(db: State, lawyer: Lawyer) -> ConflictList {
   stored = db.conflicts.get(lawyer.id) else return ConflictList {}
   stored.read(private_rows.read_as(lawyer.id)) else panic("a list is saved under its owner's id")
+}
+
+// ## The board
+
+// A hearing as the board shows it, without its companies or its notes.
+pub data Posting { id: Text, listing: Listing }
+
+// Returns none unless the lawyer may see this hearing on the board.
+pub fn posting(db: State, lawyer: Lawyer, id: Str, now: Moment) -> Posting? {
+  claim (result is not none)
+    == (is_ready(db, lawyer)
+      and db.hearings.row(id) is some(saved)
+      and saved.stage is :open
+      and now < saved.span.starts
+      and not has_conflict(db, lawyer.id, saved.parties))
+
+  if not is_ready(db, lawyer) { return none }
+  found = try db.hearings.get(id)
+  if found.stage is not :open or found.has_begun(now) { return none }
+  if has_conflict(db, lawyer.id, found.parties) { return none }
+  Posting { id, listing: found.listing }
+}
+
+pub fn postings(db: State, lawyer: Lawyer, now: Moment) -> List<Posting> {
+  ids = db.hearings.all_by(it => it.open).from(now).keys()
+  ids.filter_map(id => posting(db, lawyer, id, now))
+}
+
+// There's nothing to check a hearing against until a lawyer has confirmed their conflicts.
+fn is_ready(db: State, lawyer: Lawyer) -> Bool {
+  db.profiles.has(lawyer.id) and own_conflicts(db, lawyer).confirmed_at is not none
 }
 
 // ## The firm

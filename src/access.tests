@@ -18,6 +18,7 @@ test "each route keeps users apart" with scenarios {
     :shared("/_calls/account/join"),
     :shared("/_calls/reset/*"),
     :shared("/_calls/directory/list"),
+    :shared_reply("/_calls/board/list"),
     :shared_input("/_calls/conflicts/*", "company_id"),
   ])
 }

@@ -15,10 +15,15 @@ import server/saved_state
 import ./access
 import ./people
 import ./routes
+import ./screening
 import ./state { database }
 
 // Only these can look inside a private row.
-claim never uses private_rows.read_as except [access.own_conflicts, access.file_for_firm]
+claim never uses private_rows.read_as except [
+  access.own_conflicts,
+  access.file_for_firm,
+  screening.has_conflict,
+]
 
 fn main() {
   system.private_file_modes()  // so that this machine's other users can't read what it saves

@@ -7,7 +7,7 @@ import server/store
 import ./roles { Role }
 import ./rows/company { Company, CompanyIndexes, Group, GroupIndexes }
 import ./rows/conflict_list { ConflictList }
-import ./rows/hearing { CaseFile, Hearing }
+import ./rows/hearing { CaseFile, Hearing, HearingIndexes }
 import ./rows/profile { Profile, ProfileIndexes }
 
 // A form shows the message that follows each `where`.
@@ -27,7 +27,7 @@ pub type State {
   pub conflicts: store.Table<Text, Private<ConflictList>> = store.Table(),
 
   // By hearing.
-  pub hearings: store.Table<Text, Hearing> = store.Table(),
+  pub hearings: store.Table<Text, Hearing, store.InMemory, HearingIndexes> = store.Table(),
   pub case_files: store.Table<Text, Private<CaseFile>> = store.Table(),
 }
 

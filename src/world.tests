@@ -4,12 +4,13 @@ import time
 import server/scenarios { TestClient }
 import ../share/listing { Listing }
 import ./account { joined, signed_in }
+import ./board
 import ./dossier
 import ./hearings { NewHearing, Terms }
 import ./profiles { in_campinas }
 import ./rows/hearing { CaseNotes, Parties }
 import ./rows/profile { OabNumber }
-import ./directory
+import ./directory { BusinessName, CompanyDetails }
 import ./conflicts
 
 // Signs the admin in, and lists two groups.
@@ -72,4 +73,19 @@ pub fn post(firm: TestClient, listing: Listing, company: Str = "Banco Águia") -
 pub fn relist(firm: TestClient, id: Str, listing: Listing) {
   terms = firm.send(Server.dossier.get(id)).terms
   _ = firm.send(Server.hearings.change_terms(id, Edit.of(terms, Terms { ..terms, listing })))
+}
+
+// The ids of the hearings on a lawyer's board.
+pub fn board_of(lawyer: TestClient) -> List<Text> {
+  lawyer.send(Server.board.list()).map(opening => opening.posting.id)
+}
+
+pub fn move_company(firm: TestClient, name: BusinessName, to_group: Str) {
+  groups = firm.send(Server.directory.list())
+  from = groups.first_where(it => it.companies.any(company => company.name == name))
+    else panic("not listed")
+  to = groups.first_where(it => it.name == to_group) else panic("no such group")
+  change =
+    Edit.of(CompanyDetails { name, group_id: from.id }, CompanyDetails { name, group_id: to.id })
+  _ = firm.send(Server.directory.update_company(company_id(firm, name), change))
 }

@@ -1,6 +1,7 @@
 // The page. Each screen is a view with an address, in one of the files that's imported here.
 import calls { CallError }
 import site
+import ./board_screen
 import ./conflicts_screen
 import ./hearing_forms
 import ./hearing_screen

@@ -1,6 +1,14 @@
-// The first screen.
+// The first address leads to each person's main screen.
+import router
+import ../../src/account
 import ./layout { Shell }
 
 view Home() at "/" in Shell {
-  <h1>"Hearings"</h1><a href="/hearings/new">"Post a hearing"</a>
+  live me = await Server.account.me()
+
+  task go_on {
+    if @me.role is :lawyer { router.replace("/board") } else { router.replace("/hearings/new") }
+  }
+
+  <p class="muted">"Welcome, {@me.name}."</p>
 }

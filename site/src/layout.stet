@@ -33,8 +33,10 @@ pub view Shell(children: view()) in Layout {
     <header>
       <Brand/>
       <nav>
-        <NavLink to="" label="Hearings"><Icon name={icons.gavel}/></NavLink>
-        if @me.role is :lawyer {
+        if @me.role is not :lawyer {
+          <NavLink to="hearings" label="Hearings"><Icon name={icons.gavel}/></NavLink>
+        } else {
+          <NavLink to="board" label="Board"><Icon name={icons.gavel}/></NavLink>
           <NavLink to="conflicts" label="Conflicts"><Icon name={icons.shield}/></NavLink>
         }
         <NavLink to="directory" label="Directory"><Icon name={icons.network}/></NavLink>

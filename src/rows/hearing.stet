@@ -1,4 +1,5 @@
 // A hearing, and the notes on its case.
+import server/store
 import ../../share/listing { Listing }
 import ../schedule { Span }
 
@@ -20,3 +21,12 @@ pub type Stage = open
 pub data Hearing { listing: Listing, span: Span, parties: Parties, stage: Stage, posted_by: Text }
 
 pub fn Hearing.has_begun(self, now: Moment) -> Bool { now >= @span.starts }
+
+// `open` has the hearings that have no lawyer, by when they start.
+pub data HearingIndexes { open: store.Index<Moment> }
+
+pub HearingIndexes is store.Indexes<Text, Hearing> {
+  fn add_keys(edit self, _id: Text, hearing: Hearing) {
+    if hearing.stage is :open { @open.add(hearing.span.starts) }
+  }
+}

@@ -1,0 +1,104 @@
+// The hearings that a lawyer may quote for, day by day.
+import locale
+import text_search
+import time
+import widgets/tabs
+import ../../share/places { Uf }
+import ../../src/board { Opening }
+import ../../src/conflicts
+import ../../src/profiles
+import ./first_steps { ConflictsStep, DetailsStep }
+import ./layout { Shell }
+import ./parts { subject_line }
+
+type Scope = home | everywhere
+
+view BoardScreen(edit scope: Scope = :home, edit search: Text = "") at "/board" in Shell {
+  live details = await Server.profiles.mine()
+  live conflict_list = await Server.conflicts.mine()
+  live openings = await Server.board.list()
+
+  <title>"Board"</title>
+  match @details {
+    none => <DetailsStep/>
+    some(_) if @conflict_list.confirmed_at is none => <ConflictsStep mine={@conflict_list}/>
+    some(own) => {
+      <hgroup>
+        <h1>"Stand-ins wanted"</h1>
+        <p>"Checked against your conflicts. Times are local to each court."</p>
+      </hgroup>
+      if not @conflict_list.added_since.is_empty() {
+        <p class="alert warning">
+          <span>
+            "The directory has new companies. " <a href="/conflicts">"Check your conflicts"</a>
+          </span>
+        </p>
+      }
+      <Board openings={@openings} home={own.uf} scope={edit @scope} search={edit @search}/>
+    }
+  }
+}
+
+view Board(openings: [Opening], home: Uf, edit scope: Scope, edit search: Text) {
+  live found = openings.filter(it => is_match(it, @search))
+  live shown = @found.filter(it => is_in(it, @scope, home))
+  live days = Set.of(@shown.map(it => it.posting.listing.day))
+
+  <div class="toolbar">
+    <tabs.Tabs
+      id="scope"
+      aria-label="Show"
+      items={Scope.all}
+      selected={@scope}
+      on.select={@scope = value}
+    >
+      view label(choice) {
+        match choice {
+          :home => "{home.title}"
+          :everywhere => "All Brazil"
+        }
+        " "
+        <span class="badge">"{@found.count(it => is_in(it, choice, home))}"</span>
+      }
+    </tabs.Tabs>
+    <input type="search" aria-label="Search" placeholder="Town or subject" value={edit @search}/>
+  </div>
+  <tabs.Panel id="scope" class="stack">
+    if @shown.is_empty() {
+      <p class="empty">"There are no hearings here just now. New ones appear as they're posted."</p>
+    }
+    for day in @days key "{day}" {
+      <Day day={day} openings={@shown.filter(it => it.posting.listing.day == day)}/>
+    }
+  </tabs.Panel>
+}
+
+fn is_match(opening: Opening, search: Str) -> Bool {
+  listing = opening.posting.listing
+  text_search.contains("{listing.place()} {subject_line(listing)}", search)
+}
+
+fn is_in(opening: Opening, scope: Scope, home: Uf) -> Bool {
+  match scope {
+    :home => opening.posting.listing.uf == home
+    :everywhere => true
+  }
+}
+
+view Day(day: time.Date, openings: [Opening]) {
+  <div class="day">
+    <h2>{locale.date(day, :full)}</h2>
+    <ul class="card agenda">
+      for opening in openings key opening.posting.id { <OpeningRow opening={opening}/> }
+    </ul>
+  </div>
+}
+
+view OpeningRow(opening: Opening) {
+  live listing = opening.posting.listing
+
+  <li>
+    <span class="hours">{@listing.hours()}</span>
+    <div><strong>{@listing.place()}</strong><small>{subject_line(@listing)}</small></div>
+  </li>
+}

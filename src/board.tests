@@ -1,0 +1,98 @@
+import test_tabs { css }
+import server/scenarios { wait }
+import ./account { joined }
+import ./main { play }
+import ./world {
+  board_of, company_id, declare, listing_at, move_company, open_firm, post, posting, ready_lawyer,
+}
+import ./conflicts
+import ../share/listing { Listing }
+
+with scenarios
+
+test "a conflict with one company hides every hearing that involves its group" {
+  play(() => {
+    (firm, ana, bia) = (open_firm(), ready_lawyer("ana", 1), ready_lawyer("bia", 2))
+    bank = post(firm, listing_at(2, "09:00"), "Banco Águia")
+    card = post(firm, listing_at(3, "09:00"), "Cartão Águia")
+    airline = post(firm, listing_at(4, "09:00"), "Voa Aérea")
+    both = firm.send(posting(firm, listing_at(5, "09:00"), ["Voa Aérea", "Banco Águia"]))
+    declare(ana, "Cartão Águia")
+    expect board_of(ana) == [airline]
+    expect board_of(bia) == [bank, card, airline, both]
+
+    ana.send(Server.conflicts.remove(company_id(ana, "Cartão Águia")))
+    expect board_of(ana) == board_of(bia)
+  })
+}
+
+test "a conflict follows a company into the group that buys it" {
+  play(() => {
+    (firm, ana) = (open_firm(), ready_lawyer("ana", 1))
+    bank = post(firm, listing_at(2, "09:00"), "Banco Águia")
+    airline = post(firm, listing_at(3, "09:00"), "Voa Aérea")
+    declare(ana, "Voa Milhas")
+    expect board_of(ana) == [bank]
+    move_company(firm, "Voa Milhas", "Grupo Águia")
+    expect board_of(ana) == [airline]
+  })
+}
+
+test "a hearing leaves the board when it begins" {
+  play(() => {
+    (firm, ana) = (open_firm(), ready_lawyer("ana", 1))
+    id = post(firm, listing_at(1, "06:30"))
+    wait(25m)
+    expect board_of(ana) == [id]
+    wait(5m)
+    expect board_of(ana).is_empty()
+  })
+}
+
+// ## Through the page
+
+test "a new lawyer sees nothing until they've given their details and conflicts" with test_tabs {
+  play(() => {
+    _ = post(open_firm(), listing_at(2, "09:00"))
+    ana = joined("ana")
+    tab = ana.open_tab("/")
+    tab.type("Town", "Campinas")
+    tab.type("State", "São Paulo")
+    tab.type("OAB number in that state", "4321")
+    tab.type("Phone", "(19) 99876-5432")
+    tab.type("Pix key", "ana@example.com")
+    tab.click("Save details")
+    declare(ana, "Voa Milhas")
+    expect board_of(ana).is_empty()
+
+    tab.reload()
+    tab.click("My list is complete")
+    expect tab.texts(css(".agenda strong")) == ["Campinas, SP"]
+  })
+}
+
+test "the board goes day by day, and starts with the lawyer's own state" with test_tabs {
+  play(() => {
+    firm = open_firm()
+    _ = post(firm, Listing { ..listing_at(3, "14:00"), town: "Jundiaí", kind: :trial, minutes: 90 })
+    _ = post(firm, Listing { ..listing_at(3, "10:00"), town: "Recife", uf: :pe, subject: :flight })
+    _ = post(firm, listing_at(2, "16:00"))
+
+    tab = ready_lawyer("ana", 1).open_tab("/board")
+    expect tab.texts(css("[role=tab] .badge")) == ["2", "3"]
+    expect tab.texts(css(".day h2")) == ["Tuesday, March 2, 2027", "Wednesday, March 3, 2027"]
+    expect tab.texts(css(".agenda :is(.hours, strong, small)")) == [
+      "16:00–17:00",
+      "Campinas, SP",
+      "Conciliation · Bank charges or loans",
+      "14:00–15:30",
+      "Jundiaí, SP",
+      "Evidence and trial · Bank charges or loans",
+    ]
+
+    tab.click("All Brazil 3")
+    expect tab.texts(css(".agenda strong")) == ["Campinas, SP", "Recife, PE", "Jundiaí, SP"]
+    tab.type("Search", "flight")
+    expect tab.texts(css(".agenda strong")) == ["Recife, PE"]
+  })
+}
