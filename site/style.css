@@ -68,3 +68,14 @@ fieldset[name=code] { display: contents }
 .agenda > li > div:first-of-type { flex: 1 1 11rem; min-width: 0 }
 .agenda small { display: block; color: var(--muted-foreground) }
 .hours { color: var(--primary-text); font-weight: 600; font-variant-numeric: tabular-nums }
+
+/* ## Quotes */
+
+.quotes { margin: 0; padding: 0; list-style: none }
+.quotes > li { display: grid; gap: 0.625rem; margin: 0; padding-block: 1rem; border-top: 1px solid var(--border) }
+.quotes > li:last-child { padding-bottom: 0 }
+.quotes q { font-style: italic }
+.lawyer { display: flex; align-items: start; gap: 0.75rem }
+.lawyer > div { flex: 1; min-width: 0 }
+.lawyer small { display: block; color: var(--muted-foreground) }
+.fee { font-size: 1.125rem; font-weight: 600; font-variant-numeric: tabular-nums; white-space: nowrap }

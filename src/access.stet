@@ -7,6 +7,7 @@ import ./roles
 import ./rows/conflict_list { ConflictList }
 import ./rows/hearing { CaseFile, Hearing }
 import ./rows/profile { Profile }
+import ./rows/quote { Quote }
 import ./screening { has_conflict }
 import ./state { State }
 
@@ -53,6 +54,10 @@ pub fn postings(db: State, lawyer: Lawyer, now: Moment) -> List<Posting> {
   ids.filter_map(id => posting(db, lawyer, id, now))
 }
 
+pub fn own_quote(db: State, lawyer: Lawyer, hearing_id: Str) -> Quote? {
+  db.quotes.get((hearing_id, lawyer.id))
+}
+
 // There's nothing to check a hearing against until a lawyer has confirmed their conflicts.
 fn is_ready(db: State, lawyer: Lawyer) -> Bool {
   db.profiles.has(lawyer.id) and own_conflicts(db, lawyer).confirmed_at is not none
@@ -68,4 +73,16 @@ pub fn hearing(db: State, _staff: Staff, id: Str) -> Hearing {
 pub fn file_for_firm(db: State, _staff: Staff, id: Str) -> CaseFile {
   stored = db.case_files.get(id) else fail calls.not_found("There's no such hearing.")
   stored.read(private_rows.read_as(id)) else panic("a file is saved under its hearing's id")
+}
+
+// The quotes for a hearing, with their lawyers' ids. One from a lawyer who now has a conflict is
+// left out, so that the firm can't tell it from one that was withdrawn.
+pub fn standing_quotes(db: State, staff: Staff, hearing_id: Str) -> List<(Text, Quote)> {
+  parties = hearing(db, staff, hearing_id).parties
+  sent = db.quotes.all().under(hearing_id).map(row => (row.key().1, row.value()))
+  sent.filter(((lawyer_id, _)) => not has_conflict(db, lawyer_id, parties))
+}
+
+pub fn profile_for_firm(db: State, _staff: Staff, lawyer_id: Str) -> Profile {
+  db.profiles.get(lawyer_id) else panic("a lawyer gives their details before they quote")
 }

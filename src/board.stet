@@ -3,9 +3,15 @@ import server/backend { Now, User }
 import ./access { Posting }
 import ./state { State }
 
-pub data Opening { posting: Posting }
+pub data OwnQuote { fee: Int, message: Text }
+pub data Opening { posting: Posting, quote: OwnQuote? }
 
 // The soonest comes first.
 export query list(user: User, db: State, now: Now) -> List<Opening> {
-  access.postings(db, access.lawyer(user), now).map(posting => Opening { posting })
+  lawyer = access.lawyer(user)
+  access.postings(db, lawyer, now).map(posting => Opening {
+    posting,
+    quote: access.own_quote(db, lawyer, posting.id)
+      .map(it => OwnQuote { fee: it.fee, message: it.message }),
+  })
 }

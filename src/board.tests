@@ -79,7 +79,7 @@ test "the board goes day by day, and starts with the lawyer's own state" with te
     _ = post(firm, listing_at(2, "16:00"))
 
     tab = ready_lawyer("ana", 1).open_tab("/board")
-    expect tab.texts(css("[role=tab] .badge")) == ["2", "3"]
+    expect tab.texts(css("[role=tab] .badge")) == ["2", "3", "0"]
     expect tab.texts(css(".day h2")) == ["Tuesday, March 2, 2027", "Wednesday, March 3, 2027"]
     expect tab.texts(css(".agenda :is(.hours, strong, small)")) == [
       "16:00–17:00",

@@ -4,6 +4,7 @@ import server/backend { Now, Staff, Tx }
 import server/private_rows { Private }
 import ../share/listing { Listing }
 import ./access
+import ./quotes
 import ./rows/hearing { CaseFile, CaseNotes, Hearing, Parties }
 import ./schedule { Span }
 import ./state { State }
@@ -34,6 +35,7 @@ export mutation change_terms(
   if terms == terms_of(saved) { return terms }
   span = checked_span(db, terms, now)
   db.hearings.put(id, Hearing { ..saved, listing: terms.listing, span, parties: terms.parties })
+  quotes.close_all(edit db, id)
   terms
 }
 

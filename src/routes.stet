@@ -10,6 +10,7 @@ import ./dossier
 import ./hearings
 import ./people
 import ./profiles
+import ./quotes
 import ./reset
 import ./state { database }
 
@@ -30,6 +31,7 @@ pub fn add(edit router: backend.Router) {
   hearings.add_routes(edit router)
   people.add_routes(edit router)
   profiles.add_routes(edit router)
+  quotes.add_routes(edit router)
   reset.add_routes(edit router)
   backend.add_sign_out(edit router, database)
   router.background(() => account_mail.send_codes(database))

@@ -9,6 +9,7 @@ import ./rows/company { Company, CompanyIndexes, Group, GroupIndexes }
 import ./rows/conflict_list { ConflictList }
 import ./rows/hearing { CaseFile, Hearing, HearingIndexes }
 import ./rows/profile { Profile, ProfileIndexes }
+import ./rows/quote { Quote, QuoteIndexes }
 
 // A form shows the message that follows each `where`.
 pub type UserName = Text
@@ -29,6 +30,9 @@ pub type State {
   // By hearing.
   pub hearings: store.Table<Text, Hearing, store.InMemory, HearingIndexes> = store.Table(),
   pub case_files: store.Table<Text, Private<CaseFile>> = store.Table(),
+
+  // By hearing and lawyer.
+  pub quotes: store.Table<(Text, Text), Quote, store.InMemory, QuoteIndexes> = store.Table(),
 }
 
 pub State is store.Tables
@@ -54,7 +58,7 @@ pub State is saved_state.Stored {
   // This runs after every change, and nothing is saved if a rule is broken. Each `proved require`
   // has `stet prove` show that no mutation can break that rule.
   fn rules(before: State, after: State, edit tx: saved_state.Tx) {
-    State { names, groups, companies, profiles, conflicts, hearings, case_files } = after
+    State { names, groups, companies, profiles, conflicts, hearings, case_files, quotes } = after
     is_firm = roles.is_firm(tx.role)
 
     only_own_name = names.all_changes(before.names, (id, _, _) => id == tx.user_id or is_firm)
@@ -84,6 +88,14 @@ pub State is saved_state.Stored {
       and hearings.all_changes(before.hearings, (_, _, _) => is_firm)
     kept_cases = tx.keeps_rule("only the firm writes up a case", firm_writes_cases)
     proved require kept_cases
+
+    // The firm can end a quote, but never write one.
+    only_own_quotes = quotes.all_changes(before.quotes, ((_, lawyer_id), _, quote) => {
+      if is_firm { quote is none } else { lawyer_id == tx.user_id }
+    })
+
+    kept_quotes = tx.keeps_rule("nobody quotes in someone else's name", only_own_quotes)
+    proved require kept_quotes
   }
 
   // These are also tested on all the rows that a new release starts with.

@@ -1,16 +1,20 @@
 // These tests break each rule on purpose. The mutations never do, so nothing else would notice if
 // a rule were weakened or removed.
 import ./profiles { in_campinas }
+import ./rows/quote { Fee }
 import ./schedule
 import ./world { listing_at, usual_notes }
 
-// The bank and the card are in one group, and the airline is in another.
+// The bank and the card are in one group, and the airline is in another. Ana has quoted for
+// the morning's hearing, which involves the bank.
 fn sample() -> State {
   var db = State {}
   for id in ["finance", "travel"] { db.groups.put(id, Group { name: "A {id} group" }) }
   list_company(edit db, "bank", "finance")
   list_company(edit db, "card", "finance")
   list_company(edit db, "airline", "travel")
+  db.hearings.put("morning", hearing_at("09:00"))
+  add_quote(edit db, "morning", "ana", 250)
   db
 }
 
@@ -27,6 +31,10 @@ fn hearing_at(start: Str) -> Hearing {
     stage: :open,
     posted_by: "firm",
   }
+}
+
+fn add_quote(edit db: State, hearing_id: Str, lawyer_id: Str, fee: Fee) {
+  db.quotes.put((hearing_id, lawyer_id), Quote { fee, message: "", sent_at: Moment.epoch() })
 }
 
 fn declare(edit db: State, lawyer_id: Str, company_id: Str) {
@@ -88,4 +96,11 @@ test "only the firm writes up a case" {
   expect broken_by("ana", db => db.case_files.put("morning", notes)) == rule
   expect broken_by("firm", db => db.hearings.put("new", hearing_at("09:00"))) == ""
   expect broken_by("ana", db => db.hearings.put("new", hearing_at("09:00"))) == rule
+}
+
+test "nobody quotes in someone else's name" {
+  rule = "nobody quotes in someone else's name"
+  expect broken_by("ana", db => add_quote(edit db, "morning", "ana", 100)) == ""
+  expect broken_by(each("bia", "firm"), db => add_quote(edit db, "morning", "ana", 100)) == rule
+  expect broken_by("bia", db => db.quotes.remove(("morning", "ana"))) == rule
 }

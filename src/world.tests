@@ -1,17 +1,20 @@
 // The firm, the directory and the lawyers that most scenes start from.
-import calls { Edit, ExportCall }
+import calls { Edit, ExportCall, Seen }
 import time
 import server/scenarios { TestClient }
 import ../share/listing { Listing }
+import ./access { Posting }
 import ./account { joined, signed_in }
 import ./board
 import ./dossier
 import ./hearings { NewHearing, Terms }
 import ./profiles { in_campinas }
+import ./quotes
 import ./rows/hearing { CaseNotes, Parties }
 import ./rows/profile { OabNumber }
 import ./directory { BusinessName, CompanyDetails }
 import ./conflicts
+import ./rows/quote { Fee }
 
 // Signs the admin in, and lists two groups.
 pub fn open_firm() -> TestClient {
@@ -88,4 +91,15 @@ pub fn move_company(firm: TestClient, name: BusinessName, to_group: Str) {
   change =
     Edit.of(CompanyDetails { name, group_id: from.id }, CompanyDetails { name, group_id: to.id })
   _ = firm.send(Server.directory.update_company(company_id(firm, name), change))
+}
+
+// Quotes for a hearing, as it's posted now. Its listing is asked of the firm, so this can also try
+// one that the lawyer can't see.
+pub fn quoting(firm: TestClient, id: Str, fee: Fee) -> ExportCall<()> {
+  listing = firm.send(Server.dossier.get(id)).terms.listing
+  Server.quotes.send(Seen.of(Posting { id, listing }), fee, "")
+}
+
+pub fn fees_quoted(firm: TestClient, id: Str) -> List<Int> {
+  firm.send(Server.dossier.get(id)).quotes.map(quote => quote.fee)
 }

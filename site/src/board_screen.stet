@@ -7,11 +7,13 @@ import ../../share/places { Uf }
 import ../../src/board { Opening }
 import ../../src/conflicts
 import ../../src/profiles
+import ../../src/quotes
 import ./first_steps { ConflictsStep, DetailsStep }
 import ./layout { Shell }
-import ./parts { subject_line }
+import ./parts { reais, subject_line }
+import ./quote_form { QuoteDialog }
 
-type Scope = home | everywhere
+type Scope = home | everywhere | quoted
 
 view BoardScreen(edit scope: Scope = :home, edit search: Text = "") at "/board" in Shell {
   live details = await Server.profiles.mine()
@@ -56,6 +58,7 @@ view Board(openings: [Opening], home: Uf, edit scope: Scope, edit search: Text) 
         match choice {
           :home => "{home.title}"
           :everywhere => "All Brazil"
+          :quoted => "Quoted"
         }
         " "
         <span class="badge">"{@found.count(it => is_in(it, choice, home))}"</span>
@@ -65,7 +68,13 @@ view Board(openings: [Opening], home: Uf, edit scope: Scope, edit search: Text) 
   </div>
   <tabs.Panel id="scope" class="stack">
     if @shown.is_empty() {
-      <p class="empty">"There are no hearings here just now. New ones appear as they're posted."</p>
+      <p class="empty">
+        if @scope is :quoted {
+          "You have no quotes waiting for an answer."
+        } else {
+          "There are no hearings here just now. New ones appear as they're posted."
+        }
+      </p>
     }
     for day in @days key "{day}" {
       <Day day={day} openings={@shown.filter(it => it.posting.listing.day == day)}/>
@@ -82,6 +91,7 @@ fn is_in(opening: Opening, scope: Scope, home: Uf) -> Bool {
   match scope {
     :home => opening.posting.listing.uf == home
     :everywhere => true
+    :quoted => opening.quote is not none
   }
 }
 
@@ -96,9 +106,30 @@ view Day(day: time.Date, openings: [Opening]) {
 
 view OpeningRow(opening: Opening) {
   live listing = opening.posting.listing
+  live name = "{@listing.town}, {locale.date(@listing.day, :month_and_day)}, {@listing.hours()}"
+  var is_quoting = false
 
   <li>
     <span class="hours">{@listing.hours()}</span>
     <div><strong>{@listing.place()}</strong><small>{subject_line(@listing)}</small></div>
+    <div class="row">
+      if opening.quote is some(sent) {
+        <span class="badge success">"You quoted {reais(sent.fee)}"</span>
+        <button
+          class="ghost small"
+          aria-label="Withdraw from {@name}"
+          on.click={await Server.quotes.withdraw(opening.posting.id)}
+        >
+          "Withdraw"
+        </button>
+      }
+      verb = if opening.quote is none { "Quote" } else { "Requote" }
+      <button class="small" aria-label="{verb} for {@name}" on.click={@is_quoting = true}>
+        {verb}
+      </button>
+    </div>
+    if @is_quoting {
+      <QuoteDialog opening={opening} on.close={@is_quoting = false}/>
+    }
   </li>
 }

@@ -63,6 +63,11 @@ pub view TermsDialog(hearing: Dossier, groups: [ListedGroup], on.close) {
     >
       <ListingFields listing={edit @draft.listing}/>
       <PartiesField parties={edit @draft.parties} groups={groups}/>
+      if not hearing.quotes.is_empty() {
+        <p class="alert warning">
+          "Any change ends the quotes that you have. Lawyers can then quote again."
+        </p>
+      }
       <FormButtons label="Save" on.cancel={on.close()}/>
     </form>
   </Dialog>

@@ -4,6 +4,7 @@ import ../../src/dossier
 import ./hearing_forms { NotesDialog, TermsDialog }
 import ./layout { Shell }
 import ./parts { CaseCard, ListingHeading }
+import ./quote_list { QuoteList }
 
 type Editor = terms | notes
 
@@ -18,6 +19,7 @@ view HearingScreen(id: Text) at "/hearings/{id}" in Shell {
     <button on.click={@editor = :terms}>"Change"</button>
   </header>
   <div class="halves">
+    <QuoteList hearing={@hearing}/>
     <CaseCard parties={@hearing.parties} notes={@hearing.notes}>
       <button class="ghost small" on.click={@editor = :notes}>"Edit notes"</button>
     </CaseCard>

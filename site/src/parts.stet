@@ -5,6 +5,8 @@ import ../../share/listing { Listing }
 import ../../src/directory { Party }
 import ../../src/rows/hearing { CaseNotes }
 
+pub fn reais(amount: Int) -> Text { "R$ {amount.with_commas()}" }
+
 pub fn subject_line(listing: Listing) -> Text { "{listing.kind.title} · {listing.subject.title}" }
 
 pub view ListingHeading(listing: Listing) {

@@ -1,0 +1,35 @@
+// A lawyer's quotes. Each has at most one for a hearing.
+import calls { Seen }
+import server/backend { Now, User }
+import ./access { Posting }
+import ./rows/quote { Fee, Message, Quote }
+import ./state { State }
+
+// This replaces any earlier quote. `seen` keeps a lawyer from quoting for a day that has changed.
+export mutation send(
+  user: User,
+  edit db: State,
+  now: Now,
+  seen: Seen<Posting>,
+  fee: Fee,
+  message: Message,
+) {
+  lawyer = access.lawyer(user)
+  id = seen.value.id
+
+  // A hearing that's hidden by a conflict gets the same answer as one that doesn't exist.
+  posting = access.posting(db, lawyer, id, now)
+    else fail calls.not_found("That hearing is no longer on your board.")
+  seen.check_unchanged(posting)
+  db.quotes.put((id, lawyer.id), Quote { fee, message, sent_at: now })
+}
+
+export mutation withdraw(user: User, edit db: State, hearing_id: Text) {
+  lawyer = access.lawyer(user)
+  db.quotes.remove((hearing_id, lawyer.id))
+}
+
+// A quote is for a hearing as it was posted, so any change to that ends them all.
+pub fn close_all(edit db: State, hearing_id: Str) {
+  for key in db.quotes.all().under(hearing_id).keys() { db.quotes.remove(key) }
+}

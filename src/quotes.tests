@@ -1,0 +1,84 @@
+import test_tabs { css }
+import server/scenarios { wait }
+import ./account { joined }
+import ./main { play }
+import ./world { declare, fees_quoted, listing_at, open_firm, post, quoting, ready_lawyer, relist }
+
+with scenarios
+
+test "nobody quotes for a hearing that isn't on their board" {
+  play(() => {
+    (firm, ana, bia) = (open_firm(), ready_lawyer("ana", 1), ready_lawyer("bia", 2))
+    id = post(firm, listing_at(1, "07:00"))
+    gone = "That hearing is no longer on your board."
+    declare(ana, "Cartão Águia")
+    expect ana.send(quoting(firm, id, 200)) fails e and e.message == gone
+    expect joined("new").send(quoting(firm, id, 200)) fails e and e.message == gone
+    expect firm.send(quoting(firm, id, 200)) fails e and e.kind is :forbidden
+    wait(1h)
+    expect bia.send(quoting(firm, id, 200)) fails e and e.message == gone
+  })
+}
+
+test "moving a hearing ends its quotes, and refuses one for the old day" {
+  play(() => {
+    (firm, ana) = (open_firm(), ready_lawyer("ana", 1))
+    (id, other) = (post(firm, listing_at(2, "09:00")), post(firm, listing_at(4, "09:00")))
+    for_old_day = quoting(firm, id, 200)
+    ana.send(for_old_day)
+    ana.send(quoting(firm, other, 300))
+    relist(firm, id, listing_at(2, "09:00"))
+    expect fees_quoted(firm, id) == [200]
+
+    relist(firm, id, listing_at(3, "09:00"))
+    expect ana.send(for_old_day) fails e and e.code == "changed_elsewhere"
+    expect fees_quoted(firm, id).is_empty() and fees_quoted(firm, other) == [300]
+  })
+}
+
+// ## Through the page
+
+test "a lawyer quotes, requotes and withdraws, and the firm sees the cheapest first"
+    with test_tabs {
+  play(() => {
+    firm = open_firm()
+    id = post(firm, listing_at(2, "09:00"))
+    ready_lawyer("bia", 2).send(quoting(firm, id, 300))
+    tab = ready_lawyer("ana", 1).open_tab("/board")
+    tab.click("Quote for Campinas, Mar 2, 09:00–10:00")
+    tab.type("Your fee, in whole reais", "1200")
+    tab.type("Message (optional)", "I know this court.")
+    tab.click("Send quote")
+    expect tab.texts(css(".agenda .badge")) == ["You quoted R$ 1,200"]
+    expect tab.texts(css("[role=tab] .badge")) == ["1", "1", "1"]
+
+    office = firm.open_tab("/hearings/{id}")
+    expect office.texts(css(".quotes :is(strong, .fee, q)"))
+      == ["bia", "R$ 300", "ana", "R$ 1,200", "I know this court."]
+    expect office.is_visible("OAB/SP 2 · Campinas")
+
+    tab.click("Requote for Campinas, Mar 2, 09:00–10:00")
+    tab.type("Your fee, in whole reais", "250")
+    tab.click("Send quote")
+    expect fees_quoted(firm, id) == [250, 300]
+    tab.click("Withdraw from Campinas, Mar 2, 09:00–10:00")
+    expect fees_quoted(firm, id) == [300]
+    expect tab.texts(css("[role=tab] .badge")) == ["1", "1", "0"]
+  })
+}
+
+test "a fee that isn't a whole number of reais is refused, and not misread" with test_tabs {
+  play(() => {
+    firm = open_firm()
+    id = post(firm, listing_at(2, "09:00"))
+    tab = ready_lawyer("ana", 1).open_tab("/board")
+    tab.click("Quote for Campinas, Mar 2, 09:00–10:00")
+    for typed in ["0", "1.200", "1.000", "250,50", "250,00", "50001"] {
+      tab.type("Your fee, in whole reais", typed)
+      tab.click("Send quote")
+      expect fees_quoted(firm, id).is_empty()
+    }
+
+    expect tab.is_visible("Enter a fee of 1 to 50,000 whole reais.")
+  })
+}
