@@ -79,3 +79,4 @@ fieldset[name=code] { display: contents }
 .lawyer > div { flex: 1; min-width: 0 }
 .lawyer small { display: block; color: var(--muted-foreground) }
 .fee { font-size: 1.125rem; font-weight: 600; font-variant-numeric: tabular-nums; white-space: nowrap }
+.quotes button { justify-self: end }

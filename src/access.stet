@@ -58,9 +58,20 @@ pub fn own_quote(db: State, lawyer: Lawyer, hearing_id: Str) -> Quote? {
   db.quotes.get((hearing_id, lawyer.id))
 }
 
+pub fn is_free_for(db: State, lawyer: Lawyer, posted: Posting) -> Bool {
+  db.hearings.get(posted.id) is some(found) and screening.is_free(db, lawyer.id, found.span)
+}
+
 // There's nothing to check a hearing against until a lawyer has confirmed their conflicts.
 fn is_ready(db: State, lawyer: Lawyer) -> Bool {
   db.profiles.has(lawyer.id) and own_conflicts(db, lawyer).confirmed_at is not none
+}
+
+// ## A lawyer's own hearings
+
+pub fn own_hearing(db: State, lawyer: Lawyer, id: Str) -> Hearing? {
+  found = try db.hearings.get(id)
+  if found.engagement()?.lawyer_id == lawyer.id { found } else { none }
 }
 
 // ## The firm
@@ -81,6 +92,10 @@ pub fn standing_quotes(db: State, staff: Staff, hearing_id: Str) -> List<(Text, 
   parties = hearing(db, staff, hearing_id).parties
   sent = db.quotes.all().under(hearing_id).map(row => (row.key().1, row.value()))
   sent.filter(((lawyer_id, _)) => not has_conflict(db, lawyer_id, parties))
+}
+
+pub fn hearings_of(db: State, _staff: Staff, lawyer_id: Str) -> List<Hearing> {
+  db.hearings.all_with_key(it => it.lawyer, lawyer_id).values()
 }
 
 pub fn profile_for_firm(db: State, _staff: Staff, lawyer_id: Str) -> Profile {

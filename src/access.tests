@@ -64,6 +64,7 @@ fn set_up_users(name: Str) -> Customer {
       "/_calls/directory/* except /_calls/directory/list",
       "/_calls/hearings/*",
       "/_calls/dossier/*",
+      "/_calls/hiring/*",
     ],
     refused: [(signed_out, "/_calls/account/me"), (clerk, only_for_admins)],
     leavers: [(leaver, admin.new_call(Server.people.set_disabled(leaver_id, true)))],

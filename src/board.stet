@@ -4,13 +4,14 @@ import ./access { Posting }
 import ./state { State }
 
 pub data OwnQuote { fee: Int, message: Text }
-pub data Opening { posting: Posting, quote: OwnQuote? }
+pub data Opening { posting: Posting, quote: OwnQuote?, is_free: Bool }
 
 // The soonest comes first.
 export query list(user: User, db: State, now: Now) -> List<Opening> {
   lawyer = access.lawyer(user)
   access.postings(db, lawyer, now).map(posting => Opening {
     posting,
+    is_free: access.is_free_for(db, lawyer, posting),
     quote: access.own_quote(db, lawyer, posting.id)
       .map(it => OwnQuote { fee: it.fee, message: it.message }),
   })

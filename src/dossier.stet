@@ -1,14 +1,27 @@
 // All that the firm knows about one hearing.
 import server/backend { Staff }
+import ../share/listing { Listing }
 import ./access
 import ./account
 import ./directory { Party }
 import ./hearings { Terms }
-import ./rows/hearing { CaseNotes }
+import ./rows/hearing { CaseNotes, Hearing }
+import ./screening
 import ./state { State }
 
 pub data LawyerCard { name: Text, registration: Text, town: Text, phone: Text, joined_at: Moment }
-pub data ListedQuote { key lawyer_id: Text, lawyer: LawyerCard, fee: Int, message: Text }
+
+// `same_day` has the lawyer's other hearings that day, so that a coordinator can allow for travel.
+pub data ListedQuote {
+  key lawyer_id: Text,
+  lawyer: LawyerCard,
+  fee: Int,
+  message: Text,
+  is_free: Bool,
+  same_day: List<Listing>,
+}
+
+pub data HiredLawyer { lawyer: LawyerCard, fee: Int }
 
 pub data Dossier {
   id: Text,
@@ -16,6 +29,7 @@ pub data Dossier {
   parties: List<Party>,
   notes: CaseNotes,
   quotes: List<ListedQuote>,
+  hired: HiredLawyer?,
 }
 
 export query get(staff: Staff, db: State, id: Text) -> Dossier {
@@ -25,12 +39,14 @@ export query get(staff: Staff, db: State, id: Text) -> Dossier {
     terms: hearings.terms_of(hearing),
     parties: directory.parties(db, hearing.parties),
     notes: access.file_for_firm(db, staff, id).notes,
-    quotes: listed_quotes(db, staff, id),
+    quotes: listed_quotes(db, staff, id, hearing),
+    hired: hearing.engagement()
+      .map(it => HiredLawyer { lawyer: lawyer_card(db, staff, it.lawyer_id), fee: it.fee }),
   }
 }
 
 // The cheapest comes first, and of two that are equal, the earlier.
-fn listed_quotes(db: State, staff: Staff, id: Str) -> List<ListedQuote> {
+fn listed_quotes(db: State, staff: Staff, id: Str, hearing: Hearing) -> List<ListedQuote> {
   standing =
     access.standing_quotes(db, staff, id).sorted_by(((_, quote)) => (quote.fee, quote.sent_at))
   standing.map(((lawyer_id, quote)) => ListedQuote {
@@ -38,6 +54,11 @@ fn listed_quotes(db: State, staff: Staff, id: Str) -> List<ListedQuote> {
     lawyer: lawyer_card(db, staff, lawyer_id),
     fee: quote.fee,
     message: quote.message,
+    is_free: screening.is_free(db, lawyer_id, hearing.span),
+    same_day: access.hearings_of(db, staff, lawyer_id)
+      .sorted_by(other => other.span.starts)
+      .map(other => other.listing)
+      .filter(other => other.day == hearing.listing.day),
   })
 }
 

@@ -33,6 +33,12 @@ export mutation change_terms(
   saved = access.hearing(db, staff, id)
   terms = change.over(terms_of(saved))
   if terms == terms_of(saved) { return terms }
+  if saved.stage is not :open {
+    fail calls.invalid(
+      "Only a hearing that has no lawyer can be changed. Release its lawyer first."
+    )
+  }
+
   span = checked_span(db, terms, now)
   db.hearings.put(id, Hearing { ..saved, listing: terms.listing, span, parties: terms.parties })
   quotes.close_all(edit db, id)

@@ -1,7 +1,7 @@
 // A lawyer's quotes. Each has at most one for a hearing.
 import calls { Seen }
 import server/backend { Now, User }
-import ./access { Posting }
+import ./access { Lawyer, Posting }
 import ./rows/quote { Fee, Message, Quote }
 import ./state { State }
 
@@ -16,17 +16,30 @@ export mutation send(
 ) {
   lawyer = access.lawyer(user)
   id = seen.value.id
+  check_not_accepted(db, lawyer, id)
 
   // A hearing that's hidden by a conflict gets the same answer as one that doesn't exist.
   posting = access.posting(db, lawyer, id, now)
     else fail calls.not_found("That hearing is no longer on your board.")
   seen.check_unchanged(posting)
+  if not access.is_free_for(db, lawyer, posting) {
+    fail calls.invalid("You're hired for another hearing at that time.")
+  }
+
   db.quotes.put((id, lawyer.id), Quote { fee, message, sent_at: now })
 }
 
 export mutation withdraw(user: User, edit db: State, hearing_id: Text) {
   lawyer = access.lawyer(user)
+  check_not_accepted(db, lawyer, hearing_id)
   db.quotes.remove((hearing_id, lawyer.id))
+}
+
+// A lawyer who is a moment too late mustn't go away thinking that they're free.
+fn check_not_accepted(db: State, lawyer: Lawyer, hearing_id: Str) {
+  if access.own_hearing(db, lawyer, hearing_id) is not none {
+    fail calls.invalid("The firm has already accepted your quote. It's under My hearings.")
+  }
 }
 
 // A quote is for a hearing as it was posted, so any change to that ends them all.

@@ -8,6 +8,7 @@ import ./conflicts
 import ./directory
 import ./dossier
 import ./hearings
+import ./hiring
 import ./people
 import ./profiles
 import ./quotes
@@ -29,6 +30,7 @@ pub fn add(edit router: backend.Router) {
   directory.add_routes(edit router)
   dossier.add_routes(edit router)
   hearings.add_routes(edit router)
+  hiring.add_routes(edit router)
   people.add_routes(edit router)
   profiles.add_routes(edit router)
   quotes.add_routes(edit router)

@@ -8,6 +8,15 @@ import ./rows/company { name_key }
 // A hearing is under way at `starts`, and over at `ends`.
 pub data Span { starts: Moment, ends: Moment } where starts < ends
 
+pub fn Span.overlaps(self, other: Span) -> Bool {
+  // Two hearings overlap just if there's a moment at which both are under way.
+  claim result == (any moment: Moment {
+    @starts <= moment < @ends and other.starts <= moment < other.ends
+  })
+
+  @starts < other.ends and other.starts < @ends
+}
+
 pub fn span_of(listing: Listing) -> Span {
   clock = tzdata.load(zone_name(listing.town, listing.uf)) else panic("tzdata has all of Brazil")
   starts = match clock.to_moment(zone.LocalTime { date: listing.day, time: listing.start }) {

@@ -1,5 +1,6 @@
-// The conflict check.
+// The two checks that decide whether a lawyer may take a hearing: conflicts, and their diary.
 import server/private_rows
+import ./schedule { Span }
 import ./state { State }
 
 // Whether a lawyer has listed a company from the group of any of these. Groups are looked up each
@@ -23,4 +24,13 @@ fn group_of(db: State, company_id: Str) -> Text? { db.companies.get(company_id)?
 spec fn declared_by(db: State, lawyer_id: Str) -> [Text] {
   stored = db.conflicts.row(lawyer_id) else return []
   stored.read(private_rows.read_as(stored.owner))?.company_ids else []
+}
+
+// Whether a lawyer has no hearing during `span`, other than the one whose id is `apart_from`.
+pub fn is_free(db: State, lawyer_id: Str, span: Span, apart_from: Str = "") -> Bool {
+  for row in db.hearings.all_with_key(it => it.lawyer, lawyer_id) {
+    if row.key() != apart_from and row.value().span.overlaps(span) { return false }
+  }
+
+  true
 }

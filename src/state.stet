@@ -10,6 +10,7 @@ import ./rows/conflict_list { ConflictList }
 import ./rows/hearing { CaseFile, Hearing, HearingIndexes }
 import ./rows/profile { Profile, ProfileIndexes }
 import ./rows/quote { Quote, QuoteIndexes }
+import ./rules
 
 // A form shows the message that follows each `where`.
 pub type UserName = Text
@@ -96,11 +97,31 @@ pub State is saved_state.Stored {
 
     kept_quotes = tx.keeps_rule("nobody quotes in someone else's name", only_own_quotes)
     proved require kept_quotes
+
+    as_quoted = hearings.all_changes(before.hearings, (id, was, hearing) => {
+      rules.is_hired_as_quoted(before, id, was, hearing, tx.now)
+    })
+
+    kept_as_quoted =
+      tx.keeps_rule("an open hearing is filled in time, at the quoted fee", as_quoted)
+    proved require kept_as_quoted
+
+    screened = hearings.all_changes(before.hearings, (_, was, hearing) => {
+      rules.is_hired_without_conflict(before, was, hearing)
+    })
+
+    kept_screened = tx.keeps_rule("nobody is hired against a conflict", screened)
+    proved require kept_screened
+
+    same_terms =
+      hearings.all_changes(before.hearings, (_, was, hearing) => rules.keeps_terms(was, hearing))
+    kept_terms = tx.keeps_rule("a hearing doesn't change under its lawyer", same_terms)
+    proved require kept_terms
   }
 
   // These are also tested on all the rows that a new release starts with.
   fn invariants(before: State, after: State, edit checks: saved_state.Checks) {
-    State { groups, companies, .. } = after
+    State { groups, companies, hearings, .. } = after
 
     groups_exist = companies.all_new_values(
       before.companies,
@@ -112,5 +133,12 @@ pub State is saved_state.Stored {
       })
 
     checks.guard_rule("every company is in a group", groups_exist)
+
+    booked_once = hearings.all_changes(before.hearings, (id, was, hearing) => {
+      rules.is_booked_once(after, id, was, hearing)
+    })
+
+    kept_booked_once = checks.keeps_rule("nobody is hired for hearings that overlap", booked_once)
+    proved require kept_booked_once
   }
 }

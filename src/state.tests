@@ -1,6 +1,7 @@
 // These tests break each rule on purpose. The mutations never do, so nothing else would notice if
 // a rule were weakened or removed.
 import ./profiles { in_campinas }
+import ./rows/hearing { Engagement, Stage }
 import ./rows/quote { Fee }
 import ./schedule
 import ./world { listing_at, usual_notes }
@@ -41,11 +42,28 @@ fn declare(edit db: State, lawyer_id: Str, company_id: Str) {
   db.conflicts.put(lawyer_id, Private(lawyer_id, ConflictList { company_ids: [company_id] }))
 }
 
+fn set_stage(edit db: State, id: Str, stage: Stage) {
+  _ = db.hearings.update(id, hearing => { hearing.stage = stage })
+}
+
+const ana_at_250 = Engagement { lawyer_id: "ana", fee: 250 }
+
+fn with_ana_hired() -> State {
+  var db = sample()
+  set_stage(edit db, "morning", :hired(ana_at_250))
+  db
+}
+
 // Returns the name of the rule that this edit breaks, or "" if it's allowed. The user "firm" is a
 // coordinator, and any other is a lawyer.
-fn broken_by(user_id: Str, before: State = sample(), make_edit: fn(edit State)) -> Text {
+fn broken_by(
+  user_id: Str,
+  before: State = sample(),
+  now: Moment = Moment.epoch(),
+  make_edit: fn(edit State),
+) -> Text {
   role: Role = if user_id == "firm" { :coordinator } else { :lawyer }
-  var after = copy before, tx = saved_state.fake_tx(user_id, Moment.epoch(), role.rank())
+  var after = copy before, tx = saved_state.fake_tx(user_id, now, role.rank())
   make_edit(edit after)
   saved_state.run_rules(before, after, edit tx)
   if tx.broken_rule is some(rule) { "{rule.text()}" } else { "" }
@@ -103,4 +121,45 @@ test "nobody quotes in someone else's name" {
   expect broken_by("ana", db => add_quote(edit db, "morning", "ana", 100)) == ""
   expect broken_by(each("bia", "firm"), db => add_quote(edit db, "morning", "ana", 100)) == rule
   expect broken_by("bia", db => db.quotes.remove(("morning", "ana"))) == rule
+}
+
+test "an open hearing is filled in time, at the quoted fee" {
+  rule = "an open hearing is filled in time, at the quoted fee"
+  expect broken_by("firm", db => set_stage(edit db, "morning", :hired(ana_at_250))) == ""
+  unquoted =
+    each(Engagement { lawyer_id: "ana", fee: 249 }, Engagement { lawyer_id: "bia", fee: 250 })
+  expect broken_by("firm", db => set_stage(edit db, "morning", :hired(unquoted))) == rule
+
+  var taken = with_ana_hired()
+  add_quote(edit taken, "morning", unquoted.lawyer_id, unquoted.fee)
+  expect broken_by("firm", taken, db => set_stage(edit db, "morning", :hired(unquoted))) == rule
+  expect broken_by(
+    "firm",
+    now: hearing_at("09:00").span.starts,
+    db => set_stage(edit db, "morning", :hired(ana_at_250)),
+  ) == rule
+}
+
+test "nobody is hired against a conflict" {
+  (company, rule) = each(("airline", ""), ("card", "nobody is hired against a conflict"))
+  var before = sample()
+  declare(edit before, "ana", company)
+  expect broken_by("firm", before, db => set_stage(edit db, "morning", :hired(ana_at_250))) == rule
+}
+
+test "a hearing doesn't change under its lawyer" {
+  changed = each(hearing_at("11:00"), Hearing { ..hearing_at("09:00"), parties: ["airline"] })
+  expect broken_by("firm", with_ana_hired(), db => db.hearings.put("morning", Hearing {
+    ..changed,
+    stage: :hired(ana_at_250),
+  })) == "a hearing doesn't change under its lawyer"
+}
+
+test "nobody is hired for hearings that overlap" {
+  start = each("08:00", "08:01", "09:00", "09:59", "10:00")
+  var before = with_ana_hired()
+  before.hearings.put("second", hearing_at(start))
+  add_quote(edit before, "second", "ana", 250)
+  expect broken_by("firm", before, db => set_stage(edit db, "second", :hired(ana_at_250)))
+    == if start is "08:00" | "10:00" { "" } else { "nobody is hired for hearings that overlap" }
 }

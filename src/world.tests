@@ -8,6 +8,7 @@ import ./account { joined, signed_in }
 import ./board
 import ./dossier
 import ./hearings { NewHearing, Terms }
+import ./hiring { Offer }
 import ./profiles { in_campinas }
 import ./quotes
 import ./rows/hearing { CaseNotes, Parties }
@@ -102,4 +103,26 @@ pub fn quoting(firm: TestClient, id: Str, fee: Fee) -> ExportCall<()> {
 
 pub fn fees_quoted(firm: TestClient, id: Str) -> List<Int> {
   firm.send(Server.dossier.get(id)).quotes.map(quote => quote.fee)
+}
+
+// Accepts the cheapest quote, as the firm sees it now.
+pub fn accepting(firm: TestClient, id: Str) -> ExportCall<()> {
+  file = firm.send(Server.dossier.get(id))
+  quote = file.quotes[0]
+  Server.hiring.accept(Seen.of(Offer {
+    hearing_id: id,
+    terms: file.terms,
+    lawyer_id: quote.lawyer_id,
+    fee: quote.fee,
+  }))
+}
+
+pub fn hire(firm: TestClient, lawyer: TestClient, id: Str, fee: Fee = 250) {
+  lawyer.send(quoting(firm, id, fee))
+  firm.send(accepting(firm, id))
+}
+
+// The name of a hearing's lawyer, or "" if it has none.
+pub fn lawyer_for(firm: TestClient, id: Str) -> Text {
+  firm.send(Server.dossier.get(id)).hired?.lawyer.name else ""
 }

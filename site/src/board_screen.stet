@@ -123,10 +123,14 @@ view OpeningRow(opening: Opening) {
           "Withdraw"
         </button>
       }
-      verb = if opening.quote is none { "Quote" } else { "Requote" }
-      <button class="small" aria-label="{verb} for {@name}" on.click={@is_quoting = true}>
-        {verb}
-      </button>
+      if not opening.is_free {
+        <span class="badge warning">"You're hired at that time"</span>
+      } else {
+        verb = if opening.quote is none { "Quote" } else { "Requote" }
+        <button class="small" aria-label="{verb} for {@name}" on.click={@is_quoting = true}>
+          {verb}
+        </button>
+      }
     </div>
     if @is_quoting {
       <QuoteDialog opening={opening} on.close={@is_quoting = false}/>

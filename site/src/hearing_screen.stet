@@ -2,6 +2,7 @@
 import ../../src/directory
 import ../../src/dossier
 import ./hearing_forms { NotesDialog, TermsDialog }
+import ./hired_card { HiredCard }
 import ./layout { Shell }
 import ./parts { CaseCard, ListingHeading }
 import ./quote_list { QuoteList }
@@ -16,10 +17,14 @@ view HearingScreen(id: Text) at "/hearings/{id}" in Shell {
   <title>{@hearing.terms.listing.place()}</title>
   <header>
     <ListingHeading listing={@hearing.terms.listing}/>
-    <button on.click={@editor = :terms}>"Change"</button>
+    if @hearing.hired is none { <button on.click={@editor = :terms}>"Change"</button> }
   </header>
   <div class="halves">
-    <QuoteList hearing={@hearing}/>
+    if @hearing.hired is some(hired) {
+      <HiredCard hired={hired}/>
+    } else {
+      <QuoteList hearing={@hearing}/>
+    }
     <CaseCard parties={@hearing.parties} notes={@hearing.notes}>
       <button class="ghost small" on.click={@editor = :notes}>"Edit notes"</button>
     </CaseCard>

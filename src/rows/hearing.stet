@@ -2,6 +2,7 @@
 import server/store
 import ../../share/listing { Listing }
 import ../schedule { Span }
+import ./quote { Fee }
 
 // The ids of the companies that a case involves.
 pub type Parties = List<Text> where 1 <= it.size <= 20, "Choose from 1 to 20 companies."
@@ -16,17 +17,27 @@ pub data CaseNotes { case_number: Line, court: Line, instructions: Prose }
 
 pub data CaseFile { notes: CaseNotes, updated_at: Moment }
 
-pub type Stage = open
+pub data Engagement { lawyer_id: Text, fee: Fee }
+
+pub type Stage = open | hired(Engagement)
 
 pub data Hearing { listing: Listing, span: Span, parties: Parties, stage: Stage, posted_by: Text }
+
+pub fn Hearing.engagement(self) -> Engagement? {
+  match @stage {
+    :hired(engagement) => engagement
+    :open => none
+  }
+}
 
 pub fn Hearing.has_begun(self, now: Moment) -> Bool { now >= @span.starts }
 
 // `open` has the hearings that have no lawyer, by when they start.
-pub data HearingIndexes { open: store.Index<Moment> }
+pub data HearingIndexes { open: store.Index<Moment>, lawyer: store.Index<Text> }
 
 pub HearingIndexes is store.Indexes<Text, Hearing> {
   fn add_keys(edit self, _id: Text, hearing: Hearing) {
     if hearing.stage is :open { @open.add(hearing.span.starts) }
+    if hearing.engagement() is some(engagement) { @lawyer.add(engagement.lawyer_id) }
   }
 }

@@ -1,0 +1,119 @@
+import tasks
+import test_tabs { css }
+import server/scenarios { wait }
+import ../share/listing { Listing }
+import ./main { play }
+import ./people { invited }
+import ./world {
+  accepting, board_of, declare, hire, lawyer_for, listing_at, move_company, open_firm, post,
+  quoting, ready_lawyer, relist,
+}
+
+with scenarios
+
+test "a quote that was fine when it was sent is checked again at acceptance" {
+  play(() => {
+    (firm, ana) = (open_firm(), ready_lawyer("ana", 1))
+    id = post(firm, listing_at(2, "09:00"), "Banco Águia")
+    declare(ana, "Voa Milhas")
+    ana.send(quoting(firm, id, 250))
+    from_old_screen = accepting(firm, id)
+    match each("declared", "bought", "withdrawn") {
+      "declared" => declare(ana, "Cartão Águia")
+      "bought" => move_company(firm, "Voa Milhas", "Grupo Águia")
+      else => ana.send(Server.quotes.withdraw(id))
+    }
+
+    expect firm.send(from_old_screen) fails e and e.message == "That quote no longer stands."
+    expect lawyer_for(firm, id) == ""
+  })
+}
+
+test "a quote isn't accepted at a fee that has changed, by a lawyer, or too late" {
+  play(() => {
+    (firm, ana) = (open_firm(), ready_lawyer("ana", 1))
+    id = post(firm, listing_at(1, "07:00"))
+    ana.send(quoting(firm, id, 80))
+    at_80 = accepting(firm, id)
+    ana.send(quoting(firm, id, 8000))
+    expect firm.send(at_80) fails e and e.code == "changed_elsewhere"
+    expect ana.send(accepting(firm, id)) fails e and e.kind is :forbidden
+    wait(1h)
+    expect firm.send(accepting(firm, id)) fails e and e.message == "This hearing has already begun."
+  })
+}
+
+test "hearings overlap by the real time, and not by what their courts' clocks show" {
+  play(() => {
+    (firm, ana) = (open_firm(), ready_lawyer("ana", 1))
+    hire(firm, ana, post(firm, listing_at(2, "09:00")))
+    at_eight = post(firm, Listing { ..listing_at(2, "08:00"), town: "Cuiabá", uf: :mt })
+    at_nine = post(firm, Listing { ..listing_at(2, "09:00"), town: "Cuiabá", uf: :mt })
+    expect hire(firm, ana, at_eight) fails e
+      and e.message == "You're hired for another hearing at that time."
+    hire(firm, ana, at_nine)
+  })
+}
+
+test "two coordinators race to hire one lawyer for overlapping hearings, and one wins" {
+  play(() => {
+    simulate(only: [], () => {
+      (firm, ana) = (open_firm(), ready_lawyer("ana", 1))
+      coordinators = [copy firm, invited("carla", :coordinator).0]
+      ids = ["09:00", "09:30"].map(start => post(firm, listing_at(2, start)))
+      for id in ids { ana.send(quoting(firm, id, 250)) }
+      presses = ids.map(id => accepting(firm, id))
+      replies = tasks.map_index(2, i => coordinators[i].post_call(presses[i]))
+      expect replies.count(reply => reply.status() == 200) == 1
+      expect replies.count(reply => reply.contains("another hearing at the same time")) == 1
+      expect ids.count(id => lawyer_for(firm, id) == "ana") == 1
+    })
+  })
+}
+
+test "a hearing that has a lawyer leaves the board, and can't be filled again or moved" {
+  play(() => {
+    (firm, ana, bia) = (open_firm(), ready_lawyer("ana", 1), ready_lawyer("bia", 2))
+    id = post(firm, listing_at(2, "09:00"))
+    bia.send(quoting(firm, id, 300))
+    accepting_bia = accepting(firm, id)
+    hire(firm, ana, id, 250)
+
+    expect board_of(bia).is_empty()
+    expect firm.send(accepting_bia) fails e
+      and e.message == "This hearing no longer needs a lawyer."
+    expect relist(firm, id, listing_at(3, "09:00")) fails e
+      and e.message.contains("Release its lawyer first")
+    expect ana.send(Server.quotes.withdraw(id)) fails e and e.message.contains("already accepted")
+    expect lawyer_for(firm, id) == "ana"
+  })
+}
+
+// ## Through the page
+
+test "a coordinator sees each lawyer's day, and hires one, though the reply is lost"
+    with test_tabs {
+  play(() => {
+    (firm, ana, bia) = (open_firm(), ready_lawyer("ana", 1), ready_lawyer("bia", 2))
+    id = post(firm, listing_at(2, "09:00"))
+    ana.send(quoting(firm, id, 200))
+    bia.send(quoting(firm, id, 300))
+    hire(firm, ana, post(firm, listing_at(2, "09:30")))
+    hire(firm, bia, post(firm, Listing { ..listing_at(2, "10:00"), town: "Santos" }))
+    hire(firm, bia, post(firm, listing_at(3, "09:00")))
+    expect ana.open_tab("/board").is_visible("You're hired at that time")
+
+    tab = firm.open_tab("/hearings/{id}")
+    expect tab.texts(css(".quotes .alert")) == [
+      "Already hired at that time: Campinas 09:30–10:30",
+      "Also hired that day: Santos 10:00–11:00",
+    ]
+    expect tab.is_disabled("Accept ana's quote")
+    tab.click("Accept bia's quote")
+    tab.set_network(:lost_reply(1))
+    tab.click("Hire")
+    wait(45s)
+    expect tab.texts(css(".hired :is(strong, .fee)")) == ["bia", "R$ 300"]
+    expect not tab.has_text(css("body"), "no longer needs")
+  })
+}

@@ -1,0 +1,42 @@
+// The longer of the rules that every change has to keep. `State.rules` applies each of these to the
+// hearings that changed. `was` is none for a new hearing.
+import ./rows/hearing { Hearing }
+import ./screening { has_conflict, is_free }
+import ./state { State }
+
+pub fn is_hired_as_quoted(
+  before: State,
+  id: Str,
+  was: Hearing?,
+  hearing: Hearing?,
+  now: Moment,
+) -> Bool {
+  hired = hearing else return true
+  engagement = hired.engagement() else return true
+  if was?.engagement() == engagement { return true }
+
+  was?.stage is some(:open)
+    and now < hired.span.starts
+    and before.quotes.get((id, engagement.lawyer_id))?.fee == engagement.fee
+}
+
+pub fn is_hired_without_conflict(before: State, was: Hearing?, hearing: Hearing?) -> Bool {
+  hired = hearing else return true
+  engagement = hired.engagement() else return true
+  was?.engagement() == engagement or not has_conflict(before, engagement.lawyer_id, hired.parties)
+}
+
+pub fn keeps_terms(was: Hearing?, hearing: Hearing?) -> Bool {
+  (some(earlier), some(later)) = (was, hearing) else return was is none
+  later.engagement() is none
+    or (later.listing == earlier.listing
+      and later.span == earlier.span
+      and later.parties == earlier.parties)
+}
+
+pub fn is_booked_once(after: State, id: Str, was: Hearing?, hearing: Hearing?) -> Bool {
+  hired = hearing else return true
+  engagement = hired.engagement() else return true
+  (was?.engagement() == engagement and was?.span == hired.span)
+    or is_free(after, engagement.lawyer_id, hired.span, apart_from: id)
+}
