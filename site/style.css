@@ -80,3 +80,11 @@ fieldset[name=code] { display: contents }
 .lawyer small { display: block; color: var(--muted-foreground) }
 .fee { font-size: 1.125rem; font-weight: 600; font-variant-numeric: tabular-nums; white-space: nowrap }
 .quotes button { justify-self: end }
+
+/* ## A lawyer's hearings */
+
+.agenda > li:has(> a) { padding: 0 }
+.agenda > li > a { display: flex; flex: 1; flex-wrap: wrap; align-items: center; gap: 0.5rem 1.25rem; padding: 0.875rem 1.25rem; color: inherit; text-decoration: none }
+.agenda > li > a:hover { background: var(--muted) }
+.agenda > li > a > div { flex: 1 1 11rem; min-width: 0 }
+.agenda .when { min-width: 7.5rem }

@@ -74,6 +74,24 @@ pub fn own_hearing(db: State, lawyer: Lawyer, id: Str) -> Hearing? {
   if found.engagement()?.lawyer_id == lawyer.id { found } else { none }
 }
 
+pub fn own_hearings(db: State, lawyer: Lawyer) -> List<(Text, Hearing)> {
+  db.hearings.all_with_key(it => it.lawyer, lawyer.id).map(row => (row.key(), row.value()))
+}
+
+// This is the only way for a lawyer to see case notes.
+pub fn file_for_lawyer(db: State, lawyer: Lawyer, id: Str) -> CaseFile? {
+  claim (result is not none)
+    == (db.hearings.row(id) is some(saved)
+      and saved.stage is :hired(engagement)
+      and engagement.lawyer_id == lawyer.id
+      and not has_conflict(db, lawyer.id, saved.parties))
+
+  own = try own_hearing(db, lawyer, id)
+  if own.stage is not :hired(_) or has_conflict(db, lawyer.id, own.parties) { return none }
+  stored = db.case_files.get(id) else panic("a hearing is posted with its file")
+  stored.read(private_rows.read_as(id)) else panic("a file is saved under its hearing's id")
+}
+
 // ## The firm
 
 pub fn hearing(db: State, _staff: Staff, id: Str) -> Hearing {

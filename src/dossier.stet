@@ -1,6 +1,7 @@
 // All that the firm knows about one hearing.
-import server/backend { Staff }
+import server/backend { Now, Staff }
 import ../share/listing { Listing }
+import ../share/phase { Phase }
 import ./access
 import ./account
 import ./directory { Party }
@@ -25,6 +26,7 @@ pub data HiredLawyer { lawyer: LawyerCard, fee: Int }
 
 pub data Dossier {
   id: Text,
+  phase: Phase,
   terms: Terms,
   parties: List<Party>,
   notes: CaseNotes,
@@ -32,10 +34,11 @@ pub data Dossier {
   hired: HiredLawyer?,
 }
 
-export query get(staff: Staff, db: State, id: Text) -> Dossier {
+export query get(staff: Staff, db: State, now: Now, id: Text) -> Dossier {
   hearing = access.hearing(db, staff, id)
   Dossier {
     id,
+    phase: hearing.phase(now),
     terms: hearings.terms_of(hearing),
     parties: directory.parties(db, hearing.parties),
     notes: access.file_for_firm(db, staff, id).notes,

@@ -76,7 +76,7 @@ test "a coordinator posts a hearing, moves it and edits its notes" with test_tab
     tab.type("Companies involved", "milhas")
     tab.click(css("[role=option]"))
     tab.click("Post hearing")
-    expect tab.texts(css("hgroup > *")) == [
+    expect tab.texts(css("hgroup :is(h1, p)")) == [
       "Manaus, AM",
       "Thursday, March 4, 2027, 14:30–15:15 local time",
       "Conciliation · Flights and baggage",

@@ -22,6 +22,7 @@ import ./state { database }
 claim never uses private_rows.read_as except [
   access.own_conflicts,
   access.file_for_firm,
+  access.file_for_lawyer,
   screening.has_conflict,
 ]
 

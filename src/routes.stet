@@ -4,6 +4,7 @@ import server/http
 import ./account
 import ./account_mail
 import ./board
+import ./cases
 import ./conflicts
 import ./directory
 import ./dossier
@@ -26,6 +27,7 @@ pub fn config() -> http.Config {
 pub fn add(edit router: backend.Router) {
   account.add_routes(edit router)
   board.add_routes(edit router)
+  cases.add_routes(edit router)
   conflicts.add_routes(edit router)
   directory.add_routes(edit router)
   dossier.add_routes(edit router)

@@ -2,6 +2,8 @@
 import calls { CallError }
 import site
 import ./board_screen
+import ./case_screen
+import ./cases_screen
 import ./conflicts_screen
 import ./hearing_forms
 import ./hearing_screen

@@ -16,7 +16,7 @@ view HearingScreen(id: Text) at "/hearings/{id}" in Shell {
 
   <title>{@hearing.terms.listing.place()}</title>
   <header>
-    <ListingHeading listing={@hearing.terms.listing}/>
+    <ListingHeading listing={@hearing.terms.listing} phase={@hearing.phase}/>
     if @hearing.hired is none { <button on.click={@editor = :terms}>"Change"</button> }
   </header>
   <div class="halves">

@@ -37,6 +37,7 @@ pub view Shell(children: view()) in Layout {
           <NavLink to="hearings" label="Hearings"><Icon name={icons.gavel}/></NavLink>
         } else {
           <NavLink to="board" label="Board"><Icon name={icons.gavel}/></NavLink>
+          <NavLink to="cases" label="My hearings"><Icon name={icons.briefcase}/></NavLink>
           <NavLink to="conflicts" label="Conflicts"><Icon name={icons.shield}/></NavLink>
         }
         <NavLink to="directory" label="Directory"><Icon name={icons.network}/></NavLink>

@@ -2,6 +2,7 @@
 import icons { Icon }
 import locale
 import ../../share/listing { Listing }
+import ../../share/phase { Phase }
 import ../../src/directory { Party }
 import ../../src/rows/hearing { CaseNotes }
 
@@ -9,13 +10,15 @@ pub fn reais(amount: Int) -> Text { "R$ {amount.with_commas()}" }
 
 pub fn subject_line(listing: Listing) -> Text { "{listing.kind.title} · {listing.subject.title}" }
 
-pub view ListingHeading(listing: Listing) {
+pub view ListingHeading(listing: Listing, phase: Phase) {
   <hgroup>
-    <h1>{listing.place()}</h1>
+    <div class="row"><h1>{listing.place()}</h1><PhaseBadge phase={phase}/></div>
     <p>"{locale.date(listing.day, :full)}, {listing.hours()} local time"</p>
     <p>{subject_line(listing)}</p>
   </hgroup>
 }
+
+pub view PhaseBadge(phase: Phase) { <span class="badge {phase.tone}">{phase.title}</span> }
 
 // The children go beside the heading.
 pub view CaseCard(parties: [Party], notes: CaseNotes, children: view()) {

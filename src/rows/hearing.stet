@@ -1,6 +1,7 @@
 // A hearing, and the notes on its case.
 import server/store
 import ../../share/listing { Listing }
+import ../../share/phase { Phase }
 import ../schedule { Span }
 import ./quote { Fee }
 
@@ -31,6 +32,13 @@ pub fn Hearing.engagement(self) -> Engagement? {
 }
 
 pub fn Hearing.has_begun(self, now: Moment) -> Bool { now >= @span.starts }
+
+pub fn Hearing.phase(self, now: Moment) -> Phase {
+  match @stage {
+    :open => if @has_begun(now) { :missed } else { :wanted }
+    :hired(_) => if @has_begun(now) { :report_due } else { :covered }
+  }
+}
 
 // `open` has the hearings that have no lawyer, by when they start.
 pub data HearingIndexes { open: store.Index<Moment>, lawyer: store.Index<Text> }

@@ -1,0 +1,45 @@
+// The hearings that a lawyer has been hired for.
+import locale
+import ../../src/cases { Assignment }
+import ./layout { Shell }
+import ./parts { PhaseBadge, reais, subject_line }
+
+view CasesScreen() at "/cases" in Shell {
+  live all = await Server.cases.list()
+  live coming = @all.filter(it => it.phase is :covered)
+  live due = @all.filter(it => it.phase is :report_due)
+
+  <title>"My hearings"</title>
+  <h1>"My hearings"</h1>
+  if @all.is_empty() {
+    <p class="empty">"When the firm accepts one of your quotes, the hearing will be here."</p>
+  }
+  <Assignments title="Waiting for your report" assignments={@due}/>
+  <Assignments title="Coming up" assignments={@coming}/>
+}
+
+view Assignments(title: Str, assignments: [Assignment]) {
+  if not assignments.is_empty() {
+    <div class="day">
+      <h2>{title}</h2>
+      <ul class="card agenda">
+        for assignment in assignments { <AssignmentRow assignment={assignment}/> }
+      </ul>
+    </div>
+  }
+}
+
+view AssignmentRow(assignment: Assignment) {
+  live listing = assignment.listing
+
+  <li>
+    <a href="/cases/{assignment.id}">
+      <span class="when">
+        <span class="hours">{locale.date(@listing.day)}</span><small>{@listing.hours()}</small>
+      </span>
+      <div><strong>{@listing.place()}</strong><small>{subject_line(@listing)}</small></div>
+      <PhaseBadge phase={assignment.phase}/>
+      <span class="fee">{reais(assignment.fee)}</span>
+    </a>
+  </li>
+}

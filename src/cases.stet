@@ -1,0 +1,45 @@
+// The hearings that a lawyer has been hired for.
+import calls
+import server/backend { Now, User }
+import ../share/listing { Listing }
+import ../share/phase { Phase }
+import ./access { Lawyer }
+import ./directory { Party }
+import ./rows/hearing { CaseNotes, Hearing }
+import ./state { State }
+
+pub data Assignment { key id: Text, listing: Listing, fee: Int, phase: Phase }
+
+pub data OpenFile { parties: List<Party>, notes: CaseNotes, updated_at: Moment }
+
+// `file` is none once the lawyer may no longer read it.
+pub data Case { assignment: Assignment, file: OpenFile? }
+
+// The earliest comes first.
+export query list(user: User, db: State, now: Now) -> List<Assignment> {
+  own = access.own_hearings(db, access.lawyer(user))
+    .sorted_by(((_, hearing)) => hearing.span.starts)
+  own.map(((id, hearing)) => assignment(id, hearing, now))
+}
+
+export query get(user: User, db: State, now: Now, id: Text) -> Case {
+  lawyer = access.lawyer(user)
+  hearing = find(db, lawyer, id)
+  file = access.file_for_lawyer(db, lawyer, id).map(saved => OpenFile {
+    parties: directory.parties(db, hearing.parties),
+    notes: saved.notes,
+    updated_at: saved.updated_at,
+  })
+
+  Case { assignment: assignment(id, hearing, now), file }
+}
+
+fn find(db: State, lawyer: Lawyer, id: Str) -> Hearing {
+  access.own_hearing(db, lawyer, id)
+    else fail calls.not_found("You aren't the lawyer for that hearing.")
+}
+
+fn assignment(id: Str, hearing: Hearing, now: Moment) -> Assignment {
+  fee = hearing.engagement()?.fee else panic("a lawyer's own hearing has a fee")
+  Assignment { id, listing: hearing.listing, fee, phase: hearing.phase(now) }
+}
