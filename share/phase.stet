@@ -4,4 +4,5 @@ pub table Phase | title: Str         | tone: Literal {
   missed        | "Passed uncovered" | "danger"
   covered       | "Lawyer hired"     | "success"
   report_due    | "Report due"       | "warning"
+  canceled      | "Canceled"         | ""
 }

@@ -65,6 +65,7 @@ fn set_up_users(name: Str) -> Customer {
       "/_calls/hearings/*",
       "/_calls/dossier/*",
       "/_calls/hiring/*",
+      "/_calls/endings/* except /_calls/endings/step_down",
     ],
     refused: [(signed_out, "/_calls/account/me"), (clerk, only_for_admins)],
     leavers: [(leaver, admin.new_call(Server.people.set_disabled(leaver_id, true)))],

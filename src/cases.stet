@@ -19,7 +19,7 @@ pub data Case { assignment: Assignment, file: OpenFile? }
 export query list(user: User, db: State, now: Now) -> List<Assignment> {
   own = access.own_hearings(db, access.lawyer(user))
     .sorted_by(((_, hearing)) => hearing.span.starts)
-  own.map(((id, hearing)) => assignment(id, hearing, now))
+  own.map(((id, hearing)) => Assignment(id, hearing, now))
 }
 
 export query get(user: User, db: State, now: Now, id: Text) -> Case {
@@ -31,15 +31,15 @@ export query get(user: User, db: State, now: Now, id: Text) -> Case {
     updated_at: saved.updated_at,
   })
 
-  Case { assignment: assignment(id, hearing, now), file }
+  Case { assignment: Assignment(id, hearing, now), file }
 }
 
-fn find(db: State, lawyer: Lawyer, id: Str) -> Hearing {
+pub fn find(db: State, lawyer: Lawyer, id: Str) -> Hearing {
   access.own_hearing(db, lawyer, id)
     else fail calls.not_found("You aren't the lawyer for that hearing.")
 }
 
-fn assignment(id: Str, hearing: Hearing, now: Moment) -> Assignment {
+pub fn Assignment.new(id: Str, hearing: Hearing, now: Moment) -> Assignment {
   fee = hearing.engagement()?.fee else panic("a lawyer's own hearing has a fee")
   Assignment { id, listing: hearing.listing, fee, phase: hearing.phase(now) }
 }

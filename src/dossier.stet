@@ -6,7 +6,7 @@ import ./access
 import ./account
 import ./directory { Party }
 import ./hearings { Terms }
-import ./rows/hearing { CaseNotes, Hearing }
+import ./rows/hearing { CaseNotes, Hearing, Stage }
 import ./screening
 import ./state { State }
 
@@ -24,9 +24,17 @@ pub data ListedQuote {
 
 pub data HiredLawyer { lawyer: LawyerCard, fee: Int }
 
+// What a coordinator is going by when they release a lawyer or cancel a hearing.
+pub data Situation { hearing_id: Text, listing: Listing, stage: Stage }
+
+pub fn Situation.new(id: Str, hearing: Hearing) -> Situation {
+  Situation { hearing_id: id, listing: hearing.listing, stage: hearing.stage }
+}
+
 pub data Dossier {
   id: Text,
   phase: Phase,
+  situation: Situation,
   terms: Terms,
   parties: List<Party>,
   notes: CaseNotes,
@@ -39,6 +47,7 @@ export query get(staff: Staff, db: State, now: Now, id: Text) -> Dossier {
   Dossier {
     id,
     phase: hearing.phase(now),
+    situation: Situation(id, hearing),
     terms: hearings.terms_of(hearing),
     parties: directory.parties(db, hearing.parties),
     notes: access.file_for_firm(db, staff, id).notes,

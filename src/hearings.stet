@@ -33,10 +33,12 @@ export mutation change_terms(
   saved = access.hearing(db, staff, id)
   terms = change.over(terms_of(saved))
   if terms == terms_of(saved) { return terms }
+  if saved.stage is :hired(_) {
+    fail calls.invalid("This hearing has been filled. Release its lawyer first.")
+  }
+
   if saved.stage is not :open {
-    fail calls.invalid(
-      "Only a hearing that has no lawyer can be changed. Release its lawyer first."
-    )
+    fail calls.invalid("This hearing is closed, so it can't be changed.")
   }
 
   span = checked_span(db, terms, now)

@@ -8,6 +8,7 @@ import ./cases
 import ./conflicts
 import ./directory
 import ./dossier
+import ./endings
 import ./hearings
 import ./hiring
 import ./people
@@ -31,6 +32,7 @@ pub fn add(edit router: backend.Router) {
   conflicts.add_routes(edit router)
   directory.add_routes(edit router)
   dossier.add_routes(edit router)
+  endings.add_routes(edit router)
   hearings.add_routes(edit router)
   hiring.add_routes(edit router)
   people.add_routes(edit router)

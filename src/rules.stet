@@ -4,6 +4,16 @@ import ./rows/hearing { Hearing }
 import ./screening { has_conflict, is_free }
 import ./state { State }
 
+// All that a lawyer can do to a hearing is step down from their own, before it begins.
+pub fn is_lawyers_own_step(lawyer_id: Str, was: Hearing?, hearing: Hearing?, now: Moment) -> Bool {
+  (some(earlier), some(later)) = (was, hearing) else return false
+  :hired(engagement) = earlier.stage else return false
+  engagement.lawyer_id == lawyer_id
+    and later == Hearing { ..earlier, stage: later.stage }
+    and later.stage is :open
+    and now < earlier.span.starts
+}
+
 pub fn is_hired_as_quoted(
   before: State,
   id: Str,

@@ -86,7 +86,10 @@ pub State is saved_state.Stored {
     proved require kept_conflicts
 
     firm_writes_cases = case_files.all_changes(before.case_files, (_, _, _) => is_firm)
-      and hearings.all_changes(before.hearings, (_, _, _) => is_firm)
+      and hearings.all_changes(before.hearings, (_, was, hearing) => {
+        is_firm or rules.is_lawyers_own_step(tx.user_id, was, hearing, tx.now)
+      })
+
     kept_cases = tx.keeps_rule("only the firm writes up a case", firm_writes_cases)
     proved require kept_cases
 

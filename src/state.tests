@@ -163,3 +163,18 @@ test "nobody is hired for hearings that overlap" {
   expect broken_by("firm", before, db => set_stage(edit db, "second", :hired(ana_at_250)))
     == if start is "08:00" | "10:00" { "" } else { "nobody is hired for hearings that overlap" }
 }
+
+test "a lawyer can only step down from their own hearing, and before it begins" {
+  (rule, hired) = ("only the firm writes up a case", with_ana_hired())
+  expect broken_by("ana", hired, db => set_stage(edit db, "morning", :open)) == ""
+  expect broken_by("bia", hired, db => set_stage(edit db, "morning", :open)) == rule
+  expect broken_by("ana", hired, db => set_stage(edit db, "morning", :canceled)) == rule
+  expect broken_by("ana", hired, db => db.hearings.put("morning", hearing_at("11:00"))) == rule
+  expect broken_by(
+    "ana",
+    hired,
+    hearing_at("09:00").span.starts,
+    db => set_stage(edit db, "morning", :open),
+  ) == rule
+  expect broken_by("ana", db => set_stage(edit db, "morning", :hired(ana_at_250))) == rule
+}

@@ -6,7 +6,8 @@ import ../share/listing { Listing }
 import ./access { Posting }
 import ./account { joined, signed_in }
 import ./board
-import ./dossier
+import ./cases { Assignment }
+import ./dossier { Situation }
 import ./hearings { NewHearing, Terms }
 import ./hiring { Offer }
 import ./profiles { in_campinas }
@@ -125,4 +126,12 @@ pub fn hire(firm: TestClient, lawyer: TestClient, id: Str, fee: Fee = 250) {
 // The name of a hearing's lawyer, or "" if it has none.
 pub fn lawyer_for(firm: TestClient, id: Str) -> Text {
   firm.send(Server.dossier.get(id)).hired?.lawyer.name else ""
+}
+
+pub fn situation(firm: TestClient, id: Str) -> Seen<Situation> {
+  Seen.of(firm.send(Server.dossier.get(id)).situation)
+}
+
+pub fn assignment(lawyer: TestClient, id: Str) -> Seen<Assignment> {
+  Seen.of(lawyer.send(Server.cases.get(id)).assignment)
 }

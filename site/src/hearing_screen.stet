@@ -1,6 +1,9 @@
 // One hearing, as the firm sees it.
+import calls
+import widgets/dialog
 import ../../src/directory
-import ../../src/dossier
+import ../../src/dossier { Dossier }
+import ../../src/endings
 import ./hearing_forms { NotesDialog, TermsDialog }
 import ./hired_card { HiredCard }
 import ./layout { Shell }
@@ -17,13 +20,22 @@ view HearingScreen(id: Text) at "/hearings/{id}" in Shell {
   <title>{@hearing.terms.listing.place()}</title>
   <header>
     <ListingHeading listing={@hearing.terms.listing} phase={@hearing.phase}/>
-    if @hearing.hired is none { <button on.click={@editor = :terms}>"Change"</button> }
+    <div class="row">
+      if @hearing.phase is :wanted | :missed {
+        <button on.click={@editor = :terms}>"Change"</button>
+      }
+      if @hearing.situation.stage is :open | :hired(_) { <CancelButton hearing={@hearing}/> }
+    </div>
   </header>
   <div class="halves">
     if @hearing.hired is some(hired) {
-      <HiredCard hired={hired}/>
-    } else {
+      <HiredCard hearing={@hearing} hired={hired}/>
+    } else if @hearing.phase is :wanted {
       <QuoteList hearing={@hearing}/>
+    } else if @hearing.phase is :missed {
+      <p class="alert danger">
+        "This hearing's time has passed with no lawyer. Give it a new date, or cancel it."
+      </p>
     }
     <CaseCard parties={@hearing.parties} notes={@hearing.notes}>
       <button class="ghost small" on.click={@editor = :notes}>"Edit notes"</button>
@@ -34,4 +46,29 @@ view HearingScreen(id: Text) at "/hearings/{id}" in Shell {
     some(:notes) => <NotesDialog hearing={@hearing} on.close={@editor = none}/>
     none => {}
   }
+}
+
+view CancelButton(hearing: Dossier) {
+  live decision = calls.deciding_on(hearing.situation)
+  live detail = match hearing.hired {
+    some(hired) => "{hired.lawyer.name} loses the case notes and the fee. This can't be undone."
+    none => "Any quotes for it end. This can't be undone."
+  }
+
+  <button
+    class="ghost"
+    on.click={
+      if await dialog.confirm(
+        "Cancel this hearing?",
+        detail: @detail,
+        accept: "Yes, cancel it",
+        decline: "Keep it",
+        is_destructive: true,
+      ) {
+        await Server.endings.cancel(@decision.seen)
+      }
+    }
+  >
+    "Cancel hearing"
+  </button>
 }

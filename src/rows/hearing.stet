@@ -20,14 +20,14 @@ pub data CaseFile { notes: CaseNotes, updated_at: Moment }
 
 pub data Engagement { lawyer_id: Text, fee: Fee }
 
-pub type Stage = open | hired(Engagement)
+pub type Stage = open | hired(Engagement) | canceled
 
 pub data Hearing { listing: Listing, span: Span, parties: Parties, stage: Stage, posted_by: Text }
 
 pub fn Hearing.engagement(self) -> Engagement? {
   match @stage {
     :hired(engagement) => engagement
-    :open => none
+    :open | :canceled => none
   }
 }
 
@@ -37,6 +37,7 @@ pub fn Hearing.phase(self, now: Moment) -> Phase {
   match @stage {
     :open => if @has_begun(now) { :missed } else { :wanted }
     :hired(_) => if @has_begun(now) { :report_due } else { :covered }
+    :canceled => :canceled
   }
 }
 

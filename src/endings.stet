@@ -1,0 +1,44 @@
+// The ways that an engagement ends early. Each closes the case notes to its lawyer.
+import calls { Seen }
+import server/backend { Staff, Tx, User }
+import ./access
+import ./cases { Assignment }
+import ./dossier { Situation }
+import ./quotes
+import ./rows/hearing { Hearing }
+import ./state { State }
+
+// The firm may do this after the hearing too, as for a lawyer who didn't turn up.
+export mutation release(staff: Staff, edit db: State, seen: Seen<Situation>) {
+  id = seen.value.hearing_id
+  saved = access.hearing(db, staff, id)
+  seen.check_unchanged(Situation(id, saved))
+  if saved.stage is not :hired(_) { fail calls.invalid("This hearing has no lawyer to release.") }
+  reopen(edit db, id, saved)
+}
+
+export mutation cancel(staff: Staff, edit db: State, seen: Seen<Situation>) {
+  id = seen.value.hearing_id
+  saved = access.hearing(db, staff, id)
+  seen.check_unchanged(Situation(id, saved))
+  if saved.stage is not :open | :hired(_) { fail calls.invalid("This hearing is already closed.") }
+  db.hearings.put(id, Hearing { ..saved, stage: :canceled })
+  quotes.close_all(edit db, id)
+}
+
+export mutation step_down(user: User, edit db: State, edit tx: Tx, seen: Seen<Assignment>) {
+  id = seen.value.id
+  saved = cases.find(db, access.lawyer(user), id)
+  if saved.stage is not :hired(_) or saved.has_begun(tx.now) {
+    fail calls.invalid(
+      "This hearing has already begun. Tell the firm what happened in your report."
+    )
+  }
+
+  seen.check_unchanged(Assignment(id, saved, tx.now))
+  reopen(edit db, id, saved)
+}
+
+fn reopen(edit db: State, id: Str, hearing: Hearing) {
+  db.hearings.put(id, Hearing { ..hearing, stage: :open })
+}
