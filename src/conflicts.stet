@@ -1,17 +1,27 @@
 // A lawyer's private list of the companies that they can't act for.
 import calls
-import server/backend { Now, User }
+import server/backend { Now, Tx, User }
 import server/private_rows { Private }
-import ./access
+import ./access { Lawyer }
+import ./endings
+import ./rows/conflict_list { ConflictList }
 import ./state { State }
 
 // `added_since` has the names of the companies that have joined the directory since the list was
-// last confirmed, apart from those that it already blocks.
-pub data OwnConflicts { company_ids: List<Text>, confirmed_at: Moment?, added_since: List<Text> }
+// last confirmed, apart from those that it already blocks. `groups_in_hand` has the ids of the
+// groups in the lawyer's coming hearings, so that the page can warn before one is blocked.
+pub data OwnConflicts {
+  company_ids: List<Text>,
+  confirmed_at: Moment?,
+  added_since: List<Text>,
+  groups_in_hand: List<Text>,
+}
 
-export query mine(user: User, db: State) -> OwnConflicts {
-  list = access.own_conflicts(db, access.lawyer(user))
-  blocked_groups = list.company_ids.filter_map(id => db.companies.get(id)?.group_id)
+export query mine(user: User, db: State, now: Now) -> OwnConflicts {
+  lawyer = access.lawyer(user)
+  list = access.own_conflicts(db, lawyer)
+  blocked_groups = groups_of(db, list.company_ids)
+  coming = access.own_hearings(db, lawyer).filter(((_, hearing)) => hearing.phase(now) is :covered)
   added = db.companies.all_by(it => it.name).values().filter(company => {
     list.confirmed_at is some(confirmed)
       and company.added_at > confirmed
@@ -22,10 +32,15 @@ export query mine(user: User, db: State) -> OwnConflicts {
     company_ids: list.company_ids,
     confirmed_at: list.confirmed_at,
     added_since: added.map(company => company.name),
+    groups_in_hand: coming.flat_map(((_, hearing)) => groups_of(db, hearing.parties)),
   }
 }
 
-export mutation add(user: User, edit db: State, company_id: Text) {
+fn groups_of(db: State, company_ids: [Text]) -> List<Text> {
+  company_ids.filter_map(id => db.companies.get(id)?.group_id)
+}
+
+export mutation add(user: User, edit db: State, edit tx: Tx, company_id: Text) {
   lawyer = access.lawyer(user)
   if not db.companies.has(company_id) {
     fail calls.not_found("That company isn't in the directory.")
@@ -34,19 +49,28 @@ export mutation add(user: User, edit db: State, company_id: Text) {
   var list = access.own_conflicts(db, lawyer)
   if list.company_ids.has(company_id) { return }
   list.company_ids.push(company_id)
-  db.conflicts.put(lawyer.id, Private(lawyer.id, list))
+  save(edit db, edit tx, lawyer, list)
 }
 
-export mutation remove(user: User, edit db: State, company_id: Text) {
+export mutation remove(user: User, edit db: State, edit tx: Tx, company_id: Text) {
   lawyer = access.lawyer(user)
   var list = access.own_conflicts(db, lawyer)
   list.company_ids.retain(id => id != company_id)
-  db.conflicts.put(lawyer.id, Private(lawyer.id, list))
+  save(edit db, edit tx, lawyer, list)
 }
 
-export mutation confirm(user: User, edit db: State, now: Now) {
+export mutation confirm(user: User, edit db: State, edit tx: Tx) {
   lawyer = access.lawyer(user)
   var list = access.own_conflicts(db, lawyer)
-  list.confirmed_at = now
+  list.confirmed_at = tx.now
+  save(edit db, edit tx, lawyer, list)
+}
+
+fn save(edit db: State, edit tx: Tx, lawyer: Lawyer, take list: ConflictList) {
   db.conflicts.put(lawyer.id, Private(lawyer.id, list))
+  endings.drop_conflicted(
+    edit db,
+    edit tx,
+    db.hearings.all_with_key(it => it.lawyer, lawyer.id).keys(),
+  )
 }

@@ -2,6 +2,7 @@
 import calls { Edit }
 import unicode
 import server/backend { Staff, Tx, User }
+import ./endings
 import ./rows/company { Company, Group, name_key }
 import ./state { State }
 
@@ -79,6 +80,7 @@ pub data CompanyDetails { name: BusinessName, group_id: Text }
 export mutation update_company(
   _: Staff,
   edit db: State,
+  edit tx: Tx,
   id: Text,
   change: Edit<CompanyDetails>,
 ) -> CompanyDetails {
@@ -91,6 +93,10 @@ export mutation update_company(
   }
 
   db.companies.put(id, Company { ..saved, name: details.name, group_id: details.group_id })
+  if details.group_id != saved.group_id {
+    endings.drop_conflicted(edit db, edit tx, db.hearings.all().keys())
+  }
+
   details
 }
 

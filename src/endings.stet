@@ -6,6 +6,7 @@ import ./cases { Assignment }
 import ./dossier { Situation }
 import ./quotes
 import ./rows/hearing { Hearing }
+import ./screening
 import ./state { State }
 
 // The firm may do this after the hearing too, as for a lawyer who didn't turn up.
@@ -37,6 +38,23 @@ export mutation step_down(user: User, edit db: State, edit tx: Tx, seen: Seen<As
 
   seen.check_unchanged(Assignment(id, saved, tx.now))
   reopen(edit db, id, saved)
+}
+
+// Takes the lawyer off each of these hearings that's still to come, if they now have a conflict.
+pub fn drop_conflicted(edit db: State, edit tx: Tx, ids: [Text]) {
+  for id in ids {
+    saved = db.hearings.get(id) else continue
+    if screening.must_be_dropped(db, saved, tx.now) { reopen(edit db, id, saved) }
+  }
+}
+
+// For a lawyer who is disabled, or joins the firm. The firm mustn't go on counting on them.
+pub fn retire_lawyer(edit db: State, edit tx: Tx, lawyer_id: Str) {
+  for key in db.quotes.all_with_key(it => it.lawyer, lawyer_id).keys() { db.quotes.remove(key) }
+  for id in db.hearings.all_with_key(it => it.lawyer, lawyer_id).keys() {
+    saved = db.hearings.get(id) else continue
+    if saved.phase(tx.now) is :covered { reopen(edit db, id, saved) }
+  }
 }
 
 fn reopen(edit db: State, id: Str, hearing: Hearing) {

@@ -1,10 +1,12 @@
 import test_tabs { css }
 import server/scenarios { becomes_true, wait }
 import ./main { play }
+import ./people { id_of }
 import ./world {
-  assignment, board_of, hire, lawyer_for, listing_at, open_firm, post, ready_lawyer, situation,
-  usual_notes,
+  accepting, assignment, board_of, declare, hire, lawyer_for, listing_at, move_company, open_firm,
+  post, quoting, ready_lawyer, situation, usual_notes,
 }
+import ./directory
 
 with scenarios
 
@@ -52,7 +54,69 @@ test "once a hearing has begun, only the firm can take its lawyer off it" {
   })
 }
 
+test "a new conflict takes a lawyer off just the coming hearings that it touches" {
+  play(() => {
+    (firm, ana, bia) = (open_firm(), ready_lawyer("ana", 1), ready_lawyer("bia", 2))
+    firm.send(Server.directory.add_group("Grupo Fala", "Fala Móvel"))
+    (begun, coming, bias) = (
+      post(firm, listing_at(1, "07:00")),
+      post(firm, listing_at(2, "09:00")),
+      post(firm, listing_at(3, "09:00")),
+    )
+    unrelated = post(firm, listing_at(4, "09:00"), "Fala Móvel")
+    declare(ana, "Voa Milhas")
+    for id in [copy begun, copy coming, copy unrelated] { hire(firm, ana, id) }
+    hire(firm, bia, bias)
+    wait(1h)
+
+    if each(true, false) {
+      declare(ana, "Cartão Águia")
+    } else {
+      move_company(firm, "Banco Águia", "Grupo Voa")
+    }
+
+    expect [copy begun, coming, bias, unrelated].map(id => lawyer_for(firm, id))
+      == ["ana", "", "bia", "ana"]
+    expect ana.send(Server.cases.get(begun)).file is none
+  })
+}
+
+test "a lawyer who is disabled or joins the firm loses their quotes and coming hearings" {
+  play(() => {
+    (firm, ana) = (open_firm(), ready_lawyer("ana", 1))
+    (hired, quoted) = (post(firm, listing_at(2, "09:00")), post(firm, listing_at(3, "09:00")))
+    hire(firm, ana, hired)
+    ana.send(quoting(firm, quoted, 200))
+    from_old_screen = accepting(firm, quoted)
+
+    id = id_of(firm, "ana")
+    if each(true, false) {
+      firm.send(Server.people.set_disabled(id, true))
+    } else {
+      firm.send(Server.people.set_role(id, :coordinator))
+    }
+
+    expect lawyer_for(firm, hired) == ""
+    expect firm.send(from_old_screen) fails e and e.message == "That quote no longer stands."
+  })
+}
+
 // ## Through the page
+
+test "a lawyer is warned before a conflict takes them off a hearing" with test_tabs {
+  play(() => {
+    (firm, ana) = (open_firm(), ready_lawyer("ana", 1))
+    id = post(firm, listing_at(2, "09:00"))
+    hire(firm, ana, id)
+    tab = ana.open_tab("/conflicts")
+    for (answer, lawyer) in [("Cancel", "ana"), ("List it and step down", "")] {
+      tab.type("Add a company", "cartao")
+      tab.click(css("[role=option]"))
+      tab.click(answer)
+      expect lawyer_for(firm, id) == lawyer
+    }
+  })
+}
 
 test "the notes leave a lawyer's open screen when the firm releases them or cancels"
     with test_tabs {

@@ -1,7 +1,7 @@
 // The longer of the rules that every change has to keep. `State.rules` applies each of these to the
 // hearings that changed. `was` is none for a new hearing.
 import ./rows/hearing { Hearing }
-import ./screening { has_conflict, is_free }
+import ./screening { has_conflict, is_free, must_be_dropped }
 import ./state { State }
 
 // All that a lawyer can do to a hearing is step down from their own, before it begins.
@@ -34,6 +34,15 @@ pub fn is_hired_without_conflict(before: State, was: Hearing?, hearing: Hearing?
   hired = hearing else return true
   engagement = hired.engagement() else return true
   was?.engagement() == engagement or not has_conflict(before, engagement.lawyer_id, hired.parties)
+}
+
+pub fn has_no_conflict_ahead(after: State, lawyer_id: Str, now: Moment) -> Bool {
+  own = after.hearings.all_with_key(it => it.lawyer, lawyer_id).values()
+  own.all(hearing => not must_be_dropped(after, hearing, now))
+}
+
+pub fn nobody_has_conflict_ahead(after: State, now: Moment) -> Bool {
+  after.hearings.all().values().all(hearing => not must_be_dropped(after, hearing, now))
 }
 
 pub fn keeps_terms(was: Hearing?, hearing: Hearing?) -> Bool {

@@ -1,5 +1,6 @@
 // The two checks that decide whether a lawyer may take a hearing: conflicts, and their diary.
 import server/private_rows
+import ./rows/hearing { Hearing }
 import ./schedule { Span }
 import ./state { State }
 
@@ -17,6 +18,13 @@ pub fn has_conflict(db: State, lawyer_id: Str, parties: [Text]) -> Bool {
   list.company_ids.any(
     declared => parties.any(party => group_of(db, declared) == group_of(db, party))
   )
+}
+
+// A hearing that has begun stays with its lawyer, who may have earned the fee by then.
+pub fn must_be_dropped(db: State, hearing: Hearing, now: Moment) -> Bool {
+  hearing.stage is :hired(engagement)
+    and not hearing.has_begun(now)
+    and has_conflict(db, engagement.lawyer_id, hearing.parties)
 }
 
 fn group_of(db: State, company_id: Str) -> Text? { db.companies.get(company_id)?.group_id }

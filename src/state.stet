@@ -116,6 +116,18 @@ pub State is saved_state.Stored {
     kept_screened = tx.keeps_rule("nobody is hired against a conflict", screened)
     proved require kept_screened
 
+    still_clear = conflicts.all_changes(
+      before.conflicts,
+      (id, _, _) => rules.has_no_conflict_ahead(after, id, tx.now),
+    )
+      and companies.all_changes(before.companies, (_, was, company) => {
+        was is none
+          or was?.group_id == company?.group_id
+          or rules.nobody_has_conflict_ahead(after, tx.now)
+      })
+
+    tx.guard_rule("nobody stays hired against a new conflict", still_clear)
+
     same_terms =
       hearings.all_changes(before.hearings, (_, was, hearing) => rules.keeps_terms(was, hearing))
     kept_terms = tx.keeps_rule("a hearing doesn't change under its lawyer", same_terms)

@@ -178,3 +178,11 @@ test "a lawyer can only step down from their own hearing, and before it begins" 
   ) == rule
   expect broken_by("ana", db => set_stage(edit db, "morning", :hired(ana_at_250))) == rule
 }
+
+test "nobody stays hired against a new conflict" {
+  rule = "nobody stays hired against a new conflict"
+  var before = with_ana_hired()
+  declare(edit before, "ana", "airline")
+  expect broken_by("ana", before, db => declare(edit db, "ana", "card")) == rule
+  expect broken_by("firm", before, db => list_company(edit db, "airline", "finance")) == rule
+}

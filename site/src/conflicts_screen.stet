@@ -48,6 +48,18 @@ view CompanyPicker(mine: OwnConflicts, groups: [ListedGroup]) {
     queue if running
 
     @typed = ""
+    is_in_hand = mine.groups_in_hand.has(companies.group_of(groups, company.value)?.id else "")
+    detail = "Listing it takes you off that hearing. The firm is only told that you stepped down."
+    if is_in_hand
+        and not await dialog.confirm(
+          "You're hired for a hearing that involves {company.label} or its group.",
+          detail: detail,
+          accept: "List it and step down",
+          is_destructive: true,
+        ) {
+      return
+    }
+
     await Server.conflicts.add(company.value)
   }
 
