@@ -4,5 +4,7 @@ pub table Phase | title: Str         | tone: Literal {
   missed        | "Passed uncovered" | "danger"
   covered       | "Lawyer hired"     | "success"
   report_due    | "Report due"       | "warning"
+  to_pay        | "Fee owed"         | "hue-1"
+  paid          | "Paid"             | ""
   canceled      | "Canceled"         | ""
 }

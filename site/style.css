@@ -88,3 +88,4 @@ fieldset[name=code] { display: contents }
 .agenda > li > a:hover { background: var(--muted) }
 .agenda > li > a > div { flex: 1 1 11rem; min-width: 0 }
 .agenda .when { min-width: 7.5rem }
+.report dd { white-space: pre-wrap }

@@ -65,6 +65,7 @@ fn set_up_users(name: Str) -> Customer {
       "/_calls/hearings/*",
       "/_calls/dossier/*",
       "/_calls/hiring/*",
+      "/_calls/settling/record_payment",
       "/_calls/endings/* except /_calls/endings/step_down",
     ],
     refused: [(signed_out, "/_calls/account/me"), (clerk, only_for_admins)],

@@ -5,7 +5,7 @@ import ../share/listing { Listing }
 import ../share/phase { Phase }
 import ./access { Lawyer }
 import ./directory { Party }
-import ./rows/hearing { CaseNotes, Hearing }
+import ./rows/hearing { CaseNotes, Hearing, Work }
 import ./state { State }
 
 pub data Assignment { key id: Text, listing: Listing, fee: Int, phase: Phase }
@@ -13,7 +13,7 @@ pub data Assignment { key id: Text, listing: Listing, fee: Int, phase: Phase }
 pub data OpenFile { parties: List<Party>, notes: CaseNotes, updated_at: Moment }
 
 // `file` is none once the lawyer may no longer read it.
-pub data Case { assignment: Assignment, file: OpenFile? }
+pub data Case { assignment: Assignment, file: OpenFile?, work: Work? }
 
 // The earliest comes first.
 export query list(user: User, db: State, now: Now) -> List<Assignment> {
@@ -31,7 +31,11 @@ export query get(user: User, db: State, now: Now, id: Text) -> Case {
     updated_at: saved.updated_at,
   })
 
-  Case { assignment: Assignment(id, hearing, now), file }
+  Case {
+    assignment: Assignment(id, hearing, now),
+    file,
+    work: if hearing.stage is :done(work) { some(work) } else { none },
+  }
 }
 
 pub fn find(db: State, lawyer: Lawyer, id: Str) -> Hearing {

@@ -6,7 +6,7 @@ import ./access
 import ./account
 import ./directory { Party }
 import ./hearings { Terms }
-import ./rows/hearing { CaseNotes, Hearing, Stage }
+import ./rows/hearing { CaseNotes, Engagement, Hearing, Stage }
 import ./screening
 import ./state { State }
 
@@ -22,9 +22,9 @@ pub data ListedQuote {
   same_day: List<Listing>,
 }
 
-pub data HiredLawyer { lawyer: LawyerCard, fee: Int }
+pub data HiredLawyer { lawyer: LawyerCard, fee: Int, pix_key: Text }
 
-// What a coordinator is going by when they release a lawyer or cancel a hearing.
+// What a coordinator is going by when they release a lawyer, cancel a hearing or record a fee.
 pub data Situation { hearing_id: Text, listing: Listing, stage: Stage }
 
 pub fn Situation.new(id: Str, hearing: Hearing) -> Situation {
@@ -52,8 +52,7 @@ export query get(staff: Staff, db: State, now: Now, id: Text) -> Dossier {
     parties: directory.parties(db, hearing.parties),
     notes: access.file_for_firm(db, staff, id).notes,
     quotes: listed_quotes(db, staff, id, hearing),
-    hired: hearing.engagement()
-      .map(it => HiredLawyer { lawyer: lawyer_card(db, staff, it.lawyer_id), fee: it.fee }),
+    hired: hearing.engagement().map(engagement => hired_lawyer(db, staff, engagement)),
   }
 }
 
@@ -72,6 +71,14 @@ fn listed_quotes(db: State, staff: Staff, id: Str, hearing: Hearing) -> List<Lis
       .map(other => other.listing)
       .filter(other => other.day == hearing.listing.day),
   })
+}
+
+fn hired_lawyer(db: State, staff: Staff, engagement: Engagement) -> HiredLawyer {
+  HiredLawyer {
+    lawyer: lawyer_card(db, staff, engagement.lawyer_id),
+    fee: engagement.fee,
+    pix_key: access.profile_for_firm(db, staff, engagement.lawyer_id).details.pix_key,
+  }
 }
 
 fn lawyer_card(db: State, staff: Staff, lawyer_id: Str) -> LawyerCard {

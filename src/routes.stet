@@ -15,6 +15,7 @@ import ./people
 import ./profiles
 import ./quotes
 import ./reset
+import ./settling
 import ./state { database }
 
 // To keep one user from filling the server, add `calls_per_tenant` (`stet doc OVERLOAD`).
@@ -39,6 +40,7 @@ pub fn add(edit router: backend.Router) {
   profiles.add_routes(edit router)
   quotes.add_routes(edit router)
   reset.add_routes(edit router)
+  settling.add_routes(edit router)
   backend.add_sign_out(edit router, database)
   router.background(() => account_mail.send_codes(database))
   router.background(() => account_mail.send_links(database))

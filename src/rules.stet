@@ -1,17 +1,24 @@
 // The longer of the rules that every change has to keep. `State.rules` applies each of these to the
 // hearings that changed. `was` is none for a new hearing.
-import ./rows/hearing { Hearing }
+import ./rows/hearing { Hearing, Work }
 import ./screening { has_conflict, is_free, must_be_dropped }
 import ./state { State }
 
-// All that a lawyer can do to a hearing is step down from their own, before it begins.
+// All that a lawyer can do to a hearing is step down from their own before it begins, or report on
+// it afterward.
 pub fn is_lawyers_own_step(lawyer_id: Str, was: Hearing?, hearing: Hearing?, now: Moment) -> Bool {
   (some(earlier), some(later)) = (was, hearing) else return false
   :hired(engagement) = earlier.stage else return false
+  is_in_turn = match later.stage {
+    :open => now < earlier.span.starts
+    :done(work) =>
+      now >= earlier.span.starts and work.engagement == engagement and work.paid_at is none
+    else => false
+  }
+
   engagement.lawyer_id == lawyer_id
     and later == Hearing { ..earlier, stage: later.stage }
-    and later.stage is :open
-    and now < earlier.span.starts
+    and is_in_turn
 }
 
 pub fn is_hired_as_quoted(
@@ -51,6 +58,13 @@ pub fn keeps_terms(was: Hearing?, hearing: Hearing?) -> Bool {
     or (later.listing == earlier.listing
       and later.span == earlier.span
       and later.parties == earlier.parties)
+}
+
+// Once a lawyer has reported, the only change left is to record the payment.
+pub fn keeps_debt(was: Hearing?, hearing: Hearing?) -> Bool {
+  some(:done(owed)) = was?.stage else return true
+  some(:done(work)) = hearing?.stage else return false
+  work == owed or (owed.paid_at is none and work == Work { ..owed, paid_at: work.paid_at })
 }
 
 pub fn is_booked_once(after: State, id: Str, was: Hearing?, hearing: Hearing?) -> Bool {

@@ -132,6 +132,11 @@ pub State is saved_state.Stored {
       hearings.all_changes(before.hearings, (_, was, hearing) => rules.keeps_terms(was, hearing))
     kept_terms = tx.keeps_rule("a hearing doesn't change under its lawyer", same_terms)
     proved require kept_terms
+
+    debts_stand =
+      hearings.all_changes(before.hearings, (_, was, hearing) => rules.keeps_debt(was, hearing))
+    kept_debts = tx.keeps_rule("a fee stays owed until it's paid, once", debts_stand)
+    proved require kept_debts
   }
 
   // These are also tested on all the rows that a new release starts with.

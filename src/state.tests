@@ -1,10 +1,10 @@
 // These tests break each rule on purpose. The mutations never do, so nothing else would notice if
 // a rule were weakened or removed.
 import ./profiles { in_campinas }
-import ./rows/hearing { Engagement, Stage }
+import ./rows/hearing { Engagement, Stage, Work }
 import ./rows/quote { Fee }
 import ./schedule
-import ./world { listing_at, usual_notes }
+import ./world { listing_at, usual_notes, usual_report }
 
 // The bank and the card are in one group, and the airline is in another. Ana has quoted for
 // the morning's hearing, which involves the bank.
@@ -47,6 +47,7 @@ fn set_stage(edit db: State, id: Str, stage: Stage) {
 }
 
 const ana_at_250 = Engagement { lawyer_id: "ana", fee: 250 }
+const anas_work = Work { engagement: ana_at_250, report: usual_report }
 
 fn with_ana_hired() -> State {
   var db = sample()
@@ -164,7 +165,7 @@ test "nobody is hired for hearings that overlap" {
     == if start is "08:00" | "10:00" { "" } else { "nobody is hired for hearings that overlap" }
 }
 
-test "a lawyer can only step down from their own hearing, and before it begins" {
+test "a lawyer steps down only from their own hearing, and before it begins" {
   (rule, hired) = ("only the firm writes up a case", with_ana_hired())
   expect broken_by("ana", hired, db => set_stage(edit db, "morning", :open)) == ""
   expect broken_by("bia", hired, db => set_stage(edit db, "morning", :open)) == rule
@@ -185,4 +186,27 @@ test "nobody stays hired against a new conflict" {
   declare(edit before, "ana", "airline")
   expect broken_by("ana", before, db => declare(edit db, "ana", "card")) == rule
   expect broken_by("firm", before, db => list_company(edit db, "airline", "finance")) == rule
+}
+
+test "a fee stays owed until it's paid, once" {
+  rule = "a fee stays owed until it's paid, once"
+  (owed, paid) = (anas_work, Work { ..anas_work, paid_at: Moment.epoch() })
+  var before = sample()
+  set_stage(edit before, "morning", :done(owed))
+  expect broken_by("firm", before, db => set_stage(edit db, "morning", :done(paid))) == ""
+  expect broken_by("firm", before, db => set_stage(edit db, "morning", :canceled)) == rule
+
+  set_stage(edit before, "morning", :done(paid))
+  again = each(owed, Work { ..paid, paid_at: Moment.epoch() + 1h })
+  expect broken_by("firm", before, db => set_stage(edit db, "morning", :done(again))) == rule
+}
+
+test "a lawyer reports only once their hearing has begun, and can't say that they were paid" {
+  (rule, hired, start) =
+    ("only the firm writes up a case", with_ana_hired(), hearing_at("09:00").span.starts)
+  paid = Work { ..anas_work, paid_at: start }
+  expect broken_by("ana", hired, start, db => set_stage(edit db, "morning", :done(anas_work))) == ""
+  expect broken_by("ana", hired, start - 1s, db => set_stage(edit db, "morning", :done(anas_work)))
+    == rule
+  expect broken_by("ana", hired, start, db => set_stage(edit db, "morning", :done(paid))) == rule
 }

@@ -3,6 +3,7 @@ import calls { Edit, ExportCall, Seen }
 import time
 import server/scenarios { TestClient }
 import ../share/listing { Listing }
+import ../share/report { Report }
 import ./access { Posting }
 import ./account { joined, signed_in }
 import ./board
@@ -59,6 +60,8 @@ pub const usual_notes = CaseNotes {
   court: "2nd Small Claims Court",
   instructions: "Settle for up to R$ 3,000.",
 }
+
+pub const usual_report = Report { outcome: :settled, summary: "Settled for R$ 2,000." }
 
 pub fn posting(
   firm: TestClient,

@@ -4,10 +4,12 @@ import icons { Icon }
 import router
 import widgets/dialog
 import widgets/relative_time { RelativeTime }
+import ../../share/report { Outcome }
 import ../../src/cases { Assignment, Case }
 import ../../src/endings
+import ../../src/settling
 import ./layout { Shell }
-import ./parts { CaseCard, ListingHeading, reais }
+import ./parts { CaseCard, ListingHeading, WorkDone, reais }
 
 view CaseScreen(id: Text) at "/cases/{id}" in Shell {
   live case = await Server.cases.get(id)
@@ -20,6 +22,8 @@ view CaseScreen(id: Text) at "/cases/{id}" in Shell {
       <CaseCard parties={file.parties} notes={file.notes}>
         <small class="muted">"Updated " <RelativeTime at={file.updated_at} is_past={true}/></small>
       </CaseCard>
+    } else if @case.work is not none {
+      <p class="empty">"The case notes closed when you sent your report."</p>
     } else {
       <p class="empty">"The case notes are closed to you, since you've listed a conflict."</p>
     }
@@ -36,8 +40,31 @@ view EngagementCard(case: Case) {
     if case.assignment.phase is :covered {
       <p>"You're hired. Once the hearing has begun, you can report on it here."</p>
       <div class="row"><StepDownButton assignment={case.assignment}/></div>
+    } else if case.work is some(work) {
+      <WorkDone work={work}/>
+    } else {
+      <ReportForm id={case.assignment.id}/>
     }
   </article>
+}
+
+view ReportForm(id: Str) {
+  <form data-never-store="" on.submit={await Server.settling.report(id, form)}>
+    <div>
+      <label>
+        "Outcome"
+        <select name="outcome" required>
+          <option value="">"Choose…"</option>
+          for outcome in Outcome.all { <option value={outcome.name}>{outcome.title}</option> }
+        </select>
+      </label>
+    </div>
+    <div><label>"What happened" <textarea name="summary" required></textarea></label></div>
+    <p class="muted">
+      "A report can't be changed. Sending it closes the case notes, and your fee falls due."
+    </p>
+    <footer><button class="primary">"Send report"</button></footer>
+  </form>
 }
 
 view StepDownButton(assignment: Assignment) {

@@ -8,15 +8,26 @@ view CasesScreen() at "/cases" in Shell {
   live all = await Server.cases.list()
   live coming = @all.filter(it => it.phase is :covered)
   live due = @all.filter(it => it.phase is :report_due)
+  live owed = @all.filter(it => it.phase is :to_pay)
+  live paid = @all.filter(it => it.phase is :paid)
 
   <title>"My hearings"</title>
   <h1>"My hearings"</h1>
   if @all.is_empty() {
     <p class="empty">"When the firm accepts one of your quotes, the hearing will be here."</p>
+  } else {
+    <dl class="stats">
+      <div><dt>"Fees to earn"</dt><dd>{total(@coming + @due)}</dd></div>
+      <div><dt>"Owed to you"</dt><dd>{total(@owed)}</dd></div>
+      <div><dt>"Paid to you"</dt><dd>{total(@paid)}</dd></div>
+    </dl>
   }
   <Assignments title="Waiting for your report" assignments={@due}/>
   <Assignments title="Coming up" assignments={@coming}/>
+  <Assignments title="Done" assignments={@owed + @paid.reversed()}/>
 }
+
+fn total(assignments: [Assignment]) -> Text { reais(assignments.sum(it => it.fee)) }
 
 view Assignments(title: Str, assignments: [Assignment]) {
   if not assignments.is_empty() {

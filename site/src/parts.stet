@@ -4,7 +4,7 @@ import locale
 import ../../share/listing { Listing }
 import ../../share/phase { Phase }
 import ../../src/directory { Party }
-import ../../src/rows/hearing { CaseNotes }
+import ../../src/rows/hearing { CaseNotes, Work }
 
 pub fn reais(amount: Int) -> Text { "R$ {amount.with_commas()}" }
 
@@ -38,4 +38,17 @@ pub view CaseCard(parties: [Party], notes: CaseNotes, children: view()) {
     </dl>
     if not notes.instructions.is_blank() { <p class="prose">{notes.instructions}</p> }
   </article>
+}
+
+pub view WorkDone(work: Work) {
+  <dl class="facts report">
+    <dt>"Outcome"</dt>
+    <dd>{work.report.outcome.title}</dd>
+    <dt>"Report"</dt>
+    <dd>{work.report.summary}</dd>
+    <dt>"Fee"</dt>
+    <dd>
+      if work.paid_at is some(paid) { "Paid on {locale.moment_date(paid)}" } else { "Not paid yet" }
+    </dd>
+  </dl>
 }

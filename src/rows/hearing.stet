@@ -2,6 +2,7 @@
 import server/store
 import ../../share/listing { Listing }
 import ../../share/phase { Phase }
+import ../../share/report { Report }
 import ../schedule { Span }
 import ./quote { Fee }
 
@@ -20,13 +21,17 @@ pub data CaseFile { notes: CaseNotes, updated_at: Moment }
 
 pub data Engagement { lawyer_id: Text, fee: Fee }
 
-pub type Stage = open | hired(Engagement) | canceled
+pub data Work { engagement: Engagement, report: Report, paid_at: Moment? = none }
+
+pub type Stage = open | hired(Engagement) | done(Work) | canceled
 
 pub data Hearing { listing: Listing, span: Span, parties: Parties, stage: Stage, posted_by: Text }
 
+// Who was hired and for how much, whether or not they've done the work yet.
 pub fn Hearing.engagement(self) -> Engagement? {
   match @stage {
     :hired(engagement) => engagement
+    :done(work) => work.engagement
     :open | :canceled => none
   }
 }
@@ -37,6 +42,7 @@ pub fn Hearing.phase(self, now: Moment) -> Phase {
   match @stage {
     :open => if @has_begun(now) { :missed } else { :wanted }
     :hired(_) => if @has_begun(now) { :report_due } else { :covered }
+    :done(work) => if work.paid_at is none { :to_pay } else { :paid }
     :canceled => :canceled
   }
 }

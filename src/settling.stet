@@ -1,0 +1,32 @@
+// After a hearing, its lawyer reports and the firm pays.
+import calls { Seen }
+import server/backend { Now, Staff, Tx, User }
+import ../share/report { Report }
+import ./access
+import ./cases
+import ./dossier { Situation }
+import ./rows/hearing { Hearing, Work }
+import ./state { State }
+
+// This ends the engagement, so the case notes close and the fee is owed.
+export mutation report(user: User, edit db: State, edit tx: Tx, id: Text, report: Report) {
+  saved = cases.find(db, access.lawyer(user), id)
+  :hired(engagement) =
+    saved.stage else fail calls.invalid("You've already reported on this hearing.")
+  if not saved.has_begun(tx.now) { fail calls.invalid("This hearing hasn't begun yet.") }
+  db.hearings.put(id, Hearing { ..saved, stage: :done(Work { engagement, report }) })
+}
+
+// No money moves here. The firm pays by Pix, and this records that it has.
+export mutation record_payment(staff: Staff, edit db: State, now: Now, seen: Seen<Situation>) {
+  id = seen.value.hearing_id
+  saved = access.hearing(db, staff, id)
+  :done(work) =
+    saved.stage else fail calls.invalid("Nothing is owed until the lawyer has reported.")
+  if work.paid_at is not none {
+    fail calls.invalid("That fee has already been marked as paid.")
+  }
+
+  seen.check_unchanged(Situation(id, saved))
+  db.hearings.put(id, Hearing { ..saved, stage: :done(Work { ..work, paid_at: now }) })
+}

@@ -1,0 +1,73 @@
+import test_tabs { css }
+import server/scenarios { wait }
+import ./main { play }
+import ./world { hire, listing_at, open_firm, post, ready_lawyer, situation, usual_report }
+import ./endings
+
+with scenarios
+
+test "a hearing is reported once, by its lawyer, and then paid for once, by the firm" {
+  play(() => {
+    (firm, ana, bia) = (open_firm(), ready_lawyer("ana", 1), ready_lawyer("bia", 2))
+    id = post(firm, listing_at(1, "07:00"))
+    hire(firm, ana, id)
+    reporting = Server.settling.report(id, usual_report)
+    expect ana.send(reporting) fails e and e.message == "This hearing hasn't begun yet."
+    wait(1h)
+    expect firm.send(Server.settling.record_payment(situation(firm, id))) fails e
+      and e.message == "Nothing is owed until the lawyer has reported."
+    expect bia.send(reporting) fails e and e.kind is :not_found
+
+    ana.send(reporting)
+    expect ana.send(reporting) fails e and e.message == "You've already reported on this hearing."
+    expect ana.send(Server.cases.get(id)).file is none
+    expect firm.send(Server.endings.cancel(situation(firm, id))) fails e and e.kind is :invalid
+    expect firm.send(Server.endings.release(situation(firm, id))) fails e and e.kind is :invalid
+
+    paying = Server.settling.record_payment(situation(firm, id))
+    expect ana.send(paying) fails e and e.kind is :forbidden
+    firm.send(paying)
+    expect firm.send(paying) fails e and e.message == "That fee has already been marked as paid."
+  })
+}
+
+test "an early report doesn't free the rest of the hearing's time" {
+  play(() => {
+    (firm, ana) = (open_firm(), ready_lawyer("ana", 1))
+    id = post(firm, listing_at(1, "07:00"))
+    hire(firm, ana, id)
+    wait(1h)
+    ana.send(Server.settling.report(id, usual_report))
+    expect hire(firm, ana, post(firm, listing_at(1, "07:30"))) fails e
+      and e.message == "You're hired for another hearing at that time."
+  })
+}
+
+// ## Through the page
+
+test "a lawyer reports, the firm pays, and the lawyer's totals follow" with test_tabs {
+  play(() => {
+    (firm, ana) = (open_firm(), ready_lawyer("ana", 1))
+    ids = ["07:00", "08:00", "09:00", "15:00"].map(start => post(firm, listing_at(1, start)))
+    for i, fee in [100, 200, 400, 800] { hire(firm, ana, ids[i], fee) }
+    wait(4h)
+    ana.send(Server.settling.report(ids[1], usual_report))
+
+    tab = ana.open_tab("/cases/{ids[0]}")
+    tab.type("Outcome", "Adjourned")
+    tab.type("What happened", "The judge was ill.")
+    tab.click("Send report")
+    expect tab.is_visible("The case notes closed when you sent your report.")
+
+    office = firm.open_tab("/hearings/{ids[0]}")
+    expect office.texts(css(".hired code")) == ["pix-1"]
+    office.click("Mark as paid")
+    office.click("Yes, it's paid")
+    expect office.texts(css(".report dd"))
+      == ["Adjourned", "The judge was ill.", "Paid on Mar 1, 2027"]
+
+    tab.click("My hearings")
+    expect tab.texts(css(".stats dd")) == ["R$ 1,200", "R$ 200", "R$ 100"]
+    expect tab.texts(css(".agenda .badge")) == ["Report due", "Lawyer hired", "Fee owed", "Paid"]
+  })
+}
