@@ -89,3 +89,8 @@ fieldset[name=code] { display: contents }
 .agenda > li > a > div { flex: 1 1 11rem; min-width: 0 }
 .agenda .when { min-width: 7.5rem }
 .report dd { white-space: pre-wrap }
+
+/* ## The firm's list */
+
+.docket td small { display: block; color: var(--muted-foreground) }
+.docket .row-link { color: inherit; font-weight: 600; text-decoration: none }

@@ -98,6 +98,10 @@ pub fn hearing(db: State, _staff: Staff, id: Str) -> Hearing {
   db.hearings.get(id) else fail calls.not_found("There's no such hearing.")
 }
 
+pub fn all_hearings(db: State, _staff: Staff) -> List<(Text, Hearing)> {
+  db.hearings.all().to_list()
+}
+
 // Only the server can make a Staff, and only for a coordinator or an admin.
 pub fn file_for_firm(db: State, _staff: Staff, id: Str) -> CaseFile {
   stored = db.case_files.get(id) else fail calls.not_found("There's no such hearing.")

@@ -64,6 +64,7 @@ fn set_up_users(name: Str) -> Customer {
       "/_calls/directory/* except /_calls/directory/list",
       "/_calls/hearings/*",
       "/_calls/dossier/*",
+      "/_calls/docket/*",
       "/_calls/hiring/*",
       "/_calls/settling/record_payment",
       "/_calls/endings/* except /_calls/endings/step_down",

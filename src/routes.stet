@@ -7,6 +7,7 @@ import ./board
 import ./cases
 import ./conflicts
 import ./directory
+import ./docket
 import ./dossier
 import ./endings
 import ./hearings
@@ -32,6 +33,7 @@ pub fn add(edit router: backend.Router) {
   cases.add_routes(edit router)
   conflicts.add_routes(edit router)
   directory.add_routes(edit router)
+  docket.add_routes(edit router)
   dossier.add_routes(edit router)
   endings.add_routes(edit router)
   hearings.add_routes(edit router)

@@ -5,6 +5,7 @@ import ./board_screen
 import ./case_screen
 import ./cases_screen
 import ./conflicts_screen
+import ./docket_screen
 import ./hearing_forms
 import ./hearing_screen
 import ./layout { Lobby }

@@ -7,7 +7,7 @@ view Home() at "/" in Shell {
   live me = await Server.account.me()
 
   task go_on {
-    if @me.role is :lawyer { router.replace("/board") } else { router.replace("/hearings/new") }
+    if @me.role is :lawyer { router.replace("/board") } else { router.replace("/hearings") }
   }
 
   <p class="muted">"Welcome, {@me.name}."</p>
