@@ -54,6 +54,9 @@ fieldset[name=code] { display: contents }
 .facts { display: grid; grid-template-columns: auto minmax(0, 1fr); gap: 0.5rem 1.5rem; margin: 0 }
 .facts dt { color: var(--muted-foreground); font-weight: 400 }
 .facts dd { margin: 0 }
+.history { display: grid; gap: 0.5rem; margin: 0; padding: 0; list-style: none }
+.history li { display: flex; justify-content: space-between; gap: 1rem; margin: 0 }
+.history time { color: var(--muted-foreground); font-size: 0.875em; white-space: nowrap }
 .prose { padding-top: 1rem; border-top: 1px solid var(--border); white-space: pre-wrap }
 
 /* ## The board */

@@ -5,6 +5,7 @@ import server/private_rows
 import ../share/listing { Listing }
 import ./roles
 import ./rows/conflict_list { ConflictList }
+import ./rows/event { Event }
 import ./rows/hearing { CaseFile, Hearing }
 import ./rows/profile { Profile }
 import ./rows/quote { Quote }
@@ -122,4 +123,8 @@ pub fn hearings_of(db: State, _staff: Staff, lawyer_id: Str) -> List<Hearing> {
 
 pub fn profile_for_firm(db: State, _staff: Staff, lawyer_id: Str) -> Profile {
   db.profiles.get(lawyer_id) else panic("a lawyer gives their details before they quote")
+}
+
+pub fn events_of(db: State, _staff: Staff, hearing_id: Str) -> List<Event> {
+  db.events.all_with_key(it => it.hearing, hearing_id).values()
 }

@@ -6,6 +6,7 @@ import ./access
 import ./account
 import ./directory { Party }
 import ./hearings { Terms }
+import ./history { HistoryLine }
 import ./rows/hearing { CaseNotes, Engagement, Hearing, Stage }
 import ./screening
 import ./state { State }
@@ -40,6 +41,7 @@ pub data Dossier {
   notes: CaseNotes,
   quotes: List<ListedQuote>,
   hired: HiredLawyer?,
+  history: List<HistoryLine>,
 }
 
 export query get(staff: Staff, db: State, now: Now, id: Text) -> Dossier {
@@ -53,6 +55,7 @@ export query get(staff: Staff, db: State, now: Now, id: Text) -> Dossier {
     notes: access.file_for_firm(db, staff, id).notes,
     quotes: listed_quotes(db, staff, id, hearing),
     hired: hearing.engagement().map(engagement => hired_lawyer(db, staff, engagement)),
+    history: history.for_firm(db, staff, id),
   }
 }
 

@@ -4,27 +4,30 @@ import server/backend { Staff, Tx, User }
 import ./access
 import ./cases { Assignment }
 import ./dossier { Situation }
+import ./history
 import ./quotes
+import ./rows/event { Happening }
 import ./rows/hearing { Hearing }
 import ./screening
 import ./state { State }
 
 // The firm may do this after the hearing too, as for a lawyer who didn't turn up.
-export mutation release(staff: Staff, edit db: State, seen: Seen<Situation>) {
+export mutation release(staff: Staff, edit db: State, edit tx: Tx, seen: Seen<Situation>) {
   id = seen.value.hearing_id
   saved = access.hearing(db, staff, id)
   seen.check_unchanged(Situation(id, saved))
   if saved.stage is not :hired(_) { fail calls.invalid("This hearing has no lawyer to release.") }
-  reopen(edit db, id, saved)
+  reopen(edit db, edit tx, id, saved, :released)
 }
 
-export mutation cancel(staff: Staff, edit db: State, seen: Seen<Situation>) {
+export mutation cancel(staff: Staff, edit db: State, edit tx: Tx, seen: Seen<Situation>) {
   id = seen.value.hearing_id
   saved = access.hearing(db, staff, id)
   seen.check_unchanged(Situation(id, saved))
   if saved.stage is not :open | :hired(_) { fail calls.invalid("This hearing is already closed.") }
   db.hearings.put(id, Hearing { ..saved, stage: :canceled })
-  quotes.close_all(edit db, id)
+  quotes.close_all(edit db, edit tx, id, saved)
+  history.record(edit db, edit tx, id, saved, :canceled)
 }
 
 export mutation step_down(user: User, edit db: State, edit tx: Tx, seen: Seen<Assignment>) {
@@ -37,14 +40,16 @@ export mutation step_down(user: User, edit db: State, edit tx: Tx, seen: Seen<As
   }
 
   seen.check_unchanged(Assignment(id, saved, tx.now))
-  reopen(edit db, id, saved)
+  reopen(edit db, edit tx, id, saved, :stepped_down)
 }
 
 // Takes the lawyer off each of these hearings that's still to come, if they now have a conflict.
 pub fn drop_conflicted(edit db: State, edit tx: Tx, ids: [Text]) {
   for id in ids {
     saved = db.hearings.get(id) else continue
-    if screening.must_be_dropped(db, saved, tx.now) { reopen(edit db, id, saved) }
+    if screening.must_be_dropped(db, saved, tx.now) {
+      reopen(edit db, edit tx, id, saved, :conflicted)
+    }
   }
 }
 
@@ -53,10 +58,11 @@ pub fn retire_lawyer(edit db: State, edit tx: Tx, lawyer_id: Str) {
   for key in db.quotes.all_with_key(it => it.lawyer, lawyer_id).keys() { db.quotes.remove(key) }
   for id in db.hearings.all_with_key(it => it.lawyer, lawyer_id).keys() {
     saved = db.hearings.get(id) else continue
-    if saved.phase(tx.now) is :covered { reopen(edit db, id, saved) }
+    if saved.phase(tx.now) is :covered { reopen(edit db, edit tx, id, saved, :released) }
   }
 }
 
-fn reopen(edit db: State, id: Str, hearing: Hearing) {
+fn reopen(edit db: State, edit tx: Tx, id: Str, hearing: Hearing, why: Happening) {
   db.hearings.put(id, Hearing { ..hearing, stage: :open })
+  history.record(edit db, edit tx, id, hearing, why)
 }

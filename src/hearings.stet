@@ -1,9 +1,10 @@
 // The firm posts hearings, and keeps their details and case notes up to date.
 import calls { Edit }
-import server/backend { Now, Staff, Tx }
+import server/backend { Staff, Tx }
 import server/private_rows { Private }
 import ../share/listing { Listing }
 import ./access
+import ./history
 import ./quotes
 import ./rows/hearing { CaseFile, CaseNotes, Hearing, Parties }
 import ./schedule { Span }
@@ -18,15 +19,17 @@ export mutation post(staff: Staff, edit db: State, edit tx: Tx, new: NewHearing)
   Terms { listing, parties } = new.terms
   span = checked_span(db, new.terms, tx.now)
   id = tx.new_id()
-  db.hearings.insert(id, Hearing { listing, span, parties, stage: :open, posted_by: staff.id })
+  hearing = Hearing { listing, span, parties, stage: :open, posted_by: staff.id }
+  db.hearings.insert(id, hearing)
   db.case_files.insert(id, Private(id, CaseFile { notes: new.notes, updated_at: tx.now }))
+  history.record(edit db, edit tx, id, hearing, :posted)
   id
 }
 
 export mutation change_terms(
   staff: Staff,
   edit db: State,
-  now: Now,
+  edit tx: Tx,
   id: Text,
   change: Edit<Terms>,
 ) -> Terms {
@@ -41,21 +44,25 @@ export mutation change_terms(
     fail calls.invalid("This hearing is closed, so it can't be changed.")
   }
 
-  span = checked_span(db, terms, now)
+  span = checked_span(db, terms, tx.now)
   db.hearings.put(id, Hearing { ..saved, listing: terms.listing, span, parties: terms.parties })
-  quotes.close_all(edit db, id)
+  quotes.close_all(edit db, edit tx, id, saved)
+  history.record(edit db, edit tx, id, saved, :changed)
   terms
 }
 
 export mutation change_notes(
   staff: Staff,
   edit db: State,
-  now: Now,
+  edit tx: Tx,
   id: Text,
   change: Edit<CaseNotes>,
 ) -> CaseNotes {
-  notes = change.over(access.file_for_firm(db, staff, id).notes)
-  db.case_files.put(id, Private(id, CaseFile { notes, updated_at: now }))
+  saved = access.file_for_firm(db, staff, id).notes
+  notes = change.over(saved)
+  if notes == saved { return notes }
+  db.case_files.put(id, Private(id, CaseFile { notes, updated_at: tx.now }))
+  history.record(edit db, edit tx, id, access.hearing(db, staff, id), :notes_edited)
   notes
 }
 

@@ -3,6 +3,7 @@ import calls { Seen }
 import server/backend { Staff, Tx }
 import ./access
 import ./hearings { Terms }
+import ./history
 import ./quotes
 import ./rows/hearing { Engagement, Hearing }
 import ./rows/quote { Quote }
@@ -24,12 +25,11 @@ export mutation accept(staff: Staff, edit db: State, edit tx: Tx, seen: Seen<Off
     fee: quote.fee,
   })
 
-  db.hearings.put(hearing_id, Hearing {
-    ..saved,
-    stage: :hired(Engagement { lawyer_id, fee: quote.fee }),
-  })
-
-  quotes.close_all(edit db, hearing_id)
+  hired = Hearing { ..saved, stage: :hired(Engagement { lawyer_id, fee: quote.fee }) }
+  db.hearings.put(hearing_id, hired)
+  history.record(edit db, edit tx, hearing_id, hired, :hired)
+  db.quotes.remove((hearing_id, lawyer_id))
+  quotes.close_all(edit db, edit tx, hearing_id, saved)
 }
 
 fn acceptable_quote(db: State, id: Str, hearing: Hearing, lawyer_id: Str, now: Moment) -> Quote {

@@ -1,8 +1,11 @@
 // A lawyer's quotes. Each has at most one for a hearing.
 import calls { Seen }
-import server/backend { Now, User }
+import server/backend { Now, Tx, User }
 import ./access { Lawyer, Posting }
+import ./history
+import ./rows/hearing { Hearing }
 import ./rows/quote { Fee, Message, Quote }
+import ./screening
 import ./state { State }
 
 // This replaces any earlier quote. `seen` keeps a lawyer from quoting for a day that has changed.
@@ -42,7 +45,13 @@ fn check_not_accepted(db: State, lawyer: Lawyer, hearing_id: Str) {
   }
 }
 
-// A quote is for a hearing as it was posted, so any change to that ends them all.
-pub fn close_all(edit db: State, hearing_id: Str) {
-  for key in db.quotes.all().under(hearing_id).keys() { db.quotes.remove(key) }
+// Ends a hearing's quotes, when it's filled, changed or canceled. A lawyer who has since listed a
+// conflict isn't told, as the hearing is hidden from them.
+pub fn close_all(edit db: State, edit tx: Tx, id: Str, hearing: Hearing) {
+  for key in db.quotes.all().under(id).keys() {
+    db.quotes.remove(key)
+    if not screening.has_conflict(db, key.1, hearing.parties) {
+      history.record_for(edit db, edit tx, id, hearing, :passed_over, key.1)
+    }
+  }
 }

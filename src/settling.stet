@@ -1,10 +1,11 @@
 // After a hearing, its lawyer reports and the firm pays.
 import calls { Seen }
-import server/backend { Now, Staff, Tx, User }
+import server/backend { Staff, Tx, User }
 import ../share/report { Report }
 import ./access
 import ./cases
 import ./dossier { Situation }
+import ./history
 import ./rows/hearing { Hearing, Work }
 import ./state { State }
 
@@ -15,10 +16,11 @@ export mutation report(user: User, edit db: State, edit tx: Tx, id: Text, report
     saved.stage else fail calls.invalid("You've already reported on this hearing.")
   if not saved.has_begun(tx.now) { fail calls.invalid("This hearing hasn't begun yet.") }
   db.hearings.put(id, Hearing { ..saved, stage: :done(Work { engagement, report }) })
+  history.record(edit db, edit tx, id, saved, :reported)
 }
 
 // No money moves here. The firm pays by Pix, and this records that it has.
-export mutation record_payment(staff: Staff, edit db: State, now: Now, seen: Seen<Situation>) {
+export mutation record_payment(staff: Staff, edit db: State, edit tx: Tx, seen: Seen<Situation>) {
   id = seen.value.hearing_id
   saved = access.hearing(db, staff, id)
   :done(work) =
@@ -28,5 +30,6 @@ export mutation record_payment(staff: Staff, edit db: State, now: Now, seen: See
   }
 
   seen.check_unchanged(Situation(id, saved))
-  db.hearings.put(id, Hearing { ..saved, stage: :done(Work { ..work, paid_at: now }) })
+  db.hearings.put(id, Hearing { ..saved, stage: :done(Work { ..work, paid_at: tx.now }) })
+  history.record(edit db, edit tx, id, saved, :paid)
 }

@@ -7,6 +7,7 @@ import server/store
 import ./roles { Role }
 import ./rows/company { Company, CompanyIndexes, Group, GroupIndexes }
 import ./rows/conflict_list { ConflictList }
+import ./rows/event { Event, EventIndexes }
 import ./rows/hearing { CaseFile, Hearing, HearingIndexes }
 import ./rows/profile { Profile, ProfileIndexes }
 import ./rows/quote { Quote, QuoteIndexes }
@@ -34,6 +35,9 @@ pub type State {
 
   // By hearing and lawyer.
   pub quotes: store.Table<(Text, Text), Quote, store.InMemory, QuoteIndexes> = store.Table(),
+
+  // By id, which is in the order that they happened.
+  pub events: store.Table<Text, Event, store.InMemory, EventIndexes> = store.Table(),
 }
 
 pub State is store.Tables
@@ -59,7 +63,8 @@ pub State is saved_state.Stored {
   // This runs after every change, and nothing is saved if a rule is broken. Each `proved require`
   // has `stet prove` show that no mutation can break that rule.
   fn rules(before: State, after: State, edit tx: saved_state.Tx) {
-    State { names, groups, companies, profiles, conflicts, hearings, case_files, quotes } = after
+    State { names, groups, companies, profiles, conflicts, hearings, case_files, quotes, events } =
+      after
     is_firm = roles.is_firm(tx.role)
 
     only_own_name = names.all_changes(before.names, (id, _, _) => id == tx.user_id or is_firm)
@@ -137,6 +142,10 @@ pub State is saved_state.Stored {
       hearings.all_changes(before.hearings, (_, was, hearing) => rules.keeps_debt(was, hearing))
     kept_debts = tx.keeps_rule("a fee stays owed until it's paid, once", debts_stand)
     proved require kept_debts
+
+    kept_history =
+      tx.keeps_rule("history is never rewritten", events.all_old_rows(before.events, _ => false))
+    proved require kept_history
   }
 
   // These are also tested on all the rows that a new release starts with.

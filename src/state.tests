@@ -210,3 +210,19 @@ test "a lawyer reports only once their hearing has begun, and can't say that the
     == rule
   expect broken_by("ana", hired, start, db => set_stage(edit db, "morning", :done(paid))) == rule
 }
+
+test "history is never rewritten" {
+  event = Event {
+    hearing_id: "morning",
+    listing: listing_at(2, "09:00"),
+    what: :posted,
+    lawyer_id: none,
+    actor_id: "firm",
+    at: Moment.epoch(),
+  }
+
+  var before = sample()
+  before.events.put("1", event)
+  expect broken_by("firm", before, db => db.events.put("2", event)) == ""
+  expect broken_by("firm", before, db => db.events.remove("1")) == "history is never rewritten"
+}

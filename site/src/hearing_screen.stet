@@ -1,9 +1,12 @@
 // One hearing, as the firm sees it.
 import calls
+import icons { Icon }
 import widgets/dialog
+import widgets/relative_time { RelativeTime }
 import ../../src/directory
 import ../../src/dossier { Dossier }
 import ../../src/endings
+import ../../src/history { HistoryLine }
 import ./hearing_forms { NotesDialog, TermsDialog }
 import ./hired_card { HiredCard }
 import ./layout { Shell }
@@ -28,15 +31,7 @@ view HearingScreen(id: Text) at "/hearings/{id}" in Shell {
     </div>
   </header>
   <div class="halves">
-    if @hearing.hired is some(hired) {
-      <HiredCard hearing={@hearing} hired={hired}/>
-    } else if @hearing.phase is :wanted {
-      <QuoteList hearing={@hearing}/>
-    } else if @hearing.phase is :missed {
-      <p class="alert danger">
-        "This hearing's time has passed with no lawyer. Give it a new date, or cancel it."
-      </p>
-    }
+    <div class="stack"><Staffing hearing={@hearing}/><History lines={@hearing.history}/></div>
     <CaseCard parties={@hearing.parties} notes={@hearing.notes}>
       <button class="ghost small" on.click={@editor = :notes}>"Edit notes"</button>
     </CaseCard>
@@ -46,6 +41,29 @@ view HearingScreen(id: Text) at "/hearings/{id}" in Shell {
     some(:notes) => <NotesDialog hearing={@hearing} on.close={@editor = none}/>
     none => {}
   }
+}
+
+view Staffing(hearing: Dossier) {
+  if hearing.hired is some(hired) {
+    <HiredCard hearing={hearing} hired={hired}/>
+  } else if hearing.phase is :wanted {
+    <QuoteList hearing={hearing}/>
+  } else if hearing.phase is :missed {
+    <p class="alert danger">
+      "This hearing's time has passed with no lawyer. Give it a new date, or cancel it."
+    </p>
+  }
+}
+
+view History(lines: [HistoryLine]) {
+  <article class="card stack">
+    <header><h2><Icon name={icons.scroll_text}/>"History"</h2></header>
+    <ol class="history">
+      for i, line in lines key i {
+        <li><span>{line.text}</span><RelativeTime at={line.at} is_past={true}/></li>
+      }
+    </ol>
+  </article>
 }
 
 view CancelButton(hearing: Dossier) {

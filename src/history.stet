@@ -1,0 +1,58 @@
+// Recording what happens to a hearing, and telling it to the firm.
+import server/backend { Staff, Tx }
+import ./access
+import ./account
+import ./rows/event { Event, Happening }
+import ./rows/hearing { Hearing }
+import ./state { State }
+
+// The event concerns the lawyer that `hearing` has, if it has one.
+pub fn record(edit db: State, edit tx: Tx, id: Str, hearing: Hearing, what: Happening) {
+  record_for(edit db, edit tx, id, hearing, what, hearing.engagement()?.lawyer_id)
+}
+
+pub fn record_for(
+  edit db: State,
+  edit tx: Tx,
+  id: Str,
+  hearing: Hearing,
+  what: Happening,
+  lawyer_id: Text?,
+) {
+  event = Event {
+    hearing_id: id,
+    listing: hearing.listing,
+    what,
+    lawyer_id,
+    actor_id: tx.user_id,
+    at: tx.now,
+  }
+
+  db.events.insert(tx.new_id(), event)
+}
+
+pub data HistoryLine { text: Text, at: Moment }
+
+// The newest comes first.
+pub fn for_firm(db: State, staff: Staff, hearing_id: Str) -> List<HistoryLine> {
+  access.events_of(db, staff, hearing_id).reversed().filter_map(event => {
+    told_to_firm(db, event).map(text => HistoryLine { text, at: event.at })
+  })
+}
+
+pub fn told_to_firm(db: State, event: Event) -> Text? {
+  actor = account.name_of(db, event.actor_id)
+  lawyer = account.name_of(db, event.lawyer_id else "")
+  match event.what {
+    :posted => "{actor} posted the hearing."
+    :changed => "{actor} changed the hearing."
+    :notes_edited => "{actor} edited the case notes."
+    :hired => "{actor} hired {lawyer}."
+    :released => "{actor} released {lawyer}."
+    :stepped_down | :conflicted => "{lawyer} stepped down."
+    :canceled => "{actor} canceled the hearing."
+    :reported => "{lawyer} sent their report."
+    :paid => "{actor} marked the fee as paid."
+    :passed_over => none
+  }
+}

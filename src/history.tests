@@ -1,0 +1,44 @@
+import calls { Edit }
+import test_tabs { css }
+import server/scenarios { wait }
+import ./endings
+import ./hearings
+import ./main { play }
+import ./rows/hearing { CaseNotes }
+import ./settling
+import ./world {
+  assignment, declare, hire, listing_at, open_firm, post, quoting, ready_lawyer, relist, situation,
+  usual_notes, usual_report,
+}
+
+test "the history says who has had the case, and a conflict reads as stepping down"
+    with scenarios, test_tabs {
+  play(() => {
+    (firm, ana, bia) = (open_firm(), ready_lawyer("ana", 1), ready_lawyer("bia", 2))
+    id = post(firm, listing_at(2, "09:00"))
+    relist(firm, id, listing_at(1, "07:00"))
+    bia.send(quoting(firm, id, 900))
+    hire(firm, ana, id)
+    ana.send(Server.endings.step_down(assignment(ana, id)))
+    hire(firm, ana, id)
+    declare(ana, "Banco Águia")
+    hire(firm, bia, id)
+    firm.send(Server.endings.release(situation(firm, id)))
+    hire(firm, bia, id)
+    _ = firm.send(Server.hearings.change_notes(id, Edit.of(usual_notes, CaseNotes {
+      ..usual_notes,
+      court: "3rd",
+    })))
+
+    wait(1h)
+    bia.send(Server.settling.report(id, usual_report))
+    firm.send(Server.settling.record_payment(situation(firm, id)))
+
+    expect firm.open_tab("/hearings/{id}").texts(css(".history span")).reversed() == [
+      "Admin posted the hearing.", "Admin changed the hearing.",
+      "Admin hired ana.", "ana stepped down.", "Admin hired ana.", "ana stepped down.",
+      "Admin hired bia.", "Admin released bia.", "Admin hired bia.", "Admin edited the case notes.",
+      "bia sent their report.", "Admin marked the fee as paid.",
+    ]
+  })
+}

@@ -1,0 +1,37 @@
+// Something that happened to a hearing. The firm reads these as its history, and a lawyer reads
+// their own as news.
+import server/store
+import ../../share/listing { Listing }
+
+pub type Happening =
+  | posted
+  | changed
+  | notes_edited
+  | hired
+  | passed_over  // The lawyer's quote ended without being accepted.
+  | released
+  | stepped_down
+  | conflicted  // A new conflict took the lawyer off. The firm is told that they stepped down.
+  | canceled
+  | reported
+  | paid
+
+// `listing` is as it was then, so a lawyer learns nothing of later changes. `lawyer_id` is whom it
+// concerns, and `actor_id` is who did it.
+pub data Event {
+  hearing_id: Text,
+  listing: Listing,
+  what: Happening,
+  lawyer_id: Text?,
+  actor_id: Text,
+  at: Moment,
+}
+
+pub data EventIndexes { hearing: store.Index<Text>, lawyer: store.Index<Text> }
+
+pub EventIndexes is store.Indexes<Text, Event> {
+  fn add_keys(edit self, _id: Text, event: Event) {
+    @hearing.add(event.hearing_id)
+    if event.lawyer_id is some(id) { @lawyer.add(id) }
+  }
+}
