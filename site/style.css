@@ -12,6 +12,8 @@
 .signed-in { flex-wrap: nowrap; justify-content: space-between }
 .signed-in a { display: flex; align-items: center; gap: 0.625rem; min-width: 0; color: inherit; text-decoration: none; line-height: 1.25 }
 .signed-in small { display: block; color: var(--muted-foreground); text-transform: capitalize }
+nav a { position: relative }
+nav .count { position: absolute; top: 0.4rem; right: 0.4rem }
 .short-form { max-width: 30rem }
 .cards { display: grid; gap: 1rem; grid-template-columns: repeat(auto-fill, minmax(min(18rem, 100%), 1fr)) }
 .fields { display: grid; gap: 1rem; align-items: start; grid-template-columns: repeat(auto-fit, minmax(min(10rem, 100%), 1fr)) }

@@ -93,6 +93,13 @@ pub fn file_for_lawyer(db: State, lawyer: Lawyer, id: Str) -> CaseFile? {
   stored.read(private_rows.read_as(id)) else panic("a file is saved under its hearing's id")
 }
 
+// The latest 100 events that concern a lawyer, newest first.
+pub fn own_events(db: State, lawyer: Lawyer) -> List<(Text, Event)> {
+  db.events.all_with_key(it => it.lawyer, lawyer.id).reversed().limit(100).to_list()
+}
+
+pub fn last_read(db: State, lawyer: Lawyer) -> Text { db.last_read.get(lawyer.id) else "" }
+
 // ## The firm
 
 pub fn hearing(db: State, _staff: Staff, id: Str) -> Hearing {

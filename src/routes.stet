@@ -18,6 +18,7 @@ import ./quotes
 import ./reset
 import ./settling
 import ./state { database }
+import ./updates
 
 // To keep one user from filling the server, add `calls_per_tenant` (`stet doc OVERLOAD`).
 pub fn config() -> http.Config {
@@ -43,6 +44,7 @@ pub fn add(edit router: backend.Router) {
   quotes.add_routes(edit router)
   reset.add_routes(edit router)
   settling.add_routes(edit router)
+  updates.add_routes(edit router)
   backend.add_sign_out(edit router, database)
   router.background(() => account_mail.send_codes(database))
   router.background(() => account_mail.send_links(database))

@@ -28,6 +28,7 @@ pub type State {
   // By lawyer.
   pub profiles: store.Table<Text, Profile, store.InMemory, ProfileIndexes> = store.Table(),
   pub conflicts: store.Table<Text, Private<ConflictList>> = store.Table(),
+  pub last_read: store.Table<Text, Text> = store.Table(),  // an event's id
 
   // By hearing.
   pub hearings: store.Table<Text, Hearing, store.InMemory, HearingIndexes> = store.Table(),
@@ -63,8 +64,19 @@ pub State is saved_state.Stored {
   // This runs after every change, and nothing is saved if a rule is broken. Each `proved require`
   // has `stet prove` show that no mutation can break that rule.
   fn rules(before: State, after: State, edit tx: saved_state.Tx) {
-    State { names, groups, companies, profiles, conflicts, hearings, case_files, quotes, events } =
-      after
+    State {
+      names,
+      groups,
+      companies,
+      profiles,
+      conflicts,
+      last_read,
+      hearings,
+      case_files,
+      quotes,
+      events,
+    } = after
+
     is_firm = roles.is_firm(tx.role)
 
     only_own_name = names.all_changes(before.names, (id, _, _) => id == tx.user_id or is_firm)
@@ -80,6 +92,7 @@ pub State is saved_state.Stored {
     proved require kept_companies
 
     only_own_details = profiles.all_changes(before.profiles, (id, _, _) => id == tx.user_id)
+      and last_read.all_changes(before.last_read, (id, _, _) => id == tx.user_id)
     kept_details = tx.keeps_rule("only a lawyer changes their details", only_own_details)
     proved require kept_details
 

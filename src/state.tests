@@ -99,6 +99,8 @@ test "only a lawyer changes their details" {
   expect broken_by("ana", db => db.profiles.put("ana", profile)) == ""
   expect broken_by(each("bia", "firm"), db => db.profiles.put("ana", profile))
     == "only a lawyer changes their details"
+  expect broken_by("bia", db => db.last_read.put("ana", "1"))
+    == "only a lawyer changes their details"
 }
 
 test "only a lawyer changes their conflict list" {

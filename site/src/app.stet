@@ -15,6 +15,7 @@ import ./home_screen
 import ./people_screen
 import ./reset_screens
 import ./sign_in { Welcome }
+import ./updates_screen
 
 const config = site.Config {}
 

@@ -5,6 +5,7 @@ import router
 import widgets/dialog
 import widgets/toasts
 import ../../src/account
+import ../../src/updates
 import ./sign_in { SignInAgain }
 
 view Layout(children: view()) {
@@ -38,6 +39,7 @@ pub view Shell(children: view()) in Layout {
         } else {
           <NavLink to="board" label="Board"><Icon name={icons.gavel}/></NavLink>
           <NavLink to="cases" label="My hearings"><Icon name={icons.briefcase}/></NavLink>
+          <UpdatesLink/>
           <NavLink to="conflicts" label="Conflicts"><Icon name={icons.shield}/></NavLink>
         }
         <NavLink to="directory" label="Directory"><Icon name={icons.network}/></NavLink>
@@ -69,10 +71,19 @@ view Brand() {
 }
 
 // `to` is the first segment of the screen's address, and the children are its icon.
-view NavLink(to: Str, label: Str, children: view()) {
+view NavLink(to: Str, label: Str, count: Int = 0, children: view()) {
   live is_current = (router.segments().first() else "") == to
 
   <a href="/{to}" aria-current={if @is_current { "page" }}>
-    children(){label}
+    children()
+    {label}
+    if count > 0 { <span class="badge primary count">"{count}"</span> }
   </a>
+}
+
+view UpdatesLink() {
+  live latest = Server.updates.list()
+  live unread = (@latest else []).count(it => it.is_new)
+
+  <NavLink to="updates" label="Updates" count={@unread}><Icon name={icons.bell}/></NavLink>
 }

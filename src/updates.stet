@@ -1,0 +1,50 @@
+// What a lawyer is told about their quotes and hearings.
+import server/backend { User }
+import ../share/listing { Listing }
+import ./access
+import ./rows/event { Happening }
+import ./state { State }
+
+// `case_id` is the hearing's id, while it's still the lawyer's own.
+pub data Update {
+  key id: Text,
+  text: Text,
+  listing: Listing,
+  case_id: Text?,
+  at: Moment,
+  is_new: Bool,
+}
+
+pub table told_to_lawyer(what: Happening) -> Str {
+  :hired              => "Your quote was accepted."
+  :passed_over        => "Your quote was closed without being accepted."
+  :notes_edited       => "The case notes were updated."
+  :released           => "The firm released you from this hearing."
+  :stepped_down       => "You stepped down."
+  :conflicted         => "You were taken off this hearing, because of a conflict on your list."
+  :canceled           => "This hearing was canceled."
+  :reported           => "You sent your report."
+  :paid               => "The firm has paid your fee."
+  :posted or :changed => "This hearing was listed."
+}
+
+// The newest comes first. What a lawyer did themselves isn't new to them.
+export query list(user: User, db: State) -> List<Update> {
+  lawyer = access.lawyer(user)
+  last_read = access.last_read(db, lawyer)
+  access.own_events(db, lawyer).map(((id, event)) => Update {
+    id,
+    text: told_to_lawyer(event.what),
+    listing: event.listing,
+    case_id: access.own_hearing(db, lawyer, event.hearing_id).map(_ => event.hearing_id),
+    at: event.at,
+    is_new: id > last_read and event.actor_id != lawyer.id,
+  })
+}
+
+// This takes the newest update that was shown, so that one which has come since stays new.
+export mutation mark_read(user: User, edit db: State, through: Text) {
+  lawyer = access.lawyer(user)
+  is_own = access.own_events(db, lawyer).any(((id, _)) => id == through)
+  if is_own and through > access.last_read(db, lawyer) { db.last_read.put(lawyer.id, through) }
+}
