@@ -2,6 +2,7 @@
 import server/backend { Staff, Tx }
 import ./access
 import ./account
+import ./news_mail
 import ./rows/event { Event, Happening }
 import ./rows/hearing { Hearing }
 import ./state { State }
@@ -28,7 +29,9 @@ pub fn record_for(
     at: tx.now,
   }
 
-  db.events.insert(tx.new_id(), event)
+  event_id = tx.new_id()
+  news_mail.queue(edit tx, event_id, event, hearing)
+  db.events.insert(event_id, event)
 }
 
 pub data HistoryLine { text: Text, at: Moment }
@@ -40,7 +43,7 @@ pub fn for_firm(db: State, staff: Staff, hearing_id: Str) -> List<HistoryLine> {
   })
 }
 
-pub fn told_to_firm(db: State, event: Event) -> Text? {
+fn told_to_firm(db: State, event: Event) -> Text? {
   actor = account.name_of(db, event.actor_id)
   lawyer = account.name_of(db, event.lawyer_id else "")
   match event.what {

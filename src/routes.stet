@@ -12,6 +12,7 @@ import ./dossier
 import ./endings
 import ./hearings
 import ./hiring
+import ./news_mail
 import ./people
 import ./profiles
 import ./quotes
@@ -48,6 +49,7 @@ pub fn add(edit router: backend.Router) {
   backend.add_sign_out(edit router, database)
   router.background(() => account_mail.send_codes(database))
   router.background(() => account_mail.send_links(database))
+  router.background(() => news_mail.send_queued())
 }
 
 // Says who sent each request.

@@ -15,7 +15,7 @@ pub data Update {
   is_new: Bool,
 }
 
-pub table told_to_lawyer(what: Happening) -> Str {
+table told_to_lawyer(what: Happening) -> Str {
   :hired              => "Your quote was accepted."
   :passed_over        => "Your quote was closed without being accepted."
   :notes_edited       => "The case notes were updated."

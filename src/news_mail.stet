@@ -1,0 +1,88 @@
+// The mail that tells someone of an event that they mustn't miss. It has no more about a hearing
+// than the board does, since the firm can't take a mail back.
+import error
+import json { Json }
+import smtp
+import server/backend { Tx }
+import server/jobs
+import server/mail
+import ./mail_settings { Mailer }
+import ./roles
+import ./rows/event { Event, Happening }
+import ./rows/hearing { Hearing }
+import ./state { database }
+
+type Audience = lawyer | coordinator
+Audience is Json { is_saved = true }
+
+data Letter { event_id: Text, to_id: Text, audience: Audience }
+Letter is Json { is_saved = true }
+
+data Letters {}
+
+Letters is jobs.Queue {
+  name = "letters"
+  Value = Letter
+}
+
+// The firm runs the mail relay, so a conflict is mailed just as stepping down is.
+table subject(audience: Audience, what: Happening) -> Str? {
+  :lawyer      | :hired                                    => "You're hired"
+  :lawyer      | :notes_edited                             => "The case notes were updated"
+  :lawyer      | :released or :stepped_down or :conflicted => "You're no longer hired"
+  :lawyer      | :canceled                                 => "Canceled"
+  :lawyer      | :paid                                     => "Your fee was paid"
+  :coordinator | :stepped_down or :conflicted              => "A lawyer stepped down"
+  :coordinator | :reported                                 => "A report has come in"
+  _            | _                                         => none
+}
+
+// The coordinator who hears is the one who posted the hearing.
+pub fn queue(edit tx: Tx, event_id: Str, event: Event, hearing: Hearing) {
+  lawyer_id = event.lawyer_id else return
+  if subject(:lawyer, event.what) is not none {
+    Letters {}.add(edit tx, lawyer_id, Letter { event_id, to_id: lawyer_id, audience: :lawyer })
+  }
+
+  if subject(:coordinator, event.what) is not none {
+    Letters {}.add(edit tx, hearing.posted_by, Letter {
+      event_id,
+      to_id: hearing.posted_by,
+      audience: :coordinator,
+    })
+  }
+}
+
+// Sends the mail until the server stops. account_mail logs what's wrong with the settings.
+pub fn send_queued() {
+  (mailer, site_url) = (mail_settings.mailer(), mail_settings.site_url()) catch _ { return }
+  Letters {}.run_calls(database, :one_peer, job => send(mailer, site_url, job.value))
+}
+
+fn send(mailer: Mailer, site_url: Href, letter: Letter) {
+  member = database.members().get(letter.to_id) else return
+
+  // A coordinator who has left the firm hears no more of its hearings.
+  if letter.audience is :coordinator and (member.disabled or not roles.is_firm(member.role)) {
+    return
+  }
+
+  event = database.state().events.get(letter.event_id) else panic("history is never rewritten")
+  headline = subject(letter.audience, event.what) else return
+  address =
+    smtp.Address.parse_international(member.name) else fail jobs.give_up(error.other("bad address"))
+  link: Href = match letter.audience {
+    :lawyer => "{site_url}/updates"
+    :coordinator => "{site_url}/hearings/{event.hearing_id}"
+  }
+
+  listing = event.listing
+  message = smtp.Mail {
+    sender: smtp.Mailbox { name: "Stand-In", address: mailer.sender },
+    to: [smtp.Mailbox { name: "", address }],
+    subject: "{headline}: the hearing on {listing.day}",
+    text: "{headline}.\n\n{listing.place()}\n{listing.day}, {listing.hours()} local time\n\n{link}\n",
+  }
+
+  with mail.Transport = mailer.relay { jobs.require_sent(mail.try_send("", message)) }
+}
