@@ -23,6 +23,7 @@ test "an admin invites a coordinator, demotes them, and disables them" with scen
   play(() => {
     (office, since) = (signed_in("admin").open_tab("/"), checkpoint())
     office.click("People")
+    office.click("Invite someone")
     office.type("Their name", "ann")
     office.type("Their email", "ann@example.com")
     office.type("Their role", "coordinator")
@@ -31,9 +32,9 @@ test "an admin invites a coordinator, demotes them, and disables them" with scen
 
     ann = signed_in("ann")
     expect ann.send(Server.people.list()).size == 2
-    office.click("Make ann@example.com lawyer")
+    for target in ["Change ann@example.com", "Make lawyer", "Change role"] { office.click(target) }
     expect ann.send(Server.people.list()) fails e and e.kind is :forbidden
-    office.click("Disable ann@example.com")
+    for target in ["Change ann@example.com", "Disable", "Yes, disable"] { office.click(target) }
     expect ann.send(Server.people.list()) fails e and e.kind is :signed_out
   })
 }
