@@ -8,13 +8,11 @@
 /* ## The frame */
 
 .brand { font-family: var(--font-heading); font-size: 1.25rem }
-.brand svg { color: var(--primary-text) }
 .signed-in { flex-wrap: nowrap; justify-content: space-between }
 .signed-in a { display: flex; align-items: center; gap: 0.625rem; min-width: 0; color: inherit; text-decoration: none; line-height: 1.25 }
 .signed-in small { display: block; color: var(--muted-foreground); text-transform: capitalize }
-nav a { position: relative }
-nav .count { position: absolute; top: 0.4rem; right: 0.4rem }
 .short-form { max-width: 30rem }
+.cards:empty { display: none }
 .cards { display: grid; gap: 1rem; grid-template-columns: repeat(auto-fill, minmax(min(18rem, 100%), 1fr)) }
 .fields { display: grid; gap: 1rem; align-items: start; grid-template-columns: repeat(auto-fit, minmax(min(10rem, 100%), 1fr)) }
 textarea { min-height: 6rem }
@@ -24,6 +22,7 @@ main { overflow-wrap: break-word }
 
 .lobby { max-width: 60rem }
 .lobby > .brand { display: flex; align-items: center; gap: 0.5rem; color: inherit; font-weight: 600; text-decoration: none }
+.lobby > .brand svg { color: var(--primary-text) }
 .lobby > form { max-width: 26rem }
 .welcome { display: grid; gap: 2rem 4rem; align-items: center; min-height: 70dvh; grid-template-columns: repeat(auto-fit, minmax(min(20rem, 100%), 1fr)) }
 .welcome h1 { font-size: clamp(2rem, 5vw, 3rem); line-height: 1.1 }
@@ -43,6 +42,7 @@ fieldset[name=code] { display: contents }
 
 .group ul { margin: 0.5rem 0 0; padding: 0; list-style: none }
 .group li { display: flex; align-items: center; justify-content: space-between; gap: 0.5rem; min-height: 2.25rem; margin: 0; border-top: 1px solid var(--border) }
+.directory-search { width: min(24rem, 100%) }
 .company-option { display: flex; flex: 1; justify-content: space-between; gap: 1rem }
 .company-option small { color: var(--muted-foreground) }
 
@@ -51,13 +51,15 @@ fieldset[name=code] { display: contents }
 .halves { display: grid; gap: 1.5rem; align-items: start; grid-template-columns: repeat(auto-fit, minmax(min(24rem, 100%), 1fr)) }
 .card h2 { display: flex; align-items: center; gap: 0.5rem; font-size: 1.125rem }
 .card h2 svg { color: var(--primary-text) }
-.card > header { display: flex; align-items: center; justify-content: space-between; gap: 0.5rem }
+.card > header { display: flex; align-items: center; justify-content: space-between; gap: 0.5rem; margin: 0 }
+.card.stack > p, .quotes .alert { margin: 0 }
+form.full { max-width: none }
 .field { display: grid; gap: 0.375rem }
-.facts { display: grid; grid-template-columns: auto minmax(0, 1fr); gap: 0.5rem 1.5rem; margin: 0 }
+.facts { display: grid; align-items: baseline; grid-template-columns: auto minmax(0, 1fr); gap: 0.5rem 1.5rem; margin: 0 }
 .facts dt { color: var(--muted-foreground); font-weight: 400 }
 .facts dd { margin: 0 }
 .history { display: grid; gap: 0.5rem; margin: 0; padding: 0; list-style: none }
-.history li { display: flex; justify-content: space-between; gap: 1rem; margin: 0 }
+.history li { display: flex; align-items: baseline; justify-content: space-between; gap: 1rem; margin: 0 }
 .history time { color: var(--muted-foreground); font-size: 0.875em; white-space: nowrap }
 .prose { padding-top: 1rem; border-top: 1px solid var(--border); white-space: pre-wrap }
 
@@ -66,11 +68,12 @@ fieldset[name=code] { display: contents }
 .toolbar { display: flex; flex-wrap: wrap; align-items: end; gap: 0.75rem 1.5rem }
 .toolbar > [role=tablist] { flex: 100 1 18rem }
 .toolbar > input { flex: 1 1 14rem; width: auto }
-.day h2 { margin-block: 0.5rem; font-size: 1.0625rem }
+.day h2 { margin-block: 0.75rem 0.5rem; font-size: 1.0625rem }
 .agenda { margin: 0; padding: 0; list-style: none }
 .agenda > li { display: flex; flex-wrap: wrap; align-items: center; gap: 0.5rem 1.25rem; margin: 0; padding: 0.875rem 1.25rem }
 .agenda > li + li { border-top: 1px solid var(--border) }
 .agenda > li > div:first-of-type { flex: 1 1 11rem; min-width: 0 }
+.agenda .row, .agenda .fee { margin-inline-start: auto }
 .agenda small { display: block; color: var(--muted-foreground) }
 .hours { color: var(--primary-text); font-weight: 600; font-variant-numeric: tabular-nums }
 
@@ -92,7 +95,7 @@ fieldset[name=code] { display: contents }
 .agenda > li > a { display: flex; flex: 1; flex-wrap: wrap; align-items: center; gap: 0.5rem 1.25rem; padding: 0.875rem 1.25rem; color: inherit; text-decoration: none }
 .agenda > li > a:hover { background: var(--muted) }
 .agenda > li > a > div { flex: 1 1 11rem; min-width: 0 }
-.agenda .when { min-width: 7.5rem }
+.agenda .when { min-width: 6rem }
 .report dd { white-space: pre-wrap }
 
 /* ## The firm's list */

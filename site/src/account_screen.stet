@@ -10,10 +10,12 @@ view AccountScreen() at "/account" in Shell {
 
   <title>"Your account"</title>
   <h1>"Your account"</h1>
-  if @me.role is :lawyer {
-    <section class="stack"><h2>"Your details"</h2><OwnProfile/></section>
-  }
-  <section class="stack"><h2>"Password"</h2><PasswordForm/></section>
+  <div class="halves">
+    if @me.role is :lawyer {
+      <div class="stack"><h2>"Your details"</h2><OwnProfile/></div>
+    }
+    <div class="stack"><h2>"Password"</h2><PasswordForm/></div>
+  </div>
 }
 
 view OwnProfile() {

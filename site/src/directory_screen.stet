@@ -27,6 +27,7 @@ view DirectoryScreen(edit search: Text = "") at "/directory" in Shell {
     }
   </header>
   <input
+    class="directory-search"
     type="search"
     aria-label="Search"
     placeholder="Find a company or a group"

@@ -11,11 +11,11 @@ pub view Field(label: Str, hint: Str = "", ...input) {
   </div>
 }
 
-// A dialog's buttons.
+// A form's buttons.
 pub view FormButtons(label: Str, on.cancel) {
   <footer>
-    <button class="primary">{label}</button>
     <button type="button" on.click={on.cancel()}>"Cancel"</button>
+    <button class="primary">{label}</button>
   </footer>
 }
 

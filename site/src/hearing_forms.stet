@@ -20,6 +20,7 @@ view NewHearingScreen() at "/hearings/new" in Shell {
   <title>"Post a hearing"</title>
   <h1>"Post a hearing"</h1>
   <form
+    class="full"
     edits={edit @draft}
     key={1}
     on.submit={

@@ -8,7 +8,7 @@ import ../../src/account
 import ../../src/updates
 import ./sign_in { SignInAgain }
 
-view Layout(children: view()) {
+pub view Layout(children: view()) {
   <title>"Stand-In"</title>
   if Server.session_ended { <SignInAgain/> }
 
@@ -21,8 +21,8 @@ view Layout(children: view()) {
   if Server.session_ended { <title>"Sign in again"</title> }
 }
 
-// For the screens that need no account.
-pub view Lobby(children: view()) in Layout { <main class="flow lobby"><Brand/>children()</main> }
+// The frame of a screen that needs no account.
+pub view Lobby(children: view()) { <main class="flow lobby"><Brand/>children()</main> }
 
 // For the screens of someone who is signed in.
 pub view Shell(children: view()) in Layout {

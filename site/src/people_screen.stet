@@ -29,7 +29,9 @@ view PeopleScreen() at "/people" in Shell {
       <h1>"People"</h1>
       <p>"Lawyers can join by themselves. Coordinators and admins see every case."</p>
     </hgroup>
-    <button class="primary" on.click={@is_inviting = true}><Icon name={icons.plus}/>"Invite someone"</button>
+    <button class="primary" on.click={@is_inviting = true}>
+      <Icon name={icons.plus}/>"Invite someone"
+    </button>
   </header>
   <DataTable table={@table} label="People">
     view cell(person, field) {
@@ -39,22 +41,39 @@ view PeopleScreen() at "/people" in Shell {
           if person.is_invited { <span class="badge">"Invited"</span> }
           if person.is_disabled { <span class="badge danger">"Disabled"</span> }
         </div>
-        "actions" => { if person.may_change { <PersonMenu person={person} is_admin={@is_admin}/> } }
+        "actions" => {
+          if person.may_change { <PersonMenu person={person} is_admin={@is_admin}/> }
+        }
         else => "{@table.cell_text(person, field)}"
       }
     }
   </DataTable>
-  if @is_inviting { <InviteDialog is_admin={@is_admin} on.close={@is_inviting = false}/> }
+  if @is_inviting {
+    <InviteDialog is_admin={@is_admin} on.close={@is_inviting = false}/>
+  }
 }
 
 view PersonMenu(person: Person, is_admin: Bool) {
-  live lawyers_loss = if person.role is :lawyer { "Their quotes end, and they're taken off their coming hearings." } else { "" }
+  live lawyers_loss = if person.role is :lawyer {
+    "Their quotes end, and they're taken off their coming hearings."
+  } else {
+    ""
+  }
 
   action give_role(role: Role) {
     skip if running
 
-    access = if role is :lawyer { "They'll no longer see the firm's cases." } else { "They'll see every case's notes." }
-    if await dialog.confirm("Make {person.name} {role.name}?", detail: "{access} {@lawyers_loss}", accept: "Change role") {
+    access = if role is :lawyer {
+      "They'll no longer see the firm's cases."
+    } else {
+      "They'll see every case's notes."
+    }
+
+    if await dialog.confirm(
+      "Make {person.name} {role.name}?",
+      detail: "{access} {@lawyers_loss}",
+      accept: "Change role",
+    ) {
       await Server.people.set_role(person.id, role)
     }
   }
@@ -62,7 +81,12 @@ view PersonMenu(person: Person, is_admin: Bool) {
   action disable() {
     skip if running
 
-    if await dialog.confirm("Disable {person.name}?", detail: "They're signed out. {@lawyers_loss}", accept: "Yes, disable", is_destructive: true) {
+    if await dialog.confirm(
+      "Disable {person.name}?",
+      detail: "They're signed out. {@lawyers_loss}",
+      accept: "Yes, disable",
+      is_destructive: true,
+    ) {
       await Server.people.set_disabled(person.id, true)
     }
   }

@@ -15,7 +15,7 @@ pub view Welcome() {
       <ul>
         <li>
           <Icon name={icons.shield_check}/>
-          "List the companies that you can't act for. The firm is never shown it."
+          "List the companies that you can't act for. The firm is never shown your list."
         </li>
         <li>
           <Icon name={icons.map_pin}/>
