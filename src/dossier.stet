@@ -13,14 +13,15 @@ import ./state { State }
 
 pub data LawyerCard { name: Text, registration: Text, town: Text, phone: Text, joined_at: Moment }
 
-// `same_day` has the lawyer's other hearings that day, so that a coordinator can allow for travel.
+// `other_hearings` has those that are in the way, if the lawyer isn't free. Otherwise it has the
+// rest of their day, so that a coordinator can allow for travel.
 pub data ListedQuote {
   key lawyer_id: Text,
   lawyer: LawyerCard,
   fee: Int,
   message: Text,
   is_free: Bool,
-  same_day: List<Listing>,
+  other_hearings: List<Listing>,
 }
 
 pub data HiredLawyer { lawyer: LawyerCard, fee: Int, pix_key: Text }
@@ -69,11 +70,15 @@ fn listed_quotes(db: State, staff: Staff, id: Str, hearing: Hearing) -> List<Lis
     fee: quote.fee,
     message: quote.message,
     is_free: screening.is_free(db, lawyer_id, hearing.span),
-    same_day: access.hearings_of(db, staff, lawyer_id)
-      .sorted_by(other => other.span.starts)
-      .map(other => other.listing)
-      .filter(other => other.day == hearing.listing.day),
+    other_hearings: other_hearings(db, staff, lawyer_id, hearing),
   })
+}
+
+fn other_hearings(db: State, staff: Staff, lawyer_id: Str, hearing: Hearing) -> List<Listing> {
+  others = access.hearings_of(db, staff, lawyer_id).sorted_by(other => other.span.starts)
+  clashes = others.filter(other => other.span.overlaps(hearing.span))
+  if not clashes.is_empty() { return clashes.map(other => other.listing) }
+  others.map(other => other.listing).filter(other => other.day == hearing.listing.day)
 }
 
 fn hired_lawyer(db: State, staff: Staff, engagement: Engagement) -> HiredLawyer {

@@ -62,7 +62,11 @@ export mutation change_notes(
   notes = change.over(saved)
   if notes == saved { return notes }
   db.case_files.put(id, Private(id, CaseFile { notes, updated_at: tx.now }))
-  history.record(edit db, edit tx, id, access.hearing(db, staff, id), :notes_edited)
+
+  // A lawyer who has reported can't read the notes any more, so they aren't told.
+  hearing = access.hearing(db, staff, id)
+  reader_id = if hearing.stage is :hired(engagement) { some(engagement.lawyer_id) } else { none }
+  history.record_for(edit db, edit tx, id, hearing, :notes_edited, reader_id)
   notes
 }
 

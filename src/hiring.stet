@@ -12,7 +12,7 @@ import ./state { State }
 
 // All that a coordinator agrees to by accepting. If any of it has changed since they saw it,
 // nobody is hired.
-pub data Offer { hearing_id: Text, terms: Terms, lawyer_id: Text, fee: Int }
+pub data Offer { hearing_id: Text, terms: Terms, lawyer_id: Text, registration: Text, fee: Int }
 
 export mutation accept(staff: Staff, edit db: State, edit tx: Tx, seen: Seen<Offer>) {
   Offer { hearing_id, lawyer_id, .. } = seen.value
@@ -22,6 +22,7 @@ export mutation accept(staff: Staff, edit db: State, edit tx: Tx, seen: Seen<Off
     hearing_id,
     terms: hearings.terms_of(saved),
     lawyer_id,
+    registration: access.profile_for_firm(db, staff, lawyer_id).details.registration(),
     fee: quote.fee,
   })
 

@@ -1,9 +1,12 @@
+import calls { Edit }
 import tasks
 import test_tabs { css }
 import server/scenarios { wait }
 import ../share/listing { Listing }
+import ./dossier
 import ./main { play }
 import ./people { invited }
+import ./profiles { in_campinas }
 import ./world {
   accepting, board_of, declare, hire, lawyer_for, listing_at, move_company, open_firm, post,
   quoting, ready_lawyer, relist,
@@ -40,6 +43,30 @@ test "a quote isn't accepted at a fee that has changed, by a lawyer, or too late
     expect ana.send(accepting(firm, id)) fails e and e.kind is :forbidden
     wait(1h)
     expect firm.send(accepting(firm, id)) fails e and e.message == "This hearing has already begun."
+  })
+}
+
+test "a quote isn't accepted if its lawyer has changed their OAB number since it was checked" {
+  play(() => {
+    (firm, ana) = (open_firm(), ready_lawyer("ana", 1))
+    id = post(firm, listing_at(2, "09:00"))
+    ana.send(quoting(firm, id, 250))
+    as_checked = accepting(firm, id)
+    _ = ana.send(Server.profiles.save(Edit.of(some(in_campinas(1)), some(in_campinas(2)))))
+    expect firm.send(as_checked) fails e and e.code == "changed_elsewhere"
+  })
+}
+
+test "a hearing is filled once, even if the server crashes or its disk fails" {
+  play(() => {
+    (firm, ana) = (open_firm(), ready_lawyer("ana", 1))
+    id = post(firm, listing_at(20, "09:00"))
+    ana.send(quoting(firm, id, 250))
+    (same_call, press) = (firm.with_header("idempotency-key", "first"), accepting(firm, id))
+    _ = simulate(() => same_call.post_call(press))
+    same_call.send(press)
+    expect firm.send(Server.dossier.get(id)).history.map(line => line.text)
+      == ["Admin hired ana.", "Admin posted the hearing."]
   })
 }
 
@@ -98,7 +125,7 @@ test "a coordinator sees each lawyer's day, and hires one, though the reply is l
     id = post(firm, listing_at(2, "09:00"))
     ana.send(quoting(firm, id, 200))
     bia.send(quoting(firm, id, 300))
-    hire(firm, ana, post(firm, listing_at(2, "09:30")))
+    for start in ["09:30", "15:00"] { hire(firm, ana, post(firm, listing_at(2, start))) }
     hire(firm, bia, post(firm, Listing { ..listing_at(2, "10:00"), town: "Santos" }))
     hire(firm, bia, post(firm, listing_at(3, "09:00")))
     expect ana.open_tab("/board").is_visible("You're hired at that time")

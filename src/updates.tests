@@ -1,9 +1,14 @@
+import calls { Edit }
 import test_tabs { css }
-import server/scenarios { TestClient }
+import server/scenarios { TestClient, wait }
 import ./endings
+import ./hearings
 import ./main { play }
+import ./rows/hearing { CaseNotes }
+import ./settling
 import ./world {
   declare, hire, listing_at, move_company, open_firm, post, quoting, ready_lawyer, situation,
+  usual_notes, usual_report,
 }
 
 with scenarios
@@ -29,6 +34,20 @@ test "each lawyer who quoted hears the answer, unless the hearing is now hidden 
     ]
     expect news_for(bia) == ["Your quote was closed without being accepted."]
     expect news_for(caio).is_empty()
+  })
+}
+
+test "a lawyer hears of changes to the notes only until they've reported" {
+  play(() => {
+    (firm, ana) = (open_firm(), ready_lawyer("ana", 1))
+    id = post(firm, listing_at(1, "07:00"))
+    hire(firm, ana, id)
+    edited = CaseNotes { ..usual_notes, court: "3rd Court" }
+    _ = firm.send(Server.hearings.change_notes(id, Edit.of(usual_notes, edited)))
+    wait(1h)
+    ana.send(Server.settling.report(id, usual_report))
+    _ = firm.send(Server.hearings.change_notes(id, Edit.of(edited, usual_notes)))
+    expect news_for(ana) == ["The case notes were updated.", "Your quote was accepted."]
   })
 }
 

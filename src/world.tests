@@ -117,6 +117,7 @@ pub fn accepting(firm: TestClient, id: Str) -> ExportCall<()> {
     hearing_id: id,
     terms: file.terms,
     lawyer_id: quote.lawyer_id,
+    registration: quote.lawyer.registration,
     fee: quote.fee,
   }))
 }

@@ -26,16 +26,17 @@ view QuoteRow(hearing: Dossier, quote: ListedQuote) {
     hearing_id: hearing.id,
     terms: hearing.terms,
     lawyer_id: quote.lawyer_id,
+    registration: quote.lawyer.registration,
     fee: quote.fee,
   })
 
   <li>
     <LawyerLine lawyer={quote.lawyer} fee={quote.fee}/>
     if not quote.message.is_blank() { <q>{quote.message}</q> }
-    if not quote.same_day.is_empty() {
+    if not quote.other_hearings.is_empty() {
       <p class="alert" class.warning={quote.is_free} class.danger={not quote.is_free}>
         if quote.is_free { "Also hired that day: " } else { "Already hired at that time: " }
-        {locale.list(quote.same_day.map(other => "{other.town} {other.hours()}"))}
+        {locale.list(quote.other_hearings.map(other => "{other.town} {other.hours()}"))}
       </p>
     }
     <button
