@@ -1,14 +1,27 @@
-import calls { Edit }
+import calls { Edit, ExportCall, Seen }
+import time
 import server/access_test { Customer }
-import server/scenarios { anonymous }
+import server/scenarios { TestClient, anonymous, wait }
 import server/two_worlds
+import ../share/listing { Listing }
+import ../share/report { Report }
 import ./account { joined, signed_in }
+import ./board
+import ./conflicts
+import ./directory
+import ./endings
+import ./hearings
 import ./main { play }
 import ./people { invited }
 import ./profiles { in_campinas }
+import ./quotes
+import ./rows/hearing { CaseNotes, Prose }
 import ./rows/profile { Details }
-import ./world { declare }
-import ./directory
+import ./settling
+import ./world {
+  accepting, assignment, company_id, declare, hire, listing_at, open_firm, post, quoting,
+  ready_lawyer, situation, usual_notes,
+}
 
 // This fails if a user can see or change what's another's, or use what's only for staff. It finds
 // each export by itself. What the app is meant to share is listed here.
@@ -20,13 +33,13 @@ test "each route keeps users apart" with scenarios {
     :shared("/_calls/directory/list"),
     :shared_reply("/_calls/board/list"),
     :shared_input("/_calls/conflicts/*", "company_id"),
+    :shared_input("/_calls/quotes/send", "id"),  // Every lawyer may quote for an open hearing.
   ])
 }
 
-// The test above lets a `:shared` route send anything. This one plays a scene twice, changing only
-// a secret, and fails if any route then sends an outsider something different. Copy it for each
-// thing that your app hides, such as a private title or a bid.
-test "only staff can tell what a member's email address is" with scenarios {
+// Each of the next tests plays a scene twice, changing only a secret, and fails if any route then
+// sends an outsider something different.
+test "only the firm can tell what a lawyer's email address is" with scenarios {
   set_time_limit(5m)
   two_worlds.run(play, worlds => {
     (admin, (bo, _)) = (signed_in("admin"), invited("bo"))
@@ -39,14 +52,87 @@ test "only staff can tell what a member's email address is" with scenarios {
   })
 }
 
+test "no lawyer but the one who is hired learns anything of the case notes" with scenarios {
+  set_time_limit(5m)
+  two_worlds.run(play, worlds => {
+    (firm, ana, bia, caio) =
+      (open_firm(), ready_lawyer("ana", 1), ready_lawyer("bia", 2), ready_lawyer("caio", 3))
+    id = post(firm, listing_at(2, "09:00"))
+    hire(firm, ana, id)
+    firm.send(Server.endings.release(situation(firm, id)))
+    bia.send(quoting(firm, id, 900))
+    hire(firm, caio, id)
+    _ = worlds.secretly_either(
+      owner: firm,
+      outsiders: [ana, bia, anonymous()],
+      () => firm.post_call(instructing(id, "Settle.")),
+      () => firm.post_call(instructing(id, "Fight on.")),
+    )
+  })
+}
+
+fn instructing(id: Str, instructions: Prose) -> ExportCall<CaseNotes> {
+  Server.hearings.change_notes(id, Edit.of(usual_notes, CaseNotes { ..usual_notes, instructions }))
+}
+
+// Adding a conflict is left out, since the hearing then leaves the board, as NOTES.md explains.
+test "the board doesn't tell which company a hearing involves" with scenarios {
+  set_time_limit(5m)
+  two_worlds.run(
+    play,
+    worlds => {
+      (firm, ana) = (open_firm(), ready_lawyer("ana", 1))
+      (for_bank, for_airline) = (
+        world.posting(firm, listing_at(2, "09:00"), ["Banco Águia"]),
+        world.posting(firm, listing_at(2, "09:00"), ["Voa Aérea"]),
+      )
+      _ = worlds.secretly_either(
+        owner: firm,
+        outsiders: [ana],
+        () => firm.post_call(for_bank),
+        () => firm.post_call(for_airline),
+      )
+      ana.send(Server.quotes.send(Seen.of(ana.send(Server.board.list())[0].posting), 250, ""))
+    },
+    except: ["POST /_calls/conflicts/add"],
+  )
+}
+
+test "the firm can't tell a conflict from a withdrawn quote" with scenarios {
+  set_time_limit(5m)
+  two_worlds.run(play, worlds => {
+    (firm, ana, bia) = (open_firm(), ready_lawyer("ana", 1), ready_lawyer("bia", 2))
+    (id, card) = (post(firm, listing_at(2, "09:00")), company_id(firm, "Cartão Águia"))
+    ana.send(quoting(firm, id, 250))
+    press = accepting(firm, id)
+    _ = worlds.secretly_either(
+      owner: ana,
+      outsiders: [firm, bia],
+      () => ana.post_call(Server.conflicts.add(card)),
+      () => ana.post_call(Server.quotes.withdraw(id)),
+    )
+    _ = firm.post_call(press)
+  })
+}
+
+test "a lawyer can't tell what a rival has quoted, or whether they have" with scenarios {
+  set_time_limit(5m)
+  two_worlds.run(play, worlds => {
+    (firm, ana, bia) = (open_firm(), ready_lawyer("ana", 1), ready_lawyer("bia", 2))
+    id = post(firm, listing_at(2, "09:00"))
+    (low, high) = (quoting(firm, id, 200), quoting(firm, id, 300))
+    _ = worlds.secretly(owner: ana, outsiders: [bia], () => ana.post_call(low))
+    bia.send(high)
+  })
+}
+
 // List what a lower role may use after `except`, so that a route that's added later is refused too.
 const only_for_admins = """
   /_calls/people/* except /_calls/people/list /_calls/people/invite /_calls/people/withdraw
   /_calls/people/set_disabled
   """
 
-// This is called for each of two users, on one server. If the test can't make an export work, it
-// prints a line to add here, and a release waits for that.
+// This is called for each of two lawyers, on one server.
 fn set_up_users(name: Str) -> Customer {
   (user, signed_out, admin) = (joined(name), joined("old-{name}"), signed_in("admin"))
   expect signed_out.post("/_calls/sign_out", "").status() == 204
@@ -56,6 +142,7 @@ fn set_up_users(name: Str) -> Customer {
   _ = user.send(Server.profiles.save(Edit.of(none, some(details))))
   admin.send(Server.directory.add_group("Group {name.size}", "Company {name.size}"))
   declare(user, "Company {name.size}")
+  give_work(admin, user, name)
   Customer {
     people: [user],
     staff: [copy admin, copy clerk],  // They may see every user's data.
@@ -72,4 +159,22 @@ fn set_up_users(name: Str) -> Customer {
     refused: [(signed_out, "/_calls/account/me"), (clerk, only_for_admins)],
     leavers: [(leaver, admin.new_call(Server.people.set_disabled(leaver_id, true)))],
   }
+}
+
+// Leaves a lawyer with a hearing that they've reported on, one to come, and a quote.
+fn give_work(firm: TestClient, lawyer: TestClient, name: Str) {
+  company: Text = "Client {name.size}"
+  firm.send(Server.directory.add_group("Clients {name.size}", company))
+  lawyer.send(Server.conflicts.confirm())
+  notes = CaseNotes { ..usual_notes, instructions: "Only for {name}." }
+  soon = Listing { ..listing_at(1, "06:00"), start: time.time_of_day(Clock.now() - 3h + 2m) }
+  ids = [soon, listing_at(20, "09:00"), listing_at(21, "09:00"), listing_at(22, "09:00")].map(
+    listing => { firm.send(world.posting(firm, listing, [company], notes)) }
+  )
+
+  for id in ids[..3] { hire(firm, lawyer, id) }
+  lawyer.send(Server.endings.step_down(assignment(lawyer, ids[2])))
+  lawyer.send(quoting(firm, ids[3], 250))
+  wait(3m)
+  lawyer.send(Server.settling.report(ids[0], Report { outcome: :settled, summary: "By {name}." }))
 }
