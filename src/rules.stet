@@ -1,5 +1,5 @@
-// The longer of the rules that every change has to keep. `State.rules` applies each of these to the
-// hearings that changed. `was` is none for a new hearing.
+// The longer of the rules that every change has to keep. src/state.stet applies them. `was` is
+// a hearing before the change, which is none for a new one.
 import ./rows/hearing { Hearing, Work }
 import ./screening { has_conflict, is_free, must_be_dropped }
 import ./state { State }
@@ -73,3 +73,27 @@ pub fn is_booked_once(after: State, id: Str, was: Hearing?, hearing: Hearing?) -
   (was?.engagement() == engagement and was?.span == hired.span)
     or is_free(after, engagement.lawyer_id, hired.span, apart_from: id)
 }
+
+// The harm that `is_booked_once` is there to prevent, said of all the hearings at once.
+pub spec fn nobody_is_double_booked(db: State) -> Bool {
+  every first_id: Text {
+    every second_id: Text {
+      if first_id != second_id
+          and db.hearings.row(first_id) is some(first)
+          and db.hearings.row(second_id) is some(second)
+          and first.engagement() is some(one)
+          and second.engagement()?.lawyer_id == one.lawyer_id {
+        first.span.ends <= second.span.starts or second.span.ends <= first.span.starts
+      }
+    }
+  }
+}
+
+// This reads every hearing, so it's only for a start, when the stored rows are tested.
+pub fn has_no_double_booking(db: State) -> Bool {
+  claim if result { nobody_is_double_booked(db) }
+
+  db.hearings.all().to_list().all(((id, hearing)) => is_booked_once(db, id, none, hearing))
+}
+
+pub proof fn a_new_server_has_no_double_booking() { claim nobody_is_double_booked(State {}) }

@@ -36,9 +36,14 @@ spec fn declared_by(db: State, lawyer_id: Str) -> [Text] {
 
 // Whether a lawyer has no hearing during `span`, other than the one whose id is `apart_from`.
 pub fn is_free(db: State, lawyer_id: Str, span: Span, apart_from: Str = "") -> Bool {
-  for row in db.hearings.all_with_key(it => it.lawyer, lawyer_id) {
-    if row.key() != apart_from and row.value().span.overlaps(span) { return false }
-  }
+  claim result == (every id: Text {
+    if id != apart_from
+        and db.hearings.row(id) is some(other)
+        and other.engagement()?.lawyer_id == lawyer_id {
+      not other.span.overlaps(span)
+    }
+  })
 
-  true
+  booked = db.hearings.all_with_key(it => it.lawyer, lawyer_id).to_list()
+  booked.all(((id, other)) => id == apart_from or not other.span.overlaps(span))
 }

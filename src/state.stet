@@ -182,5 +182,12 @@ pub State is saved_state.Stored {
 
     kept_booked_once = checks.keeps_rule("nobody is hired for hearings that overlap", booked_once)
     proved require kept_booked_once
+    checks.guard_rule(
+      "no stored hearings overlap",
+      before.hearings.size() > 0 or rules.has_no_double_booking(after),
+    )
+    proved require if rules.nobody_is_double_booked(before) and checks.have_passed() {
+      rules.nobody_is_double_booked(after)
+    }
   }
 }

@@ -29,6 +29,15 @@ pub data Hearing { listing: Listing, span: Span, parties: Parties, stage: Stage,
 
 // Who was hired and for how much, whether or not they've done the work yet.
 pub fn Hearing.engagement(self) -> Engagement? {
+  // The rules and the code both rest on this, so only this claim would notice a slip in it.
+  claim if @stage is :hired(agreed) {
+    result == agreed
+  } else if @stage is :done(done) {
+    result == done.engagement
+  } else {
+    result is none
+  }
+
   match @stage {
     :hired(engagement) => engagement
     :done(work) => work.engagement
