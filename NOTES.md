@@ -6,6 +6,7 @@
 - **How secret can a conflict list be?** The firm is never shown one, and a conflict looks to it like a withdrawn quote or a lawyer who stepped down. But a coordinator who moves a company to another group, and sees a lawyer drop out, can guess why.
 - **Does travel count as overlap?** Here it doesn't: one hearing may begin as another ends, even in another town. The coordinator is shown the lawyer's other hearings that day before accepting.
 - **Who checks that a lawyer is one?** Anyone may join and quote. The coordinator sees the OAB number that they gave, and has to check it before accepting.
+- **Can the firm dispute a report?** Here it can't. A report makes the fee owed, even one that says that the hearing wasn't held. Until the report is in, the firm can release a lawyer who didn't turn up.
 - **Should the screens be in Portuguese?** They're in English, as the spec is.
 
 ## Rules that must always hold
@@ -28,3 +29,18 @@ The rules:
 10. Nobody quotes in someone else's name.
 11. A fee that's owed stays owed until the firm records its payment, and that's recorded once.
 12. A company never leaves the directory, so no conflict is lost with it.
+
+## Other rules that a user would notice
+- A hearing's subject is its kind and a topic from a fixed list. The court's name is part of the case notes.
+- Times are by the court's clock, which goes by its state, apart from western Amazonas and Fernando de Noronha. A hearing lasts 10 to 480 minutes, and is posted at most two years ahead.
+- A hearing involves 1 to 20 companies, on either side, and a conflict with any of them blocks it.
+- Fees are whole reais, from 1 to 50,000. The firm pays by Pix, outside the app.
+- A lawyer may quote for hearings that overlap each other, but not for one that overlaps a hearing that they're hired for.
+- Filling, changing or canceling a hearing ends its quotes. A quote that a conflict hides comes back if the conflict goes.
+- To change a hearing that has a lawyer, the firm releases them first. A lawyer can step down until it begins. Either way it goes back on the board, and no fee is owed. Nor is one owed for a canceled hearing.
+- A lawyer can report once the hearing has begun. That ends their engagement and closes the notes, but the hearing's time stays taken.
+- A lawyer who is disabled, or joins the firm, loses their quotes and their coming hearings.
+- An OAB registration can be on one account only.
+- Names in the directory are unique, whatever their case, accents and spacing. Only an empty group can be removed.
+- A lawyer is prompted to check their list when the directory gains companies that it doesn't block. Their board stays open meanwhile.
+- Updates shows a lawyer their latest 100 events. They're also mailed when they're hired, taken off or paid, and when their hearing is canceled or its notes change. The coordinator who posted a hearing is mailed when its lawyer steps down or reports.
