@@ -4,7 +4,10 @@ import server/scenarios { kill, start }
 import ./account { joined }
 import ./dossier
 import ./main { play }
-import ./world { listing_at, open_firm, post, posting, relist, usual_notes }
+import ./people { invited }
+import ./world {
+  board_of, declare, listing_at, open_firm, post, posting, ready_lawyer, relist, usual_notes,
+}
 
 with scenarios
 
@@ -58,7 +61,38 @@ test "a lawyer can't post a hearing, or open or change the firm's file on one" {
   })
 }
 
+test "a coordinator who is demoted can't get the notes back by repeating a call" {
+  play(() => {
+    (firm, (carla, carla_id)) = (open_firm(), invited("carla", :coordinator))
+    saving = Server.hearings.change_notes(
+      post(firm, listing_at(2, "09:00")),
+      Edit.of(usual_notes, usual_notes),
+    )
+    same_call = carla.with_header("idempotency-key", "first")
+    expect same_call.send(saving) == usual_notes
+    firm.send(Server.people.set_role(carla_id, :lawyer))
+    expect not same_call.post_call(saving).contains(usual_notes.instructions)
+  })
+}
+
 // ## Through the page
+
+test "a company that's added to a hearing brings its conflicts with it" with test_tabs {
+  play(() => {
+    (firm, ana) = (open_firm(), ready_lawyer("ana", 1))
+    id = post(firm, listing_at(2, "09:00"), "Banco Águia")
+    declare(ana, "Voa Aérea")
+    expect board_of(ana) == [id]
+
+    tab = firm.open_tab("/hearings/{id}")
+    tab.click("Change")
+    tab.type("Companies involved", "milhas")
+    tab.click(css("[role=option]"))
+    tab.click("Save")
+    expect tab.texts(css(".case dd div")) == ["Banco Águia Grupo Águia", "Voa Milhas Grupo Voa"]
+    expect board_of(ana).is_empty()
+  })
+}
 
 test "a coordinator posts a hearing, moves it and edits its notes" with test_tabs {
   play(() => {

@@ -134,6 +134,7 @@ pub State is saved_state.Stored {
     kept_screened = tx.keeps_rule("nobody is hired against a conflict", screened)
     proved require kept_screened
 
+    // This one isn't proved, so it's only checked as each change is saved.
     still_clear = conflicts.all_changes(
       before.conflicts,
       (id, _, _) => rules.has_no_conflict_ahead(after, id, tx.now),
@@ -182,6 +183,8 @@ pub State is saved_state.Stored {
 
     kept_booked_once = checks.keeps_rule("nobody is hired for hearings that overlap", booked_once)
     proved require kept_booked_once
+
+    // That rule only reads the rows that changed. These lines carry it over to all of them.
     checks.guard_rule(
       "no stored hearings overlap",
       before.hearings.size() > 0 or rules.has_no_double_booking(after),
