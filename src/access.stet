@@ -1,7 +1,7 @@
 // Who may see and do what. An export for the firm takes `Staff`, and any other asks this file.
 import calls
 import server/backend { Staff, User }
-import server/private_rows
+import server/private_rows { Private }
 import ../share/listing { Listing }
 import ./roles
 import ./rows/conflict_list { ConflictList }
@@ -17,14 +17,28 @@ import ./state { State }
 pub check Lawyer { pub readonly id: Text }
 
 pub fn lawyer(user: User) -> Lawyer {
+  claim succeeds == (user.role < 1)
+  claim if succeeds { result.id == user.id }
+
   if roles.is_firm(user.role) { fail calls.forbidden("That's only for independent lawyers.") }
   Lawyer { id: user.id }
+}
+
+// What's in a private row. Only a claim can call this.
+pub spec fn contents<T: Copy>(stored: Private<T>) -> T? {
+  stored.read(private_rows.read_as(stored.owner))
 }
 
 pub fn own_profile(db: State, lawyer: Lawyer) -> Profile? { db.profiles.get(lawyer.id) }
 
 // This is the only way to see a conflict list, and the firm can't get a Lawyer to ask with.
 pub fn own_conflicts(db: State, lawyer: Lawyer) -> ConflictList {
+  claim if db.conflicts.row(lawyer.id) is some(saved) {
+    result == contents(saved)
+  } else {
+    result == ConflictList {}
+  }
+
   stored = db.conflicts.get(lawyer.id) else return ConflictList {}
   stored.read(private_rows.read_as(lawyer.id)) else panic("a list is saved under its owner's id")
 }
@@ -34,14 +48,24 @@ pub fn own_conflicts(db: State, lawyer: Lawyer) -> ConflictList {
 // A hearing as the board shows it, without its companies or its notes.
 pub data Posting { id: Text, listing: Listing }
 
+// What the claims hold the board to. It shares no helper with the code but `has_conflict`, which
+// has a claim of its own.
+pub spec fn is_on_board(db: State, lawyer_id: Str, id: Str, now: Moment) -> Bool {
+  db.profiles.row(lawyer_id) is not none
+    and db.conflicts.row(lawyer_id) is some(list)
+    and contents(list)?.confirmed_at is not none
+    and db.hearings.row(id) is some(saved)
+    and saved.stage is :open
+    and now < saved.span.starts
+    and not has_conflict(db, lawyer_id, saved.parties)
+}
+
 // Returns none unless the lawyer may see this hearing on the board.
 pub fn posting(db: State, lawyer: Lawyer, id: Str, now: Moment) -> Posting? {
-  claim (result is not none)
-    == (is_ready(db, lawyer)
-      and db.hearings.row(id) is some(saved)
-      and saved.stage is :open
-      and now < saved.span.starts
-      and not has_conflict(db, lawyer.id, saved.parties))
+  claim (result is not none) == is_on_board(db, lawyer.id, id, now)
+  claim if result is some(shown) {
+    shown.id == id and db.hearings.row(id)?.listing == shown.listing
+  }
 
   if not is_ready(db, lawyer) { return none }
   found = try db.hearings.get(id)
@@ -51,6 +75,17 @@ pub fn posting(db: State, lawyer: Lawyer, id: Str, now: Moment) -> Posting? {
 }
 
 pub fn postings(db: State, lawyer: Lawyer, now: Moment) -> List<Posting> {
+  claim every shown in result {
+    is_on_board(db, lawyer.id, shown.id, now)
+      and db.hearings.row(shown.id)?.listing == shown.listing
+  }
+
+  claim every id: Text {
+    if is_on_board(db, lawyer.id, id, now) {
+      any shown in result { shown.id == id }
+    }
+  }
+
   ids = db.hearings.all_by(it => it.open).from(now).keys()
   ids.filter_map(id => posting(db, lawyer, id, now))
 }
@@ -71,21 +106,38 @@ fn is_ready(db: State, lawyer: Lawyer) -> Bool {
 // ## A lawyer's own hearings
 
 pub fn own_hearing(db: State, lawyer: Lawyer, id: Str) -> Hearing? {
+  claim if db.hearings.row(id) is some(saved) and saved.engagement()?.lawyer_id == lawyer.id {
+    result == saved
+  } else {
+    result is none
+  }
+
   found = try db.hearings.get(id)
   if found.engagement()?.lawyer_id == lawyer.id { found } else { none }
 }
 
 pub fn own_hearings(db: State, lawyer: Lawyer) -> List<(Text, Hearing)> {
-  db.hearings.all_with_key(it => it.lawyer, lawyer.id).map(row => (row.key(), row.value()))
+  claim every (id, own) in result {
+    db.hearings.row(id) == own and own.engagement()?.lawyer_id == lawyer.id
+  }
+
+  db.hearings.all_with_key(it => it.lawyer, lawyer.id).to_list()
+}
+
+// Whom the claims let read a hearing's notes: its lawyer, until they report or have a conflict.
+pub spec fn is_engaged(db: State, lawyer_id: Str, id: Str) -> Bool {
+  db.hearings.row(id) is some(saved)
+    and saved.stage is :hired(engagement)
+    and engagement.lawyer_id == lawyer_id
+    and not has_conflict(db, lawyer_id, saved.parties)
 }
 
 // This is the only way for a lawyer to see case notes.
 pub fn file_for_lawyer(db: State, lawyer: Lawyer, id: Str) -> CaseFile? {
-  claim (result is not none)
-    == (db.hearings.row(id) is some(saved)
-      and saved.stage is :hired(engagement)
-      and engagement.lawyer_id == lawyer.id
-      and not has_conflict(db, lawyer.id, saved.parties))
+  claim (result is not none) == is_engaged(db, lawyer.id, id)
+  claim if result is not none {
+    db.case_files.row(id) is some(saved) and result == contents(saved)
+  }
 
   own = try own_hearing(db, lawyer, id)
   if own.stage is not :hired(_) or has_conflict(db, lawyer.id, own.parties) { return none }
@@ -95,6 +147,8 @@ pub fn file_for_lawyer(db: State, lawyer: Lawyer, id: Str) -> CaseFile? {
 
 // The latest 100 events that concern a lawyer, newest first.
 pub fn own_events(db: State, lawyer: Lawyer) -> List<(Text, Event)> {
+  claim every (_, event) in result { event.lawyer_id == lawyer.id }
+
   db.events.all_with_key(it => it.lawyer, lawyer.id).reversed().limit(100).to_list()
 }
 
@@ -112,6 +166,11 @@ pub fn all_hearings(db: State, _staff: Staff) -> List<(Text, Hearing)> {
 
 // Only the server can make a Staff, and only for a coordinator or an admin.
 pub fn file_for_firm(db: State, _staff: Staff, id: Str) -> CaseFile {
+  claim succeeds == (db.case_files.row(id) is not none)
+  claim if succeeds {
+    db.case_files.row(id) is some(saved) and result == contents(saved)
+  }
+
   stored = db.case_files.get(id) else fail calls.not_found("There's no such hearing.")
   stored.read(private_rows.read_as(id)) else panic("a file is saved under its hearing's id")
 }
@@ -119,9 +178,35 @@ pub fn file_for_firm(db: State, _staff: Staff, id: Str) -> CaseFile {
 // The quotes for a hearing, with their lawyers' ids. One from a lawyer who now has a conflict is
 // left out, so that the firm can't tell it from one that was withdrawn.
 pub fn standing_quotes(db: State, staff: Staff, hearing_id: Str) -> List<(Text, Quote)> {
+  claim succeeds == (db.hearings.row(hearing_id) is not none)
+  claim if succeeds and db.hearings.row(hearing_id) is some(saved) {
+    every (lawyer_id, quote) in result {
+      db.quotes.row((hearing_id, lawyer_id)) == quote
+        and not has_conflict(db, lawyer_id, saved.parties)
+    }
+  }
+
+  claim if succeeds and db.hearings.row(hearing_id) is some(saved) {
+    every lawyer_id: Text {
+      if db.quotes.row((hearing_id, lawyer_id)) is not none
+          and not has_conflict(db, lawyer_id, saved.parties) {
+        any listed in result { listed.0 == lawyer_id }
+      }
+    }
+  }
+
   parties = hearing(db, staff, hearing_id).parties
-  sent = db.quotes.all().under(hearing_id).map(row => (row.key().1, row.value()))
-  sent.filter(((lawyer_id, _)) => not has_conflict(db, lawyer_id, parties))
+  sent = db.quotes.all().under(hearing_id).to_list()
+  prove every (key, quote) in sent { key.0 == hearing_id and db.quotes.row(key) == quote }
+  prove every lawyer_id: Text {
+    if db.quotes.row((hearing_id, lawyer_id)) is not none {
+      any (key, _) in sent { key.1 == lawyer_id }
+    }
+  }
+
+  sent
+    .filter(((key, _)) => not has_conflict(db, key.1, parties))
+    .map(((key, quote)) => (key.1, quote))
 }
 
 pub fn hearings_of(db: State, _staff: Staff, lawyer_id: Str) -> List<Hearing> {

@@ -8,6 +8,24 @@ pub data Opening { posting: Posting, quote: OwnQuote?, is_free: Bool }
 
 // The soonest comes first.
 export query list(user: User, db: State, now: Now) -> List<Opening> {
+  claim succeeds == (user.role < 1)
+
+  // It has just the hearings that this lawyer may see, each as it's posted.
+  claim if succeeds {
+    every opening in result {
+      access.is_on_board(db, user.id, opening.posting.id, now)
+        and db.hearings.row(opening.posting.id)?.listing == opening.posting.listing
+    }
+  }
+
+  claim if succeeds {
+    every id: Text {
+      if access.is_on_board(db, user.id, id, now) {
+        any opening in result { opening.posting.id == id }
+      }
+    }
+  }
+
   lawyer = access.lawyer(user)
   access.postings(db, lawyer, now).map(posting => Opening {
     posting,

@@ -23,6 +23,13 @@ export query list(user: User, db: State, now: Now) -> List<Assignment> {
 }
 
 export query get(user: User, db: State, now: Now, id: Text) -> Case {
+  // The notes are sent exactly to the lawyer who is engaged, and they're this hearing's own.
+  claim (succeeds and result.file is not none)
+    == (user.role < 1 and access.is_engaged(db, user.id, id))
+  claim if succeeds and result.file is some(sent) {
+    db.case_files.row(id) is some(saved) and access.contents(saved)?.notes == sent.notes
+  }
+
   lawyer = access.lawyer(user)
   hearing = find(db, lawyer, id)
   file = access.file_for_lawyer(db, lawyer, id).map(saved => OpenFile {

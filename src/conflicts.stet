@@ -5,6 +5,7 @@ import server/private_rows { Private }
 import ./access { Lawyer }
 import ./endings
 import ./rows/conflict_list { ConflictList }
+import ./screening
 import ./state { State }
 
 // `added_since` has the names of the companies that have joined the directory since the list was
@@ -18,6 +19,10 @@ pub data OwnConflicts {
 }
 
 export query mine(user: User, db: State, now: Now) -> OwnConflicts {
+  // The list that's sent is the caller's own, and the firm is sent none.
+  claim succeeds == (user.role < 1)
+  claim if succeeds { result.company_ids == screening.declared_by(db, user.id) }
+
   lawyer = access.lawyer(user)
   list = access.own_conflicts(db, lawyer)
   blocked_groups = groups_of(db, list.company_ids)

@@ -46,6 +46,23 @@ pub data Dossier {
 }
 
 export query get(staff: Staff, db: State, now: Now, id: Text) -> Dossier {
+  // The firm is shown just the quotes of the lawyers who have no conflict, each at its own fee.
+  claim if succeeds and db.hearings.row(id) is some(saved) {
+    every listed in result.quotes {
+      db.quotes.row((id, listed.lawyer_id))?.fee == listed.fee
+        and not screening.has_conflict(db, listed.lawyer_id, saved.parties)
+    }
+  }
+
+  claim if succeeds and db.hearings.row(id) is some(saved) {
+    every lawyer_id: Text {
+      if db.quotes.row((id, lawyer_id)) is not none
+          and not screening.has_conflict(db, lawyer_id, saved.parties) {
+        any listed in result.quotes { listed.lawyer_id == lawyer_id }
+      }
+    }
+  }
+
   hearing = access.hearing(db, staff, id)
   Dossier {
     id,

@@ -29,7 +29,7 @@ pub fn must_be_dropped(db: State, hearing: Hearing, now: Moment) -> Bool {
 
 fn group_of(db: State, company_id: Str) -> Text? { db.companies.get(company_id)?.group_id }
 
-spec fn declared_by(db: State, lawyer_id: Str) -> [Text] {
+pub spec fn declared_by(db: State, lawyer_id: Str) -> [Text] {
   stored = db.conflicts.row(lawyer_id) else return []
   stored.read(private_rows.read_as(stored.owner))?.company_ids else []
 }
