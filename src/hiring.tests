@@ -82,6 +82,18 @@ test "hearings overlap by the real time, and not by what their courts' clocks sh
   })
 }
 
+test "a hearing that's moved is in the way at its new time, and no longer at its old one" {
+  play(() => {
+    (firm, ana) = (open_firm(), ready_lawyer("ana", 1))
+    id = post(firm, listing_at(2, "09:00"))
+    relist(firm, id, Listing { ..listing_at(3, "14:00"), minutes: 120 })
+    hire(firm, ana, id)
+    expect hire(firm, ana, post(firm, listing_at(3, "15:59"))) fails e
+      and e.message == "You're hired for another hearing at that time."
+    hire(firm, ana, post(firm, listing_at(2, "09:00")))
+  })
+}
+
 test "two coordinators race to hire one lawyer for overlapping hearings, and one wins" {
   play(() => {
     simulate(only: [], () => {

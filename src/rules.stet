@@ -1,6 +1,7 @@
 // The longer of the rules that every change has to keep. src/state.stet applies them. `was` is
 // a hearing before the change, which is none for a new one.
 import ./rows/hearing { Hearing, Work }
+import ./schedule
 import ./screening { has_conflict, is_free, must_be_dropped }
 import ./state { State }
 
@@ -50,6 +51,13 @@ pub fn has_no_conflict_ahead(after: State, lawyer_id: Str, now: Moment) -> Bool 
 
 pub fn nobody_has_conflict_ahead(after: State, now: Moment) -> Bool {
   after.hearings.all().values().all(hearing => not must_be_dropped(after, hearing, now))
+}
+
+// Overlaps are judged by `span`, but people go by `listing`, so neither may change by itself.
+pub fn is_timed_as_listed(was: Hearing?, hearing: Hearing?) -> Bool {
+  saved = hearing else return true
+  (was?.listing == saved.listing and was?.span == saved.span)
+    or saved.span == schedule.span_of(saved.listing)
 }
 
 pub fn keeps_terms(was: Hearing?, hearing: Hearing?) -> Bool {

@@ -18,6 +18,8 @@ pub fn Span.overlaps(self, other: Span) -> Bool {
 }
 
 pub fn span_of(listing: Listing) -> Span {
+  claim result.ends == result.starts + 1m * listing.minutes
+
   clock = tzdata.load(zone_name(listing.town, listing.uf)) else panic("tzdata has all of Brazil")
   starts = match clock.to_moment(zone.LocalTime { date: listing.day, time: listing.start }) {
     :unique(moment) | :ambiguous(moment, _) | :skipped(_, moment) => moment

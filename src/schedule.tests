@@ -1,4 +1,5 @@
 import time
+import ../share/listing { Minutes }
 import ../share/places { Town }
 import ./world { listing_at }
 
@@ -7,13 +8,32 @@ fn utc_hour(town: Town, uf: Uf) -> Int {
   time.time_of_day(span_of(Listing { ..listing_at(2, "12:00"), town, uf }).starts).hour
 }
 
+table hours_behind_utc(uf: Uf) -> Int {
+  :ac                             => 5
+  :am or :mt or :ms or :ro or :rr => 4
+  _                               => 3
+}
+
 test "a hearing goes by its court's clock" {
   uf = each(Uf.all)
-  expect utc_hour("Capital", uf) == match uf {
-    :ac => 17
-    :am | :mt | :ms | :ro | :rr => 16
-    else => 15
-  }
+  expect utc_hour("Capital", uf) == 12 + hours_behind_utc(uf)
+}
+
+type DaysAhead = Int where 0 <= it <= 731
+
+// Brazil has had no summer time since 2019. If this fails after an upgrade, that has changed, and
+// the hearings that are already posted need their spans worked out again.
+test "on any day, a hearing takes up just the minutes that are listed" (
+  uf: Uf,
+  days: DaysAhead,
+  start: time.TimeOfDay,
+  minutes: Minutes,
+) {
+  day = listing_at(1, "09:00").day.plus_days(days) else panic("within two years")
+  span = span_of(Listing { ..listing_at(1, "09:00"), uf, day, start, minutes })
+  on_courts_clock = span.starts - 1h * hours_behind_utc(uf)
+  expect (time.date(on_courts_clock), time.time_of_day(on_courts_clock)) == (day, start)
+  expect span.ends - span.starts == 1m * minutes
 }
 
 expect utc_hour("Eirunepé ", :am) == 17 and utc_hour("Tabatinga", :sp) == 15

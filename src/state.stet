@@ -147,6 +147,14 @@ pub State is saved_state.Stored {
 
     tx.guard_rule("nobody stays hired against a new conflict", still_clear)
 
+    // This isn't an invariant, since a release with newer time zones could then refuse to start.
+    timed_as_listed = hearings.all_changes(
+      before.hearings,
+      (_, was, hearing) => rules.is_timed_as_listed(was, hearing),
+    )
+    kept_times = tx.keeps_rule("a hearing takes up the time that's listed", timed_as_listed)
+    proved require kept_times
+
     same_terms =
       hearings.all_changes(before.hearings, (_, was, hearing) => rules.keeps_terms(was, hearing))
     kept_terms = tx.keeps_rule("a hearing doesn't change under its lawyer", same_terms)

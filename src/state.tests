@@ -1,5 +1,6 @@
 // These tests break each rule on purpose. The mutations never do, so nothing else would notice if
 // a rule were weakened or removed.
+import ../share/listing { Listing }
 import ./profiles { in_campinas }
 import ./rows/hearing { Engagement, Stage, Work }
 import ./rows/quote { Fee }
@@ -148,6 +149,26 @@ test "nobody is hired against a conflict" {
   var before = sample()
   declare(edit before, "ana", company)
   expect broken_by("firm", before, db => set_stage(edit db, "morning", :hired(ana_at_250))) == rule
+}
+
+test "a hearing takes up the time that's listed" {
+  (was, rule) = (hearing_at("09:00"), "a hearing takes up the time that's listed")
+  listing = each(
+    listing_at(3, "09:00"),
+    listing_at(2, "09:01"),
+    Listing { ..was.listing, minutes: 61 },
+    Listing { ..was.listing, uf: :am },
+  )
+  (id, span) = (each("morning", "new"), schedule.span_of(listing))
+  expect broken_by("firm", db => db.hearings.put(id, Hearing { ..was, listing, span })) == ""
+  expect broken_by("firm", db => db.hearings.put(id, Hearing { ..was, listing })) == rule
+  expect broken_by("firm", db => db.hearings.put(id, Hearing { ..was, span })) == rule
+}
+
+test "a hearing that was timed by older time zones can still be filled" {
+  var before = sample()
+  _ = before.hearings.update("morning", hearing => { hearing.span = hearing_at("10:00").span })
+  expect broken_by("firm", before, db => set_stage(edit db, "morning", :hired(ana_at_250))) == ""
 }
 
 test "a hearing doesn't change under its lawyer" {
