@@ -45,10 +45,32 @@ export mutation step_down(user: User, edit db: State, edit tx: Tx, seen: Seen<As
 
 // Takes the lawyer off each of these hearings that's still to come, if they now have a conflict.
 pub fn drop_conflicted(edit db: State, edit tx: Tx, ids: [Text]) {
-  for id in ids {
+  claim identical(db.conflicts, old db.conflicts) and identical(db.companies, old db.companies)
+  claim if succeeds { are_dropped(old db, db, ids, tx.now) }
+
+  for done, id in ids {
+    invariant identical(db.conflicts, old db.conflicts)
+      and identical(db.companies, old db.companies)
+      and tx.now == old tx.now
+    invariant are_dropped(old db, db, ids[..done], tx.now)
+
     saved = db.hearings.get(id) else continue
     if screening.must_be_dropped(db, saved, tx.now) {
       reopen(edit db, edit tx, id, saved, :conflicted)
+    }
+  }
+}
+
+// Just the hearings among `ids` whose lawyers have a conflict are open again, and no other has
+// changed.
+spec fn are_dropped(before: State, after: State, ids: [Text], now: Moment) -> Bool {
+  every id: Text {
+    if ids.has(id)
+        and before.hearings.row(id) is some(was)
+        and screening.is_hired_against_conflict(before, was, now) {
+      after.hearings.row(id) == Hearing { ..was, stage: :open }
+    } else {
+      after.hearings.row(id) == before.hearings.row(id)
     }
   }
 }

@@ -3,13 +3,15 @@ import tasks
 import test_tabs { css }
 import server/scenarios { wait }
 import ../share/listing { Listing }
+import ./cases
+import ./conflicts
 import ./dossier
 import ./main { play }
 import ./people { invited }
 import ./profiles { in_campinas }
 import ./world {
-  accepting, board_of, declare, hire, lawyer_for, listing_at, move_company, open_firm, post,
-  quoting, ready_lawyer, relist,
+  accepting, board_of, company_id, moving, declare, hire, lawyer_for, listing_at, move_company,
+  open_firm, post, quoting, ready_lawyer, relist,
 }
 
 with scenarios
@@ -107,6 +109,35 @@ test "two coordinators race to hire one lawyer for overlapping hearings, and one
       expect replies.count(reply => reply.contains("another hearing at the same time")) == 1
       expect ids.count(id => lawyer_for(firm, id) == "ana") == 1
     })
+  })
+}
+
+test "a conflict that races with the acceptance leaves nobody hired, whichever is first" {
+  is_declared = each(true, false)
+  play(() => {
+    (firm, ana, (carla, _)) = (open_firm(), ready_lawyer("ana", 1), invited("carla", :coordinator))
+    id = post(firm, listing_at(2, "09:00"), "Banco Águia")
+    declare(ana, "Voa Milhas")
+    ana.send(quoting(firm, id, 250))
+    (press, listing_it, buying_it) = (
+      accepting(firm, id),
+      Server.conflicts.add(company_id(ana, "Cartão Águia")),
+      moving(carla, "Voa Milhas", "Grupo Águia"),
+    )
+    replies = simulate(only: [], () => tasks.map_index(2, i => {
+      if i == 0 {
+        firm.post_call(press)
+      } else if is_declared {
+        ana.post_call(listing_it)
+      } else {
+        carla.post_call(buying_it)
+      }
+    }))
+
+    expect replies[0].status() == 200 or replies[0].contains("That quote no longer stands.")
+    expect replies[1].status() == 200
+    expect lawyer_for(firm, id) == ""
+    expect ana.send(Server.cases.get(id)) fails e and e.kind is :not_found
   })
 }
 

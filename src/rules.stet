@@ -2,7 +2,7 @@
 // a hearing before the change, which is none for a new one.
 import ./rows/hearing { Hearing, Work }
 import ./schedule
-import ./screening { has_conflict, is_free, must_be_dropped }
+import ./screening { has_conflict, is_free, is_hired_against_conflict, must_be_dropped }
 import ./state { State }
 
 // All that a lawyer can do to a hearing is step down from their own before it begins, or report on
@@ -45,12 +45,24 @@ pub fn is_hired_without_conflict(before: State, was: Hearing?, hearing: Hearing?
 }
 
 pub fn has_no_conflict_ahead(after: State, lawyer_id: Str, now: Moment) -> Bool {
-  own = after.hearings.all_with_key(it => it.lawyer, lawyer_id).values()
-  own.all(hearing => not must_be_dropped(after, hearing, now))
+  claim result == (every id: Text {
+    if after.hearings.row(id)?.engagement()?.lawyer_id == lawyer_id {
+      not is_hired_against_conflict(after, after.hearings.row(id), now)
+    }
+  })
+
+  own = after.hearings.all_with_key(it => it.lawyer, lawyer_id).to_list()
+  own.all(((_, hearing)) => not must_be_dropped(after, hearing, now))
 }
 
 pub fn nobody_has_conflict_ahead(after: State, now: Moment) -> Bool {
-  after.hearings.all().values().all(hearing => not must_be_dropped(after, hearing, now))
+  claim result == (every id: Text {
+    not is_hired_against_conflict(after, after.hearings.row(id), now)
+  })
+
+  all = after.hearings.all().to_list()
+  prove every (id, hearing) in all { after.hearings.row(id) == hearing }
+  all.all(((_, hearing)) => not must_be_dropped(after, hearing, now))
 }
 
 // Overlaps are judged by `span`, but people go by `listing`, so neither may change by itself.

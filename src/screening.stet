@@ -1,5 +1,7 @@
 // The two checks that decide whether a lawyer may take a hearing: conflicts, and their diary.
 import server/private_rows
+import server/store
+import ./rows/company { Company, CompanyIndexes }
 import ./rows/hearing { Hearing }
 import ./schedule { Span }
 import ./state { State }
@@ -7,11 +9,7 @@ import ./state { State }
 // Whether a lawyer has listed a company from the group of any of these. Groups are looked up each
 // time, so a company that's been bought brings its new group's conflicts with it.
 pub fn has_conflict(db: State, lawyer_id: Str, parties: [Text]) -> Bool {
-  claim result == (any declared in declared_by(db, lawyer_id) {
-    any party in parties {
-      db.companies.row(declared)?.group_id == db.companies.row(party)?.group_id
-    }
-  })
+  claim result == shares_a_group(db.companies, declared_by(db, lawyer_id), parties)
 
   stored = db.conflicts.get(lawyer_id) else return false
   list = stored.read(private_rows.read_as(stored.owner)) else panic("an owner can read their row")
@@ -22,12 +20,35 @@ pub fn has_conflict(db: State, lawyer_id: Str, parties: [Text]) -> Bool {
 
 // A hearing that has begun stays with its lawyer, who may have earned the fee by then.
 pub fn must_be_dropped(db: State, hearing: Hearing, now: Moment) -> Bool {
+  // The rules and the code both rest on this, so only this claim would notice a slip in it.
+  claim result == is_hired_against_conflict(db, hearing, now)
+
   hearing.stage is :hired(engagement)
     and not hearing.has_begun(now)
     and has_conflict(db, engagement.lawyer_id, hearing.parties)
 }
 
+pub spec fn is_hired_against_conflict(db: State, hearing: Hearing?, now: Moment) -> Bool {
+  hearing is some(saved)
+    and saved.stage is :hired(engagement)
+    and now < saved.span.starts
+    and shares_a_group(db.companies, declared_by(db, engagement.lawyer_id), saved.parties)
+}
+
 fn group_of(db: State, company_id: Str) -> Text? { db.companies.get(company_id)?.group_id }
+
+type Companies = store.Table<Text, Company, store.InMemory, CompanyIndexes>
+
+// Whether a company in one of these lists is in the same group as a company in the other.
+spec fn shares_a_group(companies: Companies, declared: [Text], parties: [Text]) -> Bool {
+  opaque
+
+  any one in declared {
+    any other in parties {
+      companies.row(one)?.group_id == companies.row(other)?.group_id
+    }
+  }
+}
 
 pub spec fn declared_by(db: State, lawyer_id: Str) -> [Text] {
   stored = db.conflicts.row(lawyer_id) else return []

@@ -134,7 +134,6 @@ pub State is saved_state.Stored {
     kept_screened = tx.keeps_rule("nobody is hired against a conflict", screened)
     proved require kept_screened
 
-    // This one isn't proved, so it's only checked as each change is saved.
     still_clear = conflicts.all_changes(
       before.conflicts,
       (id, _, _) => rules.has_no_conflict_ahead(after, id, tx.now),
@@ -145,7 +144,8 @@ pub State is saved_state.Stored {
           or rules.nobody_has_conflict_ahead(after, tx.now)
       })
 
-    tx.guard_rule("nobody stays hired against a new conflict", still_clear)
+    kept_clear = tx.keeps_rule("nobody stays hired against a new conflict", still_clear)
+    proved require kept_clear
 
     // This isn't an invariant, since a release with newer time zones could then refuse to start.
     timed_as_listed = hearings.all_changes(

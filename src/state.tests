@@ -209,6 +209,12 @@ test "nobody stays hired against a new conflict" {
   declare(edit before, "ana", "airline")
   expect broken_by("ana", before, db => declare(edit db, "ana", "card")) == rule
   expect broken_by("firm", before, db => list_company(edit db, "airline", "finance")) == rule
+  expect broken_by("firm", before, db => list_company(edit db, "bank", "travel")) == rule
+  expect broken_by("bia", before, db => declare(edit db, "bia", "card")) == ""
+
+  start = hearing_at("09:00").span.starts
+  expect broken_by("ana", before, start - 1ms, db => declare(edit db, "ana", "card")) == rule
+  expect broken_by("ana", before, start, db => declare(edit db, "ana", "card")) == ""
 }
 
 test "a fee stays owed until it's paid, once" {

@@ -89,13 +89,17 @@ pub fn board_of(lawyer: TestClient) -> List<Text> {
 }
 
 pub fn move_company(firm: TestClient, name: BusinessName, to_group: Str) {
+  _ = firm.send(moving(firm, name, to_group))
+}
+
+pub fn moving(firm: TestClient, name: BusinessName, to_group: Str) -> ExportCall<CompanyDetails> {
   groups = firm.send(Server.directory.list())
   from = groups.first_where(it => it.companies.any(company => company.name == name))
     else panic("not listed")
   to = groups.first_where(it => it.name == to_group) else panic("no such group")
   change =
     Edit.of(CompanyDetails { name, group_id: from.id }, CompanyDetails { name, group_id: to.id })
-  _ = firm.send(Server.directory.update_company(company_id(firm, name), change))
+  Server.directory.update_company(company_id(firm, name), change)
 }
 
 // Quotes for a hearing, as it's posted now. Its listing is asked of the firm, so this can also try
