@@ -112,6 +112,10 @@ fn check_group_name(db: State, name: Str) {
 
 fn insert_companies(edit db: State, edit tx: Tx, group_id: Str, lines: Str) {
   for name in read_names(lines) {
+    invariant every id: Text {
+      if (old db).companies.row(id) is some(listed) { db.companies.row(id) == listed }
+    }
+
     if listed_elsewhere(db, name) is some(reason) { fail calls.invalid(reason, field: "companies") }
     db.companies.insert(tx.new_id(), Company { name, group_id, added_at: tx.now })
   }

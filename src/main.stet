@@ -24,6 +24,7 @@ claim never uses private_rows.read_as except [
   access.file_for_firm,
   access.file_for_lawyer,
   screening.has_conflict,
+  screening.lists_only_known_companies,
 ]
 
 fn main() {

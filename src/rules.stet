@@ -2,6 +2,7 @@
 // a hearing before the change, which is none for a new one.
 import ./rows/hearing { Hearing, Work }
 import ./schedule
+import ./screening
 import ./screening { has_conflict, is_free, is_hired_against_conflict, must_be_dropped }
 import ./state { State }
 
@@ -56,13 +57,35 @@ pub fn has_no_conflict_ahead(after: State, lawyer_id: Str, now: Moment) -> Bool 
 }
 
 pub fn nobody_has_conflict_ahead(after: State, now: Moment) -> Bool {
-  claim result == (every id: Text {
-    not is_hired_against_conflict(after, after.hearings.row(id), now)
-  })
+  claim result == nobody_is_conflicted(after, now)
 
   all = after.hearings.all().to_list()
   prove every (id, hearing) in all { after.hearings.row(id) == hearing }
   all.all(((_, hearing)) => not must_be_dropped(after, hearing, now))
+}
+
+// No hearing that's still to come has a lawyer who has a conflict with it.
+pub spec fn nobody_is_conflicted(db: State, now: Moment) -> Bool {
+  every id: Text { not is_hired_against_conflict(db, db.hearings.row(id), now) }
+}
+
+// Without this, adding a company could bring a conflict that no rule looks for.
+pub spec fn every_company_is_known(db: State) -> Bool {
+  every id: Text {
+    (every declared in screening.declared_by(db, id) { db.companies.row(declared) is not none })
+      and if db.hearings.row(id) is some(hearing) {
+        every party in hearing.parties { db.companies.row(party) is not none }
+      }
+  }
+}
+
+pub fn has_no_unknown_company(db: State) -> Bool {
+  claim if result { every_company_is_known(db) }
+
+  db.conflicts.all().to_list().all(((id, _)) => screening.lists_only_known_companies(db, id))
+    and db.hearings.all()
+      .to_list()
+      .all(((_, hearing)) => { hearing.parties.all(id => db.companies.has(id)) })
 }
 
 // Overlaps are judged by `span`, but people go by `listing`, so neither may change by itself.
@@ -117,3 +140,14 @@ pub fn has_no_double_booking(db: State) -> Bool {
 }
 
 pub proof fn a_new_server_has_no_double_booking() { claim nobody_is_double_booked(State {}) }
+
+pub proof fn a_new_server_has_no_conflict(now: Moment) {
+  claim every_company_is_known(State {}) and nobody_is_conflicted(State {}, now)
+}
+
+// Between changes only the time moves, and that makes no conflict.
+pub proof fn waiting_brings_no_conflict(db: State, now: Moment, later: Moment) {
+  require now <= later
+
+  claim if nobody_is_conflicted(db, now) { nobody_is_conflicted(db, later) }
+}

@@ -35,6 +35,15 @@ pub spec fn is_hired_against_conflict(db: State, hearing: Hearing?, now: Moment)
     and shares_a_group(db.companies, declared_by(db, engagement.lawyer_id), saved.parties)
 }
 
+// This is for the store's rules, and tells nothing of what's on the list.
+pub fn lists_only_known_companies(db: State, lawyer_id: Str) -> Bool {
+  claim result == (every id in declared_by(db, lawyer_id) { db.companies.row(id) is not none })
+
+  stored = db.conflicts.get(lawyer_id) else return true
+  list = stored.read(private_rows.read_as(stored.owner)) else panic("an owner can read their row")
+  list.company_ids.all(id => db.companies.has(id))
+}
+
 fn group_of(db: State, company_id: Str) -> Text? { db.companies.get(company_id)?.group_id }
 
 type Companies = store.Table<Text, Company, store.InMemory, CompanyIndexes>

@@ -12,6 +12,7 @@ import ./rows/hearing { CaseFile, Hearing, HearingIndexes }
 import ./rows/profile { Profile, ProfileIndexes }
 import ./rows/quote { Quote, QuoteIndexes }
 import ./rules
+import ./screening
 
 // A form shows the message that follows each `where`.
 pub type UserName = Text
@@ -168,11 +169,19 @@ pub State is saved_state.Stored {
     kept_history =
       tx.keeps_rule("history is never rewritten", events.all_old_rows(before.events, _ => false))
     proved require kept_history
+
+    // The harm that the rules on conflicts are there to prevent, said of all the hearings at once.
+    if not tx.skips_proof {
+      proved require if rules.every_company_is_known(before)
+          and rules.nobody_is_conflicted(before, tx.now) {
+        rules.nobody_is_conflicted(after, tx.now)
+      }
+    }
   }
 
   // These are also tested on all the rows that a new release starts with.
   fn invariants(before: State, after: State, edit checks: saved_state.Checks) {
-    State { groups, companies, hearings, .. } = after
+    State { groups, companies, conflicts, hearings, .. } = after
 
     groups_exist = companies.all_new_values(
       before.companies,
@@ -183,7 +192,28 @@ pub State is saved_state.Stored {
         groups.has(id) or companies.count_by(it => it.group, id) == 0
       })
 
-    checks.guard_rule("every company is in a group", groups_exist)
+    kept_groups = checks.keeps_rule("every company is in a group", groups_exist)
+    proved require kept_groups
+
+    are_listed = hearings.all_new_values(
+      before.hearings,
+      it => it.parties,
+      ids => ids.all(id => companies.has(id)),
+    )
+      and conflicts.all_changes(
+        before.conflicts,
+        (id, _, _) => screening.lists_only_known_companies(after, id),
+      )
+    checks.guard_rule("hearings and conflict lists name only the directory's companies", are_listed)
+
+    // The proof for a start needs this, which reads all the rows.
+    checks.guard_rule(
+      "no stored row names an unknown company",
+      before.companies.size() > 0 or rules.has_no_unknown_company(after),
+    )
+    proved require if rules.every_company_is_known(before) and checks.have_passed() {
+      rules.every_company_is_known(after)
+    }
 
     booked_once = hearings.all_changes(before.hearings, (id, was, hearing) => {
       rules.is_booked_once(after, id, was, hearing)

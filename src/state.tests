@@ -95,6 +95,13 @@ test "every company is in a group" {
     == "every company is in a group"
 }
 
+test "hearings and conflict lists name only the directory's companies" {
+  rule = "hearings and conflict lists name only the directory's companies"
+  unlisted = Hearing { ..hearing_at("09:00"), parties: ["bank", "made up"] }
+  expect broken_by("firm", db => db.hearings.put("new", unlisted)) == rule
+  expect broken_by("ana", db => declare(edit db, "ana", "made up")) == rule
+}
+
 test "only a lawyer changes their details" {
   profile = Profile { details: in_campinas(1), joined_at: Moment.epoch() }
   expect broken_by("ana", db => db.profiles.put("ana", profile)) == ""
