@@ -5,7 +5,7 @@ import server/private_rows { Private }
 import ./access { Lawyer }
 import ./endings
 import ./rows/conflict_list { ConflictList }
-import ./screening
+import ./screening { declared_by }
 import ./state { State }
 
 // `added_since` has the names of the companies that have joined the directory since the list was
@@ -21,7 +21,7 @@ pub data OwnConflicts {
 export query mine(user: User, db: State, now: Now) -> OwnConflicts {
   // The list that's sent is the caller's own, and the firm is sent none.
   claim succeeds == (user.role < 1)
-  claim if succeeds { result.company_ids == screening.declared_by(db, user.id) }
+  claim if succeeds { result.company_ids == declared_by(db, user.id) }
 
   lawyer = access.lawyer(user)
   list = access.own_conflicts(db, lawyer)
@@ -46,6 +46,13 @@ fn groups_of(db: State, company_ids: [Text]) -> List<Text> {
 }
 
 export mutation add(user: User, edit db: State, edit tx: Tx, company_id: Text) {
+  // The rules on conflicts would all hold if one were never saved, or were lost later.
+  claim if succeeds {
+    every id: Text {
+      declared_by(db, user.id).has(id) == (id == company_id or declared_by(old db, user.id).has(id))
+    }
+  }
+
   lawyer = access.lawyer(user)
   if not db.companies.has(company_id) {
     fail calls.not_found("That company isn't in the directory.")
@@ -58,6 +65,13 @@ export mutation add(user: User, edit db: State, edit tx: Tx, company_id: Text) {
 }
 
 export mutation remove(user: User, edit db: State, edit tx: Tx, company_id: Text) {
+  claim if succeeds {
+    every id: Text {
+      declared_by(db, user.id).has(id)
+        == (id != company_id and declared_by(old db, user.id).has(id))
+    }
+  }
+
   lawyer = access.lawyer(user)
   var list = access.own_conflicts(db, lawyer)
   list.company_ids.retain(id => id != company_id)
@@ -65,6 +79,8 @@ export mutation remove(user: User, edit db: State, edit tx: Tx, company_id: Text
 }
 
 export mutation confirm(user: User, edit db: State, edit tx: Tx) {
+  claim if succeeds { declared_by(db, user.id) == declared_by(old db, user.id) }
+
   lawyer = access.lawyer(user)
   var list = access.own_conflicts(db, lawyer)
   list.confirmed_at = tx.now
@@ -72,6 +88,8 @@ export mutation confirm(user: User, edit db: State, edit tx: Tx) {
 }
 
 fn save(edit db: State, edit tx: Tx, lawyer: Lawyer, take list: ConflictList) {
+  claim if succeeds { declared_by(db, lawyer.id) == (old list).company_ids }
+
   db.conflicts.put(lawyer.id, Private(lawyer.id, list))
   endings.drop_conflicted(
     edit db,

@@ -15,6 +15,17 @@ import ./state { State }
 pub data Offer { hearing_id: Text, terms: Terms, lawyer_id: Text, registration: Text, fee: Int }
 
 export mutation accept(staff: Staff, edit db: State, edit tx: Tx, seen: Seen<Offer>) {
+  // The lawyer who is hired, the fee and the terms are those that the coordinator was shown.
+  spec offer = seen.value
+  claim if succeeds {
+    db.hearings.row(offer.hearing_id) is some(filled)
+      and filled.stage is :hired(agreed)
+      and agreed.lawyer_id == offer.lawyer_id
+      and agreed.fee == offer.fee
+      and filled.listing == offer.terms.listing
+      and filled.parties == offer.terms.parties
+  }
+
   Offer { hearing_id, lawyer_id, .. } = seen.value
   saved = access.hearing(db, staff, hearing_id)
   quote = acceptable_quote(db, hearing_id, saved, lawyer_id, tx.now)

@@ -17,6 +17,14 @@ export mutation send(
   fee: Fee,
   message: Message,
 ) {
+  // It's saved at the lawyer's own fee, and only for a hearing on their board, as they saw it.
+  spec shown = seen.value
+  claim if succeeds {
+    db.quotes.row((shown.id, user.id))?.fee == fee
+      and access.is_on_board(old db, user.id, shown.id, now)
+      and db.hearings.row(shown.id)?.listing == shown.listing
+  }
+
   lawyer = access.lawyer(user)
   id = seen.value.id
   check_not_accepted(db, lawyer, id)
@@ -48,8 +56,7 @@ fn check_not_accepted(db: State, lawyer: Lawyer, hearing_id: Str) {
 // Ends a hearing's quotes, when it's filled, changed or canceled. A lawyer who has since listed a
 // conflict isn't told, as the hearing is hidden from them.
 pub fn close_all(edit db: State, edit tx: Tx, id: Str, hearing: Hearing) {
-  for key in db.quotes.all().under(id).keys() {
-    db.quotes.remove(key)
+  for (key, _) in db.quotes.remove_range(:under(id)) {
     if not screening.has_conflict(db, key.1, hearing.parties) {
       history.record_for(edit db, edit tx, id, hearing, :passed_over, key.1)
     }

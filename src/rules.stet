@@ -39,6 +39,16 @@ pub fn is_hired_as_quoted(
     and before.quotes.get((id, engagement.lawyer_id))?.fee == engagement.fee
 }
 
+// A hearing that wasn't open has no quotes to end.
+pub fn may_keep_quotes(was: Hearing?, hearing: Hearing?) -> Bool {
+  earlier = was else return true
+  earlier.stage is not :open
+    or (hearing is some(later)
+      and later.stage is :open
+      and later.listing == earlier.listing
+      and later.parties == earlier.parties)
+}
+
 pub fn is_hired_without_conflict(before: State, was: Hearing?, hearing: Hearing?) -> Bool {
   hired = hearing else return true
   engagement = hired.engagement() else return true

@@ -120,6 +120,15 @@ pub State is saved_state.Stored {
     kept_quotes = tx.keeps_rule("nobody quotes in someone else's name", only_own_quotes)
     proved require kept_quotes
 
+    // Otherwise a lawyer could be hired for another day than the one that they quoted for.
+    quotes_end = hearings.all_changes(before.hearings, (id, was, hearing) => {
+      rules.may_keep_quotes(was, hearing) or quotes.count_under(id) == 0
+    })
+
+    kept_quotes_end =
+      tx.keeps_rule("filling, changing or canceling a hearing ends its quotes", quotes_end)
+    proved require kept_quotes_end
+
     as_quoted = hearings.all_changes(before.hearings, (id, was, hearing) => {
       rules.is_hired_as_quoted(before, id, was, hearing, tx.now)
     })
@@ -160,6 +169,15 @@ pub State is saved_state.Stored {
       hearings.all_changes(before.hearings, (_, was, hearing) => rules.keeps_terms(was, hearing))
     kept_terms = tx.keeps_rule("a hearing doesn't change under its lawyer", same_terms)
     proved require kept_terms
+
+    own_reports = hearings.all_changes(before.hearings, (_, was, hearing) => {
+      hearing?.stage is not some(:done(_))
+        or was?.stage is some(:done(_))
+        or rules.is_lawyers_own_step(tx.user_id, was, hearing, tx.now)
+    })
+
+    kept_reports = tx.keeps_rule("only its lawyer reports on a hearing", own_reports)
+    proved require kept_reports
 
     debts_stand =
       hearings.all_changes(before.hearings, (_, was, hearing) => rules.keeps_debt(was, hearing))

@@ -43,7 +43,9 @@ fn declare(edit db: State, lawyer_id: Str, company_id: Str) {
   db.conflicts.put(lawyer_id, Private(lawyer_id, ConflictList { company_ids: [company_id] }))
 }
 
+// This ends the hearing's quotes, as the mutations do.
 fn set_stage(edit db: State, id: Str, stage: Stage) {
+  _ = db.quotes.remove_range(:under(id))
   _ = db.hearings.update(id, hearing => { hearing.stage = stage })
 }
 
@@ -134,6 +136,22 @@ test "nobody quotes in someone else's name" {
   expect broken_by("bia", db => db.quotes.remove(("morning", "ana"))) == rule
 }
 
+test "filling, changing or canceling a hearing ends its quotes" {
+  was = hearing_at("09:00")
+  changed = each(
+    hearing_at("11:00"),
+    Hearing { ..was, parties: ["airline"] },
+    Hearing { ..was, stage: :hired(ana_at_250) },
+    Hearing { ..was, stage: :canceled },
+  )
+  expect broken_by("firm", db => db.hearings.put("morning", changed))
+    == "filling, changing or canceling a hearing ends its quotes"
+  expect broken_by("firm", db => {
+    db.hearings.put("morning", changed)
+    db.quotes.remove(("morning", "ana"))
+  }) == ""
+}
+
 test "an open hearing is filled in time, at the quoted fee" {
   rule = "an open hearing is filled in time, at the quoted fee"
   expect broken_by("firm", db => set_stage(edit db, "morning", :hired(ana_at_250))) == ""
@@ -167,9 +185,12 @@ test "a hearing takes up the time that's listed" {
     Listing { ..was.listing, uf: :am },
   )
   (id, span) = (each("morning", "new"), schedule.span_of(listing))
-  expect broken_by("firm", db => db.hearings.put(id, Hearing { ..was, listing, span })) == ""
-  expect broken_by("firm", db => db.hearings.put(id, Hearing { ..was, listing })) == rule
-  expect broken_by("firm", db => db.hearings.put(id, Hearing { ..was, span })) == rule
+  var before = sample()
+  before.quotes.remove(("morning", "ana"))
+  expect broken_by("firm", before, db => db.hearings.put(id, Hearing { ..was, listing, span }))
+    == ""
+  expect broken_by("firm", before, db => db.hearings.put(id, Hearing { ..was, listing })) == rule
+  expect broken_by("firm", before, db => db.hearings.put(id, Hearing { ..was, span })) == rule
 }
 
 test "a hearing that was timed by older time zones can still be filled" {
@@ -245,6 +266,13 @@ test "a lawyer reports only once their hearing has begun, and can't say that the
   expect broken_by("ana", hired, start - 1s, db => set_stage(edit db, "morning", :done(anas_work)))
     == rule
   expect broken_by("ana", hired, start, db => set_stage(edit db, "morning", :done(paid))) == rule
+}
+
+test "only its lawyer reports on a hearing" {
+  (before, now) =
+    each((sample(), Moment.epoch()), (with_ana_hired(), hearing_at("09:00").span.ends))
+  expect broken_by("firm", before, now, db => set_stage(edit db, "morning", :done(anas_work)))
+    == "only its lawyer reports on a hearing"
 }
 
 test "history is never rewritten" {
