@@ -34,9 +34,9 @@ pub fn own_profile(db: State, lawyer: Lawyer) -> Profile? { db.profiles.get(lawy
 // This is the only way to see a conflict list, and the firm can't get a Lawyer to ask with.
 pub fn own_conflicts(db: State, lawyer: Lawyer) -> ConflictList {
   claim if db.conflicts.row(lawyer.id) is some(saved) {
-    result == contents(saved)
+    identical(some(result), contents(saved))
   } else {
-    result == ConflictList {}
+    identical(result, ConflictList {})
   }
 
   stored = db.conflicts.get(lawyer.id) else return ConflictList {}
@@ -86,8 +86,12 @@ pub fn postings(db: State, lawyer: Lawyer, now: Moment) -> List<Posting> {
     }
   }
 
-  ids = db.hearings.all_by(it => it.open).from(now).keys()
-  ids.filter_map(id => posting(db, lawyer, id, now))
+  // The proofs in src/privacy.stet can follow `map` to a conflict list, but not `filter_map`.
+  open_from(db, now).map(id => posting(db, lawyer, id, now)).filter_map(shown => shown)
+}
+
+fn open_from(db: State, now: Moment) -> List<Text> {
+  db.hearings.all_by(it => it.open).from(now).keys()
 }
 
 pub fn own_quote(db: State, lawyer: Lawyer, hearing_id: Str) -> Quote? {

@@ -1,6 +1,6 @@
 // The hearings that a lawyer may quote for.
 import server/backend { Now, User }
-import ./access { Posting }
+import ./access { Lawyer, Posting }
 import ./state { State }
 
 pub data OwnQuote { fee: Int, message: Text }
@@ -27,7 +27,11 @@ export query list(user: User, db: State, now: Now) -> List<Opening> {
   }
 
   lawyer = access.lawyer(user)
-  access.postings(db, lawyer, now).map(posting => Opening {
+  with_own_quotes(db, lawyer, access.postings(db, lawyer, now))
+}
+
+fn with_own_quotes(db: State, lawyer: Lawyer, postings: [Posting]) -> List<Opening> {
+  postings.map(posting => Opening {
     posting,
     is_free: access.is_free_for(db, lawyer, posting),
     quote: access.own_quote(db, lawyer, posting.id)

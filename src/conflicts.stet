@@ -24,7 +24,10 @@ export query mine(user: User, db: State, now: Now) -> OwnConflicts {
   claim if succeeds { result.company_ids == declared_by(db, user.id) }
 
   lawyer = access.lawyer(user)
-  list = access.own_conflicts(db, lawyer)
+  describe(db, lawyer, access.own_conflicts(db, lawyer), now)
+}
+
+fn describe(db: State, lawyer: Lawyer, list: ConflictList, now: Moment) -> OwnConflicts {
   blocked_groups = groups_of(db, list.company_ids)
   coming = access.own_hearings(db, lawyer).filter(((_, hearing)) => hearing.phase(now) is :covered)
   added = db.companies.all_by(it => it.name).values().filter(company => {

@@ -1,0 +1,135 @@
+// Proves that a lawyer's queries give away nobody else's secrets. Each proof asks a query, changes
+// a secret and asks again. Nothing calls this code.
+import calls { CallError }
+import error
+import server/backend { Now, User }
+import server/private_rows { Private }
+import ./account
+import ./board
+import ./cases
+import ./conflicts
+import ./directory
+import ./profiles
+import ./rows/conflict_list { ConflictList }
+import ./rows/hearing { CaseFile }
+import ./rows/profile { Profile }
+import ./rows/quote { Quote }
+import ./screening { has_conflict }
+import ./state { State }
+import ./updates
+
+// A refusal could give a secret away too, so it's compared like a reply.
+type Outcome<T> = replied(T) | refused(CallError) | failed(error.Error)
+
+fn outcome<T>(query: fn() -> T fails CallError | error.Error) -> Outcome<T> {
+  :replied(query() catch failure {
+    return match failure {
+      CallError(refusal) => :refused(refusal)
+      error.Error(fault) => :failed(fault)
+    }
+  })
+}
+
+// A row that's someone's secret, and what it might have been instead.
+pub type Secret =
+  | notes(hearing_id: Text, file: CaseFile)
+  | conflict_list(lawyer_id: Text, list: ConflictList)
+  | quote(hearing_id: Text, lawyer_id: Text, quote: Quote?)
+  | details(lawyer_id: Text, profile: Profile)
+
+// This doesn't ask src/access.stet, or a slip there would change the rule along with the code.
+fn may_know(db: State, user: User, secret: Secret) -> Bool {
+  match secret {
+    :notes(id, _) => db.hearings.get(id) is some(hearing)
+      and hearing.stage is :hired(engagement)
+      and engagement.lawyer_id == user.id
+      and not has_conflict(db, user.id, hearing.parties)
+    :conflict_list(lawyer_id, _) | :quote(_, lawyer_id, _) | :details(lawyer_id, _) =>
+      lawyer_id == user.id
+  }
+}
+
+fn save(edit db: State, secret: Secret) {
+  match secret {
+    :notes(id, file) => db.case_files.put(id, Private(id, file))
+    :conflict_list(lawyer_id, list) => db.conflicts.put(lawyer_id, Private(lawyer_id, list))
+    :quote(id, lawyer_id, some(quote)) => db.quotes.put((id, lawyer_id), quote)
+    :quote(id, lawyer_id, none) => db.quotes.remove((id, lawyer_id))
+    :details(lawyer_id, profile) => db.profiles.put(lawyer_id, profile)
+  }
+}
+
+// Whether a query's answer stays the same when a secret that isn't the user's changes.
+fn hides<T: Owned>(
+  edit db: State,
+  user: User,
+  secret: Secret,
+  query: fn(State) -> T fails CallError | error.Error,
+) -> ProofOnly<Bool> {
+  if may_know(db, user, secret) { return proof_only(true) }
+
+  before = outcome(() => query(db))
+  save(edit db, secret)
+  after = outcome(() => query(db))
+  proof_only(identical(before, after))
+}
+
+// ## One proof for each query that takes a `User`
+
+pub fn account_me(edit db: State, user: User, secret: Secret) -> ProofOnly<Bool> fails nothing {
+  claim result
+
+  hides(edit db, user, secret, it => account.me(user, it))
+}
+
+pub fn board_list(edit db: State, user: User, now: Now, secret: Secret) -> ProofOnly<Bool>
+    fails nothing {
+  claim result
+
+  // The proof only passes for one kind of secret at a time.
+  match secret {
+    :notes(_, _) => hides(edit db, user, secret, it => board.list(user, it, now))
+    :conflict_list(_, _) => hides(edit db, user, secret, it => board.list(user, it, now))
+    :quote(_, _, _) => hides(edit db, user, secret, it => board.list(user, it, now))
+    :details(_, _) => hides(edit db, user, secret, it => board.list(user, it, now))
+  }
+}
+
+pub fn cases_list(edit db: State, user: User, now: Now, secret: Secret) -> ProofOnly<Bool>
+    fails nothing {
+  claim result
+
+  hides(edit db, user, secret, it => cases.list(user, it, now))
+}
+
+pub fn cases_get(edit db: State, user: User, now: Now, id: Text, secret: Secret) -> ProofOnly<Bool>
+    fails nothing {
+  claim result
+
+  hides(edit db, user, secret, it => cases.get(user, it, now, id))
+}
+
+pub fn conflicts_mine(edit db: State, user: User, now: Now, secret: Secret) -> ProofOnly<Bool>
+    fails nothing {
+  claim result
+
+  hides(edit db, user, secret, it => conflicts.mine(user, it, now))
+}
+
+pub fn directory_list(edit db: State, user: User, secret: Secret) -> ProofOnly<Bool> fails nothing {
+  claim result
+
+  hides(edit db, user, secret, it => directory.list(user, it))
+}
+
+pub fn profiles_mine(edit db: State, user: User, secret: Secret) -> ProofOnly<Bool> fails nothing {
+  claim result
+
+  hides(edit db, user, secret, it => profiles.mine(user, it))
+}
+
+pub fn updates_list(edit db: State, user: User, secret: Secret) -> ProofOnly<Bool> fails nothing {
+  claim result
+
+  hides(edit db, user, secret, it => updates.list(user, it))
+}
