@@ -2,6 +2,7 @@
 
 ## Open questions about the spec
 - **What if a conflict appears after hiring?** The spec only checks at acceptance. Here the lawyer loses the case notes at once, and is taken off the hearing if it hasn't begun. If it has, they can still report on it and be paid.
+- **Should a lawyer with a conflict hear that the notes were edited?** If their hearing has begun, they're still its lawyer, and get the usual update and mail, which say nothing of what changed. The firm runs the mail relay, so holding that mail back would show it the conflict. Telling nobody once a hearing has begun would hide both.
 - **How secret can a hearing's companies be?** A lawyer who adds a company to their list can watch which hearings leave the board, and so work out their group. That follows from leaving hearings out, and nothing limits how often a list changes.
 - **How secret can a conflict list be?** The firm is never shown one, and a conflict looks to it like a withdrawn quote or a lawyer who stepped down. But a coordinator who moves a company to another group, and sees a lawyer drop out, can guess why.
 - **Does travel count as overlap?** Here it doesn't: one hearing may begin as another ends, even in another town. The coordinator is shown the lawyer's other hearings that day before accepting.

@@ -12,7 +12,7 @@ import ./directory
 import ./endings
 import ./hearings
 import ./main { play }
-import ./people { invited }
+import ./people { id_of, invited }
 import ./profiles { in_campinas }
 import ./quotes
 import ./rows/hearing { CaseNotes, Prose }
@@ -20,7 +20,7 @@ import ./rows/profile { Details }
 import ./settling
 import ./world {
   accepting, assignment, company_id, declare, hire, listing_at, open_firm, post, quoting,
-  ready_lawyer, situation, usual_notes,
+  ready_lawyer, situation, usual_notes, usual_report, move_company,
 }
 
 // This fails if a user can see or change what's another's, or use what's only for staff. It finds
@@ -42,7 +42,8 @@ test "each route keeps users apart" with scenarios {
 test "only the firm can tell what a lawyer's email address is" with scenarios {
   set_time_limit(5m)
   two_worlds.run(play, worlds => {
-    (admin, (bo, _)) = (signed_in("admin"), invited("bo"))
+    (admin, bo) = (open_office(), ready_lawyer("bo", 1))
+    _ = post(admin, listing_at(2, "09:00"))
     _ = worlds.secretly_either(
       owner: admin,
       outsiders: [bo, anonymous()],
@@ -56,7 +57,7 @@ test "no lawyer but the one who is hired learns anything of the case notes" with
   set_time_limit(5m)
   two_worlds.run(play, worlds => {
     (firm, ana, bia, caio) =
-      (open_firm(), ready_lawyer("ana", 1), ready_lawyer("bia", 2), ready_lawyer("caio", 3))
+      (open_office(), ready_lawyer("ana", 1), ready_lawyer("bia", 2), ready_lawyer("caio", 3))
     id = post(firm, listing_at(2, "09:00"))
     hire(firm, ana, id)
     firm.send(Server.endings.release(situation(firm, id)))
@@ -71,6 +72,105 @@ test "no lawyer but the one who is hired learns anything of the case notes" with
   })
 }
 
+test "a lawyer who has reported can't tell that the notes change" with scenarios {
+  set_time_limit(5m)
+  two_worlds.run(play, worlds => {
+    (firm, ana) = (open_office(), ready_lawyer("ana", 1))
+    id = post(firm, listing_at(1, "06:10"))
+    hire(firm, ana, id)
+    wait(10m)
+    ana.send(Server.settling.report(id, usual_report))
+    _ = worlds.secretly(
+      owner: firm,
+      outsiders: [ana],
+      () => firm.post_call(instructing(id, "Fight on.")),
+    )
+  })
+}
+
+test "a lawyer who was taken off by a conflict can't tell that the notes change" with scenarios {
+  set_time_limit(5m)
+  is_declared = each(true, false)
+  two_worlds.run(play, worlds => {
+    (firm, ana) = (open_office(), ready_lawyer("ana", 1))
+    id = post(firm, listing_at(2, "09:00"), "Banco Águia")
+    declare(ana, "Voa Milhas")
+    hire(firm, ana, id)
+    if is_declared {
+      declare(ana, "Cartão Águia")
+    } else {
+      move_company(firm, "Voa Milhas", "Grupo Águia")
+    }
+
+    _ = worlds.secretly(
+      owner: firm,
+      outsiders: [ana],
+      () => firm.post_call(instructing(id, "Fight on.")),
+    )
+  })
+}
+
+// They're still its lawyer, and are told that there was an edit. NOTES.md says why. Taking the
+// conflict off their list is left out, since that rightly opens the notes again.
+test "a lawyer with a conflict can't tell what the notes of a hearing that has begun say"
+    with scenarios {
+  set_time_limit(5m)
+  two_worlds.run(
+    play,
+    worlds => {
+      (firm, ana) = (open_office(), ready_lawyer("ana", 1))
+      id = post(firm, listing_at(1, "06:10"), "Banco Águia")
+      hire(firm, ana, id)
+      wait(10m)
+      declare(ana, "Cartão Águia")
+      _ = worlds.secretly_either(
+        owner: firm,
+        outsiders: [ana],
+        () => firm.post_call(instructing(id, "Settle.")),
+        () => firm.post_call(instructing(id, "Fight on.")),
+      )
+    },
+    except: ["POST /_calls/conflicts/remove"],
+  )
+}
+
+// two_worlds only tries a route that it has seen work, so this takes a bystander through those
+// that it can't find its own way to. That takes five minutes.
+fn open_office() -> TestClient {
+  (firm, (lawyer, _)) = (open_firm(), invited("bystander"))
+  _ = lawyer.send(Server.profiles.save(Edit.of(none, some(in_campinas(99)))))
+  lawyer.send(Server.conflicts.confirm())
+  id = post(firm, listing_at(1, "06:05"))
+  hire(firm, lawyer, id)
+  lawyer.send(Server.endings.step_down(assignment(lawyer, id)))
+  hire(firm, lawyer, id)
+  firm.send(Server.endings.release(situation(firm, id)))
+  hire(firm, lawyer, id)
+  wait(5m)
+  lawyer.send(Server.settling.report(id, usual_report))
+  firm.send(Server.settling.record_payment(situation(firm, id)))
+  firm.send(Server.people.invite("Unwanted", "unwanted@example.com", :lawyer))
+  firm.send(Server.people.withdraw(id_of(firm, "unwanted")))
+  firm
+}
+
+test "the firm can't tell a conflict from a hired lawyer who steps down" with scenarios {
+  set_time_limit(5m)
+  two_worlds.run(play, worlds => {
+    (firm, ana, bia) = (open_office(), ready_lawyer("ana", 1), ready_lawyer("bia", 2))
+    (id, card) = (post(firm, listing_at(2, "09:00")), company_id(firm, "Cartão Águia"))
+    hire(firm, ana, id)
+    (as_hired, stepping_down) = (situation(firm, id), Server.endings.step_down(assignment(ana, id)))
+    _ = worlds.secretly_either(
+      owner: ana,
+      outsiders: [firm, bia],
+      () => ana.post_call(Server.conflicts.add(card)),
+      () => ana.post_call(stepping_down),
+    )
+    _ = firm.post_call(Server.endings.release(as_hired))
+  })
+}
+
 fn instructing(id: Str, instructions: Prose) -> ExportCall<CaseNotes> {
   Server.hearings.change_notes(id, Edit.of(usual_notes, CaseNotes { ..usual_notes, instructions }))
 }
@@ -81,7 +181,7 @@ test "the board doesn't tell which company a hearing involves" with scenarios {
   two_worlds.run(
     play,
     worlds => {
-      (firm, ana) = (open_firm(), ready_lawyer("ana", 1))
+      (firm, ana) = (open_office(), ready_lawyer("ana", 1))
       (for_bank, for_airline) = (
         world.posting(firm, listing_at(2, "09:00"), ["Banco Águia"]),
         world.posting(firm, listing_at(2, "09:00"), ["Voa Aérea"]),
@@ -101,7 +201,7 @@ test "the board doesn't tell which company a hearing involves" with scenarios {
 test "the firm can't tell a conflict from a withdrawn quote" with scenarios {
   set_time_limit(5m)
   two_worlds.run(play, worlds => {
-    (firm, ana, bia) = (open_firm(), ready_lawyer("ana", 1), ready_lawyer("bia", 2))
+    (firm, ana, bia) = (open_office(), ready_lawyer("ana", 1), ready_lawyer("bia", 2))
     (id, card) = (post(firm, listing_at(2, "09:00")), company_id(firm, "Cartão Águia"))
     ana.send(quoting(firm, id, 250))
     press = accepting(firm, id)
@@ -115,10 +215,28 @@ test "the firm can't tell a conflict from a withdrawn quote" with scenarios {
   })
 }
 
+test "nobody else can tell that a lawyer has listed a conflict, even with a hearing under way"
+    with scenarios {
+  set_time_limit(5m)
+  two_worlds.run(play, worlds => {
+    (firm, ana, bia) = (open_office(), ready_lawyer("ana", 1), ready_lawyer("bia", 2))
+    (begun, card) = (post(firm, listing_at(1, "06:10")), company_id(firm, "Cartão Águia"))
+    hire(firm, ana, begun)
+    _ = post(firm, listing_at(2, "09:00"))
+    wait(10m)
+    _ = worlds.secretly(
+      owner: ana,
+      outsiders: [firm, bia],
+      () => ana.post_call(Server.conflicts.add(card)),
+    )
+    _ = firm.post_call(instructing(begun, "Fight on."))
+  })
+}
+
 test "a lawyer can't tell what a rival has quoted, or whether they have" with scenarios {
   set_time_limit(5m)
   two_worlds.run(play, worlds => {
-    (firm, ana, bia) = (open_firm(), ready_lawyer("ana", 1), ready_lawyer("bia", 2))
+    (firm, ana, bia) = (open_office(), ready_lawyer("ana", 1), ready_lawyer("bia", 2))
     id = post(firm, listing_at(2, "09:00"))
     (low, high) = (quoting(firm, id, 200), quoting(firm, id, 300))
     _ = worlds.secretly(owner: ana, outsiders: [bia], () => ana.post_call(low))
@@ -168,7 +286,7 @@ fn give_work(firm: TestClient, lawyer: TestClient, name: Str) {
   lawyer.send(Server.conflicts.confirm())
   notes = CaseNotes { ..usual_notes, instructions: "Only for {name}." }
   soon = Listing { ..listing_at(1, "06:00"), start: time.time_of_day(Clock.now() - 3h + 2m) }
-  ids = [soon, listing_at(20, "09:00"), listing_at(21, "09:00"), listing_at(22, "09:00")].map(
+  ids = [listing_at(20, "09:00"), soon, listing_at(21, "09:00"), listing_at(22, "09:00")].map(
     listing => { firm.send(world.posting(firm, listing, [company], notes)) }
   )
 
@@ -176,5 +294,5 @@ fn give_work(firm: TestClient, lawyer: TestClient, name: Str) {
   lawyer.send(Server.endings.step_down(assignment(lawyer, ids[2])))
   lawyer.send(quoting(firm, ids[3], 250))
   wait(3m)
-  lawyer.send(Server.settling.report(ids[0], Report { outcome: :settled, summary: "By {name}." }))
+  lawyer.send(Server.settling.report(ids[1], Report { outcome: :settled, summary: "By {name}." }))
 }

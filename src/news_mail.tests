@@ -1,8 +1,11 @@
+import calls { Edit }
 import server/scenarios { Checkpoint, checkpoint, kill, last_as_reply, start, wait }
 import ./main { play }
 import ./people { invited }
-import ./world { assignment, declare, hire, listing_at, open_firm, post, ready_lawyer }
+import ./world { assignment, declare, hire, listing_at, open_firm, post, ready_lawyer, usual_notes }
 import ./endings
+import ./hearings
+import ./rows/hearing { CaseNotes }
 
 with scenarios
 
@@ -49,6 +52,27 @@ test "a conflict is mailed just as stepping down is" {
       "2027-03-02, 09:00–10:00 local time",
       "https://app.example/hearings/{id}",
     ]
+  })
+}
+
+// If this mail stopped, the firm could tell the conflict from its own mail relay.
+test "an edit to the notes of a hearing that has begun is mailed alike, conflict or not" {
+  play(() => {
+    (firm, ana) = (open_firm(), ready_lawyer("ana", 1))
+    id = post(firm, listing_at(1, "07:00"))
+    hire(firm, ana, id)
+    wait(1h)
+    since = checkpoint()
+    if each(true, false) { declare(ana, "Banco Águia") }
+    edited = CaseNotes { ..usual_notes, instructions: "Fight on." }
+    _ = firm.send(Server.hearings.change_notes(id, Edit.of(usual_notes, edited)))
+    expect mail_to("ana", since) == [
+      "The case notes were updated.",
+      "Campinas, SP",
+      "2027-03-01, 07:00–08:00 local time",
+      "https://app.example/updates",
+    ]
+    expect mail_to("admin", since).is_empty()
   })
 }
 
