@@ -112,6 +112,27 @@ test "two coordinators race to hire one lawyer for overlapping hearings, and one
   })
 }
 
+test "two coordinators race to fill one hearing, and only the winner's lawyer gets the notes" {
+  play(() => {
+    (firm, lawyers) = (open_firm(), [ready_lawyer("ana", 1), ready_lawyer("bia", 2)])
+    coordinators = [copy firm, invited("carla", :coordinator).0]
+    id = post(firm, listing_at(2, "09:00"))
+
+    // Bia's quote is the cheapest once it's in, so each press is for another lawyer.
+    presses = [0, 1].map(i => {
+      lawyers[i].send(quoting(firm, id, if i == 0 { 300 } else { 200 }))
+      accepting(firm, id)
+    })
+
+    replies =
+      simulate(only: [], () => tasks.map_index(2, i => coordinators[i].post_call(presses[i])))
+    winner = replies.find_where(reply => reply.status() == 200) else panic("neither was accepted")
+    expect replies[1 - winner].contains("This hearing no longer needs a lawyer.")
+    expect lawyers[winner].send(Server.cases.get(id)).file is not none
+    expect lawyers[1 - winner].send(Server.cases.get(id)) fails e and e.kind is :not_found
+  })
+}
+
 test "a conflict that races with the acceptance leaves nobody hired, whichever is first" {
   is_declared = each(true, false)
   play(() => {

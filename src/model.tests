@@ -4,7 +4,6 @@ import calls { Edit, ExportCall, Seen }
 import server/scenarios { TestClient, kill, start, wait }
 import ../share/listing { Listing }
 import ../share/phase { Phase }
-import ./board
 import ./cases { Assignment }
 import ./conflicts
 import ./dossier

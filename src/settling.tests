@@ -1,6 +1,8 @@
+import tasks
 import test_tabs { css }
 import server/scenarios { wait }
 import ./main { play }
+import ./people { invited }
 import ./world { hire, listing_at, open_firm, post, ready_lawyer, situation, usual_report }
 import ./endings
 
@@ -28,6 +30,41 @@ test "a hearing is reported once, by its lawyer, and then paid for once, by the 
     expect ana.send(paying) fails e and e.kind is :forbidden
     firm.send(paying)
     expect firm.send(paying) fails e and e.message == "That fee has already been marked as paid."
+  })
+}
+
+test "a report races with a release, and the fee is owed just if the report was taken" {
+  play(() => {
+    (firm, ana) = (open_firm(), ready_lawyer("ana", 1))
+    id = post(firm, listing_at(1, "06:10"))
+    hire(firm, ana, id)
+    wait(10m)
+    (reporting, releasing) =
+      (Server.settling.report(id, usual_report), Server.endings.release(situation(firm, id)))
+    replies = simulate(only: [], () => tasks.map_index(2, i => {
+      if i == 0 { ana.post_call(reporting) } else { firm.post_call(releasing) }
+    }))
+
+    expect replies.count(reply => reply.status() == 200) == 1
+    expect firm.send(Server.dossier.get(id)).phase
+      == if replies[0].status() == 200 { :to_pay } else { :missed }
+  })
+}
+
+test "two coordinators race to record one payment, and the second is told" {
+  play(() => {
+    (firm, ana) = (open_firm(), ready_lawyer("ana", 1))
+    coordinators = [copy firm, invited("carla", :coordinator).0]
+    id = post(firm, listing_at(1, "06:10"))
+    hire(firm, ana, id)
+    wait(10m)
+    ana.send(Server.settling.report(id, usual_report))
+    paying = Server.settling.record_payment(situation(firm, id))
+    replies = simulate(only: [], () => tasks.map_index(2, i => coordinators[i].post_call(paying)))
+    expect replies.count(reply => reply.status() == 200) == 1
+    expect replies.count(reply => reply.contains("already been marked as paid")) == 1
+    expect firm.send(Server.dossier.get(id)).history.count(line => line.text.contains("as paid"))
+      == 1
   })
 }
 
