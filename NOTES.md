@@ -6,6 +6,7 @@
 - **How secret can a hearing's companies be?** A lawyer who adds a company to their list can watch which hearings leave the board, and so work out their group. That follows from leaving hearings out, and nothing limits how often a list changes.
 - **How secret can a conflict list be?** The firm is never shown one, and a conflict looks to it like a withdrawn quote or a lawyer who stepped down. But a coordinator who moves a company to another group, and sees a lawyer drop out, can guess why.
 - **Does travel count as overlap?** Here it doesn't: one hearing may begin as another ends, even in another town. The coordinator is shown the lawyer's other hearings that day before accepting.
+- **What if Brazil brings back summer time?** A hearing's real time is worked out when it's posted or changed. Those that are already posted would keep the old one, and could be an hour out when overlaps are judged.
 - **Who checks that a lawyer is one?** Anyone may join and quote. The coordinator sees the OAB number that they gave, and has to check it before accepting.
 - **Can the firm dispute a report?** Here it can't. A report makes the fee owed, even one that says that the hearing wasn't held. Until the report is in, the firm can release a lawyer who didn't turn up.
 - **Should the screens be in Portuguese?** They're in English, as the spec is.
@@ -23,13 +24,14 @@ The rules:
 3. A lawyer sees no hearings until they've confirmed their conflict list, even an empty one.
 4. The board shows only a hearing's town, time and subject, and leaves out those that the lawyer has a conflict with.
 5. Nobody is hired for a hearing that they have a conflict with, or stays hired for one that's still to come.
-6. Nobody is hired for two hearings that overlap.
+6. Nobody is hired for two hearings that overlap, going by the times that are listed.
 7. A hearing has one lawyer at a time. Only the firm hires, before the hearing begins, and at the fee that the lawyer quoted.
 8. A hearing's place, time, subject, companies and fee don't change under the lawyer who is hired for it.
 9. Case notes are seen only by the firm and by the lawyer who is engaged now, and only the firm writes them.
-10. Nobody quotes in someone else's name.
+10. Nobody quotes or reports in someone else's name.
 11. A fee that's owed stays owed until the firm records its payment, and that's recorded once.
-12. A company never leaves the directory, so no conflict is lost with it.
+12. A company never leaves the directory, so no conflict is lost with it. Hearings and conflict lists name only companies that are in it.
+13. Filling, changing or canceling a hearing ends its quotes.
 
 ## Other rules that a user would notice
 - A hearing's subject is its kind and a topic from a fixed list. The court's name is part of the case notes.
@@ -37,7 +39,7 @@ The rules:
 - A hearing involves 1 to 20 companies, on either side, and a conflict with any of them blocks it.
 - Fees are whole reais, from 1 to 50,000. The firm pays by Pix, outside the app.
 - A lawyer may quote for hearings that overlap each other, but not for one that overlaps a hearing that they're hired for.
-- Filling, changing or canceling a hearing ends its quotes. A quote that a conflict hides comes back if the conflict goes.
+- A quote that a conflict hides comes back if the conflict goes.
 - To change a hearing that has a lawyer, the firm releases them first. A lawyer can step down until it begins. Either way it goes back on the board, and no fee is owed. Nor is one owed for a canceled hearing.
 - A lawyer can report once the hearing has begun. That ends their engagement and closes the notes, but the hearing's time stays taken.
 - A lawyer who is disabled, or joins the firm, loses their quotes and their coming hearings.

@@ -9,26 +9,46 @@ Sign in as that admin, add some groups under Directory, and post a hearing. Whoe
 
 ## What's proved
 For every mutation, including any that's added later:
-- No lawyer's account is hired for two hearings that overlap. Turning a court's local time into a real one is only tested.
+- No lawyer's account is hired for two hearings that overlap.
+- The time that a hearing takes up is worked out afresh whenever its listing changes, and lasts the minutes that are listed. Turning a court's local time into a real one is only tested.
 - Nobody is hired who has listed a company in the same group as one that the hearing involves.
+- Nobody stays hired for a coming hearing against a conflict, whether they add to their list or the directory changes. That holds unless the server's clock is set back.
 - Only the firm hires: for a hearing that has no lawyer and hasn't begun, at the fee that the lawyer quoted. Its place, time, subject and companies don't change while they have it.
-- Only the firm changes the directory or the case notes. Only a lawyer changes their own details or conflict list, or writes their own quote.
-- A lawyer's report and fee stay as they are once the report is in, and a payment is recorded once. No company or line of history is removed.
+- Filling, changing or canceling a hearing ends its quotes.
+- Only the firm changes the directory or the case notes. Only a lawyer changes their own details or conflict list, writes their own quote, or reports on their own hearing.
+- A lawyer's report and fee stay as they are once the report is in, and a payment is recorded once. Every company is in a group, and no company or line of history is removed.
 
-For the functions that decide:
-- A quote can be accepted exactly when its hearing is open and still to come, and its lawyer has no conflict and is free. That it's then saved is only tested.
-- The board's test lets a hearing through exactly when it's open and still to come, and the lawyer has given their details, confirmed their list and has no conflict. That the board lists all of those is only tested.
-- A lawyer is handed a hearing's notes exactly when they're hired for it, haven't reported and have no conflict. The compiler checks that only four functions can look inside saved notes or conflict lists. What the queries do with their answers is only tested.
+For what today's queries send:
+- A lawyer's board has exactly the hearings that are open, still to come and clear of their conflicts, each with its own listing. It's empty until they've given their details and confirmed their list. Its order is only tested.
+- A lawyer is sent a hearing's notes exactly when they're hired for it, haven't reported and have no conflict, and the notes are that hearing's.
+- The companies on a lawyer's Conflicts screen are those on their own list.
+- A hearing's page shows the firm exactly the quotes whose lawyers have no conflict, each at its own fee. The counts in its list of hearings are only tested.
+- No reply or refusal from a lawyer's eight queries depends on the notes of a hearing that they aren't engaged for, or on another lawyer's conflict list, quotes or details. src/privacy.stet lists those queries, and doesn't cover a new one until it's added. Nor does it cover mutations, the updates that they save, mail or timing.
+- The compiler checks that only five functions can look inside saved notes or conflict lists, and each has a claim that says what it returns.
+
+For what today's mutations save:
+- Adding a conflict saves it, removing one removes just that one, and confirming the list leaves it as it is.
+- A quote is saved only for a hearing on the lawyer's board, as they saw it, and at their fee.
+- Accepting hires the lawyer that the coordinator was shown, on those terms and at that fee. The check that it makes passes exactly when the quote stands, its hearing is open and still to come, and its lawyer has no conflict and is free.
+
+These proofs take the store, sign-in and roles on trust, and say nothing of a call that panics. Rows that an earlier release saved are tested at a start for overlaps and for unknown groups and companies, but not against the other rules.
+
+## What's checked as it runs
+Each change is refused if it would break one of these, which aren't proved:
+- Hearings and conflict lists name only the directory's companies. The proof that a new company brings no conflict rests on this.
+- Only the firm sets someone else's name.
 
 ## What's only tested
-- Every change is checked, as it's saved, for leaving a lawyer on a coming hearing against a new conflict, or a company without a group. Those two rules aren't proved.
-- No route tells a lawyer about notes that aren't theirs, a hearing's companies or a rival's quote, or lets the firm tell a conflict from a withdrawal. src/access.tests plays each scene twice and compares the replies. NOTES.md says what can still be inferred.
+- That valid requests are accepted. src/model.tests plays generated stories on the server and on a plain model, and compares them after each step.
+- That no route, including the mutations, tells a lawyer about notes that aren't theirs, a hearing's companies or a rival's quote. And that none lets the firm tell a conflict from a withdrawn quote or from stepping down. src/access.tests plays each scene twice and compares the replies. NOTES.md says what can still be inferred.
+- That each route refuses those who may not use it. The access test can't try accepting a quote as one of its lawyers, so src/hiring.tests does.
+- That a lawyer who is disabled or joins the firm loses their quotes and coming hearings.
 - Races, lost replies, crashes, old screens, mail, and everything on the page.
 
 Whoever runs the server can read its files, which aren't encrypted.
 
 ## The code
-Start with src/state.stet and src/rules.stet for the data and its rules, src/screening.stet for conflicts and overlaps, and src/access.stet for who sees what. src/rows/ has the saved types, site/src/ the screens, and share/ what both sides use. Run `stet accept` after changing a saved type.
+Start with src/state.stet and src/rules.stet for the data and its rules, src/screening.stet for conflicts and overlaps, and src/access.stet and src/privacy.stet for who sees what. src/rows/ has the saved types, site/src/ the screens, and share/ what both sides use. Run `stet accept` after changing a saved type.
 
 The page uses Stet's look, data_table, combobox, dialog, menus, tabs and toasts. It leaves out tree_view, since the directory has only two levels, and cards show every company of a group without a click. The board is a list of days and not a table, since lawyers read it as a diary.
 
