@@ -21,8 +21,8 @@ For every mutation, including any that's added later:
 For what today's queries send:
 - A lawyer's board has exactly the hearings that are open, still to come and clear of their conflicts, each with its own listing. It's empty until they've given their details and confirmed their list. Its order is only tested.
 - A lawyer is sent a hearing's notes exactly when they're hired for it, haven't reported and have no conflict, and the notes are that hearing's.
-- The companies on a lawyer's Conflicts screen are those on their own list.
-- A hearing's page shows the firm exactly the quotes whose lawyers have no conflict, each at its own fee. The counts in its list of hearings are only tested.
+- The conflict list that a lawyer is sent is their own, and the firm is refused one.
+- With a hearing, the firm is sent exactly the quotes whose lawyers have no conflict, each at its own fee. The counts in its list of hearings are only tested.
 - No reply or refusal from a lawyer's eight queries depends on the notes of a hearing that they aren't engaged for, or on another lawyer's conflict list, quotes or details. src/privacy.stet lists those queries, and doesn't cover a new one until it's added. Nor does it cover mutations, the updates that they save, mail or timing.
 - The compiler checks that only five functions can look inside saved notes or conflict lists, and each has a claim that says what it returns.
 
