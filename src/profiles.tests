@@ -1,8 +1,9 @@
 import test_tabs
-import server/scenarios
+import server/scenarios { wait }
 import ./account { joined, signed_in }
 import ./main { play }
 import ./rows/profile { OabNumber }
+import ./world { hire, listing_at, open_firm, post, ready_lawyer }
 
 pub fn in_campinas(oab_number: OabNumber) -> Details {
   Details {
@@ -39,5 +40,28 @@ test "an OAB registration has one account, and the firm has none" with scenarios
     expect bia.send(saving) fails e and e.message.starts_with("Another account has that OAB number")
     expect signed_in("admin").send(saving) fails e and e.kind is :forbidden
     _ = bia.send(Server.profiles.save(Edit.of(none, some(Details { ..in_campinas(1), uf: :mg }))))
+  })
+}
+
+// The second account could otherwise be hired for the same hour, under the same registration.
+test "a hired lawyer can't pass their registration to a second account until the hearing is over"
+    with scenarios {
+  play(() => {
+    (firm, ana, twin) = (open_firm(), ready_lawyer("ana", 1), joined("twin"))
+    hire(firm, ana, post(firm, listing_at(1, "07:00")))
+    moved = Details { ..in_campinas(1), town: "Santos", pix_key: "new-key" }
+    _ = ana.send(Server.profiles.save(Edit.of(some(in_campinas(1)), some(moved))))
+
+    other = each(Details { ..moved, oab_number: 2 }, Details { ..moved, uf: :mg })
+    giving_up = Server.profiles.save(Edit.of(some(moved), some(other)))
+    taking = Server.profiles.save(Edit.of(none, some(in_campinas(1))))
+    for time in [0m, 119m] {
+      wait(time)
+      expect ana.send(giving_up) fails e and e.kind is :invalid
+      expect twin.send(taking) fails e and e.kind is :invalid
+    }
+
+    wait(1m)
+    expect ana.send(giving_up) == other and twin.send(taking) == in_campinas(1)
   })
 }
