@@ -77,3 +77,15 @@ pub fn is_free(db: State, lawyer_id: Str, span: Span, apart_from: Str = "") -> B
   booked = db.hearings.all_with_key(it => it.lawyer, lawyer_id).to_list()
   booked.all(((id, other)) => id == apart_from or not other.span.overlaps(span))
 }
+
+// Whether a lawyer is hired for a hearing that isn't over.
+pub fn is_still_booked(db: State, lawyer_id: Str, now: Moment) -> Bool {
+  claim result == (any id: Text {
+    db.hearings.row(id) is some(own)
+      and own.engagement()?.lawyer_id == lawyer_id
+      and now < own.span.ends
+  })
+
+  booked = db.hearings.all_with_key(it => it.lawyer, lawyer_id).to_list()
+  booked.any(((_, own)) => now < own.span.ends)
+}

@@ -97,6 +97,17 @@ pub State is saved_state.Stored {
     kept_details = tx.keeps_rule("only a lawyer changes their details", only_own_details)
     proved require kept_details
 
+    // Overlaps are judged by account, so a registration mustn't move to another in the meantime.
+    same_registration = profiles.all_changes(before.profiles, (id, was, profile) => {
+      was is none
+        or was?.details.registration() == profile?.details.registration()
+        or not screening.is_still_booked(after, id, tx.now)
+    })
+
+    kept_registration =
+      tx.keeps_rule("a lawyer keeps the registration that they're hired under", same_registration)
+    proved require kept_registration
+
     only_own_conflicts = conflicts.all_changes(before.conflicts, (id, _, list) => {
       id == tx.user_id and list?.owner == id
     })

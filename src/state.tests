@@ -113,6 +113,19 @@ test "only a lawyer changes their details" {
     == "only a lawyer changes their details"
 }
 
+test "a lawyer keeps the registration that they're hired under" {
+  rule = "a lawyer keeps the registration that they're hired under"
+  (ends, was) =
+    (hearing_at("09:00").span.ends, Profile { details: in_campinas(1), joined_at: Moment.epoch() })
+  var before = sample()
+  set_stage(edit before, "morning", each(Stage.hired(ana_at_250), Stage.done(anas_work)))
+  before.profiles.put("ana", was)
+  other = Profile { ..was, details: in_campinas(2) }
+  expect broken_by("ana", before, ends - 1ms, db => db.profiles.put("ana", other)) == rule
+  expect broken_by("ana", before, ends - 1ms, db => db.profiles.remove("ana")) == rule
+  expect broken_by("ana", before, ends, db => db.profiles.put("ana", other)) == ""
+}
+
 test "only a lawyer changes their conflict list" {
   rule = "only a lawyer changes their conflict list"
   expect broken_by("ana", db => declare(edit db, "ana", "bank")) == ""
