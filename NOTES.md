@@ -24,7 +24,7 @@ The rules:
 3. A lawyer sees no hearings until they've confirmed their conflict list, even an empty one.
 4. The board shows only a hearing's town, time and subject, and leaves out those that the lawyer has a conflict with.
 5. Nobody is hired for a hearing that they have a conflict with, or stays hired for one that's still to come.
-6. Nobody is hired for two hearings that overlap, going by the times that are listed.
+6. Nobody is hired for two hearings that overlap, going by the times that are listed, even under a second account with the same OAB registration.
 7. A hearing has one lawyer at a time. Only the firm hires, before the hearing begins, and at the fee that the lawyer quoted.
 8. A hearing's place, time, subject, companies and fee don't change under the lawyer who is hired for it.
 9. Case notes are seen only by the firm and by the lawyer who is engaged now, and only the firm writes them.
@@ -43,7 +43,7 @@ The rules:
 - To change a hearing that has a lawyer, the firm releases them first. A lawyer can step down until it begins. Either way it goes back on the board, and no fee is owed. Nor is one owed for a canceled hearing.
 - A lawyer can report once the hearing has begun. That ends their engagement and closes the notes, but the hearing's time stays taken.
 - A lawyer who is disabled, or joins the firm, loses their quotes and their coming hearings.
-- An OAB registration can be on one account only.
+- An OAB registration can be on one account only. A lawyer can't change its state or number while they have a hearing that isn't over.
 - Names in the directory are unique, whatever their case, accents and spacing. Only an empty group can be removed.
 - A lawyer is prompted to check their list when the directory gains companies that it doesn't block. Their board stays open meanwhile.
 - Updates shows a lawyer their latest 100 events. They're also mailed when they're hired, taken off or paid, and when their hearing is canceled or its notes change. The coordinator who posted a hearing is mailed when its lawyer steps down or reports.

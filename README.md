@@ -9,7 +9,7 @@ Sign in as that admin, add some groups under Directory, and post a hearing. Whoe
 
 ## What's proved
 For every mutation, including any that's added later:
-- No lawyer's account is hired for two hearings that overlap.
+- No account is hired for two hearings that overlap, and an account keeps its OAB registration until its hearings are over.
 - The time that a hearing takes up is worked out afresh whenever its listing changes, and lasts the minutes that are listed. Turning a court's local time into a real one is only tested.
 - Nobody is hired who has listed a company in the same group as one that the hearing involves.
 - Nobody stays hired for a coming hearing against a conflict, whether they add to their list or the directory changes. That holds unless the server's clock is set back.
@@ -36,6 +36,7 @@ These proofs take the store, sign-in and roles on trust, and say nothing of a ca
 ## What's checked as it runs
 Each change is refused if it would break one of these, which aren't proved:
 - Hearings and conflict lists name only the directory's companies. The proof that a new company brings no conflict rests on this.
+- An OAB registration is on one account only.
 - Only the firm sets someone else's name.
 
 ## What's only tested

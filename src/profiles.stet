@@ -1,8 +1,9 @@
 // A lawyer's own details.
 import calls { Edit }
-import server/backend { Now, User }
+import server/backend { Tx, User }
 import ./access
 import ./rows/profile { Details, Profile }
+import ./screening
 import ./state { State }
 
 // This is none until they've been filled in.
@@ -10,10 +11,19 @@ export query mine(user: User, db: State) -> Details? {
   access.own_profile(db, access.lawyer(user))?.details
 }
 
-export mutation save(user: User, edit db: State, now: Now, change: Edit<Details?>) -> Details? {
+export mutation save(user: User, edit db: State, edit tx: Tx, change: Edit<Details?>) -> Details? {
   lawyer = access.lawyer(user)
   saved = access.own_profile(db, lawyer)
   details = change.over(saved?.details) else fail calls.invalid("Fill in your details.")
+  if saved is some(was)
+      and was.details.registration() != details.registration()
+      and screening.is_still_booked(db, lawyer.id, tx.now) {
+    fail calls.invalid(
+      "You're hired as {was.details.registration()}. You can change your state or number once your hearings are over.",
+      field: "oab_number",
+    )
+  }
+
   holder = db.profiles.find(it => it.registration, details.registration())
   if holder is some((id, _)) and id != lawyer.id {
     fail calls.invalid(
@@ -22,6 +32,6 @@ export mutation save(user: User, edit db: State, now: Now, change: Edit<Details?
     )
   }
 
-  db.profiles.put(lawyer.id, Profile { details, joined_at: saved?.joined_at else now })
+  db.profiles.put(lawyer.id, Profile { details, joined_at: saved?.joined_at else tx.now })
   details
 }
