@@ -1,7 +1,9 @@
 import time
+import server/scenarios
 import ../share/listing { Minutes }
 import ../share/places { Town }
-import ./world { listing_at }
+import ./main { play }
+import ./world { hire, listing_at, open_firm, post, quoting, ready_lawyer }
 
 // The hour in UTC of a hearing at noon.
 fn utc_hour(town: Town, uf: Uf) -> Int {
@@ -39,3 +41,14 @@ test "on any day, a hearing takes up just the minutes that are listed" (
 expect utc_hour("Eirunepé ", :am) == 17 and utc_hour("Tabatinga", :sp) == 15
 expect utc_hour("Fernando de Noronha", :pe) == 14
 expect span_of(listing_at(2, "23:30")).ends == time.parse("2027-03-03T03:30:00Z")
+
+test "two hearings at one time in Tabatinga overlap, however the town is written" with scenarios {
+  play(() => {
+    (firm, ana) = (open_firm(), ready_lawyer("ana", 1))
+    listing = Listing { ..listing_at(2, "09:00"), town: "Tabatinga", uf: :am }
+    hire(firm, ana, post(firm, listing))
+    second = post(firm, Listing { ..listing, town: "Tabatinga/AM" })
+    expect ana.send(quoting(firm, second, 250)) fails e
+      and e.message == "You're hired for another hearing at that time."
+  })
+}
