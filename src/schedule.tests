@@ -1,4 +1,5 @@
 import time
+import unicode
 import server/scenarios
 import ../share/listing { Minutes }
 import ../share/places { Town }
@@ -19,6 +20,50 @@ table hours_behind_utc(uf: Uf) -> Int {
 test "a hearing goes by its court's clock" {
   uf = each(Uf.all)
   expect utc_hour("Capital", uf) == 12 + hours_behind_utc(uf)
+}
+
+const on_acres_time: List<Text> = [
+  "Atalaia do Norte", "Benjamin Constant", "Boca do Acre", "Eirunepé", "Envira", "Guajará",
+  "Ipixuna", "Itamarati", "Jutaí", "Lábrea", "Pauini", "São Paulo de Olivença", "Tabatinga",
+]
+
+const rest_of_amazonas: List<Text> = [
+  "Alvarães", "Amaturá", "Anamã", "Anori", "Apuí", "Autazes", "Barcelos", "Barreirinha", "Beruri",
+  "Boa Vista do Ramos", "Borba", "Caapiranga", "Canutama", "Carauari", "Careiro",
+  "Careiro da Várzea", "Coari", "Codajás", "Fonte Boa", "Humaitá", "Iranduba", "Itacoatiara",
+  "Itapiranga", "Japurá", "Juruá", "Manacapuru", "Manaquiri", "Manaus", "Manicoré", "Maraã",
+  "Maués", "Nhamundá", "Nova Olinda do Norte", "Novo Airão", "Novo Aripuanã", "Parintins",
+  "Presidente Figueiredo", "Rio Preto da Eva", "Santa Isabel do Rio Negro",
+  "Santo Antônio do Içá", "São Gabriel da Cachoeira", "São Sebastião do Uatumã", "Silves", "Tapauá",
+  "Tefé", "Tonantins", "Uarini", "Urucará", "Urucurituba",
+]
+
+// This tries the ways that court papers write a town.
+fn expect_noon_at(hour: Int, name: Str, uf: Uf) {
+  state = uf.code()
+  written: List<Text> = [
+    name,
+    "{name}/{state}",
+    "{name} - {state}",
+    "{name}, {state}",
+    "{name} ({state})",
+    "Comarca de {name}",
+    unicode.upper("{name}-{state}"),
+    name.replace("São ", "S. "),
+    name.replace("Fernando ", "F. "),
+  ]
+
+  for town in written.map(it => Town.of(it) else panic("it's short")) {
+    expect (town, utc_hour(town, uf)) == (town, hour)
+  }
+}
+
+test "a town keeps its own clock, however it's written" {
+  for name in on_acres_time { expect_noon_at(17, name, :am) }
+  for name in rest_of_amazonas { expect_noon_at(16, name, :am) }
+  expect_noon_at(14, "Fernando de Noronha", :pe)
+  expect_noon_at(15, "Recife", :pe)
+  expect_noon_at(15, "Tabatinga", :sp)
 }
 
 type DaysAhead = Int where 0 <= it <= 731
