@@ -35,7 +35,7 @@ The rules:
 
 ## Other rules that a user would notice
 - A hearing's subject is its kind and a topic from a fixed list. The court's name is part of the case notes.
-- Times are by the court's clock, which goes by its state, apart from western Amazonas and Fernando de Noronha. A hearing lasts 10 to 480 minutes, and is posted at most two years ahead.
+- Times are by the court's clock, which goes by its state, apart from western Amazonas and Fernando de Noronha. Those are recognized by the town's name, whatever is written around it, but not if it's misspelled. A hearing lasts 10 to 480 minutes, and is posted at most two years ahead.
 - A hearing involves 1 to 20 companies, on either side, and a conflict with any of them blocks it.
 - Fees are whole reais, from 1 to 50,000. The firm pays by Pix, outside the app.
 - A lawyer may quote for hearings that overlap each other, but not for one that overlaps a hearing that they're hired for.

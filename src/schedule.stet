@@ -28,15 +28,16 @@ pub fn span_of(listing: Listing) -> Span {
   Span { starts, ends: starts + 1m * listing.minutes }
 }
 
+// A town is typed freely, as in "Comarca de Tabatinga/AM", so this looks for a name inside it.
 fn zone_name(town: Str, uf: Uf) -> Text {
   key = name_key(town)
-  if uf is :am and western_amazonas.has(key) { return "America/Eirunepe" }
-  if uf is :pe and key == "fernando de noronha" { return "America/Noronha" }
+  if uf is :am and western_amazonas.any(part => key.contains(part)) { return "America/Eirunepe" }
+  if uf is :pe and key.contains("noronha") { return "America/Noronha" }
   uf.zone
 }
 
-// These towns keep Acre's time, and not their own capital's.
+// A word from the name of each town that keeps Acre's time, which no other town in Amazonas has.
 const western_amazonas: List<Text> = [
-  "atalaia do norte", "benjamin constant", "boca do acre", "eirunepe", "envira", "guajara",
-  "ipixuna", "itamarati", "jutai", "labrea", "pauini", "sao paulo de olivenca", "tabatinga",
+  "atalaia", "constant", "acre", "eirunepe", "envira", "guajara", "ipixuna", "itamarati", "jutai",
+  "labrea", "pauini", "olivenca", "tabatinga",
 ]
