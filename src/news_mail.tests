@@ -1,8 +1,10 @@
 import calls { Edit }
-import server/scenarios { Checkpoint, checkpoint, kill, last_as_reply, start, wait }
+import server/scenarios { Checkpoint, checkpoint, kill, last_as_reply, set_peer, start, wait }
 import ./main { play }
 import ./people { invited }
-import ./world { assignment, declare, hire, listing_at, open_firm, post, ready_lawyer, usual_notes }
+import ./world {
+  assignment, declare, hire, listing_at, open_firm, post, ready_lawyer, situation, usual_notes,
+}
 import ./endings
 import ./hearings
 import ./rows/hearing { CaseNotes }
@@ -85,5 +87,19 @@ test "a coordinator who has left the firm isn't mailed about the hearings that t
     since = checkpoint()
     declare(ana, "Banco Águia")
     expect mail_to("carla", since).is_empty()
+  })
+}
+
+test "a lawyer who is released after an outage of the mail isn't then told that they're hired" {
+  play(() => {
+    (firm, ana) = (open_firm(), ready_lawyer("ana", 1))
+    (id, since) = (post(firm, listing_at(2, "09:00")), checkpoint())
+    set_peer("smtp", :down)
+    hire(firm, ana, id)
+    wait(20m)
+    set_peer("smtp", :ok)
+    firm.send(Server.endings.release(situation(firm, id)))
+    wait(30m)
+    expect mail_to("ana", since)[0] == "You're no longer hired."
   })
 }
