@@ -1,5 +1,7 @@
 import calls { Edit }
-import server/scenarios { Checkpoint, checkpoint, kill, last_as_reply, set_peer, start, wait }
+import server/scenarios {
+  Checkpoint, PeerResponse, TestClient, checkpoint, kill, last_as_reply, set_peer, start, wait,
+}
 import ./main { play }
 import ./people { invited }
 import ./world {
@@ -8,6 +10,7 @@ import ./world {
 import ./endings
 import ./hearings
 import ./rows/hearing { CaseNotes }
+import ./dossier
 
 with scenarios
 
@@ -102,4 +105,54 @@ test "a lawyer who is released after an outage of the mail isn't then told that 
     wait(30m)
     expect mail_to("ana", since)[0] == "You're no longer hired."
   })
+}
+
+// A hearing that has no lawyer is filled, whichever of these is drawn.
+type Move = release | step_down | edit_notes | cancel
+type Relay = working | down | slow
+type Pause = Int where 0 <= it <= 20  // in minutes
+type Moves = List<(Move, Relay, Pause)> where 2 <= it.size <= 6
+
+test "whatever the relay does, a lawyer's last mail is right about whether they're hired" (
+  moves: Moves,
+) {
+  set_time_limit(5m)
+  play(() => {
+    (firm, ana) = (open_firm(), ready_lawyer("ana", 1))
+    (id, since) = (post(firm, listing_at(2, "09:00")), checkpoint())
+    var is_hired = false
+    for (move, relay, pause) in moves {
+      set_peer("smtp", response_of(relay), optional: true)
+      if is_hired { make(move, firm, ana, id) } else { hire(firm, ana, id) }
+      is_hired = not is_hired or move is :edit_notes
+      if firm.send(Server.dossier.get(id)).phase is :canceled { break }
+      wait(1m * pause)
+    }
+
+    set_peer("smtp", :ok, optional: true)
+    wait(30m)
+    last = copy mail_to("ana", since)[0]
+    expect (last is "You're hired." | "The case notes were updated.") == is_hired
+  })
+}
+
+fn response_of(relay: Relay) -> PeerResponse {
+  match relay {
+    :working => :ok
+    :down => :down
+    :slow => :slow(10s)
+  }
+}
+
+fn make(move: Move, firm: TestClient, lawyer: TestClient, id: Str) {
+  match move {
+    :release => firm.send(Server.endings.release(situation(firm, id)))
+    :step_down => lawyer.send(Server.endings.step_down(assignment(lawyer, id)))
+    :cancel => firm.send(Server.endings.cancel(situation(firm, id)))
+    :edit_notes => {
+      notes = firm.send(Server.dossier.get(id)).notes
+      edited = CaseNotes { ..notes, court: if notes.court == "1st" { "2nd" } else { "1st" } }
+      _ = firm.send(Server.hearings.change_notes(id, Edit.of(notes, edited)))
+    }
+  }
 }
