@@ -10,7 +10,7 @@ import ./mail_settings { Mailer }
 import ./roles
 import ./rows/event { Event, Happening }
 import ./rows/hearing { Hearing }
-import ./state { database }
+import ./state { database, State }
 
 type Audience = lawyer | coordinator
 Audience is Json { is_saved = true }
@@ -56,7 +56,15 @@ pub fn queue(edit tx: Tx, event_id: Str, event: Event, hearing: Hearing) {
 // Sends the mail until the server stops. account_mail logs what's wrong with the settings.
 pub fn send_queued() {
   (mailer, site_url) = (mail_settings.mailer(), mail_settings.site_url()) catch _ { return }
-  Letters {}.run_calls(database, :one_peer, job => send(mailer, site_url, job.value))
+
+  // Each person's go one at a time, so that a slow one isn't overtaken once it's on its way.
+  options = jobs.Options { max_concurrent_per_owner: 1 }
+  Letters {}.run_calls(
+    database,
+    :one_peer,
+    job => send(mailer, site_url, job.value),
+    options: options,
+  )
 }
 
 fn send(mailer: Mailer, site_url: Href, letter: Letter) {
@@ -68,6 +76,10 @@ fn send(mailer: Mailer, site_url: Href, letter: Letter) {
   }
 
   event = database.state().events.get(letter.event_id) else panic("history is never rewritten")
+  if letter.audience is :lawyer and is_out_of_date(database.state(), letter.event_id, event) {
+    return
+  }
+
   headline = subject(letter.audience, event.what) else return
   address =
     smtp.Address.parse_international(member.name) else fail jobs.give_up(error.other("bad address"))
@@ -85,4 +97,13 @@ fn send(mailer: Mailer, site_url: Href, letter: Letter) {
   }
 
   with mail.Transport = mailer.relay { jobs.require_sent(mail.try_send("", message)) }
+}
+
+// Whether the lawyer has since been hired for this hearing, or has lost it. Letters are retried in
+// any order, so this one could otherwise be the last that they read.
+fn is_out_of_date(db: State, event_id: Str, event: Event) -> Bool {
+  db.events.all_with_key(it => it.hearing, event.hearing_id).after(event_id).values().any(later => {
+    later.lawyer_id == event.lawyer_id
+      and later.what is :hired | :released | :stepped_down | :conflicted | :canceled
+  })
 }

@@ -107,6 +107,21 @@ test "a lawyer who is released after an outage of the mail isn't then told that 
   })
 }
 
+test "a mail doesn't set out while the relay is still taking that lawyer's last" {
+  play(() => {
+    (firm, ana) = (open_firm(), ready_lawyer("ana", 1))
+    (id, since) = (post(firm, listing_at(2, "09:00")), checkpoint())
+    set_peer("smtp", :slow(10s))
+    hire(firm, ana, id)
+    wait(1s)
+    set_peer("smtp", :ok)
+    firm.send(Server.endings.release(situation(firm, id)))
+    wait(5s)
+    expect not since.outgoing_calls("MAIL ana").any(it => it.contains("no longer hired"))
+    expect mail_to("ana", since)[0] == "You're no longer hired."
+  })
+}
+
 // A hearing that has no lawyer is filled, whichever of these is drawn.
 type Move = release | step_down | edit_notes | cancel
 type Relay = working | down | slow
