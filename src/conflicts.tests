@@ -41,6 +41,22 @@ test "a lawyer is shown the new companies that their list doesn't block" with te
   })
 }
 
+test "confirming on an old screen doesn't pass over a company that it didn't show" with test_tabs {
+  play(() => {
+    (firm, ana) = (open_firm(), ready_lawyer("ana", 1))
+    tab = ana.open_tab("/conflicts")
+    tab.set_network(:offline)
+    firm.send(Server.directory.add_group("Grupo Fala", "Fala Móvel"))
+    tab.click("I have no conflicts")
+    tab.set_network(:ok)
+    wait(1m)
+    expect tab.is_visible("New in the directory since you last checked: Fala Móvel.")
+
+    tab.click("I have no conflicts")
+    expect ana.send(Server.conflicts.mine()).added_since.is_empty()
+  })
+}
+
 test "each lawyer has a list of their own, of companies in the directory" {
   play(() => {
     (firm, ana, bia) = (open_firm(), joined("ana"), joined("bia"))
