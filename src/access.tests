@@ -19,7 +19,7 @@ import ./rows/hearing { CaseNotes, Prose }
 import ./rows/profile { Details }
 import ./settling
 import ./world {
-  accepting, assignment, company_id, declare, hire, listing_at, open_firm, post, quoting,
+  accepting, assignment, company_id, confirming, declare, hire, listing_at, open_firm, post, quoting,
   ready_lawyer, situation, usual_notes, usual_report, move_company,
 }
 
@@ -139,7 +139,7 @@ test "a lawyer with a conflict can't tell what the notes of a hearing that has b
 fn open_office() -> TestClient {
   (firm, (lawyer, _)) = (open_firm(), invited("bystander"))
   _ = lawyer.send(Server.profiles.save(Edit.of(none, some(in_campinas(99)))))
-  lawyer.send(Server.conflicts.confirm())
+  lawyer.send(confirming(lawyer))
   id = post(firm, listing_at(1, "06:05"))
   hire(firm, lawyer, id)
   lawyer.send(Server.endings.step_down(assignment(lawyer, id)))
@@ -283,7 +283,7 @@ fn set_up_users(name: Str) -> Customer {
 fn give_work(firm: TestClient, lawyer: TestClient, name: Str) {
   company: Text = "Client {name.size}"
   firm.send(Server.directory.add_group("Clients {name.size}", company))
-  lawyer.send(Server.conflicts.confirm())
+  lawyer.send(confirming(lawyer))
   notes = CaseNotes { ..usual_notes, instructions: "Only for {name}." }
   soon = Listing { ..listing_at(1, "06:00"), start: time.time_of_day(Clock.now() - 3h + 2m) }
   ids = [listing_at(20, "09:00"), soon, listing_at(21, "09:00"), listing_at(22, "09:00")].map(

@@ -1,8 +1,8 @@
 import test_tabs { css, role }
-import server/scenarios { wait }
+import server/scenarios { move_clock, wait }
 import ./account { joined }
 import ./main { play }
-import ./world { company_id, declare, open_firm, ready_lawyer }
+import ./world { company_id, confirming, declare, open_firm, ready_lawyer }
 import ./directory
 
 with scenarios
@@ -54,6 +54,37 @@ test "confirming on an old screen doesn't pass over a company that it didn't sho
 
     tab.click("I have no conflicts")
     expect ana.send(Server.conflicts.mine()).added_since.is_empty()
+  })
+}
+
+type Step = add_company | draw_screen | confirm | set_clock_back
+type Steps = List<Step> where it.size <= 8
+
+test "a lawyer is prompted about every company that they hadn't been shown when they confirmed" (
+  steps: Steps,
+) {
+  play(() => {
+    (firm, ana) = (open_firm(), ready_lawyer("ana", 1))
+    group_id = copy firm.send(Server.directory.list())[0].id
+    var press = confirming(ana), added = 0, on_screen = 0, checked = 0
+    for step in steps {
+      match step {
+        :add_company => {
+          firm.send(Server.directory.add_companies(group_id, "Nova {added}"))
+          added += 1
+        }
+        :draw_screen => (press, on_screen) = (confirming(ana), added)
+        :confirm => {
+          is_saved = ana.post_call(press).status() == 200
+          expect is_saved or on_screen < added
+          if is_saved { checked = on_screen }
+        }
+        :set_clock_back => move_clock(-5s)
+      }
+
+      prompted = ana.send(Server.conflicts.mine()).added_since
+      for number in checked..added { expect prompted.has("Nova {number}") }
+    }
   })
 }
 

@@ -40,9 +40,12 @@ pub fn declare(lawyer: TestClient, company: Str) {
 pub fn ready_lawyer(name: Str, oab_number: OabNumber) -> TestClient {
   lawyer = joined(name)
   _ = lawyer.send(Server.profiles.save(Edit.of(none, some(in_campinas(oab_number)))))
-  lawyer.send(Server.conflicts.confirm())
+  lawyer.send(confirming(lawyer))
   lawyer
 }
+
+// Confirms a lawyer's list, as their screen shows it now.
+pub fn confirming(_lawyer: TestClient) -> ExportCall<()> { Server.conflicts.confirm() }
 
 // An hour's hearing in Campinas, on a day in March 2027. A scene starts at 06:00 there on the 1st.
 pub fn listing_at(day: Int, start: Str) -> Listing {
