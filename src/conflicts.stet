@@ -1,5 +1,5 @@
 // A lawyer's private list of the companies that they can't act for.
-import calls
+import calls { Seen }
 import server/backend { Now, Tx, User }
 import server/private_rows { Private }
 import ./access { Lawyer }
@@ -15,6 +15,7 @@ pub data OwnConflicts {
   company_ids: List<Text>,
   confirmed_at: Moment?,
   added_since: List<Text>,
+  directory_size: Int,
   groups_in_hand: List<Text>,
 }
 
@@ -32,7 +33,7 @@ fn describe(db: State, lawyer: Lawyer, list: ConflictList, now: Moment) -> OwnCo
   coming = access.own_hearings(db, lawyer).filter(((_, hearing)) => hearing.phase(now) is :covered)
   added = db.companies.all_by(it => it.name).values().filter(company => {
     list.confirmed_at is some(confirmed)
-      and company.added_at > confirmed
+      and company.added_at >= confirmed  // On a tie, either may have come first.
       and not blocked_groups.has(company.group_id)
   })
 
@@ -40,6 +41,7 @@ fn describe(db: State, lawyer: Lawyer, list: ConflictList, now: Moment) -> OwnCo
     company_ids: list.company_ids,
     confirmed_at: list.confirmed_at,
     added_since: added.map(company => company.name),
+    directory_size: db.companies.size(),
     groups_in_hand: coming.flat_map(((_, hearing)) => groups_of(db, hearing.parties)),
   }
 }
@@ -81,10 +83,15 @@ export mutation remove(user: User, edit db: State, edit tx: Tx, company_id: Text
   save(edit db, edit tx, lawyer, list)
 }
 
-export mutation confirm(user: User, edit db: State, edit tx: Tx) {
+// No company leaves the directory, so its size tells whether the lawyer has been shown all of it.
+export mutation confirm(user: User, edit db: State, edit tx: Tx, directory_size: Seen<Int>) {
   claim if succeeds { declared_by(db, user.id) == declared_by(old db, user.id) }
 
   lawyer = access.lawyer(user)
+  directory_size.check_unchanged(
+    db.companies.size(),
+    message: "The directory has just gained a company. Check it, and then confirm your list.",
+  )
   var list = access.own_conflicts(db, lawyer)
   list.confirmed_at = tx.now
   save(edit db, edit tx, lawyer, list)

@@ -45,7 +45,9 @@ pub fn ready_lawyer(name: Str, oab_number: OabNumber) -> TestClient {
 }
 
 // Confirms a lawyer's list, as their screen shows it now.
-pub fn confirming(_lawyer: TestClient) -> ExportCall<()> { Server.conflicts.confirm() }
+pub fn confirming(lawyer: TestClient) -> ExportCall<()> {
+  Server.conflicts.confirm(Seen.of(lawyer.send(Server.conflicts.mine()).directory_size))
+}
 
 // An hour's hearing in Campinas, on a day in March 2027. A scene starts at 06:00 there on the 1st.
 pub fn listing_at(day: Int, start: Str) -> Listing {

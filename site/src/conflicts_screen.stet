@@ -1,4 +1,5 @@
 // A lawyer's private list of conflicts.
+import calls
 import icons { Icon }
 import locale
 import widgets/combobox { Combobox, Option }
@@ -112,6 +113,8 @@ view DeclaredCompany(company: ListedCompany) {
 }
 
 view Confirmation(mine: OwnConflicts) {
+  live decision = calls.deciding_on(mine.directory_size)
+
   if not mine.added_since.is_empty() {
     <p class="alert warning">
       "New in the directory since you last checked: {locale.list(mine.added_since)}."
@@ -121,7 +124,7 @@ view Confirmation(mine: OwnConflicts) {
     <button
       class.primary={mine.confirmed_at is none or not mine.added_since.is_empty()}
       on.click={
-        await Server.conflicts.confirm()
+        await Server.conflicts.confirm(@decision.seen)
         toasts.show("Your list is confirmed.", kind: :success)
       }
     >
