@@ -1,9 +1,10 @@
 // When a hearing really is. Brazil has four time zones, and each court goes by its own clock.
+import text_search
 import tzdata
+import unicode
 import zone
 import ../share/listing { Listing }
 import ../share/places { Uf }
-import ./rows/company { name_key }
 
 // A hearing is under way at `starts`, and over at `ends`.
 pub data Span { starts: Moment, ends: Moment } where starts < ends
@@ -30,14 +31,15 @@ pub fn span_of(listing: Listing) -> Span {
 
 // A town is typed freely, as in "Comarca de Tabatinga/AM", so this looks for a name inside it.
 fn zone_name(town: Str, uf: Uf) -> Text {
-  key = name_key(town)
-  if uf is :am and western_amazonas.any(part => key.contains(part)) { return "America/Eirunepe" }
-  if uf is :pe and key.contains("noronha") { return "America/Noronha" }
+  folded = text_search.fold(town)
+  words = unicode.split_where(folded, c => not unicode.is_letter(c))
+  if uf is :am and words.any(word => western_amazonas.has(word)) { return "America/Eirunepe" }
+  if uf is :pe and words.has("noronha") { return "America/Noronha" }
   uf.zone
 }
 
 // A word from the name of each town that keeps Acre's time, which no other town in Amazonas has.
 const western_amazonas: List<Text> = [
-  "atalaia", "constant", "acre", "eirunepe", "envira", "guajara", "ipixuna", "itamarati", "jutai",
+  "atalaia", "constant", "boca", "eirunepe", "envira", "guajara", "ipixuna", "itamarati", "jutai",
   "labrea", "pauini", "olivenca", "tabatinga",
 ]

@@ -61,6 +61,7 @@ fn expect_noon_at(hour: Int, name: Str, uf: Uf) {
 test "a town keeps its own clock, however it's written" {
   for name in on_acres_time { expect_noon_at(17, name, :am) }
   for name in rest_of_amazonas { expect_noon_at(16, name, :am) }
+  expect_noon_at(16, "Manaus, Av. Constantino Nery", :am)
   expect_noon_at(14, "Fernando de Noronha", :pe)
   expect_noon_at(15, "Recife", :pe)
   expect_noon_at(15, "Tabatinga", :sp)
