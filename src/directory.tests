@@ -41,6 +41,16 @@ test "a name is listed once, however it's spelled, and a refusal adds nothing" {
   })
 }
 
+test "a company can't be listed again by adding a space to its name, or an invisible one" {
+  play(() => {
+    firm = signed_in("admin")
+    firm.send(Server.directory.add_group("Seguros", "SulAmérica"))
+    again = each("Sul América", "SulAmérica\u{200b}")
+    expect firm.send(Server.directory.add_group("Saúde", again)) fails e
+      and e.message == "SulAmérica is already listed, under Seguros."
+  })
+}
+
 test "a lawyer can't add to the directory, and a visitor can't read it" {
   play(() => {
     expect joined("ana").send(Server.directory.add_group("A", "B")) fails e and e.kind is :forbidden
