@@ -51,6 +51,47 @@ test "a company can't be listed again by adding a space to its name, or an invis
   })
 }
 
+// Each of these is a space, or doesn't show at all.
+table Gap     | text: Str {
+  space       | " "
+  tab         | "\t"
+  no_break    | "\u{a0}"
+  narrow      | "\u{202f}"
+  zero_width  | "\u{200b}"
+  joiner      | "\u{2060}"
+  soft_hyphen | "\u{ad}"
+  direction   | "\u{200e}"
+  byte_order  | "\u{feff}"
+}
+
+type Place = Int where 0 <= it <= 10
+type Gaps = List<(Place, Gap)> where it.size <= 4
+
+test "no way of naming a group or a company takes a respaced copy of a listed name" (gaps: Gaps) {
+  var letters: List<Text> = ["s", "U", "l", "a", "m", "É", "r", "i", "c", "a"]
+  for (place, gap) in gaps { letters.insert(place, gap.text) }
+  again = BusinessName.of(letters.join("")) else panic("it's short")
+  play(() => {
+    firm = signed_in("admin")
+    firm.send(Server.directory.add_group("Outra", "Outra"))
+    firm.send(Server.directory.add_group("Sul América", "Sul América"))
+    listed = firm.send(Server.directory.list())
+    other = copy listed[0]
+    saved = CompanyDetails { name: "Outra", group_id: other.id }
+    renamed = Edit.of(saved, CompanyDetails { ..saved, name: again })
+    replies = [
+      firm.post_call(Server.directory.add_group(again, "Nova")),
+      firm.post_call(Server.directory.add_group("Nova", again)),
+      firm.post_call(Server.directory.add_companies(other.id, again)),
+      firm.post_call(Server.directory.rename_group(other.id, Edit.of(other.name, again))),
+      firm.post_call(Server.directory.update_company(other.companies[0].id, renamed)),
+    ]
+
+    expect replies.all(reply => reply.contains("already"))
+    expect firm.send(Server.directory.list()) == listed
+  })
+}
+
 test "a lawyer can't add to the directory, and a visitor can't read it" {
   play(() => {
     expect joined("ana").send(Server.directory.add_group("A", "B")) fails e and e.kind is :forbidden
