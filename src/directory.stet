@@ -3,7 +3,7 @@ import calls { Edit }
 import unicode
 import server/backend { Staff, Tx, User }
 import ./endings
-import ./rows/company { Company, Group, name_key }
+import ./rows/company { Company, Group, likeness, name_key }
 import ./state { State }
 
 pub type BusinessName = company.BusinessName
@@ -50,7 +50,7 @@ export mutation rename_group(
 ) -> BusinessName {
   saved = find_group(db, id)
   new_name = name.over(saved.name)
-  if name_key(new_name) != name_key(saved.name) { check_group_name(db, new_name) }
+  if likeness(new_name) != likeness(saved.name) { check_group_name(db, new_name) }
   db.groups.put(id, Group { name: new_name })
   new_name
 }
@@ -87,7 +87,7 @@ export mutation update_company(
   saved = db.companies.get(id) else fail calls.not_found()
   details = change.over(CompanyDetails { name: saved.name, group_id: saved.group_id })
   _ = find_group(db, details.group_id)
-  if name_key(details.name) != name_key(saved.name)
+  if likeness(details.name) != likeness(saved.name)
       and listed_elsewhere(db, details.name) is some(reason) {
     fail calls.invalid(reason, field: "name")
   }
@@ -105,7 +105,7 @@ fn find_group(db: State, id: Str) -> Group {
 }
 
 fn check_group_name(db: State, name: Str) {
-  if db.groups.find(it => it.name, name_key(name)) is not none {
+  if db.groups.count_by(it => it.likeness, likeness(name)) > 0 {
     fail calls.invalid("The directory already has a group with that name.", field: "name")
   }
 }
@@ -139,7 +139,8 @@ fn read_names(lines: Str) -> List<BusinessName> {
 }
 
 fn listed_elsewhere(db: State, name: Str) -> Text? {
-  (_, listed) = try db.companies.find(it => it.name, name_key(name))
+  alike = db.companies.all_with_key(it => it.likeness, likeness(name)).values()
+  listed = try alike.first()
   "{listed.name} is already listed, under {group_name(db, listed.group_id)}."
 }
 

@@ -9,25 +9,40 @@ pub type BusinessName = Text
 pub data Group { name: BusinessName }
 pub data Company { name: BusinessName, group_id: Text, added_at: Moment }
 
-// A company that was listed twice could be in two groups, and slip past a conflict. So names count
-// as the same whatever their case, accents and spacing.
+// What names are sorted by.
 pub fn name_key(name: Str) -> Text {
   text_search.fold(unicode.trim(name)).words().list().join(" ")
 }
 
 expect name_key(" Crédito  FÁCIL ") == name_key("credito facil")
 
-pub data GroupIndexes { name: store.Index<Text> }
-
-pub GroupIndexes is store.Indexes<Text, Group> {
-  fn add_keys(edit self, _id: Text, group: Group) { @name.add_unique(name_key(group.name)) }
+// A company that was listed twice could be in two groups, and slip past a conflict. So names count
+// as the same whatever their case, accents and spacing, and whatever in them doesn't show.
+pub fn likeness(name: Str) -> Text {
+  key = name_key(name)
+  unicode.split_where(key, c => c.is_space() or unicode.is_default_ignorable(c)).join("")
 }
 
-pub data CompanyIndexes { name: store.Index<Text>, group: store.Index<Text> }
+// Here and below, `likeness` isn't unique, or names that were saved before it would stop a start.
+pub data GroupIndexes { name: store.Index<Text>, likeness: store.Index<Text> }
+
+pub GroupIndexes is store.Indexes<Text, Group> {
+  fn add_keys(edit self, _id: Text, group: Group) {
+    @name.add_unique(name_key(group.name))
+    @likeness.add(likeness(group.name))
+  }
+}
+
+pub data CompanyIndexes {
+  name: store.Index<Text>,
+  likeness: store.Index<Text>,
+  group: store.Index<Text>,
+}
 
 pub CompanyIndexes is store.Indexes<Text, Company> {
   fn add_keys(edit self, _id: Text, company: Company) {
     @name.add_unique(name_key(company.name))
+    @likeness.add(likeness(company.name))
     @group.add(company.group_id)
   }
 }
