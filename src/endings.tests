@@ -1,10 +1,11 @@
+import tasks
 import test_tabs { css }
 import server/scenarios { becomes_true, wait }
 import ./main { play }
 import ./people { id_of }
 import ./world {
-  accepting, assignment, board_of, declare, hire, lawyer_for, listing_at, move_company, open_firm,
-  post, quoting, ready_lawyer, situation, usual_notes,
+  accepting, assignment, board_of, declare, fees_quoted, hire, lawyer_for, listing_at, move_company,
+  open_firm, post, quoting, ready_lawyer, situation, usual_notes,
 }
 import ./directory
 
@@ -98,6 +99,22 @@ test "a lawyer who is disabled or joins the firm loses their quotes and coming h
 
     expect lawyer_for(firm, hired) == ""
     expect firm.send(from_old_screen) fails e and e.message == "That quote no longer stands."
+  })
+}
+
+test "a quote that's on its way when its lawyer joins the firm isn't saved" {
+  play(() => {
+    (firm, ana) = (open_firm(), ready_lawyer("ana", 1))
+    id = post(firm, listing_at(2, "09:00"))
+    slow_quote = ana.with_slow_body(3s).new_call(quoting(firm, id, 200))
+    promotion = firm.new_call(Server.people.set_role(id_of(firm, "ana"), :coordinator))
+    statuses = tasks.map_index(2, i => {
+      wait(1s * i)
+      if i == 0 { slow_quote.send().status() } else { promotion.send().status() }
+    })
+
+    expect fees_quoted(firm, id).is_empty()
+    expect statuses == [403, 200]
   })
 }
 
