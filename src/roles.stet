@@ -1,6 +1,7 @@
 // Each account has one role, which is saved as its rank (`user.role`). An export that takes `Staff`
 // in place of `User` is for the firm, and refuses a lawyer.
 import calls
+import server/members { Members }
 
 // Whoever joins is an independent lawyer. Coordinators and admins are the firm.
 pub type Role = lawyer | coordinator | admin
@@ -20,6 +21,10 @@ pub fn is_firm(rank: Int) -> Bool {
   claim result == (rank >= 1)
 
   rank >= Role.coordinator.rank()
+}
+
+pub fn is_in_firm(members: Members, id: Str) -> Bool {
+  members.get(id) is some(member) and is_firm(member.role)
 }
 
 pub fn check_at_least(rank: Int, least: Role) {

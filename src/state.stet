@@ -131,6 +131,14 @@ pub State is saved_state.Stored {
     kept_quotes = tx.keeps_rule("nobody quotes in someone else's name", only_own_quotes)
     proved require kept_quotes
 
+    // `tx.role` is from when the request began, and they may have joined the firm since.
+    outsiders_quote = quotes.all_changes(before.quotes, ((_, lawyer_id), _, quote) => {
+      quote is none or not roles.is_in_firm(tx.members, lawyer_id)
+    })
+
+    kept_outsiders = tx.keeps_rule("nobody who works for the firm quotes", outsiders_quote)
+    proved require kept_outsiders
+
     // Otherwise a lawyer could be hired for another day than the one that they quoted for.
     quotes_end = hearings.all_changes(before.hearings, (id, was, hearing) => {
       rules.may_keep_quotes(was, hearing) or quotes.count_under(id) == 0

@@ -149,6 +149,21 @@ test "nobody quotes in someone else's name" {
   expect broken_by("bia", db => db.quotes.remove(("morning", "ana"))) == rule
 }
 
+test "nobody who works for the firm quotes" {
+  // Their request began while they were a lawyer, and this is the role that they have now.
+  role = each(Role.all)
+  var setting_up = saved_state.fake_tx("admin", Moment.epoch())
+  ana = members.add_account(edit setting_up, "ana@example.com", members.no_password(), database)
+  members.set_role(edit setting_up, ana.id, role.rank(), members.allowed_by_app(), database)
+
+  var after = sample(), tx = saved_state.fake_tx(ana.id, Moment.epoch(), Role.lawyer.rank())
+  tx.members = copy setting_up.members
+  add_quote(edit after, "morning", ana.id, 100)
+  saved_state.run_rules(sample(), after, edit tx)
+  expect tx.broken_rule.map(rule => Text("{rule.text()}"))
+    == if role is :lawyer { none } else { some(Text("nobody who works for the firm quotes")) }
+}
+
 test "filling, changing or canceling a hearing ends its quotes" {
   was = hearing_at("09:00")
   changed = each(
