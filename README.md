@@ -14,7 +14,7 @@ For every mutation, including any that's added later:
 - Nobody is hired who has listed a company in the same group as one that the hearing involves.
 - Nobody stays hired for a coming hearing against a conflict, whether they add to their list or the directory changes. That holds unless the server's clock is set back.
 - Only the firm hires: for a hearing that has no lawyer and hasn't begun, at the fee that the lawyer quoted. Its place, time, subject and companies don't change while they have it.
-- Filling, changing or canceling a hearing ends its quotes.
+- Nobody who works for the firm saves a quote. Filling, changing or canceling a hearing ends its quotes.
 - Only the firm changes the directory or the case notes. Only a lawyer changes their own details or conflict list, writes their own quote, or reports on their own hearing.
 - A lawyer's report and fee stay as they are once the report is in, and a payment is recorded once. Every company is in a group, and no company or line of history is removed.
 

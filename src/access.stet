@@ -1,6 +1,7 @@
 // Who may see and do what. An export for the firm takes `Staff`, and any other asks this file.
 import calls
 import server/backend { Staff, User }
+import server/members { Members }
 import server/private_rows { Private }
 import ../share/listing { Listing }
 import ./roles
@@ -20,9 +21,17 @@ pub fn lawyer(user: User) -> Lawyer {
   claim succeeds == (user.role < 1)
   claim if succeeds { result.id == user.id }
 
-  if roles.is_firm(user.role) { fail calls.forbidden("That's only for independent lawyers.") }
+  if roles.is_firm(user.role) { fail calls.forbidden(only_for_lawyers) }
   Lawyer { id: user.id }
 }
+
+// A User's role is from when their request began. This is for a change that a promotion since then
+// would have undone.
+pub fn check_still_independent(lawyer: Lawyer, members: Members) {
+  if roles.is_in_firm(members, lawyer.id) { fail calls.forbidden(only_for_lawyers) }
+}
+
+const only_for_lawyers = "That's only for independent lawyers."
 
 // What's in a private row. Only a claim can call this.
 pub spec fn contents<T: Copy>(stored: Private<T>) -> T? {

@@ -1,6 +1,6 @@
 // A lawyer's quotes. Each has at most one for a hearing.
 import calls { Seen }
-import server/backend { Now, Tx, User }
+import server/backend { Tx, User }
 import ./access { Lawyer, Posting }
 import ./history
 import ./rows/hearing { Hearing }
@@ -12,7 +12,7 @@ import ./state { State }
 export mutation send(
   user: User,
   edit db: State,
-  now: Now,
+  edit tx: Tx,
   seen: Seen<Posting>,
   fee: Fee,
   message: Message,
@@ -21,23 +21,24 @@ export mutation send(
   spec shown = seen.value
   claim if succeeds {
     db.quotes.row((shown.id, user.id))?.fee == fee
-      and access.is_on_board(old db, user.id, shown.id, now)
+      and access.is_on_board(old db, user.id, shown.id, tx.now)
       and db.hearings.row(shown.id)?.listing == shown.listing
   }
 
   lawyer = access.lawyer(user)
+  access.check_still_independent(lawyer, tx.members)
   id = seen.value.id
   check_not_accepted(db, lawyer, id)
 
   // A hearing that's hidden by a conflict gets the same answer as one that doesn't exist.
-  posting = access.posting(db, lawyer, id, now)
+  posting = access.posting(db, lawyer, id, tx.now)
     else fail calls.not_found("That hearing is no longer on your board.")
   seen.check_unchanged(posting)
   if not access.is_free_for(db, lawyer, posting) {
     fail calls.invalid("You're hired for another hearing at that time.")
   }
 
-  db.quotes.put((id, lawyer.id), Quote { fee, message, sent_at: now })
+  db.quotes.put((id, lawyer.id), Quote { fee, message, sent_at: tx.now })
 }
 
 export mutation withdraw(user: User, edit db: State, hearing_id: Text) {
