@@ -131,3 +131,17 @@ test "a coordinator posts a hearing, moves it and edits its notes" with test_tab
       == ["Voa Milhas Grupo Voa", "0001-23", "1st Court", "Don't settle."]
   })
 }
+
+test "Escape doesn't throw away an edit to the notes without asking" with test_tabs {
+  play(() => {
+    firm = open_firm()
+    tab = firm.open_tab("/hearings/{post(firm, listing_at(2, "09:00"))}")
+    tab.click("Edit notes")
+    tab.type("Instructions", "Don't settle.")
+    tab.press("escape")
+    expect tab.is_visible("Discard what you've typed?")
+    tab.click("Keep editing")
+    tab.click("Save")
+    expect tab.texts(css(".case p")) == ["Don't settle."]
+  })
+}
