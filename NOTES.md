@@ -46,4 +46,5 @@ The rules:
 - An OAB registration can be on one account only. A lawyer can't change its state or number while they have a hearing that isn't over.
 - Names in the directory are unique, whatever their case, accents, spacing and invisible characters. Only an empty group can be removed.
 - A lawyer is prompted to check their list when the directory gains companies that it doesn't block. Their board stays open meanwhile. If it has just gained one, they have to press again to confirm.
+- Case notes and reports aren't stored on the device as they're typed, so the page asks before an unsaved one is left. A phone may not ask at a reload.
 - Updates shows a lawyer their latest 100 events. They're also mailed when they're hired, taken off or paid, and when their hearing is canceled or its notes change. A mail that's still waiting is dropped if they've since been hired for that hearing or lost it, so their last one says how things stand. The coordinator who posted a hearing is mailed when its lawyer steps down or reports.

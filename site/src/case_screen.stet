@@ -10,6 +10,7 @@ import ../../src/endings
 import ../../src/settling
 import ./layout { Shell }
 import ./parts { CaseCard, ListingHeading, WorkDone, reais }
+import ./unsaved { AskBeforeLeaving }
 
 view CaseScreen(id: Text) at "/cases/{id}" in Shell {
   live case = await Server.cases.get(id)
@@ -49,7 +50,7 @@ view EngagementCard(case: Case) {
 }
 
 view ReportForm(id: Str) {
-  <form data-never-store="" on.submit={await Server.settling.report(id, form)}>
+  <form id="report" data-never-store="" on.submit={await Server.settling.report(id, form)}>
     <div>
       <label>
         "Outcome"
@@ -65,6 +66,7 @@ view ReportForm(id: Str) {
     </p>
     <footer><button class="primary">"Send report"</button></footer>
   </form>
+  <AskBeforeLeaving form_id="report"/>
 }
 
 view StepDownButton(assignment: Assignment) {

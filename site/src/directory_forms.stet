@@ -3,11 +3,13 @@ import editing { Draft }
 import widgets/dialog { Dialog }
 import ../../src/directory { CompanyDetails, ListedCompany, ListedGroup }
 import ./fields { Field, FormButtons }
+import ./unsaved { LongFormDialog }
 
 pub view NewGroupDialog(on.close) {
-  <Dialog aria-label="New group" on.close={on.close()}>
+  <LongFormDialog label="New group" form_id="new-group" on.close={on.close()}>
     <h2>"New group"</h2>
     <form
+      id="new-group"
       on.submit={
         await Server.directory.add_group(form)
         on.close()
@@ -17,13 +19,14 @@ pub view NewGroupDialog(on.close) {
       <CompaniesField/>
       <FormButtons label="Add group" on.cancel={on.close()}/>
     </form>
-  </Dialog>
+  </LongFormDialog>
 }
 
 pub view AddCompaniesDialog(group: ListedGroup, on.close) {
-  <Dialog aria-label="Add companies" on.close={on.close()}>
+  <LongFormDialog label="Add companies" form_id="add-companies" on.close={on.close()}>
     <h2>"Add to {group.name}"</h2>
     <form
+      id="add-companies"
       on.submit={
         await Server.directory.add_companies(group.id, form)
         on.close()
@@ -32,7 +35,7 @@ pub view AddCompaniesDialog(group: ListedGroup, on.close) {
       <CompaniesField/>
       <FormButtons label="Add" on.cancel={on.close()}/>
     </form>
-  </Dialog>
+  </LongFormDialog>
 }
 
 pub view RenameGroupDialog(group: ListedGroup, on.close) {

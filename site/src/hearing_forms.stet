@@ -12,6 +12,7 @@ import ../../src/rows/hearing { CaseNotes, Parties }
 import ./companies { CompanyOption }
 import ./fields { Field, FormButtons, StateField }
 import ./layout { Shell }
+import ./unsaved { AskBeforeLeaving, LongFormDialog }
 
 view NewHearingScreen() at "/hearings/new" in Shell {
   live groups = await Server.directory.list()
@@ -20,6 +21,7 @@ view NewHearingScreen() at "/hearings/new" in Shell {
   <title>"Post a hearing"</title>
   <h1>"Post a hearing"</h1>
   <form
+    id="new-hearing"
     class="full"
     edits={edit @draft}
     key={1}
@@ -47,6 +49,7 @@ view NewHearingScreen() at "/hearings/new" in Shell {
     </div>
     <FormButtons label="Post hearing" on.cancel={router.push("/hearings")}/>
   </form>
+  <AskBeforeLeaving form_id="new-hearing"/>
 }
 
 pub view TermsDialog(hearing: Dossier, groups: [ListedGroup], on.close) {
@@ -77,9 +80,10 @@ pub view TermsDialog(hearing: Dossier, groups: [ListedGroup], on.close) {
 pub view NotesDialog(hearing: Dossier, on.close) {
   var draft = Draft.of(hearing.notes)
 
-  <Dialog aria-label="Edit the case notes" on.close={on.close()}>
+  <LongFormDialog label="Edit the case notes" form_id="notes" on.close={on.close()}>
     <h2>"Edit the case notes"</h2>
     <form
+      id="notes"
       edits={edit @draft}
       key={hearing.id}
       on.submit={
@@ -90,7 +94,7 @@ pub view NotesDialog(hearing: Dossier, on.close) {
       <NotesFields notes={edit @draft}/>
       <FormButtons label="Save" on.cancel={on.close()}/>
     </form>
-  </Dialog>
+  </LongFormDialog>
 }
 
 view ListingFields(edit listing: Draft<Listing>) {
