@@ -76,7 +76,10 @@ pub fn posting(db: State, lawyer: Lawyer, id: Str, now: Moment) -> Posting? {
     shown.id == id and db.hearings.row(id)?.listing == shown.listing
   }
 
-  if not is_ready(db, lawyer) { return none }
+  if is_ready(db, lawyer) { offered(db, lawyer, id, now) } else { none }
+}
+
+fn offered(db: State, lawyer: Lawyer, id: Str, now: Moment) -> Posting? {
   found = try db.hearings.get(id)
   if found.stage is not :open or found.has_begun(now) { return none }
   if has_conflict(db, lawyer.id, found.parties) { return none }
@@ -95,8 +98,10 @@ pub fn postings(db: State, lawyer: Lawyer, now: Moment) -> List<Posting> {
     }
   }
 
+  if not is_ready(db, lawyer) { return [] }
+
   // The proofs in src/privacy.stet can follow `map` to a conflict list, but not `filter_map`.
-  open_from(db, now).map(id => posting(db, lawyer, id, now)).filter_map(shown => shown)
+  open_from(db, now).map(id => offered(db, lawyer, id, now)).filter_map(shown => shown)
 }
 
 fn open_from(db: State, now: Moment) -> List<Text> {

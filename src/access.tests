@@ -19,8 +19,8 @@ import ./rows/hearing { CaseNotes, Prose }
 import ./rows/profile { Details }
 import ./settling
 import ./world {
-  accepting, assignment, company_id, confirming, declare, hire, listing_at, open_firm, post, quoting,
-  ready_lawyer, situation, usual_notes, usual_report, move_company,
+  accepting, assignment, company_id, confirming, declare, hire, listing_at, open_firm, post,
+  quoting, ready_lawyer, situation, usual_notes, usual_report, move_company,
 }
 
 // This fails if a user can see or change what's another's, or use what's only for staff. It finds

@@ -22,14 +22,14 @@ pub data OwnConflicts {
 export query mine(user: User, db: State, now: Now) -> OwnConflicts {
   // The list that's sent is the caller's own, and the firm is sent none.
   claim succeeds == (user.role < 1)
-  claim if succeeds { result.company_ids == declared_by(db, user.id) }
+  claim if succeeds { result.company_ids == declared_by(db, user.id).keys() }
 
   lawyer = access.lawyer(user)
   describe(db, lawyer, access.own_conflicts(db, lawyer), now)
 }
 
 fn describe(db: State, lawyer: Lawyer, list: ConflictList, now: Moment) -> OwnConflicts {
-  blocked_groups = groups_of(db, list.company_ids)
+  blocked_groups = Set.of(groups_of(db, list.company_ids.keys()))
   coming = access.own_hearings(db, lawyer).filter(((_, hearing)) => hearing.phase(now) is :covered)
   added = db.companies.all_by(it => it.name).values().filter(company => {
     list.confirmed_at is some(confirmed)
@@ -38,7 +38,7 @@ fn describe(db: State, lawyer: Lawyer, list: ConflictList, now: Moment) -> OwnCo
   })
 
   OwnConflicts {
-    company_ids: list.company_ids,
+    company_ids: list.company_ids.keys(),
     confirmed_at: list.confirmed_at,
     added_since: added.map(company => company.name),
     directory_size: db.companies.size(),
@@ -65,7 +65,7 @@ export mutation add(user: User, edit db: State, edit tx: Tx, company_id: Text) {
 
   var list = access.own_conflicts(db, lawyer)
   if list.company_ids.has(company_id) { return }
-  list.company_ids.push(company_id)
+  list.company_ids.add(company_id)
   save(edit db, edit tx, lawyer, list)
 }
 
@@ -79,7 +79,7 @@ export mutation remove(user: User, edit db: State, edit tx: Tx, company_id: Text
 
   lawyer = access.lawyer(user)
   var list = access.own_conflicts(db, lawyer)
-  list.company_ids.retain(id => id != company_id)
+  list.company_ids.swap_remove(company_id)
   save(edit db, edit tx, lawyer, list)
 }
 

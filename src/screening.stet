@@ -11,11 +11,22 @@ import ./state { State }
 pub fn has_conflict(db: State, lawyer_id: Str, parties: [Text]) -> Bool {
   claim result == shares_a_group(db.companies, declared_by(db, lawyer_id), parties)
 
-  stored = db.conflicts.get(lawyer_id) else return false
-  list = stored.read(private_rows.read_as(stored.owner)) else panic("an owner can read their row")
-  list.company_ids.any(
-    declared => parties.any(party => group_of(db, declared) == group_of(db, party))
-  )
+  // Anyone can make their list long, and the firm's screens ask this of every quote. So the list
+  // is neither copied nor walked.
+  db.conflicts.read(lawyer_id, stored => {
+    list = stored.read(private_rows.read_as(stored.owner)) else panic("an owner can read their row")
+    parties.any(party => has_relative(db, list.company_ids, party))
+  }) else false
+}
+
+fn has_relative(db: State, declared: Set<Text>, party: Str) -> Bool {
+  claim result == (any id in declared {
+    db.companies.row(id)?.group_id == db.companies.row(party)?.group_id
+  })
+
+  listed = db.companies.get(party) else panic("a company never leaves the directory")
+  relatives = db.companies.all_with_key(it => it.group, listed.group_id).keys()
+  relatives.any(id => declared.has(id))
 }
 
 // A hearing that has begun stays with its lawyer, who may have earned the fee by then.
@@ -44,12 +55,10 @@ pub fn lists_only_known_companies(db: State, lawyer_id: Str) -> Bool {
   list.company_ids.all(id => db.companies.has(id))
 }
 
-fn group_of(db: State, company_id: Str) -> Text? { db.companies.get(company_id)?.group_id }
-
 type Companies = store.Table<Text, Company, store.InMemory, CompanyIndexes>
 
 // Whether a company in one of these lists is in the same group as a company in the other.
-spec fn shares_a_group(companies: Companies, declared: [Text], parties: [Text]) -> Bool {
+spec fn shares_a_group(companies: Companies, declared: Set<Text>, parties: [Text]) -> Bool {
   opaque
 
   any one in declared {
@@ -59,9 +68,9 @@ spec fn shares_a_group(companies: Companies, declared: [Text], parties: [Text]) 
   }
 }
 
-pub spec fn declared_by(db: State, lawyer_id: Str) -> [Text] {
-  stored = db.conflicts.row(lawyer_id) else return []
-  stored.read(private_rows.read_as(stored.owner))?.company_ids else []
+pub spec fn declared_by(db: State, lawyer_id: Str) -> Set<Text> {
+  stored = db.conflicts.row(lawyer_id) else return Set()
+  stored.read(private_rows.read_as(stored.owner))?.company_ids else Set()
 }
 
 // Whether a lawyer has no hearing during `span`, other than the one whose id is `apart_from`.

@@ -40,7 +40,9 @@ fn add_quote(edit db: State, hearing_id: Str, lawyer_id: Str, fee: Fee) {
 }
 
 fn declare(edit db: State, lawyer_id: Str, company_id: Str) {
-  db.conflicts.put(lawyer_id, Private(lawyer_id, ConflictList { company_ids: [company_id] }))
+  db.conflicts.put(lawyer_id, Private(lawyer_id, ConflictList {
+    company_ids: Set.of([Text(company_id)]),
+  }))
 }
 
 // This ends the hearing's quotes, as the mutations do.
