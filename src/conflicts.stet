@@ -15,7 +15,6 @@ pub data OwnConflicts {
   company_ids: List<Text>,
   confirmed_at: Moment?,
   added_since: List<Text>,
-  directory_size: Int,
   groups_in_hand: List<Text>,
 }
 
@@ -41,7 +40,6 @@ fn describe(db: State, lawyer: Lawyer, list: ConflictList, now: Moment) -> OwnCo
     company_ids: list.company_ids.keys(),
     confirmed_at: list.confirmed_at,
     added_since: added.map(company => company.name),
-    directory_size: db.companies.size(),
     groups_in_hand: coming.flat_map(((_, hearing)) => groups_of(db, hearing.parties)),
   }
 }

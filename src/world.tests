@@ -46,7 +46,8 @@ pub fn ready_lawyer(name: Str, oab_number: OabNumber) -> TestClient {
 
 // Confirms a lawyer's list, as their screen shows it now.
 pub fn confirming(lawyer: TestClient) -> ExportCall<()> {
-  Server.conflicts.confirm(Seen.of(lawyer.send(Server.conflicts.mine()).directory_size))
+  shown = lawyer.send(Server.directory.list()).sum(group => Int(group.companies.size))
+  Server.conflicts.confirm(Seen.of(shown))
 }
 
 // An hour's hearing in Campinas, on a day in March 2027. A scene starts at 06:00 there on the 1st.

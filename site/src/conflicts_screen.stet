@@ -37,7 +37,7 @@ pub view ConflictEditor(mine: OwnConflicts, groups: [ListedGroup]) {
         <BlockedGroup group={group} declared={mine.company_ids}/>
       }
     </div>
-    <Confirmation mine={mine}/>
+    <Confirmation mine={mine} groups={groups}/>
   </div>
 }
 
@@ -112,8 +112,8 @@ view DeclaredCompany(company: ListedCompany) {
   </li>
 }
 
-view Confirmation(mine: OwnConflicts) {
-  live decision = calls.deciding_on(mine.directory_size)
+view Confirmation(mine: OwnConflicts, groups: [ListedGroup]) {
+  live decision = calls.deciding_on(groups.sum(group => Int(group.companies.size)))
 
   if not mine.added_since.is_empty() {
     <p class="alert warning">
