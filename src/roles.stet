@@ -24,6 +24,9 @@ pub fn is_firm(rank: Int) -> Bool {
 }
 
 pub fn is_in_firm(members: Members, id: Str) -> Bool {
+  // A rule and the code both rest on this, so only this claim would notice a slip in it.
+  claim result == ((members.get(id)?.role else 0) >= 1)
+
   members.get(id) is some(member) and is_firm(member.role)
 }
 
