@@ -4,11 +4,16 @@
 - **What if a conflict appears after hiring?** The spec only checks at acceptance. Here the lawyer loses the case notes at once, and is taken off the hearing if it hasn't begun. If it has, they can still report on it and be paid.
 - **Should a lawyer with a conflict hear that the notes were edited?** If their hearing has begun, they're still its lawyer, and get the usual update and mail, which say nothing of what changed. The firm runs the mail relay, so holding that mail back would show it the conflict. Telling nobody once a hearing has begun would hide both.
 - **How secret can a hearing's companies be?** A lawyer who adds a company to their list can watch which hearings leave the board, and so work out their group. That follows from leaving hearings out, and nothing limits how often a list changes.
-- **How secret can a conflict list be?** The firm is never shown one, and a conflict looks to it like a withdrawn quote or a lawyer who stepped down. But a coordinator who moves a company to another group, and sees a lawyer drop out, can guess why.
+- **How secret can a conflict list be?** The firm is never shown one, but it can find one out. While a lawyer has a quote in, a coordinator can move any company into that hearing's group and back: the quote vanishes just if that company is listed, and nobody is told. A conflict also drops all of a group's hearings at the same instant, which stepping down doesn't. And the server's log shows who added a conflict, and whoever reads the mail relay can reset a lawyer's password. Ending a hidden quote for good, and recording moves, would make the first of these visible.
+- **Who frees an OAB number that someone else has taken?** Nobody can. Anyone may join with any number, and its real holder is then refused and told to tell the firm, which can't see who has it. Disabling that account doesn't free it. Doing so would mean letting the firm change a lawyer's details.
+- **Should a lawyer be asked again when a company is sold or renamed?** Here they aren't. A company that was blocked only as "Same group" comes back on their board once it's moved, though their screen had shown it as blocked.
+- **Are "Águia S.A." and "Águia S/A" one company?** Here they're two, and can be in different groups. Asking for each company's CNPJ would settle it.
 - **Does travel count as overlap?** Here it doesn't: one hearing may begin as another ends, even in another town. The coordinator is shown the lawyer's other hearings that day before accepting.
 - **What if Brazil brings back summer time?** A hearing's real time is worked out when it's posted or changed. Those that are already posted would keep the old one, and could be an hour out when overlaps are judged.
-- **Who checks that a lawyer is one?** Anyone may join and quote. The coordinator sees the OAB number that they gave, and has to check it before accepting.
-- **Can the firm dispute a report?** Here it can't. A report makes the fee owed, even one that says that the hearing wasn't held. Until the report is in, the firm can release a lawyer who didn't turn up.
+- **Who checks that a lawyer is one?** Anyone may join and quote. The coordinator sees the OAB number that they gave, and has to check it before accepting. Someone who is registered in two states can have two accounts, and be hired on both at once.
+- **Can the firm dispute a report?** Here it can't. A report makes the fee owed, even one that says that the hearing wasn't held. Until the report is in, the firm can release a lawyer who didn't turn up, or one who did, and then owes nothing.
+- **What if no report comes?** The lawyer keeps the case notes until the firm releases them, and no fee can be recorded. One who has been disabled, or has joined the firm, can't report until that's undone.
+- **Who hears that a lawyer stepped down, if the coordinator who posted the hearing has left?** Nobody is mailed. It only shows in the firm's list, as needing a lawyer.
 - **Should the screens be in Portuguese?** They're in English, as the spec is.
 
 ## Rules that must always hold

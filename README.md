@@ -23,8 +23,8 @@ For what today's queries send:
 - A lawyer is sent a hearing's notes exactly when they're hired for it, haven't reported and have no conflict, and the notes are that hearing's.
 - The conflict list that a lawyer is sent is their own, and the firm is refused one.
 - With a hearing, the firm is sent exactly the quotes whose lawyers have no conflict, each at its own fee. The counts in its list of hearings are only tested.
-- No reply or refusal from a lawyer's eight queries depends on the notes of a hearing that they aren't engaged for, or on another lawyer's conflict list, quotes or details. src/privacy.stet lists those queries, and doesn't cover a new one until it's added. Nor does it cover mutations, the updates that they save, mail or timing.
-- The compiler checks that only five functions can look inside saved notes or conflict lists, and each has a claim that says what it returns.
+- No reply or refusal from a lawyer's eight queries depends on the notes of a hearing that they aren't engaged for, or on another lawyer's conflict list, quotes or details. src/privacy.stet lists those queries, and doesn't cover a new one until it's added. Nor does it cover a hearing's companies, another lawyer's agreed fee or report, mutations, the updates that they save, mail or timing.
+- The compiler checks that only five functions can look inside saved notes or conflict lists, and each has a claim that says what it returns. One of them tells any code whether a lawyer has a conflict, so this doesn't prove that the firm can't work a list out.
 
 For what today's mutations save:
 - Adding a conflict saves it, removing one removes just that one, and confirming the list leaves it as it is.
@@ -41,9 +41,12 @@ Each change is refused if it would break one of these, which aren't proved:
 
 ## What's only tested
 - That valid requests are accepted. src/model.tests plays generated stories on the server and on a plain model, and compares them after each step.
-- That no route, including the mutations, tells a lawyer about notes that aren't theirs, a hearing's companies or a rival's quote. And that none lets the firm tell a conflict from a withdrawn quote or from stepping down. src/access.tests plays each scene twice and compares the replies. NOTES.md says what can still be inferred.
+- That no route, including the mutations, tells a lawyer about notes that aren't theirs, a hearing's companies or a rival's quote. And that a conflict with one hearing looks to the firm like a withdrawn quote or like stepping down. src/access.tests plays each scene twice and compares the replies. A lawyer can still work out a hearing's group, and the firm a lawyer's conflicts, as NOTES.md explains.
 - That each route refuses those who may not use it. The access test can't try accepting a quote as one of its lawyers, so src/hiring.tests does.
 - That a lawyer who is disabled or joins the firm loses their quotes and coming hearings.
+- That a company isn't listed twice, and that a lawyer is prompted about new ones. The proofs take two entries for two companies.
+- That a lawyer's own hearings and updates are all shown to them.
+- That a long conflict list doesn't slow screening down.
 - Races, lost replies, crashes, old screens, mail, and everything on the page.
 
 Whoever runs the server can read its files, which aren't encrypted.
