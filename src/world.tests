@@ -1,7 +1,7 @@
 // The firm, the directory and the lawyers that most scenes start from.
 import calls { Edit, ExportCall, Seen }
 import time
-import server/scenarios { TestClient }
+import server/scenarios { TestClient, wait }
 import ../share/listing { Listing }
 import ../share/report { Report }
 import ./access { Posting }
@@ -25,6 +25,19 @@ pub fn open_firm() -> TestClient {
   firm.send(Server.directory.add_group("Grupo Águia", "Banco Águia\nCartão Águia"))
   firm.send(Server.directory.add_group("Grupo Voa", "Voa Aérea\nVoa Milhas"))
   firm
+}
+
+// Three groups, and two lawyers who have confirmed their lists. Ana's has the bank, and Bia's is
+// empty.
+pub fn open_with_lawyers() -> (TestClient, TestClient, TestClient) {
+  firm = signed_in("admin")
+  firm.send(Server.directory.add_group("Águia", "Banco Águia S.A.\nCartão Águia"))
+  firm.send(Server.directory.add_group("Voa", "Voa Aérea"))
+  firm.send(Server.directory.add_group("Sol", "Lojas Sol"))
+  wait(1s)
+  (ana, bia) = (ready_lawyer("ana", 1), ready_lawyer("bia", 2))
+  declare(ana, "Banco Águia S.A.")
+  (firm, ana, bia)
 }
 
 pub fn company_id(client: TestClient, name: Str) -> Text {
