@@ -1,10 +1,29 @@
 // The longer of the rules that every change has to keep. src/state.stet applies them. `was` is
-// a hearing before the change, which is none for a new one.
+// a row before the change, which is none for a new one.
+import ./rows/company { Company }
 import ./rows/hearing { Hearing, Work }
 import ./schedule
 import ./screening
 import ./screening { has_conflict, is_free, is_hired_against_conflict, must_be_dropped }
 import ./state { State }
+
+pub fn is_move_recorded(
+  before: State,
+  after: State,
+  id: Str,
+  was: Company?,
+  company: Company?,
+  now: Moment,
+) -> Bool {
+  (some(earlier), some(later)) = (was, company) else return true
+  earlier.group_id == later.group_id
+    or after.moves.all().from(before.moves.size()).values().any(move => {
+      move.company_id == id
+        and move.from.id == earlier.group_id
+        and move.to.id == later.group_id
+        and move.at == now
+    })
+}
 
 // All that a lawyer can do to a hearing is step down from their own before it begins, or report on
 // it afterward.

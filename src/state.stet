@@ -9,6 +9,7 @@ import ./rows/company { Company, CompanyIndexes, Group, GroupIndexes }
 import ./rows/conflict_list { ConflictList }
 import ./rows/event { Event, EventIndexes }
 import ./rows/hearing { CaseFile, Hearing, HearingIndexes }
+import ./rows/move { Move }
 import ./rows/profile { Profile, ProfileIndexes }
 import ./rows/quote { Quote, QuoteIndexes }
 import ./rules
@@ -25,6 +26,7 @@ pub type State {
   // The directory, which everyone who is signed in may read.
   pub groups: store.Table<Text, Group, store.InMemory, GroupIndexes> = store.Table(),
   pub companies: store.Table<Text, Company, store.InMemory, CompanyIndexes> = store.Table(),
+  pub moves: store.Table<Int, Move> = store.Table(),  // numbered from 0, as they happened
 
   // By lawyer.
   pub profiles: store.Table<Text, Profile, store.InMemory, ProfileIndexes> = store.Table(),
@@ -69,6 +71,7 @@ pub State is saved_state.Stored {
       names,
       groups,
       companies,
+      moves,
       profiles,
       conflicts,
       last_read,
@@ -85,12 +88,28 @@ pub State is saved_state.Stored {
 
     firm_keeps_directory = groups.all_changes(before.groups, (_, _, _) => is_firm)
       and companies.all_changes(before.companies, (_, _, _) => is_firm)
+      and moves.all_changes(before.moves, (_, _, _) => is_firm)
     kept_directory = tx.keeps_rule("only the firm changes the directory", firm_keeps_directory)
     proved require kept_directory
 
     companies_stay = companies.all_changes(before.companies, (_, _, company) => company is not none)
     kept_companies = tx.keeps_rule("a company never leaves the directory", companies_stay)
     proved require kept_companies
+
+    moves_recorded = companies.all_changes(before.companies, (id, was, company) => {
+      rules.is_move_recorded(before, after, id, was, company, tx.now)
+    })
+
+    kept_record = tx.keeps_rule("no company changes group unrecorded", moves_recorded)
+    proved require kept_record
+
+    // A lawyer is shown the moves from some number on, so a new one has to come after the rest.
+    moves_stay = moves.all_changes(before.moves, (number, was, _) => {
+      was is none and before.moves.size() <= number < moves.size()
+    })
+
+    kept_moves = tx.keeps_rule("moves are numbered in turn, and never rewritten", moves_stay)
+    proved require kept_moves
 
     only_own_details = profiles.all_changes(before.profiles, (id, _, _) => id == tx.user_id)
       and last_read.all_changes(before.last_read, (id, _, _) => id == tx.user_id)

@@ -3,6 +3,7 @@
 import ../share/listing { Listing }
 import ./profiles { in_campinas }
 import ./rows/hearing { Engagement, Stage, Work }
+import ./rows/move { MovedGroup }
 import ./rows/quote { Fee }
 import ./schedule
 import ./world { listing_at, usual_notes, usual_report }
@@ -22,6 +23,23 @@ fn sample() -> State {
 
 fn list_company(edit db: State, id: Str, group_id: Str) {
   db.companies.put(id, Company { name: "The {id}", group_id, added_at: Moment.epoch() })
+}
+
+fn move_of(company_id: Str, from_id: Str, to_id: Str, at: Moment = Moment.epoch()) -> Move {
+  Move {
+    company_id,
+    company_name: "A company",
+    from: MovedGroup { id: from_id, name: "A group" },
+    to: MovedGroup { id: to_id, name: "Another group" },
+    at,
+  }
+}
+
+// This records the move, as the mutation does.
+fn move_company(edit db: State, id: Str, group_id: Str) {
+  from_id = db.companies.get(id)?.group_id else panic("not listed")
+  db.moves.put(db.moves.size(), move_of(id, from_id, group_id))
+  list_company(edit db, id, group_id)
 }
 
 fn hearing_at(start: Str) -> Hearing {
@@ -83,9 +101,10 @@ test "only the firm sets someone else's name" {
 
 test "only the firm changes the directory" {
   rule = "only the firm changes the directory"
-  expect broken_by("firm", db => list_company(edit db, "card", "travel")) == ""
+  expect broken_by("firm", db => move_company(edit db, "card", "travel")) == ""
   expect broken_by("ana", db => list_company(edit db, "card", "travel")) == rule
   expect broken_by("ana", db => db.groups.put("new", Group { name: "New" })) == rule
+  expect broken_by("ana", db => db.moves.put(0, move_of("card", "finance", "travel"))) == rule
 }
 
 test "a company never leaves the directory" {
@@ -93,9 +112,37 @@ test "a company never leaves the directory" {
     == "a company never leaves the directory"
 }
 
+test "no company changes group unrecorded" {
+  rule = "no company changes group unrecorded"
+  var before = sample()
+  before.moves.put(0, move_of("card", "finance", "travel"))
+  expect broken_by("firm", before, db => list_company(edit db, "card", "travel")) == rule
+
+  untrue = each(
+    move_of("bank", "finance", "travel"),
+    move_of("card", "travel", "travel"),
+    move_of("card", "finance", "finance"),
+    move_of("card", "finance", "travel", Moment.epoch() + 24h),
+  )
+  expect broken_by("firm", before, db => {
+    list_company(edit db, "card", "travel")
+    db.moves.put(1, untrue)
+  }) == rule
+}
+
+test "moves are numbered in turn, and never rewritten" {
+  (rule, back) =
+    ("moves are numbered in turn, and never rewritten", move_of("card", "travel", "finance"))
+  var before = sample()
+  move_company(edit before, "card", "travel")
+  expect broken_by("firm", before, db => db.moves.put(1, back)) == ""
+  expect broken_by("firm", before, db => db.moves.put(each(-1, 0, 2), back)) == rule
+  expect broken_by("firm", before, db => db.moves.remove(0)) == rule
+}
+
 test "every company is in a group" {
   expect broken_by("firm", db => db.groups.remove("travel")) == "every company is in a group"
-  expect broken_by("firm", db => list_company(edit db, "card", "gone"))
+  expect broken_by("firm", db => move_company(edit db, "card", "gone"))
     == "every company is in a group"
 }
 
@@ -266,8 +313,8 @@ test "nobody stays hired against a new conflict" {
   var before = with_ana_hired()
   declare(edit before, "ana", "airline")
   expect broken_by("ana", before, db => declare(edit db, "ana", "card")) == rule
-  expect broken_by("firm", before, db => list_company(edit db, "airline", "finance")) == rule
-  expect broken_by("firm", before, db => list_company(edit db, "bank", "travel")) == rule
+  expect broken_by("firm", before, db => move_company(edit db, "airline", "finance")) == rule
+  expect broken_by("firm", before, db => move_company(edit db, "bank", "travel")) == rule
   expect broken_by("bia", before, db => declare(edit db, "bia", "card")) == ""
 
   start = hearing_at("09:00").span.starts
