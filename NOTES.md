@@ -6,7 +6,6 @@
 - **How secret can a hearing's companies be?** A lawyer who adds a company to their list can watch which hearings leave the board, and so work out their group. That follows from leaving hearings out, and nothing limits how often a list changes.
 - **How secret can a conflict list be?** The firm is never shown one, but it can find one out. While a lawyer has a quote in, a coordinator can move any company into that hearing's group and back: the quote vanishes just if that company is listed, and nobody is told. A conflict also drops all of a group's hearings at the same instant, which stepping down doesn't. And the server's log shows who added a conflict, and whoever reads the mail relay can reset a lawyer's password. Ending a hidden quote for good, and recording moves, would make the first of these visible.
 - **Who frees an OAB number that someone else has taken?** Nobody can. Anyone may join with any number, and its real holder is then refused and told to tell the firm, which can't see who has it. Disabling that account doesn't free it. Doing so would mean letting the firm change a lawyer's details.
-- **Should a lawyer be asked again when a company is sold or renamed?** Here they aren't. A company that was blocked only as "Same group" comes back on their board once it's moved, though their screen had shown it as blocked.
 - **Are "Águia S.A." and "Águia S/A" one company?** Here they're two, and can be in different groups. Asking for each company's CNPJ would settle it.
 - **Does travel count as overlap?** Here it doesn't: one hearing may begin as another ends, even in another town. The coordinator is shown the lawyer's other hearings that day before accepting.
 - **What if Brazil brings back summer time?** A hearing's real time is worked out when it's posted or changed. Those that are already posted would keep the old one, and could be an hour out when overlaps are judged.
@@ -37,6 +36,7 @@ The rules:
 11. A fee that's owed stays owed until the firm records its payment, and that's recorded once.
 12. A company never leaves the directory, so no conflict is lost with it. Hearings and conflict lists name only companies that are in it.
 13. Filling, changing or canceling a hearing ends its quotes.
+14. No company changes group without every lawyer who had confirmed their list being shown it.
 
 ## Other rules that a user would notice
 - A hearing's subject is its kind and a topic from a fixed list. The court's name is part of the case notes.
@@ -50,6 +50,7 @@ The rules:
 - A lawyer who is disabled, or joins the firm, loses their quotes and their coming hearings.
 - An OAB registration can be on one account only. A lawyer can't change its state or number while they have a hearing that isn't over.
 - Names in the directory are unique, whatever their case, accents, spacing and invisible characters. Only an empty group can be removed.
-- A lawyer is prompted to check their list when the directory gains companies that it doesn't block. Their board stays open meanwhile. If it has just gained one, they have to press again to confirm.
+- A lawyer is prompted to check their list when the directory gains companies that it doesn't block, or any company changes group, but not by a rename. Their board stays open meanwhile. If the directory has just changed in either way, they have to press again to confirm.
+- A lawyer's conflicts screen lists every move since they last confirmed, whatever they list and even if it was undone, with the company, both groups and the date. It uses today's names, and adds the company's name before the move if that was another. Moves that were made before they were recorded aren't listed.
 - Case notes and reports aren't stored on the device as they're typed, so the page asks before an unsaved one is left. A phone may not ask at a reload.
 - Updates shows a lawyer their latest 100 events. They're also mailed when they're hired, taken off or paid, and when their hearing is canceled or its notes change. A mail that's still waiting is dropped if they've since been hired for that hearing or lost it, so their last one says how things stand. The coordinator who posted a hearing is mailed when its lawyer steps down or reports.

@@ -42,6 +42,7 @@ fieldset[name=code] { display: contents }
 
 .group ul { margin: 0.5rem 0 0; padding: 0; list-style: none }
 .group li { display: flex; align-items: center; justify-content: space-between; gap: 0.5rem; min-height: 2.25rem; margin: 0; border-top: 1px solid var(--border) }
+.moves ul { margin: 0.25rem 0 0 }
 .directory-search { width: min(24rem, 100%) }
 .company-option { display: flex; flex: 1; justify-content: space-between; gap: 1rem }
 .company-option small { color: var(--muted-foreground) }

@@ -4,17 +4,21 @@ import server/backend { Now, Tx, User }
 import server/private_rows { Private }
 import ./access { Lawyer }
 import ./endings
+import ./moves { ListedMove }
 import ./rows/conflict_list { ConflictList }
 import ./screening { declared_by }
 import ./state { State }
 
 // `added_since` has the names of the companies that have joined the directory since the list was
-// last confirmed, apart from those that it already blocks. `groups_in_hand` has the ids of the
-// groups in the lawyer's coming hearings, so that the page can warn before one is blocked.
+// last confirmed, apart from those that it already blocks. `moved_since` has every move since then,
+// and `move_count` counts the earlier ones too. `groups_in_hand` has the ids of the groups in the
+// lawyer's coming hearings, so that the page can warn before one is blocked.
 pub data OwnConflicts {
   company_ids: List<Text>,
   confirmed_at: Moment?,
   added_since: List<Text>,
+  moved_since: List<ListedMove>,
+  move_count: Int,
   groups_in_hand: List<Text>,
 }
 
@@ -23,8 +27,23 @@ export query mine(user: User, db: State, now: Now) -> OwnConflicts {
   claim succeeds == (user.role < 1)
   claim if succeeds { result.company_ids == declared_by(db, user.id).keys() }
 
+  // A lawyer who has confirmed their list is sent every move that they haven't checked.
+  claim if succeeds and moves_checked_by(db, user.id) is some(checked) {
+    every number: Int {
+      if number >= checked and db.moves.row(number) is not none {
+        any listed in result.moved_since { listed.number == number }
+      }
+    }
+  }
+
   lawyer = access.lawyer(user)
   describe(db, lawyer, access.own_conflicts(db, lawyer), now)
+}
+
+// This is none until the lawyer has confirmed their list.
+spec fn moves_checked_by(db: State, lawyer_id: Str) -> Int? {
+  list = try access.contents(try db.conflicts.row(lawyer_id))
+  if list.confirmed_at is none { none } else { some(list.moves_checked) }
 }
 
 fn describe(db: State, lawyer: Lawyer, list: ConflictList, now: Moment) -> OwnConflicts {
@@ -40,6 +59,12 @@ fn describe(db: State, lawyer: Lawyer, list: ConflictList, now: Moment) -> OwnCo
     company_ids: list.company_ids.keys(),
     confirmed_at: list.confirmed_at,
     added_since: added.map(company => company.name),
+    moved_since: if list.confirmed_at is none {
+      []
+    } else {
+      moves.listed_from(db, list.moves_checked)
+    },
+    move_count: db.moves.size(),
     groups_in_hand: coming.flat_map(((_, hearing)) => groups_of(db, hearing.parties)),
   }
 }
@@ -54,6 +79,10 @@ export mutation add(user: User, edit db: State, edit tx: Tx, company_id: Text) {
     every id: Text {
       declared_by(db, user.id).has(id) == (id == company_id or declared_by(old db, user.id).has(id))
     }
+  }
+
+  claim if succeeds {
+    moves_checked_by(db, user.id) == moves_checked_by(old db, user.id)
   }
 
   lawyer = access.lawyer(user)
@@ -75,28 +104,43 @@ export mutation remove(user: User, edit db: State, edit tx: Tx, company_id: Text
     }
   }
 
+  claim if succeeds {
+    moves_checked_by(db, user.id) == moves_checked_by(old db, user.id)
+  }
+
   lawyer = access.lawyer(user)
   var list = access.own_conflicts(db, lawyer)
   list.company_ids.swap_remove(company_id)
   save(edit db, edit tx, lawyer, list)
 }
 
-// No company leaves the directory, so its size tells whether the lawyer has been shown all of it.
-export mutation confirm(user: User, edit db: State, edit tx: Tx, directory_size: Seen<Int>) {
+// No company or move is ever removed, so these tell whether the lawyer has been shown them all.
+pub data DirectorySize { companies: Int, moves: Int }
+
+export mutation confirm(user: User, edit db: State, edit tx: Tx, seen: Seen<DirectorySize>) {
   claim if succeeds { declared_by(db, user.id) == declared_by(old db, user.id) }
 
+  // Only the moves that were on the lawyer's screen count as checked, and there are no others.
+  claim if succeeds {
+    moves_checked_by(db, user.id) == seen.value.moves and seen.value.moves == (old db).moves.size()
+  }
+
   lawyer = access.lawyer(user)
-  directory_size.check_unchanged(
-    db.companies.size(),
-    message: "The directory has just gained a company. Check it, and then confirm your list.",
+  seen.check_unchanged(
+    DirectorySize { companies: db.companies.size(), moves: db.moves.size() },
+    message: "The directory has just changed. Check it, and then confirm your list.",
   )
   var list = access.own_conflicts(db, lawyer)
   list.confirmed_at = tx.now
+  list.moves_checked = db.moves.size()
   save(edit db, edit tx, lawyer, list)
 }
 
 fn save(edit db: State, edit tx: Tx, lawyer: Lawyer, take list: ConflictList) {
   claim if succeeds { declared_by(db, lawyer.id) == (old list).company_ids }
+  claim if succeeds {
+    db.conflicts.row(lawyer.id) is some(saved) and identical(access.contents(saved), some(old list))
+  }
 
   db.conflicts.put(lawyer.id, Private(lawyer.id, list))
   endings.drop_conflicted(

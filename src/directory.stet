@@ -3,6 +3,7 @@ import calls { Edit }
 import unicode
 import server/backend { Staff, Tx, User }
 import ./endings
+import ./moves
 import ./rows/company { Company, Group, likeness, name_key }
 import ./state { State }
 
@@ -94,6 +95,7 @@ export mutation update_company(
 
   db.companies.put(id, Company { ..saved, name: details.name, group_id: details.group_id })
   if details.group_id != saved.group_id {
+    moves.record(edit db, id, saved, details.group_id, tx.now)
     endings.drop_conflicted(edit db, edit tx, db.hearings.all().keys())
   }
 
@@ -153,6 +155,6 @@ pub fn parties(db: State, company_ids: [Text]) -> List<Party> {
   })
 }
 
-fn group_name(db: State, group_id: Str) -> Text {
+pub fn group_name(db: State, group_id: Str) -> BusinessName {
   db.groups.get(group_id)?.name else panic("a group that has companies isn't removed")
 }

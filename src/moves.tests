@@ -1,7 +1,15 @@
+import calls { Edit }
+import tasks
 import test_tabs { BrowserTab, css }
-import server/scenarios { wait }
+import server/scenarios { TestClient, kill, move_clock, start, wait }
+import ./account { joined }
+import ./conflicts
+import ./directory { CompanyDetails }
 import ./main { play }
-import ./world { board_of, listing_at, move_company, open_with_lawyers, post }
+import ./world {
+  board_of, company_id, confirming, declare, listing_at, move_company, moving, open_with_lawyers,
+  post,
+}
 
 with scenarios
 
@@ -32,5 +40,96 @@ test "a move prompts each lawyer until they confirm on a screen that shows it" w
     expect tab.count(css(".alert")) == 0
     board.click("Check your conflicts")
     expect moves_on(board) == moved
+  })
+}
+
+fn group_id(firm: TestClient, name: Str) -> Text {
+  copy (firm.send(Server.directory.list()).first_where(it => it.name == name)
+    else panic("no such group")).id
+}
+
+test "a rename doesn't prompt, and neither it nor removing a group hides a move" with test_tabs {
+  play(() => {
+    (firm, ana, _) = open_with_lawyers()
+    (id, voa, sol) = (company_id(firm, "Voa Aérea"), group_id(firm, "Voa"), group_id(firm, "Sol"))
+    saved = CompanyDetails { name: "Voa Aérea", group_id: voa }
+    renamed = CompanyDetails { ..saved, name: "Voa Linhas" }
+    _ = firm.send(Server.directory.update_company(id, Edit.of(saved, renamed)))
+    _ = firm.send(Server.directory.rename_group(voa, Edit.of("Voa", "Grupo Voa")))
+    expect ana.open_tab("/conflicts").count(css(".alert")) == 0
+
+    sold = CompanyDetails { name: "Sol Linhas", group_id: sol }
+    _ = firm.send(Server.directory.update_company(id, Edit.of(renamed, sold)))
+    firm.send(Server.directory.remove_group(voa))
+    _ = firm.send(Server.directory.rename_group(sol, Edit.of("Sol", "Grupo Sol")))
+    wait(48h)
+    expect moves_on(ana.open_tab("/conflicts"))
+      == ["Sol Linhas (formerly Voa Linhas) went from Grupo Voa to Grupo Sol on Mar 1, 2027."]
+  })
+}
+
+test "a new lawyer is shown no earlier moves, but can't confirm past one on an old screen" {
+  play(() => {
+    ((firm, _, _), caio) = (open_with_lawyers(), joined("caio"))
+    press = confirming(caio)
+    move_company(firm, "Cartão Águia", "Sol")
+    expect caio.send(Server.conflicts.mine()).moved_since.is_empty()
+    expect caio.send(press) fails e and e.code == "changed_elsewhere"
+    caio.send(confirming(caio))
+    expect caio.send(Server.conflicts.mine()).moved_since.is_empty()
+  })
+}
+
+test "moves that race with a confirmation are all listed afterward" {
+  play(() => {
+    (firm, ana, _) = open_with_lawyers()
+    (press, sales) =
+      (confirming(ana), [moving(firm, "Cartão Águia", "Sol"), moving(firm, "Voa Aérea", "Sol")])
+    _ = simulate(only: [], () => tasks.map_index(3, i => {
+      if i == 2 { ana.post_call(press) } else { firm.post_call(sales[i]) }
+    }))
+
+    expect ana.send(Server.conflicts.mine()).moved_since.map(it => it.company).sorted()
+      == ["Cartão Águia", "Voa Aérea"]
+  })
+}
+
+type Step = move_card | edit_list | draw_screen | confirm | set_clock_back | crash
+type Steps = List<Step> where it.size <= 10
+
+test "a lawyer is shown just the moves that weren't on the screen that they last confirmed" (
+  steps: Steps,
+) {
+  set_time_limit(2m)
+  play(() => {
+    (firm, ana, _) = open_with_lawyers()
+    var press = confirming(ana), made = List<(Text, Text)>(), on_screen = 0, checked = 0
+    for step in steps {
+      match step {
+        :move_card => {
+          (from, to) = if made.size % 2 == 0 { ("Águia", "Sol") } else { ("Sol", "Águia") }
+          move_company(firm, "Cartão Águia", to)
+          made.push((from, to))
+        }
+        :edit_list => {
+          declare(ana, "Lojas Sol")
+          ana.send(Server.conflicts.remove(company_id(ana, "Banco Águia S.A.")))
+        }
+        :draw_screen => (press, on_screen) = (confirming(ana), made.size)
+        :confirm => {
+          is_saved = ana.post_call(press).status() == 200
+          expect is_saved == (on_screen == made.size)
+          if is_saved { checked = on_screen }
+        }
+        :set_clock_back => move_clock(-5m)
+        :crash => {
+          kill()
+          start([])
+        }
+      }
+
+      expect ana.send(Server.conflicts.mine()).moved_since.map(it => (it.from, it.to))
+        == made[checked..]
+    }
   })
 }

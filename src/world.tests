@@ -16,7 +16,7 @@ import ./quotes
 import ./rows/hearing { CaseNotes, Parties }
 import ./rows/profile { OabNumber }
 import ./directory { BusinessName, CompanyDetails }
-import ./conflicts
+import ./conflicts { DirectorySize }
 import ./rows/quote { Fee }
 
 // Signs the admin in, and lists two groups.
@@ -59,8 +59,10 @@ pub fn ready_lawyer(name: Str, oab_number: OabNumber) -> TestClient {
 
 // Confirms a lawyer's list, as their screen shows it now.
 pub fn confirming(lawyer: TestClient) -> ExportCall<()> {
-  shown = lawyer.send(Server.directory.list()).sum(group => Int(group.companies.size))
-  Server.conflicts.confirm(Seen.of(shown))
+  Server.conflicts.confirm(Seen.of(DirectorySize {
+    companies: lawyer.send(Server.directory.list()).sum(group => Int(group.companies.size)),
+    moves: lawyer.send(Server.conflicts.mine()).move_count,
+  }))
 }
 
 // An hour's hearing in Campinas, on a day in March 2027. A scene starts at 06:00 there on the 1st.

@@ -5,7 +5,7 @@ import time
 import widgets/tabs
 import ../../share/places { Uf }
 import ../../src/board { Opening }
-import ../../src/conflicts
+import ../../src/conflicts { OwnConflicts }
 import ../../src/profiles
 import ../../src/quotes
 import ./first_steps { ConflictsStep, DetailsStep }
@@ -29,15 +29,24 @@ view BoardScreen(edit scope: Scope = :home, edit search: Text = "") at "/board" 
         <h1>"Stand-ins wanted"</h1>
         <p>"Checked against your conflicts. Times are local to each court."</p>
       </hgroup>
-      if not @conflict_list.added_since.is_empty() {
-        <p class="alert warning">
-          <span>
-            "The directory has new companies. " <a href="/conflicts">"Check your conflicts"</a>
-          </span>
-        </p>
-      }
+      <DirectoryPrompt mine={@conflict_list}/>
       <Board openings={@openings} home={own.uf} scope={edit @scope} search={edit @search}/>
     }
+  }
+}
+
+view DirectoryPrompt(mine: OwnConflicts) {
+  live has_additions = not mine.added_since.is_empty()
+  live has_moves = not mine.moved_since.is_empty()
+
+  if @has_additions or @has_moves {
+    <p class="alert warning">
+      <span>
+        if @has_additions { "The directory has new companies. " }
+        if @has_moves { "A company has changed group. " }
+        <a href="/conflicts">"Check your conflicts"</a>
+      </span>
+    </p>
   }
 }
 

@@ -5,8 +5,9 @@ import locale
 import widgets/combobox { Combobox, Option }
 import widgets/dialog
 import widgets/toasts
-import ../../src/conflicts { OwnConflicts }
+import ../../src/conflicts { DirectorySize, OwnConflicts }
 import ../../src/directory { ListedCompany, ListedGroup }
+import ../../src/moves { ListedMove }
 import ./companies { CompanyOption }
 import ./layout { Shell }
 
@@ -113,16 +114,22 @@ view DeclaredCompany(company: ListedCompany) {
 }
 
 view Confirmation(mine: OwnConflicts, groups: [ListedGroup]) {
-  live decision = calls.deciding_on(groups.sum(group => Int(group.companies.size)))
+  live decision = calls.deciding_on(DirectorySize {
+    companies: groups.sum(group => Int(group.companies.size)),
+    moves: mine.move_count,
+  })
+
+  live has_news = not mine.added_since.is_empty() or not mine.moved_since.is_empty()
 
   if not mine.added_since.is_empty() {
     <p class="alert warning">
       "New in the directory since you last checked: {locale.list(mine.added_since)}."
     </p>
   }
+  if not mine.moved_since.is_empty() { <Moves moves={mine.moved_since}/> }
   <div class="row">
     <button
-      class.primary={mine.confirmed_at is none or not mine.added_since.is_empty()}
+      class.primary={mine.confirmed_at is none or @has_news}
       on.click={
         await Server.conflicts.confirm(@decision.seen)
         toasts.show("Your list is confirmed.", kind: :success)
@@ -134,5 +141,22 @@ view Confirmation(mine: OwnConflicts, groups: [ListedGroup]) {
     if mine.confirmed_at is some(confirmed) {
       <span class="muted">"Last confirmed on {locale.moment_date(confirmed)}"</span>
     }
+  </div>
+}
+
+view Moves(moves: [ListedMove]) {
+  <div class="alert warning moves">
+    <div>
+      "Changes of group since you last checked:"
+      <ul>
+        for move in moves {
+          <li>
+            <strong>{move.company}</strong>
+            if move.former_name is some(name) { " (formerly {name})" }
+            " went from {move.from} to {move.to} on {locale.moment_date(move.at)}."
+          </li>
+        }
+      </ul>
+    </div>
   </div>
 }

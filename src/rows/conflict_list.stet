@@ -2,7 +2,12 @@
 import server/store
 
 // `confirmed_at` is when they last said that the list is complete, which is none until they have.
-pub data ConflictList { company_ids: Set<Text> = Set(), confirmed_at: Moment? = none }
+// `moves_checked` is how many moves the directory had had by then.
+pub data ConflictList {
+  company_ids: Set<Text> = Set(),
+  confirmed_at: Moment? = none,
+  moves_checked: Int = 0,
+}
 
 pub ConflictList is store.Row {
   version = 2
