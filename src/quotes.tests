@@ -1,8 +1,15 @@
 import test_tabs { css }
-import server/scenarios { wait }
+import server/scenarios { checkpoint, wait }
 import ./account { joined }
+import ./conflicts
 import ./main { play }
-import ./world { declare, fees_quoted, listing_at, open_firm, post, quoting, ready_lawyer, relist }
+import ./world {
+  accepting, board_of, company_id, declare, fees_quoted, listing_at, move_company, open_firm,
+  open_with_lawyers, post, quoting, ready_lawyer, relist,
+}
+import ./dossier
+import ./updates
+import ./board
 
 with scenarios
 
@@ -33,6 +40,54 @@ test "moving a hearing ends its quotes, and refuses one for the old day" {
     relist(firm, id, listing_at(3, "09:00"))
     expect ana.send(for_old_day) fails e and e.code == "changed_elsewhere"
     expect fees_quoted(firm, id).is_empty() and fees_quoted(firm, other) == [300]
+  })
+}
+
+test "a quote that a move ended doesn't come back with the company, and its lawyer is told" {
+  play(() => {
+    (firm, ana, bia) = open_with_lawyers()
+    id = post(firm, listing_at(2, "09:00"), "Voa Aérea")
+    ana.send(quoting(firm, id, 200))
+    bia.send(quoting(firm, id, 300))
+    (from_old_screen, since) = (accepting(firm, id), checkpoint())
+    for group in ["Voa", "Águia"] { move_company(firm, "Banco Águia S.A.", group) }
+
+    expect fees_quoted(firm, id) == [300]
+    expect firm.send(from_old_screen) fails e and e.message == "That quote no longer stands."
+    expect firm.send(Server.dossier.get(id)).history.map(line => line.text)
+      == ["Admin posted the hearing."]
+    for lawyer in [copy ana, copy bia] {
+      expect lawyer.send(Server.conflicts.mine()).moved_since.map(it => it.to) == ["Voa", "Águia"]
+    }
+
+    expect ana.send(Server.updates.list()).map(it => (it.text, it.is_new))
+      == [("A change to the directory ended your quote.", true)]
+    expect bia.send(Server.updates.list()).is_empty()
+    wait(1m)
+    expect since.outgoing_calls("MAIL").is_empty()
+
+    expect board_of(ana) == [id]
+    ana.send(quoting(firm, id, 250))
+    expect fees_quoted(firm, id) == [250, 300]
+  })
+}
+
+test "listing a company and removing it again ends a quote, just as withdrawing does" {
+  play(() => {
+    (firm, _, bia) = open_with_lawyers()
+    id = post(firm, listing_at(2, "09:00"), "Lojas Sol")
+    unquoted = firm.send(Server.dossier.get(id))
+    bia.send(quoting(firm, id, 300))
+    if each(true, false) {
+      declare(bia, "Lojas Sol")
+      bia.send(Server.conflicts.remove(company_id(bia, "Lojas Sol")))
+    } else {
+      bia.send(Server.quotes.withdraw(id))
+    }
+
+    expect bia.send(Server.board.list()).map(it => (it.posting.id, it.quote)) == [(id, none)]
+    expect bia.send(Server.updates.list()).is_empty()
+    expect firm.send(Server.dossier.get(id)) == unquoted
   })
 }
 
