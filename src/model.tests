@@ -19,6 +19,7 @@ import ./world {
   board_of, company_id, listing_at, move_company, open_firm, posting, quoting, ready_lawyer,
   situation, usual_notes, usual_report,
 }
+import ./updates
 
 table Who | oab_number: Int | fee: Int {
   ana     | 1               | 200
@@ -69,6 +70,7 @@ data Model {
   matters: List<Matter>,
   declared: List<(Who, Business)> = [],
   in_aguia: List<Business> = [:bank, :card],  // The rest are in Grupo Voa.
+  ended_by_moves: List<Who> = [],             // one for each quote
   minute: Int = 0,
 }
 
@@ -143,7 +145,12 @@ fn Model.apply(edit self, step: Step) {
   }
 
   for case in Case.all {
-    matter = @matters[Int(case)]
+    matter = copy @matters[Int(case)]
+    for who in Who.all.filter(it => matter.quoted.has(it) and @is_barred(it, matter)) {
+      @matters[Int(case)].quoted.retain(other => other != who)
+      if step is :sell(_) { @ended_by_moves.push(who) }
+    }
+
     if matter.status is :hired(who) and @is_coming(matter) and @is_barred(who, matter) {
       @move_on(case, :open)
     }
@@ -228,6 +235,12 @@ fn Office.send(self, model: Model, step: Step) {
 }
 
 fn Office.expect_to_show(self, model: Model) {
+  for who in Who.all {
+    news = @lawyers[Int(who)].send(Server.updates.list())
+    expect news.count(it => it.text.contains("directory"))
+      == model.ended_by_moves.count(it => it == who)
+  }
+
   boards = @lawyers.map(lawyer => board_of(lawyer))
   for case in Case.all {
     (id, matter) = (@ids[Int(case)], model.matters[Int(case)])
@@ -235,7 +248,7 @@ fn Office.expect_to_show(self, model: Model) {
     expect file.phase == model.phase(matter) and file.terms.listing == listing_in(matter.slot)
     expect file.hired.map(it => (it.lawyer.name, it.fee))
       == matter.lawyer().map(who => (Text(who.name), who.fee))
-    standing = Who.all.filter(who => matter.quoted.has(who) and not model.is_barred(who, matter))
+    standing = Who.all.filter(who => matter.quoted.has(who))
     expect file.quotes.map(it => Int(it.fee)) == standing.map(who => who.fee)
 
     for who in Who.all {

@@ -4,7 +4,7 @@ import ./rows/company { Company }
 import ./rows/hearing { Hearing, Work }
 import ./schedule
 import ./screening
-import ./screening { has_conflict, is_free, is_hired_against_conflict, must_be_dropped }
+import ./screening { has_conflict, is_free, is_hired_against_conflict, is_quote_barred, must_be_dropped }
 import ./state { State }
 
 pub fn is_move_recorded(
@@ -66,6 +66,11 @@ pub fn may_keep_quotes(was: Hearing?, hearing: Hearing?) -> Bool {
       and later.stage is :open
       and later.listing == earlier.listing
       and later.parties == earlier.parties)
+}
+
+// An earlier release kept such quotes, hidden, so one can have had its conflict before the change.
+pub fn have_met_no_conflict(before: State, after: State, quote_keys: [(Text, Text)]) -> Bool {
+  quote_keys.all(key => not is_quote_barred(before, key) and not is_quote_barred(after, key))
 }
 
 pub fn is_hired_without_conflict(before: State, was: Hearing?, hearing: Hearing?) -> Bool {

@@ -167,6 +167,19 @@ pub State is saved_state.Stored {
       tx.keeps_rule("filling, changing or canceling a hearing ends its quotes", quotes_end)
     proved require kept_quotes_end
 
+    // One that came back would show the firm that it hadn't been withdrawn.
+    barred_quotes_end = conflicts.all_changes(before.conflicts, (id, _, _) => {
+      rules.have_met_no_conflict(before, after, quotes.all_with_key(it => it.lawyer, id).keys())
+    })
+      and companies.all_changes(before.companies, (_, was, company) => {
+        was is none
+          or was?.group_id == company?.group_id
+          or rules.have_met_no_conflict(before, after, quotes.all().keys())
+      })
+
+    kept_barred = tx.keeps_rule("a quote that meets a conflict ends for good", barred_quotes_end)
+    proved require kept_barred
+
     as_quoted = hearings.all_changes(before.hearings, (id, was, hearing) => {
       rules.is_hired_as_quoted(before, id, was, hearing, tx.now)
     })

@@ -177,7 +177,7 @@ test "a lawyer keeps the registration that they're hired under" {
 
 test "only a lawyer changes their conflict list" {
   rule = "only a lawyer changes their conflict list"
-  expect broken_by("ana", db => declare(edit db, "ana", "bank")) == ""
+  expect broken_by("ana", db => declare(edit db, "ana", "airline")) == ""
   expect broken_by(each("bia", "firm"), db => declare(edit db, "ana", "bank")) == rule
   expect broken_by("ana", db => db.conflicts.put("ana", Private("bia", ConflictList {}))) == rule
 }
@@ -225,6 +225,21 @@ test "filling, changing or canceling a hearing ends its quotes" {
     == "filling, changing or canceling a hearing ends its quotes"
   expect broken_by("firm", db => {
     db.hearings.put("morning", changed)
+    db.quotes.remove(("morning", "ana"))
+  }) == ""
+}
+
+test "a quote that meets a conflict ends for good" {
+  rule = "a quote that meets a conflict ends for good"
+
+  // With the card on her list, Ana's quote is one that an earlier release had hidden.
+  (listed, next, group_id) = each(("airline", "card", "finance"), ("card", "airline", "travel"))
+  var before = sample()
+  declare(edit before, "ana", listed)
+  expect broken_by("ana", before, db => declare(edit db, "ana", next)) == rule
+  expect broken_by("firm", before, db => move_company(edit db, listed, group_id)) == rule
+  expect broken_by("firm", before, db => {
+    move_company(edit db, listed, group_id)
     db.quotes.remove(("morning", "ana"))
   }) == ""
 }
