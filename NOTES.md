@@ -4,7 +4,6 @@
 - **What if a conflict appears after hiring?** The spec only checks at acceptance. Here the lawyer loses the case notes at once, and is taken off the hearing if it hasn't begun. If it has, they can still report on it and be paid.
 - **Should a lawyer with a conflict hear that the notes were edited?** If their hearing has begun, they're still its lawyer, and get the usual update and mail, which say nothing of what changed. The firm runs the mail relay, so holding that mail back would show it the conflict. Telling nobody once a hearing has begun would hide both.
 - **How secret can a hearing's companies be?** A lawyer who adds a company to their list can watch which hearings leave the board, and so work out their group. That follows from leaving hearings out, and nothing limits how often a list changes.
-- **How secret can a conflict list be?** The firm is never shown one, but it can find one out. While a lawyer has a quote in, a coordinator can move any company into that hearing's group and back: the quote vanishes just if that company is listed, and nobody is told. A conflict also drops all of a group's hearings at the same instant, which stepping down doesn't. And the server's log shows who added a conflict, and whoever reads the mail relay can reset a lawyer's password. Ending a hidden quote for good, and recording moves, would make the first of these visible.
 - **Who frees an OAB number that someone else has taken?** Nobody can. Anyone may join with any number, and its real holder is then refused and told to tell the firm, which can't see who has it. Disabling that account doesn't free it. Doing so would mean letting the firm change a lawyer's details.
 - **Are "Águia S.A." and "Águia S/A" one company?** Here they're two, and can be in different groups. Asking for each company's CNPJ would settle it.
 - **Does travel count as overlap?** Here it doesn't: one hearing may begin as another ends, even in another town. The coordinator is shown the lawyer's other hearings that day before accepting.
@@ -37,6 +36,7 @@ The rules:
 12. A company never leaves the directory, so no conflict is lost with it. Hearings and conflict lists name only companies that are in it.
 13. Filling, changing or canceling a hearing ends its quotes.
 14. No company changes group without every lawyer who had confirmed their list being shown it.
+15. A quote that meets a conflict ends for good, whether the list or the directory changed. To the firm it looks like a withdrawal.
 
 ## Other rules that a user would notice
 - A hearing's subject is its kind and a topic from a fixed list. The court's name is part of the case notes.
@@ -44,7 +44,7 @@ The rules:
 - A hearing involves 1 to 20 companies, on either side, and a conflict with any of them blocks it.
 - Fees are whole reais, from 1 to 50,000. The firm pays by Pix, outside the app.
 - A lawyer may quote for hearings that overlap each other, but not for one that overlaps a hearing that they're hired for.
-- A quote that a conflict hides comes back if the conflict goes.
+- If a move ends a quote, its lawyer's Updates says that a change to the directory did, naming no company. No mail is sent. They can quote afresh if the conflict goes.
 - To change a hearing that has a lawyer, the firm releases them first. A lawyer can step down until it begins. Either way it goes back on the board, and no fee is owed. Nor is one owed for a canceled hearing.
 - A lawyer can report once the hearing has begun. That ends their engagement and closes the notes, but the hearing's time stays taken.
 - A lawyer who is disabled, or joins the firm, loses their quotes and their coming hearings.

@@ -193,8 +193,8 @@ pub fn file_for_firm(db: State, _staff: Staff, id: Str) -> CaseFile {
   stored.read(private_rows.read_as(id)) else panic("a file is saved under its hearing's id")
 }
 
-// The quotes for a hearing, with their lawyers' ids. One from a lawyer who now has a conflict is
-// left out, so that the firm can't tell it from one that was withdrawn.
+// The quotes for a hearing, with their lawyers' ids. One that an earlier release kept despite a
+// conflict is left out, so that the firm can't tell it from one that was withdrawn.
 pub fn standing_quotes(db: State, staff: Staff, hearing_id: Str) -> List<(Text, Quote)> {
   claim succeeds == (db.hearings.row(hearing_id) is not none)
   claim if succeeds and db.hearings.row(hearing_id) is some(saved) {

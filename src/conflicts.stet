@@ -5,6 +5,7 @@ import server/private_rows { Private }
 import ./access { Lawyer }
 import ./endings
 import ./moves { ListedMove }
+import ./quotes
 import ./rows/conflict_list { ConflictList }
 import ./screening { declared_by }
 import ./state { State }
@@ -142,7 +143,10 @@ fn save(edit db: State, edit tx: Tx, lawyer: Lawyer, take list: ConflictList) {
     db.conflicts.row(lawyer.id) is some(saved) and identical(access.contents(saved), some(old list))
   }
 
+  own_quotes = db.quotes.all_with_key(it => it.lawyer, lawyer.id).keys()
+  quotes.end_barred(edit db, own_quotes)
   db.conflicts.put(lawyer.id, Private(lawyer.id, list))
+  quotes.end_barred(edit db, own_quotes)
   endings.drop_conflicted(
     edit db,
     edit tx,

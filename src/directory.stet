@@ -4,6 +4,7 @@ import unicode
 import server/backend { Staff, Tx, User }
 import ./endings
 import ./moves
+import ./quotes
 import ./rows/company { Company, Group, likeness, name_key }
 import ./state { State }
 
@@ -93,10 +94,14 @@ export mutation update_company(
     fail calls.invalid(reason, field: "name")
   }
 
+  is_move = details.group_id != saved.group_id
+  if is_move { quotes.end_barred(edit db, db.quotes.all().keys()) }
   db.companies.put(id, Company { ..saved, name: details.name, group_id: details.group_id })
-  if details.group_id != saved.group_id {
+  if is_move {
     moves.record(edit db, id, saved, details.group_id, tx.now)
     endings.drop_conflicted(edit db, edit tx, db.hearings.all().keys())
+    ended = quotes.end_barred(edit db, db.quotes.all().keys())
+    quotes.tell_of_move(edit db, edit tx, ended)
   }
 
   details

@@ -46,11 +46,13 @@ export mutation step_down(user: User, edit db: State, edit tx: Tx, seen: Seen<As
 // Takes the lawyer off each of these hearings that's still to come, if they now have a conflict.
 pub fn drop_conflicted(edit db: State, edit tx: Tx, ids: [Text]) {
   claim identical(db.conflicts, old db.conflicts) and identical(db.companies, old db.companies)
+  claim identical(db.quotes, old db.quotes)
   claim if succeeds { are_dropped(old db, db, ids, tx.now) }
 
   for done, id in ids {
     invariant identical(db.conflicts, old db.conflicts)
       and identical(db.companies, old db.companies)
+      and identical(db.quotes, old db.quotes)
       and tx.now == old tx.now
     invariant are_dropped(old db, db, ids[..done], tx.now)
 

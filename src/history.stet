@@ -56,6 +56,6 @@ fn told_to_firm(db: State, event: Event) -> Text? {
     :canceled => "{actor} canceled the hearing."
     :reported => "{lawyer} sent their report."
     :paid => "{actor} marked the fee as paid."
-    :passed_over => none
+    :passed_over | :ended_by_move => none
   }
 }

@@ -54,12 +54,44 @@ fn check_not_accepted(db: State, lawyer: Lawyer, hearing_id: Str) {
   }
 }
 
-// Ends a hearing's quotes, when it's filled, changed or canceled. A lawyer who has since listed a
-// conflict isn't told, as the hearing is hidden from them.
+// Ends a hearing's quotes, when it's filled, changed or canceled. A lawyer who has a conflict,
+// and whose quote an earlier release kept, isn't told, as the hearing is hidden from them.
 pub fn close_all(edit db: State, edit tx: Tx, id: Str, hearing: Hearing) {
   for (key, _) in db.quotes.remove_range(:under(id)) {
     if not screening.has_conflict(db, key.1, hearing.parties) {
       history.record_for(edit db, edit tx, id, hearing, :passed_over, key.1)
     }
+  }
+}
+
+// Ends each of these quotes whose lawyer has a conflict, and returns their keys. Call it before a
+// list or a group changes as well as after, since an earlier release only hid such quotes.
+pub fn end_barred(edit db: State, keys: [(Text, Text)]) -> ignorable List<(Text, Text)> {
+  claim identical(db, State { ..old db, quotes: db.quotes })
+
+  // No other quote is lost.
+  claim every key: (Text, Text) {
+    if keys.has(key) and screening.is_quote_barred(old db, key) {
+      db.quotes.row(key) is none
+    } else {
+      db.quotes.row(key) == (old db).quotes.row(key)
+    }
+  }
+
+  barred = keys.filter(key => screening.is_quote_barred(db, key))
+  for key in barred { db.quotes.remove(key) }
+  barred
+}
+
+// A move is the firm's doing, so each lawyer whose quote it ends is told.
+pub fn tell_of_move(edit db: State, edit tx: Tx, ended: [(Text, Text)]) {
+  claim identical(db, State { ..old db, events: db.events })
+  claim every id: Text {
+    if (old db).events.row(id) is some(event) { db.events.row(id) == event }
+  }
+
+  for (id, lawyer_id) in ended {
+    hearing = db.hearings.get(id) else panic("a barred quote has a hearing")
+    history.record_for(edit db, edit tx, id, hearing, :ended_by_move, lawyer_id)
   }
 }

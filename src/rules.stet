@@ -73,6 +73,16 @@ pub fn have_met_no_conflict(before: State, after: State, quote_keys: [(Text, Tex
   quote_keys.all(key => not is_quote_barred(before, key) and not is_quote_barred(after, key))
 }
 
+pub fn no_quote_has_met_a_conflict(before: State, after: State) -> Bool {
+  claim result == (every key: (Text, Text) {
+    if after.quotes.row(key) is not none {
+      not is_quote_barred(before, key) and not is_quote_barred(after, key)
+    }
+  })
+
+  have_met_no_conflict(before, after, after.quotes.all().keys())
+}
+
 pub fn is_hired_without_conflict(before: State, was: Hearing?, hearing: Hearing?) -> Bool {
   hired = hearing else return true
   engagement = hired.engagement() else return true

@@ -49,8 +49,9 @@ pub spec fn is_hired_against_conflict(db: State, hearing: Hearing?, now: Moment)
 // `key` is a quote's, so it has a hearing's id and a lawyer's.
 pub fn is_quote_barred(db: State, key: (Text, Text)) -> Bool {
   // A rule and the code both rest on this, so only this claim would notice a slip in it.
-  claim result == (db.hearings.row(key.0) is some(saved)
-    and shares_a_group(db.companies, declared_by(db, key.1), saved.parties))
+  claim result
+    == (db.hearings.row(key.0) is some(saved)
+      and shares_a_group(db.companies, declared_by(db, key.1), saved.parties))
 
   db.hearings.get(key.0) is some(hearing) and has_conflict(db, key.1, hearing.parties)
 }

@@ -174,7 +174,7 @@ pub State is saved_state.Stored {
       and companies.all_changes(before.companies, (_, was, company) => {
         was is none
           or was?.group_id == company?.group_id
-          or rules.have_met_no_conflict(before, after, quotes.all().keys())
+          or rules.no_quote_has_met_a_conflict(before, after)
       })
 
     kept_barred = tx.keeps_rule("a quote that meets a conflict ends for good", barred_quotes_end)

@@ -78,6 +78,13 @@ fn with_ana_hired() -> State {
   db
 }
 
+// An earlier release kept a quote when its lawyer listed a conflict.
+pub fn with_hidden_quote() -> State {
+  var db = sample()
+  declare(edit db, "ana", "card")
+  db
+}
+
 // Returns the name of the rule that this edit breaks, or "" if it's allowed. The user "firm" is a
 // coordinator, and any other is a lawyer.
 fn broken_by(

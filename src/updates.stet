@@ -18,6 +18,7 @@ pub data Update {
 table told_to_lawyer(what: Happening) -> Str {
   :hired              => "Your quote was accepted."
   :passed_over        => "Your quote was closed without being accepted."
+  :ended_by_move      => "A change to the directory ended your quote."
   :notes_edited       => "The case notes were updated."
   :released           => "The firm released you from this hearing."
   :stepped_down       => "You stepped down."

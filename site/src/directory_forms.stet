@@ -79,7 +79,7 @@ pub view CompanyDialog(company: ListedCompany, group_id: Str, groups: [ListedGro
       </label>
       if @draft.group_id.text() != group_id {
         <p class="alert warning">
-          "Conflicts follow the new group at once. A lawyer whom that rules out is taken off their coming hearings for it. Every lawyer is shown the move, even if it's undone."
+          "Conflicts follow the new group at once. A lawyer whom that rules out loses their quotes and coming hearings for it. Every lawyer is shown the move, even if it's undone."
         </p>
       }
       <FormButtons label="Save" on.cancel={on.close()}/>

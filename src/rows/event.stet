@@ -15,6 +15,7 @@ pub type Happening =
   | canceled
   | reported
   | paid
+  | ended_by_move  // A move gave the lawyer a conflict, and ended their quote. The firm isn't told.
 
 // `listing` is as it was then, so a lawyer learns nothing of later changes. `lawyer_id` is whom it
 // concerns, and `actor_id` is who did it.
