@@ -108,3 +108,48 @@ test "a lawyer reports, the firm pays, and the lawyer's totals follow" with test
     expect tab.texts(css(".agenda .badge")) == ["Report due", "Lawyer hired", "Fee owed", "Paid"]
   })
 }
+
+test "a hearing that wasn't held is owed for, and one that its lawyer missed isn't" with test_tabs {
+  play(() => {
+    (firm, ana, bia) = (open_firm(), ready_lawyer("ana", 1), ready_lawyer("bia", 2))
+    (missed, not_held) = (post(firm, listing_at(1, "07:00")), post(firm, listing_at(1, "07:30")))
+    hire(firm, ana, missed, 200)
+    hire(firm, bia, not_held, 300)
+    wait(2h)
+
+    (tab, bias) = (ana.open_tab("/cases/{missed}"), bia.open_tab("/cases/{not_held}"))
+    expect tab.texts(css("option"))[4..]
+      == ["The other side didn't come", "Not held", "I couldn't attend"]
+    tab.type("Outcome", "I couldn't attend")
+    bias.type("Outcome", "Not held")
+    expect tab.texts(css("form .alert")) == ["No fee is owed for a hearing that you didn't attend."]
+    expect not tab.has_text(css("form"), "falls due") and bias.has_text(css("form"), "falls due")
+    for (form, summary) in [(copy tab, "My car broke down."), (bias, "The court was shut.")] {
+      form.type("What happened", summary)
+      form.click("Send report")
+    }
+
+    office = firm.open_tab("/hearings/{missed}")
+    for screen in [copy tab, copy office] {
+      expect screen.texts(css("hgroup .badge")) == ["Not attended"]
+      expect screen.texts(css(".report dd"))
+        == ["I couldn't attend", "My car broke down.", "None is owed"]
+    }
+
+    expect tab.is_visible("The case notes closed when you sent your report.")
+    expect not office.is_visible("Mark as paid") and not office.is_visible("Release lawyer")
+    expect ana.send(Server.settling.report(missed, usual_report)) fails e and e.kind is :invalid
+    expect firm.send(Server.settling.record_payment(situation(firm, missed))) fails e
+      and e.message == "Nothing is owed, since the lawyer didn't attend."
+
+    tab.click("My hearings")
+    expect tab.texts(css(".stats dd")) == ["R$ 0", "R$ 0", "R$ 0"]
+    expect tab.texts(css(".agenda :is(.badge, .fee)")) == ["Not attended", "No fee"]
+    office.visit("/hearings?shelf=everything")
+    expect office.texts(css(".stats dd")) == ["0", "0", "0", "R$ 300"]
+    expect office.texts(css("td .badge, tbody td:last-child"))
+      == ["Fee owed", "R$ 300", "Not attended", "No fee"]
+    office.click("To pay")
+    expect office.texts(css("tbody td:last-child")) == ["R$ 300"]
+  })
+}
