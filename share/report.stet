@@ -1,11 +1,14 @@
 // What a lawyer tells the firm after a hearing.
 
+// `not_held` is only in reports that an earlier release saved, whose fees are owed.
 pub table Outcome | title: Str {
   settled         | "Settled"
   unsettled       | "No agreement"
   adjourned       | "Adjourned"
   absent          | "The other side didn't come"
   not_held        | "Not held, or I couldn't attend"
+  called_off      | "Not held"
+  not_attended    | "I couldn't attend"
 }
 
 pub type Summary = Text

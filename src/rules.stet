@@ -154,6 +154,16 @@ pub fn keeps_debt(was: Hearing?, hearing: Hearing?) -> Bool {
   work == owed or (owed.paid_at is none and work == Work { ..owed, paid_at: work.paid_at })
 }
 
+// A new report has to say whether its lawyer attended, which `not_held` leaves open.
+pub fn pays_no_absentee(was: Hearing?, hearing: Hearing?) -> Bool {
+  some(:done(work)) = hearing?.stage else return true
+  match work.report.outcome {
+    :not_attended => work.paid_at is none
+    :not_held => was?.stage is some(:done(_))
+    else => true
+  }
+}
+
 pub fn is_booked_once(after: State, id: Str, was: Hearing?, hearing: Hearing?) -> Bool {
   hired = hearing else return true
   engagement = hired.engagement() else return true

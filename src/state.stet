@@ -235,6 +235,13 @@ pub State is saved_state.Stored {
     kept_debts = tx.keeps_rule("a fee stays owed until it's paid, once", debts_stand)
     proved require kept_debts
 
+    no_show_unpaid = hearings.all_changes(before.hearings, (_, was, hearing) => {
+      rules.pays_no_absentee(was, hearing)
+    })
+
+    kept_unpaid = tx.keeps_rule("a lawyer who didn't attend is never owed or paid", no_show_unpaid)
+    proved require kept_unpaid
+
     kept_history =
       tx.keeps_rule("history is never rewritten", events.all_old_rows(before.events, _ => false))
     proved require kept_history

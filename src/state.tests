@@ -1,6 +1,7 @@
 // These tests break each rule on purpose. The mutations never do, so nothing else would notice if
 // a rule were weakened or removed.
 import ../share/listing { Listing }
+import ../share/report { Outcome, Report }
 import ./profiles { in_campinas }
 import ./rows/hearing { Engagement, Stage, Work }
 import ./rows/move { MovedGroup }
@@ -365,6 +366,20 @@ test "a lawyer reports only once their hearing has begun, and can't say that the
   expect broken_by("ana", hired, start - 1s, db => set_stage(edit db, "morning", :done(anas_work)))
     == rule
   expect broken_by("ana", hired, start, db => set_stage(edit db, "morning", :done(paid))) == rule
+}
+
+test "a lawyer who didn't attend is never owed or paid" {
+  (rule, outcome) = ("a lawyer who didn't attend is never owed or paid", each(Outcome.all))
+  work = Work { ..anas_work, report: Report { ..usual_report, outcome } }
+  var db = with_ana_hired()
+  start = hearing_at("09:00").span.starts
+  expect broken_by("ana", db, start, it => set_stage(edit it, "morning", :done(work)))
+    == if outcome is :not_held { rule } else { "" }
+
+  set_stage(edit db, "morning", :done(work))
+  paid = Work { ..work, paid_at: start }
+  expect broken_by("firm", db, start, it => set_stage(edit it, "morning", :done(paid)))
+    == if outcome is :not_attended { rule } else { "" }
 }
 
 test "only its lawyer reports on a hearing" {

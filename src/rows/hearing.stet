@@ -48,6 +48,10 @@ pub fn Hearing.engagement(self) -> Engagement? {
 pub fn Hearing.has_begun(self, now: Moment) -> Bool { now >= @span.starts }
 
 pub fn Hearing.phase(self, now: Moment) -> Phase {
+  // Both sides' totals of what's owed go by this.
+  claim (result is :to_pay)
+    == (@stage is :done(done) and done.paid_at is none and done.report.outcome is not :not_attended)
+
   match @stage {
     :open => if @has_begun(now) { :missed } else { :wanted }
     :hired(_) => if @has_begun(now) { :report_due } else { :covered }
