@@ -9,7 +9,6 @@
 - **Does travel count as overlap?** Here it doesn't: one hearing may begin as another ends, even in another town. The coordinator is shown the lawyer's other hearings that day before accepting.
 - **What if Brazil brings back summer time?** A hearing's real time is worked out when it's posted or changed. Those that are already posted would keep the old one, and could be an hour out when overlaps are judged.
 - **Who checks that a lawyer is one?** Anyone may join and quote. The coordinator sees the OAB number that they gave, and has to check it before accepting. Someone who is registered in two states can have two accounts, and be hired on both at once.
-- **Can the firm dispute a report?** Here it can't. A report makes the fee owed, even one that says that the hearing wasn't held. Until the report is in, the firm can release a lawyer who didn't turn up, or one who did, and then owes nothing.
 - **What if no report comes?** The lawyer keeps the case notes until the firm releases them, and no fee can be recorded. One who has been disabled, or has joined the firm, can't report until that's undone.
 - **Who hears that a lawyer stepped down, if the coordinator who posted the hearing has left?** Nobody is mailed. It only shows in the firm's list, as needing a lawyer.
 - **Should the screens be in Portuguese?** They're in English, as the spec is.
@@ -37,6 +36,7 @@ The rules:
 13. Filling, changing or canceling a hearing ends its quotes.
 14. No company changes group without every lawyer who had confirmed their list being shown it.
 15. A quote that meets a conflict ends for good, whether the list or the directory changed. To the firm it looks like a withdrawal.
+16. Nothing is owed for a hearing that its lawyer reports not attending.
 
 ## Other rules that a user would notice
 - A hearing's subject is its kind and a topic from a fixed list. The court's name is part of the case notes.
@@ -47,6 +47,9 @@ The rules:
 - If a move ends a quote, its lawyer's Updates says that a change to the directory did, naming no company. No mail is sent. They can quote afresh if the conflict goes.
 - To change a hearing that has a lawyer, the firm releases them first. A lawyer can step down until it begins. Either way it goes back on the board, and no fee is owed. Nor is one owed for a canceled hearing.
 - A lawyer can report once the hearing has begun. That ends their engagement and closes the notes, but the hearing's time stays taken.
+- A report is final, and the firm can't dispute it. It makes the fee owed, even for "Not held", unless it's "I couldn't attend", as the form says. Both sides then see the hearing as "Not attended". It can't be marked paid, and is in no total of fees.
+- A report that was saved as "Not held, or I couldn't attend" keeps that wording and its fee. No new one can say that.
+- Until the report is in, the firm can release a lawyer who didn't turn up, or one who did, and then owes nothing.
 - A lawyer who is disabled, or joins the firm, loses their quotes and their coming hearings.
 - An OAB registration can be on one account only. A lawyer can't change its state or number while they have a hearing that isn't over.
 - Names in the directory are unique, whatever their case, accents, spacing and invisible characters. Only an empty group can be removed.

@@ -6,5 +6,6 @@ pub table Phase | title: Str         | tone: Literal {
   report_due    | "Report due"       | "warning"
   to_pay        | "Fee owed"         | "hue-1"
   paid          | "Paid"             | ""
+  not_attended  | "Not attended"     | "danger"
   canceled      | "Canceled"         | ""
 }

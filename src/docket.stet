@@ -127,7 +127,7 @@ export query figures(staff: Staff, db: State, now: Now) -> Figures {
       :missed => sums.missed += 1
       :report_due => sums.reports_due += 1
       :to_pay => sums.owed += hearing.engagement()?.fee else panic("work has a fee")
-      :covered | :paid | :canceled => {}
+      :covered | :paid | :not_attended | :canceled => {}
     }
   }
 

@@ -4,6 +4,7 @@ import calls { Edit, ExportCall, Seen }
 import server/scenarios { TestClient, kill, start, wait }
 import ../share/listing { Listing }
 import ../share/phase { Phase }
+import ../share/report { Report }
 import ./cases { Assignment }
 import ./conflicts
 import ./dossier
@@ -20,6 +21,7 @@ import ./world {
   situation, usual_notes, usual_report,
 }
 import ./updates
+import ./docket
 
 table Who | oab_number: Int | fee: Int {
   ana     | 1               | 200
@@ -52,6 +54,7 @@ type Step =
   | accept(Who, Case)
   | step_down(Who, Case)
   | report(Who, Case)
+  | report_absence(Who, Case)
   | release(Case)
   | cancel(Case)
   | pay(Case)
@@ -62,7 +65,7 @@ type Story = List<Step> where it.size <= 24
 
 // ## The model
 
-type Status = open | hired(Who) | reported(Who) | paid(Who) | canceled
+type Status = open | hired(Who) | reported(Who) | paid(Who) | absent(Who) | canceled
 
 data Matter { slot: Slot, party: Business, status: Status = :open, quoted: List<Who> = [] }
 
@@ -76,7 +79,7 @@ data Model {
 
 fn Matter.lawyer(self) -> Who? {
   match @status {
-    :hired(who) | :reported(who) | :paid(who) => who
+    :hired(who) | :reported(who) | :paid(who) | :absent(who) => who
     :open | :canceled => none
   }
 }
@@ -111,7 +114,7 @@ fn Model.allows(self, step: Step) -> Bool {
       @matters[Int(case)].quoted.has(who) and @may_take(who, @matters[Int(case)])
     :step_down(who, case) =>
       @matters[Int(case)].status == :hired(who) and @is_coming(@matters[Int(case)])
-    :report(who, case) =>
+    :report(who, case) | :report_absence(who, case) =>
       @matters[Int(case)].status == :hired(who) and not @is_coming(@matters[Int(case)])
     :release(case) => @matters[Int(case)].status is :hired(_)
     :cancel(case) => @matters[Int(case)].status is :open | :hired(_)
@@ -138,6 +141,7 @@ fn Model.apply(edit self, step: Step) {
     :accept(who, case) => @move_on(case, :hired(who))
     :step_down(_, case) | :release(case) => @move_on(case, :open)
     :report(who, case) => @move_on(case, :reported(who))
+    :report_absence(who, case) => @move_on(case, :absent(who))
     :cancel(case) => @move_on(case, :canceled)
     :pay(case) => if @matters[Int(case)].status is :reported(who) { @move_on(case, :paid(who)) }
     :wait_half_an_hour => @minute += 30
@@ -168,6 +172,7 @@ fn Model.phase(self, matter: Matter) -> Phase {
     :hired(_) => if @is_coming(matter) { :covered } else { :report_due }
     :reported(_) => :to_pay
     :paid(_) => :paid
+    :absent(_) => :not_attended
     :canceled => :canceled
   }
 }
@@ -223,6 +228,9 @@ fn Office.send(self, model: Model, step: Step) {
     })))
     :report(who, case) =>
       @lawyers[Int(who)].send(Server.settling.report(@ids[Int(case)], usual_report))
+    :report_absence(who, case) => @lawyers[Int(who)].send(
+      Server.settling.report(@ids[Int(case)], Report { ..usual_report, outcome: :not_attended })
+    )
     :release(case) => @firm.send(Server.endings.release(situation(@firm, @ids[Int(case)])))
     :cancel(case) => @firm.send(Server.endings.cancel(situation(@firm, @ids[Int(case)])))
     :pay(case) => @firm.send(Server.settling.record_payment(situation(@firm, @ids[Int(case)])))
@@ -235,6 +243,8 @@ fn Office.send(self, model: Model, step: Step) {
 }
 
 fn Office.expect_to_show(self, model: Model) {
+  owed = model.matters.sum(it => if it.status is :reported(who) { who.fee } else { 0 })
+  expect @firm.send(Server.docket.figures()).owed == owed
   for who in Who.all {
     news = @lawyers[Int(who)].send(Server.updates.list())
     expect news.count(it => it.text.contains("directory"))
@@ -321,5 +331,22 @@ test "they agree on a story that ends with a fee paid despite a late conflict" w
     :cancel(:first),
     :pay(:first),
     :pay(:first),
+  ]))
+}
+
+test "they agree on a story in which one lawyer doesn't attend" with scenarios {
+  play(() => play_story([
+    :accept(:bia, :second),
+    :report_absence(:ana, :first),
+    :wait_half_an_hour,
+    :report_absence(:ana, :first),
+    :report(:ana, :first),
+    :release(:first),
+    :cancel(:first),
+    :pay(:first),
+    :wait_half_an_hour,
+    :report(:bia, :second),
+    :report_absence(:bia, :second),
+    :crash,
   ]))
 }

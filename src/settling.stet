@@ -9,12 +9,18 @@ import ./history
 import ./rows/hearing { Hearing, Work }
 import ./state { State }
 
-// This ends the engagement, so the case notes close and the fee is owed.
+// This ends the engagement, so the case notes close. The fee is owed, unless they didn't attend.
 export mutation report(user: User, edit db: State, edit tx: Tx, id: Text, report: Report) {
   saved = cases.find(db, access.lawyer(user), id)
   :hired(engagement) =
     saved.stage else fail calls.invalid("You've already reported on this hearing.")
   if not saved.has_begun(tx.now) { fail calls.invalid("This hearing hasn't begun yet.") }
+  if report.outcome is :not_held {
+    fail calls.invalid(
+      "Reload the page, and choose between \"Not held\" and \"I couldn't attend\"."
+    )
+  }
+
   db.hearings.put(id, Hearing { ..saved, stage: :done(Work { engagement, report }) })
   history.record(edit db, edit tx, id, saved, :reported)
 }
@@ -25,6 +31,10 @@ export mutation record_payment(staff: Staff, edit db: State, edit tx: Tx, seen: 
   saved = access.hearing(db, staff, id)
   :done(work) =
     saved.stage else fail calls.invalid("Nothing is owed until the lawyer has reported.")
+  if work.report.outcome is :not_attended {
+    fail calls.invalid("Nothing is owed, since the lawyer didn't attend.")
+  }
+
   if work.paid_at is not none {
     fail calls.invalid("That fee has already been marked as paid.")
   }

@@ -1,6 +1,7 @@
 import tasks
 import test_tabs { css }
 import server/scenarios { wait }
+import ../share/report { Report }
 import ./main { play }
 import ./people { invited }
 import ./world { hire, listing_at, open_firm, post, ready_lawyer, situation, usual_report }
@@ -77,6 +78,19 @@ test "an early report doesn't free the rest of the hearing's time" {
     ana.send(Server.settling.report(id, usual_report))
     expect hire(firm, ana, post(firm, listing_at(1, "07:30"))) fails e
       and e.message == "You're hired for another hearing at that time."
+  })
+}
+
+test "a page from an earlier release can't send the outcome that stood for both" {
+  play(() => {
+    (firm, ana) = (open_firm(), ready_lawyer("ana", 1))
+    id = post(firm, listing_at(1, "06:10"))
+    hire(firm, ana, id)
+    wait(10m)
+    expect ana.send(Server.settling.report(id, Report {
+      ..usual_report,
+      outcome: :not_held,
+    })) fails e and e.message.starts_with("Reload the page")
   })
 }
 

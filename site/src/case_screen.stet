@@ -50,19 +50,25 @@ view EngagementCard(case: Case) {
 }
 
 view ReportForm(id: Str) {
+  var is_absence = false
+
   <form id="report" data-never-store="" on.submit={await Server.settling.report(id, form)}>
     <div>
       <label>
         "Outcome"
-        <select name="outcome" required>
+        <select name="outcome" required on.change={@is_absence = value == Outcome.not_attended.name}>
           <option value="">"Choose…"</option>
-          for outcome in Outcome.all { <option value={outcome.name}>{outcome.title}</option> }
+          for outcome in Outcome.all if outcome is not :not_held { <option value={outcome.name}>{outcome.title}</option> }
         </select>
       </label>
     </div>
     <div><label>"What happened" <textarea name="summary" required></textarea></label></div>
+    if @is_absence {
+      <p class="alert warning">"No fee is owed for a hearing that you didn't attend."</p>
+    }
     <p class="muted">
-      "A report can't be changed. Sending it closes the case notes, and your fee falls due."
+      "A report can't be changed, and sending it closes the case notes."
+      if not @is_absence { " Your fee falls due, unless you couldn't attend." }
     </p>
     <footer><button class="primary">"Send report"</button></footer>
   </form>

@@ -2,7 +2,7 @@
 import locale
 import ../../src/cases { Assignment }
 import ./layout { Shell }
-import ./parts { PhaseBadge, reais, subject_line }
+import ./parts { PhaseBadge, agreed_fee, reais, subject_line }
 
 view CasesScreen() at "/cases" in Shell {
   live all = await Server.cases.list()
@@ -10,6 +10,7 @@ view CasesScreen() at "/cases" in Shell {
   live due = @all.filter(it => it.phase is :report_due)
   live owed = @all.filter(it => it.phase is :to_pay)
   live paid = @all.filter(it => it.phase is :paid)
+  live closed = @all.filter(it => it.phase is :paid | :not_attended)
 
   <title>"My hearings"</title>
   <h1>"My hearings"</h1>
@@ -24,7 +25,7 @@ view CasesScreen() at "/cases" in Shell {
   }
   <Assignments title="Waiting for your report" assignments={@due}/>
   <Assignments title="Coming up" assignments={@coming}/>
-  <Assignments title="Done" assignments={@owed + @paid.reversed()}/>
+  <Assignments title="Done" assignments={@owed + @closed.reversed()}/>
 }
 
 fn total(assignments: [Assignment]) -> Text { reais(assignments.sum(it => it.fee)) }
@@ -50,7 +51,7 @@ view AssignmentRow(assignment: Assignment) {
       </span>
       <div><strong>{@listing.place()}</strong><small>{subject_line(@listing)}</small></div>
       <PhaseBadge phase={assignment.phase}/>
-      <span class="fee">{reais(assignment.fee)}</span>
+      <span class="fee">{agreed_fee(assignment.fee, assignment.phase)}</span>
     </a>
   </li>
 }

@@ -5,7 +5,7 @@ import extra/data_table { Query, column }
 import widgets/tabs
 import ../../src/docket { Entry, Figures, Shelf }
 import ./layout { Shell }
-import ./parts { PhaseBadge, reais }
+import ./parts { PhaseBadge, agreed_fee, reais }
 
 const columns = [
   column("where", "Where"),
@@ -116,7 +116,7 @@ view Cell(entry: Entry, field: Str) {
         if entry.lawyer is none {
           <span class="muted">"from {reais(fee)}"</span>
         } else {
-          "{reais(fee)}"
+          "{agreed_fee(fee, entry.phase)}"
         }
       }
     }

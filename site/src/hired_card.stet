@@ -14,7 +14,7 @@ pub view HiredCard(hearing: Dossier, hired: HiredLawyer) {
     <LawyerLine lawyer={hired.lawyer} fee={hired.fee}/>
     if hearing.situation.stage is :done(work) {
       <WorkDone work={work}/>
-      if work.paid_at is none { <Payment situation={hearing.situation} hired={hired}/> }
+      if hearing.phase is :to_pay { <Payment situation={hearing.situation} hired={hired}/> }
     } else {
       <div class="row"><ReleaseButton situation={hearing.situation} name={hired.lawyer.name}/></div>
     }

@@ -8,6 +8,10 @@ import ../../src/rows/hearing { CaseNotes, Work }
 
 pub fn reais(amount: Int) -> Text { "R$ {amount.with_commas()}" }
 
+pub fn agreed_fee(amount: Int, phase: Phase) -> Text {
+  if phase is :not_attended { "No fee" } else { reais(amount) }
+}
+
 pub fn subject_line(listing: Listing) -> Text { "{listing.kind.title} · {listing.subject.title}" }
 
 pub view ListingHeading(listing: Listing, phase: Phase) {
@@ -48,7 +52,13 @@ pub view WorkDone(work: Work) {
     <dd>{work.report.summary}</dd>
     <dt>"Fee"</dt>
     <dd>
-      if work.paid_at is some(paid) { "Paid on {locale.moment_date(paid)}" } else { "Not paid yet" }
+      if work.report.outcome is :not_attended {
+        "None is owed"
+      } else if work.paid_at is some(paid) {
+        "Paid on {locale.moment_date(paid)}"
+      } else {
+        "Not paid yet"
+      }
     </dd>
   </dl>
 }

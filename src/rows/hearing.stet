@@ -55,6 +55,7 @@ pub fn Hearing.phase(self, now: Moment) -> Phase {
   match @stage {
     :open => if @has_begun(now) { :missed } else { :wanted }
     :hired(_) => if @has_begun(now) { :report_due } else { :covered }
+    :done(work) if work.report.outcome is :not_attended => :not_attended
     :done(work) => if work.paid_at is none { :to_pay } else { :paid }
     :canceled => :canceled
   }
