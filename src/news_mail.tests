@@ -93,6 +93,29 @@ test "a coordinator who has left the firm isn't mailed about the hearings that t
   })
 }
 
+fn count_mails(name: Str, headline: Str, since: Checkpoint) -> Int {
+  since.outgoing_calls("MAIL {name}@example.com").count(it => it.contains(headline))
+}
+
+test "each enabled admin hears that a lawyer stepped down, just if the poster is disabled" {
+  is_disabled = each(true, false)
+  play(() => {
+    (firm, bia, (carla, carla_id)) =
+      (open_firm(), ready_lawyer("bia", 2), invited("carla", :coordinator))
+    _ = invited("dora", :admin)
+    firm.send(Server.people.set_disabled(invited("edu", :admin).1, true))
+    id = post(carla, listing_at(2, "09:00"))
+    hire(carla, bia, id)
+    if is_disabled { firm.send(Server.people.set_disabled(carla_id, true)) }
+    since = checkpoint()
+    bia.send(Server.endings.step_down(assignment(bia, id)))
+    wait(1h)
+    counts =
+      ["admin", "dora", "edu", "carla"].map(it => count_mails(it, "A lawyer stepped down", since))
+    expect counts == if is_disabled { [1, 1, 0, 0] } else { [0, 0, 0, 1] }
+  })
+}
+
 test "a lawyer who is released after an outage of the mail isn't then told that they're hired" {
   play(() => {
     (firm, ana) = (open_firm(), ready_lawyer("ana", 1))
