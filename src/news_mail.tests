@@ -2,15 +2,18 @@ import calls { Edit }
 import server/scenarios {
   Checkpoint, PeerResponse, TestClient, checkpoint, kill, last_as_reply, set_peer, start, wait,
 }
+import ./account { signed_in }
 import ./main { play }
-import ./people { invited }
+import ./people { id_of, invited }
 import ./world {
   assignment, declare, hire, listing_at, open_firm, post, ready_lawyer, situation, usual_notes,
+  usual_report,
 }
 import ./endings
 import ./hearings
 import ./rows/hearing { CaseNotes }
 import ./dossier
+import ./settling
 
 with scenarios
 
@@ -113,6 +116,95 @@ test "each enabled admin hears that a lawyer stepped down, just if the poster is
     counts =
       ["admin", "dora", "edu", "carla"].map(it => count_mails(it, "A lawyer stepped down", since))
     expect counts == if is_disabled { [1, 1, 0, 0] } else { [0, 0, 0, 1] }
+  })
+}
+
+type News = stepping_down | conflict | report
+type Fate = stays | disabled | demoted
+data Leaving { fate: Fate, is_before_news: Bool }
+
+fn leave(firm: TestClient, id: Str, fate: Fate) {
+  match fate {
+    :stays => {}
+    :disabled => firm.send(Server.people.set_disabled(id, true))
+    :demoted => firm.send(Server.people.set_role(id, :lawyer))
+  }
+}
+
+// The relay is down when the news comes, so people can also leave while their mail is waiting.
+test "whoever leaves, the firm's mail reaches the poster or else each admin, once" (
+  news: News,
+  poster: Leaving,
+  is_poster_admin: Bool,
+  other_admin: Leaving,
+  has_crash: Bool,
+) {
+  set_time_limit(5m)
+  play(() => {
+    (firm, ana) = (open_firm(), ready_lawyer("ana", 1))
+    (carla, carla_id) = invited("carla", if is_poster_admin { :admin } else { :coordinator })
+    leavers = [(carla_id, poster), (invited("dora", :admin).1, other_admin)]
+    _ = invited("edu", :coordinator)
+    id = post(carla, listing_at(1, "07:00"))
+    hire(carla, ana, id)
+    wait(if news is :report { 1h } else { 1m })
+
+    set_peer("smtp", :down)
+    for (who, leaving) in leavers.filter(it => it.1.is_before_news) {
+      leave(firm, who, leaving.fate)
+    }
+
+    match news {
+      :stepping_down => ana.send(Server.endings.step_down(assignment(ana, id)))
+      :conflict => declare(ana, "Banco Águia")
+      :report => ana.send(Server.settling.report(id, usual_report))
+    }
+
+    wait(5m)
+    for (who, leaving) in leavers.filter(it => not it.1.is_before_news) {
+      leave(firm, who, leaving.fate)
+    }
+
+    if has_crash {
+      kill()
+      start([])
+    }
+
+    since = checkpoint()
+    set_peer("smtp", :ok)
+    wait(1h)
+    headline = if news is :report { "A report has come in" } else { "A lawyer stepped down" }
+    expect ["carla", "admin", "dora", "edu"].map(it => count_mails(it, headline, since))
+      == match (poster.fate, other_admin.fate) {
+        (:stays, _) => [1, 0, 0, 0]
+        (_, :stays) => [0, 1, 1, 0]
+        else => [0, 1, 0, 0]
+      }
+  })
+}
+
+test "a mail that's waiting for the only admin goes to the one who replaces them" {
+  play(() => {
+    (firm, ana, (carla, carla_id), (_, dora_id)) = (
+      open_firm(),
+      ready_lawyer("ana", 1),
+      invited("carla", :coordinator),
+      invited("dora", :coordinator),
+    )
+    id = post(carla, listing_at(2, "09:00"))
+    hire(carla, ana, id)
+    leave(firm, carla_id, :disabled)
+    wait(1m)
+    set_peer("smtp", :down)
+    ana.send(Server.endings.step_down(assignment(ana, id)))
+    wait(20m)
+    firm.send(Server.people.set_role(dora_id, :admin))
+    leave(signed_in("dora"), id_of(firm, "admin"), :disabled)
+
+    since = checkpoint()
+    set_peer("smtp", :ok)
+    wait(1h)
+    expect ["admin", "dora"].map(it => count_mails(it, "A lawyer stepped down", since)) == [0, 1]
   })
 }
 
