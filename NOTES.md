@@ -10,7 +10,6 @@
 - **What if Brazil brings back summer time?** A hearing's real time is worked out when it's posted or changed. Those that are already posted would keep the old one, and could be an hour out when overlaps are judged.
 - **Who checks that a lawyer is one?** Anyone may join and quote. The coordinator sees the OAB number that they gave, and has to check it before accepting. Someone who is registered in two states can have two accounts, and be hired on both at once.
 - **What if no report comes?** The lawyer keeps the case notes until the firm releases them, and no fee can be recorded. One who has been disabled, or has joined the firm, can't report until that's undone.
-- **Who hears that a lawyer stepped down, if the coordinator who posted the hearing has left?** Nobody is mailed. It only shows in the firm's list, as needing a lawyer.
 - **Should the screens be in Portuguese?** They're in English, as the spec is.
 
 ## Rules that must always hold
@@ -57,3 +56,4 @@ The rules:
 - A lawyer's conflicts screen lists every move since they last confirmed, whatever they list and even if it was undone, with the company, both groups and the date. It uses today's names, and adds the company's name before the move if that was another. Moves that were made before they were recorded aren't listed.
 - Case notes and reports aren't stored on the device as they're typed, so the page asks before an unsaved one is left. A phone may not ask at a reload.
 - Updates shows a lawyer their latest 100 events. They're also mailed when they're hired, taken off or paid, and when their hearing is canceled or its notes change. A mail that's still waiting is dropped if they've since been hired for that hearing or lost it, so their last one says how things stand. The coordinator who posted a hearing is mailed when its lawyer steps down or reports.
+- If the coordinator who posted a hearing is disabled or no longer in the firm when a mail for them is sent, it goes to every enabled admin instead, including one who has only been invited.

@@ -6,8 +6,9 @@ import smtp
 import server/backend { Tx }
 import server/jobs
 import server/mail
+import server/members { Member }
 import ./mail_settings { Mailer }
-import ./roles
+import ./roles { Role }
 import ./rows/event { Event, Happening }
 import ./rows/hearing { Hearing }
 import ./state { database, State }
@@ -15,7 +16,8 @@ import ./state { database, State }
 type Audience = lawyer | coordinator
 Audience is Json { is_saved = true }
 
-data Letter { event_id: Text, to_id: Text, audience: Audience }
+// `admin_ids` has the admins that it's been passed on to, so that none is sent it again.
+data Letter { event_id: Text, to_id: Text, audience: Audience, admin_ids: List<Text> = [] }
 Letter is Json { is_saved = true }
 
 data Letters {}
@@ -37,7 +39,7 @@ table subject(audience: Audience, what: Happening) -> Str? {
   _            | _                                         => none
 }
 
-// The coordinator who hears is the one who posted the hearing.
+// The coordinator who hears is the one who posted the hearing, unless they have left.
 pub fn queue(edit tx: Tx, event_id: Str, event: Event, hearing: Hearing) {
   lawyer_id = event.lawyer_id else return
   if subject(:lawyer, event.what) is not none {
@@ -59,22 +61,39 @@ pub fn send_queued() {
 
   // Each person's go one at a time, so that a slow one isn't overtaken once it's on its way.
   options = jobs.Options { max_concurrent_per_owner: 1 }
-  Letters {}.run_calls(
+  Letters {}.run(
     database,
     :one_peer,
-    job => send(mailer, site_url, job.value),
+    job => deliver(mailer, site_url, job.value),
+    (_, tx, letter, delivery) => {
+      if delivery is :reader_has_left { pass_to_admins(edit tx, letter) }
+    },
     options: options,
   )
 }
 
-fn send(mailer: Mailer, site_url: Href, letter: Letter) {
-  member = database.members().get(letter.to_id) else return
+type Delivery = done | reader_has_left
 
-  // A coordinator who has left the firm hears no more of its hearings.
-  if letter.audience is :coordinator and (member.disabled or not roles.is_firm(member.role)) {
-    return
+// Someone who has left the firm hears no more of its hearings. That's asked at each try, since they
+// may leave while a letter waits.
+fn deliver(mailer: Mailer, site_url: Href, letter: Letter) -> Delivery {
+  member = database.members().get(letter.to_id)
+  is_at_work = member is some(reader) and not reader.disabled and roles.is_firm(reader.role)
+  if letter.audience is :coordinator and not is_at_work { return :reader_has_left }
+  if member is some(reader) { send(mailer, site_url, letter, reader) }
+  :done
+}
+
+fn pass_to_admins(edit tx: Tx, letter: Letter) {
+  admins = tx.members.list().items.filter(it => it.role >= Role.admin.rank() and not it.disabled)
+  new_ids = admins.map(admin => admin.id).filter(id => not letter.admin_ids.has(id))
+  admin_ids = letter.admin_ids + new_ids
+  for id in new_ids {
+    Letters {}.add(edit tx, id, Letter { ..letter, to_id: id, admin_ids: copy admin_ids })
   }
+}
 
+fn send(mailer: Mailer, site_url: Href, letter: Letter, member: Member) {
   event = database.state().events.get(letter.event_id) else panic("history is never rewritten")
   if letter.audience is :lawyer and is_out_of_date(database.state(), letter.event_id, event) {
     return
