@@ -4,7 +4,9 @@ import ./rows/company { Company }
 import ./rows/hearing { Hearing, Work }
 import ./schedule
 import ./screening
-import ./screening { has_conflict, is_free, is_hired_against_conflict, is_quote_barred, must_be_dropped }
+import ./screening {
+  has_conflict, is_free, is_hired_against_conflict, is_quote_barred, must_be_dropped,
+}
 import ./state { State }
 
 pub fn is_move_recorded(

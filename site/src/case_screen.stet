@@ -56,9 +56,15 @@ view ReportForm(id: Str) {
     <div>
       <label>
         "Outcome"
-        <select name="outcome" required on.change={@is_absence = value == Outcome.not_attended.name}>
+        <select
+          name="outcome"
+          required
+          on.change={@is_absence = value == Outcome.not_attended.name}
+        >
           <option value="">"Choose…"</option>
-          for outcome in Outcome.all if outcome is not :not_held { <option value={outcome.name}>{outcome.title}</option> }
+          for outcome in Outcome.all if outcome is not :not_held {
+            <option value={outcome.name}>{outcome.title}</option>
+          }
         </select>
       </label>
     </div>
