@@ -6,8 +6,13 @@ import ./account { joined }
 import ./main { play }
 import ./people { id_of, invited }
 import ./profiles { in_campinas }
+import ./roles { Role }
 import ./rows/profile { Details }
-import ./world { open_firm, ready_lawyer }
+import ./world {
+  hire, lawyer_for, listing_at, open_firm, post, ready_lawyer, situation, usual_report,
+}
+import ./settling
+import ./dossier
 
 with scenarios
 
@@ -57,4 +62,54 @@ test "an admin finds a stranger by their OAB number, disables them, and frees it
       start([])
     }
   })
+}
+
+// How far the holder has got with a hearing from 09:00 to 10:00, when they're disabled at 09:30.
+type Progress = not_hired | hired | reported | paid
+
+test "whoever has a registration, it can be freed just once their hearings are over"
+    with test_tabs {
+  (role, progress) = (each(Role.all), each(Progress.all))
+  play(() => {
+    (firm, bia, real) = (open_firm(), ready_lawyer("bia", 777), joined("real"))
+    (id, bia_id) = (post(firm, listing_at(1, "09:00")), id_of(firm, "bia"))
+    if progress is not :not_hired { hire(firm, bia, id, 300) }
+    wait(200m)
+    if progress is :reported | :paid { bia.send(Server.settling.report(id, usual_report)) }
+    if progress is :paid {
+      firm.send(Server.settling.record_payment(situation(firm, id)))
+    }
+
+    wait(10m)
+    if role is not :lawyer { firm.send(Server.people.set_role(bia_id, role)) }
+    firm.send(Server.people.set_disabled(bia_id, true))
+    file = firm.send(Server.dossier.get(id))
+
+    wait(29m)
+    if progress is not :not_hired {
+      expect free_by_page(firm).screen().contains("has a hearing that isn't over")
+      expect real.send(taking_777()) fails e and e.kind is :invalid
+      wait(1m)
+    }
+
+    _ = free_by_page(firm)
+    expect real.send(taking_777()) == in_campinas(777)
+    expect firm.send(Server.dossier.get(id)) == file
+    if progress is :reported {
+      office = firm.open_tab("/hearings/{id}")
+      expect office.texts(css(".hired :is(strong, .fee, code)")) == ["bia", "R$ 300", "pix-777"]
+      expect office.is_visible("OAB/SP 777 · Campinas")
+      for target in ["Mark as paid", "Yes, it's paid"] { office.click(target) }
+      expect office.texts(css("hgroup .badge")) == ["Paid"]
+    }
+  })
+}
+
+fn free_by_page(admin: TestClient) -> BrowserTab {
+  tab = search_people(admin, "777")
+  for target in ["Change bia@example.com", "Free registration", "Yes, free it"] {
+    tab.click(target)
+  }
+
+  tab
 }
