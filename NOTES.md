@@ -4,7 +4,6 @@
 - **What if a conflict appears after hiring?** The spec only checks at acceptance. Here the lawyer loses the case notes at once, and is taken off the hearing if it hasn't begun. If it has, they can still report on it and be paid.
 - **Should a lawyer with a conflict hear that the notes were edited?** If their hearing has begun, they're still its lawyer, and get the usual update and mail, which say nothing of what changed. The firm runs the mail relay, so holding that mail back would show it the conflict. Telling nobody once a hearing has begun would hide both.
 - **How secret can a hearing's companies be?** A lawyer who adds a company to their list can watch which hearings leave the board, and so work out their group. That follows from leaving hearings out, and nothing limits how often a list changes.
-- **Who frees an OAB number that someone else has taken?** Nobody can. Anyone may join with any number, and its real holder is then refused and told to tell the firm, which can't see who has it. Disabling that account doesn't free it. Doing so would mean letting the firm change a lawyer's details.
 - **Are "Águia S.A." and "Águia S/A" one company?** Here they're two, and can be in different groups. Asking for each company's CNPJ would settle it.
 - **Does travel count as overlap?** Here it doesn't: one hearing may begin as another ends, even in another town. The coordinator is shown the lawyer's other hearings that day before accepting.
 - **What if Brazil brings back summer time?** A hearing's real time is worked out when it's posted or changed. Those that are already posted would keep the old one, and could be an hour out when overlaps are judged.
@@ -17,7 +16,7 @@ Who may see and do what:
 - **A visitor** can only join, sign in or reset a password.
 - **A lawyer** reads the directory, keeps their own details and conflict list, sees the board, quotes, and reports on the hearings that they're hired for. They never see another lawyer's details, quotes or fees.
 - **A coordinator** works for the firm. They keep the directory, post hearings, read and write case notes, accept quotes, release lawyers, record payments, and invite or disable lawyers. They can't quote.
-- **An admin** is a coordinator who also gives out roles.
+- **An admin** is a coordinator who also gives out roles, and frees OAB registrations.
 
 The rules:
 1. A conflict with one company blocks every company in its group, as the directory stands now.
@@ -25,7 +24,7 @@ The rules:
 3. A lawyer sees no hearings until they've confirmed their conflict list, even an empty one.
 4. The board shows only a hearing's town, time and subject, and leaves out those that the lawyer has a conflict with.
 5. Nobody is hired for a hearing that they have a conflict with, or stays hired for one that's still to come.
-6. Nobody is hired for two hearings that overlap, going by the times that are listed, even under a second account with the same OAB registration.
+6. Nobody is hired for two hearings that overlap, going by the times that are listed, even under a second account with the same OAB registration, or under one that was freed.
 7. A hearing has one lawyer at a time. Only the firm hires, before the hearing begins, and at the fee that the lawyer quoted.
 8. A hearing's place, time, subject, companies and fee don't change under the lawyer who is hired for it.
 9. Case notes are seen only by the firm and by the lawyer who is engaged now, and only the firm writes them.
@@ -51,6 +50,9 @@ The rules:
 - Until the report is in, the firm can release a lawyer who didn't turn up, or one who did, and then owes nothing.
 - A lawyer who is disabled, or joins the firm, loses their quotes and their coming hearings.
 - An OAB registration can be on one account only. A lawyer can't change its state or number while they have a hearing that isn't over.
+- People shows the registration of each account that has given one, even if it has since joined the firm, and can be searched by it.
+- An admin can free a disabled account's registration, after confirming, unless that account has a hearing that isn't over. Another account can then take it. Disabling alone frees nothing.
+- An account whose registration was freed can never be enabled again, so it can't send a report that's still due. Its past hearings and owed fees stay as they are.
 - Names in the directory are unique, whatever their case, accents, spacing and invisible characters. Only an empty group can be removed.
 - A lawyer is prompted to check their list when the directory gains companies that it doesn't block, or any company changes group, but not by a rename. Their board stays open meanwhile. If the directory has just changed in either way, they have to press again to confirm.
 - A lawyer's conflicts screen lists every move since they last confirmed, whatever they list and even if it was undone, with the company, both groups and the date. It uses today's names, and adds the company's name before the move if that was another. Moves that were made before they were recorded aren't listed.

@@ -235,6 +235,11 @@ pub fn profile_for_firm(db: State, _staff: Staff, lawyer_id: Str) -> Profile {
   db.profiles.get(lawyer_id) else panic("a lawyer gives their details before they quote")
 }
 
+// This is none for someone who has never given a lawyer's details.
+pub fn registration_of(db: State, _staff: Staff, id: Str) -> Text? {
+  db.profiles.get(id)?.details.registration()
+}
+
 pub fn events_of(db: State, _staff: Staff, hearing_id: Str) -> List<Event> {
   db.events.all_with_key(it => it.hearing, hearing_id).values()
 }

@@ -7,7 +7,7 @@ import ./history
 import ./quotes
 import ./rows/hearing { Engagement, Hearing }
 import ./rows/quote { Quote }
-import ./screening { has_conflict, is_free }
+import ./screening { has_conflict, is_free, is_freed }
 import ./state { State }
 
 // All that a coordinator agrees to by accepting. If any of it has changed since they saw it,
@@ -50,6 +50,7 @@ fn acceptable_quote(db: State, id: Str, hearing: Hearing, lawyer_id: Str, now: M
     == (hearing.stage is :open
       and now < hearing.span.starts
       and db.quotes.row((id, lawyer_id)) is not none
+      and not is_freed(db, lawyer_id)
       and not has_conflict(db, lawyer_id, hearing.parties)
       and is_free(db, lawyer_id, hearing.span, apart_from: id))
 
@@ -59,7 +60,9 @@ fn acceptable_quote(db: State, id: Str, hearing: Hearing, lawyer_id: Str, now: M
   // A conflict gets the same answer as a withdrawal, since the lawyer's list is private.
   gone = "That quote no longer stands."
   quote = db.quotes.get((id, lawyer_id)) else fail calls.invalid(gone)
-  if has_conflict(db, lawyer_id, hearing.parties) { fail calls.invalid(gone) }
+  if is_freed(db, lawyer_id) or has_conflict(db, lawyer_id, hearing.parties) {
+    fail calls.invalid(gone)
+  }
 
   if not is_free(db, lawyer_id, hearing.span, apart_from: id) {
     fail calls.invalid("That lawyer has been hired for another hearing at the same time.")

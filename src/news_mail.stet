@@ -8,7 +8,7 @@ import server/jobs
 import server/mail
 import server/members { Member }
 import ./mail_settings { Mailer }
-import ./roles { Role }
+import ./roles
 import ./rows/event { Event, Happening }
 import ./rows/hearing { Hearing }
 import ./state { database, State }
@@ -85,7 +85,7 @@ fn deliver(mailer: Mailer, site_url: Href, letter: Letter) -> Delivery {
 }
 
 fn pass_to_admins(edit tx: Tx, letter: Letter) {
-  admins = tx.members.list().items.filter(it => it.role >= Role.admin.rank() and not it.disabled)
+  admins = tx.members.list().items.filter(it => roles.is_admin(it.role) and not it.disabled)
   new_ids = admins.map(admin => admin.id).filter(id => not letter.admin_ids.has(id))
   admin_ids = letter.admin_ids + new_ids
   for id in new_ids {

@@ -4,16 +4,20 @@
 //
 // Nothing here sets a password or an address, since whoever can do that can sign in as anyone, and
 // read what's private to them. People choose their own passwords, by a link that's mailed to them.
+import calls { Seen }
 import fields
 import server/backend { After, Staff, Tx }
 import server/members
 import server/password_reset
+import ./access
 import ./account
 import ./account { UserName }
 import ./account_mail
 import ./endings
 import ./roles
 import ./roles { Role }
+import ./rows/profile { Profile }
+import ./screening
 import ./state { database, State }
 
 // If the role went to whoever joined first, a stranger could take over a new server. If no admin
@@ -28,11 +32,14 @@ pub fn add_first_admin() {
   )
 }
 
+// `registration` is "" if they have never given one.
 pub data Person {
   key id: Text,
   name: Text,
   email: Text,
   role: Role,
+  registration: Text,
+  is_freed: Bool,
   is_invited: Bool,
   is_disabled: Bool,
   may_change: Bool,
@@ -46,6 +53,8 @@ export query list(staff: Staff) -> List<Person> {
     name: account.name_of(database.state(), member.id),
     email: member.name,
     role: roles.with_rank(member.role),
+    registration: access.registration_of(database.state(), staff, member.id) else "",
+    is_freed: screening.is_freed(database.state(), member.id),
     is_invited: member.invited,
     is_disabled: member.disabled,
     may_change: member.role < staff.role
@@ -99,7 +108,32 @@ export mutation set_disabled(
   if is_disabled {
     members.disable(edit tx, id, members.as_staff(staff), database)
     endings.retire_lawyer(edit db, edit tx, id)
+  } else if screening.is_freed(db, id) {
+    fail calls.invalid("That account's registration was freed, so it can't be enabled again.")
   } else {
     members.enable(edit tx, id, members.as_staff(staff), database)
   }
+}
+
+pub data Holder { id: Text, registration: Text }
+
+// Lets another account take an OAB registration. Disabling alone doesn't, or a lawyer whom the firm
+// had barred could join again.
+export mutation free_registration(_: Staff, edit db: State, edit tx: Tx, seen: Seen<Holder>) {
+  roles.check_at_least(tx.role, :admin)
+  id = seen.value.id
+  profile = db.profiles.get(id) else fail calls.not_found("That account has no registration.")
+  seen.check_unchanged(Holder { id, registration: profile.details.registration() })
+  if profile.is_freed {
+    fail calls.invalid("That registration has already been freed.")
+  }
+
+  if not roles.is_disabled(tx.members, id) { fail calls.invalid("Disable that account first.") }
+  if screening.is_still_booked(db, id, tx.now) {
+    fail calls.invalid(
+      "That account has a hearing that isn't over. Free its registration once it is."
+    )
+  }
+
+  db.profiles.put(id, Profile { ..profile, is_freed: true })
 }

@@ -14,6 +14,7 @@ export query mine(user: User, db: State) -> Details? {
 export mutation save(user: User, edit db: State, edit tx: Tx, change: Edit<Details?>) -> Details? {
   lawyer = access.lawyer(user)
   saved = access.own_profile(db, lawyer)
+  if saved?.is_freed == true { fail calls.forbidden("This account has been closed.") }
   details = change.over(saved?.details) else fail calls.invalid("Fill in your details.")
   if saved is some(was)
       and was.details.registration() != details.registration()
@@ -32,6 +33,7 @@ export mutation save(user: User, edit db: State, edit tx: Tx, change: Edit<Detai
     )
   }
 
-  db.profiles.put(lawyer.id, Profile { details, joined_at: saved?.joined_at else tx.now })
+  joined_at = saved?.joined_at else tx.now
+  db.profiles.put(lawyer.id, Profile { details, joined_at, is_freed: false })
   details
 }

@@ -1,15 +1,16 @@
 // Finding who has an OAB registration, and freeing it for its real holder.
-import calls { Edit, ExportCall }
+import calls { Edit, ExportCall, Seen }
+import tasks
 import test_tabs { BrowserTab, css }
 import server/scenarios { TestClient, kill, start, wait }
 import ./account { joined }
 import ./main { play }
-import ./people { id_of, invited }
+import ./people { Holder, id_of, invited }
 import ./profiles { in_campinas }
 import ./roles { Role }
 import ./rows/profile { Details }
 import ./world {
-  hire, lawyer_for, listing_at, open_firm, post, ready_lawyer, situation, usual_report,
+  hire, lawyer_for, listing_at, open_firm, post, quoting, ready_lawyer, situation, usual_report,
 }
 import ./settling
 import ./dossier
@@ -54,7 +55,7 @@ test "an admin finds a stranger by their OAB number, disables them, and frees it
     expect real.send(taking_777()) == in_campinas(777)
     expect search_people(firm, "777").texts(css(".registration"))
       == ["OAB/SP 777", "OAB/SP 777 Freed"]
-    expect not menu_of(office, "stranger").any(it => it is "Enable" | "Free registration")
+    expect not office.is_visible("Change stranger@example.com")
     enabling = Server.people.set_disabled(id_of(firm, "stranger"), false)
     for _ in 0..2 {
       expect firm.send(enabling) fails e and e.message.contains("can't be enabled")
@@ -112,4 +113,70 @@ fn free_by_page(admin: TestClient) -> BrowserTab {
   }
 
   tab
+}
+
+fn freeing_777(id: Str) -> ExportCall<()> {
+  Server.people.free_registration(Seen.of(Holder { id, registration: "OAB/SP 777" }))
+}
+
+test "only an admin frees a registration: a disabled account's, as it was shown, and once" {
+  play(() => {
+    (firm, _, (carla, carla_id)) =
+      (open_firm(), ready_lawyer("stranger", 777), invited("carla", :coordinator))
+    id = id_of(firm, "stranger")
+    expect firm.send(freeing_777(id)) fails e and e.message == "Disable that account first."
+    expect firm.send(freeing_777(carla_id)) fails e and e.kind is :not_found
+    carla.send(Server.people.set_disabled(id, true))
+    expect carla.send(freeing_777(id)) fails e and e.kind is :forbidden
+    as_778 = Seen.of(Holder { id, registration: "OAB/SP 778" })
+    expect firm.send(Server.people.free_registration(as_778)) fails e
+      and e.code == "changed_elsewhere"
+    firm.send(freeing_777(id))
+    expect firm.send(freeing_777(id)) fails e and e.message.contains("already been freed")
+  })
+}
+
+test "freeing races with enabling and with taking the number, and one account has it" {
+  play(() => {
+    (firm, _, real) = (open_firm(), ready_lawyer("stranger", 777), joined("real"))
+    ((carla, _), id) = (invited("carla", :coordinator), id_of(firm, "stranger"))
+    firm.send(Server.people.set_disabled(id, true))
+    statuses = simulate(only: [], () => tasks.map_index(3, i => match i {
+      0 => firm.post_call(freeing_777(id)).status()
+      1 => carla.post_call(Server.people.set_disabled(id, false)).status()
+      else => real.post_call(taking_777()).status()
+    }))
+
+    expect statuses is [200, 400, 200] | [200, 400, 400] | [400, 200, 400]
+  })
+}
+
+test "a request that's on its way when an account is freed gets it no registration and no work" {
+  is_quote = each(true, false)
+  play(() => {
+    (firm, stranger) = (open_firm(), ready_lawyer("stranger", 777))
+    (hearing_id, id) = (post(firm, listing_at(2, "09:00")), id_of(firm, "stranger"))
+    slow = stranger.with_slow_body(3s)
+    saving = Server.profiles.save(Edit.of(some(in_campinas(777)), some(in_campinas(777))))
+    late = if is_quote {
+      slow.new_call(quoting(firm, hearing_id, 200))
+    } else {
+      slow.new_call(saving)
+    }
+
+    statuses = tasks.map_index(2, i => {
+      if i == 0 {
+        _ = late.send()  // The store may ask for it to be sent again, as the page would.
+        return late.send().status()
+      }
+
+      wait(1s)
+      firm.send(Server.people.set_disabled(id, true))
+      firm.post_call(freeing_777(id)).status()
+    })
+
+    expect statuses == [401, 200]
+    expect firm.send(Server.dossier.get(hearing_id)).quotes.is_empty()
+    expect joined("real").send(taking_777()) == in_campinas(777)
+  })
 }

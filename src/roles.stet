@@ -23,6 +23,14 @@ pub fn is_firm(rank: Int) -> Bool {
   rank >= Role.coordinator.rank()
 }
 
+pub fn is_admin(rank: Int) -> Bool {
+  claim result == (rank >= 5)
+
+  rank >= Role.admin.rank()
+}
+
+pub fn is_disabled(members: Members, id: Str) -> Bool { members.get(id)?.disabled == true }
+
 pub fn is_in_firm(members: Members, id: Str) -> Bool {
   // A rule and the code both rest on this, so only this claim would notice a slip in it.
   claim result == ((members.get(id)?.role else 0) >= 1)

@@ -91,6 +91,23 @@ pub fn is_hired_without_conflict(before: State, was: Hearing?, hearing: Hearing?
   was?.engagement() == engagement or not has_conflict(before, engagement.lawyer_id, hired.parties)
 }
 
+pub fn is_hired_while_registered(after: State, was: Hearing?, hearing: Hearing?) -> Bool {
+  engagement = hearing?.engagement() else return true
+  was?.engagement() == engagement or not screening.is_freed(after, engagement.lawyer_id)
+}
+
+// A hearing is filled before it begins. So whoever takes a freed registration can't be hired for
+// one that overlaps any of these.
+pub spec fn freed_hearings_are_over(db: State, now: Moment) -> Bool {
+  every id: Text {
+    if db.hearings.row(id) is some(saved)
+        and saved.engagement() is some(agreed)
+        and db.profiles.row(agreed.lawyer_id)?.is_freed == true {
+      saved.span.ends <= now
+    }
+  }
+}
+
 pub fn has_no_conflict_ahead(after: State, lawyer_id: Str, now: Moment) -> Bool {
   claim result == (every id: Text {
     if after.hearings.row(id)?.engagement()?.lawyer_id == lawyer_id {
@@ -206,4 +223,14 @@ pub proof fn waiting_brings_no_conflict(db: State, now: Moment, later: Moment) {
   require now <= later
 
   claim if nobody_is_conflicted(db, now) { nobody_is_conflicted(db, later) }
+}
+
+pub proof fn a_new_server_has_freed_nothing(now: Moment) {
+  claim freed_hearings_are_over(State {}, now)
+}
+
+pub proof fn a_hearing_stays_over(db: State, now: Moment, later: Moment) {
+  require now <= later
+
+  claim if freed_hearings_are_over(db, now) { freed_hearings_are_over(db, later) }
 }

@@ -97,6 +97,14 @@ pub fn is_free(db: State, lawyer_id: Str, span: Span, apart_from: Str = "") -> B
   booked.all(((id, other)) => id == apart_from or not other.span.overlaps(span))
 }
 
+// Whether an account has lost its OAB registration, which another may now be hired under.
+pub fn is_freed(db: State, lawyer_id: Str) -> Bool {
+  // The rules and the code both rest on this, so only this claim would notice a slip in it.
+  claim result == (db.profiles.row(lawyer_id) is some(saved) and saved.is_freed)
+
+  db.profiles.get(lawyer_id)?.is_freed == true
+}
+
 // Whether a lawyer is hired for a hearing that isn't over.
 pub fn is_still_booked(db: State, lawyer_id: Str, now: Moment) -> Bool {
   claim result == (any id: Text {

@@ -111,8 +111,10 @@ pub State is saved_state.Stored {
     kept_moves = tx.keeps_rule("moves are numbered in turn, and never rewritten", moves_stay)
     proved require kept_moves
 
-    only_own_details = profiles.all_changes(before.profiles, (id, _, _) => id == tx.user_id)
-      and last_read.all_changes(before.last_read, (id, _, _) => id == tx.user_id)
+    only_own_details = profiles.all_changes(before.profiles, (id, was, profile) => {
+      id == tx.user_id or (was is some(held) and profile == Profile { ..held, is_freed: true })
+    }) and last_read.all_changes(before.last_read, (id, _, _) => id == tx.user_id)
+
     kept_details = tx.keeps_rule("only a lawyer changes their details", only_own_details)
     proved require kept_details
 
@@ -126,6 +128,23 @@ pub State is saved_state.Stored {
     kept_registration =
       tx.keeps_rule("a lawyer keeps the registration that they're hired under", same_registration)
     proved require kept_registration
+
+    freed_in_turn = profiles.all_changes(before.profiles, (id, was, profile) => {
+      was?.is_freed != true
+        and (profile?.is_freed != true
+          or (roles.is_admin(tx.role) and not screening.is_still_booked(after, id, tx.now)))
+    })
+
+    kept_freeing = tx.keeps_rule(
+      "an admin frees a registration for good, once its hearings are over",
+      freed_in_turn,
+    )
+    proved require kept_freeing
+
+    // Nothing says which accounts a change has enabled, so this looks at each one that's freed.
+    stay_disabled =
+      profiles.all_by(it => it.freed).keys().all(id => roles.is_disabled(tx.members, id))
+    tx.guard_rule("an account whose registration is freed is disabled", stay_disabled)
 
     only_own_conflicts = conflicts.all_changes(before.conflicts, (id, _, list) => {
       id == tx.user_id and list?.owner == id
@@ -195,6 +214,13 @@ pub State is saved_state.Stored {
     kept_screened = tx.keeps_rule("nobody is hired against a conflict", screened)
     proved require kept_screened
 
+    registered = hearings.all_changes(before.hearings, (_, was, hearing) => {
+      rules.is_hired_while_registered(after, was, hearing)
+    })
+
+    kept_registered = tx.keeps_rule("nobody is hired once their registration is freed", registered)
+    proved require kept_registered
+
     still_clear = conflicts.all_changes(
       before.conflicts,
       (id, _, _) => rules.has_no_conflict_ahead(after, id, tx.now),
@@ -251,6 +277,11 @@ pub State is saved_state.Stored {
       proved require if rules.every_company_is_known(before)
           and rules.nobody_is_conflicted(before, tx.now) {
         rules.nobody_is_conflicted(after, tx.now)
+      }
+
+      // And the harm that the rules on freeing a registration are there to prevent.
+      proved require if rules.freed_hearings_are_over(before, tx.now) {
+        rules.freed_hearings_are_over(after, tx.now)
       }
     }
   }

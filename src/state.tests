@@ -87,14 +87,19 @@ pub fn with_hidden_quote() -> State {
 }
 
 // Returns the name of the rule that this edit breaks, or "" if it's allowed. The user "firm" is a
-// coordinator, and any other is a lawyer.
+// coordinator, "admin" is an admin, and any other is a lawyer.
 fn broken_by(
   user_id: Str,
   before: State = sample(),
   now: Moment = Moment.epoch(),
   make_edit: fn(edit State),
 ) -> Text {
-  role: Role = if user_id == "firm" { :coordinator } else { :lawyer }
+  role: Role = match user_id {
+    "firm" => :coordinator
+    "admin" => :admin
+    else => :lawyer
+  }
+
   var after = copy before, tx = saved_state.fake_tx(user_id, now, role.rank())
   make_edit(edit after)
   saved_state.run_rules(before, after, edit tx)
@@ -181,6 +186,51 @@ test "a lawyer keeps the registration that they're hired under" {
   expect broken_by("ana", before, ends - 1ms, db => db.profiles.put("ana", other)) == rule
   expect broken_by("ana", before, ends - 1ms, db => db.profiles.remove("ana")) == rule
   expect broken_by("ana", before, ends, db => db.profiles.put("ana", other)) == ""
+}
+
+const anas_profile = Profile { details: in_campinas(1), joined_at: Moment.epoch() }
+const freed_profile = Profile { ..anas_profile, is_freed: true }
+
+test "an admin frees a registration for good, once its hearings are over" {
+  rule = "an admin frees a registration for good, once its hearings are over"
+  ends = hearing_at("09:00").span.ends
+  var before = with_ana_hired()
+  before.profiles.put("ana", anas_profile)
+  expect broken_by(each("firm", "ana"), before, ends, db => db.profiles.put("ana", freed_profile))
+    == rule
+  expect broken_by("admin", before, ends - 1ms, db => db.profiles.put("ana", freed_profile)) == rule
+  expect broken_by("admin", before, ends, db => db.profiles.put("ana", Profile {
+    ..freed_profile,
+    details: in_campinas(2),
+  })) == "only a lawyer changes their details"
+
+  before.profiles.put("ana", freed_profile)
+  expect broken_by("ana", before, ends, db => db.profiles.put("ana", anas_profile)) == rule
+}
+
+test "a freed account is disabled, and is never hired" {
+  (is_disabled, is_hired) = (each(true, false), each(true, false))
+  var tx = saved_state.fake_tx("firm", Moment.epoch(), Role.coordinator.rank())
+  ana = members.add_account(edit tx, "ana@example.com", members.no_password(), database)
+  if is_disabled {
+    members.disable(edit tx, ana.id, members.allowed_by_app(), database)
+  }
+
+  var before = sample()
+  before.profiles.put(ana.id, freed_profile)
+  add_quote(edit before, "morning", ana.id, 250)
+  var after = copy before
+  if is_hired {
+    set_stage(edit after, "morning", :hired(Engagement { lawyer_id: ana.id, fee: 250 }))
+  }
+
+  saved_state.run_rules(before, after, edit tx)
+  expect (tx.broken_rule.map(rule => Text("{rule.text()}")) else "")
+    == match (is_disabled, is_hired) {
+      (false, _) => "an account whose registration is freed is disabled"
+      (true, true) => "nobody is hired once their registration is freed"
+      (true, false) => ""
+    }
 }
 
 test "only a lawyer changes their conflict list" {

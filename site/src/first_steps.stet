@@ -7,7 +7,7 @@ import ./profile_form { ProfileForm }
 pub view DetailsStep() {
   <hgroup>
     <h1>"Tell the firm who you are"</h1>
-    <p>"Step 1 of 2. The firm sees these details when you quote."</p>
+    <p>"Step 1 of 2. The firm sees your OAB registration now, and the rest when you quote."</p>
   </hgroup>
   <ProfileForm saved={none}/>
 }

@@ -1,10 +1,11 @@
 // The firm's list of accounts. For a lawyer the query is refused, and they get the error page.
+import calls
 import icons { Icon }
 import extra/data_table { DataTable, column }
 import widgets/dialog { Dialog }
 import widgets/menus { Menu, MenuItem }
 import ../../src/account
-import ../../src/people { Person }
+import ../../src/people { Holder, Person }
 import ../../src/roles { Role }
 import ./fields { Field, FormButtons }
 import ./layout { Shell }
@@ -12,6 +13,7 @@ import ./layout { Shell }
 const columns = [
   column("name", "Name"),
   column("email", "Email"),
+  column("registration", "Registration"),
   column("role", "Role", filter: true),
   data_table.actions_column("Actions"),
 ]
@@ -41,8 +43,14 @@ view PeopleScreen() at "/people" in Shell {
           if person.is_invited { <span class="badge">"Invited"</span> }
           if person.is_disabled { <span class="badge danger">"Disabled"</span> }
         </div>
+        "registration" => <span class="registration">
+          {person.registration}
+          if person.is_freed { " " <span class="badge">"Freed"</span> }
+        </span>
         "actions" => {
-          if person.may_change { <PersonMenu person={person} is_admin={@is_admin}/> }
+          if person.may_change and not person.is_freed {
+            <PersonMenu person={person} is_admin={@is_admin}/>
+          }
         }
         else => "{@table.cell_text(person, field)}"
       }
@@ -59,6 +67,8 @@ view PersonMenu(person: Person, is_admin: Bool) {
   } else {
     ""
   }
+
+  live holder = calls.deciding_on(Holder { id: person.id, registration: person.registration })
 
   action give_role(role: Role) {
     skip if running
@@ -91,15 +101,31 @@ view PersonMenu(person: Person, is_admin: Bool) {
     }
   }
 
+  action free_registration() {
+    skip if running
+
+    if await dialog.confirm(
+      "Free {person.registration}?",
+      detail: "Any account can then take it, and {person.name}'s can never be enabled again, even to send a report. Its past hearings and owed fees stay.",
+      accept: "Yes, free it",
+      is_destructive: true,
+    ) {
+      await Server.people.free_registration(@holder.seen)
+    }
+  }
+
   <Menu class="ghost icon small" aria-label="Change {person.email}">
     view label() { <Icon name={icons.ellipsis}/> }
     for role in Role.all.filter(it => is_admin and it != person.role) key role {
       <MenuItem on.click={give_role(role)}>"Make {role.name}"</MenuItem>
     }
-    if person.is_disabled {
-      <MenuItem on.click={Server.people.set_disabled(person.id, false)}>"Enable"</MenuItem>
-    } else {
+    if not person.is_disabled {
       <MenuItem on.click={disable()}>"Disable"</MenuItem>
+    } else {
+      <MenuItem on.click={Server.people.set_disabled(person.id, false)}>"Enable"</MenuItem>
+      if is_admin and not person.registration.is_empty() {
+        <MenuItem on.click={free_registration()}>"Free registration"</MenuItem>
+      }
     }
     if person.is_invited {
       <MenuItem on.click={Server.people.withdraw(person.id)}>"Withdraw invitation"</MenuItem>

@@ -16,13 +16,18 @@ pub data Details { town: Town, uf: Uf, oab_number: OabNumber, phone: Phone, pix_
 
 pub fn Details.registration(self) -> Text { "OAB/{@uf.code()} {@oab_number}" }
 
-pub data Profile { details: Details, joined_at: Moment }
+// Once its registration is freed, another account may take it. The details stay, for past hearings.
+pub data Profile { details: Details, joined_at: Moment, is_freed: Bool = false }
 
 // With two accounts, a lawyer could be hired for two hearings at once.
-pub data ProfileIndexes { registration: store.Index<Text> }
+pub data ProfileIndexes { registration: store.Index<Text>, freed: store.Index<Text> }
 
 pub ProfileIndexes is store.Indexes<Text, Profile> {
   fn add_keys(edit self, _id: Text, profile: Profile) {
-    @registration.add_unique(profile.details.registration())
+    if profile.is_freed {
+      @freed.add(profile.details.registration())
+    } else {
+      @registration.add_unique(profile.details.registration())
+    }
   }
 }
