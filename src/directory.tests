@@ -1,7 +1,8 @@
 import test_tabs { css }
-import server/scenarios { anonymous }
+import server/scenarios { TestClient, anonymous }
 import ./account { joined, signed_in }
 import ./main { play }
+import ./world { company_id, open_with_lawyers }
 
 with scenarios
 
@@ -49,6 +50,32 @@ test "a company can't be listed again by adding a space to its name, or an invis
     expect firm.send(Server.directory.add_group("Saúde", again)) fails e
       and e.message == "SulAmérica is already listed, under Seguros."
   })
+}
+
+test "a company can't be listed again with other punctuation, but can have its own changed" {
+  play(() => {
+    (firm, _, _) = open_with_lawyers()
+    groups = firm.send(Server.directory.list())
+    for group in groups {
+      for again in ["Banco Águia SA", "Banco Águia S/A"] {
+        expect firm.send(Server.directory.add_companies(group.id, again)) fails e
+          and e.message == "Banco Águia S.A. is already listed, under Águia."
+      }
+    }
+
+    (aguia, voa) = (copy groups[0].id, copy groups[2].id)
+    expect rename(firm, voa, "Voa Aérea", "Lojas-Sol") fails e
+      and e.message == "Lojas Sol is already listed, under Sol."
+    rename(firm, aguia, "Banco Águia S.A.", "Banco Águia S/A")
+    firm.send(Server.directory.add_companies(aguia, "Banco Águia 2 S.A."))
+    expect firm.send(Server.directory.list())[0].companies.map(it => Text(it.name))
+      == ["Banco Águia 2 S.A.", "Banco Águia S/A", "Cartão Águia"]
+  })
+}
+
+fn rename(firm: TestClient, group_id: Str, name: BusinessName, new_name: BusinessName) {
+  change = Edit.of(CompanyDetails { name, group_id }, CompanyDetails { name: new_name, group_id })
+  _ = firm.send(Server.directory.update_company(company_id(firm, name), change))
 }
 
 // Each of these is a space, or doesn't show at all.
