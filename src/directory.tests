@@ -78,23 +78,44 @@ fn rename(firm: TestClient, group_id: Str, name: BusinessName, new_name: Busines
   _ = firm.send(Server.directory.update_company(company_id(firm, name), change))
 }
 
-// Each of these is a space, or doesn't show at all.
-table Gap     | text: Str {
-  space       | " "
-  tab         | "\t"
-  no_break    | "\u{a0}"
-  narrow      | "\u{202f}"
-  zero_width  | "\u{200b}"
-  joiner      | "\u{2060}"
-  soft_hyphen | "\u{ad}"
-  direction   | "\u{200e}"
-  byte_order  | "\u{feff}"
+// Each of these is a space, is typed as punctuation, or doesn't show at all.
+table Gap      | text: Str {
+  space        | " "
+  tab          | "\t"
+  no_break     | "\u{a0}"
+  narrow       | "\u{202f}"
+  zero_width   | "\u{200b}"
+  joiner       | "\u{2060}"
+  soft_hyphen  | "\u{ad}"
+  direction    | "\u{200e}"
+  byte_order   | "\u{feff}"
+  period       | "."
+  comma        | ","
+  slash        | "/"
+  hyphen       | "-"
+  underscore   | "_"
+  ampersand    | "&"
+  opening      | "("
+  closing      | ")"
+  apostrophe   | "'"
+  bar          | "|"
+  backtick     | "`"
+  acute        | "\u{b4}"
+  guillemet    | "\u{ab}"
+  curly_quote  | "\u{2019}"
+  raised_comma | "\u{2bc}"
+  en_dash      | "\u{2013}"
+  minus        | "\u{2212}"
+  fraction     | "\u{2044}"
+  ellipsis     | "\u{2026}"
 }
 
 type Place = Int where 0 <= it <= 10
 type Gaps = List<(Place, Gap)> where it.size <= 4
 
-test "no way of naming a group or a company takes a respaced copy of a listed name" (gaps: Gaps) {
+test "no way of naming a group or a company takes a respaced or repunctuated copy of a listed name" (
+  gaps: Gaps,
+) {
   var letters: List<Text> = ["s", "U", "l", "a", "m", "É", "r", "i", "c", "a"]
   for (place, gap) in gaps { letters.insert(place, gap.text) }
   again = BusinessName.of(letters.join("")) else panic("it's short")
@@ -117,6 +138,12 @@ test "no way of naming a group or a company takes a respaced copy of a listed na
     expect replies.all(reply => reply.contains("already"))
     expect firm.send(Server.directory.list()) == listed
   })
+}
+
+test "each of those marks leaves a name the same, where a letter, a digit or a plus doesn't" {
+  gap = each(Gap.all)
+  expect likeness("Rede D{gap.text}Or") == likeness("Rede DOr")
+  expect likeness("Rede D{gap.text}Or {each("A", "2", "+")}") != likeness("Rede DOr")
 }
 
 test "a lawyer can't add to the directory, and a visitor can't read it" {
