@@ -4,7 +4,6 @@
 - **What if a conflict appears after hiring?** The spec only checks at acceptance. Here the lawyer loses the case notes at once, and is taken off the hearing if it hasn't begun. If it has, they can still report on it and be paid.
 - **Should a lawyer with a conflict hear that the notes were edited?** If their hearing has begun, they're still its lawyer, and get the usual update and mail, which say nothing of what changed. The firm runs the mail relay, so holding that mail back would show it the conflict. Telling nobody once a hearing has begun would hide both.
 - **How secret can a hearing's companies be?** A lawyer who adds a company to their list can watch which hearings leave the board, and so work out their group. That follows from leaving hearings out, and nothing limits how often a list changes.
-- **Are "Águia S.A." and "Águia S/A" one company?** Here they're two, and can be in different groups. Asking for each company's CNPJ would settle it.
 - **Does travel count as overlap?** Here it doesn't: one hearing may begin as another ends, even in another town. The coordinator is shown the lawyer's other hearings that day before accepting.
 - **What if Brazil brings back summer time?** A hearing's real time is worked out when it's posted or changed. Those that are already posted would keep the old one, and could be an hour out when overlaps are judged.
 - **Who checks that a lawyer is one?** Anyone may join and quote. The coordinator sees the OAB number that they gave, and has to check it before accepting. Someone who is registered in two states can have two accounts, and be hired on both at once.
@@ -53,7 +52,7 @@ The rules:
 - People shows the registration of each account that has given one, even if it has since joined the firm, and can be searched by it.
 - An admin can free a disabled account's registration, after confirming, unless that account has a hearing that isn't over. Another account can then take it. Disabling alone frees nothing.
 - An account whose registration was freed can never be enabled again, so it can't send a report that's still due. Its past hearings and owed fees stay as they are.
-- Names in the directory are unique, whatever their case, accents, spacing and invisible characters. Only an empty group can be removed.
+- Names in the directory are unique, whatever their case, accents, spacing, punctuation and invisible characters. A symbol such as "+" still counts. Pairs that were saved before that rule stay, and can be moved. Only an empty group can be removed.
 - A lawyer is prompted to check their list when the directory gains companies that it doesn't block, or any company changes group, but not by a rename. Their board stays open meanwhile. If the directory has just changed in either way, they have to press again to confirm.
 - A lawyer's conflicts screen lists every move since they last confirmed, whatever they list and even if it was undone, with the company, both groups and the date. It uses today's names, and adds the company's name before the move if that was another. Moves that were made before they were recorded aren't listed.
 - Case notes and reports aren't stored on the device as they're typed, so the page asks before an unsaved one is left. A phone may not ask at a reload.

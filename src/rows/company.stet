@@ -17,10 +17,22 @@ pub fn name_key(name: Str) -> Text {
 expect name_key(" Crédito  FÁCIL ") == name_key("credito facil")
 
 // A company that was listed twice could be in two groups, and slip past a conflict. So names count
-// as the same whatever their case, accents and spacing, and whatever in them doesn't show.
+// as the same whatever their case, accents, spacing and punctuation, and whatever in them doesn't
+// show.
 pub fn likeness(name: Str) -> Text {
-  key = name_key(name)
-  unicode.split_where(key, c => c.is_space() or unicode.is_default_ignorable(c)).join("")
+  unicode
+    .split_where(name_key(name), c => {
+      c.is_space() or is_punctuation(c) or unicode.is_default_ignorable(c)
+    })
+    .join("")
+}
+
+// People also type a loose accent for an apostrophe, and other look-alikes for a dash or a slash.
+fn is_punctuation(c: Char) -> Bool {
+  category = unicode.category(c)
+  category.label.starts_with("P")
+    or category is :modifier_symbol
+    or c is '|' | '\u{2bc}' | '\u{2044}' | '\u{2212}' | '\u{2215}'
 }
 
 // Here and below, `likeness` isn't unique, or names that were saved before it would stop a start.
@@ -44,5 +56,14 @@ pub CompanyIndexes is store.Indexes<Text, Company> {
     @name.add_unique(name_key(company.name))
     @likeness.add(likeness(company.name))
     @group.add(company.group_id)
+  }
+}
+
+test "a pair that was saved when punctuation counted can still be stored, and moved" {
+  var companies: store.Table<Text, Company, store.InMemory, CompanyIndexes> = store.Table()
+  for group_id in ["old", "new"] {
+    companies.put("1", Company { name: "Águia S.A.", group_id: "old", added_at: Moment.epoch() })
+    companies.put("2", Company { name: "Águia S/A", group_id, added_at: Moment.epoch() })
+    expect companies.count_by(it => it.likeness, "aguiasa") == 2
   }
 }
