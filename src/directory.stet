@@ -52,7 +52,7 @@ export mutation rename_group(
 ) -> BusinessName {
   saved = find_group(db, id)
   new_name = name.over(saved.name)
-  if likeness(new_name) != likeness(saved.name) { check_group_name(db, new_name) }
+  if is_respelled(saved.name, new_name) { check_group_name(db, new_name, apart_from: id) }
   db.groups.put(id, Group { name: new_name })
   new_name
 }
@@ -89,8 +89,8 @@ export mutation update_company(
   saved = db.companies.get(id) else fail calls.not_found()
   details = change.over(CompanyDetails { name: saved.name, group_id: saved.group_id })
   _ = find_group(db, details.group_id)
-  if likeness(details.name) != likeness(saved.name)
-      and listed_elsewhere(db, details.name) is some(reason) {
+  if is_respelled(saved.name, details.name)
+      and listed_elsewhere(db, details.name, apart_from: id) is some(reason) {
     fail calls.invalid(reason, field: "name")
   }
 
@@ -111,8 +111,11 @@ fn find_group(db: State, id: Str) -> Group {
   db.groups.get(id) else fail calls.not_found("That group has been removed.")
 }
 
-fn check_group_name(db: State, name: Str) {
-  if db.groups.count_by(it => it.likeness, likeness(name)) > 0 {
+// A name that stays isn't checked, so one of a pair that an earlier release took can be moved.
+fn is_respelled(name: Str, new_name: Str) -> Bool { name_key(name) != name_key(new_name) }
+
+fn check_group_name(db: State, name: Str, apart_from: Str = "") {
+  if db.groups.all_with_key(it => it.likeness, likeness(name)).keys().any(id => id != apart_from) {
     fail calls.invalid("The directory already has a group with that name.", field: "name")
   }
 }
@@ -145,9 +148,9 @@ fn read_names(lines: Str) -> List<BusinessName> {
   names
 }
 
-fn listed_elsewhere(db: State, name: Str) -> Text? {
-  alike = db.companies.all_with_key(it => it.likeness, likeness(name)).values()
-  listed = try alike.first()
+fn listed_elsewhere(db: State, name: Str, apart_from: Str = "") -> Text? {
+  alike = db.companies.all_with_key(it => it.likeness, likeness(name)).to_list()
+  (_, listed) = try alike.first_where(((id, _)) => id != apart_from)
   "{listed.name} is already listed, under {group_name(db, listed.group_id)}."
 }
 

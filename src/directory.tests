@@ -73,6 +73,27 @@ test "a company can't be listed again with other punctuation, but can have its o
   })
 }
 
+test "a pair that was saved when punctuation counted stays, and each is told of the other" {
+  var db = State {}
+  for (id, name) in [("1", BusinessName("Águia S.A.")), ("2", BusinessName("Águia SA"))] {
+    db.groups.put(id, Group { name })
+    db.companies.put(id, Company { name, group_id: id, added_at: Moment.epoch() })
+  }
+
+  expect not is_respelled("Águia SA", "Águia SA") and is_respelled("Águia SA", "Águia S.A.")
+  expect listed_elsewhere(db, "Águia SA", apart_from: "1")
+    == "Águia SA is already listed, under Águia SA."
+  expect check_group_name(db, "Águia SA", apart_from: "1") fails e and e.kind is :invalid
+}
+
+test "a group can have its own punctuation changed" {
+  play(() => {
+    (firm, _, _) = open_with_lawyers()
+    id = copy firm.send(Server.directory.list())[0].id
+    expect firm.send(Server.directory.rename_group(id, Edit.of("Águia", "Águia!"))) == "Águia!"
+  })
+}
+
 fn rename(firm: TestClient, group_id: Str, name: BusinessName, new_name: BusinessName) {
   change = Edit.of(CompanyDetails { name, group_id }, CompanyDetails { name: new_name, group_id })
   _ = firm.send(Server.directory.update_company(company_id(firm, name), change))

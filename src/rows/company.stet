@@ -58,12 +58,3 @@ pub CompanyIndexes is store.Indexes<Text, Company> {
     @group.add(company.group_id)
   }
 }
-
-test "a pair that was saved when punctuation counted can still be stored, and moved" {
-  var companies: store.Table<Text, Company, store.InMemory, CompanyIndexes> = store.Table()
-  for group_id in ["old", "new"] {
-    companies.put("1", Company { name: "Águia S.A.", group_id: "old", added_at: Moment.epoch() })
-    companies.put("2", Company { name: "Águia S/A", group_id, added_at: Moment.epoch() })
-    expect companies.count_by(it => it.likeness, "aguiasa") == 2
-  }
-}
