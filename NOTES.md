@@ -1,14 +1,7 @@
 # Notes
 
 ## Open questions about the spec
-- **What if a conflict appears after hiring?** The spec only checks at acceptance. Here the lawyer loses the case notes at once, and is taken off the hearing if it hasn't begun. If it has, they can still report on it and be paid.
-- **Should a lawyer with a conflict hear that the notes were edited?** If their hearing has begun, they're still its lawyer, and get the usual update and mail, which say nothing of what changed. The firm runs the mail relay, so holding that mail back would show it the conflict. Telling nobody once a hearing has begun would hide both.
-- **How secret can a hearing's companies be?** A lawyer who adds a company to their list can watch which hearings leave the board, and so work out their group. That follows from leaving hearings out, and nothing limits how often a list changes.
-- **Does travel count as overlap?** Here it doesn't: one hearing may begin as another ends, even in another town. The coordinator is shown the lawyer's other hearings that day before accepting.
-- **What if Brazil brings back summer time?** A hearing's real time is worked out when it's posted or changed. Those that are already posted would keep the old one, and could be an hour out when overlaps are judged.
-- **Who checks that a lawyer is one?** Anyone may join and quote. The coordinator sees the OAB number that they gave, and has to check it before accepting. Someone who is registered in two states can have two accounts, and be hired on both at once.
-- **What if no report comes?** The lawyer keeps the case notes until the firm releases them, and no fee can be recorded. One who has been disabled, or has joined the firm, can't report until that's undone.
-- **Should the screens be in Portuguese?** They're in English, as the spec is.
+There are none.
 
 ## Rules that must always hold
 Who may see and do what:
@@ -58,3 +51,9 @@ The rules:
 - Case notes and reports aren't stored on the device as they're typed, so the page asks before an unsaved one is left. A phone may not ask at a reload.
 - Updates shows a lawyer their latest 100 events. They're also mailed when they're hired, taken off or paid, and when their hearing is canceled or its notes change. A mail that's still waiting is dropped if they've since been hired for that hearing or lost it, so their last one says how things stand. The coordinator who posted a hearing is mailed when its lawyer steps down or reports.
 - If the coordinator who posted a hearing is disabled or no longer in the firm when a mail for them is sent, it goes to every enabled admin instead, including one who has only been invited.
+- A lawyer who gains a conflict after being hired loses the case notes at once, and is taken off the hearing if it hasn't begun. If it has, they can still report on it and be paid. They also still get the update and the mail about an edit to its notes, which say nothing of what changed, since holding those back would show the firm the conflict.
+- A lawyer who never reports keeps the case notes until the firm releases them, and no fee can be recorded. One who has been disabled, or has joined the firm, can't report until that's undone.
+- Travel doesn't count as overlap: one hearing may begin as another ends, even in another town. The coordinator is shown the lawyer's other hearings that day before accepting.
+- A hearing's real time is worked out when it's posted or changed. If Brazil brought back summer time, those already posted could be an hour out when overlaps are judged.
+- Anyone may join and quote, and the coordinator has to check their OAB number before accepting. Someone who is registered in two states can have two accounts, and be hired on both at once.
+- The screens are in English.

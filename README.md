@@ -1,6 +1,6 @@
 # Stand-In
 
-A law firm's board for one-off court hearings in Brazil. Coordinators post hearings, and independent lawyers quote for those that their private conflict lists allow. Accepting a quote opens the case notes to that lawyer, who reports afterward and is then marked as paid. NOTES.md has the rules, and the open questions.
+A law firm's board for one-off court hearings in Brazil. Coordinators post hearings, and independent lawyers quote for those that their private conflict lists allow. Accepting a quote opens the case notes to that lawyer, who reports afterward and is then marked as paid. NOTES.md has the rules.
 
     ADMIN_EMAIL=you@example.com ADMIN_PASSWORD=… stet run --watch    # http://127.0.0.1:8081, and it prints its mail
     stet prove --thorough && stet test --thorough --scripts          # needs Node 22.15 or later
@@ -10,46 +10,54 @@ Sign in as that admin, add some groups under Directory, and post a hearing. Whoe
 ## What's proved
 For every mutation, including any that's added later:
 - No account is hired for two hearings that overlap, and an account keeps its OAB registration until its hearings are over.
+- Only an admin frees a registration, for good, and only once that account's hearings are over. The account is never hired again, so whoever takes its registration can't overlap them. That holds unless the server's clock is set back.
 - The time that a hearing takes up is worked out afresh whenever its listing changes, and lasts the minutes that are listed. Turning a court's local time into a real one is only tested.
 - Nobody is hired who has listed a company in the same group as one that the hearing involves.
 - Nobody stays hired for a coming hearing against a conflict, whether they add to their list or the directory changes. That holds unless the server's clock is set back.
 - Only the firm hires: for a hearing that has no lawyer and hasn't begun, at the fee that the lawyer quoted. Its place, time, subject and companies don't change while they have it.
 - Nobody who works for the firm saves a quote. Filling, changing or canceling a hearing ends its quotes.
-- Only the firm changes the directory or the case notes. Only a lawyer changes their own details or conflict list, writes their own quote, or reports on their own hearing.
-- A lawyer's report and fee stay as they are once the report is in, and a payment is recorded once. Every company is in a group, and no company or line of history is removed.
+- A quote doesn't outlast a change to its lawyer's list, or a move, that gives it a conflict. Nor does one that an earlier release had hidden come back when its conflict goes.
+- No company changes group without a record of both groups and the time, which is never changed or removed.
+- Only the firm changes the directory or the case notes. Only a lawyer changes their own details (apart from that freeing) or conflict list, writes their own quote, or reports on their own hearing.
+- A lawyer's report and fee stay as they are once the report is in, and a payment is recorded once. None is recorded for a hearing that its lawyer reported not attending, which never counts as owed. Adding the fees up is only tested. Every company is in a group, and no company or line of history is removed.
 
 For what today's queries send:
 - A lawyer's board has exactly the hearings that are open, still to come and clear of their conflicts, each with its own listing. It's empty until they've given their details and confirmed their list. Its order is only tested.
 - A lawyer is sent a hearing's notes exactly when they're hired for it, haven't reported and have no conflict, and the notes are that hearing's.
-- The conflict list that a lawyer is sent is their own, and the firm is refused one.
+- The conflict list that a lawyer is sent is their own, and the firm is refused one. Once they've confirmed it, they're also sent an entry for every move that they haven't checked. The names and date in each are only tested.
 - With a hearing, the firm is sent exactly the quotes whose lawyers have no conflict, each at its own fee. The counts in its list of hearings are only tested.
 - No reply or refusal from a lawyer's eight queries depends on the notes of a hearing that they aren't engaged for, or on another lawyer's conflict list, quotes or details. src/privacy.stet lists those queries, and doesn't cover a new one until it's added. Nor does it cover a hearing's companies, another lawyer's agreed fee or report, mutations, the updates that they save, mail or timing.
 - The compiler checks that only five functions can look inside saved notes or conflict lists, and each has a claim that says what it returns. One of them tells any code whether a lawyer has a conflict, so this doesn't prove that the firm can't work a list out.
 
 For what today's mutations save:
-- Adding a conflict saves it, removing one removes just that one, and confirming the list leaves it as it is.
+- Adding a conflict saves it, removing one removes just that one, and confirming the list leaves it as it is. Only confirming counts moves as checked, and only if the screen had been sent them all.
 - A quote is saved only for a hearing on the lawyer's board, as they saw it, and at their fee.
-- Accepting hires the lawyer that the coordinator was shown, on those terms and at that fee. The check that it makes passes exactly when the quote stands, its hearing is open and still to come, and its lawyer has no conflict and is free.
+- Accepting hires the lawyer that the coordinator was shown, on those terms and at that fee. The check that it makes passes exactly when the quote stands, its hearing is open and still to come, and its lawyer has no conflict, is free and still has their registration.
 
 These proofs take the store, sign-in and roles on trust, and say nothing of a call that panics. Rows that an earlier release saved are tested at a start for overlaps and for unknown groups and companies, but not against the other rules.
 
 ## What's checked as it runs
 Each change is refused if it would break one of these, which aren't proved:
 - Hearings and conflict lists name only the directory's companies. The proof that a new company brings no conflict rests on this.
-- An OAB registration is on one account only.
+- An OAB registration is on one account only, apart from those that it was freed from.
+- An account whose registration was freed is disabled.
 - Only the firm sets someone else's name.
 
 ## What's only tested
 - That valid requests are accepted. src/model.tests plays generated stories on the server and on a plain model, and compares them after each step.
-- That no route, including the mutations, tells a lawyer about notes that aren't theirs, a hearing's companies or a rival's quote. And that a conflict with one hearing looks to the firm like a withdrawn quote or like stepping down. src/access.tests plays each scene twice and compares the replies. A lawyer can still work out a hearing's group, and the firm a lawyer's conflicts, as NOTES.md explains.
+- That no route, including the mutations, tells a lawyer about notes that aren't theirs, a hearing's companies or a rival's quote. And that a conflict with one hearing looks to the firm like a withdrawn quote or like stepping down. src/access.tests plays each scene twice and compares the replies. A lawyer can still work out a hearing's group, and the firm a lawyer's conflicts, as Limits explains.
 - That each route refuses those who may not use it. The access test can't try accepting a quote as one of its lawyers, so src/hiring.tests does.
 - That a lawyer who is disabled or joins the firm loses their quotes and coming hearings.
 - That a company isn't listed twice, and that a lawyer is prompted about new ones. The proofs take two entries for two companies.
-- That a lawyer's own hearings and updates are all shown to them.
+- That a lawyer's own hearings and updates are all shown to them, and that they're told when a move ends their quote.
 - That a long conflict list doesn't slow screening down.
 - Races, lost replies, crashes, old screens, mail, and everything on the page.
 
-Whoever runs the server can read its files, which aren't encrypted.
+## Limits
+- **Probing a conflict list is visible, and not impossible.** A coordinator can move a company into a hearing's group, and see whose quote ends or who steps down. But every lawyer is shown the move, and one whose quote it ends is told. A conflict also ends all of a lawyer's quotes and hearings for a group at the same instant, which withdrawing doesn't.
+- **A lawyer can work out a hearing's group,** by adding a company to their list and watching which hearings leave the board. Nothing limits how often a list changes.
+- **Abbreviations and other spellings aren't caught.** "Banco Águia S.A." and "Banco Águia S/A" are one name, but "Bco. Águia" and "Banco Águia" are two more, and could be in other groups. A pair that was saved before punctuation was ignored stays, and should be moved into one group.
+- **Whoever runs the server, its log and its mail is trusted.** Its files aren't encrypted, the log shows who added a conflict, and whoever reads the mail relay can reset a lawyer's password.
 
 ## The code
 Start with src/state.stet and src/rules.stet for the data and its rules, src/screening.stet for conflicts and overlaps, and src/access.stet and src/privacy.stet for who sees what. src/rows/ has the saved types, site/src/ the screens, and share/ what both sides use. Run `stet accept` after changing a saved type.

@@ -175,7 +175,7 @@ fn instructing(id: Str, instructions: Prose) -> ExportCall<CaseNotes> {
   Server.hearings.change_notes(id, Edit.of(usual_notes, CaseNotes { ..usual_notes, instructions }))
 }
 
-// Adding a conflict is left out, since the hearing then leaves the board, as NOTES.md explains.
+// Adding a conflict is left out, since the hearing then leaves the board, as README.md explains.
 test "the board doesn't tell which company a hearing involves" with scenarios {
   set_time_limit(5m)
   two_worlds.run(
