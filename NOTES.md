@@ -6,8 +6,8 @@ There are none.
 ## Rules that must always hold
 Who may see and do what:
 - **A visitor** can only join, sign in or reset a password.
-- **A lawyer** reads the directory, keeps their own details and conflict list, sees the board, quotes, and reports on the hearings that they're hired for. They never see another lawyer's details, quotes or fees.
-- **A coordinator** works for the firm. They keep the directory, post hearings, read and write case notes, accept quotes, release lawyers, record payments, and invite or disable lawyers. They can't quote.
+- **A lawyer** reads the directory, keeps their own details and conflict list, sees the board, quotes, and reports and sends minutes on the hearings that they're hired for. They never see another lawyer's details, quotes or fees.
+- **A coordinator** works for the firm. They keep the directory, post hearings, read and write case notes, keep papers and delegations, read minutes, accept quotes, release lawyers, record payments, and invite or disable lawyers. They can't quote.
 - **An admin** is a coordinator who also gives out roles, and frees OAB registrations.
 
 The rules:
@@ -27,6 +27,9 @@ The rules:
 14. No company changes group without every lawyer who had confirmed their list being shown it.
 15. A quote that meets a conflict ends for good, whether the list or the directory changed. To the firm it looks like a withdrawal.
 16. Nothing is owed for a hearing that its lawyer reports not attending.
+17. Papers and a delegation, even their names and number, reach only the firm and the lawyer who can read that hearing's notes at that moment, even by a saved link. Only the firm changes them.
+18. A delegation is void for good once its lawyer is released, steps down or is taken off, or the hearing is canceled. A void one never reaches a lawyer, and no lawyer gets another's delegation or minutes.
+19. No file changes who is hired or what's owed, or shows the firm a lawyer's conflict.
 
 ## Other rules that a user would notice
 - A hearing's subject is its kind and a topic from a fixed list. The court's name is part of the case notes.
@@ -49,11 +52,23 @@ The rules:
 - A lawyer is prompted to check their list when the directory gains companies that it doesn't block, or any company changes group, but not by a rename. Their board stays open meanwhile. If the directory has just changed in either way, they have to press again to confirm.
 - A lawyer's conflicts screen lists every move since they last confirmed, whatever they list and even if it was undone, with the company, both groups and the date. It uses today's names, and adds the company's name before the move if that was another. Moves that were made before they were recorded aren't listed.
 - Case notes and reports aren't stored on the device as they're typed, so the page asks before an unsaved one is left. A phone may not ask at a reload.
-- Updates shows a lawyer their latest 100 events. They're also mailed when they're hired, taken off or paid, and when their hearing is canceled or its notes change. A mail that's still waiting is dropped if they've since been hired for that hearing or lost it, so their last one says how things stand. The coordinator who posted a hearing is mailed when its lawyer steps down or reports.
+- Updates shows a lawyer their latest 100 events. They're also mailed when they're hired, taken off or paid, and when their hearing is canceled or its notes, papers or delegation change. A mail that's still waiting is dropped if they've since been hired for that hearing or lost it, so their last one says how things stand. The coordinator who posted a hearing is mailed when its lawyer steps down or reports, and for each sending of minutes after the report.
 - If the coordinator who posted a hearing is disabled or no longer in the firm when a mail for them is sent, it goes to every enabled admin instead, including one who has only been invited.
-- A lawyer who gains a conflict after being hired loses the case notes at once, and is taken off the hearing if it hasn't begun. If it has, they can still report on it and be paid. They also still get the update and the mail about an edit to its notes, which say nothing of what changed, since holding those back would show the firm the conflict.
-- A lawyer who never reports keeps the case notes until the firm releases them, and no fee can be recorded. One who has been disabled, or has joined the firm, can't report until that's undone.
+- A lawyer who gains a conflict after being hired loses the case notes, papers and delegation at once, and is taken off the hearing if it hasn't begun. If it has, they can still send minutes, report and be paid, and the delegation isn't void. They also still get the update and the mail about a change to its notes, papers or delegation, which say nothing of what changed, since holding those back would show the firm the conflict.
+- A lawyer who never reports keeps the case notes until the firm releases them, and no fee can be recorded. One who has been disabled, or has joined the firm, can't report, or send or remove minutes, until that's undone.
 - Travel doesn't count as overlap: one hearing may begin as another ends, even in another town. The coordinator is shown the lawyer's other hearings that day before accepting.
 - A hearing's real time is worked out when it's posted or changed. If Brazil brought back summer time, those already posted could be an hour out when overlaps are judged.
 - Anyone may join and quote, and the coordinator has to check their OAB number before accepting. Someone who is registered in two states can have two accounts, and be hired on both at once.
 - The screens are in English.
+
+Files:
+- A file is a PDF, JPEG or PNG, going by its first bytes, of up to 10,000,000 bytes. Files are listed oldest first, with name, size and date, and for the firm their sender. Two can have one name. Each is downloaded under its name, byte for byte.
+- Up to five papers or minutes are sent at once. If one is refused, none is saved, and the message says why. Removing a file asks first, and ends its link.
+- The firm adds papers until the hearing is reported on or canceled, and removes them at any time. A hearing holds 20. They stay when the hearing or its lawyer changes.
+- The delegation is one file, for the lawyer who is hired now. The firm adds, replaces or removes it until the report. It's refused if the screen that sent it showed another lawyer. A replaced one is gone, with its link.
+- The firm sees each void delegation, marked "Void" with its lawyer's name, even after a new one is added. It can remove one unless the hearing has been reported on, and no lawyer is told. A report doesn't make a delegation void.
+- A coming hearing that has a lawyer and no valid delegation is marked "Needs a delegation", for the firm and that lawyer. The firm's list counts these, and has a tab for them.
+- The hired lawyer adds up to 10 files of minutes once the hearing has begun, also after reporting or being paid, but not after "I couldn't attend". Reporting doesn't need them.
+- The firm sees all minutes. Their sender sees them unless they're released or the hearing is canceled, and only they remove one, while they see it and until the fee is marked paid. Minutes from an earlier hiring count for nothing in a later one, even of the same lawyer.
+- A hearing whose fee is owed and has no minutes is marked "No minutes" for both sides, in their lists too. Marking it paid warns of that, and still works. If the last file was removed after the question was asked, the coordinator is warned and presses again.
+- A hearing's history shows the firm who added, replaced or removed which file. Each sending or removal of papers or the valid delegation gives the hired lawyer one update and one mail until they report, always in the same words. No update or mail has a file or its name. A lawyer gets no update for their own minutes.
