@@ -1,11 +1,13 @@
 // Who may see and do what. An export for the firm takes `Staff`, and any other asks this file.
 import calls
 import server/backend { Staff, User }
+import server/http
 import server/members { Members }
 import server/private_rows { Private }
 import ../share/listing { Listing }
 import ./roles
 import ./rows/conflict_list { ConflictList }
+import ./rows/document { Document, Folder }
 import ./rows/event { Event }
 import ./rows/hearing { CaseFile, Hearing }
 import ./rows/profile { Profile }
@@ -150,6 +152,11 @@ pub spec fn is_engaged(db: State, lawyer_id: Str, id: Str) -> Bool {
     and not has_conflict(db, lawyer_id, saved.parties)
 }
 
+fn reads_notes(db: State, lawyer: Lawyer, id: Str) -> Bool {
+  own = own_hearing(db, lawyer, id) else return false
+  own.stage is :hired(_) and not has_conflict(db, lawyer.id, own.parties)
+}
+
 // This is the only way for a lawyer to see case notes.
 pub fn file_for_lawyer(db: State, lawyer: Lawyer, id: Str) -> CaseFile? {
   claim (result is not none) == is_engaged(db, lawyer.id, id)
@@ -157,8 +164,7 @@ pub fn file_for_lawyer(db: State, lawyer: Lawyer, id: Str) -> CaseFile? {
     db.case_files.row(id) is some(saved) and result == contents(saved)
   }
 
-  own = try own_hearing(db, lawyer, id)
-  if own.stage is not :hired(_) or has_conflict(db, lawyer.id, own.parties) { return none }
+  if not reads_notes(db, lawyer, id) { return none }
   stored = db.case_files.get(id) else panic("a hearing is posted with its file")
   stored.read(private_rows.read_as(id)) else panic("a file is saved under its hearing's id")
 }
@@ -242,4 +248,33 @@ pub fn registration_of(db: State, _staff: Staff, id: Str) -> Text? {
 
 pub fn events_of(db: State, _staff: Staff, hearing_id: Str) -> List<Event> {
   db.events.all_with_key(it => it.hearing, hearing_id).values()
+}
+
+// ## Files
+
+// This checks nothing, so src/main.stet lets only the three functions below call it.
+fn opened(stored: Private<Folder>?) -> Folder {
+  folder = stored else return []
+  folder.read(private_rows.read_as(folder.owner)) else panic("an owner can read their row")
+}
+
+pub fn folder_for_firm(_staff: Staff, stored: Private<Folder>?) -> Folder { opened(stored) }
+
+// All that a lawyer may see of one hearing's files.
+pub data LawyersFiles { papers: Folder = [] }
+
+pub fn files_for_lawyer(db: State, lawyer: Lawyer, id: Str) -> LawyersFiles {
+  if not reads_notes(db, lawyer, id) { return LawyersFiles {} }
+  LawyersFiles { papers: opened(db.papers.get(id)) }
+}
+
+// The file that a link names. One that the caller may not see is as good as none.
+pub fn linked_file(db: State, caller: http.SignedIn<Text>, id: Str, file_id: Str) -> Document? {
+  seen = if roles.is_firm(caller.role) {
+    opened(db.papers.get(id))
+  } else {
+    files_for_lawyer(db, Lawyer { id: caller.id }, id).papers
+  }
+
+  seen.first_where(it => it.id == file_id)
 }

@@ -9,6 +9,7 @@ import ./account { joined, signed_in }
 import ./board
 import ./conflicts
 import ./directory
+import ./documents { Sending, adding_papers, file_of, link_to, papers_of }
 import ./endings
 import ./hearings
 import ./main { play }
@@ -22,6 +23,7 @@ import ./world {
   accepting, assignment, company_id, confirming, declare, hire, listing_at, open_firm, post,
   quoting, ready_lawyer, situation, usual_notes, usual_report, move_company,
 }
+import ./papers
 
 // This fails if a user can see or change what's another's, or use what's only for staff. It finds
 // each export by itself. What the app is meant to share is listed here.
@@ -141,6 +143,7 @@ fn open_office() -> TestClient {
   _ = lawyer.send(Server.profiles.save(Edit.of(none, some(in_campinas(99)))))
   lawyer.send(confirming(lawyer))
   id = post(firm, listing_at(1, "06:05"))
+  firm.send(adding_papers(id, ["Bystander.pdf"]))
   hire(firm, lawyer, id)
   lawyer.send(Server.endings.step_down(assignment(lawyer, id)))
   hire(firm, lawyer, id)
@@ -268,6 +271,7 @@ fn set_up_users(name: Str) -> Customer {
       "/_calls/people/*",
       "/_calls/directory/* except /_calls/directory/list",
       "/_calls/hearings/*",
+      "/_calls/papers/*",
       "/_calls/dossier/*",
       "/_calls/docket/*",
       "/_calls/hiring/*",
@@ -291,6 +295,9 @@ fn give_work(firm: TestClient, lawyer: TestClient, name: Str) {
   )
 
   for id in ids[..3] { hire(firm, lawyer, id) }
+  paper = file_of("For {name}.pdf", "%PDF-1.7 Only for {name}.")
+  firm.send(Server.papers.add(ids[0], Sending { files: [paper] }))
+  expect lawyer.get(link_to(ids[0], papers_of(firm, ids[0])[0])).status() == 200
   lawyer.send(Server.endings.step_down(assignment(lawyer, ids[2])))
   lawyer.send(quoting(firm, ids[3], 250))
   wait(3m)

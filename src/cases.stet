@@ -5,12 +5,18 @@ import ../share/listing { Listing }
 import ../share/phase { Phase }
 import ./access { Lawyer }
 import ./directory { Party }
+import ./documents { ListedFile }
 import ./rows/hearing { CaseNotes, Hearing, Work }
 import ./state { State }
 
 pub data Assignment { key id: Text, listing: Listing, fee: Int, phase: Phase }
 
-pub data OpenFile { parties: List<Party>, notes: CaseNotes, updated_at: Moment }
+pub data OpenFile {
+  parties: List<Party>,
+  notes: CaseNotes,
+  updated_at: Moment,
+  papers: List<ListedFile>,
+}
 
 // `file` is none once the lawyer may no longer read it.
 pub data Case { assignment: Assignment, file: OpenFile?, work: Work? }
@@ -32,10 +38,12 @@ export query get(user: User, db: State, now: Now, id: Text) -> Case {
 
   lawyer = access.lawyer(user)
   hearing = find(db, lawyer, id)
+  files = access.files_for_lawyer(db, lawyer, id)
   file = access.file_for_lawyer(db, lawyer, id).map(saved => OpenFile {
     parties: directory.parties(db, hearing.parties),
     notes: saved.notes,
     updated_at: saved.updated_at,
+    papers: files.papers.map(documents.listed),
   })
 
   Case {

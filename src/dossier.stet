@@ -5,8 +5,10 @@ import ../share/phase { Phase }
 import ./access
 import ./account
 import ./directory { Party }
+import ./documents { ListedFile }
 import ./hearings { Terms }
 import ./history { HistoryLine }
+import ./papers
 import ./rows/hearing { CaseNotes, Engagement, Hearing, Stage }
 import ./screening
 import ./state { State }
@@ -40,6 +42,7 @@ pub data Dossier {
   terms: Terms,
   parties: List<Party>,
   notes: CaseNotes,
+  papers: List<ListedFile>,
   quotes: List<ListedQuote>,
   hired: HiredLawyer?,
   history: List<HistoryLine>,
@@ -71,6 +74,7 @@ export query get(staff: Staff, db: State, now: Now, id: Text) -> Dossier {
     terms: hearings.terms_of(hearing),
     parties: directory.parties(db, hearing.parties),
     notes: access.file_for_firm(db, staff, id).notes,
+    papers: papers.for_firm(db, staff, id),
     quotes: listed_quotes(db, staff, id, hearing),
     hired: hearing.engagement().map(engagement => hired_lawyer(db, staff, engagement)),
     history: history.for_firm(db, staff, id),

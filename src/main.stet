@@ -24,6 +24,9 @@ claim never uses private_rows.read_as except [
   access.own_conflicts,
   access.file_for_firm,
   access.file_for_lawyer,
+  access.folder_for_firm,
+  access.files_for_lawyer,
+  access.linked_file,
   screening.has_conflict,
   screening.lists_only_known_companies,
 ]

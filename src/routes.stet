@@ -1,6 +1,7 @@
 // The server's routes.
 import server/backend
 import server/http
+import server/verbs { Verbs }
 import ./account
 import ./account_mail
 import ./board
@@ -8,11 +9,13 @@ import ./cases
 import ./conflicts
 import ./directory
 import ./docket
+import ./documents
 import ./dossier
 import ./endings
 import ./hearings
 import ./hiring
 import ./news_mail
+import ./papers
 import ./people
 import ./profiles
 import ./quotes
@@ -40,12 +43,14 @@ pub fn add(edit router: backend.Router) {
   endings.add_routes(edit router)
   hearings.add_routes(edit router)
   hiring.add_routes(edit router)
+  papers.add_routes(edit router)
   people.add_routes(edit router)
   profiles.add_routes(edit router)
   quotes.add_routes(edit router)
   reset.add_routes(edit router)
   settling.add_routes(edit router)
   updates.add_routes(edit router)
+  router.stream("GET /files/:hearing_id/:id", documents.download)
   backend.add_sign_out(edit router, database)
   router.background(() => account_mail.send_codes(database))
   router.background(() => account_mail.send_links(database))

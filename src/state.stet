@@ -7,6 +7,7 @@ import server/store
 import ./roles { Role }
 import ./rows/company { Company, CompanyIndexes, Group, GroupIndexes }
 import ./rows/conflict_list { ConflictList }
+import ./rows/document { Folder }
 import ./rows/event { Event, EventIndexes }
 import ./rows/hearing { CaseFile, Hearing, HearingIndexes }
 import ./rows/move { Move }
@@ -36,6 +37,7 @@ pub type State {
   // By hearing.
   pub hearings: store.Table<Text, Hearing, store.InMemory, HearingIndexes> = store.Table(),
   pub case_files: store.Table<Text, Private<CaseFile>> = store.Table(),
+  pub papers: store.Table<Text, Private<Folder>> = store.Table(),
 
   // By hearing and lawyer.
   pub quotes: store.Table<(Text, Text), Quote, store.InMemory, QuoteIndexes> = store.Table(),
@@ -62,6 +64,7 @@ pub const store_options: saved_state.Options = saved_state.Options {
 pub State is saved_state.Stored {
   keeps_members = true
   keeps_jobs = true
+  keeps_files = true
   staff_role = Role.coordinator.rank()  // The lowest rank for an export that takes `Staff`.
 
   // This runs after every change, and nothing is saved if a rule is broken. Each `proved require`
@@ -77,6 +80,7 @@ pub State is saved_state.Stored {
       last_read,
       hearings,
       case_files,
+      papers,
       quotes,
       events,
     } = after
@@ -154,6 +158,7 @@ pub State is saved_state.Stored {
     proved require kept_conflicts
 
     firm_writes_cases = case_files.all_changes(before.case_files, (_, _, _) => is_firm)
+      and papers.all_changes(before.papers, (_, _, _) => is_firm)
       and hearings.all_changes(before.hearings, (_, was, hearing) => {
         is_firm or rules.is_lawyers_own_step(tx.user_id, was, hearing, tx.now)
       })

@@ -1,8 +1,11 @@
 // These tests break each rule on purpose. The mutations never do, so nothing else would notice if
 // a rule were weakened or removed.
+import server/attachments
+import server/backend_uploads { SavedFile }
 import ../share/listing { Listing }
 import ../share/report { Outcome, Report }
 import ./profiles { in_campinas }
+import ./rows/document { Document }
 import ./rows/hearing { Engagement, Stage, Work }
 import ./rows/move { MovedGroup }
 import ./rows/quote { Fee }
@@ -68,6 +71,11 @@ fn declare(edit db: State, lawyer_id: Str, company_id: Str) {
 fn set_stage(edit db: State, id: Str, stage: Stage) {
   _ = db.quotes.remove_range(:under(id))
   _ = db.hearings.update(id, hearing => { hearing.stage = stage })
+}
+
+fn folder_of(owner: Str) -> Private<Folder> {
+  saved = SavedFile { file: attachments.fake_file(), name: "a.pdf", media_type: "application/pdf" }
+  Private(owner, [Document { id: "1", saved, sender_id: "firm", sent_at: Moment.epoch() }])
 }
 
 const ana_at_250 = Engagement { lawyer_id: "ana", fee: 250 }
@@ -245,6 +253,8 @@ test "only the firm writes up a case" {
   notes = Private("morning", CaseFile { notes: usual_notes, updated_at: Moment.epoch() })
   expect broken_by("firm", db => db.case_files.put("morning", notes)) == ""
   expect broken_by("ana", db => db.case_files.put("morning", notes)) == rule
+  expect broken_by("firm", db => db.papers.put("morning", folder_of("morning"))) == ""
+  expect broken_by("ana", db => db.papers.put("morning", folder_of("morning"))) == rule
   expect broken_by("firm", db => db.hearings.put("new", hearing_at("09:00"))) == ""
   expect broken_by("ana", db => db.hearings.put("new", hearing_at("09:00"))) == rule
 }

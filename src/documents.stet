@@ -1,0 +1,63 @@
+// What papers, delegations and minutes have in common: how they're taken in, listed and sent back.
+import calls
+import error
+import server/attachments
+import server/backend { Request, Tx }
+import server/backend_uploads { SavedFile }
+import server/http
+import ../share/file_limits { max_at_once, max_bytes }
+import ./access
+import ./account
+import ./rows/document { Document, Folder }
+import ./state { database, State }
+
+pub type Sending = calls.Uploads<max_at_once, max_bytes>
+
+// If one file is refused, they all are.
+pub fn receive(edit tx: Tx, files: [SavedFile]) -> List<Document> {
+  if files.is_empty() { fail calls.invalid("Choose a file.") }
+  for file in files {
+    if file.file.blob.size == 0 { fail calls.invalid("\"{file.name}\" is empty.") }
+    if file.media_type is not "application/pdf" | "image/jpeg" | "image/png" {
+      fail calls.invalid("\"{file.name}\" isn't a PDF, JPEG or PNG.")
+    }
+  }
+
+  files.map(file => Document {
+    id: tx.new_id(),
+    saved: copy file,
+    sender_id: tx.user_id,
+    sent_at: tx.now,
+  })
+}
+
+// Only the firm is told the `sender`.
+pub data ListedFile { key id: Text, name: Text, size: Int, sent_at: Moment, sender: Text? }
+
+pub fn listed(document: Document) -> ListedFile {
+  ListedFile {
+    id: document.id,
+    name: document.saved.name,
+    size: document.saved.file.blob.size,
+    sent_at: document.sent_at,
+    sender: none,
+  }
+}
+
+pub fn listed_for_firm(db: State, document: Document) -> ListedFile {
+  ListedFile { ..listed(document), sender: account.name_of(db, document.sender_id) }
+}
+
+// A picture is a download too, so that it keeps its exact name and no cache outlasts the access.
+pub fn download(
+  caller: http.SignedIn<Text>,
+  edit out: http.Stream,
+  request: Request,
+  hearing_id: Str,
+  id: Str,
+) {
+  found = database.read(request, db => access.linked_file(db, caller, hearing_id, id))
+    else fail error.not_found()
+  SavedFile { file, name, media_type } = found.saved
+  attachments.send(request, database.upload_folder(), file, media_type, name, edit out)
+}

@@ -1,0 +1,109 @@
+// Helpers for the scenes that have files, and the rules on any file.
+import calls { ExportCall, Upload }
+import server/scenarios { TestClient }
+import ./main { play }
+import ./world { hire, listing_at, open_firm, post, ready_lawyer }
+import ./papers
+import ./dossier
+
+with scenarios
+
+pub fn file_of(name: Str, bytes: [u8]) -> Upload<max_bytes> {
+  Upload { client_file_name: name, client_content_type: "application/pdf", bytes }
+}
+
+// Each name has bytes of its own, and they aren't all text.
+pub fn pdf_bytes(name: Str) -> List<u8> { concat(["%PDF-1.7\r\n", [0, 255, 128], name]) }
+pub fn jpeg_bytes(name: Str) -> List<u8> { concat([[0xff, 0xd8, 0xff, 0xe0, 0, 16], "JFIF", name]) }
+pub fn png_bytes(name: Str) -> List<u8> { concat([[0x89], "PNG\r\n", [0x1a], "\n", name]) }
+
+pub fn pdfs(names: [Str]) -> Sending {
+  Sending { files: names.map(name => file_of(name, pdf_bytes(name))) }
+}
+
+pub fn adding_papers(id: Str, names: [Str]) -> ExportCall<()> { Server.papers.add(id, pdfs(names)) }
+
+pub fn names_of(files: [ListedFile]) -> List<Text> { files.map(file => file.name) }
+
+pub fn link_to(id: Str, file: ListedFile) -> Text { "/files/{id}/{file.id}" }
+
+pub fn can_open(client: TestClient, id: Str, file: ListedFile) -> Bool {
+  reply = client.get(link_to(id, file))
+  if reply.status() == 200 {
+    expect reply.bytes().ends_with(file.name) and reply.bytes().size == file.size
+    return true
+  }
+
+  nothing = client.get("/files/{id}/no-such-file")
+  expect reply.status() == 404 and (nothing.status(), nothing.body) == (404, reply.body)
+  false
+}
+
+pub fn papers_of(firm: TestClient, id: Str) -> List<ListedFile> {
+  firm.send(Server.dossier.get(id)).papers
+}
+
+// The ticket's case 2.
+test "a file of 10,000,000 bytes is kept, and one with a byte more is refused" {
+  play(() => {
+    firm = open_firm()
+    id = post(firm, listing_at(2, "09:00"))
+    var bytes = pdf_bytes("")
+    bytes.grow_by(10_000_000 - bytes.size, 7)
+    firm.send(Server.papers.add(id, Sending { files: [file_of("big.pdf", bytes)] }))
+    expect firm.get(link_to(id, papers_of(firm, id)[0])).bytes() == bytes
+
+    bytes.push(7)
+    too_big = Sending { files: [file_of("a.pdf", pdf_bytes("")), file_of("bigger.pdf", bytes)] }
+    expect firm.send(Server.papers.add(id, too_big)) fails e
+      and e.message == "That file is too large."
+    expect papers_of(firm, id).map(it => it.size) == [10_000_000]
+  })
+}
+
+test "if one file is empty or of another type, none is saved" {
+  (contents, why) = each(
+    ("", "is empty."),
+    ("<!doctype html><script>alert('%PDF-1.7')</script>", "isn't a PDF, JPEG or PNG."),
+    ("GIF89a and a picture", "isn't a PDF, JPEG or PNG."),
+  )
+  play(() => {
+    firm = open_firm()
+    id = post(firm, listing_at(2, "09:00"))
+    files = [file_of("a.pdf", pdf_bytes("")), file_of("defesa.pdf", contents)]
+    expect firm.send(Server.papers.add(id, Sending { files })) fails e
+      and e.message == "\"defesa.pdf\" {why}"
+    expect papers_of(firm, id).is_empty()
+  })
+}
+
+test "from one to five files are sent at once" {
+  play(() => {
+    firm = open_firm()
+    id = post(firm, listing_at(2, "09:00"))
+    expect firm.send(adding_papers(id, [])) fails e and e.message == "Choose a file."
+    expect firm.send(adding_papers(id, ["1", "2", "3", "4", "5", "6"])) fails e
+      and e.message == "That's too many files."
+    firm.send(adding_papers(id, ["5", "4", "3", "2", "1"]))
+    expect names_of(papers_of(firm, id)) == ["5", "4", "3", "2", "1"]
+  })
+}
+
+test "a file's type goes by its contents, and it comes back under its own name" {
+  (name, bytes, media_type) = each(
+    ("scan.png", pdf_bytes("a"), "application/pdf"),
+    ("photo", jpeg_bytes("b"), "image/jpeg"),
+    ("page.pdf", png_bytes("c"), "image/png"),
+  )
+  play(() => {
+    (firm, ana) = (open_firm(), ready_lawyer("ana", 1))
+    id = post(firm, listing_at(2, "09:00"))
+    hire(firm, ana, id)
+    firm.send(Server.papers.add(id, Sending { files: [file_of(name, bytes)] }))
+    reply = ana.get(link_to(id, papers_of(firm, id)[0]))
+    expect reply.bytes() == bytes and reply.header("content-type") == media_type
+    expect reply.header("content-disposition")
+      == "attachment; filename=\"{name}\"; filename*=UTF-8''{name}"
+    expect reply.header("cache-control").contains("no-store")
+  })
+}

@@ -1,0 +1,39 @@
+// The firm keeps a case's papers, such as the complaint and the defence, with its hearing.
+import calls
+import server/backend { After, Staff, Tx }
+import server/backend_uploads { SavedFile }
+import server/private_rows { Private }
+import ../share/file_limits { max_papers }
+import ./access
+import ./documents { ListedFile, Sending }
+import ./state { State }
+
+pub fn for_firm(db: State, staff: Staff, hearing_id: Str) -> List<ListedFile> {
+  access.folder_for_firm(staff, db.papers.get(hearing_id))
+    .map(it => documents.listed_for_firm(db, it))
+}
+
+export mutation add(_: Staff, hearing_id: Text, files: Sending) -> After<NewPapers, ()> {
+  run in background
+
+  After(NewPapers { hearing_id, files })
+}
+
+data NewPapers { hearing_id: Text, files: Sending }
+
+NewPapers is backend_uploads.Change {
+  fn save(self, staff: Staff, edit db: State, edit tx: Tx, files: [SavedFile]) {
+    hearing = access.hearing(db, staff, @hearing_id)
+    if hearing.stage is not :open | :hired(_) {
+      fail calls.invalid("This hearing is closed, so papers can't be added.")
+    }
+
+    kept = access.folder_for_firm(staff, db.papers.get(@hearing_id))
+    if kept.size + files.size > max_papers {
+      fail calls.invalid("A hearing holds {max_papers} papers, and this one has {kept.size}.")
+    }
+
+    added = documents.receive(edit tx, files)
+    db.papers.put(@hearing_id, Private(@hearing_id, kept + added))
+  }
+}
