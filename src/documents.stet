@@ -31,6 +31,12 @@ pub fn receive(edit tx: Tx, files: [SavedFile]) -> List<Document> {
   })
 }
 
+// Returns the file that has this id, and the rest of its folder.
+pub fn take_out(folder: Folder, id: Str) -> (Document, Folder) {
+  found = folder.first_where(it => it.id == id) else fail calls.not_found("There's no such file.")
+  (found, folder.filter(it => it.id != id))
+}
+
 // Only the firm is told the `sender`.
 pub data ListedFile { key id: Text, name: Text, size: Int, sent_at: Moment, sender: Text? }
 

@@ -1,10 +1,11 @@
 // Helpers for the scenes that have files, and the rules on any file.
 import calls { ExportCall, Upload }
-import server/scenarios { TestClient }
+import server/scenarios { Checkpoint, TestClient, wait }
 import ./main { play }
 import ./world { hire, listing_at, open_firm, post, ready_lawyer }
 import ./papers
 import ./dossier
+import ./updates
 
 with scenarios
 
@@ -41,6 +42,24 @@ pub fn can_open(client: TestClient, id: Str, file: ListedFile) -> Bool {
 
 pub fn papers_of(firm: TestClient, id: Str) -> List<ListedFile> {
   firm.send(Server.dossier.get(id)).papers
+}
+
+// What a lawyer has been told of changes to the files: how many updates, and how many mails since
+// `since`. It also checks that none of them has a file's name.
+pub fn news_of_files(lawyer: TestClient, since: Checkpoint) -> (Int, Int) {
+  wait(1m)
+  listing = Server.updates.list()
+  mails = since.outgoing_calls("MAIL {lawyer.name}@example.com")
+  expect not lawyer.post_call(listing).contains(".pdf") and not mails.any(it => it.contains(".pdf"))
+  (
+    lawyer.send(listing).count(it => it.text == "The case files were updated."),
+    mails.count(it => it.contains("The case files were updated.")),
+  )
+}
+
+// The oldest comes first.
+pub fn history_of_files(firm: TestClient, id: Str) -> List<Text> {
+  firm.send(Server.dossier.get(id)).history.reversed().map(it => it.text).filter(it => it.has('"'))
 }
 
 // The ticket's case 2.

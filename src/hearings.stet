@@ -62,12 +62,8 @@ export mutation change_notes(
   notes = change.over(saved)
   if notes == saved { return notes }
   db.case_files.put(id, Private(id, CaseFile { notes, updated_at: tx.now }))
-
-  // A lawyer who has reported can't read the notes any more, so they aren't told. One who has a
-  // conflict is, or the firm could tell that from the mail that isn't sent.
   hearing = access.hearing(db, staff, id)
-  reader_id = if hearing.stage is :hired(engagement) { some(engagement.lawyer_id) } else { none }
-  history.record_for(edit db, edit tx, id, hearing, :notes_edited, reader_id)
+  history.record_for_reader(edit db, edit tx, id, hearing, :notes_edited)
   notes
 }
 

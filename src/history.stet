@@ -3,6 +3,7 @@ import server/backend { Staff, Tx }
 import ./access
 import ./account
 import ./news_mail
+import ./rows/document { Document }
 import ./rows/event { Event, Happening }
 import ./rows/hearing { Hearing }
 import ./state { State }
@@ -12,6 +13,21 @@ pub fn record(edit db: State, edit tx: Tx, id: Str, hearing: Hearing, what: Happ
   record_for(edit db, edit tx, id, hearing, what, hearing.engagement()?.lawyer_id)
 }
 
+// For a change to the notes, the papers or the delegation. A lawyer who has reported can't read
+// them any more, so isn't told. One who has a conflict is, or the firm could tell that from the
+// mail that isn't sent.
+pub fn record_for_reader(
+  edit db: State,
+  edit tx: Tx,
+  id: Str,
+  hearing: Hearing,
+  what: Happening,
+  files: [Document] = [],
+) {
+  reader_id = if hearing.stage is :hired(engagement) { some(engagement.lawyer_id) } else { none }
+  record_for(edit db, edit tx, id, hearing, what, reader_id, files: files)
+}
+
 pub fn record_for(
   edit db: State,
   edit tx: Tx,
@@ -19,6 +35,7 @@ pub fn record_for(
   hearing: Hearing,
   what: Happening,
   lawyer_id: Text?,
+  files: [Document] = [],
 ) {
   event = Event {
     hearing_id: id,
@@ -27,6 +44,7 @@ pub fn record_for(
     lawyer_id,
     actor_id: tx.user_id,
     at: tx.now,
+    file_names: files.map(file => file.saved.name),
   }
 
   event_id = tx.new_id()
@@ -46,6 +64,7 @@ pub fn for_firm(db: State, staff: Staff, hearing_id: Str) -> List<HistoryLine> {
 fn told_to_firm(db: State, event: Event) -> Text? {
   actor = account.name_of(db, event.actor_id)
   lawyer = account.name_of(db, event.lawyer_id else "")
+  names = event.file_names.map(name => "\"{name}\"")
   match event.what {
     :posted => "{actor} posted the hearing."
     :changed => "{actor} changed the hearing."
@@ -56,6 +75,8 @@ fn told_to_firm(db: State, event: Event) -> Text? {
     :canceled => "{actor} canceled the hearing."
     :reported => "{lawyer} sent their report."
     :paid => "{actor} marked the fee as paid."
+    :papers_added => "{actor} added {names.join(", ")} to the papers."
+    :paper_removed => "{actor} removed {names.join(", ")} from the papers."
     :passed_over | :ended_by_move => none
   }
 }

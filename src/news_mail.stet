@@ -31,6 +31,7 @@ Letters is jobs.Queue {
 table subject(audience: Audience, what: Happening) -> Str? {
   :lawyer      | :hired                                    => "You're hired"
   :lawyer      | :notes_edited                             => "The case notes were updated"
+  :lawyer      | :papers_added or :paper_removed           => "The case files were updated"
   :lawyer      | :released or :stepped_down or :conflicted => "You're no longer hired"
   :lawyer      | :canceled                                 => "Canceled"
   :lawyer      | :paid                                     => "Your fee was paid"

@@ -18,7 +18,7 @@ import ./settling
 with scenarios
 
 // The lines of the newest mail to someone, if they've had one.
-fn mail_to(name: Str, since: Checkpoint) -> List<Text> {
+pub fn mail_to(name: Str, since: Checkpoint) -> List<Text> {
   wait(1m)
   sent = since.outgoing_calls("MAIL {name}@example.com")
   if sent.is_empty() { return [] }
@@ -96,7 +96,7 @@ test "a coordinator who has left the firm isn't mailed about the hearings that t
   })
 }
 
-fn count_mails(name: Str, headline: Str, since: Checkpoint) -> Int {
+pub fn count_mails(name: Str, headline: Str, since: Checkpoint) -> Int {
   since.outgoing_calls("MAIL {name}@example.com").count(it => it.contains(headline))
 }
 

@@ -6,6 +6,7 @@ import server/private_rows { Private }
 import ../share/file_limits { max_papers }
 import ./access
 import ./documents { ListedFile, Sending }
+import ./history
 import ./state { State }
 
 pub fn for_firm(db: State, staff: Staff, hearing_id: Str) -> List<ListedFile> {
@@ -35,5 +36,13 @@ NewPapers is backend_uploads.Change {
 
     added = documents.receive(edit tx, files)
     db.papers.put(@hearing_id, Private(@hearing_id, kept + added))
+    history.record_for_reader(edit db, edit tx, @hearing_id, hearing, :papers_added, files: added)
   }
+}
+
+export mutation remove(staff: Staff, edit db: State, edit tx: Tx, hearing_id: Text, id: Text) {
+  hearing = access.hearing(db, staff, hearing_id)
+  (removed, rest) = documents.take_out(access.folder_for_firm(staff, db.papers.get(hearing_id)), id)
+  db.papers.put(hearing_id, Private(hearing_id, rest))
+  history.record_for_reader(edit db, edit tx, hearing_id, hearing, :paper_removed, files: [removed])
 }

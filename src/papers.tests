@@ -1,7 +1,10 @@
 import tasks
-import server/scenarios { anonymous, kill, start, wait }
-import ./documents { adding_papers, can_open, link_to, names_of, papers_of, pdf_bytes }
+import server/scenarios { anonymous, checkpoint, kill, start, wait }
+import ./documents {
+  adding_papers, history_of_files, news_of_files, can_open, link_to, names_of, papers_of, pdf_bytes,
+}
 import ./main { play }
+import ./news_mail { mail_to }
 import ./people { invited }
 import ./world {
   hire, listing_at, open_firm, post, quoting, ready_lawyer, relist, situation, usual_report,
@@ -75,6 +78,8 @@ test "a hearing holds 20 papers, even of one name, and only the firm adds them" 
       and e.message == "A hearing holds 20 papers, and this one has 19."
     firm.send(adding_papers(id, ["d.pdf"]))
     expect names_of(papers_of(firm, id)) == List.filled(19, Text("a.pdf")) + ["d.pdf"]
+    expect ana.send(Server.papers.remove(id, papers_of(firm, id)[0].id)) fails e
+      and e.kind is :forbidden
   })
 }
 
@@ -102,5 +107,42 @@ test "papers stay when the hearing and its lawyer change" {
     hire(firm, bia, id)
     paper = papers_of(firm, id)[0]
     expect can_open(bia, id, paper) and not can_open(ana, id, paper)
+  })
+}
+
+test "each sending or removal is in the history, and is told to the lawyer until they report" {
+  play(() => {
+    (firm, ana, (carla, _)) = (open_firm(), ready_lawyer("ana", 1), invited("carla", :coordinator))
+    (id, since) = (post(firm, listing_at(1, "07:00")), checkpoint())
+    ana.send(quoting(firm, id, 200))
+    firm.send(adding_papers(id, ["a.pdf"]))
+    hire(firm, ana, id)
+    expect news_of_files(ana, since) == (0, 0)
+
+    carla.send(adding_papers(id, ["b.pdf", "c.pdf"]))
+    expect news_of_files(ana, since) == (1, 1)
+    expect mail_to("ana", since) == [
+      "The case files were updated.",
+      "Campinas, SP",
+      "2027-03-01, 07:00–08:00 local time",
+      "https://app.example/updates",
+    ]
+
+    [a, b, c] = papers_of(firm, id) else panic("three were sent")
+    firm.send(Server.papers.remove(id, b.id))
+    expect firm.send(Server.papers.remove(id, b.id)) fails e and e.kind is :not_found
+    expect news_of_files(ana, since) == (2, 2)
+    expect not can_open(firm, id, b) and not can_open(ana, id, b) and can_open(ana, id, c)
+
+    wait(1h)
+    ana.send(Server.settling.report(id, usual_report))
+    carla.send(Server.papers.remove(id, a.id))
+    expect news_of_files(ana, since) == (2, 2)
+    expect history_of_files(firm, id) == [
+      `Admin added "a.pdf" to the papers.`,
+      `carla added "b.pdf", "c.pdf" to the papers.`,
+      `Admin removed "b.pdf" from the papers.`,
+      `carla removed "a.pdf" from the papers.`,
+    ]
   })
 }

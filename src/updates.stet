@@ -15,18 +15,20 @@ pub data Update {
   is_new: Bool,
 }
 
+// Every change to the files reads alike, since a lawyer who has a conflict is told of it too.
 table told_to_lawyer(what: Happening) -> Str {
-  :hired              => "Your quote was accepted."
-  :passed_over        => "Your quote was closed without being accepted."
-  :ended_by_move      => "A change to the directory ended your quote."
-  :notes_edited       => "The case notes were updated."
-  :released           => "The firm released you from this hearing."
-  :stepped_down       => "You stepped down."
-  :conflicted         => "You were taken off this hearing, because of a conflict on your list."
-  :canceled           => "This hearing was canceled."
-  :reported           => "You sent your report."
-  :paid               => "The firm has paid your fee."
-  :posted or :changed => "This hearing was listed."
+  :hired                          => "Your quote was accepted."
+  :passed_over                    => "Your quote was closed without being accepted."
+  :ended_by_move                  => "A change to the directory ended your quote."
+  :notes_edited                   => "The case notes were updated."
+  :papers_added or :paper_removed => "The case files were updated."
+  :released                       => "The firm released you from this hearing."
+  :stepped_down                   => "You stepped down."
+  :conflicted                     => "You were taken off this hearing, because of a conflict on your list."
+  :canceled                       => "This hearing was canceled."
+  :reported                       => "You sent your report."
+  :paid                           => "The firm has paid your fee."
+  :posted or :changed             => "This hearing was listed."
 }
 
 // The newest comes first. What a lawyer did themselves isn't new to them.

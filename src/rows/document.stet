@@ -3,5 +3,5 @@ import server/backend_uploads { SavedFile }
 
 pub data Document { id: Text, saved: SavedFile, sender_id: Text, sent_at: Moment }
 
-// The oldest comes first. A folder that would be empty isn't saved.
+// The oldest comes first.
 pub type Folder = List<Document>

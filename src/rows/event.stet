@@ -16,9 +16,11 @@ pub type Happening =
   | reported
   | paid
   | ended_by_move  // A move gave the lawyer a conflict, and ended their quote. The firm isn't told.
+  | papers_added
+  | paper_removed
 
 // `listing` is as it was then, so a lawyer learns nothing of later changes. `lawyer_id` is whom it
-// concerns, and `actor_id` is who did it.
+// concerns, and `actor_id` is who did it. `file_names` is only for the firm's history.
 pub data Event {
   hearing_id: Text,
   listing: Listing,
@@ -26,6 +28,7 @@ pub data Event {
   lawyer_id: Text?,
   actor_id: Text,
   at: Moment,
+  file_names: List<Text> = [],
 }
 
 pub data EventIndexes { hearing: store.Index<Text>, lawyer: store.Index<Text> }
