@@ -1,5 +1,6 @@
 // Helpers for the scenes that have files, and the rules on any file.
 import calls { ExportCall, Upload }
+import test_tabs { BrowserTab, css }
 import server/scenarios { Checkpoint, TestClient, wait }
 import ./main { play }
 import ./world { hire, listing_at, open_firm, post, ready_lawyer }
@@ -23,6 +24,18 @@ pub fn pdfs(names: [Str]) -> Sending {
 }
 
 pub fn adding_papers(id: Str, names: [Str]) -> ExportCall<()> { Server.papers.add(id, pdfs(names)) }
+
+pub fn choose_pdf(tab: BrowserTab, button: Str, name: Str) {
+  tab.add_file(name, "application/pdf", pdf_bytes(name))
+  tab.type(button, name)
+  wait(5s)
+}
+
+// Sends these together, from the card that has this class. It takes Chromium.
+pub fn drop_pdfs(tab: BrowserTab, card: Str, names: [Str]) {
+  for name in names { tab.add_file(name, "application/pdf", pdf_bytes(name)) }
+  tab.drop_files(css(".{card} .drop-zone small"), names)
+}
 
 pub fn names_of(files: [ListedFile]) -> List<Text> { files.map(file => file.name) }
 

@@ -1,7 +1,9 @@
 import tasks
+import test_tabs { css }
 import server/scenarios { anonymous, checkpoint, kill, start, wait }
 import ./documents {
-  adding_papers, history_of_files, news_of_files, can_open, link_to, names_of, papers_of, pdf_bytes,
+  adding_papers, choose_pdf, drop_pdfs, history_of_files, news_of_files, can_open, link_to,
+  names_of, papers_of, pdf_bytes,
 }
 import ./main { play }
 import ./news_mail { mail_to }
@@ -144,5 +146,87 @@ test "each sending or removal is in the history, and is told to the lawyer until
       `Admin removed "b.pdf" from the papers.`,
       `carla removed "a.pdf" from the papers.`,
     ]
+  })
+}
+
+// ## Through the page
+
+test "the firm sends and removes papers, and the lawyer's screen follows" with test_tabs {
+  play(() => {
+    (firm, ana) = (open_firm(), ready_lawyer("ana", 1))
+    id = post(firm, listing_at(2, "09:00"))
+    hire(firm, ana, id)
+    (office, tab) = (firm.open_tab("/hearings/{id}"), ana.open_tab("/cases/{id}"))
+    expect office.is_visible("There are no papers.")
+    expect tab.is_visible("The firm hasn't added any papers.")
+
+    drop_pdfs(office, "papers", ["Petição.pdf", "Defesa.pdf"])
+    wait(5s)
+    expect office.texts(css(".papers li :is(a, small)")) == [
+      "Petição.pdf",
+      "26 bytes · Mar 1, 2027, 9:00 AM · Admin",
+      "Defesa.pdf",
+      "23 bytes · Mar 1, 2027, 9:00 AM · Admin",
+    ]
+    expect tab.texts(css(".papers small"))
+      == ["26 bytes · Mar 1, 2027, 9:00 AM", "23 bytes · Mar 1, 2027, 9:00 AM"]
+    expect tab.attribute("Defesa.pdf", "href") == link_to(id, papers_of(firm, id)[1])
+    expect tab.count(css(".papers button")) == 0
+
+    office.click("Remove Petição.pdf")
+    office.click("Cancel")
+    office.click("Remove Defesa.pdf")
+    office.click("Remove")
+    wait(5s)
+    expect office.texts(css(".papers a")) == ["Petição.pdf"]
+      and tab.texts(css(".papers a")) == ["Petição.pdf"]
+  })
+}
+
+test "the page says why a sending was refused" with test_tabs {
+  (names, why) = each(
+    ("a.pdf big.pdf", `"big.pdf" is over 10,000,000 bytes.`),
+    ("a.pdf defesa.pdf", `"defesa.pdf" isn't a PDF, JPEG or PNG.`),
+    ("a.pdf empty.pdf", `"empty.pdf" is empty.`),
+    ("a.pdf a.pdf a.pdf a.pdf a.pdf a.pdf", "Send no more than 5 files at once."),
+  )
+  play(() => {
+    firm = open_firm()
+    id = post(firm, listing_at(2, "09:00"))
+    tab = firm.open_tab("/hearings/{id}")
+    tab.add_file("a.pdf", "application/pdf", pdf_bytes(""))
+    tab.add_file("big.pdf", "application/pdf", List.filled(10_000_001, u8(0)))
+    tab.add_file("defesa.pdf", "application/pdf", "<html></html>")
+    tab.add_file("empty.pdf", "application/pdf", "")
+    tab.drop_files(css(".papers .drop-zone small"), names.words().list())
+    wait(1s)
+    expect tab.screen().contains(why) and papers_of(firm, id).is_empty()
+  })
+}
+
+test "papers are saved and told once, though the reply is lost" with test_tabs {
+  play(() => {
+    (firm, ana) = (open_firm(), ready_lawyer("ana", 1))
+    (id, since) = (post(firm, listing_at(2, "09:00")), checkpoint())
+    hire(firm, ana, id)
+    tab = firm.open_tab("/hearings/{id}")
+    tab.set_network(:lost_reply(1))
+    choose_pdf(tab, "Add papers", "a.pdf")
+    expect news_of_files(ana, since) == (1, 1)
+    expect tab.texts(css(".papers a")) == ["a.pdf"]
+  })
+}
+
+test "a refusal is shown though the coordinator has gone on to another screen" with test_tabs {
+  play(() => {
+    firm = open_firm()
+    tab = firm.open_tab("/hearings/{post(firm, listing_at(2, "09:00"))}")
+    tab.add_file("defesa.pdf", "application/pdf", "<html></html>")
+    tab.set_network(:late_request(5s), only: "papers/add")
+    tab.type("Add papers", "defesa.pdf")
+    tab.click("Directory")
+    expect tab.address() == "/directory"
+    wait(6s)
+    expect tab.screen().contains(`"defesa.pdf" isn't a PDF, JPEG or PNG.`)
   })
 }

@@ -8,6 +8,7 @@ import ../../share/report { Outcome }
 import ../../src/cases { Assignment, Case }
 import ../../src/endings
 import ../../src/settling
+import ./lawyer_files { PapersCard }
 import ./layout { Shell }
 import ./parts { CaseCard, ListingHeading, WorkDone, reais }
 import ./unsaved { AskBeforeLeaving }
@@ -20,9 +21,12 @@ view CaseScreen(id: Text) at "/cases/{id}" in Shell {
   <header><ListingHeading listing={@assignment.listing} phase={@assignment.phase}/></header>
   <div class="halves">
     if @case.file is some(file) {
-      <CaseCard parties={file.parties} notes={file.notes}>
-        <small class="muted">"Updated " <RelativeTime at={file.updated_at} is_past={true}/></small>
-      </CaseCard>
+      <div class="stack">
+        <CaseCard parties={file.parties} notes={file.notes}>
+          <small class="muted">"Updated " <RelativeTime at={file.updated_at} is_past={true}/></small>
+        </CaseCard>
+        <PapersCard hearing_id={id} files={file.papers}/>
+      </div>
     } else if @case.work is not none {
       <p class="empty">"The case notes closed when you sent your report."</p>
     } else {
@@ -73,7 +77,7 @@ view ReportForm(id: Str) {
       <p class="alert warning">"No fee is owed for a hearing that you didn't attend."</p>
     }
     <p class="muted">
-      "A report can't be changed, and sending it closes the case notes."
+      "A report can't be changed, and sending it closes the case notes and papers."
       if not @is_absence { " Your fee falls due, unless you couldn't attend." }
     </p>
     <footer><button class="primary">"Send report"</button></footer>

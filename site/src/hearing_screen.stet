@@ -7,6 +7,7 @@ import ../../src/directory
 import ../../src/dossier { Dossier }
 import ../../src/endings
 import ../../src/history { HistoryLine }
+import ./firm_files { PapersCard }
 import ./hearing_forms { NotesDialog, TermsDialog }
 import ./hired_card { HiredCard }
 import ./layout { Shell }
@@ -32,9 +33,12 @@ view HearingScreen(id: Text) at "/hearings/{id}" in Shell {
   </header>
   <div class="halves">
     <div class="stack"><Staffing hearing={@hearing}/><History lines={@hearing.history}/></div>
-    <CaseCard parties={@hearing.parties} notes={@hearing.notes}>
-      <button class="ghost small" on.click={@editor = :notes}>"Edit notes"</button>
-    </CaseCard>
+    <div class="stack">
+      <CaseCard parties={@hearing.parties} notes={@hearing.notes}>
+        <button class="ghost small" on.click={@editor = :notes}>"Edit notes"</button>
+      </CaseCard>
+      <PapersCard hearing={@hearing}/>
+    </div>
   </div>
   match @editor {
     some(:terms) => <TermsDialog hearing={@hearing} groups={@groups} on.close={@editor = none}/>
