@@ -37,7 +37,12 @@ export mutation accept(staff: Staff, edit db: State, edit tx: Tx, seen: Seen<Off
     fee: quote.fee,
   })
 
-  hired = Hearing { ..saved, stage: :hired(Engagement { lawyer_id, fee: quote.fee }) }
+  hired = Hearing {
+    ..saved,
+    stage: :hired(Engagement { lawyer_id, fee: quote.fee }),
+    hiring: saved.hiring + 1,
+  }
+
   db.hearings.put(hearing_id, hired)
   history.record(edit db, edit tx, hearing_id, hired, :hired)
   db.quotes.remove((hearing_id, lawyer_id))

@@ -60,6 +60,23 @@ pub fn is_hired_as_quoted(
     and before.quotes.get((id, engagement.lawyer_id))?.fee == engagement.fee
 }
 
+pub fn is_hiring_numbered(was: Hearing?, hearing: Hearing?) -> Bool {
+  (some(earlier), some(later)) = (was, hearing) else return true
+  is_filled = earlier.engagement() is none and later.engagement() is not none
+  later.hiring == earlier.hiring + if is_filled { 1 } else { 0 }
+}
+
+// The harm that `is_hiring_numbered` is there to prevent: a void delegation that's valid again.
+pub spec fn no_hiring_comes_back(before: State, after: State) -> Bool {
+  every id: Text {
+    every number: Int {
+      if before.hearings.row(id) is some(was) and was.has_ended_hiring(number) {
+        after.hearings.row(id) is some(hearing) and hearing.has_ended_hiring(number)
+      }
+    }
+  }
+}
+
 // A hearing that wasn't open has no quotes to end.
 pub fn may_keep_quotes(was: Hearing?, hearing: Hearing?) -> Bool {
   earlier = was else return true

@@ -273,6 +273,13 @@ pub State is saved_state.Stored {
     kept_unpaid = tx.keeps_rule("a lawyer who didn't attend is never owed or paid", no_show_unpaid)
     proved require kept_unpaid
 
+    hirings_numbered = hearings.all_changes(
+      before.hearings,
+      (_, was, hearing) => rules.is_hiring_numbered(was, hearing),
+    )
+    kept_numbers = tx.keeps_rule("each hiring takes the next number", hirings_numbered)
+    proved require kept_numbers
+
     kept_history =
       tx.keeps_rule("history is never rewritten", events.all_old_rows(before.events, _ => false))
     proved require kept_history
@@ -288,6 +295,8 @@ pub State is saved_state.Stored {
       proved require if rules.freed_hearings_are_over(before, tx.now) {
         rules.freed_hearings_are_over(after, tx.now)
       }
+
+      proved require rules.no_hiring_comes_back(before, after)
     }
   }
 

@@ -67,10 +67,13 @@ fn declare(edit db: State, lawyer_id: Str, company_id: Str) {
   }))
 }
 
-// This ends the hearing's quotes, as the mutations do.
+// This ends the hearing's quotes and numbers a hiring, as the mutations do.
 fn set_stage(edit db: State, id: Str, stage: Stage) {
   _ = db.quotes.remove_range(:under(id))
-  _ = db.hearings.update(id, hearing => { hearing.stage = stage })
+  _ = db.hearings.update(id, hearing => {
+    if hearing.stage is :open and stage is :hired(_) { hearing.hiring += 1 }
+    hearing.stage = stage
+  })
 }
 
 fn folder_of(owner: Str) -> Private<Folder> {
@@ -286,7 +289,7 @@ test "filling, changing or canceling a hearing ends its quotes" {
   changed = each(
     hearing_at("11:00"),
     Hearing { ..was, parties: ["airline"] },
-    Hearing { ..was, stage: :hired(ana_at_250) },
+    Hearing { ..was, stage: :hired(ana_at_250), hiring: 1 },
     Hearing { ..was, stage: :canceled },
   )
   expect broken_by("firm", db => db.hearings.put("morning", changed))
@@ -447,6 +450,17 @@ test "only its lawyer reports on a hearing" {
     each((sample(), Moment.epoch()), (with_ana_hired(), hearing_at("09:00").span.ends))
   expect broken_by("firm", before, now, db => set_stage(edit db, "morning", :done(anas_work)))
     == "only its lawyer reports on a hearing"
+}
+
+test "each hiring takes the next number" {
+  rule = "each hiring takes the next number"
+  filled = Hearing { ..hearing_at("09:00"), stage: :hired(ana_at_250), hiring: each(0, 2) }
+  expect broken_by("firm", db => {
+    db.hearings.put("morning", filled)
+    db.quotes.remove(("morning", "ana"))
+  }) == rule
+
+  expect broken_by("firm", with_ana_hired(), db => db.hearings.put("morning", filled)) == rule
 }
 
 test "history is never rewritten" {

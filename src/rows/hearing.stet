@@ -25,7 +25,9 @@ pub data Work { engagement: Engagement, report: Report, paid_at: Moment? = none 
 
 pub type Stage = open | hired(Engagement) | done(Work) | canceled
 
-pub data Hearing { listing: Listing, span: Span, parties: Parties, stage: Stage, posted_by: Text }
+// `hiring` numbers the latest time that it was filled. A delegation or minutes are kept under that
+// number, so they don't come back if the same lawyer is hired again.
+pub data Hearing { listing: Listing, span: Span, parties: Parties, stage: Stage, posted_by: Text, hiring: Int = 0 }
 
 // Who was hired and for how much, whether or not they've done the work yet.
 pub fn Hearing.engagement(self) -> Engagement? {
@@ -43,6 +45,15 @@ pub fn Hearing.engagement(self) -> Engagement? {
     :done(work) => work.engagement
     :open | :canceled => none
   }
+}
+
+// Whether the lawyer of that hiring has been released, has stepped down or was taken off, or the
+// hearing was canceled. A report doesn't end a hiring.
+pub fn Hearing.has_ended_hiring(self, number: Int) -> Bool {
+  // The rules and the code both rest on this, so only this claim would notice a slip in it.
+  claim result == (number < @hiring or (number == @hiring and @stage is :open | :canceled))
+
+  number < @hiring or (number == @hiring and @engagement() is none)
 }
 
 pub fn Hearing.has_begun(self, now: Moment) -> Bool { now >= @span.starts }
