@@ -253,27 +253,38 @@ pub fn events_of(db: State, _staff: Staff, hearing_id: Str) -> List<Event> {
 // ## Files
 
 // This checks nothing, so src/main.stet lets only the three functions below call it.
-fn opened(stored: Private<Folder>?) -> Folder {
-  folder = stored else return []
-  folder.read(private_rows.read_as(folder.owner)) else panic("an owner can read their row")
+fn opened<T: Copy>(stored: Private<T>) -> T {
+  stored.read(private_rows.read_as(stored.owner)) else panic("an owner can read their row")
 }
 
-pub fn folder_for_firm(_staff: Staff, stored: Private<Folder>?) -> Folder { opened(stored) }
+pub fn open_for_firm<T: Copy>(_staff: Staff, stored: Private<T>) -> T { opened(stored) }
 
 // All that a lawyer may see of one hearing's files.
-pub data LawyersFiles { papers: Folder = [] }
+pub data LawyersFiles { papers: Folder = [], delegation: Document? = none }
 
 pub fn files_for_lawyer(db: State, lawyer: Lawyer, id: Str) -> LawyersFiles {
-  if not reads_notes(db, lawyer, id) { return LawyersFiles {} }
-  LawyersFiles { papers: opened(db.papers.get(id)) }
+  var files = LawyersFiles {}
+  own = own_hearing(db, lawyer, id) else return files
+  if reads_notes(db, lawyer, id) {
+    if db.papers.get(id) is some(stored) { files.papers = opened(stored) }
+    if db.delegations.get((id, own.hiring)) is some(stored) and stored.owner == lawyer.id {
+      files.delegation = opened(stored)
+    }
+  }
+
+  files
 }
 
 // The file that a link names. One that the caller may not see is as good as none.
 pub fn linked_file(db: State, caller: http.SignedIn<Text>, id: Str, file_id: Str) -> Document? {
-  seen = if roles.is_firm(caller.role) {
-    opened(db.papers.get(id))
+  var seen = Folder()
+  if roles.is_firm(caller.role) {
+    if db.papers.get(id) is some(stored) { seen.append(opened(stored)) }
+    for row in db.delegations.all().under(id) { seen.push(opened(row.value())) }
   } else {
-    files_for_lawyer(db, Lawyer { id: caller.id }, id).papers
+    LawyersFiles { papers, delegation } = files_for_lawyer(db, Lawyer { id: caller.id }, id)
+    seen.extend(papers)
+    if delegation is some(document) { seen.push(document) }
   }
 
   seen.first_where(it => it.id == file_id)

@@ -9,7 +9,9 @@ import ./account { joined, signed_in }
 import ./board
 import ./conflicts
 import ./directory
-import ./documents { Sending, adding_papers, file_of, link_to, papers_of }
+import ./documents {
+  Sending, adding_papers, delegating, delegations_of, file_of, link_to, papers_of,
+}
 import ./endings
 import ./hearings
 import ./main { play }
@@ -24,6 +26,7 @@ import ./world {
   quoting, ready_lawyer, situation, usual_notes, usual_report, move_company,
 }
 import ./papers
+import ./delegations
 
 // This fails if a user can see or change what's another's, or use what's only for staff. It finds
 // each export by itself. What the app is meant to share is listed here.
@@ -149,6 +152,9 @@ fn open_office() -> TestClient {
   hire(firm, lawyer, id)
   firm.send(Server.endings.release(situation(firm, id)))
   hire(firm, lawyer, id)
+  firm.send(delegating(firm, id, "Bystander.pdf"))
+  firm.send(Server.delegations.remove(id, delegations_of(firm, id)[0].file.id))
+  firm.send(Server.papers.remove(id, papers_of(firm, id)[0].id))
   wait(5m)
   lawyer.send(Server.settling.report(id, usual_report))
   firm.send(Server.settling.record_payment(situation(firm, id)))
@@ -272,6 +278,7 @@ fn set_up_users(name: Str) -> Customer {
       "/_calls/directory/* except /_calls/directory/list",
       "/_calls/hearings/*",
       "/_calls/papers/*",
+      "/_calls/delegations/*",
       "/_calls/dossier/*",
       "/_calls/docket/*",
       "/_calls/hiring/*",
@@ -295,6 +302,7 @@ fn give_work(firm: TestClient, lawyer: TestClient, name: Str) {
   )
 
   for id in ids[..3] { hire(firm, lawyer, id) }
+  firm.send(delegating(firm, ids[0], "To {name}.pdf"))
   paper = file_of("For {name}.pdf", "%PDF-1.7 Only for {name}.")
   firm.send(Server.papers.add(ids[0], Sending { files: [paper] }))
   expect lawyer.get(link_to(ids[0], papers_of(firm, ids[0])[0])).status() == 200

@@ -16,6 +16,7 @@ pub data OpenFile {
   notes: CaseNotes,
   updated_at: Moment,
   papers: List<ListedFile>,
+  delegation: ListedFile?,
 }
 
 // `file` is none once the lawyer may no longer read it.
@@ -44,6 +45,7 @@ export query get(user: User, db: State, now: Now, id: Text) -> Case {
     notes: saved.notes,
     updated_at: saved.updated_at,
     papers: files.papers.map(documents.listed),
+    delegation: files.delegation.map(documents.listed),
   })
 
   Case {

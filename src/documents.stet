@@ -13,27 +13,26 @@ import ./state { database, State }
 
 pub type Sending = calls.Uploads<max_at_once, max_bytes>
 
-// If one file is refused, they all are.
-pub fn receive(edit tx: Tx, files: [SavedFile]) -> List<Document> {
-  if files.is_empty() { fail calls.invalid("Choose a file.") }
-  for file in files {
-    if file.file.blob.size == 0 { fail calls.invalid("\"{file.name}\" is empty.") }
-    if file.media_type is not "application/pdf" | "image/jpeg" | "image/png" {
-      fail calls.invalid("\"{file.name}\" isn't a PDF, JPEG or PNG.")
-    }
+pub fn receive(edit tx: Tx, file: SavedFile) -> Document {
+  if file.file.blob.size == 0 { fail calls.invalid("\"{file.name}\" is empty.") }
+  if file.media_type is not "application/pdf" | "image/jpeg" | "image/png" {
+    fail calls.invalid("\"{file.name}\" isn't a PDF, JPEG or PNG.")
   }
 
-  files.map(file => Document {
-    id: tx.new_id(),
-    saved: copy file,
-    sender_id: tx.user_id,
-    sent_at: tx.now,
-  })
+  Document { id: tx.new_id(), saved: copy file, sender_id: tx.user_id, sent_at: tx.now }
 }
+
+// If one file is refused, they all are.
+pub fn receive_all(edit tx: Tx, files: [SavedFile]) -> List<Document> {
+  if files.is_empty() { fail calls.invalid("Choose a file.") }
+  files.map(file => receive(edit tx, file))
+}
+
+pub fn no_such_file() -> calls.CallError { calls.not_found("There's no such file.") }
 
 // Returns the file that has this id, and the rest of its folder.
 pub fn take_out(folder: Folder, id: Str) -> (Document, Folder) {
-  found = folder.first_where(it => it.id == id) else fail calls.not_found("There's no such file.")
+  found = folder.first_where(it => it.id == id) else fail no_such_file()
   (found, folder.filter(it => it.id != id))
 }
 

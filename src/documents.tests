@@ -1,7 +1,8 @@
 // Helpers for the scenes that have files, and the rules on any file.
-import calls { ExportCall, Upload }
+import calls { ExportCall, Seen, Upload }
 import test_tabs { BrowserTab, css }
 import server/scenarios { Checkpoint, TestClient, wait }
+import ./delegations { Addressee, ListedDelegation }
 import ./main { play }
 import ./world { hire, listing_at, open_firm, post, ready_lawyer }
 import ./papers
@@ -35,6 +36,17 @@ pub fn choose_pdf(tab: BrowserTab, button: Str, name: Str) {
 pub fn drop_pdfs(tab: BrowserTab, card: Str, names: [Str]) {
   for name in names { tab.add_file(name, "application/pdf", pdf_bytes(name)) }
   tab.drop_files(css(".{card} .drop-zone small"), names)
+}
+
+// Sends a delegation for whoever the firm's screen shows now.
+pub fn delegating(firm: TestClient, id: Str, name: Str) -> ExportCall<()> {
+  stage = firm.send(Server.dossier.get(id)).situation.stage
+  lawyer_id = if stage is :hired(engagement) { some(engagement.lawyer_id) } else { none }
+  Server.delegations.send(Seen.of(Addressee { hearing_id: id, lawyer_id }), file_of(name, pdf_bytes(name)))
+}
+
+pub fn delegations_of(firm: TestClient, id: Str) -> List<ListedDelegation> {
+  firm.send(Server.dossier.get(id)).delegations
 }
 
 pub fn names_of(files: [ListedFile]) -> List<Text> { files.map(file => file.name) }

@@ -4,6 +4,7 @@ import ../share/listing { Listing }
 import ../share/phase { Phase }
 import ./access
 import ./account
+import ./delegations { ListedDelegation }
 import ./directory { Party }
 import ./documents { ListedFile }
 import ./hearings { Terms }
@@ -43,6 +44,7 @@ pub data Dossier {
   parties: List<Party>,
   notes: CaseNotes,
   papers: List<ListedFile>,
+  delegations: List<ListedDelegation>,
   quotes: List<ListedQuote>,
   hired: HiredLawyer?,
   history: List<HistoryLine>,
@@ -75,6 +77,7 @@ export query get(staff: Staff, db: State, now: Now, id: Text) -> Dossier {
     parties: directory.parties(db, hearing.parties),
     notes: access.file_for_firm(db, staff, id).notes,
     papers: papers.for_firm(db, staff, id),
+    delegations: delegations.for_firm(db, staff, id, hearing),
     quotes: listed_quotes(db, staff, id, hearing),
     hired: hearing.engagement().map(engagement => hired_lawyer(db, staff, engagement)),
     history: history.for_firm(db, staff, id),

@@ -77,6 +77,9 @@ fn told_to_firm(db: State, event: Event) -> Text? {
     :paid => "{actor} marked the fee as paid."
     :papers_added => "{actor} added {names.join(", ")} to the papers."
     :paper_removed => "{actor} removed {names.join(", ")} from the papers."
+    :delegation_added => "{actor} added the delegation {names.join(", ")}."
+    :delegation_replaced => "{actor} replaced the delegation {names.join(" with ")}."
+    :delegation_removed => "{actor} removed the delegation {names.join(", ")}."
     :passed_over | :ended_by_move => none
   }
 }

@@ -24,7 +24,7 @@ claim never uses private_rows.read_as except [
   access.own_conflicts,
   access.file_for_firm,
   access.file_for_lawyer,
-  access.folder_for_firm,
+  access.open_for_firm,
   access.files_for_lawyer,
   access.linked_file,
   screening.has_conflict,

@@ -27,11 +27,15 @@ Letters is jobs.Queue {
   Value = Letter
 }
 
+const files_updated = "The case files were updated"
+
 // The firm runs the mail relay, so a conflict is mailed just as stepping down is.
 table subject(audience: Audience, what: Happening) -> Str? {
   :lawyer      | :hired                                    => "You're hired"
   :lawyer      | :notes_edited                             => "The case notes were updated"
-  :lawyer      | :papers_added or :paper_removed           => "The case files were updated"
+  :lawyer      | :papers_added or :paper_removed           => files_updated
+  :lawyer | :delegation_added or :delegation_replaced => files_updated
+  :lawyer | :delegation_removed => files_updated
   :lawyer      | :released or :stepped_down or :conflicted => "You're no longer hired"
   :lawyer      | :canceled                                 => "Canceled"
   :lawyer      | :paid                                     => "Your fee was paid"

@@ -7,11 +7,15 @@ import ../share/file_limits { max_papers }
 import ./access
 import ./documents { ListedFile, Sending }
 import ./history
+import ./rows/document { Folder }
 import ./state { State }
 
+fn folder(db: State, staff: Staff, hearing_id: Str) -> Folder {
+  db.papers.get(hearing_id).map(stored => access.open_for_firm(staff, stored)) else []
+}
+
 pub fn for_firm(db: State, staff: Staff, hearing_id: Str) -> List<ListedFile> {
-  access.folder_for_firm(staff, db.papers.get(hearing_id))
-    .map(it => documents.listed_for_firm(db, it))
+  folder(db, staff, hearing_id).map(it => documents.listed_for_firm(db, it))
 }
 
 export mutation add(_: Staff, hearing_id: Text, files: Sending) -> After<NewPapers, ()> {
@@ -29,12 +33,12 @@ NewPapers is backend_uploads.Change {
       fail calls.invalid("This hearing is closed, so papers can't be added.")
     }
 
-    kept = access.folder_for_firm(staff, db.papers.get(@hearing_id))
+    kept = folder(db, staff, @hearing_id)
     if kept.size + files.size > max_papers {
       fail calls.invalid("A hearing holds {max_papers} papers, and this one has {kept.size}.")
     }
 
-    added = documents.receive(edit tx, files)
+    added = documents.receive_all(edit tx, files)
     db.papers.put(@hearing_id, Private(@hearing_id, kept + added))
     history.record_for_reader(edit db, edit tx, @hearing_id, hearing, :papers_added, files: added)
   }
@@ -42,7 +46,7 @@ NewPapers is backend_uploads.Change {
 
 export mutation remove(staff: Staff, edit db: State, edit tx: Tx, hearing_id: Text, id: Text) {
   hearing = access.hearing(db, staff, hearing_id)
-  (removed, rest) = documents.take_out(access.folder_for_firm(staff, db.papers.get(hearing_id)), id)
+  (removed, rest) = documents.take_out(folder(db, staff, hearing_id), id)
   db.papers.put(hearing_id, Private(hearing_id, rest))
   history.record_for_reader(edit db, edit tx, hearing_id, hearing, :paper_removed, files: [removed])
 }

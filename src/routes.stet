@@ -7,6 +7,7 @@ import ./account_mail
 import ./board
 import ./cases
 import ./conflicts
+import ./delegations
 import ./directory
 import ./docket
 import ./documents
@@ -37,6 +38,7 @@ pub fn add(edit router: backend.Router) {
   board.add_routes(edit router)
   cases.add_routes(edit router)
   conflicts.add_routes(edit router)
+  delegations.add_routes(edit router)
   directory.add_routes(edit router)
   docket.add_routes(edit router)
   dossier.add_routes(edit router)

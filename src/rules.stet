@@ -77,6 +77,13 @@ pub spec fn no_hiring_comes_back(before: State, after: State) -> Bool {
   }
 }
 
+// `lawyer_id` is whom the delegation is now for, which is none if it's being removed.
+pub fn may_change_delegation(hearing: Hearing?, hiring: Int, lawyer_id: Text?) -> Bool {
+  saved = hearing else return false
+  saved.stage is not :done(_)
+    and (lawyer_id is none or (hiring == saved.hiring and saved.engagement()?.lawyer_id == lawyer_id))
+}
+
 // A hearing that wasn't open has no quotes to end.
 pub fn may_keep_quotes(was: Hearing?, hearing: Hearing?) -> Bool {
   earlier = was else return true

@@ -7,7 +7,7 @@ import server/store
 import ./roles { Role }
 import ./rows/company { Company, CompanyIndexes, Group, GroupIndexes }
 import ./rows/conflict_list { ConflictList }
-import ./rows/document { Folder }
+import ./rows/document { Document, Folder }
 import ./rows/event { Event, EventIndexes }
 import ./rows/hearing { CaseFile, Hearing, HearingIndexes }
 import ./rows/move { Move }
@@ -38,6 +38,9 @@ pub type State {
   pub hearings: store.Table<Text, Hearing, store.InMemory, HearingIndexes> = store.Table(),
   pub case_files: store.Table<Text, Private<CaseFile>> = store.Table(),
   pub papers: store.Table<Text, Private<Folder>> = store.Table(),
+
+  // By hearing and hiring. Each row's owner is the lawyer of that hiring.
+  pub delegations: store.Table<(Text, Int), Private<Document>> = store.Table(),
 
   // By hearing and lawyer.
   pub quotes: store.Table<(Text, Text), Quote, store.InMemory, QuoteIndexes> = store.Table(),
@@ -81,6 +84,7 @@ pub State is saved_state.Stored {
       hearings,
       case_files,
       papers,
+      delegations,
       quotes,
       events,
     } = after
@@ -279,6 +283,16 @@ pub State is saved_state.Stored {
     )
     kept_numbers = tx.keeps_rule("each hiring takes the next number", hirings_numbered)
     proved require kept_numbers
+
+    delegated_in_turn = delegations.all_changes(before.delegations, (key, _, delegation) => {
+      is_firm and rules.may_change_delegation(before.hearings.get(key.0), key.1, delegation?.owner)
+    })
+
+    kept_delegations = tx.keeps_rule(
+      "the firm delegates to the lawyer who is hired, until they report",
+      delegated_in_turn,
+    )
+    proved require kept_delegations
 
     kept_history =
       tx.keeps_rule("history is never rewritten", events.all_old_rows(before.events, _ => false))

@@ -5,7 +5,6 @@ import server/backend_uploads { SavedFile }
 import ../share/listing { Listing }
 import ../share/report { Outcome, Report }
 import ./profiles { in_campinas }
-import ./rows/document { Document }
 import ./rows/hearing { Engagement, Stage, Work }
 import ./rows/move { MovedGroup }
 import ./rows/quote { Fee }
@@ -76,10 +75,12 @@ fn set_stage(edit db: State, id: Str, stage: Stage) {
   })
 }
 
-fn folder_of(owner: Str) -> Private<Folder> {
+fn document() -> Document {
   saved = SavedFile { file: attachments.fake_file(), name: "a.pdf", media_type: "application/pdf" }
-  Private(owner, [Document { id: "1", saved, sender_id: "firm", sent_at: Moment.epoch() }])
+  Document { id: "1", saved, sender_id: "firm", sent_at: Moment.epoch() }
 }
+
+fn folder_of(owner: Str) -> Private<Folder> { Private(owner, [document()]) }
 
 const ana_at_250 = Engagement { lawyer_id: "ana", fee: 250 }
 const anas_work = Work { engagement: ana_at_250, report: usual_report }
@@ -461,6 +462,26 @@ test "each hiring takes the next number" {
   }) == rule
 
   expect broken_by("firm", with_ana_hired(), db => db.hearings.put("morning", filled)) == rule
+}
+
+fn delegate(edit db: State, hiring: Int, lawyer_id: Str) {
+  db.delegations.put(("morning", hiring), Private(lawyer_id, document()))
+}
+
+test "the firm delegates to the lawyer who is hired, until they report" {
+  rule = "the firm delegates to the lawyer who is hired, until they report"
+  var before = with_ana_hired()
+  expect broken_by("firm", before, db => delegate(edit db, 1, "ana")) == ""
+  expect broken_by("ana", before, db => delegate(edit db, 1, "ana")) == rule
+  expect broken_by("firm", before, db => delegate(edit db, 1, "bia")) == rule
+  expect broken_by("firm", before, db => delegate(edit db, each(0, 2), "ana")) == rule
+  expect broken_by("firm", db => delegate(edit db, 0, "ana")) == rule
+
+  delegate(edit before, 1, "ana")
+  expect broken_by("firm", before, db => db.delegations.remove(("morning", 1))) == ""
+  expect broken_by("ana", before, db => db.delegations.remove(("morning", 1))) == rule
+  set_stage(edit before, "morning", :done(anas_work))
+  expect broken_by("firm", before, db => db.delegations.remove(("morning", 1))) == rule
 }
 
 test "history is never rewritten" {

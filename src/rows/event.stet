@@ -18,6 +18,9 @@ pub type Happening =
   | ended_by_move  // A move gave the lawyer a conflict, and ended their quote. The firm isn't told.
   | papers_added
   | paper_removed
+  | delegation_added
+  | delegation_replaced  // Its `file_names` has the old one, and then the new.
+  | delegation_removed
 
 // `listing` is as it was then, so a lawyer learns nothing of later changes. `lawyer_id` is whom it
 // concerns, and `actor_id` is who did it. `file_names` is only for the firm's history.

@@ -1,0 +1,189 @@
+import tasks
+import server/scenarios { TestClient, checkpoint, wait }
+import ./documents {
+  adding_papers, can_open, delegating, delegations_of, file_of, history_of_files, names_of,
+  news_of_files, papers_of,
+}
+import ./main { play }
+import ./people { id_of, invited }
+import ./world {
+  assignment, declare, hire, listing_at, move_company, open_firm, post, ready_lawyer, situation,
+  usual_report,
+}
+import ./endings
+import ./cases
+import ./settling
+import ./papers
+
+with scenarios
+
+// A hearing for tomorrow, for which Ana is hired.
+fn with_ana_hired() -> (TestClient, TestClient, TestClient, Text) {
+  (firm, ana, bia) = (open_firm(), ready_lawyer("ana", 1), ready_lawyer("bia", 2))
+  id = post(firm, listing_at(2, "09:00"), "Voa Aérea")
+  hire(firm, ana, id, 200)
+  (firm, ana, bia, id)
+}
+
+fn release(firm: TestClient, id: Str) { firm.send(Server.endings.release(situation(firm, id))) }
+
+fn shown_to_firm(firm: TestClient, id: Str) -> List<Text> {
+  delegations_of(firm, id)
+    .map(it => "{it.file.name} {if it.is_void { "void" } else { "valid" }} {it.lawyer}")
+}
+
+fn shown_to(lawyer: TestClient, id: Str) -> Text? {
+  lawyer.send(Server.cases.get(id)).file?.delegation?.name
+}
+
+// The ticket's case 3.
+test "a delegation is replaced, and then is void for good" {
+  play(() => {
+    ((firm, ana, bia, id), since) = (with_ana_hired(), checkpoint())
+    firm.send(delegating(firm, id, "subs-A.pdf"))
+    first = copy delegations_of(firm, id)[0].file
+    expect news_of_files(ana, since) == (1, 1)
+    expect shown_to(ana, id) == "subs-A.pdf"
+      and can_open(ana, id, first)
+      and not can_open(bia, id, first)
+
+    firm.send(delegating(firm, id, "subs-A2.pdf"))
+    second = copy delegations_of(firm, id)[0].file
+    expect news_of_files(ana, since) == (2, 2) and can_open(ana, id, second)
+    expect not can_open(firm, id, first) and not can_open(ana, id, first)
+
+    firm.send(adding_papers(id, ["a.pdf"]))
+    release(firm, id)
+    hire(firm, bia, id, 200)
+    expect bia.send(Server.cases.get(id)).file?.papers.size == 1 and shown_to(bia, id) is none
+    expect shown_to_firm(firm, id) == ["subs-A2.pdf void ana"]
+    expect can_open(firm, id, second) and not can_open(bia, id, second)
+
+    release(firm, id)
+    hire(firm, ana, id, 200)
+    expect shown_to(ana, id) is none and not can_open(ana, id, second)
+    firm.send(delegating(firm, id, "subs-A3.pdf"))
+    expect shown_to_firm(firm, id) == ["subs-A2.pdf void ana", "subs-A3.pdf valid ana"]
+    expect history_of_files(firm, id)[..2] == [
+      `Admin added the delegation "subs-A.pdf".`,
+      `Admin replaced the delegation "subs-A.pdf" with "subs-A2.pdf".`,
+    ]
+  })
+}
+
+type Ending = released | stepped_down | listed_conflict | moved | disabled | joined_firm
+
+test "however a hiring ends, its delegation is void" {
+  ending = each(Ending.all)
+  play(() => {
+    (firm, ana, _, id) = with_ana_hired()
+    firm.send(delegating(firm, id, "subs.pdf"))
+    declare(ana, "Banco Águia")
+    match ending {
+      :released => release(firm, id)
+      :stepped_down => ana.send(Server.endings.step_down(assignment(ana, id)))
+      :listed_conflict => declare(ana, "Voa Milhas")
+      :moved => move_company(firm, "Voa Aérea", "Grupo Águia")
+      :disabled => firm.send(Server.people.set_disabled(id_of(firm, "ana"), true))
+      :joined_firm => firm.send(Server.people.set_role(id_of(firm, "ana"), :coordinator))
+    }
+
+    expect shown_to_firm(firm, id) == ["subs.pdf void ana"]
+  })
+}
+
+// The ticket's case 4.
+test "a delegation is refused if its screen showed another lawyer, or there is none" {
+  play(() => {
+    ((firm, _, bia, id), (carla, _)) = (with_ana_hired(), invited("carla", :coordinator))
+    for_ana = delegating(firm, id, "subs-A.pdf")
+    release(carla, id)
+    for sending in [copy for_ana, delegating(firm, id, "subs.pdf")] {
+      expect firm.send(sending) fails e
+        and e.message == "This hearing has no lawyer to delegate to."
+    }
+
+    hire(carla, bia, id, 200)
+    expect firm.send(for_ana) fails e
+      and e.message.starts_with("This hearing now has another lawyer.")
+    expect delegations_of(firm, id).is_empty() and history_of_files(firm, id).is_empty()
+  })
+}
+
+test "a delegation races with a change of lawyer, and never reaches the new one" {
+  play(() => {
+    ((firm, _, bia, id), (carla, _)) = (with_ana_hired(), invited("carla", :coordinator))
+    for_ana = delegating(firm, id, "subs-A.pdf")
+    are_saved = simulate(only: [], () => tasks.map_index(2, i => {
+      if i == 0 { return firm.post_call(for_ana).status() == 200 }
+      release(carla, id)
+      hire(carla, bia, id, 200)
+      true
+    }))
+
+    expect shown_to(bia, id) is none
+    expect shown_to_firm(firm, id)
+      == if are_saved[0] { List<Text>() + ["subs-A.pdf void ana"] } else { [] }
+  })
+}
+
+test "a lawyer is told when their delegation is removed, and not when a void one is" {
+  play(() => {
+    (firm, ana, bia, id) = with_ana_hired()
+    firm.send(delegating(firm, id, "subs-A.pdf"))
+    release(firm, id)
+    hire(firm, bia, id, 200)
+    since = checkpoint()
+    firm.send(delegating(firm, id, "subs-B.pdf"))
+    [void, valid] = delegations_of(firm, id).map(it => it.file) else panic("two were sent")
+    firm.send(Server.delegations.remove(id, void.id))
+    expect news_of_files(bia, since) == (1, 1) and can_open(bia, id, valid)
+    firm.send(Server.delegations.remove(id, valid.id))
+    expect news_of_files(bia, since) == (2, 2) and news_of_files(ana, since) == (1, 0)
+    expect not can_open(firm, id, void)
+      and not can_open(firm, id, valid)
+      and not can_open(bia, id, valid)
+    expect history_of_files(firm, id).last() == `Admin removed the delegation "subs-B.pdf".`
+  })
+}
+
+// The ticket's case 2 has the first part.
+test "only the firm changes a delegation, to a PDF or a picture, and until the report" {
+  play(() => {
+    (firm, ana, _, id) = with_ana_hired()
+    firm.send(delegating(firm, id, "subs.pdf"))
+    file = copy delegations_of(firm, id)[0].file
+    changes = [delegating(firm, id, "other.pdf"), Server.delegations.remove(id, file.id)]
+    for change in changes { expect ana.send(change) fails e and e.kind is :forbidden }
+    shown = Seen.of(Addressee { hearing_id: id, lawyer_id: id_of(firm, "ana") })
+    expect firm.send(Server.delegations.send(shown, file_of("subs.pdf", "<html>"))) fails e
+      and e.kind is :invalid
+
+    wait(28h)
+    ana.send(Server.settling.report(id, usual_report))
+    for change in changes {
+      expect firm.send(change) fails e and e.message.contains("reported on")
+    }
+
+    expect shown_to_firm(firm, id) == ["subs.pdf valid ana"]
+    expect can_open(firm, id, file) and not can_open(ana, id, file)
+  })
+}
+
+// The second half of the ticket's case 8.
+test "canceling voids the delegation, and leaves the papers with the firm" {
+  play(() => {
+    (firm, ana, _, id) = with_ana_hired()
+    firm.send(adding_papers(id, ["a.pdf", "b.pdf"]))
+    firm.send(delegating(firm, id, "subs.pdf"))
+    firm.send(Server.endings.cancel(situation(firm, id)))
+    for file in papers_of(firm, id) + [delegations_of(firm, id)[0].file] {
+      expect can_open(firm, id, file) and not can_open(ana, id, file)
+    }
+
+    expect shown_to_firm(firm, id) == ["subs.pdf void ana"]
+    firm.send(Server.papers.remove(id, papers_of(firm, id)[0].id))
+    expect firm.send(adding_papers(id, ["c.pdf"])) fails e and e.kind is :invalid
+    expect names_of(papers_of(firm, id)) == ["b.pdf"]
+  })
+}
