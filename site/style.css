@@ -115,3 +115,4 @@ form.full { max-width: none }
 .send-files > small { flex: 1 1 12rem }
 .send-files > label { flex-basis: 100%; overflow-wrap: anywhere }
 .history span { overflow-wrap: anywhere }
+.standing { display: grid; gap: 0.25rem; justify-items: start }

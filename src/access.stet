@@ -152,7 +152,7 @@ pub spec fn is_engaged(db: State, lawyer_id: Str, id: Str) -> Bool {
     and not has_conflict(db, lawyer_id, saved.parties)
 }
 
-fn reads_notes(db: State, lawyer: Lawyer, id: Str) -> Bool {
+pub fn reads_notes(db: State, lawyer: Lawyer, id: Str) -> Bool {
   own = own_hearing(db, lawyer, id) else return false
   own.stage is :hired(_) and not has_conflict(db, lawyer.id, own.parties)
 }

@@ -310,4 +310,7 @@ fn give_work(firm: TestClient, lawyer: TestClient, name: Str) {
   lawyer.send(quoting(firm, ids[3], 250))
   wait(3m)
   lawyer.send(Server.settling.report(ids[1], Report { outcome: :settled, summary: "By {name}." }))
+  firm.send(Server.settling.record_payment(situation(firm, ids[1])))
+  hire(firm, lawyer, ids[2])
+  firm.send(Server.endings.release(situation(firm, ids[2])))
 }

@@ -1,6 +1,7 @@
 // The hearings that a lawyer has been hired for.
 import calls
 import server/backend { Now, User }
+import ../share/lack { Lack }
 import ../share/listing { Listing }
 import ../share/phase { Phase }
 import ./access { Lawyer }
@@ -11,6 +12,10 @@ import ./state { State }
 
 pub data Assignment { key id: Text, listing: Listing, fee: Int, phase: Phase }
 
+// `lack` is outside the Assignment, so that a file which arrives doesn't stop a lawyer stepping
+// down.
+pub data ListedCase { assignment: Assignment, lack: Lack? }
+
 pub data OpenFile {
   parties: List<Party>,
   notes: CaseNotes,
@@ -20,13 +25,16 @@ pub data OpenFile {
 }
 
 // `file` is none once the lawyer may no longer read it.
-pub data Case { assignment: Assignment, file: OpenFile?, work: Work? }
+pub data Case { assignment: Assignment, lack: Lack?, file: OpenFile?, work: Work? }
 
 // The earliest comes first.
-export query list(user: User, db: State, now: Now) -> List<Assignment> {
-  own = access.own_hearings(db, access.lawyer(user))
-    .sorted_by(((_, hearing)) => hearing.span.starts)
-  own.map(((id, hearing)) => Assignment(id, hearing, now))
+export query list(user: User, db: State, now: Now) -> List<ListedCase> {
+  lawyer = access.lawyer(user)
+  own = access.own_hearings(db, lawyer).sorted_by(((_, hearing)) => hearing.span.starts)
+  own.map(((id, hearing)) => ListedCase {
+    assignment: Assignment(id, hearing, now),
+    lack: own_lack(db, lawyer, id, hearing, now),
+  })
 }
 
 export query get(user: User, db: State, now: Now, id: Text) -> Case {
@@ -50,9 +58,16 @@ export query get(user: User, db: State, now: Now, id: Text) -> Case {
 
   Case {
     assignment: Assignment(id, hearing, now),
+    lack: own_lack(db, lawyer, id, hearing, now),
     file,
     work: if hearing.stage is :done(work) { some(work) } else { none },
   }
+}
+
+// The mark says whether there's a delegation, so it closes with the notes.
+fn own_lack(db: State, lawyer: Lawyer, id: Str, hearing: Hearing, now: Moment) -> Lack? {
+  lack = try documents.lack(db, id, hearing, now)
+  if lack is :delegation and not access.reads_notes(db, lawyer, id) { none } else { some(lack) }
 }
 
 pub fn find(db: State, lawyer: Lawyer, id: Str) -> Hearing {

@@ -1,8 +1,9 @@
 import tasks
+import test_tabs { css }
 import server/scenarios { TestClient, checkpoint, wait }
 import ./documents {
-  adding_papers, can_open, delegating, delegations_of, file_of, history_of_files, names_of,
-  news_of_files, papers_of,
+  adding_papers, can_open, choose_pdf, delegating, delegations_of, file_of, history_of_files,
+  names_of, news_of_files, papers_of,
 }
 import ./main { play }
 import ./people { id_of, invited }
@@ -185,5 +186,77 @@ test "canceling voids the delegation, and leaves the papers with the firm" {
     firm.send(Server.papers.remove(id, papers_of(firm, id)[0].id))
     expect firm.send(adding_papers(id, ["c.pdf"])) fails e and e.kind is :invalid
     expect names_of(papers_of(firm, id)) == ["b.pdf"]
+  })
+}
+
+// ## Through the page
+
+// The marks in the ticket's case 3.
+test "a coming hearing is marked, counted and listed until its lawyer has a delegation"
+    with test_tabs {
+  play(() => {
+    (firm, ana, bia, id) = with_ana_hired()
+    _ = post(firm, listing_at(3, "09:00"))
+    (office, list) = (firm.open_tab("/hearings/{id}"), firm.open_tab("/hearings"))
+    (tab, own_list) = (ana.open_tab("/cases/{id}"), ana.open_tab("/cases"))
+    screens = [copy office, copy list, copy tab, copy own_list]
+    list.click("Needs a delegation")
+    for screen in screens { expect screen.texts(css(".lack")) == ["Needs a delegation"] }
+    expect list.texts(css(".stats dd")) == ["1", "0", "1", "0", "R$ 0"]
+      and list.count(css(".row-link")) == 1
+
+    choose_pdf(office, "Add delegation", "subs-A.pdf")
+    for screen in screens { expect screen.count(css(".lack")) == 0 }
+    expect list.texts(css(".stats dd")) == ["1", "0", "0", "0", "R$ 0"]
+      and list.count(css(".row-link")) == 0
+    choose_pdf(office, "Replace delegation", "subs-A2.pdf")
+    expect tab.texts(css(".delegation a")) == ["subs-A2.pdf"]
+    expect office.texts(css(".delegation li :is(a, span)")) == ["subs-A2.pdf", "For ana"]
+
+    for lawyer in [copy bia, copy ana] {
+      release(firm, id)
+      wait(5s)
+      expect office.count(css(".lack")) == 0 and not office.is_visible("Add delegation")
+      hire(firm, lawyer, id, 200)
+      own = lawyer.open_tab("/cases/{id}")
+      wait(5s)
+      for screen in [copy office, copy list, copy own] {
+        expect screen.texts(css(".lack")) == ["Needs a delegation"]
+      }
+
+      expect own.is_visible("The firm hasn't added your delegation.")
+      expect office.texts(css(".delegation li :is(a, span)")) == ["subs-A2.pdf", "For ana", "Void"]
+    }
+
+    office.click("Remove subs-A2.pdf")
+    office.click("Remove")
+    expect delegations_of(firm, id).is_empty()
+  })
+}
+
+test "a screen that has just changed its lawyer stops the next delegation" with test_tabs {
+  play(() => {
+    ((firm, _, bia, id), (carla, _)) = (with_ana_hired(), invited("carla", :coordinator))
+    office = firm.open_tab("/hearings/{id}")
+    release(carla, id)
+    wait(each(0s, 5s))
+    hire(carla, bia, id, 200)
+    wait(5s)
+    choose_pdf(office, "Add delegation", "subs-A.pdf")
+    expect delegations_of(firm, id).is_empty()
+    choose_pdf(office, "Add delegation", "subs-B.pdf")
+    expect shown_to_firm(firm, id) == ["subs-B.pdf valid bia"]
+  })
+}
+
+test "a delegation that arrives doesn't stop a release, or stepping down" {
+  play(() => {
+    (firm, ana, _, id) = with_ana_hired()
+    (client, ending) = each(
+      (copy firm, Server.endings.release(situation(firm, id))),
+      (copy ana, Server.endings.step_down(assignment(ana, id))),
+    )
+    firm.send(delegating(firm, id, "subs.pdf"))
+    client.send(ending)
   })
 }

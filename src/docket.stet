@@ -3,24 +3,27 @@ import fields
 import text_search
 import extra/data_table { Query, ServerPage }
 import server/backend { Now, Staff }
+import ../share/lack { Lack }
 import ../share/listing { Listing }
 import ../share/phase { Phase }
 import ./access
 import ./account
 import ./directory
+import ./documents
 import ./rows/company { name_key }
 import ./rows/hearing { Hearing }
 import ./screening
 import ./state { State }
 
-pub type Shelf = unfilled | hired | to_pay | everything
+pub type Shelf = unfilled | hired | undelegated | to_pay | everything
 
-table is_on(shelf: Shelf, phase: Phase) -> Bool {
-  :unfilled   | :wanted or :missed      => true
-  :hired      | :covered or :report_due => true
-  :to_pay     | :to_pay                 => true
-  :everything | _                       => true
-  _           | _                       => false
+table is_on(shelf: Shelf, phase: Phase, lack: Lack?) -> Bool {
+  :unfilled    | :wanted or :missed      | _                 => true
+  :hired       | :covered or :report_due | _                 => true
+  :undelegated | _                       | some(:delegation) => true
+  :to_pay      | :to_pay                 | _                 => true
+  :everything  | _                       | _                 => true
+  _            | _                       | _                 => false
 }
 
 // `fee` is the one that was agreed, or else the lowest that's quoted.
@@ -28,6 +31,7 @@ pub data Entry {
   id: Text,
   listing: Listing,
   phase: Phase,
+  lack: Lack?,
   case_number: Text,
   companies: List<Text>,
   lawyer: Text?,
@@ -46,7 +50,8 @@ export query page(
 ) -> ServerPage<Entry> {
   words = query.search_words()
   var found = access.all_hearings(db, staff).filter(((id, hearing)) => {
-    is_on(shelf, hearing.phase(now)) and has_words(db, staff, id, hearing, words)
+    is_on(shelf, hearing.phase(now), documents.lack(db, id, hearing, now))
+      and has_words(db, staff, id, hearing, words)
   })
 
   order = query.order(if shelf is :everything { "-when" } else { "when" })
@@ -83,6 +88,7 @@ fn entry(db: State, staff: Staff, id: Str, hearing: Hearing, now: Moment) -> Ent
     id,
     listing: hearing.listing,
     phase: hearing.phase(now),
+    lack: documents.lack(db, id, hearing, now),
     case_number: access.file_for_firm(db, staff, id).notes.case_number,
     companies: directory.parties(db, hearing.parties).map(party => party.name),
     lawyer: lawyer_name(db, hearing),
@@ -109,6 +115,7 @@ pub data Figures {
   urgent: Int = 0,
   quoted: Int = 0,
   missed: Int = 0,
+  undelegated: Int = 0,
   reports_due: Int = 0,
   owed: Int = 0,
 }
@@ -125,9 +132,12 @@ export query figures(staff: Staff, db: State, now: Now) -> Figures {
         if not fees_quoted(db, staff, id, hearing, now).is_empty() { sums.quoted += 1 }
       }
       :missed => sums.missed += 1
+      :covered => if documents.lack(db, id, hearing, now) is some(:delegation) {
+        sums.undelegated += 1
+      }
       :report_due => sums.reports_due += 1
       :to_pay => sums.owed += hearing.engagement()?.fee else panic("work has a fee")
-      :covered | :paid | :not_attended | :canceled => {}
+      :paid | :not_attended | :canceled => {}
     }
   }
 

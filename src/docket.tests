@@ -62,12 +62,14 @@ test "the figures and each tab show just the hearings that they name" with test_
   play(() => {
     tab = busy_firm().open_tab("/")
     expect tab.texts(css(".stats dd"))
-      == ["2", "1 within 48 hours", "1 passed uncovered", "1", "1", "R$ 600"]
+      == ["2", "1 within 48 hours", "1 passed uncovered", "1", "1", "1", "R$ 600"]
     expect towns(tab) == ["Itu", "Santos", "Franca"]
     expect tab.texts(css("td strong, td .muted")) == ["2 quotes", "from R$ 300", "No quotes yet"]
     tab.click("Hired")
     expect towns(tab) == ["Marília", "Águas"]
     expect tab.texts(css("td .badge")) == ["Report due", "Lawyer hired"]
+    tab.click("Needs a delegation")
+    expect towns(tab) == ["Águas"]
     tab.click("To pay")
     expect towns(tab) == ["Jaú", "Lins"]
     expect tab.texts(css("tbody td:last-child")) == ["R$ 200", "R$ 400"]
@@ -93,7 +95,7 @@ test "the list is searched, sorted and paged" with test_tabs {
 test "a firm with no hearings is told so" with test_tabs {
   play(() => {
     tab = open_firm().open_tab("/hearings")
-    expect tab.texts(css(".stats dd")) == ["0", "0", "0", "R$ 0"]
+    expect tab.texts(css(".stats dd")) == ["0", "0", "0", "0", "R$ 0"]
     expect tab.is_visible("There are no hearings here.")
   })
 }

@@ -6,9 +6,11 @@ import server/backend { Request, Tx }
 import server/backend_uploads { SavedFile }
 import server/http
 import ../share/file_limits { max_at_once, max_bytes }
+import ../share/lack { Lack }
 import ./access
 import ./account
 import ./rows/document { Document, Folder }
+import ./rows/hearing { Hearing }
 import ./state { database, State }
 
 pub type Sending = calls.Uploads<max_at_once, max_bytes>
@@ -34,6 +36,13 @@ pub fn no_such_file() -> calls.CallError { calls.not_found("There's no such file
 pub fn take_out(folder: Folder, id: Str) -> (Document, Folder) {
   found = folder.first_where(it => it.id == id) else fail no_such_file()
   (found, folder.filter(it => it.id != id))
+}
+
+pub fn lack(db: State, id: Str, hearing: Hearing, now: Moment) -> Lack? {
+  match hearing.phase(now) {
+    :covered if not db.delegations.has((id, hearing.hiring)) => some(:delegation)
+    else => none
+  }
 }
 
 // Only the firm is told the `sender`.

@@ -42,7 +42,10 @@ pub fn drop_pdfs(tab: BrowserTab, card: Str, names: [Str]) {
 pub fn delegating(firm: TestClient, id: Str, name: Str) -> ExportCall<()> {
   stage = firm.send(Server.dossier.get(id)).situation.stage
   lawyer_id = if stage is :hired(engagement) { some(engagement.lawyer_id) } else { none }
-  Server.delegations.send(Seen.of(Addressee { hearing_id: id, lawyer_id }), file_of(name, pdf_bytes(name)))
+  Server.delegations.send(
+    Seen.of(Addressee { hearing_id: id, lawyer_id }),
+    file_of(name, pdf_bytes(name)),
+  )
 }
 
 pub fn delegations_of(firm: TestClient, id: Str) -> List<ListedDelegation> {

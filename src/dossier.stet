@@ -1,5 +1,6 @@
 // All that the firm knows about one hearing.
 import server/backend { Now, Staff }
+import ../share/lack { Lack }
 import ../share/listing { Listing }
 import ../share/phase { Phase }
 import ./access
@@ -39,6 +40,7 @@ pub fn Situation.new(id: Str, hearing: Hearing) -> Situation {
 pub data Dossier {
   id: Text,
   phase: Phase,
+  lack: Lack?,
   situation: Situation,
   terms: Terms,
   parties: List<Party>,
@@ -72,6 +74,7 @@ export query get(staff: Staff, db: State, now: Now, id: Text) -> Dossier {
   Dossier {
     id,
     phase: hearing.phase(now),
+    lack: documents.lack(db, id, hearing, now),
     situation: Situation(id, hearing),
     terms: hearings.terms_of(hearing),
     parties: directory.parties(db, hearing.parties),

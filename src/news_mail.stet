@@ -34,8 +34,8 @@ table subject(audience: Audience, what: Happening) -> Str? {
   :lawyer      | :hired                                    => "You're hired"
   :lawyer      | :notes_edited                             => "The case notes were updated"
   :lawyer      | :papers_added or :paper_removed           => files_updated
-  :lawyer | :delegation_added or :delegation_replaced => files_updated
-  :lawyer | :delegation_removed => files_updated
+  :lawyer      | :delegation_added or :delegation_replaced => files_updated
+  :lawyer      | :delegation_removed                       => files_updated
   :lawyer      | :released or :stepped_down or :conflicted => "You're no longer hired"
   :lawyer      | :canceled                                 => "Canceled"
   :lawyer      | :paid                                     => "Your fee was paid"

@@ -81,7 +81,8 @@ pub spec fn no_hiring_comes_back(before: State, after: State) -> Bool {
 pub fn may_change_delegation(hearing: Hearing?, hiring: Int, lawyer_id: Text?) -> Bool {
   saved = hearing else return false
   saved.stage is not :done(_)
-    and (lawyer_id is none or (hiring == saved.hiring and saved.engagement()?.lawyer_id == lawyer_id))
+    and (lawyer_id is none
+      or (hiring == saved.hiring and saved.engagement()?.lawyer_id == lawyer_id))
 }
 
 // A hearing that wasn't open has no quotes to end.

@@ -160,7 +160,7 @@ test "a hearing that wasn't held is owed for, and one that its lawyer missed isn
     expect tab.texts(css(".stats dd")) == ["R$ 0", "R$ 0", "R$ 0"]
     expect tab.texts(css(".agenda :is(.badge, .fee)")) == ["Not attended", "No fee"]
     office.visit("/hearings?shelf=everything")
-    expect office.texts(css(".stats dd")) == ["0", "0", "0", "R$ 300"]
+    expect office.texts(css(".stats dd")) == ["0", "0", "0", "0", "R$ 300"]
     expect office.texts(css("td .badge, tbody td:last-child"))
       == ["Fee owed", "R$ 300", "Not attended", "No fee"]
     office.click("To pay")

@@ -8,7 +8,7 @@ import ../../share/report { Outcome }
 import ../../src/cases { Assignment, Case }
 import ../../src/endings
 import ../../src/settling
-import ./lawyer_files { PapersCard }
+import ./lawyer_files { DelegationCard, PapersCard }
 import ./layout { Shell }
 import ./parts { CaseCard, ListingHeading, WorkDone, reais }
 import ./unsaved { AskBeforeLeaving }
@@ -18,13 +18,18 @@ view CaseScreen(id: Text) at "/cases/{id}" in Shell {
   live assignment = @case.assignment
 
   <title>{@assignment.listing.place()}</title>
-  <header><ListingHeading listing={@assignment.listing} phase={@assignment.phase}/></header>
+  <header>
+    <ListingHeading listing={@assignment.listing} phase={@assignment.phase} lack={@case.lack}/>
+  </header>
   <div class="halves">
     if @case.file is some(file) {
       <div class="stack">
         <CaseCard parties={file.parties} notes={file.notes}>
-          <small class="muted">"Updated " <RelativeTime at={file.updated_at} is_past={true}/></small>
+          <small class="muted">
+            "Updated " <RelativeTime at={file.updated_at} is_past={true}/>
+          </small>
         </CaseCard>
+        <DelegationCard hearing_id={id} file={file.delegation}/>
         <PapersCard hearing_id={id} files={file.papers}/>
       </div>
     } else if @case.work is not none {
@@ -77,7 +82,7 @@ view ReportForm(id: Str) {
       <p class="alert warning">"No fee is owed for a hearing that you didn't attend."</p>
     }
     <p class="muted">
-      "A report can't be changed, and sending it closes the case notes and papers."
+      "A report can't be changed, and sending it closes the case notes, the papers and the delegation."
       if not @is_absence { " Your fee falls due, unless you couldn't attend." }
     </p>
     <footer><button class="primary">"Send report"</button></footer>

@@ -1,16 +1,17 @@
 // The hearings that a lawyer has been hired for.
 import locale
-import ../../src/cases { Assignment }
+import ../../share/lack { Lack }
+import ../../src/cases { Assignment, ListedCase }
 import ./layout { Shell }
-import ./parts { PhaseBadge, agreed_fee, reais, subject_line }
+import ./parts { LackMark, PhaseBadge, agreed_fee, reais, subject_line }
 
 view CasesScreen() at "/cases" in Shell {
   live all = await Server.cases.list()
-  live coming = @all.filter(it => it.phase is :covered)
-  live due = @all.filter(it => it.phase is :report_due)
-  live owed = @all.filter(it => it.phase is :to_pay)
-  live paid = @all.filter(it => it.phase is :paid)
-  live closed = @all.filter(it => it.phase is :paid | :not_attended)
+  live coming = @all.filter(it => it.assignment.phase is :covered)
+  live due = @all.filter(it => it.assignment.phase is :report_due)
+  live owed = @all.filter(it => it.assignment.phase is :to_pay)
+  live paid = @all.filter(it => it.assignment.phase is :paid)
+  live closed = @all.filter(it => it.assignment.phase is :paid | :not_attended)
 
   <title>"My hearings"</title>
   <h1>"My hearings"</h1>
@@ -28,20 +29,22 @@ view CasesScreen() at "/cases" in Shell {
   <Assignments title="Done" assignments={@owed + @closed.reversed()}/>
 }
 
-fn total(assignments: [Assignment]) -> Text { reais(assignments.sum(it => it.fee)) }
+fn total(assignments: [ListedCase]) -> Text { reais(assignments.sum(it => it.assignment.fee)) }
 
-view Assignments(title: Str, assignments: [Assignment]) {
+view Assignments(title: Str, assignments: [ListedCase]) {
   if not assignments.is_empty() {
     <div class="day">
       <h2>{title}</h2>
       <ul class="card agenda">
-        for assignment in assignments { <AssignmentRow assignment={assignment}/> }
+        for listed in assignments key listed.assignment.id {
+          <AssignmentRow assignment={listed.assignment} lack={listed.lack}/>
+        }
       </ul>
     </div>
   }
 }
 
-view AssignmentRow(assignment: Assignment) {
+view AssignmentRow(assignment: Assignment, lack: Lack?) {
   live listing = assignment.listing
 
   <li>
@@ -50,6 +53,7 @@ view AssignmentRow(assignment: Assignment) {
         <span class="hours">{locale.date(@listing.day)}</span><small>{@listing.hours()}</small>
       </span>
       <div><strong>{@listing.place()}</strong><small>{subject_line(@listing)}</small></div>
+      <LackMark lack={lack}/>
       <PhaseBadge phase={assignment.phase}/>
       <span class="fee">{agreed_fee(assignment.fee, assignment.phase)}</span>
     </a>

@@ -5,7 +5,7 @@ import extra/data_table { Query, column }
 import widgets/tabs
 import ../../src/docket { Entry, Figures, Shelf }
 import ./layout { Shell }
-import ./parts { PhaseBadge, agreed_fee, reais }
+import ./parts { LackMark, PhaseBadge, agreed_fee, reais }
 
 const columns = [
   column("where", "Where"),
@@ -17,10 +17,11 @@ const columns = [
 ]
 
 table shelf_title(shelf: Shelf) -> Str {
-  :unfilled   => "Unfilled"
-  :hired      => "Hired"
-  :to_pay     => "To pay"
-  :everything => "All"
+  :unfilled    => "Unfilled"
+  :hired       => "Hired"
+  :undelegated => "Needs a delegation"
+  :to_pay      => "To pay"
+  :everything  => "All"
 }
 
 view DocketScreen(
@@ -86,6 +87,7 @@ view FigureRow(figures: Figures) {
       if figures.missed > 0 { <dd class="danger">"{figures.missed} passed uncovered"</dd> }
     </div>
     <div><dt>"With quotes to decide"</dt><dd>"{figures.quoted}"</dd></div>
+    <div><dt>"Need a delegation"</dt><dd>"{figures.undelegated}"</dd></div>
     <div><dt>"Reports due"</dt><dd>"{figures.reports_due}"</dd></div>
     <div><dt>"Fees owed"</dt><dd>{reais(figures.owed)}</dd></div>
   </dl>
@@ -101,7 +103,9 @@ view Cell(entry: Entry, field: Str) {
     </div>
     "when" => <div>{locale.date(@listing.day)}<small>{@listing.hours()}</small></div>
     "case" => <div>{entry.companies.join(", ")}<small>{entry.case_number}</small></div>
-    "status" => <PhaseBadge phase={entry.phase}/>
+    "status" => <div class="standing">
+      <PhaseBadge phase={entry.phase}/><LackMark lack={entry.lack}/>
+    </div>
     "lawyer" => {
       if entry.lawyer is some(name) {
         "{name}"

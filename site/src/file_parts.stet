@@ -60,7 +60,9 @@ pub view SendFiles(label: Str, max_files: Int = max_at_once, on.send: List<File>
     </uploads.FileButton>
     <small class="muted">
       "PDF, JPEG or PNG, up to {locale.file_size(max_bytes)}."
-      if max_files > 1 { " Up to {max_files} at once. If one is refused, none is saved." }
+      if max_files > 1 {
+        " Up to {max_files} at once. If one is refused, none is saved."
+      }
     </small>
     if send.running {
       for i, file in uploads.sending key i {

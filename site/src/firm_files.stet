@@ -1,5 +1,7 @@
 // A hearing's files, as the firm sees them.
+import calls
 import icons { Icon }
+import ../../src/delegations { Addressee }
 import ../../src/dossier { Dossier }
 import ../../src/papers
 import ./file_parts { FileRow, RemoveButton, SendFiles }
@@ -19,4 +21,45 @@ pub view PapersCard(hearing: Dossier) {
       <SendFiles label="Add papers" on.send={await Server.papers.add(hearing.id, value)}/>
     }
   </article>
+}
+
+pub view DelegationCard(hearing: Dossier) {
+  live stage = hearing.situation.stage
+  live has_valid = hearing.delegations.any(it => not it.is_void)
+
+  // The lawyer may change while the file is being chosen.
+  live decision = calls.deciding_on(Addressee {
+    hearing_id: hearing.id,
+    lawyer_id: if @stage is :hired(engagement) { some(engagement.lawyer_id) } else { none },
+  })
+
+  if @stage is :hired(_) or not hearing.delegations.is_empty() {
+    <article class="card stack delegation">
+      <header><h2><Icon name={icons.signature}/>"Delegation of powers"</h2></header>
+      <ul class="files">
+        for listed in hearing.delegations key listed.file.id {
+          <FileRow hearing_id={hearing.id} file={listed.file}>
+            <span class="muted">"For {listed.lawyer}"</span>
+            if listed.is_void { <span class="badge danger">"Void"</span> }
+            if @stage is not :done(_) {
+              <RemoveButton
+                file={listed.file}
+                on.remove={await Server.delegations.remove(hearing.id, listed.file.id)}
+              />
+            }
+          </FileRow>
+        }
+      </ul>
+      if @stage is :hired(_) and hearing.hired is some(hired) {
+        <SendFiles
+          label={if @has_valid { "Replace delegation" } else { "Add delegation" }}
+          max_files={1}
+          on.send={for file in value { await Server.delegations.send(@decision.seen, file) }}
+        />
+        <p class="muted">
+          "It has to be signed, and in the name of {hired.lawyer.name}, {hired.lawyer.registration}."
+        </p>
+      }
+    </article>
+  }
 }

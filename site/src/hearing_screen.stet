@@ -7,7 +7,7 @@ import ../../src/directory
 import ../../src/dossier { Dossier }
 import ../../src/endings
 import ../../src/history { HistoryLine }
-import ./firm_files { PapersCard }
+import ./firm_files { DelegationCard, PapersCard }
 import ./hearing_forms { NotesDialog, TermsDialog }
 import ./hired_card { HiredCard }
 import ./layout { Shell }
@@ -23,7 +23,7 @@ view HearingScreen(id: Text) at "/hearings/{id}" in Shell {
 
   <title>{@hearing.terms.listing.place()}</title>
   <header>
-    <ListingHeading listing={@hearing.terms.listing} phase={@hearing.phase}/>
+    <ListingHeading listing={@hearing.terms.listing} phase={@hearing.phase} lack={@hearing.lack}/>
     <div class="row">
       if @hearing.phase is :wanted | :missed {
         <button on.click={@editor = :terms}>"Change"</button>
@@ -32,7 +32,11 @@ view HearingScreen(id: Text) at "/hearings/{id}" in Shell {
     </div>
   </header>
   <div class="halves">
-    <div class="stack"><Staffing hearing={@hearing}/><History lines={@hearing.history}/></div>
+    <div class="stack">
+      <Staffing hearing={@hearing}/>
+      <DelegationCard hearing={@hearing}/>
+      <History lines={@hearing.history}/>
+    </div>
     <div class="stack">
       <CaseCard parties={@hearing.parties} notes={@hearing.notes}>
         <button class="ghost small" on.click={@editor = :notes}>"Edit notes"</button>

@@ -12,3 +12,14 @@ pub view PapersCard(hearing_id: Str, files: [ListedFile]) {
     </ul>
   </article>
 }
+
+pub view DelegationCard(hearing_id: Str, file: ListedFile?) {
+  <article class="card stack delegation">
+    <header><h2><Icon name={icons.signature}/>"Delegation of powers"</h2></header>
+    if file is some(delegation) {
+      <ul class="files"><FileRow hearing_id={hearing_id} file={delegation}></FileRow></ul>
+    } else {
+      <p class="muted">"The firm hasn't added your delegation."</p>
+    }
+  </article>
+}

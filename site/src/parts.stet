@@ -1,6 +1,7 @@
 // How hearings and cases are drawn, on the firm's screens and the lawyers' alike.
 import icons { Icon }
 import locale
+import ../../share/lack { Lack }
 import ../../share/listing { Listing }
 import ../../share/phase { Phase }
 import ../../src/directory { Party }
@@ -14,15 +15,21 @@ pub fn agreed_fee(amount: Int, phase: Phase) -> Text {
 
 pub fn subject_line(listing: Listing) -> Text { "{listing.kind.title} · {listing.subject.title}" }
 
-pub view ListingHeading(listing: Listing, phase: Phase) {
+pub view ListingHeading(listing: Listing, phase: Phase, lack: Lack?) {
   <hgroup>
-    <div class="row"><h1>{listing.place()}</h1><PhaseBadge phase={phase}/></div>
+    <div class="row">
+      <h1>{listing.place()}</h1><PhaseBadge phase={phase}/><LackMark lack={lack}/>
+    </div>
     <p>"{locale.date(listing.day, :full)}, {listing.hours()} local time"</p>
     <p>{subject_line(listing)}</p>
   </hgroup>
 }
 
 pub view PhaseBadge(phase: Phase) { <span class="badge {phase.tone}">{phase.title}</span> }
+
+pub view LackMark(lack: Lack?) {
+  if lack is some(missing) { <span class="status warning lack">{missing.title}</span> }
+}
 
 // The children go beside the heading.
 pub view CaseCard(parties: [Party], notes: CaseNotes, children: view()) {

@@ -27,7 +27,14 @@ pub type Stage = open | hired(Engagement) | done(Work) | canceled
 
 // `hiring` numbers the latest time that it was filled. A delegation or minutes are kept under that
 // number, so they don't come back if the same lawyer is hired again.
-pub data Hearing { listing: Listing, span: Span, parties: Parties, stage: Stage, posted_by: Text, hiring: Int = 0 }
+pub data Hearing {
+  listing: Listing,
+  span: Span,
+  parties: Parties,
+  stage: Stage,
+  posted_by: Text,
+  hiring: Int = 0,
+}
 
 // Who was hired and for how much, whether or not they've done the work yet.
 pub fn Hearing.engagement(self) -> Engagement? {

@@ -1,0 +1,4 @@
+// A file that a hearing should have by now, and doesn't.
+pub table Lack | title: Str {
+  delegation   | "Needs a delegation"
+}
