@@ -2,3 +2,4 @@
 pub const max_bytes = 10_000_000
 pub const max_at_once = 5
 pub const max_papers = 20
+pub const max_minutes = 10

@@ -260,7 +260,7 @@ fn opened<T: Copy>(stored: Private<T>) -> T {
 pub fn open_for_firm<T: Copy>(_staff: Staff, stored: Private<T>) -> T { opened(stored) }
 
 // All that a lawyer may see of one hearing's files.
-pub data LawyersFiles { papers: Folder = [], delegation: Document? = none }
+pub data LawyersFiles { papers: Folder = [], delegation: Document? = none, minutes: Folder = [] }
 
 pub fn files_for_lawyer(db: State, lawyer: Lawyer, id: Str) -> LawyersFiles {
   var files = LawyersFiles {}
@@ -272,6 +272,10 @@ pub fn files_for_lawyer(db: State, lawyer: Lawyer, id: Str) -> LawyersFiles {
     }
   }
 
+  if db.minutes.get((id, own.hiring)) is some(stored) and stored.owner == lawyer.id {
+    files.minutes = opened(stored)
+  }
+
   files
 }
 
@@ -281,9 +285,11 @@ pub fn linked_file(db: State, caller: http.SignedIn<Text>, id: Str, file_id: Str
   if roles.is_firm(caller.role) {
     if db.papers.get(id) is some(stored) { seen.append(opened(stored)) }
     for row in db.delegations.all().under(id) { seen.push(opened(row.value())) }
+    for row in db.minutes.all().under(id) { seen.append(opened(row.value())) }
   } else {
-    LawyersFiles { papers, delegation } = files_for_lawyer(db, Lawyer { id: caller.id }, id)
-    seen.extend(papers)
+    LawyersFiles { papers, delegation, minutes } =
+      files_for_lawyer(db, Lawyer { id: caller.id }, id)
+    seen.extend(papers + minutes)
     if delegation is some(document) { seen.push(document) }
   }
 

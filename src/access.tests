@@ -10,7 +10,8 @@ import ./board
 import ./conflicts
 import ./directory
 import ./documents {
-  Sending, adding_papers, delegating, delegations_of, file_of, link_to, papers_of,
+  Sending, adding_minutes, adding_papers, minutes_of, delegating, delegations_of, file_of, link_to,
+  papers_of,
 }
 import ./endings
 import ./hearings
@@ -27,6 +28,7 @@ import ./world {
 }
 import ./papers
 import ./delegations
+import ./minutes
 
 // This fails if a user can see or change what's another's, or use what's only for staff. It finds
 // each export by itself. What the app is meant to share is listed here.
@@ -156,6 +158,8 @@ fn open_office() -> TestClient {
   firm.send(Server.delegations.remove(id, delegations_of(firm, id)[0].file.id))
   firm.send(Server.papers.remove(id, papers_of(firm, id)[0].id))
   wait(5m)
+  lawyer.send(adding_minutes(id, ["Bystander.pdf"]))
+  lawyer.send(Server.minutes.remove(id, minutes_of(firm, id)[0].id))
   lawyer.send(Server.settling.report(id, usual_report))
   firm.send(Server.settling.record_payment(situation(firm, id)))
   firm.send(Server.people.invite("Unwanted", "unwanted@example.com", :lawyer))
@@ -310,7 +314,7 @@ fn give_work(firm: TestClient, lawyer: TestClient, name: Str) {
   lawyer.send(quoting(firm, ids[3], 250))
   wait(3m)
   lawyer.send(Server.settling.report(ids[1], Report { outcome: :settled, summary: "By {name}." }))
-  firm.send(Server.settling.record_payment(situation(firm, ids[1])))
+  lawyer.send(adding_minutes(ids[1], ["By {name}.pdf"]))
   hire(firm, lawyer, ids[2])
   firm.send(Server.endings.release(situation(firm, ids[2])))
 }

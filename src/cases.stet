@@ -25,7 +25,13 @@ pub data OpenFile {
 }
 
 // `file` is none once the lawyer may no longer read it.
-pub data Case { assignment: Assignment, lack: Lack?, file: OpenFile?, work: Work? }
+pub data Case {
+  assignment: Assignment,
+  lack: Lack?,
+  file: OpenFile?,
+  work: Work?,
+  minutes: List<ListedFile>,
+}
 
 // The earliest comes first.
 export query list(user: User, db: State, now: Now) -> List<ListedCase> {
@@ -61,6 +67,7 @@ export query get(user: User, db: State, now: Now, id: Text) -> Case {
     lack: own_lack(db, lawyer, id, hearing, now),
     file,
     work: if hearing.stage is :done(work) { some(work) } else { none },
+    minutes: files.minutes.map(documents.listed),
   }
 }
 

@@ -8,8 +8,8 @@ import ./documents {
 import ./main { play }
 import ./people { id_of, invited }
 import ./world {
-  assignment, declare, hire, listing_at, move_company, open_firm, post, ready_lawyer, situation,
-  usual_report,
+  assignment, declare, hire, listing_at, move_company, release, with_ana_hired, open_firm, post,
+  ready_lawyer, situation, usual_report,
 }
 import ./endings
 import ./cases
@@ -17,16 +17,6 @@ import ./settling
 import ./papers
 
 with scenarios
-
-// A hearing for tomorrow, for which Ana is hired.
-fn with_ana_hired() -> (TestClient, TestClient, TestClient, Text) {
-  (firm, ana, bia) = (open_firm(), ready_lawyer("ana", 1), ready_lawyer("bia", 2))
-  id = post(firm, listing_at(2, "09:00"), "Voa Aérea")
-  hire(firm, ana, id, 200)
-  (firm, ana, bia, id)
-}
-
-fn release(firm: TestClient, id: Str) { firm.send(Server.endings.release(situation(firm, id))) }
 
 fn shown_to_firm(firm: TestClient, id: Str) -> List<Text> {
   delegations_of(firm, id)

@@ -8,6 +8,7 @@ import ./world { hire, listing_at, open_firm, post, ready_lawyer }
 import ./papers
 import ./dossier
 import ./updates
+import ./minutes
 
 with scenarios
 
@@ -50,6 +51,14 @@ pub fn delegating(firm: TestClient, id: Str, name: Str) -> ExportCall<()> {
 
 pub fn delegations_of(firm: TestClient, id: Str) -> List<ListedDelegation> {
   firm.send(Server.dossier.get(id)).delegations
+}
+
+pub fn adding_minutes(id: Str, names: [Str]) -> ExportCall<()> {
+  Server.minutes.add(id, pdfs(names))
+}
+
+pub fn minutes_of(firm: TestClient, id: Str) -> List<ListedFile> {
+  firm.send(Server.dossier.get(id)).minutes.map(listed => listed.file)
 }
 
 pub fn names_of(files: [ListedFile]) -> List<Text> { files.map(file => file.name) }

@@ -10,6 +10,7 @@ import ./directory { Party }
 import ./documents { ListedFile }
 import ./hearings { Terms }
 import ./history { HistoryLine }
+import ./minutes { ListedMinutes }
 import ./papers
 import ./rows/hearing { CaseNotes, Engagement, Hearing, Stage }
 import ./screening
@@ -47,6 +48,7 @@ pub data Dossier {
   notes: CaseNotes,
   papers: List<ListedFile>,
   delegations: List<ListedDelegation>,
+  minutes: List<ListedMinutes>,
   quotes: List<ListedQuote>,
   hired: HiredLawyer?,
   history: List<HistoryLine>,
@@ -81,6 +83,7 @@ export query get(staff: Staff, db: State, now: Now, id: Text) -> Dossier {
     notes: access.file_for_firm(db, staff, id).notes,
     papers: papers.for_firm(db, staff, id),
     delegations: delegations.for_firm(db, staff, id, hearing),
+    minutes: minutes.for_firm(db, staff, id, hearing),
     quotes: listed_quotes(db, staff, id, hearing),
     hired: hearing.engagement().map(engagement => hired_lawyer(db, staff, engagement)),
     history: history.for_firm(db, staff, id),

@@ -80,6 +80,8 @@ fn told_to_firm(db: State, event: Event) -> Text? {
     :delegation_added => "{actor} added the delegation {names.join(", ")}."
     :delegation_replaced => "{actor} replaced the delegation {names.join(" with ")}."
     :delegation_removed => "{actor} removed the delegation {names.join(", ")}."
+    :minutes_added => "{actor} added {names.join(", ")} to the minutes."
+    :minutes_removed => "{actor} removed {names.join(", ")} from the minutes."
     :passed_over | :ended_by_move => none
   }
 }

@@ -41,13 +41,15 @@ table subject(audience: Audience, what: Happening) -> Str? {
   :lawyer      | :paid                                     => "Your fee was paid"
   :coordinator | :stepped_down or :conflicted              => "A lawyer stepped down"
   :coordinator | :reported                                 => "A report has come in"
+  :coordinator | :minutes_added                            => "Minutes have come in"
   _            | _                                         => none
 }
 
-// The coordinator who hears is the one who posted the hearing, unless they have left.
+// The coordinator who hears is the one who posted the hearing, unless they have left. They hear of
+// minutes only if those come after the report.
 pub fn queue(edit tx: Tx, event_id: Str, event: Event, hearing: Hearing) {
-  lawyer_id = event.lawyer_id else return
-  if subject(:lawyer, event.what) is not none {
+  if event.what is :minutes_added and hearing.stage is not :done(_) { return }
+  if event.lawyer_id is some(lawyer_id) and subject(:lawyer, event.what) is not none {
     Letters {}.add(edit tx, lawyer_id, Letter { event_id, to_id: lawyer_id, audience: :lawyer })
   }
 

@@ -15,6 +15,7 @@ import ./dossier
 import ./endings
 import ./hearings
 import ./hiring
+import ./minutes
 import ./news_mail
 import ./papers
 import ./people
@@ -45,6 +46,7 @@ pub fn add(edit router: backend.Router) {
   endings.add_routes(edit router)
   hearings.add_routes(edit router)
   hiring.add_routes(edit router)
+  minutes.add_routes(edit router)
   papers.add_routes(edit router)
   people.add_routes(edit router)
   profiles.add_routes(edit router)

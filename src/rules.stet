@@ -79,10 +79,13 @@ pub spec fn no_hiring_comes_back(before: State, after: State) -> Bool {
 
 // `lawyer_id` is whom the delegation is now for, which is none if it's being removed.
 pub fn may_change_delegation(hearing: Hearing?, hiring: Int, lawyer_id: Text?) -> Bool {
-  saved = hearing else return false
-  saved.stage is not :done(_)
-    and (lawyer_id is none
-      or (hiring == saved.hiring and saved.engagement()?.lawyer_id == lawyer_id))
+  hearing?.stage is not some(:done(_))
+    and if lawyer_id is some(id) { is_hiring_of(hearing, hiring, id) } else { true }
+}
+
+// Whether that hiring still stands, and is this lawyer's.
+pub fn is_hiring_of(hearing: Hearing?, hiring: Int, lawyer_id: Str) -> Bool {
+  hearing?.hiring == hiring and hearing?.engagement()?.lawyer_id == lawyer_id
 }
 
 // A hearing that wasn't open has no quotes to end.

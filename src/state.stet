@@ -41,6 +41,7 @@ pub type State {
 
   // By hearing and hiring. Each row's owner is the lawyer of that hiring.
   pub delegations: store.Table<(Text, Int), Private<Document>> = store.Table(),
+  pub minutes: store.Table<(Text, Int), Private<Folder>> = store.Table(),  // never an empty one
 
   // By hearing and lawyer.
   pub quotes: store.Table<(Text, Text), Quote, store.InMemory, QuoteIndexes> = store.Table(),
@@ -85,6 +86,7 @@ pub State is saved_state.Stored {
       case_files,
       papers,
       delegations,
+      minutes,
       quotes,
       events,
     } = after
@@ -293,6 +295,25 @@ pub State is saved_state.Stored {
       delegated_in_turn,
     )
     proved require kept_delegations
+
+    only_own_minutes = minutes.all_changes(before.minutes, (key, _, folder) => {
+      not is_firm
+        and rules.is_hiring_of(before.hearings.get(key.0), key.1, tx.user_id)
+        and (folder is none or folder?.owner == tx.user_id)
+    })
+
+    kept_minutes =
+      tx.keeps_rule("only the lawyer who is hired changes the minutes", only_own_minutes)
+    proved require kept_minutes
+
+    files_stay = papers.all_changes(before.papers, (_, _, _) => false)
+      and delegations.all_changes(before.delegations, (_, _, _) => false)
+      and minutes.all_changes(before.minutes, (_, _, _) => false)
+    work_stays = hearings.all_changes(before.hearings, (_, _, _) => false)
+      and quotes.all_changes(before.quotes, (_, _, _) => false)
+    kept_apart =
+      tx.keeps_rule("no file changes who is hired or what's owed", files_stay or work_stays)
+    proved require kept_apart
 
     kept_history =
       tx.keeps_rule("history is never rewritten", events.all_old_rows(before.events, _ => false))

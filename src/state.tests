@@ -484,6 +484,35 @@ test "the firm delegates to the lawyer who is hired, until they report" {
   expect broken_by("firm", before, db => db.delegations.remove(("morning", 1))) == rule
 }
 
+test "only the lawyer who is hired changes the minutes" {
+  rule = "only the lawyer who is hired changes the minutes"
+  first = (Text("morning"), 1)
+  anas = folder_of("ana")
+  var before = with_ana_hired()
+  expect broken_by("ana", before, db => db.minutes.put(first, anas)) == ""
+  expect broken_by(each("bia", "firm"), before, db => db.minutes.put(first, anas)) == rule
+  expect broken_by("ana", before, db => db.minutes.put(first, folder_of("bia"))) == rule
+  expect broken_by("ana", before, db => db.minutes.put(("morning", 0), anas)) == rule
+
+  before.minutes.put(first, anas)
+  expect broken_by("ana", before, db => db.minutes.remove(first)) == ""
+  expect broken_by("firm", before, db => db.minutes.remove(first)) == rule
+  set_stage(edit before, "morning", :open)
+  expect broken_by("ana", before, db => db.minutes.remove(first)) == rule
+}
+
+test "no file changes who is hired or what's owed" {
+  kind = each("paper", "delegation", "minutes")
+  expect broken_by(if kind == "minutes" { "ana" } else { "firm" }, with_ana_hired(), db => {
+    set_stage(edit db, "morning", :open)
+    match kind {
+      "paper" => db.papers.put("morning", folder_of("morning"))
+      "delegation" => delegate(edit db, 1, "ana")
+      else => db.minutes.put(("morning", 1), folder_of("ana"))
+    }
+  }) == "no file changes who is hired or what's owed"
+}
+
 test "history is never rewritten" {
   event = Event {
     hearing_id: "morning",

@@ -19,19 +19,20 @@ pub data Update {
 const files_updated = "The case files were updated."
 
 table told_to_lawyer(what: Happening) -> Str {
-  :hired                          => "Your quote was accepted."
-  :passed_over                    => "Your quote was closed without being accepted."
-  :ended_by_move                  => "A change to the directory ended your quote."
-  :notes_edited                   => "The case notes were updated."
-  :papers_added or :paper_removed => files_updated
+  :hired                             => "Your quote was accepted."
+  :passed_over                       => "Your quote was closed without being accepted."
+  :ended_by_move                     => "A change to the directory ended your quote."
+  :notes_edited                      => "The case notes were updated."
+  :papers_added or :paper_removed    => files_updated
   :delegation_added or :delegation_replaced or :delegation_removed => files_updated
-  :released                       => "The firm released you from this hearing."
-  :stepped_down                   => "You stepped down."
-  :conflicted                     => "You were taken off this hearing, because of a conflict on your list."
-  :canceled                       => "This hearing was canceled."
-  :reported                       => "You sent your report."
-  :paid                           => "The firm has paid your fee."
-  :posted or :changed             => "This hearing was listed."
+  :minutes_added or :minutes_removed => files_updated
+  :released                          => "The firm released you from this hearing."
+  :stepped_down                      => "You stepped down."
+  :conflicted                        => "You were taken off this hearing, because of a conflict on your list."
+  :canceled                          => "This hearing was canceled."
+  :reported                          => "You sent your report."
+  :paid                              => "The firm has paid your fee."
+  :posted or :changed                => "This hearing was listed."
 }
 
 // The newest comes first. What a lawyer did themselves isn't new to them.

@@ -18,6 +18,7 @@ import ./rows/profile { OabNumber }
 import ./directory { BusinessName, CompanyDetails }
 import ./conflicts { DirectorySize }
 import ./rows/quote { Fee }
+import ./endings
 
 // Signs the admin in, and lists two groups.
 pub fn open_firm() -> TestClient {
@@ -164,3 +165,13 @@ pub fn situation(firm: TestClient, id: Str) -> Seen<Situation> {
 pub fn assignment(lawyer: TestClient, id: Str) -> Seen<Assignment> {
   Seen.of(lawyer.send(Server.cases.get(id)).assignment)
 }
+
+// The firm, Ana, Bia and a hearing for which Ana is hired. It begins 27 hours into the scene.
+pub fn with_ana_hired() -> (TestClient, TestClient, TestClient, Text) {
+  (firm, ana, bia) = (open_firm(), ready_lawyer("ana", 1), ready_lawyer("bia", 2))
+  id = post(firm, listing_at(2, "09:00"), "Voa Aérea")
+  hire(firm, ana, id, 200)
+  (firm, ana, bia, id)
+}
+
+pub fn release(firm: TestClient, id: Str) { firm.send(Server.endings.release(situation(firm, id))) }

@@ -21,6 +21,8 @@ pub type Happening =
   | delegation_added
   | delegation_replaced  // Its `file_names` has the old one, and then the new.
   | delegation_removed
+  | minutes_added  // Neither this nor the next is news to a lawyer, so they have no `lawyer_id`.
+  | minutes_removed
 
 // `listing` is as it was then, so a lawyer learns nothing of later changes. `lawyer_id` is whom it
 // concerns, and `actor_id` is who did it. `file_names` is only for the firm's history.
