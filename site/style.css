@@ -108,8 +108,8 @@ form.full { max-width: none }
 
 .files { margin: 0; padding: 0; list-style: none }
 .files:empty { display: none }
-.files > li { display: flex; align-items: center; gap: 0.5rem; margin: 0; padding-block: 0.5rem; border-top: 1px solid var(--border) }
-.files > li > div { flex: 1; min-width: 0; overflow-wrap: anywhere }
+.files > li { display: flex; flex-wrap: wrap; align-items: center; gap: 0 0.5rem; margin: 0; padding-block: 0.5rem; border-top: 1px solid var(--border) }
+.files > li > div { flex: 1 1 13rem; min-width: 0; overflow-wrap: anywhere }
 .files small { display: block; color: var(--muted-foreground) }
 .send-files { display: flex; flex-wrap: wrap; align-items: center; gap: 0.5rem 1rem }
 .send-files > small { flex: 1 1 12rem }

@@ -41,6 +41,7 @@ pub fn take_out(folder: Folder, id: Str) -> (Document, Folder) {
 pub fn lack(db: State, id: Str, hearing: Hearing, now: Moment) -> Lack? {
   match hearing.phase(now) {
     :covered if not db.delegations.has((id, hearing.hiring)) => some(:delegation)
+    :to_pay if not db.minutes.has((id, hearing.hiring)) => some(:minutes)
     else => none
   }
 }

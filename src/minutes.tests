@@ -1,9 +1,10 @@
 import tasks
+import test_tabs { css }
 import server/scenarios { TestClient, checkpoint, wait }
 import ../share/report { Report }
 import ./documents {
-  adding_minutes, adding_papers, can_open, delegating, delegations_of, file_of, history_of_files,
-  jpeg_bytes, minutes_of, names_of, news_of_files, papers_of, png_bytes,
+  adding_minutes, adding_papers, can_open, choose_pdf, delegating, delegations_of, file_of,
+  history_of_files, jpeg_bytes, minutes_of, names_of, news_of_files, papers_of, png_bytes,
 }
 import ./main { play }
 import ./news_mail { count_mails, mail_to }
@@ -127,6 +128,8 @@ test "ten files from an earlier hiring stay with the firm, and count for nothing
 
     wait(24h * 7)
     next.send(Server.settling.report(id, Report { ..usual_report, outcome: :adjourned }))
+    expect firm.send(Server.dossier.get(id)).lack == :minutes
+      and next.send(Server.cases.get(id)).lack == :minutes
     pay(firm, id)
     next.send(adding_minutes(id, ["ata.pdf"]))
     expect own_minutes(next, id) == ["ata.pdf"] and minutes_of(firm, id).size == 11
@@ -181,5 +184,66 @@ test "a removal races with the payment, and no file goes after the fee is paid" 
 
     expect firm.send(Server.dossier.get(id)).history[0].text == "Admin marked the fee as paid."
     expect minutes_of(firm, id).is_empty() == (replies[0].status() == 200)
+  })
+}
+
+// ## Through the page
+
+// The marks and the warning in the ticket's cases 6 and 7.
+test "a fee that's owed with no minutes is marked on both sides, and paying it warns"
+    with test_tabs {
+  play(() => {
+    (firm, ana, _, id) = with_ana_hired()
+    expect not ana.open_tab("/cases/{id}").is_visible("Add minutes")
+    wait(28h)
+    (office, list) = (firm.open_tab("/hearings/{id}"), firm.open_tab("/hearings?shelf=everything"))
+    (tab, own_list) = (ana.open_tab("/cases/{id}"), ana.open_tab("/cases"))
+    screens = [copy office, copy list, copy tab, copy own_list]
+    for screen in screens { expect screen.count(css(".lack")) == 0 }
+    ana.send(Server.settling.report(id, usual_report))
+    wait(5s)
+    for screen in screens { expect screen.texts(css(".lack")) == ["No minutes"] }
+
+    choose_pdf(tab, "Add minutes", "ata.pdf")
+    for screen in screens { expect screen.count(css(".lack")) == 0 }
+    expect office.texts(css(".minutes li :is(a, small, button)"))
+      == ["ata.pdf", "20 bytes · Mar 2, 2027, 1:00 PM · ana"]
+
+    // The file goes while the coordinator is being asked.
+    office.click("Mark as paid")
+    expect not office.has_text(css("dialog"), "No minutes")
+    tab.click("Remove ata.pdf")
+    tab.click("Remove")
+    wait(5s)
+    office.click("Yes, it's paid")
+    expect office.screen().contains("The minutes have just been removed.")
+    for screen in screens { expect screen.texts(css(".lack")) == ["No minutes"] }
+
+    office.click("Mark as paid")
+    expect office.has_text(css("dialog"), "No minutes have been sent for this hearing.")
+    office.click("Yes, it's paid")
+    wait(5s)
+    for screen in screens {
+      expect screen.count(css(".lack")) == 0 and screen.is_visible("Paid")
+    }
+
+    choose_pdf(tab, "Add minutes", "late.pdf")
+    expect tab.texts(css(".minutes li :is(a, button)")) == ["late.pdf"]
+  })
+}
+
+test "the firm's screen tells an earlier hiring's minutes from this one's" with test_tabs {
+  play(() => {
+    (firm, ana, bia, id) = with_ana_hired()
+    wait(28h)
+    ana.send(adding_minutes(id, ["a.pdf"]))
+    release(firm, id)
+    relist(firm, id, listing_at(2, "11:00"))
+    hire(firm, bia, id)
+    wait(1h)
+    bia.send(adding_minutes(id, ["b.pdf"]))
+    expect firm.open_tab("/hearings/{id}").texts(css(".minutes li :is(a, span)"))
+      == ["a.pdf", "Earlier hiring", "b.pdf"]
+    expect bia.open_tab("/cases/{id}").texts(css(".minutes a")) == ["b.pdf"]
   })
 }

@@ -172,6 +172,8 @@ test "the firm sends and removes papers, and the lawyer's screen follows" with t
       == ["26 bytes · Mar 1, 2027, 9:00 AM", "23 bytes · Mar 1, 2027, 9:00 AM"]
     expect tab.attribute("Defesa.pdf", "href") == link_to(id, papers_of(firm, id)[1])
     expect tab.count(css(".papers button")) == 0
+    tab.click("Defesa.pdf")
+    expect tab.address() == "/cases/{id}"
 
     office.click("Remove Petição.pdf")
     office.click("Cancel")

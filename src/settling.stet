@@ -4,6 +4,7 @@ import server/backend { Staff, Tx, User }
 import ../share/report { Report }
 import ./access
 import ./cases
+import ./documents
 import ./dossier { Situation }
 import ./history
 import ./rows/hearing { Hearing, Work }
@@ -25,8 +26,15 @@ export mutation report(user: User, edit db: State, edit tx: Tx, id: Text, report
   history.record(edit db, edit tx, id, saved, :reported)
 }
 
-// No money moves here. The firm pays by Pix, and this records that it has.
-export mutation record_payment(staff: Staff, edit db: State, edit tx: Tx, seen: Seen<Situation>) {
+// No money moves here. The firm pays by Pix, and this records that it has. `saw_minutes` is whether
+// the coordinator was shown some, and so wasn't warned that there are none.
+export mutation record_payment(
+  staff: Staff,
+  edit db: State,
+  edit tx: Tx,
+  seen: Seen<Situation>,
+  saw_minutes: Bool = false,
+) {
   id = seen.value.hearing_id
   saved = access.hearing(db, staff, id)
   :done(work) =
@@ -40,6 +48,10 @@ export mutation record_payment(staff: Staff, edit db: State, edit tx: Tx, seen: 
   }
 
   seen.check_unchanged(Situation(id, saved))
+  if saw_minutes and documents.lack(db, id, saved, tx.now) is some(:minutes) {
+    fail calls.invalid("The minutes have just been removed. Press again to mark it paid anyway.")
+  }
+
   db.hearings.put(id, Hearing { ..saved, stage: :done(Work { ..work, paid_at: tx.now }) })
   history.record(edit db, edit tx, id, saved, :paid)
 }

@@ -8,7 +8,7 @@ import ../../share/report { Outcome }
 import ../../src/cases { Assignment, Case }
 import ../../src/endings
 import ../../src/settling
-import ./lawyer_files { DelegationCard, PapersCard }
+import ./lawyer_files { DelegationCard, MinutesCard, PapersCard }
 import ./layout { Shell }
 import ./parts { CaseCard, ListingHeading, WorkDone, reais }
 import ./unsaved { AskBeforeLeaving }
@@ -37,7 +37,7 @@ view CaseScreen(id: Text) at "/cases/{id}" in Shell {
     } else {
       <p class="empty">"The case notes are closed to you, since you've listed a conflict."</p>
     }
-    <EngagementCard case={@case}/>
+    <div class="stack"><EngagementCard case={@case}/><MinutesCard case={@case}/></div>
   </div>
 }
 

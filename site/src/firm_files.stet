@@ -63,3 +63,19 @@ pub view DelegationCard(hearing: Dossier) {
     </article>
   }
 }
+
+pub view MinutesCard(hearing: Dossier) {
+  if hearing.phase is :report_due | :to_pay | :paid or not hearing.minutes.is_empty() {
+    <article class="card stack minutes">
+      <header><h2><Icon name={icons.stamp}/>"Minutes"</h2></header>
+      if hearing.minutes.is_empty() { <p class="muted">"The lawyer hasn't sent any."</p> }
+      <ul class="files">
+        for listed in hearing.minutes key listed.file.id {
+          <FileRow hearing_id={hearing.id} file={listed.file}>
+            if listed.is_from_ended_hiring { <span class="badge">"Earlier hiring"</span> }
+          </FileRow>
+        }
+      </ul>
+    </article>
+  }
+}

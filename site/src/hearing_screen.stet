@@ -7,7 +7,7 @@ import ../../src/directory
 import ../../src/dossier { Dossier }
 import ../../src/endings
 import ../../src/history { HistoryLine }
-import ./firm_files { DelegationCard, PapersCard }
+import ./firm_files { DelegationCard, MinutesCard, PapersCard }
 import ./hearing_forms { NotesDialog, TermsDialog }
 import ./hired_card { HiredCard }
 import ./layout { Shell }
@@ -34,6 +34,7 @@ view HearingScreen(id: Text) at "/hearings/{id}" in Shell {
   <div class="halves">
     <div class="stack">
       <Staffing hearing={@hearing}/>
+      <MinutesCard hearing={@hearing}/>
       <DelegationCard hearing={@hearing}/>
       <History lines={@hearing.history}/>
     </div>

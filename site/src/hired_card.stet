@@ -14,7 +14,9 @@ pub view HiredCard(hearing: Dossier, hired: HiredLawyer) {
     <LawyerLine lawyer={hired.lawyer} fee={hired.fee}/>
     if hearing.situation.stage is :done(work) {
       <WorkDone work={work}/>
-      if hearing.phase is :to_pay { <Payment situation={hearing.situation} hired={hired}/> }
+      if hearing.phase is :to_pay {
+        <Payment situation={hearing.situation} hired={hired} has_minutes={hearing.lack is none}/>
+      }
     } else {
       <div class="row"><ReleaseButton situation={hearing.situation} name={hired.lawyer.name}/></div>
     }
@@ -26,7 +28,7 @@ view ReleaseButton(situation: Situation, name: Str) {
 
   <button
     on.click={
-      detail = "They lose the case notes and the fee, and the hearing needs a lawyer again."
+      detail = "They lose the case notes and the fee, any delegation is void, and the hearing needs a lawyer again."
       if await dialog.confirm(
         "Release {name}?",
         detail: detail,
@@ -41,7 +43,7 @@ view ReleaseButton(situation: Situation, name: Str) {
   </button>
 }
 
-view Payment(situation: Situation, hired: HiredLawyer) {
+view Payment(situation: Situation, hired: HiredLawyer, has_minutes: Bool) {
   live decision = calls.deciding_on(situation)
 
   <div class="row">
@@ -50,12 +52,14 @@ view Payment(situation: Situation, hired: HiredLawyer) {
       class="primary end"
       on.click={
         question = "Has the firm paid {reais(hired.fee)} to {hired.lawyer.name}?"
+        saw_minutes = has_minutes
+        warning = if saw_minutes { "" } else { "No minutes have been sent for this hearing. " }
         if await dialog.confirm(
           question,
-          detail: "This can't be undone.",
+          detail: "{warning}This can't be undone.",
           accept: "Yes, it's paid",
         ) {
-          await Server.settling.record_payment(@decision.seen)
+          await Server.settling.record_payment(@decision.seen, saw_minutes: saw_minutes)
         }
       }
     >
