@@ -2,11 +2,14 @@
 // proofs say what's never saved or shown, and this also finds what's wrongly refused.
 import calls { Edit, ExportCall, Seen }
 import server/scenarios { TestClient, kill, start, wait }
+import ../share/lack { Lack }
 import ../share/listing { Listing }
 import ../share/phase { Phase }
 import ../share/report { Report }
 import ./cases { Assignment }
 import ./conflicts
+import ./delegations { Addressee }
+import ./documents { ListedFile, adding_minutes, adding_papers, can_open, file_of, pdf_bytes }
 import ./dossier
 import ./endings
 import ./hearings { Terms }
@@ -22,6 +25,8 @@ import ./world {
 }
 import ./updates
 import ./docket
+import ./papers
+import ./minutes
 
 table Who | oab_number: Int | fee: Int {
   ana     | 1               | 200
@@ -44,6 +49,12 @@ table Slot | minute: Int | start: Str {
 
 type Case = first | second | third
 
+// How many files are sent at once.
+table Batch | size: Int {
+  one       | 1
+  five      | 5
+}
+
 type Step =
   | declare(Who, Business)
   | undeclare(Who, Business)
@@ -58,6 +69,12 @@ type Step =
   | release(Case)
   | cancel(Case)
   | pay(Case)
+  | add_papers(Case, Batch)
+  | remove_paper(Case)  // Each removal is of the oldest file of its kind that's left.
+  | delegate(Who, Case)
+  | remove_delegation(Case)
+  | add_minutes(Who, Case, Batch)
+  | remove_minutes(Who, Case)
   | wait_half_an_hour
   | crash
 
@@ -69,11 +86,26 @@ type Status = open | hired(Who) | reported(Who) | paid(Who) | absent(Who) | canc
 
 data Matter { slot: Slot, party: Business, status: Status = :open, quoted: List<Who> = [] }
 
+type Sort = paper | delegation | minutes
+
+// Its name is its place in the model's list. `lawyer` is whom it's for or from, and `is_void` is
+// whether they have lost the hearing since.
+data Kept {
+  name: Text,
+  case: Case,
+  sort: Sort,
+  lawyer: Who?,
+  is_void: Bool = false,
+  is_removed: Bool = false,
+}
+
 data Model {
   matters: List<Matter>,
   declared: List<(Who, Business)> = [],
   in_aguia: List<Business> = [:bank, :card],  // The rest are in Grupo Voa.
   ended_by_moves: List<Who> = [],             // one for each quote
+  files: List<Kept> = [],
+  told_of_files: List<Who> = [],  // one for each update
   minute: Int = 0,
 }
 
@@ -101,6 +133,49 @@ fn Model.may_take(self, who: Who, matter: Matter) -> Bool {
     )
 }
 
+fn Model.held(self, case: Case, sort: Sort) -> List<Kept> {
+  @files.filter(it => it.case == case and it.sort == sort and not it.is_removed)
+}
+
+fn Model.valid(self, case: Case, sort: Sort) -> List<Kept> {
+  @held(case, sort).filter(it => not it.is_void)
+}
+
+fn Model.may_see(self, who: Who, file: Kept) -> Bool {
+  matter = @matters[Int(file.case)]
+  reads_notes = matter.status == :hired(who) and not @is_barred(who, matter)
+  is_own = file.lawyer == who and not file.is_void
+  not file.is_removed and match file.sort {
+    :paper => reads_notes
+    :delegation => reads_notes and is_own
+    :minutes => is_own
+  }
+}
+
+// The file that a step names. A lawyer picks one that they can see, or else any.
+fn Model.target(self, step: Step) -> Kept? {
+  match step {
+    :remove_paper(case) => @held(case, :paper).first()
+    :remove_delegation(case) => @held(case, :delegation).first()
+    :remove_minutes(who, case) => @held(case, :minutes).min_by(it => not @may_see(who, it))
+    else => none
+  }
+}
+
+fn Model.next_names(self, count: Int) -> List<Text> {
+  List.filled_by(count, i => "{@files.size + i}.pdf")
+}
+
+fn Model.lack(self, case: Case) -> Lack? {
+  matter = @matters[Int(case)]
+  if matter.status is :hired(_) and @is_coming(matter) and @valid(case, :delegation).is_empty() {
+    return :delegation
+  }
+
+  if matter.status is :reported(_) and @valid(case, :minutes).is_empty() { return :minutes }
+  none
+}
+
 fn Model.allows(self, step: Step) -> Bool {
   match step {
     :change(case, slot, party) => {
@@ -119,6 +194,22 @@ fn Model.allows(self, step: Step) -> Bool {
     :release(case) => @matters[Int(case)].status is :hired(_)
     :cancel(case) => @matters[Int(case)].status is :open | :hired(_)
     :pay(case) => @matters[Int(case)].status is :reported(_)
+    :add_papers(case, batch) => @matters[Int(case)].status is :open | :hired(_)
+      and @held(case, :paper).size + batch.size <= 20
+    :remove_paper(_) => @target(step) is not none
+    :delegate(who, case) => @matters[Int(case)].status == :hired(who)
+    :remove_delegation(case) =>
+      @target(step) is not none and @matters[Int(case)].status is :open | :hired(_) | :canceled
+    :add_minutes(who, case, batch) => {
+      matter = @matters[Int(case)]
+      matter.lawyer() == who
+        and matter.status is not :absent(_)
+        and not @is_coming(matter)
+        and @valid(case, :minutes).size + batch.size <= 10
+    }
+    :remove_minutes(who, case) => @target(step) is some(file)
+      and @may_see(who, file)
+      and @matters[Int(case)].status is not :paid(_)
     :declare(_, _) | :undeclare(_, _) | :sell(_) | :wait_half_an_hour | :crash => true
   }
 }
@@ -144,6 +235,25 @@ fn Model.apply(edit self, step: Step) {
     :report_absence(who, case) => @move_on(case, :absent(who))
     :cancel(case) => @move_on(case, :canceled)
     :pay(case) => if @matters[Int(case)].status is :reported(who) { @move_on(case, :paid(who)) }
+    :add_papers(case, batch) => @add_files(case, :paper, none, batch.size)
+    :delegate(who, case) => {
+      for edit file in @files {
+        if file.case == case and file.sort is :delegation and not file.is_void {
+          file.is_removed = true
+        }
+      }
+
+      @add_files(case, :delegation, who, 1)
+    }
+    :add_minutes(who, case, batch) => @add_files(case, :minutes, who, batch.size)
+    :remove_paper(case) | :remove_delegation(case) | :remove_minutes(_, case) => {
+      gone = @target(step) else panic("it was allowed")
+      for edit file in @files {
+        if file.name == gone.name { file.is_removed = true }
+      }
+
+      if not gone.is_void { @tell(case, gone.sort) }
+    }
     :wait_half_an_hour => @minute += 30
     :crash => {}
   }
@@ -164,6 +274,20 @@ fn Model.apply(edit self, step: Step) {
 fn Model.move_on(edit self, case: Case, status: Status) {
   @matters[Int(case)].status = status
   @matters[Int(case)].quoted.clear()
+  for edit file in @files {
+    if status is :open | :canceled and file.case == case and file.lawyer is not none {
+      file.is_void = true
+    }
+  }
+}
+
+fn Model.add_files(edit self, case: Case, sort: Sort, lawyer: Who?, count: Int) {
+  for name in @next_names(count) { @files.push(Kept { name, case, sort, lawyer }) }
+  @tell(case, sort)
+}
+
+fn Model.tell(edit self, case: Case, sort: Sort) {
+  if sort is not :minutes and @matters[Int(case)].status is :hired(who) { @told_of_files.push(who) }
 }
 
 fn Model.phase(self, matter: Matter) -> Phase {
@@ -179,7 +303,13 @@ fn Model.phase(self, matter: Matter) -> Phase {
 
 // ## The server
 
-data Office { firm: TestClient, lawyers: List<TestClient>, ids: List<Text> }
+// `links` has each file that the firm has been shown, by name, even once it's gone.
+data Office {
+  firm: TestClient,
+  lawyers: List<TestClient>,
+  ids: List<Text>,
+  links: Map<Text, ListedFile> = Map(),
+}
 
 fn listing_in(slot: Slot) -> Listing {
   listing = listing_at(1, slot.start)
@@ -195,6 +325,7 @@ fn notes_on(case: Case) -> CaseNotes {
 
 // Sends the step as someone would whose screen is up to date, whether or not it has that button.
 fn Office.send(self, model: Model, step: Step) {
+  file_id = if model.target(step) is some(file) { copy @links[file.name].id } else { "none" }
   match step {
     :declare(who, it) => @lawyers[Int(who)].send(Server.conflicts.add(company_id(@firm, it.title)))
     :undeclare(who, it) =>
@@ -234,6 +365,20 @@ fn Office.send(self, model: Model, step: Step) {
     :release(case) => @firm.send(Server.endings.release(situation(@firm, @ids[Int(case)])))
     :cancel(case) => @firm.send(Server.endings.cancel(situation(@firm, @ids[Int(case)])))
     :pay(case) => @firm.send(Server.settling.record_payment(situation(@firm, @ids[Int(case)])))
+    :add_papers(case, batch) =>
+      @firm.send(adding_papers(@ids[Int(case)], model.next_names(batch.size).map(it => it[..])))
+    :remove_paper(case) => @firm.send(Server.papers.remove(@ids[Int(case)], file_id))
+    :delegate(who, case) => {
+      shown = Addressee { hearing_id: @ids[Int(case)], lawyer_id: id_of(@firm, who.name) }
+      name = copy model.next_names(1)[0]
+      @firm.send(Server.delegations.send(Seen.of(shown), file_of(name, pdf_bytes(name))))
+    }
+    :remove_delegation(case) => @firm.send(Server.delegations.remove(@ids[Int(case)], file_id))
+    :add_minutes(who, case, batch) => @lawyers[Int(who)].send(
+      adding_minutes(@ids[Int(case)], model.next_names(batch.size).map(it => it[..]))
+    )
+    :remove_minutes(who, case) =>
+      @lawyers[Int(who)].send(Server.minutes.remove(@ids[Int(case)], file_id))
     :wait_half_an_hour => wait(30m)
     :crash => {
       kill()
@@ -249,6 +394,7 @@ fn Office.expect_to_show(self, model: Model) {
     news = @lawyers[Int(who)].send(Server.updates.list())
     expect news.count(it => it.text.contains("directory"))
       == model.ended_by_moves.count(it => it == who)
+    expect news.count(it => it.text.contains("files")) == model.told_of_files.count(it => it == who)
   }
 
   boards = @lawyers.map(lawyer => board_of(lawyer))
@@ -275,7 +421,40 @@ fn Office.expect_to_show(self, model: Model) {
   }
 }
 
-// Every story begins with all the quotes in and Ana hired, so that few steps are wasted.
+fn Office.expect_files(edit self, model: Model) {
+  expect @firm.send(Server.docket.figures()).undelegated
+    == Case.all.count(case => model.lack(case) == :delegation)
+  for case in Case.all {
+    id = copy @ids[Int(case)]
+    dossier = @firm.send(Server.dossier.get(id))
+    listed = dossier.papers.map(it => (it, false))
+      + dossier.delegations.map(it => (it.file, it.is_void))
+      + dossier.minutes.map(it => (it.file, it.is_from_ended_hiring))
+    held = Sort.all.flat_map(sort => model.held(case, sort))
+    expect listed.map(it => (it.0.name, it.1)) == held.map(it => (it.name, it.is_void))
+    expect dossier.lack == model.lack(case)
+    for (file, _) in listed { @links[file.name] = file }
+
+    who = model.matters[Int(case)].lawyer() else continue
+    own = @lawyers[Int(who)].send(Server.cases.get(id))
+    var shown: List<ListedFile> = copy own.file?.papers else []
+    if own.file?.delegation is some(delegation) { shown.push(delegation) }
+    shown.extend(own.minutes)
+    expect shown.map(it => it.name) == held.filter(it => model.may_see(who, it)).map(it => it.name)
+    expect own.lack == model.lack(case)
+  }
+
+  for file in model.files {
+    (id, link) = (@ids[Int(file.case)], @links[file.name])
+    expect can_open(@firm, id, link) == not file.is_removed
+    for who in Who.all {
+      expect can_open(@lawyers[Int(who)], id, link) == model.may_see(who, file)
+    }
+  }
+}
+
+// Every story begins with all the quotes in, and Ana hired with a paper and a delegation, so that
+// few steps are wasted.
 fn play_story(story: [Step]) {
   var model = Model {
     matters: [
@@ -286,7 +465,7 @@ fn play_story(story: [Step]) {
   }
 
   firm = open_firm()
-  office = Office {
+  var office = Office {
     lawyers: Who.all.map(who => ready_lawyer(who.name, who.oab_number)),
     ids: Case.all.map(case => {
       matter = model.matters[Int(case)]
@@ -296,7 +475,7 @@ fn play_story(story: [Step]) {
   }
 
   opening = Who.all.flat_map(who => Case.all.map(case => Step.quote(who, case)))
-    + [Step.accept(:ana, :first)]
+    + [Step.accept(:ana, :first), :add_papers(:first, :one), :delegate(:ana, :first)]
   for step in opening + story {
     if model.allows(step) {
       office.send(model, step)
@@ -306,6 +485,7 @@ fn play_story(story: [Step]) {
     }
 
     office.expect_to_show(model)
+    office.expect_files(model)
   }
 }
 
@@ -349,4 +529,56 @@ test "they agree on a story in which one lawyer doesn't attend" with scenarios {
     :report_absence(:bia, :second),
     :crash,
   ]))
+}
+
+// This follows one hearing, so that generated steps often meet files from an earlier hiring.
+type FileStep =
+  | hire(Who)
+  | release
+  | cancel
+  | declare(Who)
+  | undeclare(Who)
+  | report(Who)
+  | report_absence(Who)
+  | pay
+  | add_papers(Batch)
+  | remove_paper
+  | delegate(Who)
+  | remove_delegation
+  | add_minutes(Who, Batch)
+  | remove_minutes(Who)
+
+type FileStory = List<FileStep> where 4 <= it.size <= 12
+
+fn steps_of(step: FileStep) -> List<Step> {
+  match step {
+    :hire(who) => [
+      :release(:first),
+      :change(:first, :cuiaba, :bank),
+      :quote(who, :first),
+      :accept(who, :first),
+      :wait_half_an_hour,
+      :wait_half_an_hour,
+    ]
+    :release => [:release(:first)]
+    :cancel => [:cancel(:first)]
+    :declare(who) => [:declare(who, :card)]
+    :undeclare(who) => [:undeclare(who, :card)]
+    :report(who) => [:report(who, :first)]
+    :report_absence(who) => [:report_absence(who, :first)]
+    :pay => [:pay(:first)]
+    :add_papers(batch) => [:add_papers(:first, batch)]
+    :remove_paper => [:remove_paper(:first)]
+    :delegate(who) => [:delegate(who, :first)]
+    :remove_delegation => [:remove_delegation(:first)]
+    :add_minutes(who, batch) => [:add_minutes(who, :first, batch)]
+    :remove_minutes(who) => [:remove_minutes(who, :first)]
+  }
+}
+
+test "they agree on what becomes of a hearing's files once it has begun" (story: FileStory)
+    with scenarios {
+  set_time_limit(5m)
+  begun: List<Step> = [:wait_half_an_hour, :add_minutes(:ana, :first, :one)]
+  play(() => play_story(begun + story.flat_map(steps_of)))
 }
