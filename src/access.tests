@@ -24,7 +24,7 @@ import ./rows/profile { Details }
 import ./settling
 import ./world {
   accepting, assignment, company_id, confirming, declare, hire, listing_at, open_firm, post,
-  quoting, ready_lawyer, situation, usual_notes, usual_report, move_company,
+  quoting, ready_lawyer, situation, usual_notes, usual_report, move_company, release, relist,
 }
 import ./papers
 import ./delegations
@@ -141,6 +141,71 @@ test "a lawyer with a conflict can't tell what the notes of a hearing that has b
   )
 }
 
+test "no lawyer but the one who is hired can tell that a hearing has papers or a delegation"
+    with scenarios {
+  set_time_limit(5m)
+  two_worlds.run(play, worlds => {
+    (firm, ana, bia, caio) =
+      (open_office(), ready_lawyer("ana", 1), ready_lawyer("bia", 2), ready_lawyer("caio", 3))
+    id = post(firm, listing_at(2, "09:00"))
+    hire(firm, ana, id)
+    release(firm, id)
+    bia.send(quoting(firm, id, 900))
+    hire(firm, caio, id)
+    subs = delegating(firm, id, "subs.pdf")
+    _ = worlds.secretly(owner: firm, outsiders: [ana, bia, anonymous()], () => {
+      firm.send(adding_papers(id, ["a.pdf"]))
+      firm.post_call(subs)
+    })
+  })
+}
+
+// Each world saves one file, since more would take longer and so move the scene's clock.
+// src/papers.tests checks that an update doesn't count them.
+test "a lawyer with a conflict can't tell which files changed" with scenarios {
+  set_time_limit(5m)
+  two_worlds.run(
+    play,
+    worlds => {
+      (firm, ana) = (open_office(), ready_lawyer("ana", 1))
+      id = post(firm, listing_at(1, "06:10"), "Banco Águia")
+      hire(firm, ana, id)
+      wait(10m)
+      declare(ana, "Cartão Águia")
+      subs = delegating(firm, id, "subs.pdf")
+      _ = worlds.secretly_either(
+        owner: firm,
+        outsiders: [ana],
+        () => firm.post_call(adding_papers(id, ["a.pdf"])),
+        () => firm.post_call(subs),
+      )
+    },
+    except: ["POST /_calls/conflicts/remove"],
+  )
+}
+
+test "the next lawyer can't tell that an earlier one sent minutes or had a delegation"
+    with scenarios {
+  set_time_limit(5m)
+  two_worlds.run(play, worlds => {
+    (firm, ana, bia) = (open_office(), ready_lawyer("ana", 1), ready_lawyer("bia", 2))
+    id = post(firm, listing_at(1, "06:10"))
+    hire(firm, ana, id)
+    wait(10m)
+    subs = delegating(firm, id, "subs.pdf")
+    _ = worlds.secretly(owner: firm, outsiders: [bia], () => {
+      ana.send(adding_minutes(id, ["ata.pdf"]))
+      firm.post_call(subs)
+    })
+
+    release(firm, id)
+    relist(firm, id, listing_at(1, "06:30"))
+    hire(firm, bia, id)
+    wait(20m)
+    bia.send(Server.settling.report(id, usual_report))
+  })
+}
+
 // two_worlds only tries a route that it has seen work, so this takes a bystander through those
 // that it can't find its own way to. That takes five minutes.
 fn open_office() -> TestClient {
@@ -173,6 +238,7 @@ test "the firm can't tell a conflict from a hired lawyer who steps down" with sc
     (firm, ana, bia) = (open_office(), ready_lawyer("ana", 1), ready_lawyer("bia", 2))
     (id, card) = (post(firm, listing_at(2, "09:00")), company_id(firm, "Cartão Águia"))
     hire(firm, ana, id)
+    firm.send(delegating(firm, id, "subs.pdf"))
     (as_hired, stepping_down) = (situation(firm, id), Server.endings.step_down(assignment(ana, id)))
     _ = worlds.secretly_either(
       owner: ana,
@@ -235,6 +301,7 @@ test "nobody else can tell that a lawyer has listed a conflict, even with a hear
     (firm, ana, bia) = (open_office(), ready_lawyer("ana", 1), ready_lawyer("bia", 2))
     (begun, card) = (post(firm, listing_at(1, "06:10")), company_id(firm, "Cartão Águia"))
     hire(firm, ana, begun)
+    firm.send(delegating(firm, begun, "subs.pdf"))
     _ = post(firm, listing_at(2, "09:00"))
     wait(10m)
     _ = worlds.secretly(
@@ -243,6 +310,9 @@ test "nobody else can tell that a lawyer has listed a conflict, even with a hear
       () => ana.post_call(Server.conflicts.add(card)),
     )
     _ = firm.post_call(instructing(begun, "Fight on."))
+    _ = firm.post_call(adding_papers(begun, ["a.pdf"]))
+    _ = firm.post_call(delegating(firm, begun, "subs2.pdf"))
+    _ = ana.post_call(adding_minutes(begun, ["ata.pdf"]))
   })
 }
 

@@ -9,6 +9,7 @@ import ./access
 import ./account
 import ./documents { ListedFile }
 import ./history
+import ./rows/event { Happening }
 import ./rows/hearing { Hearing }
 import ./state { State }
 
@@ -50,17 +51,15 @@ NewDelegation is backend_uploads.Change {
       fail calls.invalid("This hearing now has another lawyer. Send a delegation in their name.")
     }
 
-    added = documents.receive(edit tx, file)
-    replaced = db.delegations.get((id, hearing.hiring)).map(it => access.open_for_firm(staff, it))
-    db.delegations.put((id, hearing.hiring), Private(engagement.lawyer_id, added))
-    if replaced is some(earlier) {
-      history.record_for_reader(edit db, edit tx, id, hearing, :delegation_replaced, files: [
-        earlier,
-        added,
-      ])
+    key = (id, hearing.hiring)
+    if db.delegations.get(key) is some(replaced) {
+      files = [access.open_for_firm(staff, replaced).saved, copy file]
+      history.record_for_reader(edit db, edit tx, id, hearing, :delegation_replaced, files: files)
     } else {
-      history.record_for_reader(edit db, edit tx, id, hearing, :delegation_added, files: [added])
+      history.record_for_reader(edit db, edit tx, id, hearing, :delegation_added, files: [file])
     }
+
+    db.delegations.put(key, Private(engagement.lawyer_id, documents.receive(edit tx, file)))
   }
 }
 
@@ -73,26 +72,12 @@ export mutation remove(staff: Staff, edit db: State, edit tx: Tx, hearing_id: Te
   db.delegations.remove(key)
 
   // No lawyer may hear of a void one.
-  files = [access.open_for_firm(staff, stored)]
+  what = Happening.delegation_removed
+  files = [access.open_for_firm(staff, stored).saved]
   if hearing.has_ended_hiring(key.1) {
-    history.record_for(
-      edit db,
-      edit tx,
-      hearing_id,
-      hearing,
-      :delegation_removed,
-      none,
-      files: files,
-    )
+    history.record_for(edit db, edit tx, hearing_id, hearing, what, none, files: files)
   } else {
-    history.record_for_reader(
-      edit db,
-      edit tx,
-      hearing_id,
-      hearing,
-      :delegation_removed,
-      files: files,
-    )
+    history.record_for_reader(edit db, edit tx, hearing_id, hearing, what, files: files)
   }
 }
 

@@ -1,9 +1,9 @@
 // Recording what happens to a hearing, and telling it to the firm.
 import server/backend { Staff, Tx }
+import server/backend_uploads { SavedFile }
 import ./access
 import ./account
 import ./news_mail
-import ./rows/document { Document }
 import ./rows/event { Event, Happening }
 import ./rows/hearing { Hearing }
 import ./state { State }
@@ -15,14 +15,15 @@ pub fn record(edit db: State, edit tx: Tx, id: Str, hearing: Hearing, what: Happ
 
 // For a change to the notes, the papers or the delegation. A lawyer who has reported can't read
 // them any more, so isn't told. One who has a conflict is, or the firm could tell that from the
-// mail that isn't sent.
+// mail that isn't sent. Call this before giving new files their ids, since an id counts those that
+// were made before it, and they're sent the event's.
 pub fn record_for_reader(
   edit db: State,
   edit tx: Tx,
   id: Str,
   hearing: Hearing,
   what: Happening,
-  files: [Document] = [],
+  files: [SavedFile] = [],
 ) {
   reader_id = if hearing.stage is :hired(engagement) { some(engagement.lawyer_id) } else { none }
   record_for(edit db, edit tx, id, hearing, what, reader_id, files: files)
@@ -35,7 +36,7 @@ pub fn record_for(
   hearing: Hearing,
   what: Happening,
   lawyer_id: Text?,
-  files: [Document] = [],
+  files: [SavedFile] = [],
 ) {
   event = Event {
     hearing_id: id,
@@ -44,7 +45,7 @@ pub fn record_for(
     lawyer_id,
     actor_id: tx.user_id,
     at: tx.now,
-    file_names: files.map(file => file.saved.name),
+    file_names: files.map(file => file.name),
   }
 
   event_id = tx.new_id()

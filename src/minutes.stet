@@ -49,7 +49,7 @@ NewMinutes is backend_uploads.Change {
 
     added = documents.receive_all(edit tx, files)
     db.minutes.put((@hearing_id, hearing.hiring), Private(lawyer.id, kept + added))
-    history.record_for(edit db, edit tx, @hearing_id, hearing, :minutes_added, none, files: added)
+    history.record_for(edit db, edit tx, @hearing_id, hearing, :minutes_added, none, files: files)
   }
 }
 
@@ -68,6 +68,6 @@ export mutation remove(user: User, edit db: State, edit tx: Tx, hearing_id: Text
   }
 
   history.record_for(edit db, edit tx, hearing_id, hearing, :minutes_removed, none, files: [
-    removed,
+    removed.saved,
   ])
 }

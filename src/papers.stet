@@ -38,9 +38,9 @@ NewPapers is backend_uploads.Change {
       fail calls.invalid("A hearing holds {max_papers} papers, and this one has {kept.size}.")
     }
 
+    history.record_for_reader(edit db, edit tx, @hearing_id, hearing, :papers_added, files: files)
     added = documents.receive_all(edit tx, files)
     db.papers.put(@hearing_id, Private(@hearing_id, kept + added))
-    history.record_for_reader(edit db, edit tx, @hearing_id, hearing, :papers_added, files: added)
   }
 }
 
@@ -48,5 +48,7 @@ export mutation remove(staff: Staff, edit db: State, edit tx: Tx, hearing_id: Te
   hearing = access.hearing(db, staff, hearing_id)
   (removed, rest) = documents.take_out(folder(db, staff, hearing_id), id)
   db.papers.put(hearing_id, Private(hearing_id, rest))
-  history.record_for_reader(edit db, edit tx, hearing_id, hearing, :paper_removed, files: [removed])
+  history.record_for_reader(edit db, edit tx, hearing_id, hearing, :paper_removed, files: [
+    removed.saved,
+  ])
 }

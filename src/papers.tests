@@ -2,19 +2,21 @@ import tasks
 import test_tabs { css }
 import server/scenarios { anonymous, checkpoint, kill, start, wait }
 import ./documents {
-  adding_papers, choose_pdf, drop_pdfs, history_of_files, news_of_files, can_open, link_to,
-  names_of, papers_of, pdf_bytes,
+  adding_papers, choose_pdf, delegating, drop_pdfs, history_of_files, news_of_files, can_open,
+  link_to, names_of, papers_of, pdf_bytes,
 }
 import ./main { play }
 import ./news_mail { mail_to }
 import ./people { invited }
 import ./world {
   hire, listing_at, open_firm, post, quoting, ready_lawyer, relist, situation, usual_report,
+  with_ana_hired,
 }
 import ./board
 import ./cases
 import ./settling
 import ./endings
+import ./updates
 
 with scenarios
 
@@ -146,6 +148,27 @@ test "each sending or removal is in the history, and is told to the lawyer until
       `Admin removed "b.pdf" from the papers.`,
       `carla removed "a.pdf" from the papers.`,
     ]
+  })
+}
+
+// An id begins with the millisecond and a count of the ids that were made in it.
+test "an update's id doesn't give away how many files were sent" {
+  play(() => {
+    (firm, ana, _, id) = with_ana_hired()
+
+    // A store makes one id of its own at its first upload, however many files that has.
+    firm.send(adding_papers(post(firm, listing_at(3, "09:00")), ["first"]))
+    changes = [
+      adding_papers(id, ["1"]),
+      adding_papers(id, ["1", "2", "3"]),
+      delegating(firm, id, "1"),
+      delegating(firm, id, "2"),
+    ]
+    for change in changes { firm.send(change) }
+    firm.send(Server.papers.remove(id, papers_of(firm, id)[0].id))
+    counts = ana.send(Server.updates.list())[..5]
+      .map(it => (it.id[..14].parse_digits(16) else panic("it's hex")) % 1000)
+    expect counts == [0, 0, 0, 0, 0]
   })
 }
 
