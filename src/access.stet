@@ -252,17 +252,64 @@ pub fn events_of(db: State, _staff: Staff, hearing_id: Str) -> List<Event> {
 
 // ## Files
 
-// This checks nothing, so src/main.stet lets only the three functions below call it.
+// This checks nothing, so src/main.stet lets only the functions that it lists call it.
 fn opened<T: Copy>(stored: Private<T>) -> T {
   stored.read(private_rows.read_as(stored.owner)) else panic("an owner can read their row")
 }
 
-pub fn open_for_firm<T: Copy>(_staff: Staff, stored: Private<T>) -> T { opened(stored) }
+// These aren't one generic function, since that would open a conflict list too.
+pub fn folder_for_firm(_staff: Staff, stored: Private<Folder>) -> Folder {
+  claim result == contents(stored)
+
+  opened(stored)
+}
+
+pub fn document_for_firm(_staff: Staff, stored: Private<Document>) -> Document {
+  claim result == contents(stored)
+
+  opened(stored)
+}
+
+pub fn names_for_firm(_staff: Staff, stored: Private<List<Text>>) -> List<Text> {
+  claim result == contents(stored)
+
+  opened(stored)
+}
+
+// What the claims let a lawyer see of a hearing's files.
+pub spec fn papers_due(db: State, lawyer_id: Str, id: Str) -> Folder {
+  if not is_engaged(db, lawyer_id, id) { return [] }
+  stored = db.papers.row(id) else return []
+  contents(stored) else []
+}
+
+pub spec fn delegation_due(db: State, lawyer_id: Str, id: Str) -> Document? {
+  if not is_engaged(db, lawyer_id, id) { return none }
+  stored = try db.delegations.row((id, try db.hearings.row(id)?.hiring))
+  if stored.owner == lawyer_id { contents(stored) } else { none }
+}
+
+pub spec fn minutes_due(db: State, lawyer_id: Str, id: Str) -> Folder {
+  saved = db.hearings.row(id) else return []
+  stored = db.minutes.row((id, saved.hiring)) else return []
+  if saved.engagement()?.lawyer_id != lawyer_id or stored.owner != lawyer_id { return [] }
+  contents(stored) else []
+}
+
+spec fn is_due(db: State, lawyer_id: Str, id: Str, document: Document) -> Bool {
+  papers_due(db, lawyer_id, id).has(document)
+    or delegation_due(db, lawyer_id, id) == document
+    or minutes_due(db, lawyer_id, id).has(document)
+}
 
 // All that a lawyer may see of one hearing's files.
 pub data LawyersFiles { papers: Folder = [], delegation: Document? = none, minutes: Folder = [] }
 
 pub fn files_for_lawyer(db: State, lawyer: Lawyer, id: Str) -> LawyersFiles {
+  claim result.papers == papers_due(db, lawyer.id, id)
+  claim result.delegation == delegation_due(db, lawyer.id, id)
+  claim result.minutes == minutes_due(db, lawyer.id, id)
+
   var files = LawyersFiles {}
   own = own_hearing(db, lawyer, id) else return files
   if reads_notes(db, lawyer, id) {
@@ -281,6 +328,16 @@ pub fn files_for_lawyer(db: State, lawyer: Lawyer, id: Str) -> LawyersFiles {
 
 // The file that a link names. One that the caller may not see is as good as none.
 pub fn linked_file(db: State, caller: http.SignedIn<Text>, id: Str, file_id: Str) -> Document? {
+  claim if result is some(found) {
+    found.id == file_id and (caller.role >= 1 or is_due(db, caller.id, id, found))
+  }
+
+  claim every document: Document {
+    if caller.role < 1 and document.id == file_id and is_due(db, caller.id, id, document) {
+      result is not none
+    }
+  }
+
   var seen = Folder()
   if roles.is_firm(caller.role) {
     if db.papers.get(id) is some(stored) { seen.append(opened(stored)) }

@@ -51,6 +51,16 @@ export query get(user: User, db: State, now: Now, id: Text) -> Case {
     db.case_files.row(id) is some(saved) and access.contents(saved)?.notes == sent.notes
   }
 
+  // It lists just the files that they may see.
+  claim if succeeds and result.file is some(sent) {
+    sent.papers == access.papers_due(db, user.id, id).map(documents.listed)
+      and sent.delegation == access.delegation_due(db, user.id, id).map(documents.listed)
+  }
+
+  claim if succeeds {
+    result.minutes == access.minutes_due(db, user.id, id).map(documents.listed)
+  }
+
   lawyer = access.lawyer(user)
   hearing = find(db, lawyer, id)
   files = access.files_for_lawyer(db, lawyer, id)

@@ -18,7 +18,7 @@ pub data ListedDelegation { file: ListedFile, lawyer: Text, is_void: Bool }
 // The oldest comes first, so one that's valid comes last.
 pub fn for_firm(db: State, staff: Staff, id: Str, hearing: Hearing) -> List<ListedDelegation> {
   db.delegations.all().under(id).to_list().map(((key, stored)) => ListedDelegation {
-    file: documents.listed_for_firm(db, access.open_for_firm(staff, stored)),
+    file: documents.listed_for_firm(db, access.document_for_firm(staff, stored)),
     lawyer: account.name_of(db, stored.owner),
     is_void: hearing.has_ended_hiring(key.1),
   })
@@ -42,6 +42,15 @@ data NewDelegation { shown: Addressee, file: calls.Upload<max_bytes> }
 
 NewDelegation is backend_uploads.Change {
   fn save(self, staff: Staff, edit db: State, edit tx: Tx, file: SavedFile) {
+    // It's saved for the lawyer whom the coordinator was shown, and isn't void.
+    claim if succeeds {
+      db.hearings.row(@shown.hearing_id) is some(saved)
+        and saved.engagement()?.lawyer_id == @shown.lawyer_id
+        and db.delegations.row((@shown.hearing_id, saved.hiring)) is some(stored)
+        and stored.owner == @shown.lawyer_id
+        and access.contents(stored)?.saved == file
+    }
+
     id = @shown.hearing_id
     hearing = access.hearing(db, staff, id)
     check_not_reported(hearing)
@@ -53,7 +62,7 @@ NewDelegation is backend_uploads.Change {
 
     key = (id, hearing.hiring)
     if db.delegations.get(key) is some(replaced) {
-      files = [access.open_for_firm(staff, replaced).saved, copy file]
+      files = [access.document_for_firm(staff, replaced).saved, copy file]
       history.record_for_reader(edit db, edit tx, id, hearing, :delegation_replaced, files: files)
     } else {
       history.record_for_reader(edit db, edit tx, id, hearing, :delegation_added, files: [file])
@@ -67,13 +76,13 @@ export mutation remove(staff: Staff, edit db: State, edit tx: Tx, hearing_id: Te
   hearing = access.hearing(db, staff, hearing_id)
   check_not_reported(hearing)
   kept = db.delegations.all().under(hearing_id).to_list()
-  (key, stored) = kept.first_where(((_, it)) => access.open_for_firm(staff, it).id == id)
+  (key, stored) = kept.first_where(((_, it)) => access.document_for_firm(staff, it).id == id)
     else fail documents.no_such_file()
   db.delegations.remove(key)
 
   // No lawyer may hear of a void one.
   what = Happening.delegation_removed
-  files = [access.open_for_firm(staff, stored).saved]
+  files = [access.document_for_firm(staff, stored).saved]
   if hearing.has_ended_hiring(key.1) {
     history.record_for(edit db, edit tx, hearing_id, hearing, what, none, files: files)
   } else {

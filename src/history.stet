@@ -1,6 +1,7 @@
 // Recording what happens to a hearing, and telling it to the firm.
 import server/backend { Staff, Tx }
 import server/backend_uploads { SavedFile }
+import server/private_rows { Private }
 import ./access
 import ./account
 import ./news_mail
@@ -45,7 +46,11 @@ pub fn record_for(
     lawyer_id,
     actor_id: tx.user_id,
     at: tx.now,
-    file_names: files.map(file => file.name),
+    file_names: if files.is_empty() {
+      none
+    } else {
+      some(Private(id, files.map(file => file.name)))
+    },
   }
 
   event_id = tx.new_id()
@@ -58,14 +63,15 @@ pub data HistoryLine { text: Text, at: Moment }
 // The newest comes first.
 pub fn for_firm(db: State, staff: Staff, hearing_id: Str) -> List<HistoryLine> {
   access.events_of(db, staff, hearing_id).reversed().filter_map(event => {
-    told_to_firm(db, event).map(text => HistoryLine { text, at: event.at })
+    told_to_firm(db, staff, event).map(text => HistoryLine { text, at: event.at })
   })
 }
 
-fn told_to_firm(db: State, event: Event) -> Text? {
+fn told_to_firm(db: State, staff: Staff, event: Event) -> Text? {
   actor = account.name_of(db, event.actor_id)
   lawyer = account.name_of(db, event.lawyer_id else "")
-  names = event.file_names.map(name => "\"{name}\"")
+  file_names = event.file_names.map(stored => access.names_for_firm(staff, stored)) else []
+  names = file_names.map(name => "\"{name}\"")
   match event.what {
     :posted => "{actor} posted the hearing."
     :changed => "{actor} changed the hearing."

@@ -24,7 +24,9 @@ claim never uses private_rows.read_as except [
   access.own_conflicts,
   access.file_for_firm,
   access.file_for_lawyer,
-  access.open_for_firm,
+  access.folder_for_firm,
+  access.document_for_firm,
+  access.names_for_firm,
   access.files_for_lawyer,
   access.linked_file,
   screening.has_conflict,

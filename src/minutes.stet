@@ -16,7 +16,7 @@ pub data ListedMinutes { file: ListedFile, is_from_ended_hiring: Bool }
 
 pub fn for_firm(db: State, staff: Staff, id: Str, hearing: Hearing) -> List<ListedMinutes> {
   db.minutes.all().under(id).to_list().flat_map(((key, stored)) => {
-    access.open_for_firm(staff, stored).map(document => ListedMinutes {
+    access.folder_for_firm(staff, stored).map(document => ListedMinutes {
       file: documents.listed_for_firm(db, document),
       is_from_ended_hiring: hearing.has_ended_hiring(key.1),
     })

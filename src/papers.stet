@@ -11,7 +11,7 @@ import ./rows/document { Folder }
 import ./state { State }
 
 fn folder(db: State, staff: Staff, hearing_id: Str) -> Folder {
-  db.papers.get(hearing_id).map(stored => access.open_for_firm(staff, stored)) else []
+  db.papers.get(hearing_id).map(stored => access.folder_for_firm(staff, stored)) else []
 }
 
 pub fn for_firm(db: State, staff: Staff, hearing_id: Str) -> List<ListedFile> {

@@ -1,5 +1,6 @@
 // Something that happened to a hearing. The firm reads these as its history, and a lawyer reads
 // their own as news.
+import server/private_rows { Private }
 import server/store
 import ../../share/listing { Listing }
 
@@ -33,7 +34,7 @@ pub data Event {
   lawyer_id: Text?,
   actor_id: Text,
   at: Moment,
-  file_names: List<Text> = [],
+  file_names: Private<List<Text>>? = none,
 }
 
 pub data EventIndexes { hearing: store.Index<Text>, lawyer: store.Index<Text> }
