@@ -1,9 +1,9 @@
 # Stand-In
 
-A law firm's board for one-off court hearings in Brazil. Coordinators post hearings, and independent lawyers quote for those that their private conflict lists allow. Accepting a quote opens the case notes to that lawyer, who reports afterward and is then marked as paid. NOTES.md has the rules.
+A law firm's board for one-off court hearings in Brazil. Coordinators post hearings, and independent lawyers quote for those that their private conflict lists allow. Accepting a quote opens the case notes, the case's papers and a delegation of powers to that lawyer, who reports afterward, sends the court's minutes and is marked as paid. NOTES.md has the rules.
 
     ADMIN_EMAIL=you@example.com ADMIN_PASSWORD=… stet run --watch    # http://127.0.0.1:8081, and it prints its mail
-    stet prove --thorough && stet test --thorough --scripts          # needs Node 22.15 or later
+    stet prove --thorough && stet test --thorough --scripts          # needs Node 22.15 or later, and Chromium
 
 Sign in as that admin, add some groups under Directory, and post a hearing. Whoever creates an account is a lawyer. Invite coordinators under People. Any admin can demote or disable another.
 
@@ -20,19 +20,24 @@ For every mutation, including any that's added later:
 - No company changes group without a record of both groups and the time, which is never changed or removed.
 - Only the firm changes the directory or the case notes. Only a lawyer changes their own details (apart from that freeing) or conflict list, writes their own quote, or reports on their own hearing.
 - A lawyer's report and fee stay as they are once the report is in, and a payment is recorded once. None is recorded for a hearing that its lawyer reported not attending, which never counts as owed. Adding the fees up is only tested. Every company is in a group, and no company or line of history is removed.
+- Only the firm changes papers or a delegation. A delegation is saved only for the lawyer who is hired now, and none changes after the report. Once their hiring ends it's void for good, even if they're hired again.
+- Only the lawyer who is hired now changes minutes, and only those of their present hiring.
+- A change to a file never also changes a hearing or a quote, so it changes nobody's hiring or fee.
 
 For what today's queries send:
 - A lawyer's board has exactly the hearings that are open, still to come and clear of their conflicts, each with its own listing. It's empty until they've given their details and confirmed their list. Its order is only tested.
 - A lawyer is sent a hearing's notes exactly when they're hired for it, haven't reported and have no conflict, and the notes are that hearing's.
+- With the notes they're sent the list of that hearing's papers and their own valid delegation, and never without. They're sent the list of the minutes from their present hiring, and of no others. A link finds a lawyer exactly those files. The name, size and date in each entry, and sending the bytes, are only tested.
 - The conflict list that a lawyer is sent is their own, and the firm is refused one. Once they've confirmed it, they're also sent an entry for every move that they haven't checked. The names and date in each are only tested.
 - With a hearing, the firm is sent exactly the quotes whose lawyers have no conflict, each at its own fee. The counts in its list of hearings are only tested.
-- No reply or refusal from a lawyer's eight queries depends on the notes of a hearing that they aren't engaged for, or on another lawyer's conflict list, quotes or details. src/privacy.stet lists those queries, and doesn't cover a new one until it's added. Nor does it cover a hearing's companies, another lawyer's agreed fee or report, mutations, the updates that they save, mail or timing.
-- The compiler checks that only five functions can look inside saved notes or conflict lists, and each has a claim that says what it returns. One of them tells any code whether a lawyer has a conflict, so this doesn't prove that the firm can't work a list out.
+- No reply or refusal from a lawyer's eight queries, nor what a link finds for them, depends on the notes, papers or delegation of a hearing that they aren't engaged for, on a delegation or minutes from another hiring, or on another lawyer's conflict list, quotes or details. src/privacy.stet lists those queries, and doesn't cover a new one until it's added. Nor does it cover a hearing's companies, another lawyer's agreed fee or report, mutations, the updates that they save, mail or timing.
+- The compiler checks that only ten functions can look inside saved notes, files, the file names in the history or conflict lists. Each has a claim that says what it returns, though not which files a link finds for the firm. One of them tells any code whether a lawyer has a conflict, so this doesn't prove that the firm can't work a list out.
 
 For what today's mutations save:
 - Adding a conflict saves it, removing one removes just that one, and confirming the list leaves it as it is. Only confirming counts moves as checked, and only if the screen had been sent them all.
 - A quote is saved only for a hearing on the lawyer's board, as they saw it, and at their fee.
 - Accepting hires the lawyer that the coordinator was shown, on those terms and at that fee. The check that it makes passes exactly when the quote stands, its hearing is open and still to come, and its lawyer has no conflict, is free and still has their registration.
+- A delegation is saved only for the lawyer whom the coordinator's screen showed.
 
 These proofs take the store, sign-in and roles on trust, and say nothing of a call that panics. Rows that an earlier release saved are tested at a start for overlaps and for unknown groups and companies, but not against the other rules.
 
@@ -45,11 +50,13 @@ Each change is refused if it would break one of these, which aren't proved:
 
 ## What's only tested
 - That valid requests are accepted. src/model.tests plays generated stories on the server and on a plain model, and compares them after each step.
-- That no route, including the mutations, tells a lawyer about notes that aren't theirs, a hearing's companies or a rival's quote. And that a conflict with one hearing looks to the firm like a withdrawn quote or like stepping down. src/access.tests plays each scene twice and compares the replies. A lawyer can still work out a hearing's group, and the firm a lawyer's conflicts, as Limits explains.
+- That no route, including the mutations, tells a lawyer about notes or files that aren't theirs, a hearing's companies or a rival's quote. And that a conflict with one hearing looks to the firm like a withdrawn quote or like stepping down, and that files don't show it. src/access.tests plays each scene twice and compares the replies. A lawyer can still work out a hearing's group, and the firm a lawyer's conflicts, as Limits explains.
 - That each route refuses those who may not use it. The access test can't try accepting a quote as one of its lawyers, so src/hiring.tests does.
 - That a lawyer who is disabled or joins the firm loses their quotes and coming hearings.
 - That a company isn't listed twice, and that a lawyer is prompted about new ones. The proofs take two entries for two companies.
 - That a lawyer's own hearings and updates are all shown to them, and that they're told when a move ends their quote.
+- A file's type and size, how many a hearing holds, when papers and minutes can be added or removed, the marks and their count, and the history, updates and mail about files.
+- That files come back byte for byte, also after a restart. test/largest_files.mjs sends the built server 50 MB at once.
 - That a long conflict list doesn't slow screening down.
 - Races, lost replies, crashes, old screens, mail, and everything on the page.
 
@@ -57,19 +64,21 @@ Each change is refused if it would break one of these, which aren't proved:
 - **Probing a conflict list is visible, and not impossible.** A coordinator can move a company into a hearing's group, and see whose quote ends or who steps down. But every lawyer is shown the move, and one whose quote it ends is told. A conflict also ends all of a lawyer's quotes and hearings for a group at the same instant, which withdrawing doesn't.
 - **A lawyer can work out a hearing's group,** by adding a company to their list and watching which hearings leave the board. Nothing limits how often a list changes.
 - **Abbreviations and other spellings aren't caught.** "Banco Águia S.A." and "Banco Águia S/A" are one name, but "Bco. Águia" and "Banco Águia" are two more, and could be in other groups. A pair that was saved before punctuation was ignored stays, and should be moved into one group.
+- **A downloaded copy can't be taken back.** Removing a file, or ending a lawyer's access, only ends its link. A removed file also stays in earlier backups, and its name in the history.
+- **Files aren't scanned, or stripped of a photo's location.** They're kept and sent exactly as they came, since many are signed. A type is told by the first bytes alone, and nothing checks a signature or whose name is in a delegation.
 - **Whoever runs the server, its log and its mail is trusted.** Its files aren't encrypted, the log shows who added a conflict, and whoever reads the mail relay can reset a lawyer's password.
 
 ## The code
 Start with src/state.stet and src/rules.stet for the data and its rules, src/screening.stet for conflicts and overlaps, and src/access.stet and src/privacy.stet for who sees what. src/rows/ has the saved types, site/src/ the screens, and share/ what both sides use. Run `stet accept` after changing a saved type.
 
-The page uses Stet's look, data_table, combobox, dialog, menus, tabs and toasts. It leaves out tree_view, since the directory has only two levels, and cards show every company of a group without a click. The board is a list of days and not a table, since lawyers read it as a diary.
+The page uses Stet's look, data_table, combobox, dialog, menus, tabs and toasts, and the file button, drop zone and progress of uploads. It leaves out that package's queue, which sends one file at a time, since files that are sent together are saved together. It leaves out tree_view, since the directory has only two levels, and cards show every company of a group without a click. The board is a list of days and not a table, since lawyers read it as a diary.
 
 ## Putting it online
 Stet's pages are experimental, and `stet doc KNOWN.pages` lists their known bugs.
 
 For a hosting service, run `stet release --verify --target x86_64-linux-gnu` and then `stet deploy docker`, which adds a Dockerfile and out/backup. Ship everything in out/, and give it these settings. `stet doc DEPLOY BACKUPS` has the rest.
 - HOST=0.0.0.0 serves other machines, and PORT is 8080 by default. HOSTS lists the names that people call it by, separated by commas, such as hearings.example.com or a router's nas.lan or nas.fritz.box. The server refuses any other, apart from an address or a local name such as localhost.
-- STET_BEHIND_PROXY=https says that a proxy in front of it handles TLS. With no proxy, as on a local network, set it to `none`. Passwords and cookies then travel unencrypted.
-- DATA is the folder that it saves in, which has to be on a disk that lasts. After the first start, set DATA_THERE=1, so that it won't start empty if that disk is missing. Back it up with `out/backup --from FOLDER --to NEW_FOLDER`, and never with cp.
+- STET_BEHIND_PROXY=https says that a proxy in front of it handles TLS. With no proxy, as on a local network, set it to `none`. Passwords and cookies then travel unencrypted. A proxy has to let through a request of 51 MB, for five files at once.
+- DATA is the folder that it saves in, which has to be on a disk that lasts. After the first start, set DATA_THERE=1, so that it won't start empty if that disk is missing. Back it up with `out/backup --from FOLDER --to NEW_FOLDER`, and never with cp. The hearings' files are in that folder and in its backup, and have no quota, so watch the disk.
 - ADMIN_EMAIL and ADMIN_PASSWORD add an admin. Use an address that's yours, since its mail can reset the password. If no admin can sign in, a new address adds another.
 - SMTP is the mail relay's HOST:PORT, and SMTP_LOGIN is user:password@HOST if it needs a login. MAIL_FROM is the sender's address, and SITE_URL is where a mail's links lead.
