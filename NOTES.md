@@ -1,13 +1,14 @@
 # Notes
 
 ## Open questions about the spec
-There are none.
+- **Should a lawyer who gained a conflict after the old start keep a rescheduled hearing?** The ticket says that the lawyer carries over, but rule 5 forbids it, and a refusal would show the firm the conflict. So the hearing takes its new time and they're taken off it, which the firm sees as stepping down. That it happens at the same instant is still a hint.
+- **Should a hearing be rescheduled for a lawyer who has since been disabled, joined the firm or changed their OAB registration?** The ticket doesn't say. It's refused, and the firm can release them. The first two couldn't report, and a registration that was given up may be another account's by now, against rule 6.
 
 ## Rules that must always hold
 Who may see and do what:
 - **A visitor** can only join, sign in or reset a password.
 - **A lawyer** reads the directory, keeps their own details and conflict list, sees the board, quotes, and reports and sends minutes on the hearings that they're hired for. They never see another lawyer's details, quotes or fees.
-- **A coordinator** works for the firm. They keep the directory, post hearings, read and write case notes, keep papers and delegations, read minutes, accept quotes, release lawyers, record payments, and invite or disable lawyers. They can't quote.
+- **A coordinator** works for the firm. They keep the directory, post hearings, read and write case notes, keep papers and delegations, read minutes, accept quotes, reschedule hearings, release lawyers, record payments, and invite or disable lawyers. They can't quote.
 - **An admin** is a coordinator who also gives out roles, and frees OAB registrations.
 
 The rules:
@@ -18,7 +19,7 @@ The rules:
 5. Nobody is hired for a hearing that they have a conflict with, or stays hired for one that's still to come.
 6. Nobody is hired for two hearings that overlap, going by the times that are listed, even under a second account with the same OAB registration, or under one that was freed.
 7. A hearing has one lawyer at a time. Only the firm hires, before the hearing begins, and at the fee that the lawyer quoted.
-8. A hearing's place, time, subject, companies and fee don't change under the lawyer who is hired for it.
+8. A hearing's place, subject, companies and fee don't change under the lawyer who is hired for it. Its time changes only when the firm reschedules it.
 9. Case notes are seen only by the firm and by the lawyer who is engaged now, and only the firm writes them.
 10. Nobody quotes or reports in someone else's name.
 11. A fee that's owed stays owed until the firm records its payment, and that's recorded once.
@@ -30,6 +31,7 @@ The rules:
 17. Papers and a delegation, even their names and number, reach only the firm and the lawyer who can read that hearing's notes at that moment, even by a saved link. Only the firm changes them.
 18. A delegation is void for good once its lawyer is released, steps down or is taken off, or the hearing is canceled. A void one never reaches a lawyer, and no lawyer gets another's delegation or minutes.
 19. No file changes who is hired or what's owed, or shows the firm a lawyer's conflict.
+20. A hired lawyer's hearing never changes time without their being told, and a delayed mail never leaves them with an old time as the last word.
 
 ## Other rules that a user would notice
 - A hearing's subject is its kind and a topic from a fixed list. The court's name is part of the case notes.
@@ -38,7 +40,7 @@ The rules:
 - Fees are whole reais, from 1 to 50,000. The firm pays by Pix, outside the app.
 - A lawyer may quote for hearings that overlap each other, but not for one that overlaps a hearing that they're hired for.
 - If a move ends a quote, its lawyer's Updates says that a change to the directory did, naming no company. No mail is sent. They can quote afresh if the conflict goes.
-- To change a hearing that has a lawyer, the firm releases them first. A lawyer can step down until it begins. Either way it goes back on the board, and no fee is owed. Nor is one owed for a canceled hearing.
+- To change anything but the time of a hearing that has a lawyer, the firm releases them first. A lawyer can step down until it begins. Either way it goes back on the board, and no fee is owed. Nor is one owed for a canceled hearing.
 - A lawyer can report once the hearing has begun. That ends their engagement and closes the notes, but the hearing's time stays taken.
 - A report is final, and the firm can't dispute it. It makes the fee owed, even for "Not held", unless it's "I couldn't attend", as the form says. Both sides then see the hearing as "Not attended". It can't be marked paid, and is in no total of fees.
 - A report that was saved as "Not held, or I couldn't attend" keeps that wording and its fee. No new one can say that.
@@ -52,7 +54,7 @@ The rules:
 - A lawyer is prompted to check their list when the directory gains companies that it doesn't block, or any company changes group, but not by a rename. Their board stays open meanwhile. If the directory has just changed in either way, they have to press again to confirm.
 - A lawyer's conflicts screen lists every move since they last confirmed, whatever they list and even if it was undone, with the company, both groups and the date. It uses today's names, and adds the company's name before the move if that was another. Moves that were made before they were recorded aren't listed.
 - Case notes and reports aren't stored on the device as they're typed, so the page asks before an unsaved one is left. A phone may not ask at a reload.
-- Updates shows a lawyer their latest 100 events. They're also mailed when they're hired, taken off or paid, and when their hearing is canceled or its notes, papers or delegation change. A mail that's still waiting is dropped if they've since been hired for that hearing or lost it, so their last one says how things stand. The coordinator who posted a hearing is mailed when its lawyer steps down or reports, and for each sending of minutes after the report.
+- Updates shows a lawyer their latest 100 events. They're also mailed when they're hired, taken off or paid, and when their hearing is rescheduled or canceled or its notes, papers or delegation change. A mail that's still waiting is dropped if they've since been hired for that hearing or lost it, so their last one says how things stand. The coordinator who posted a hearing is mailed when its lawyer steps down or reports, and for each sending of minutes after the report.
 - If the coordinator who posted a hearing is disabled or no longer in the firm when a mail for them is sent, it goes to every enabled admin instead, including one who has only been invited.
 - A lawyer who gains a conflict after being hired loses the case notes, papers and delegation at once, and is taken off the hearing if it hasn't begun. If it has, they can still send minutes, report and be paid, and the delegation isn't void. They also still get the update and the mail about a change to its notes, papers or delegation, which say nothing of what changed, since holding those back would show the firm the conflict.
 - A lawyer who never reports keeps the case notes until the firm releases them, and no fee can be recorded. One who has been disabled, or has joined the firm, can't report, or send or remove minutes, until that's undone.
@@ -60,6 +62,14 @@ The rules:
 - A hearing's real time is worked out when it's posted or changed. If Brazil brought back summer time, those already posted could be an hour out when overlaps are judged.
 - Anyone may join and quote, and the coordinator has to check their OAB number before accepting. Someone who is registered in two states can have two accounts, and be hired on both at once.
 - The screens are in English.
+
+Rescheduling:
+- The firm gives a hearing that has a lawyer a new day, start and length, by the court's clock and within the limits for posting one. It can until the lawyer reports, also after the old start, but not while there are minutes from this hiring.
+- The lawyer, fee, case notes, papers and delegation carry over, and everything then goes by the new time. The lawyer doesn't have to agree, and can step down until the new start. Nothing is owed for the old one.
+- It's refused if the new time overlaps another hearing of that lawyer's, or if the hearing's lawyer, fee or listing isn't what it was when the form was opened. A refusal says why, and changes nothing. Saving the same time again changes nothing and tells nobody.
+- It's refused if the lawyer is disabled, has joined the firm, or has changed their OAB registration since they were hired. One who has gained a conflict is taken off as the hearing takes its new time.
+- The lawyer gets one update and one mail, each with both times and no more than the board shows. The history shows the firm both times, and who rescheduled it.
+- A mail about a rescheduling that's still waiting is dropped if there has been another. Any other mail that's waiting for that lawyer gives the newest time.
 
 Files:
 - A file is a PDF, JPEG or PNG, going by its first bytes, of up to 10,000,000 bytes. Files are listed oldest first, with name, size and date, and for the firm their sender. Two can have one name. Each is downloaded under its name, byte for byte.
