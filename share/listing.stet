@@ -34,11 +34,20 @@ pub data Listing {
   subject: Subject,
 }
 
+// The part of a listing that can be rescheduled.
+pub data Timing { day: time.Date, start: time.TimeOfDay, minutes: Minutes }
+
+pub fn Listing.at(self, timing: Timing) -> Listing {
+  Listing { ..self, day: timing.day, start: timing.start, minutes: timing.minutes }
+}
+
 pub fn Listing.place(self) -> Text { "{@town}, {@uf.code()}" }
 
 pub fn Listing.hours(self) -> Text {
   "{clock_text(@start)}–{clock_text(@start.plus(1m * @minutes))}"
 }
+
+pub fn Listing.day_and_hours(self) -> Text { "{@day}, {@hours()}" }
 
 fn clock_text(of_day: time.TimeOfDay) -> Text {
   "{of_day.hour.zero_pad(2)}:{of_day.minute.zero_pad(2)}"

@@ -25,6 +25,7 @@ import ./settling
 import ./world {
   accepting, assignment, company_id, confirming, declare, hire, listing_at, open_firm, post,
   quoting, ready_lawyer, situation, usual_notes, usual_report, move_company, release, relist,
+  rescheduling_to,
 }
 import ./papers
 import ./delegations
@@ -219,6 +220,7 @@ fn open_office() -> TestClient {
   hire(firm, lawyer, id)
   firm.send(Server.endings.release(situation(firm, id)))
   hire(firm, lawyer, id)
+  firm.send(rescheduling_to(firm, id, 1, "06:05", 30))
   firm.send(delegating(firm, id, "Bystander.pdf"))
   firm.send(Server.delegations.remove(id, delegations_of(firm, id)[0].file.id))
   firm.send(Server.papers.remove(id, papers_of(firm, id)[0].id))
@@ -356,6 +358,7 @@ fn set_up_users(name: Str) -> Customer {
       "/_calls/dossier/*",
       "/_calls/docket/*",
       "/_calls/hiring/*",
+      "/_calls/rescheduling/*",
       "/_calls/settling/record_payment",
       "/_calls/endings/* except /_calls/endings/step_down",
     ],
@@ -383,6 +386,7 @@ fn give_work(firm: TestClient, lawyer: TestClient, name: Str) {
   lawyer.send(Server.endings.step_down(assignment(lawyer, ids[2])))
   lawyer.send(quoting(firm, ids[3], 250))
   wait(3m)
+  firm.send(rescheduling_to(firm, ids[0], 20, "09:00"))  // The same time, so it can be sent again.
   lawyer.send(Server.settling.report(ids[1], Report { outcome: :settled, summary: "By {name}." }))
   lawyer.send(adding_minutes(ids[1], ["By {name}.pdf"]))
   hire(firm, lawyer, ids[2])

@@ -74,7 +74,7 @@ pub fn terms_of(hearing: Hearing) -> Terms {
 // Two years. A date beyond that is a slip of the hand.
 const longest_notice = 24h * 731
 
-fn checked_span(db: State, terms: Terms, now: Moment) -> Span {
+pub fn checked_span(db: State, terms: Terms, now: Moment) -> Span {
   if not terms.parties.all(id => db.companies.has(id)) {
     fail calls.invalid("Choose the companies from the directory.")
   }

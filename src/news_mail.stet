@@ -32,6 +32,7 @@ const files_updated = "The case files were updated"
 // The firm runs the mail relay, so a conflict is mailed just as stepping down is.
 table subject(audience: Audience, what: Happening) -> Str? {
   :lawyer      | :hired                                    => "You're hired"
+  :lawyer      | :rescheduled(_)                           => "Rescheduled"
   :lawyer      | :notes_edited                             => "The case notes were updated"
   :lawyer      | :papers_added or :paper_removed           => files_updated
   :lawyer      | :delegation_added or :delegation_replaced => files_updated
@@ -115,11 +116,16 @@ fn send(mailer: Mailer, site_url: Href, letter: Letter, member: Member) {
   }
 
   listing = event.listing
+  var times: Text = "{listing.day_and_hours()} local time"
+  if event.what is :rescheduled(was) {
+    times = "New time: {times}\nOld time: {was.day_and_hours()} local time"
+  }
+
   message = smtp.Mail {
     sender: smtp.Mailbox { name: "Stand-In", address: mailer.sender },
     to: [smtp.Mailbox { name: "", address }],
     subject: "{headline}: the hearing on {listing.day}",
-    text: "{headline}.\n\n{listing.place()}\n{listing.day}, {listing.hours()} local time\n\n{link}\n",
+    text: "{headline}.\n\n{listing.place()}\n{times}\n\n{link}\n",
   }
 
   with mail.Transport = mailer.relay { jobs.require_sent(mail.try_send("", message)) }

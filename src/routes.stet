@@ -21,6 +21,7 @@ import ./papers
 import ./people
 import ./profiles
 import ./quotes
+import ./rescheduling
 import ./reset
 import ./settling
 import ./state { database }
@@ -51,6 +52,7 @@ pub fn add(edit router: backend.Router) {
   people.add_routes(edit router)
   profiles.add_routes(edit router)
   quotes.add_routes(edit router)
+  rescheduling.add_routes(edit router)
   reset.add_routes(edit router)
   settling.add_routes(edit router)
   updates.add_routes(edit router)

@@ -189,9 +189,51 @@ pub fn is_timed_as_listed(was: Hearing?, hearing: Hearing?) -> Bool {
 pub fn keeps_terms(was: Hearing?, hearing: Hearing?) -> Bool {
   (some(earlier), some(later)) = (was, hearing) else return was is none
   later.engagement() is none
-    or (later.listing == earlier.listing
-      and later.span == earlier.span
-      and later.parties == earlier.parties)
+    or (later.parties == earlier.parties
+      and later.listing.town == earlier.listing.town
+      and later.listing.uf == earlier.listing.uf
+      and later.listing.kind == earlier.listing.kind
+      and later.listing.subject == earlier.listing.subject)
+}
+
+fn is_retimed(earlier: Hearing, later: Hearing) -> Bool {
+  later.listing != earlier.listing or later.span != earlier.span
+}
+
+// The time can't change as a hearing is filled or reported on, or once its minutes say when it was.
+pub fn is_rescheduled_in_turn(
+  before: State,
+  id: Str,
+  was: Hearing?,
+  hearing: Hearing?,
+  now: Moment,
+) -> Bool {
+  (some(earlier), some(later)) = (was, hearing) else return true
+  later.engagement() is none
+    or not is_retimed(earlier, later)
+    or (earlier.stage is :hired(_)
+      and later.stage == earlier.stage
+      and now < later.span.starts
+      and not before.minutes.has((id, earlier.hiring)))
+}
+
+// The event has to be a new one, since a hearing may have made the same move before.
+pub fn is_new_time_told(
+  before: State,
+  after: State,
+  id: Str,
+  was: Hearing?,
+  hearing: Hearing?,
+) -> Bool {
+  (some(earlier), some(later)) = (was, hearing) else return true
+  engagement = earlier.engagement() else return true
+  not is_retimed(earlier, later)
+    or after.events.all_with_key(it => it.hearing, id).to_list().any(((event_id, event)) => {
+      not before.events.has(event_id)
+        and event.lawyer_id == engagement.lawyer_id
+        and event.what == :rescheduled(earlier.listing)
+        and event.listing == later.listing
+    })
 }
 
 // Once a lawyer has reported, the only change left is to record the payment.

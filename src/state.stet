@@ -255,8 +255,25 @@ pub State is saved_state.Stored {
 
     same_terms =
       hearings.all_changes(before.hearings, (_, was, hearing) => rules.keeps_terms(was, hearing))
-    kept_terms = tx.keeps_rule("a hearing doesn't change under its lawyer", same_terms)
+    kept_terms = tx.keeps_rule("only a hearing's time changes under its lawyer", same_terms)
     proved require kept_terms
+
+    rescheduled_in_turn = hearings.all_changes(before.hearings, (id, was, hearing) => {
+      rules.is_rescheduled_in_turn(before, id, was, hearing, tx.now)
+    })
+
+    kept_turn = tx.keeps_rule(
+      "a hearing is rescheduled for a time to come, before any report or minutes",
+      rescheduled_in_turn,
+    )
+    proved require kept_turn
+
+    new_times_told = hearings.all_changes(before.hearings, (id, was, hearing) => {
+      rules.is_new_time_told(before, after, id, was, hearing)
+    })
+
+    kept_told = tx.keeps_rule("a lawyer is told of their hearing's new time", new_times_told)
+    proved require kept_told
 
     own_reports = hearings.all_changes(before.hearings, (_, was, hearing) => {
       hearing?.stage is not some(:done(_))

@@ -363,12 +363,83 @@ test "a hearing that was timed by older time zones can still be filled" {
   expect broken_by("firm", before, db => set_stage(edit db, "morning", :hired(ana_at_250))) == ""
 }
 
-test "a hearing doesn't change under its lawyer" {
-  changed = each(hearing_at("11:00"), Hearing { ..hearing_at("09:00"), parties: ["airline"] })
-  expect broken_by("firm", with_ana_hired(), db => db.hearings.put("morning", Hearing {
-    ..changed,
-    stage: :hired(ana_at_250),
-  })) == "a hearing doesn't change under its lawyer"
+fn retime(edit db: State, listing: Listing) {
+  _ = db.hearings.update("morning", hearing => {
+    hearing.listing = listing
+    hearing.span = schedule.span_of(listing)
+  })
+}
+
+fn news_of(listing: Listing) -> Event {
+  Event {
+    hearing_id: "morning",
+    listing,
+    what: :rescheduled(listing_at(2, "09:00")),
+    lawyer_id: "ana",
+    actor_id: "firm",
+    at: Moment.epoch(),
+  }
+}
+
+// This tells Ana, as the mutation does.
+fn reschedule(edit db: State, listing: Listing = listing_at(2, "11:00")) {
+  retime(edit db, listing)
+  db.events.put("news", news_of(listing))
+}
+
+test "only a hearing's time changes under its lawyer, and only the firm changes that" {
+  (rule, hired, was) =
+    ("only a hearing's time changes under its lawyer", with_ana_hired(), listing_at(2, "09:00"))
+  expect broken_by("firm", hired, db => reschedule(edit db)) == ""
+  expect broken_by("ana", hired, db => reschedule(edit db)) == "only the firm writes up a case"
+  expect broken_by("firm", hired, db => {
+    _ = db.hearings.update("morning", hearing => { hearing.parties = ["airline"] })
+  }) == rule
+
+  changed = each(
+    Listing { ..was, town: "Santos" },
+    Listing { ..was, uf: :rj },
+    Listing { ..was, kind: :trial },
+    Listing { ..was, subject: :flight },
+  )
+  expect broken_by("firm", hired, db => reschedule(edit db, changed)) == rule
+}
+
+test "a hearing is rescheduled for a time to come, before any report or minutes" {
+  rule = "a hearing is rescheduled for a time to come, before any report or minutes"
+  (hired, start) = (with_ana_hired(), hearing_at("11:00").span.starts)
+  expect broken_by("firm", hired, start - 1ms, db => reschedule(edit db)) == ""
+  expect broken_by("firm", hired, start, db => reschedule(edit db)) == rule
+  expect broken_by("firm", db => {
+    set_stage(edit db, "morning", :hired(ana_at_250))
+    reschedule(edit db)
+  }) == rule
+
+  var reported = copy hired, with_minutes = copy hired
+  set_stage(edit reported, "morning", :done(anas_work))
+  expect broken_by("firm", reported, db => reschedule(edit db)) == rule
+  with_minutes.minutes.put(("morning", 0), folder_of("ana"))
+  expect broken_by("firm", with_minutes, db => reschedule(edit db)) == ""
+  with_minutes.minutes.put(("morning", 1), folder_of("ana"))
+  expect broken_by("firm", with_minutes, db => reschedule(edit db)) == rule
+}
+
+test "a lawyer is told of their hearing's new time" {
+  (rule, later) = ("a lawyer is told of their hearing's new time", listing_at(2, "11:00"))
+  var before = with_ana_hired()
+  before.events.put("earlier", news_of(later))
+  expect broken_by("firm", before, db => retime(edit db, later)) == rule
+
+  untrue = each(
+    news_of(listing_at(2, "12:00")),
+    Event { ..news_of(later), what: :rescheduled(later) },
+    Event { ..news_of(later), lawyer_id: "bia" },
+    Event { ..news_of(later), hearing_id: "other" },
+  )
+  expect broken_by("firm", before, db => {
+    retime(edit db, later)
+    db.events.put("news", untrue)
+  }) == rule
 }
 
 test "nobody is hired for hearings that overlap" {

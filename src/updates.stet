@@ -5,11 +5,13 @@ import ./access
 import ./rows/event { Happening }
 import ./state { State }
 
-// `case_id` is the hearing's id, while it's still the lawyer's own.
+// `case_id` is the hearing's id, while it's still the lawyer's own. `was` is its listing before it
+// was rescheduled, if that's the news.
 pub data Update {
   key id: Text,
   text: Text,
   listing: Listing,
+  was: Listing?,
   case_id: Text?,
   at: Moment,
   is_new: Bool,
@@ -22,6 +24,7 @@ table told_to_lawyer(what: Happening) -> Str {
   :hired                             => "Your quote was accepted."
   :passed_over                       => "Your quote was closed without being accepted."
   :ended_by_move                     => "A change to the directory ended your quote."
+  :rescheduled(_)                    => "This hearing was rescheduled."
   :notes_edited                      => "The case notes were updated."
   :papers_added or :paper_removed    => files_updated
   :delegation_added or :delegation_replaced or :delegation_removed => files_updated
@@ -43,6 +46,7 @@ export query list(user: User, db: State) -> List<Update> {
     id,
     text: told_to_lawyer(event.what),
     listing: event.listing,
+    was: if event.what is :rescheduled(was) { some(was) } else { none },
     case_id: access.own_hearing(db, lawyer, event.hearing_id).map(_ => event.hearing_id),
     at: event.at,
     is_new: id > last_read and event.actor_id != lawyer.id,

@@ -2,7 +2,7 @@
 import calls { Edit, ExportCall, Seen }
 import time
 import server/scenarios { TestClient, wait }
-import ../share/listing { Listing }
+import ../share/listing { Listing, Minutes, Timing }
 import ../share/report { Report }
 import ./access { Posting }
 import ./account { joined, signed_in }
@@ -19,6 +19,7 @@ import ./directory { BusinessName, CompanyDetails }
 import ./conflicts { DirectorySize }
 import ./rows/quote { Fee }
 import ./endings
+import ./rescheduling
 
 // Signs the admin in, and lists two groups.
 pub fn open_firm() -> TestClient {
@@ -175,3 +176,15 @@ pub fn with_ana_hired() -> (TestClient, TestClient, TestClient, Text) {
 }
 
 pub fn release(firm: TestClient, id: Str) { firm.send(Server.endings.release(situation(firm, id))) }
+
+// Reschedules a hearing, as the firm sees it now, to a day in March 2027.
+pub fn rescheduling_to(
+  firm: TestClient,
+  id: Str,
+  day: Int,
+  start: Str,
+  minutes: Minutes = 60,
+) -> ExportCall<()> {
+  at = listing_at(day, start)
+  Server.rescheduling.save(situation(firm, id), Timing { day: at.day, start: at.start, minutes })
+}

@@ -24,6 +24,7 @@ pub type Happening =
   | delegation_removed
   | minutes_added  // Neither this nor the next is news to a lawyer, so they have no `lawyer_id`.
   | minutes_removed
+  | rescheduled(Listing)  // This is the old one, and the event's `listing` is the new.
 
 // `listing` is as it was then, so a lawyer learns nothing of later changes. `lawyer_id` is whom it
 // concerns, and `actor_id` is who did it. `file_names` is only for the firm's history.

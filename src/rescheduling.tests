@@ -1,0 +1,222 @@
+import time
+import server/scenarios { TestClient, checkpoint, kill, start, wait }
+import ../share/listing { Listing, Minutes }
+import ./cases
+import ./docket
+import ./documents {
+  adding_minutes, adding_papers, can_open, delegating, delegations_of, minutes_of, papers_of,
+}
+import ./endings
+import ./main { play }
+import ./minutes
+import ./news_mail { mail_to }
+import ./people { invited }
+import ./settling
+import ./updates
+import ./board
+import ./world {
+  assignment, hire, lawyer_for, listing_at, post, release, rescheduling_to, situation, usual_notes,
+  usual_report, with_ana_hired,
+}
+import ./schedule
+
+with scenarios
+
+// What the ticket's cases start from. It's 06:01 in Campinas, and the hearing is tomorrow at 09:00.
+fn with_files() -> (TestClient, TestClient, TestClient, Text) {
+  (firm, ana, bia, id) = with_ana_hired()
+  firm.send(adding_papers(id, ["a.pdf"]))
+  firm.send(delegating(firm, id, "subs.pdf"))
+  wait(1m)
+  (firm, ana, bia, id)
+}
+
+fn wait_until(day: Int, start: Str) {
+  wait(schedule.span_of(listing_at(day, start)).starts - Clock.now())
+}
+
+fn time_of(firm: TestClient, id: Str) -> Text {
+  firm.send(Server.dossier.get(id)).terms.listing.day_and_hours()
+}
+
+// Expects that `act` leaves the firm's file on a hearing as it was, and tells its lawyer nothing.
+fn expect_no_change(firm: TestClient, lawyer: TestClient, id: Str, act: fn()) {
+  wait(1m)
+  (since, file, news) =
+    (checkpoint(), firm.post_call(Server.dossier.get(id)).body, lawyer.send(Server.updates.list()))
+  act()
+  expect mail_to(lawyer.name, since).is_empty() and lawyer.send(Server.updates.list()) == news
+  expect firm.post_call(Server.dossier.get(id)).body == file
+}
+
+// The ticket's case 1.
+test "a rescheduled hearing keeps its lawyer, fee and files, and she's told both times once" {
+  play(() => {
+    ((firm, ana, bia, id), (carla, _)) = (with_files(), invited("carla", :coordinator))
+    links = papers_of(firm, id) + [delegations_of(firm, id)[0].file]
+    (since, earlier_news) = (checkpoint(), ana.send(Server.updates.list()))
+    carla.send(rescheduling_to(carla, id, 9, "14:00", 90))
+    listing = Listing { ..listing_at(9, "14:00"), minutes: 90 }
+    for _ in 0..2 {
+      (file, case) = (firm.send(Server.dossier.get(id)), ana.send(Server.cases.get(id)))
+      expect file.terms.listing == listing and case.assignment.listing == listing
+      expect file.hired?.lawyer.name == "ana"
+        and file.hired?.fee == 200
+        and case.assignment.fee == 200
+      expect case.file?.notes == usual_notes and links.all(link => can_open(ana, id, link))
+      expect file.lack is none and case.lack is none
+      expect file.history[0].text
+        == "carla rescheduled the hearing from 2027-03-02, 09:00–10:00 to 2027-03-09, 14:00–15:30."
+
+      news = ana.send(Server.updates.list())
+      expect news[1..] == earlier_news and news[0].is_new
+      expect news[0].listing == listing and news[0].was == listing_at(2, "09:00")
+      expect not ana.post_call(Server.updates.list()).contains("Voa")
+      expect mail_to("ana", since) == [
+        "Rescheduled.",
+        "Campinas, SP",
+        "New time: 2027-03-09, 14:00–15:30 local time",
+        "Old time: 2027-03-02, 09:00–10:00 local time",
+        "https://app.example/updates",
+      ]
+      expect since.outgoing_calls("MAIL").size == 1
+      expect bia.send(Server.board.list()).is_empty() and bia.send(Server.updates.list()).is_empty()
+      kill()
+      start([])
+    }
+  })
+}
+
+// The ticket's case 2.
+test "a report and minutes go by the new time, and the report ends rescheduling" {
+  play(() => {
+    (firm, ana, _, id) = with_files()
+    firm.send(rescheduling_to(firm, id, 9, "14:00", 90))
+    wait_until(2, "09:30")
+    for call in [Server.settling.report(id, usual_report), adding_minutes(id, ["ata.pdf"])] {
+      expect ana.send(call) fails e and e.message == "This hearing hasn't begun yet."
+    }
+
+    expect firm.send(Server.docket.figures()).reports_due == 0
+    wait_until(9, "14:00")
+    ana.send(Server.settling.report(id, usual_report))
+    expect firm.send(Server.docket.figures()).owed == 200
+    expect firm.send(rescheduling_to(firm, id, 16, "14:00")) fails e
+      and e.message.contains("reported on")
+  })
+}
+
+// The ticket's case 3.
+test "the lawyer can step down until the new start" {
+  play(() => {
+    (firm, ana, bia, id) = with_files()
+    firm.send(rescheduling_to(firm, id, 9, "14:00", 90))
+    wait_until(2, "11:00")
+    ana.send(Server.endings.step_down(assignment(ana, id)))
+    expect bia.send(Server.board.list()).map(it => it.posting.listing.day_and_hours())
+      == ["2027-03-09, 14:00–15:30"]
+    expect delegations_of(firm, id)[0].is_void and firm.send(Server.docket.figures()).owed == 0
+  })
+}
+
+// The ticket's case 4. The page's tests have the lengths, which don't fit the call's type.
+test "the new time has the limits for posting, and the same time changes nothing" {
+  play(() => {
+    (firm, ana, _, id) = with_files()
+    expect_no_change(firm, ana, id, () => {
+      for (day, why) in [("2027-02-28", "already passed"), ("2030-03-02", "over two years away")] {
+        timing = Timing {
+          day: time.Date.parse(day) else panic("it's a date"),
+          start: listing_at(2, "09:00").start,
+          minutes: 60,
+        }
+
+        expect firm.send(Server.rescheduling.save(situation(firm, id), timing)) fails e
+          and e.message.contains(why)
+      }
+
+      firm.send(rescheduling_to(firm, id, 2, "09:00"))
+    })
+
+    firm.send(rescheduling_to(firm, id, 2, "09:30"))
+    expect time_of(firm, id) == "2027-03-02, 09:30–10:30"
+    wait_until(2, "11:00")
+    expect_no_change(firm, ana, id, () => firm.send(rescheduling_to(firm, id, 2, "09:30")))
+  })
+}
+
+// The ticket's case 5.
+test "a hearing whose report is due is rescheduled, once its minutes are removed" {
+  play(() => {
+    (firm, ana, _, id) = with_files()
+    wait_until(2, "11:00")
+    ana.send(adding_minutes(id, ["ata.pdf"]))
+    next_week = rescheduling_to(firm, id, 9, "09:00")
+    expect_no_change(firm, ana, id, () => {
+      expect firm.send(next_week) fails e and e.message.starts_with("The lawyer has sent minutes")
+    })
+
+    ana.send(Server.minutes.remove(id, minutes_of(firm, id)[0].id))
+    expect firm.send(Server.docket.figures()).reports_due == 1
+    firm.send(next_week)
+    figures = firm.send(Server.docket.figures())
+    expect firm.send(Server.dossier.get(id)).phase is :covered
+      and figures.reports_due == 0
+      and figures.owed == 0
+  })
+}
+
+// The ticket's case 6.
+test "it's refused from a screen that showed another time or lawyer, and for any lawyer" {
+  play(() => {
+    ((firm, ana, bia, id), (carla, _)) = (with_files(), invited("carla", :coordinator))
+    at_four = rescheduling_to(carla, id, 2, "16:00")
+    firm.send(rescheduling_to(firm, id, 2, "15:00"))
+    expect carla.send(at_four) fails e and e.message.contains("now on 2027-03-02, 15:00–16:00")
+
+    with_ana = rescheduling_to(carla, id, 2, "16:00")
+    for lawyer in [copy ana, copy bia] {
+      expect lawyer.send(with_ana) fails e and e.kind is :forbidden
+    }
+
+    release(firm, id)
+    expect carla.send(with_ana) fails e and e.message.contains("no lawyer now")
+    hire(firm, bia, id, 200)
+    expect carla.send(with_ana) fails e and e.message.contains("another lawyer")
+
+    with_bia = rescheduling_to(carla, id, 2, "16:00")
+    firm.send(Server.endings.cancel(situation(firm, id)))
+    expect carla.send(with_bia) fails e and e.message.contains("canceled")
+    expect time_of(firm, id) == "2027-03-02, 15:00–16:00"
+  })
+}
+
+// The ticket's case 7.
+test "the new time is by the court's clock" {
+  play(() => {
+    (firm, _, bia, _) = with_files()
+    id = post(firm, Listing { ..listing_at(9, "09:00"), town: "Manaus", uf: :am })
+    hire(firm, bia, id)
+    wait_until(2, "09:30")
+    expect firm.send(rescheduling_to(firm, id, 2, "08:00")) fails e
+      and e.message == "That time has already passed in Manaus."
+    firm.send(rescheduling_to(firm, id, 2, "09:00"))
+    expect time_of(firm, id) == "2027-03-02, 09:00–10:00"
+  })
+}
+
+test "the new time can't overlap the lawyer's other hearings, and the old one is free again" {
+  play(() => {
+    (firm, ana, _, id) = with_files()
+    hire(firm, ana, post(firm, listing_at(2, "14:00")))
+    expect_no_change(firm, ana, id, () => {
+      for (start, minutes) in [("13:01", Minutes(60)), ("14:59", 10), ("09:00", 301)] {
+        expect firm.send(rescheduling_to(firm, id, 2, start, minutes)) fails e
+          and e.message == "The lawyer is hired for another hearing at that time."
+      }
+    })
+
+    firm.send(rescheduling_to(firm, id, 2, each("13:00", "15:00")))
+    hire(firm, ana, post(firm, listing_at(2, "09:00")))
+  })
+}
