@@ -86,7 +86,7 @@ pub fn retire_lawyer(edit db: State, edit tx: Tx, lawyer_id: Str) {
   }
 }
 
-fn reopen(edit db: State, edit tx: Tx, id: Str, hearing: Hearing, why: Happening) {
+pub fn reopen(edit db: State, edit tx: Tx, id: Str, hearing: Hearing, why: Happening) {
   db.hearings.put(id, Hearing { ..hearing, stage: :open })
   history.record(edit db, edit tx, id, hearing, why)
 }

@@ -5,6 +5,7 @@ import server/backend { Staff, Tx }
 import ../share/listing { Timing }
 import ./access
 import ./dossier { Situation }
+import ./endings
 import ./hearings { Terms }
 import ./history
 import ./rows/hearing { Engagement, Hearing }
@@ -37,6 +38,11 @@ export mutation save(
   moved = Hearing { ..saved, listing, span }
   db.hearings.put(id, moved)
   history.record(edit db, edit tx, id, moved, :rescheduled(saved.listing))
+
+  // They may have gained a conflict since the old start. A refusal would tell the firm of it.
+  if screening.must_be_dropped(db, moved, tx.now) {
+    endings.reopen(edit db, edit tx, id, moved, :conflicted)
+  }
 }
 
 fn engagement_as_shown(hearing: Hearing, shown: Situation) -> Engagement {

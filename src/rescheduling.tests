@@ -15,8 +15,8 @@ import ./settling
 import ./updates
 import ./board
 import ./world {
-  assignment, hire, lawyer_for, listing_at, post, release, rescheduling_to, situation, usual_notes,
-  usual_report, with_ana_hired,
+  assignment, board_of, declare, move_company, hire, lawyer_for, listing_at, post, release,
+  rescheduling_to, situation, usual_notes, usual_report, with_ana_hired,
 }
 import ./schedule
 
@@ -218,5 +218,40 @@ test "the new time can't overlap the lawyer's other hearings, and the old one is
 
     firm.send(rescheduling_to(firm, id, 2, each("13:00", "15:00")))
     hire(firm, ana, post(firm, listing_at(2, "09:00")))
+  })
+}
+
+// ## A lawyer who couldn't be hired now
+
+type Exit = steps_down | listed_conflict | moved_company
+
+test "a conflict since the old start takes the lawyer off, and reads to the firm as stepping down" {
+  exit = each(Exit.all)
+  play(() => {
+    (firm, ana, bia, id) = with_files()
+    paper = copy papers_of(firm, id)[0]
+    declare(ana, "Banco Águia")
+    wait_until(2, "11:00")
+    if exit is :listed_conflict { declare(ana, "Voa Milhas") }
+    if exit is :moved_company { move_company(firm, "Voa Aérea", "Grupo Águia") }
+    expect_no_change(firm, ana, id, () => {
+      firm.send(rescheduling_to(firm, id, 2, "09:00"))
+      expect firm.send(rescheduling_to(firm, id, 2, "10:00")) fails e
+        and e.message.contains("already passed")
+    })
+
+    since = checkpoint()
+    firm.send(rescheduling_to(firm, id, 9, "14:00"))
+    if exit is :steps_down { ana.send(Server.endings.step_down(assignment(ana, id))) }
+    file = firm.send(Server.dossier.get(id))
+    expect file.phase is :wanted and file.delegations[0].is_void and board_of(bia) == [id]
+    expect file.history[..2].map(it => it.text) == [
+      "ana stepped down.",
+      "Admin rescheduled the hearing from 2027-03-02, 09:00–10:00 to 2027-03-09, 14:00–15:00.",
+    ]
+    expect not can_open(ana, id, paper) and board_of(ana).is_empty() == (exit is not :steps_down)
+    expect ana.send(Server.updates.list())[1].was == listing_at(2, "09:00")
+    expect mail_to("ana", since)[0] == "You're no longer hired."
+    expect mail_to("admin", since)[0] == "A lawyer stepped down."
   })
 }

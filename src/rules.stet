@@ -116,7 +116,8 @@ pub fn no_quote_has_met_a_conflict(before: State, after: State) -> Bool {
 pub fn is_hired_without_conflict(before: State, was: Hearing?, hearing: Hearing?) -> Bool {
   hired = hearing else return true
   engagement = hired.engagement() else return true
-  was?.engagement() == engagement or not has_conflict(before, engagement.lawyer_id, hired.parties)
+  (was?.engagement() == engagement and was?.span == hired.span)
+    or not has_conflict(before, engagement.lawyer_id, hired.parties)
 }
 
 pub fn is_hired_while_registered(after: State, was: Hearing?, hearing: Hearing?) -> Bool {

@@ -424,6 +424,18 @@ test "a hearing is rescheduled for a time to come, before any report or minutes"
   expect broken_by("firm", with_minutes, db => reschedule(edit db)) == rule
 }
 
+test "a rescheduled hearing doesn't keep a lawyer who has a conflict" {
+  var before = with_ana_hired()
+  declare(edit before, "ana", "card")
+  start = hearing_at("09:00").span.starts
+  expect broken_by("firm", before, start, db => reschedule(edit db))
+    == "nobody is hired against a conflict"
+  expect broken_by("firm", before, start, db => {
+    reschedule(edit db)
+    set_stage(edit db, "morning", :open)
+  }) == ""
+}
+
 test "a lawyer is told of their hearing's new time" {
   (rule, later) = ("a lawyer is told of their hearing's new time", listing_at(2, "11:00"))
   var before = with_ana_hired()
