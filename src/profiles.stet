@@ -16,9 +16,8 @@ export mutation save(user: User, edit db: State, edit tx: Tx, change: Edit<Detai
   saved = access.own_profile(db, lawyer)
   if saved?.is_freed == true { fail calls.forbidden("This account has been closed.") }
   details = change.over(saved?.details) else fail calls.invalid("Fill in your details.")
-  if saved is some(was)
-      and was.details.registration() != details.registration()
-      and screening.is_still_booked(db, lawyer.id, tx.now) {
+  is_reregistered = saved is some(was) and was.details.registration() != details.registration()
+  if saved is some(was) and is_reregistered and screening.is_still_booked(db, lawyer.id, tx.now) {
     fail calls.invalid(
       "You're hired as {was.details.registration()}. You can change your state or number once your hearings are over.",
       field: "oab_number",
@@ -34,6 +33,7 @@ export mutation save(user: User, edit db: State, edit tx: Tx, change: Edit<Detai
   }
 
   joined_at = saved?.joined_at else tx.now
-  db.profiles.put(lawyer.id, Profile { details, joined_at, is_freed: false })
+  reregistered_at = if is_reregistered { some(tx.now) } else { saved?.reregistered_at }
+  db.profiles.put(lawyer.id, Profile { details, joined_at, is_freed: false, reregistered_at })
   details
 }

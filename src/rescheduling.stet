@@ -2,12 +2,14 @@
 // delegation stays valid.
 import calls { Seen }
 import server/backend { Staff, Tx }
+import server/members { Members }
 import ../share/listing { Timing }
 import ./access
 import ./dossier { Situation }
 import ./endings
 import ./hearings { Terms }
 import ./history
+import ./roles
 import ./rows/hearing { Engagement, Hearing }
 import ./screening
 import ./state { State }
@@ -30,6 +32,7 @@ export mutation save(
     )
   }
 
+  check_can_go_on(db, tx.members, lawyer_id, saved)
   span = hearings.checked_span(db, Terms { listing, parties: saved.parties }, tx.now)
   if not screening.is_free(db, lawyer_id, span, apart_from: id) {
     fail calls.invalid("The lawyer is hired for another hearing at that time.")
@@ -65,4 +68,23 @@ fn engagement_as_shown(hearing: Hearing, shown: Situation) -> Engagement {
   }
 
   engagement
+}
+
+// A lawyer keeps a hearing that has begun through all of these, but mustn't have one that's to
+// come.
+fn check_can_go_on(db: State, members: Members, lawyer_id: Str, hearing: Hearing) {
+  instead = "Release them, and then change the hearing."
+  if roles.is_disabled(members, lawyer_id) or screening.is_freed(db, lawyer_id) {
+    fail calls.invalid("The lawyer's account is disabled. {instead}")
+  }
+
+  if roles.is_in_firm(members, lawyer_id) {
+    fail calls.invalid("The lawyer has joined the firm. {instead}")
+  }
+
+  if screening.has_reregistered_since(db, lawyer_id, hearing.span) {
+    fail calls.invalid(
+      "The lawyer has changed their OAB registration since they were hired. {instead}"
+    )
+  }
 }

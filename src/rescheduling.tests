@@ -1,3 +1,4 @@
+import calls { Edit }
 import time
 import server/scenarios { TestClient, checkpoint, kill, start, wait }
 import ../share/listing { Listing, Minutes }
@@ -10,7 +11,9 @@ import ./endings
 import ./main { play }
 import ./minutes
 import ./news_mail { mail_to }
-import ./people { invited }
+import ./people { Holder, id_of, invited }
+import ./profiles { in_campinas }
+import ./rows/profile { Details }
 import ./settling
 import ./updates
 import ./board
@@ -253,5 +256,67 @@ test "a conflict since the old start takes the lawyer off, and reads to the firm
     expect ana.send(Server.updates.list())[1].was == listing_at(2, "09:00")
     expect mail_to("ana", since)[0] == "You're no longer hired."
     expect mail_to("admin", since)[0] == "A lawyer stepped down."
+  })
+}
+
+type Fate = disabled | freed | joined_firm
+
+test "it's refused for a lawyer who has been disabled or has joined the firm, until that's undone" {
+  fate = each(Fate.all)
+  play(() => {
+    (firm, _, _, id) = with_files()
+    (ana_id, next_week) = (id_of(firm, "ana"), rescheduling_to(firm, id, 9, "09:00"))
+    wait_until(2, "11:00")
+    firm.send(
+      if fate is :joined_firm {
+        Server.people.set_role(ana_id, :coordinator)
+      } else {
+        Server.people.set_disabled(ana_id, true)
+      }
+    )
+    if fate is :freed {
+      firm.send(Server.people.free_registration(Seen.of(Holder {
+        id: ana_id,
+        registration: "OAB/SP 1",
+      })))
+    }
+
+    expect firm.send(next_week) fails e
+      and e.message.contains(if fate is :joined_firm { "joined the firm" } else { "is disabled" })
+    expect time_of(firm, id) == "2027-03-02, 09:00–10:00" and lawyer_for(firm, id) == "ana"
+    if fate is :freed { return }
+
+    firm.send(
+      if fate is :joined_firm {
+        Server.people.set_role(ana_id, :lawyer)
+      } else {
+        Server.people.set_disabled(ana_id, false)
+      }
+    )
+    firm.send(next_week)
+    expect lawyer_for(firm, id) == "ana"
+  })
+}
+
+fn set_details(lawyer: TestClient, details: Details) {
+  _ = lawyer.send(Server.profiles.save(Edit.of(lawyer.send(Server.profiles.mine()), some(details))))
+}
+
+test "it can't book one OAB registration twice, through an account that has given it up" {
+  play(() => {
+    (firm, ana, bia, id) = with_files()
+    wait_until(2, "11:00")
+    set_details(ana, in_campinas(3))
+    set_details(ana, Details { ..in_campinas(3), pix_key: "another" })
+    set_details(bia, in_campinas(1))
+    bias = post(firm, listing_at(9, "09:00"))
+    hire(firm, bia, bias)
+    expect firm.send(rescheduling_to(firm, id, 9, "09:00")) fails e
+      and e.message.contains("changed their OAB registration")
+
+    // Bia changed hers before she was hired, and other details don't count.
+    wait_until(9, "11:00")
+    set_details(bia, Details { ..in_campinas(1), pix_key: "another" })
+    firm.send(rescheduling_to(firm, bias, 10, "09:00"))
   })
 }

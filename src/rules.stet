@@ -122,7 +122,15 @@ pub fn is_hired_without_conflict(before: State, was: Hearing?, hearing: Hearing?
 
 pub fn is_hired_while_registered(after: State, was: Hearing?, hearing: Hearing?) -> Bool {
   engagement = hearing?.engagement() else return true
-  was?.engagement() == engagement or not screening.is_freed(after, engagement.lawyer_id)
+  (was?.engagement() == engagement and was?.span == hearing?.span)
+    or not screening.is_freed(after, engagement.lawyer_id)
+}
+
+pub fn is_rescheduled_as_registered(after: State, was: Hearing?, hearing: Hearing?) -> Bool {
+  (some(earlier), some(later)) = (was, hearing) else return true
+  engagement = later.engagement() else return true
+  not is_retimed(earlier, later)
+    or not screening.has_reregistered_since(after, engagement.lawyer_id, earlier.span)
 }
 
 // A hearing is filled before it begins. So whoever takes a freed registration can't be hired for

@@ -105,6 +105,15 @@ pub fn is_freed(db: State, lawyer_id: Str) -> Bool {
   db.profiles.get(lawyer_id)?.is_freed == true
 }
 
+// Whether a lawyer has changed their registration since they were hired for the hearing that takes
+// up `span`. They can't until it's over, and another account may then be hired under the old one.
+pub fn has_reregistered_since(db: State, lawyer_id: Str, span: Span) -> Bool {
+  // A rule and the code both rest on this, so only this claim would notice a slip in it.
+  claim result == (db.profiles.row(lawyer_id)?.reregistered_at is some(at) and at >= span.ends)
+
+  db.profiles.get(lawyer_id)?.reregistered_at is some(at) and at >= span.ends
+}
+
 // Whether a lawyer is hired for a hearing that isn't over.
 pub fn is_still_booked(db: State, lawyer_id: Str, now: Moment) -> Bool {
   claim result == (any id: Text {

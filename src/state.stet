@@ -131,9 +131,14 @@ pub State is saved_state.Stored {
     // Overlaps are judged by account, so a registration mustn't move to another in the meantime.
     same_registration = profiles.all_changes(before.profiles, (id, was, profile) => {
       was is none
-        or was?.details.registration() == profile?.details.registration()
-        or not screening.is_still_booked(after, id, tx.now)
+        or (was?.details.registration() == profile?.details.registration()
+          and was?.reregistered_at == profile?.reregistered_at)
+        or (not screening.is_still_booked(after, id, tx.now)
+          and (profile is none or profile?.reregistered_at == tx.now))
     })
+      and hearings.all_changes(before.hearings, (_, was, hearing) => {
+        rules.is_rescheduled_as_registered(after, was, hearing)
+      })
 
     kept_registration =
       tx.keeps_rule("a lawyer keeps the registration that they're hired under", same_registration)

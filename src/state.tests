@@ -194,10 +194,16 @@ test "a lawyer keeps the registration that they're hired under" {
   var before = sample()
   set_stage(edit before, "morning", each(Stage.hired(ana_at_250), Stage.done(anas_work)))
   before.profiles.put("ana", was)
-  other = Profile { ..was, details: in_campinas(2) }
-  expect broken_by("ana", before, ends - 1ms, db => db.profiles.put("ana", other)) == rule
+  other = Profile { ..was, details: in_campinas(2), reregistered_at: ends }
+  early = Profile { ..other, reregistered_at: ends - 1ms }
+  expect broken_by("ana", before, ends - 1ms, db => db.profiles.put("ana", early)) == rule
   expect broken_by("ana", before, ends - 1ms, db => db.profiles.remove("ana")) == rule
   expect broken_by("ana", before, ends, db => db.profiles.put("ana", other)) == ""
+
+  unrecorded = Profile { ..other, reregistered_at: none }
+  expect broken_by("ana", before, ends, db => db.profiles.put("ana", unrecorded)) == rule
+  before.profiles.put("ana", other)
+  expect broken_by("ana", before, ends, db => db.profiles.put("ana", unrecorded)) == rule
 }
 
 const anas_profile = Profile { details: in_campinas(1), joined_at: Moment.epoch() }
@@ -222,6 +228,7 @@ test "an admin frees a registration for good, once its hearings are over" {
 
 test "a freed account is disabled, and is never hired" {
   (is_disabled, is_hired) = (each(true, false), each(true, false))
+  was_hired = each(true, false)
   var tx = saved_state.fake_tx("firm", Moment.epoch(), Role.coordinator.rank())
   ana = members.add_account(edit tx, "ana@example.com", members.no_password(), database)
   if is_disabled {
@@ -231,9 +238,11 @@ test "a freed account is disabled, and is never hired" {
   var before = sample()
   before.profiles.put(ana.id, freed_profile)
   add_quote(edit before, "morning", ana.id, 250)
+  hired = Stage.hired(Engagement { lawyer_id: ana.id, fee: 250 })
+  if was_hired { set_stage(edit before, "morning", hired) }
   var after = copy before
   if is_hired {
-    set_stage(edit after, "morning", :hired(Engagement { lawyer_id: ana.id, fee: 250 }))
+    if was_hired { reschedule(edit after) } else { set_stage(edit after, "morning", hired) }
   }
 
   saved_state.run_rules(before, after, edit tx)
@@ -434,6 +443,15 @@ test "a rescheduled hearing doesn't keep a lawyer who has a conflict" {
     reschedule(edit db)
     set_stage(edit db, "morning", :open)
   }) == ""
+}
+
+test "a hearing isn't rescheduled under another registration than it was filled under" {
+  ends = hearing_at("09:00").span.ends
+  (reregistered_at, rule) =
+    each((ends - 24h, ""), (ends, "a lawyer keeps the registration that they're hired under"))
+  var before = with_ana_hired()
+  before.profiles.put("ana", Profile { ..anas_profile, reregistered_at })
+  expect broken_by("firm", before, ends, db => reschedule(edit db)) == rule
 }
 
 test "a lawyer is told of their hearing's new time" {
