@@ -69,7 +69,7 @@ Rescheduling:
 - It's refused if the new time overlaps another hearing of that lawyer's, or if the hearing's lawyer, fee or listing isn't what it was when the form was opened. A refusal says why, and changes nothing. Saving the same time again changes nothing and tells nobody.
 - It's refused if the lawyer is disabled, has joined the firm, or has changed their OAB registration since they were hired. One who has gained a conflict is taken off as the hearing takes its new time.
 - The lawyer gets one update and one mail, each with both times and no more than the board shows. The history shows the firm both times, and who rescheduled it.
-- A mail about a rescheduling that's still waiting is dropped if there has been another. Any other mail that's waiting for that lawyer gives the newest time.
+- Any mail that's still waiting for that lawyer gives the newest time when it's sent. One about a rescheduling is dropped if the hearing is back at that mail's old time.
 
 Files:
 - A file is a PDF, JPEG or PNG, going by its first bytes, of up to 10,000,000 bytes. Files are listed oldest first, with name, size and date, and for the firm their sender. Two can have one name. Each is downloaded under its name, byte for byte.

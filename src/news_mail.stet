@@ -7,6 +7,7 @@ import server/backend { Tx }
 import server/jobs
 import server/mail
 import server/members { Member }
+import ../share/listing { Listing }
 import ./mail_settings { Mailer }
 import ./roles
 import ./rows/event { Event, Happening }
@@ -103,8 +104,9 @@ fn pass_to_admins(edit tx: Tx, letter: Letter) {
 
 fn send(mailer: Mailer, site_url: Href, letter: Letter, member: Member) {
   event = database.state().events.get(letter.event_id) else panic("history is never rewritten")
-  if letter.audience is :lawyer and is_out_of_date(database.state(), letter.event_id, event) {
-    return
+  listing = match letter.audience {
+    :lawyer => listing_for_lawyer(database.state(), letter.event_id, event) else return
+    :coordinator => event.listing
   }
 
   headline = subject(letter.audience, event.what) else return
@@ -115,7 +117,6 @@ fn send(mailer: Mailer, site_url: Href, letter: Letter, member: Member) {
     :coordinator => "{site_url}/hearings/{event.hearing_id}"
   }
 
-  listing = event.listing
   var times: Text = "{listing.day_and_hours()} local time"
   if event.what is :rescheduled(was) {
     times = "New time: {times}\nOld time: {was.day_and_hours()} local time"
@@ -131,11 +132,15 @@ fn send(mailer: Mailer, site_url: Href, letter: Letter, member: Member) {
   with mail.Transport = mailer.relay { jobs.require_sent(mail.try_send("", message)) }
 }
 
-// Whether the lawyer has since been hired for this hearing, or has lost it. Letters are retried in
-// any order, so this one could otherwise be the last that they read.
-fn is_out_of_date(db: State, event_id: Str, event: Event) -> Bool {
-  db.events.all_with_key(it => it.hearing, event.hearing_id).after(event_id).values().any(later => {
-    later.lawyer_id == event.lawyer_id
-      and later.what is :hired | :released | :stepped_down | :conflicted | :canceled
-  })
+// Letters are retried in any order, so any one could be the last that a lawyer reads. This gives
+// the hearing at the newest time that they've been told of, or none if the letter is out of date.
+fn listing_for_lawyer(db: State, event_id: Str, event: Event) -> Listing? {
+  since = db.events.all_with_key(it => it.hearing, event.hearing_id).after(event_id).values()
+  own = since.filter(later => later.lawyer_id == event.lawyer_id)
+  if own.any(later => later.what is :hired | :released | :stepped_down | :conflicted | :canceled) {
+    return none
+  }
+
+  listing = own.last_where(later => later.what is :rescheduled(_))?.listing else event.listing
+  if event.what == :rescheduled(listing) { none } else { some(listing) }
 }

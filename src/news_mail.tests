@@ -7,13 +7,14 @@ import ./main { play }
 import ./people { id_of, invited }
 import ./world {
   assignment, declare, hire, listing_at, open_firm, post, ready_lawyer, situation, usual_notes,
-  usual_report,
+  usual_report, release, rescheduling_to, with_ana_hired,
 }
 import ./endings
 import ./hearings
 import ./rows/hearing { CaseNotes }
 import ./dossier
 import ./settling
+import ./updates
 
 with scenarios
 
@@ -237,13 +238,74 @@ test "a mail doesn't set out while the relay is still taking that lawyer's last"
   })
 }
 
+// The rescheduling ticket's case 8. After a pause, the first mail's next try comes after the
+// second's.
+test "every mail that was waiting gives a rescheduled hearing's newest time" {
+  pause = each(0m, 20m)
+  play(() => {
+    (firm, ana, _, id) = with_ana_hired()
+    wait(1m)
+    set_peer("smtp", :down)
+    make(:edit_notes, firm, ana, id)
+    firm.send(rescheduling_to(firm, id, 2, "15:00"))
+    wait(pause)
+    firm.send(rescheduling_to(firm, id, 2, "16:00"))
+    expect ana.send(Server.updates.list())[..2]
+        .map(it => "{it.was?.hours() else ""} {it.listing.hours()}")
+      == ["15:00–16:00 16:00–17:00", "09:00–10:00 15:00–16:00"]
+
+    since = checkpoint()
+    set_peer("smtp", :ok)
+    wait(1h)
+    mails = since.outgoing_calls("MAIL ana").map(it => last_as_reply([it]).body)
+    expect mails
+        .map(it => it.lines().filter(line => line.contains("local time")).join(" / "))
+        .sorted()
+      == [
+        "2027-03-02, 16:00–17:00 local time",
+        "New time: 2027-03-02, 16:00–17:00 local time / Old time: 2027-03-02, 09:00–10:00 local time",
+        "New time: 2027-03-02, 16:00–17:00 local time / Old time: 2027-03-02, 15:00–16:00 local time",
+      ]
+  })
+}
+
+test "a waiting mail isn't sent to say that a hearing has moved to the time that it had" {
+  play(() => {
+    (firm, _, _, id) = with_ana_hired()
+    wait(1m)
+    set_peer("smtp", :down)
+    for start in ["15:00", "09:00"] { firm.send(rescheduling_to(firm, id, 2, start)) }
+    wait(1m)
+    since = checkpoint()
+    set_peer("smtp", :ok)
+    wait(1h)
+    expect count_mails("ana", "Rescheduled", since) == 1
+    expect mail_to("ana", since)[2] == "New time: 2027-03-02, 09:00–10:00 local time"
+  })
+}
+
+test "a waiting mail tells a lawyer who was released nothing of the next one's new time" {
+  play(() => {
+    (firm, _, bia, id) = with_ana_hired()
+    set_peer("smtp", :down)
+    release(firm, id)
+    hire(firm, bia, id)
+    firm.send(rescheduling_to(firm, id, 9, "14:00"))
+    since = checkpoint()
+    set_peer("smtp", :ok)
+    wait(1h)
+    expect mail_to("ana", since)[..3]
+      == ["You're no longer hired.", "Campinas, SP", "2027-03-02, 09:00–10:00 local time"]
+  })
+}
+
 // A hearing that has no lawyer is filled, whichever of these is drawn.
-type Move = release | step_down | edit_notes | cancel
+type Move = release | step_down | edit_notes | cancel | postpone | bring_forward
 type Relay = working | down | slow
 type Pause = Int where 0 <= it <= 20  // in minutes
 type Moves = List<(Move, Relay, Pause)> where 2 <= it.size <= 6
 
-test "whatever the relay does, a lawyer's last mail is right about whether they're hired" (
+test "whatever the relay does, a lawyer's last mail is right about whether and when they're hired" (
   moves: Moves,
 ) {
   set_time_limit(5m)
@@ -254,15 +316,17 @@ test "whatever the relay does, a lawyer's last mail is right about whether they'
     for (move, relay, pause) in moves {
       set_peer("smtp", response_of(relay), optional: true)
       if is_hired { make(move, firm, ana, id) } else { hire(firm, ana, id) }
-      is_hired = not is_hired or move is :edit_notes
+      is_hired = not is_hired or move is :edit_notes | :postpone | :bring_forward
       if firm.send(Server.dossier.get(id)).phase is :canceled { break }
       wait(1m * pause)
     }
 
     set_peer("smtp", :ok, optional: true)
     wait(30m)
-    last = copy mail_to("ana", since)[0]
-    expect (last is "You're hired." | "The case notes were updated.") == is_hired
+    last = mail_to("ana", since)
+    expect (last[0] is "You're hired." | "The case notes were updated." | "Rescheduled.")
+      == is_hired
+    expect last[2].contains(firm.send(Server.dossier.get(id)).terms.listing.day_and_hours())
   })
 }
 
@@ -279,6 +343,10 @@ fn make(move: Move, firm: TestClient, lawyer: TestClient, id: Str) {
     :release => firm.send(Server.endings.release(situation(firm, id)))
     :step_down => lawyer.send(Server.endings.step_down(assignment(lawyer, id)))
     :cancel => firm.send(Server.endings.cancel(situation(firm, id)))
+    :postpone | :bring_forward => {
+      day = firm.send(Server.dossier.get(id)).terms.listing.day.day
+      firm.send(rescheduling_to(firm, id, if move is :postpone { day + 1 } else { 2 }, "09:00"))
+    }
     :edit_notes => {
       notes = firm.send(Server.dossier.get(id)).notes
       edited = CaseNotes { ..notes, court: if notes.court == "1st" { "2nd" } else { "1st" } }
