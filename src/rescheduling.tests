@@ -1,4 +1,5 @@
 import calls { Edit }
+import test_tabs { BrowserTab, css }
 import time
 import server/scenarios { TestClient, checkpoint, kill, start, wait }
 import ../share/listing { Listing, Minutes }
@@ -318,5 +319,110 @@ test "it can't book one OAB registration twice, through an account that has give
     wait_until(9, "11:00")
     set_details(bia, Details { ..in_campinas(1), pix_key: "another" })
     firm.send(rescheduling_to(firm, bias, 10, "09:00"))
+  })
+}
+
+// ## Through the page
+
+fn open_form(staff: TestClient, id: Str) -> BrowserTab {
+  tab = staff.open_tab("/hearings/{id}")
+  tab.click("Reschedule")
+  tab
+}
+
+fn filled_in(tab: BrowserTab) -> List<Text> {
+  [tab.value("Date"), tab.value("Time at the court"), tab.value("Minutes to allow")]
+}
+
+// The ticket's case 1, and the lengths in case 4.
+test "a coordinator reschedules a hearing, and both sides see the new time" with test_tabs {
+  play(() => {
+    (firm, ana, _, id) = with_files()
+    (office, case, news) =
+      (open_form(firm, id), ana.open_tab("/cases/{id}"), ana.open_tab("/updates"))
+    expect filled_in(office) == ["2027-03-02", "09:00", "60"]
+    office.type("Date", "2027-03-09")
+    office.type("Time at the court", "14:00")
+    for minutes in ["9", "481"] {
+      office.type("Minutes to allow", minutes)
+      office.click("Save")
+      expect office.is_visible("Allow from 10 to 480 minutes.")
+    }
+
+    office.type("Minutes to allow", "90")
+    office.set_network(each(:ok, :lost_reply(1)))
+    office.click("Save")
+    wait(1m)
+    for tab in [copy office, copy case] {
+      expect tab.is_visible("Tuesday, March 9, 2027, 14:00–15:30 local time")
+      expect tab.texts(css(".fee")) == ["R$ 200"] and tab.count(css(".lack")) == 0
+    }
+
+    expect office.texts(css(".history span")).filter(it => it.contains("rescheduled"))
+      == ["Admin rescheduled the hearing from 2027-03-02, 09:00–10:00 to 2027-03-09, 14:00–15:30."]
+    expect news.texts(css("li:first-child > div:first-child > *")) == [
+      "This hearing was rescheduled.",
+      "Campinas, SP · Mar 9, 2027, 14:00–15:30",
+      "Was Mar 2, 2027, 09:00–10:00",
+    ]
+    office.click("Reschedule")
+    expect filled_in(office) == ["2027-03-09", "14:00", "90"]
+  })
+}
+
+type Meanwhile = rescheduled | another_lawyer | canceled
+
+// The ticket's case 6.
+test "a form that was open when its hearing changed is refused, however often it's sent"
+    with test_tabs {
+  meanwhile = each(Meanwhile.all)
+  play(() => {
+    ((firm, _, bia, id), (carla, _)) = (with_files(), invited("carla", :coordinator))
+    tab = open_form(carla, id)
+    tab.type("Time at the court", "16:00")
+    match meanwhile {
+      :rescheduled => firm.send(rescheduling_to(firm, id, 2, "15:00"))
+      :another_lawyer => {
+        release(firm, id)
+        wait(5s)
+        hire(firm, bia, id, 200)
+      }
+      :canceled => firm.send(Server.endings.cancel(situation(firm, id)))
+    }
+
+    (why, start) = match meanwhile {
+      :rescheduled => ("is now on 2027-03-02, 15:00–16:00", "15:00")
+      :another_lawyer => ("now has another lawyer", "09:00")
+      :canceled => ("has been canceled", "09:00")
+    }
+
+    for _ in 0..2 {
+      wait(5s)
+      tab.click("Save")
+      expect tab.screen().contains(why) and time_of(firm, id).starts_with("2027-03-02, {start}")
+    }
+
+    tab.click("Cancel")
+    if meanwhile is :canceled { return }
+    tab.click("Reschedule")
+    expect filled_in(tab) == ["2027-03-02", start, "60"]
+    tab.type("Time at the court", "16:00")
+    tab.click("Save")
+    expect time_of(firm, id) == "2027-03-02, 16:00–17:00"
+  })
+}
+
+test "the firm has the button from the hiring until the report" with test_tabs {
+  play(() => {
+    (firm, ana, _, id) = with_files()
+    unfilled = firm.open_tab("/hearings/{post(firm, listing_at(3, "09:00"))}")
+    expect unfilled.is_visible("Change") and not unfilled.is_visible("Reschedule")
+    wait_until(2, "11:00")
+    office = firm.open_tab("/hearings/{id}")
+    expect office.is_visible("Reschedule") and not office.is_visible("Change")
+    expect not ana.open_tab("/cases/{id}").is_visible("Reschedule")
+    ana.send(Server.settling.report(id, usual_report))
+    wait(5s)
+    expect not office.is_visible("Reschedule")
   })
 }

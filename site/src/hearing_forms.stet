@@ -1,4 +1,5 @@
 // Posting a hearing, and changing one.
+import calls { Seen }
 import editing { Draft }
 import icons { Icon }
 import router
@@ -8,6 +9,7 @@ import ../../share/listing { Kind, Listing, Subject }
 import ../../src/directory { ListedGroup }
 import ../../src/dossier { Dossier }
 import ../../src/hearings { NewHearing }
+import ../../src/rescheduling
 import ../../src/rows/hearing { CaseNotes, Parties }
 import ./companies { CompanyOption }
 import ./fields { Field, FormButtons, StateField }
@@ -72,6 +74,33 @@ pub view TermsDialog(hearing: Dossier, groups: [ListedGroup], on.close) {
           "Any change ends the quotes that you have. Lawyers can then quote again."
         </p>
       }
+      <FormButtons label="Save" on.cancel={on.close()}/>
+    </form>
+  </Dialog>
+}
+
+pub view RescheduleDialog(hearing: Dossier, on.close) {
+  // These stay as they were when the form opened, so that it's refused if they've changed behind it.
+  var shown = hearing.situation
+  var lawyer = hearing.hired?.lawyer.name else ""
+  live listing = @shown.listing
+
+  <Dialog aria-label="Reschedule the hearing" on.close={on.close()}>
+    <h2>"Reschedule the hearing"</h2>
+    <form
+      on.submit={
+        await Server.rescheduling.save(Seen.of(@shown), form)
+        on.close()
+      }
+    >
+      <div class="fields">
+        <Field label="Date" type="date" name="day" value={@listing.day} required/>
+        <Field label="Time at the court" type="time" name="start" value={@listing.start} required/>
+      </div>
+      <Field label="Minutes to allow" inputmode="numeric" name="minutes" value={@listing.minutes} required/>
+      <p class="muted">
+        "The fee, case notes, papers and delegation carry over. {@lawyer} is told, and can step down until the new start."
+      </p>
       <FormButtons label="Save" on.cancel={on.close()}/>
     </form>
   </Dialog>

@@ -8,13 +8,13 @@ import ../../src/dossier { Dossier }
 import ../../src/endings
 import ../../src/history { HistoryLine }
 import ./firm_files { DelegationCard, MinutesCard, PapersCard }
-import ./hearing_forms { NotesDialog, TermsDialog }
+import ./hearing_forms { NotesDialog, RescheduleDialog, TermsDialog }
 import ./hired_card { HiredCard }
 import ./layout { Shell }
 import ./parts { CaseCard, ListingHeading }
 import ./quote_list { QuoteList }
 
-type Editor = terms | notes
+type Editor = terms | notes | timing
 
 view HearingScreen(id: Text) at "/hearings/{id}" in Shell {
   live hearing = await Server.dossier.get(id)
@@ -27,6 +27,9 @@ view HearingScreen(id: Text) at "/hearings/{id}" in Shell {
     <div class="row">
       if @hearing.phase is :wanted | :missed {
         <button on.click={@editor = :terms}>"Change"</button>
+      }
+      if @hearing.situation.stage is :hired(_) {
+        <button on.click={@editor = :timing}>"Reschedule"</button>
       }
       if @hearing.situation.stage is :open | :hired(_) { <CancelButton hearing={@hearing}/> }
     </div>
@@ -48,6 +51,7 @@ view HearingScreen(id: Text) at "/hearings/{id}" in Shell {
   match @editor {
     some(:terms) => <TermsDialog hearing={@hearing} groups={@groups} on.close={@editor = none}/>
     some(:notes) => <NotesDialog hearing={@hearing} on.close={@editor = none}/>
+    some(:timing) => <RescheduleDialog hearing={@hearing} on.close={@editor = none}/>
     none => {}
   }
 }

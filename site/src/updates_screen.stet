@@ -30,6 +30,7 @@ view UpdateRow(update: Update) {
     <div>
       <strong>{update.text}</strong>
       <small>"{@listing.place()} · {locale.date(@listing.day)}, {@listing.hours()}"</small>
+      if update.was is some(was) { <small>"Was {locale.date(was.day)}, {was.hours()}"</small> }
     </div>
     <div class="row">
       if update.is_new { <span class="badge primary">"New"</span> }
