@@ -3,7 +3,7 @@
 import calls { Edit, ExportCall, Seen }
 import server/scenarios { TestClient, kill, start, wait }
 import ../share/lack { Lack }
-import ../share/listing { Listing }
+import ../share/listing { Listing, Timing }
 import ../share/phase { Phase }
 import ../share/report { Report }
 import ./cases { Assignment }
@@ -27,6 +27,7 @@ import ./updates
 import ./docket
 import ./papers
 import ./minutes
+import ./rescheduling
 
 table Who | oab_number: Int | fee: Int {
   ana     | 1               | 200
@@ -47,6 +48,13 @@ table Slot | minute: Int | start: Str {
   cuiaba   | 90          | "06:30"
 }
 
+// How much later than its slot a hearing is rescheduled for.
+table Delay    | minutes: Int {
+  on_time      | 0
+  half_an_hour | 30
+  two_hours    | 120
+}
+
 type Case = first | second | third
 
 // How many files are sent at once.
@@ -60,6 +68,7 @@ type Step =
   | undeclare(Who, Business)
   | sell(Business)
   | change(Case, Slot, Business)
+  | reschedule(Case, Delay)
   | quote(Who, Case)
   | withdraw(Who, Case)
   | accept(Who, Case)
@@ -84,7 +93,13 @@ type Story = List<Step> where it.size <= 24
 
 type Status = open | hired(Who) | reported(Who) | paid(Who) | absent(Who) | canceled
 
-data Matter { slot: Slot, party: Business, status: Status = :open, quoted: List<Who> = [] }
+data Matter {
+  slot: Slot,
+  party: Business,
+  delay: Delay = :on_time,
+  status: Status = :open,
+  quoted: List<Who> = [],
+}
 
 type Sort = paper | delegation | minutes
 
@@ -106,6 +121,7 @@ data Model {
   ended_by_moves: List<Who> = [],             // one for each quote
   files: List<Kept> = [],
   told_of_files: List<Who> = [],  // one for each update
+  told_of_times: List<Who> = [],
   minute: Int = 0,
 }
 
@@ -116,11 +132,17 @@ fn Matter.lawyer(self) -> Who? {
   }
 }
 
+fn Matter.minute(self) -> Int { @slot.minute + @delay.minutes }
+
+fn Matter.has_terms(self, slot: Slot, party: Business) -> Bool {
+  @minute() == slot.minute and (@slot is :cuiaba) == (slot is :cuiaba) and @party == party
+}
+
 fn Model.is_barred(self, who: Who, matter: Matter) -> Bool {
   @declared.any(((owner, it)) => owner == who and @in_aguia.has(it) == @in_aguia.has(matter.party))
 }
 
-fn Model.is_coming(self, matter: Matter) -> Bool { @minute < matter.slot.minute }
+fn Model.is_coming(self, matter: Matter) -> Bool { @minute < matter.minute() }
 
 fn Model.is_offered(self, who: Who, matter: Matter) -> Bool {
   matter.status is :open and @is_coming(matter) and not @is_barred(who, matter)
@@ -128,9 +150,7 @@ fn Model.is_offered(self, who: Who, matter: Matter) -> Bool {
 
 fn Model.may_take(self, who: Who, matter: Matter) -> Bool {
   @is_offered(who, matter)
-    and not @matters.any(
-      it => it.lawyer() == who and (it.slot.minute - matter.slot.minute).abs() < 60
-    )
+    and not @matters.any(it => it.lawyer() == who and (it.minute() - matter.minute()).abs() < 60)
 }
 
 fn Model.held(self, case: Case, sort: Sort) -> List<Kept> {
@@ -180,8 +200,17 @@ fn Model.allows(self, step: Step) -> Bool {
   match step {
     :change(case, slot, party) => {
       matter = @matters[Int(case)]
-      (matter.slot, matter.party) == (slot, party)
-        or (matter.status is :open and @minute < slot.minute)
+      matter.has_terms(slot, party) or (matter.status is :open and @minute < slot.minute)
+    }
+    :reschedule(case, delay) => {
+      matter = @matters[Int(case)]
+      :hired(who) = matter.status else return false
+      minute = matter.slot.minute + delay.minutes
+      others = Case.all.filter(it => it != case).map(it => @matters[Int(it)])
+      delay == matter.delay
+        or (@minute < minute
+          and @valid(case, :minutes).is_empty()
+          and not others.any(it => it.lawyer() == who and (it.minute() - minute).abs() < 60))
     }
     :quote(who, case) => @may_take(who, @matters[Int(case)])
     :withdraw(who, case) => @matters[Int(case)].lawyer() != who
@@ -223,9 +252,12 @@ fn Model.apply(edit self, step: Step) {
     } else {
       @in_aguia.push(it)
     }
-    :change(case, slot, party) => if (@matters[Int(case)].slot, @matters[Int(case)].party)
-        != (slot, party) {
+    :change(case, slot, party) => if not @matters[Int(case)].has_terms(slot, party) {
       @matters[Int(case)] = Matter { slot, party }
+    }
+    :reschedule(case, delay) => if @matters[Int(case)].delay != delay {
+      @matters[Int(case)].delay = delay
+      @told_of_times.push(@matters[Int(case)].lawyer() else panic("it was allowed"))
     }
     :quote(who, case) => @matters[Int(case)].quoted.push(who)
     :withdraw(who, case) => @matters[Int(case)].quoted.retain(other => other != who)
@@ -311,8 +343,9 @@ data Office {
   links: Map<Text, ListedFile> = Map(),
 }
 
-fn listing_in(slot: Slot) -> Listing {
-  listing = listing_at(1, slot.start)
+fn listing_in(slot: Slot, delay: Delay = :on_time) -> Listing {
+  var listing = listing_at(1, slot.start)
+  listing.start = listing.start.plus(1m * delay.minutes)
   if slot is :cuiaba { Listing { ..listing, town: "Cuiabá", uf: :mt } } else { listing }
 }
 
@@ -342,6 +375,14 @@ fn Office.send(self, model: Model, step: Step) {
         Server.hearings.change_terms(id, Edit.of(@firm.send(Server.dossier.get(id)).terms, terms))
       )
     }
+    :reschedule(case, delay) => {
+      Listing { day, start, .. } = listing_in(model.matters[Int(case)].slot, delay)
+      @firm.send(Server.rescheduling.save(situation(@firm, @ids[Int(case)]), Timing {
+        day,
+        start,
+        minutes: 60,
+      }))
+    }
     :quote(who, case) => @lawyers[Int(who)].send(quoting(@firm, @ids[Int(case)], who.fee))
     :withdraw(who, case) => @lawyers[Int(who)].send(Server.quotes.withdraw(@ids[Int(case)]))
     :accept(who, case) => @firm.send(Server.hiring.accept(Seen.of(Offer {
@@ -353,7 +394,7 @@ fn Office.send(self, model: Model, step: Step) {
     })))
     :step_down(who, case) => @lawyers[Int(who)].send(Server.endings.step_down(Seen.of(Assignment {
       id: @ids[Int(case)],
-      listing: listing_in(model.matters[Int(case)].slot),
+      listing: listing_in(model.matters[Int(case)].slot, model.matters[Int(case)].delay),
       fee: who.fee,
       phase: model.phase(model.matters[Int(case)]),
     })))
@@ -395,13 +436,15 @@ fn Office.expect_to_show(self, model: Model) {
     expect news.count(it => it.text.contains("directory"))
       == model.ended_by_moves.count(it => it == who)
     expect news.count(it => it.text.contains("files")) == model.told_of_files.count(it => it == who)
+    expect news.count(it => it.was is not none) == model.told_of_times.count(it => it == who)
   }
 
   boards = @lawyers.map(lawyer => board_of(lawyer))
   for case in Case.all {
     (id, matter) = (@ids[Int(case)], model.matters[Int(case)])
     file = @firm.send(Server.dossier.get(id))
-    expect file.phase == model.phase(matter) and file.terms.listing == listing_in(matter.slot)
+    expect file.phase == model.phase(matter)
+      and file.terms.listing == listing_in(matter.slot, matter.delay)
     expect file.hired.map(it => (it.lawyer.name, it.fee))
       == matter.lawyer().map(who => (Text(who.name), who.fee))
     standing = Who.all.filter(who => matter.quoted.has(who))
@@ -531,9 +574,33 @@ test "they agree on a story in which one lawyer doesn't attend" with scenarios {
   ]))
 }
 
+test "they agree on a story in which hearings are rescheduled after they've begun" with scenarios {
+  play(() => play_story([
+    :accept(:ana, :third),
+    :reschedule(:first, :half_an_hour),
+    :reschedule(:third, :two_hours),
+    :reschedule(:first, :half_an_hour),
+    :wait_half_an_hour,
+    :reschedule(:first, :on_time),
+    :wait_half_an_hour,
+    :add_minutes(:ana, :first, :one),
+    :reschedule(:first, :two_hours),
+    :release(:first),
+    :change(:first, :cuiaba, :airline),
+    :quote(:bia, :first),
+    :accept(:bia, :first),
+    :wait_half_an_hour,
+    :declare(:bia, :airline),
+    :reschedule(:first, :on_time),
+    :reschedule(:first, :half_an_hour),
+    :crash,
+  ]))
+}
+
 // This follows one hearing, so that generated steps often meet files from an earlier hiring.
 type FileStep =
   | hire(Who)
+  | reschedule
   | release
   | cancel
   | declare(Who)
@@ -560,6 +627,7 @@ fn steps_of(step: FileStep) -> List<Step> {
       :wait_half_an_hour,
       :wait_half_an_hour,
     ]
+    :reschedule => [:reschedule(:first, :two_hours)]
     :release => [:release(:first)]
     :cancel => [:cancel(:first)]
     :declare(who) => [:declare(who, :card)]

@@ -1,4 +1,5 @@
 import calls { Edit }
+import tasks
 import test_tabs { BrowserTab, css }
 import time
 import server/scenarios { TestClient, checkpoint, kill, start, wait }
@@ -19,8 +20,8 @@ import ./settling
 import ./updates
 import ./board
 import ./world {
-  assignment, board_of, declare, move_company, hire, lawyer_for, listing_at, post, release,
-  rescheduling_to, situation, usual_notes, usual_report, with_ana_hired,
+  accepting, quoting, assignment, board_of, declare, move_company, hire, lawyer_for, listing_at,
+  post, release, rescheduling_to, situation, usual_notes, usual_report, with_ana_hired,
 }
 import ./schedule
 
@@ -222,6 +223,31 @@ test "the new time can't overlap the lawyer's other hearings, and the old one is
 
     firm.send(rescheduling_to(firm, id, 2, each("13:00", "15:00")))
     hire(firm, ana, post(firm, listing_at(2, "09:00")))
+  })
+}
+
+type Rival = rescheduling | hiring_elsewhere | sending_minutes | reporting
+
+test "of a rescheduling and a change that rules it out, at the same time, just one is saved" {
+  rival = each(Rival.all)
+  play(() => {
+    ((firm, ana, _, id), (carla, _)) = (with_files(), invited("carla", :coordinator))
+    other = post(firm, listing_at(9, "09:30"))
+    ana.send(quoting(firm, other, 200))
+    wait_until(2, "11:00")
+    calls = [
+      firm.new_call(rescheduling_to(firm, id, 9, "09:00")),
+      match rival {
+        :rescheduling => carla.new_call(rescheduling_to(carla, id, 10, "09:00"))
+        :hiring_elsewhere => carla.new_call(accepting(carla, other))
+        :sending_minutes => ana.new_call(adding_minutes(id, ["ata.pdf"]))
+        :reporting => ana.new_call(Server.settling.report(id, usual_report))
+      },
+    ]
+
+    statuses = simulate(only: [], () => tasks.map_index(2, i => calls[i].send().status()))
+    expect statuses.sorted() == [200, 400]
+    expect (time_of(firm, id) == "2027-03-09, 09:00–10:00") == (statuses[0] == 200)
   })
 }
 
