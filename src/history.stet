@@ -75,8 +75,7 @@ fn told_to_firm(db: State, staff: Staff, event: Event) -> Text? {
   match event.what {
     :posted => "{actor} posted the hearing."
     :changed => "{actor} changed the hearing."
-    :rescheduled(was) =>
-      "{actor} rescheduled the hearing from {was.day_and_hours()} to {event.listing.day_and_hours()}."
+    :rescheduled(was) => "{actor} rescheduled the hearing from {was.day_and_hours()} to {event.listing.day_and_hours()}."
     :notes_edited => "{actor} edited the case notes."
     :hired => "{actor} hired {lawyer}."
     :released => "{actor} released {lawyer}."

@@ -3,7 +3,7 @@
 import calls { Seen }
 import server/backend { Staff, Tx }
 import server/members { Members }
-import ../share/listing { Timing }
+import ../share/listing { Listing, Timing }
 import ./access
 import ./dossier { Situation }
 import ./endings
@@ -21,6 +21,37 @@ export mutation save(
   seen: Seen<Situation>,
   timing: Timing,
 ) {
+  // The hearing was as the coordinator saw it, and takes the time that they asked for. Its lawyer
+  // keeps it, at the same fee and in the same hiring, unless they have a conflict.
+  spec shown = seen.value
+  claim if succeeds {
+    (old db).hearings.row(shown.hearing_id) is some(was)
+      and was.stage is :hired(agreed)
+      and was.stage == shown.stage
+      and was.listing == shown.listing
+      and db.hearings.row(shown.hearing_id) is some(after)
+      and after.listing
+        == Listing { ..was.listing, day: timing.day, start: timing.start, minutes: timing.minutes }
+      and after.parties == was.parties
+      and after.hiring == was.hiring
+      and if after.listing != was.listing
+          and screening.has_conflict(db, agreed.lawyer_id, was.parties) {
+            after.stage is :open
+          } else {
+            after.stage == was.stage
+          }
+  }
+
+  // The notes, the files and every other hearing stay as they are.
+  claim identical(db, State { ..old db, hearings: db.hearings, events: db.events })
+  claim db.hearings.differs_only_at(old db.hearings, shown.hearing_id)
+
+  // The same time again changes nothing, and gives nobody an update.
+  claim if (shown.listing.day, shown.listing.start, shown.listing.minutes)
+      == (timing.day, timing.start, timing.minutes) {
+    identical(db, old db)
+  }
+
   id = seen.value.hearing_id
   saved = access.hearing(db, staff, id)
   lawyer_id = engagement_as_shown(saved, seen.value).lawyer_id

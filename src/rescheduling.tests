@@ -3,7 +3,7 @@ import tasks
 import test_tabs { BrowserTab, css }
 import time
 import server/scenarios { TestClient, checkpoint, kill, start, wait }
-import ../share/listing { Listing, Minutes }
+import ../share/listing { Minutes }
 import ./cases
 import ./docket
 import ./documents {

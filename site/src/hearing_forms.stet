@@ -80,7 +80,8 @@ pub view TermsDialog(hearing: Dossier, groups: [ListedGroup], on.close) {
 }
 
 pub view RescheduleDialog(hearing: Dossier, on.close) {
-  // These stay as they were when the form opened, so that it's refused if they've changed behind it.
+  // These stay as they were when the form opened, so that it's refused if they've changed behind
+  // it.
   var shown = hearing.situation
   var lawyer = hearing.hired?.lawyer.name else ""
   live listing = @shown.listing
@@ -89,6 +90,7 @@ pub view RescheduleDialog(hearing: Dossier, on.close) {
     <h2>"Reschedule the hearing"</h2>
     <form
       on.submit={
+        // allow(unchecked-edit): `shown` is a copy that no refresh changes.
         await Server.rescheduling.save(Seen.of(@shown), form)
         on.close()
       }
@@ -97,7 +99,13 @@ pub view RescheduleDialog(hearing: Dossier, on.close) {
         <Field label="Date" type="date" name="day" value={@listing.day} required/>
         <Field label="Time at the court" type="time" name="start" value={@listing.start} required/>
       </div>
-      <Field label="Minutes to allow" inputmode="numeric" name="minutes" value={@listing.minutes} required/>
+      <Field
+        label="Minutes to allow"
+        inputmode="numeric"
+        name="minutes"
+        value={@listing.minutes}
+        required
+      />
       <p class="muted">
         "The fee, case notes, papers and delegation carry over. {@lawyer} is told, and can step down until the new start."
       </p>

@@ -18,7 +18,12 @@ pub fn Details.registration(self) -> Text { "OAB/{@uf.code()} {@oab_number}" }
 
 // Once its registration is freed, another account may take it. The details stay, for past hearings.
 // `reregistered_at` is when the lawyer last changed their registration.
-pub data Profile { details: Details, joined_at: Moment, is_freed: Bool = false, reregistered_at: Moment? = none }
+pub data Profile {
+  details: Details,
+  joined_at: Moment,
+  is_freed: Bool = false,
+  reregistered_at: Moment? = none,
+}
 
 // With two accounts, a lawyer could be hired for two hearings at once.
 pub data ProfileIndexes { registration: store.Index<Text>, freed: store.Index<Text> }
