@@ -2,7 +2,7 @@
 
 ## Open questions about the spec
 - **Should a lawyer who gained a conflict after the old start keep a rescheduled hearing?** The ticket says that the lawyer carries over, but rule 5 forbids it, and a refusal would show the firm the conflict. So the hearing takes its new time and they're taken off it, which the firm sees as stepping down. That it happens at the same instant is still a hint.
-- **Should a hearing be rescheduled for a lawyer who has since been disabled, joined the firm or changed their OAB registration?** The ticket doesn't say. It's refused, and the firm can release them. The first two couldn't report, and a registration that was given up may be another account's by now, against rule 6.
+- **Should a hearing be rescheduled for a lawyer who has since been disabled, joined the firm or changed their OAB registration?** The ticket doesn't say. It's refused, and the firm can release them. The first two couldn't report, and a registration that was given up may be another account's by now, against rule 6. A change of registration that an earlier release saved isn't known.
 
 ## Rules that must always hold
 Who may see and do what:

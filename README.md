@@ -1,6 +1,6 @@
 # Stand-In
 
-A law firm's board for one-off court hearings in Brazil. Coordinators post hearings, and independent lawyers quote for those that their private conflict lists allow. Accepting a quote opens the case notes, the case's papers and a delegation of powers to that lawyer, who reports afterward, sends the court's minutes and is marked as paid. NOTES.md has the rules.
+A law firm's board for one-off court hearings in Brazil. Coordinators post hearings, and independent lawyers quote for those that their private conflict lists allow. Accepting a quote opens the case notes, the case's papers and a delegation of powers to that lawyer, who reports afterward, sends the court's minutes and is marked as paid. If the court moves a hearing, the firm reschedules it and keeps its lawyer. NOTES.md has the rules.
 
     ADMIN_EMAIL=you@example.com ADMIN_PASSWORD=… stet run --watch    # http://127.0.0.1:8081, and it prints its mail
     stet prove --thorough && stet test --thorough --scripts          # needs Node 22.15 or later, and Chromium
@@ -9,12 +9,13 @@ Sign in as that admin, add some groups under Directory, and post a hearing. Whoe
 
 ## What's proved
 For every mutation, including any that's added later:
-- No account is hired for two hearings that overlap, and an account keeps its OAB registration until its hearings are over.
-- Only an admin frees a registration, for good, and only once that account's hearings are over. The account is never hired again, so whoever takes its registration can't overlap them. That holds unless the server's clock is set back.
+- No account is hired for two hearings that overlap, and an account keeps its OAB registration until its hearings are over. If it's changed after that, the time is recorded, and a hearing that had ended by then isn't rescheduled for that account.
+- Only an admin frees a registration, for good, and only once that account's hearings are over. The account is never hired again, or kept on for a new time, so whoever takes its registration can't overlap them. That holds unless the server's clock is set back.
 - The time that a hearing takes up is worked out afresh whenever its listing changes, and lasts the minutes that are listed. Turning a court's local time into a real one is only tested.
 - Nobody is hired who has listed a company in the same group as one that the hearing involves.
-- Nobody stays hired for a coming hearing against a conflict, whether they add to their list or the directory changes. That holds unless the server's clock is set back.
-- Only the firm hires: for a hearing that has no lawyer and hasn't begun, at the fee that the lawyer quoted. Its place, time, subject and companies don't change while they have it.
+- Nobody stays hired for a coming hearing against a conflict, whether they add to their list, the directory changes or the hearing is rescheduled. That holds unless the server's clock is set back.
+- Only the firm hires: for a hearing that has no lawyer and hasn't begun, at the fee that the lawyer quoted. Its place, subject, companies and fee don't change while they have it.
+- Only the firm changes a hired hearing's time. It keeps its lawyer only if the new time is still to come, and there's no report and no minutes from this hiring. Either way, the same change saves an event for that lawyer with the old time and the new. Showing it in their updates and the history, and mailing it, are only tested.
 - Nobody who works for the firm saves a quote. Filling, changing or canceling a hearing ends its quotes.
 - A quote doesn't outlast a change to its lawyer's list, or a move, that gives it a conflict. Nor does one that an earlier release had hidden come back when its conflict goes.
 - No company changes group without a record of both groups and the time, which is never changed or removed.
@@ -38,6 +39,7 @@ For what today's mutations save:
 - A quote is saved only for a hearing on the lawyer's board, as they saw it, and at their fee.
 - Accepting hires the lawyer that the coordinator was shown, on those terms and at that fee. The check that it makes passes exactly when the quote stands, its hearing is open and still to come, and its lawyer has no conflict, is free and still has their registration.
 - A delegation is saved only for the lawyer whom the coordinator's screen showed.
+- Rescheduling is saved only if the hearing has the lawyer, fee and listing that the form sent, and gives it just the day, start and length that were asked for. Its place, subject, companies, notes and files, and every other hearing, stay as they are. Its lawyer stays, in the same hiring and at the same fee, exactly if they have no conflict. The same time again changes no row. That the form sends what it showed is only tested.
 
 These proofs take the store, sign-in and roles on trust, and say nothing of a call that panics. Rows that an earlier release saved are tested at a start for overlaps and for unknown groups and companies, but not against the other rules.
 
@@ -52,7 +54,8 @@ Each change is refused if it would break one of these, which aren't proved:
 - That valid requests are accepted. src/model.tests plays generated stories on the server and on a plain model, and compares them after each step.
 - That no route, including the mutations, tells a lawyer about notes or files that aren't theirs, a hearing's companies or a rival's quote. And that a conflict with one hearing looks to the firm like a withdrawn quote or like stepping down, and that files don't show it. src/access.tests plays each scene twice and compares the replies. A lawyer can still work out a hearing's group, and the firm a lawyer's conflicts, as Limits explains.
 - That each route refuses those who may not use it. The access test can't try accepting a quote as one of its lawyers, so src/hiring.tests does.
-- That a lawyer who is disabled or joins the firm loses their quotes and coming hearings.
+- That a lawyer who is disabled or joins the firm loses their quotes and coming hearings, and that no hearing is rescheduled for them.
+- The two-year limit on a new time, and that a lawyer's last mail gives the newest time, whatever the relay does.
 - That a company isn't listed twice, and that a lawyer is prompted about new ones. The proofs take two entries for two companies.
 - That a lawyer's own hearings and updates are all shown to them, and that they're told when a move ends their quote.
 - A file's type and size, how many a hearing holds, when papers and minutes can be added or removed, the marks and their count, and the history, updates and mail about files.
@@ -62,6 +65,8 @@ Each change is refused if it would break one of these, which aren't proved:
 
 ## Limits
 - **Probing a conflict list is visible, and not impossible.** A coordinator can move a company into a hearing's group, and see whose quote ends or who steps down. But every lawyer is shown the move, and one whose quote it ends is told. A conflict also ends all of a lawyer's quotes and hearings for a group at the same instant, which withdrawing doesn't.
+- **Rescheduling can hint at a late conflict.** A lawyer who has gained one since the old start is taken off. The firm reads that they stepped down, but at the very instant of the rescheduling.
+- **Mail is tried for three days.** After a longer outage, a lawyer learns of a new time only from their Updates and their hearings.
 - **A lawyer can work out a hearing's group,** by adding a company to their list and watching which hearings leave the board. Nothing limits how often a list changes.
 - **Abbreviations and other spellings aren't caught.** "Banco Águia S.A." and "Banco Águia S/A" are one name, but "Bco. Águia" and "Banco Águia" are two more, and could be in other groups. A pair that was saved before punctuation was ignored stays, and should be moved into one group.
 - **A downloaded copy can't be taken back.** Removing a file, or ending a lawyer's access, only ends its link. A removed file also stays in earlier backups, and its name in the history.
