@@ -220,7 +220,7 @@ fn open_office() -> TestClient {
   hire(firm, lawyer, id)
   firm.send(Server.endings.release(situation(firm, id)))
   hire(firm, lawyer, id)
-  firm.send(rescheduling_to(firm, id, 1, "06:05", 30))
+  firm.send(rescheduling_to(firm, id, 1, "06:05"))  // A new time would add too many values to try.
   firm.send(delegating(firm, id, "Bystander.pdf"))
   firm.send(Server.delegations.remove(id, delegations_of(firm, id)[0].file.id))
   firm.send(Server.papers.remove(id, papers_of(firm, id)[0].id))
