@@ -8,40 +8,66 @@ A law firm's board for one-off court hearings in Brazil. Coordinators post heari
 Sign in as that admin, add some groups under Directory, and post a hearing. Whoever creates an account is a lawyer. Invite coordinators under People. Any admin can demote or disable another.
 
 ## What's proved
-For every mutation, including any that's added later:
-- No account is hired for two hearings that overlap, and an account keeps its OAB registration until its hearings are over. If it's changed after that, the time is recorded, and a hearing that had ended by then isn't rescheduled for that account.
-- Only an admin frees a registration, for good, and only once that account's hearings are over. The account is never hired again, or kept on for a new time, so whoever takes its registration can't overlap them. That holds unless the server's clock is set back.
-- The time that a hearing takes up is worked out afresh whenever its listing changes, and lasts the minutes that are listed. Turning a court's local time into a real one is only tested.
-- Nobody is hired who has listed a company in the same group as one that the hearing involves.
-- Nobody stays hired for a coming hearing against a conflict, whether they add to their list, the directory changes or the hearing is rescheduled. That holds unless the server's clock is set back.
-- Only the firm hires: for a hearing that has no lawyer and hasn't begun, at the fee that the lawyer quoted. Its place, subject, companies and fee don't change while they have it.
-- Only the firm changes a hired hearing's time. It keeps its lawyer only if the new time is still to come, and there's no report and no minutes from this hiring. Either way, the same change saves an event for that lawyer with the old time and the new. Showing it in their updates and the history, and mailing it, are only tested.
-- Nobody who works for the firm saves a quote. Filling, changing or canceling a hearing ends its quotes.
-- A quote doesn't outlast a change to its lawyer's list, or a move, that gives it a conflict. Nor does one that an earlier release had hidden come back when its conflict goes.
-- No company changes group without a record of both groups and the time, which is never changed or removed.
-- Only the firm changes the directory or the case notes. Only a lawyer changes their own details (apart from that freeing) or conflict list, writes their own quote, or reports on their own hearing.
-- A lawyer's report and fee stay as they are once the report is in, and a payment is recorded once. None is recorded for a hearing that its lawyer reported not attending, which never counts as owed. Adding the fees up is only tested. Every company is in a group, and no company or line of history is removed.
-- Only the firm changes papers or a delegation. A delegation is saved only for the lawyer who is hired now, and none changes after the report. Once their hiring ends it's void for good, even if they're hired again.
-- Only the lawyer who is hired now changes minutes, and only those of their present hiring.
-- A change to a file never also changes a hearing or a quote, so it changes nobody's hiring or fee.
+A lawyer has a *conflict* with a hearing if they've listed a company from the group of any company in it. A *move* puts a company in another group. A *hiring* lasts from an accepted quote until that lawyer leaves the hearing or it's canceled, and a report doesn't end it.
 
-For what today's queries send:
+### For every change to the data, even by code that's added later
+Conflicts:
+- Nobody is hired for a hearing that they have a conflict with.
+- Nobody stays hired for a coming hearing once they have a conflict with it, whether they add to their list, a company moves or the hearing is rescheduled.
+- A quote ends for good when its lawyer's list or a move gives it a conflict. One that an earlier release had only hidden doesn't come back either.
+- Every move is recorded, with both groups and the time, and the record never changes.
+- Every company is in a group, and no company is ever removed.
+
+Overlaps:
+- No account is hired for two hearings that overlap.
+- A hearing's real time is worked out again whenever its listing changes, and lasts the minutes that are listed. Turning the court's local time into a real one is only tested.
+- An account keeps its OAB registration until its hearings are over. If it then changes it, none of those hearings is rescheduled for that account. A change that was made before rescheduling was added isn't known.
+- Only an admin frees a registration, for good, and only once the account's hearings are over. That account is never hired again or kept on for a new time, so whoever takes the registration can't overlap its hearings.
+
+Hiring and rescheduling:
+- Only the firm hires, and only for a hearing that has no lawyer and hasn't begun, at the fee that the lawyer quoted.
+- Nobody who works for the firm quotes. A hearing's quotes end when it's filled or canceled, or its listing or companies change.
+- A hearing's place, subject, companies and fee don't change while it has a lawyer, and only the firm changes its time.
+- A lawyer is kept on for a new time only if that's still to come, and there's no report and no minutes from this hiring.
+- Whenever a hired hearing's time changes, a record of both times is saved for its lawyer. Showing that in their updates and the history, and mailing it, are only tested.
+
+Fees:
+- A report and its fee never change, and a payment is recorded once.
+- A hearing that its lawyer reported not attending is never owed or paid. Adding up the fees is only tested.
+
+Who changes what:
+- Only the firm changes the directory, case notes, papers or a delegation.
+- Only the lawyer themselves changes their details or conflict list, writes their quote or reports on their hearing. The one exception is an admin's freeing of their registration.
+- A delegation is saved only for the lawyer who is hired now, and none changes after the report. Once that hiring ends it's void for good, even if they're hired again.
+- Only a hearing's present lawyer changes minutes, and only those from their present hiring.
+- Changing a file never changes who is hired or what's owed.
+- No line of history is changed or removed.
+
+### What today's server sends
 - A lawyer's board has exactly the hearings that are open, still to come and clear of their conflicts, each with its own listing. It's empty until they've given their details and confirmed their list. Its order is only tested.
-- A lawyer is sent a hearing's notes exactly when they're hired for it, haven't reported and have no conflict, and the notes are that hearing's.
-- With the notes they're sent the list of that hearing's papers and their own valid delegation, and never without. They're sent the list of the minutes from their present hiring, and of no others. A link finds a lawyer exactly those files. The name, size and date in each entry, and sending the bytes, are only tested.
-- The conflict list that a lawyer is sent is their own, and the firm is refused one. Once they've confirmed it, they're also sent an entry for every move that they haven't checked. The names and date in each are only tested.
+- A lawyer is sent a hearing's notes exactly when they're hired for it, haven't reported and have no conflict. The notes are that hearing's.
+- The lists of its papers and of their own valid delegation come with the notes, and never without. Of the minutes, they're sent just those from their present hiring. A link finds a lawyer exactly these files. Each file's name, size, date and bytes are only tested.
+- A lawyer is sent only their own conflict list, and the firm is refused if it asks for one. Once they've confirmed it, they're sent every move that they haven't checked. Each move's names and date are only tested.
 - With a hearing, the firm is sent exactly the quotes whose lawyers have no conflict, each at its own fee. The counts in its list of hearings are only tested.
-- No reply or refusal from a lawyer's eight queries, nor what a link finds for them, depends on the notes, papers or delegation of a hearing that they aren't engaged for, on a delegation or minutes from another hiring, or on another lawyer's conflict list, quotes or details. src/privacy.stet lists those queries, and doesn't cover a new one until it's added. Nor does it cover a hearing's companies, another lawyer's agreed fee or report, mutations, the updates that they save, mail or timing.
-- The compiler checks that only ten functions can look inside saved notes, files, the file names in the history or conflict lists. Each has a claim that says what it returns, though not which files a link finds for the firm. One of them tells any code whether a lawyer has a conflict, so this doesn't prove that the firm can't work a list out.
+- What a lawyer's screens and file links are sent, even as a refusal, tells them nothing of:
+  - the notes, papers or delegation of a hearing whose notes are closed to them;
+  - a delegation or minutes from another hiring;
+  - another lawyer's conflict list, quotes or details.
 
-For what today's mutations save:
-- Adding a conflict saves it, removing one removes just that one, and confirming the list leaves it as it is. Only confirming counts moves as checked, and only if the screen had been sent them all.
-- A quote is saved only for a hearing on the lawyer's board, as they saw it, and at their fee.
-- Accepting hires the lawyer that the coordinator was shown, on those terms and at that fee. The check that it makes passes exactly when the quote stands, its hearing is open and still to come, and its lawyer has no conflict, is free and still has their registration.
-- A delegation is saved only for the lawyer whom the coordinator's screen showed.
-- Rescheduling is saved only if the hearing has the lawyer, fee and listing that the form sent, and gives it just the day, start and length that were asked for. Its place, subject, companies, notes and files, and every other hearing, stay as they are. Its lawyer stays, in the same hiring and at the same fee, exactly if they have no conflict. The same time again changes no row. That the form sends what it showed is only tested.
+  That covers the eight queries in src/privacy.stet, and no new one until it's added there. It doesn't cover a hearing's companies, or another lawyer's agreed fee or report. Nor does it cover the replies to saves, the updates that those create, mail or timing.
+- Only ten functions can look inside saved notes, files, conflict lists or the file names in the history. What each returns is proved, apart from which files a link finds for the firm. One of them tells any code whether a lawyer has a conflict, so this doesn't prove that the firm can't work a list out.
 
-These proofs take the store, sign-in and roles on trust, and say nothing of a call that panics. Rows that an earlier release saved are tested at a start for overlaps and for unknown groups and companies, but not against the other rules.
+### What today's server saves
+Several of these go by what a screen showed. The proofs begin with what the page sends, and it's only tested that this is what the screen showed.
+- Adding a conflict saves it, removing one removes just that one, and confirming the list leaves it as it is. Of the three, only confirming counts moves as checked, and it's refused if the screen had missed one.
+- A quote is saved at the lawyer's fee, and only for a hearing that's on their board, with the listing that the screen showed.
+- Accepting hires the lawyer that the screen showed, at that fee, and for that listing and those companies. A quote passes the check exactly when it still stands, the hearing is open and still to come, and the lawyer has no conflict, is free then and hasn't had their registration freed.
+- A delegation is saved only for the lawyer that the screen showed.
+- Rescheduling is saved only if the hearing still has the lawyer, fee and listing that the screen showed, and it sets the day, start and length that were asked for. The place, subject, companies, notes and files stay as they are, and so does every other hearing.
+- At the new time the lawyer stays, in the same hiring and at the same fee, unless they have a conflict, which takes them off. Saving the same time again changes nothing.
+
+### What the proofs take on trust
+They trust the store, sign-in and roles, and that the server's clock is never set back. They say nothing of the page, or of a call that panics. When the server starts, it tests an earlier release's data for overlaps and for unknown groups and companies, but not against the other rules.
 
 ## What's checked as it runs
 Each change is refused if it would break one of these, which aren't proved:
@@ -55,7 +81,7 @@ Each change is refused if it would break one of these, which aren't proved:
 - That no route, including the mutations, tells a lawyer about notes or files that aren't theirs, a hearing's companies or a rival's quote. And that a conflict with one hearing looks to the firm like a withdrawn quote or like stepping down, and that files don't show it. src/access.tests plays each scene twice and compares the replies. A lawyer can still work out a hearing's group, and the firm a lawyer's conflicts, as Limits explains.
 - That each route refuses those who may not use it. The access test can't try accepting a quote as one of its lawyers, so src/hiring.tests does.
 - That a lawyer who is disabled or joins the firm loses their quotes and coming hearings, and that no hearing is rescheduled for them.
-- The two-year limit on a new time, and that a lawyer's last mail gives the newest time, whatever the relay does.
+- The two-year limit on a new time, and that a lawyer's last mail gives the newest time when the relay is slow, or down for a while. A relay that refuses a mail isn't tested, and that mail can be lost (see REVIEWS.md).
 - That a company isn't listed twice, and that a lawyer is prompted about new ones. The proofs take two entries for two companies.
 - That a lawyer's own hearings and updates are all shown to them, and that they're told when a move ends their quote.
 - A file's type and size, how many a hearing holds, when papers and minutes can be added or removed, the marks and their count, and the history, updates and mail about files.
