@@ -1,8 +1,7 @@
 # Notes
 
 ## Open questions about the spec
-- **Should a lawyer who gained a conflict after the old start keep a rescheduled hearing?** The ticket says that the lawyer carries over, but rule 5 forbids it, and a refusal would show the firm the conflict. So the hearing takes its new time and they're taken off it, which the firm sees as stepping down. That it happens at the same instant is still a hint.
-- **Should a hearing be rescheduled for a lawyer who has since been disabled, joined the firm or changed their OAB registration?** The ticket doesn't say. It's refused, and the firm can release them. The first two couldn't report, and a registration that was given up may be another account's by now, against rule 6. A change of registration that an earlier release saved isn't known.
+None.
 
 ## Rules that must always hold
 Who may see and do what:
@@ -67,7 +66,7 @@ Rescheduling:
 - The firm gives a hearing that has a lawyer a new day, start and length, by the court's clock and within the limits for posting one. It can until the lawyer reports, also after the old start, but not while there are minutes from this hiring.
 - The lawyer, fee, case notes, papers and delegation carry over, and everything then goes by the new time. The lawyer doesn't have to agree, and can step down until the new start. Nothing is owed for the old one.
 - It's refused if the new time overlaps another hearing of that lawyer's, or if the hearing's lawyer, fee or listing isn't what it was when the form was opened. A refusal says why, and changes nothing. Saving the same time again changes nothing and tells nobody.
-- It's refused if the lawyer is disabled, has joined the firm, or has changed their OAB registration since they were hired. One who has gained a conflict is taken off as the hearing takes its new time.
+- It's refused if the lawyer is disabled, has joined the firm, or has changed their OAB registration since they were hired. A change of registration that an earlier release saved isn't known. One who has gained a conflict is taken off as the hearing takes its new time, which the firm sees as stepping down.
 - The lawyer gets one update and one mail, each with both times and no more than the board shows. The history shows the firm both times, and who rescheduled it.
 - Any mail that's still waiting for that lawyer gives the newest time when it's sent. One about a rescheduling is dropped if the hearing is back at that mail's old time.
 
