@@ -1,6 +1,7 @@
 import calls { Edit }
 import server/scenarios {
-  Checkpoint, PeerResponse, TestClient, checkpoint, kill, last_as_reply, set_peer, start, wait,
+  Behavior, Checkpoint, PeerResponse, TestClient, checkpoint, kill, last_as_reply, set_peer,
+  set_peer_behavior, start, wait,
 }
 import ./account { signed_in }
 import ./main { play }
@@ -353,4 +354,51 @@ fn make(move: Move, firm: TestClient, lawyer: TestClient, id: Str) {
       _ = firm.send(Server.hearings.change_notes(id, Edit.of(notes, edited)))
     }
   }
+}
+
+// ## A relay that refuses a mail
+
+// Ana is hired for March 20 at 09:00, and has had that mail.
+fn with_ana_told() -> (TestClient, TestClient, TestClient, Text) {
+  (firm, ana, bia) = (open_firm(), ready_lawyer("ana", 1), ready_lawyer("bia", 2))
+  (id, since) = (post(firm, listing_at(20, "09:00"), "Voa Aérea"), checkpoint())
+  hire(firm, ana, id)
+  expect mail_to("ana", since)[0] == "You're hired."
+  (firm, ana, bia, id)
+}
+
+// The relay gives this answer to one address, until it's set to `:ok`.
+fn refuse(name: Str, code: Int) {
+  set_peer_behavior("smtp", Behavior { response: :status(code), path: "{name}@example.com" })
+}
+
+test "a new time reaches a mailbox that was full for two days, and holds up nobody else's mail" {
+  (code, has_restart) = (each(552, 550), each(false, true))
+  play(() => {
+    (firm, _, bia, id) = with_ana_told()
+    since = checkpoint()
+    refuse("ana", code)
+    firm.send(rescheduling_to(firm, id, 15, "15:00"))
+    wait(24h)
+    hire(firm, bia, post(firm, listing_at(21, "09:00")))
+    wait(1s)
+    expect count_mails("bia", "You're hired", since) == 1
+    if has_restart {
+      kill()
+      start([])
+    }
+
+    wait(24h)
+    expect mail_to("ana", since).is_empty()
+    set_peer("smtp", :ok)
+    wait(1h)
+    expect since.outgoing_calls("MAIL ana").size == 1
+    expect mail_to("ana", since) == [
+      "Rescheduled.",
+      "Campinas, SP",
+      "New time: 2027-03-15, 15:00–16:00 local time",
+      "Old time: 2027-03-20, 09:00–10:00 local time",
+      "https://app.example/updates",
+    ]
+  })
 }
