@@ -13,6 +13,8 @@ import ./world {
 import ./endings
 import ./hearings
 import ./rows/hearing { CaseNotes }
+import ./rows/profile { OabNumber }
+import ./documents { adding_papers }
 import ./dossier
 import ./settling
 import ./updates
@@ -400,5 +402,105 @@ test "a new time reaches a mailbox that was full for two days, and holds up nobo
       "Old time: 2027-03-20, 09:00–10:00 local time",
       "https://app.example/updates",
     ]
+  })
+}
+
+table Notice   | reader: Str | headline: Str {
+  hired        | "ana"       | "You're hired"
+  rescheduled  | "ana"       | "Rescheduled"
+  notes_edited | "ana"       | "The case notes were updated"
+  papers_added | "ana"       | "The case files were updated"
+  released     | "ana"       | "You're no longer hired"
+  canceled     | "ana"       | "Canceled"
+  stepped_down | "admin"     | "A lawyer stepped down"
+}
+
+fn bring_about(notice: Notice, firm: TestClient, ana: TestClient, id: Str) {
+  match notice {
+    :hired => hire(firm, ana, post(firm, listing_at(10, "09:00")))
+    :rescheduled => make(:postpone, firm, ana, id)
+    :notes_edited => make(:edit_notes, firm, ana, id)
+    :papers_added => firm.send(adding_papers(id, ["a.pdf"]))
+    :released => make(:release, firm, ana, id)
+    :canceled => make(:cancel, firm, ana, id)
+    :stepped_down => make(:step_down, firm, ana, id)
+  }
+}
+
+// A relay's usual ways to say "not now", "not you" and "not that address".
+const usual_refusals = [421, 450, 452, 530, 535, 550, 551, 552, 553, 554]
+
+type Refusal = Int where 400 <= it <= 599
+type Hours = Int where 0 <= it <= 71
+
+// Bia's mail sets out just after the first refusal, when a pause for everyone would have begun.
+fn expect_mail_to_survive(notice: Notice, code: Int, refused_for: Duration, has_restart: Bool) {
+  play(() => {
+    (firm, ana, bia, id) = with_ana_told()
+    since = checkpoint()
+    refuse(notice.reader, code)
+    bring_about(notice, firm, ana, id)
+    wait(1s)
+    hire(firm, bia, post(firm, listing_at(21, "09:00")))
+    wait(1s)
+    expect count_mails("bia", "You're hired", since) == 1
+    if has_restart {
+      kill()
+      start([])
+    }
+
+    wait(refused_for)
+    expect count_mails(notice.reader, notice.headline, since) == 0
+    set_peer("smtp", :ok)
+    wait(1h)
+    expect count_mails(notice.reader, notice.headline, since) == 1
+  })
+}
+
+test "whatever the relay answers, any mail arrives once it's taken, and nobody else's waits" (
+  notice: Notice,
+  code: Refusal,
+  hours: Hours,
+  has_restart: Bool,
+) {
+  set_time_limit(5m)
+  expect_mail_to_survive(notice, code, 1h * hours, has_restart)
+}
+
+test "a mail outlasts each usual refusal, until the last minute of the third day" {
+  set_time_limit(5m)
+  expect_mail_to_survive(:rescheduled, each(usual_refusals), 72h - 1m, false)
+}
+
+test "many mails that are being refused hold up nobody else's" {
+  code = each(421, 530, 552)
+  play(() => {
+    (firm, bia) = (open_firm(), ready_lawyer("bia", 1))
+    for day in 2..14 {
+      lawyer = ready_lawyer("lawyer{day}", OabNumber(day))
+      refuse(lawyer.name, code)
+      hire(firm, lawyer, post(firm, listing_at(day, "09:00")))
+    }
+
+    since = checkpoint()
+    hire(firm, bia, post(firm, listing_at(20, "09:00")))
+    wait(1s)
+    expect since.outgoing_calls("MAIL").size == 1 and count_mails("bia", "You're hired", since) == 1
+  })
+}
+
+test "a mail that has been refused for over three days is given up, and that's logged" {
+  play(() => {
+    (firm, _, _, id) = with_ana_told()
+    since = checkpoint()
+    refuse("ana", 552)
+    firm.send(rescheduling_to(firm, id, 15, "15:00"))
+    wait(71h)
+    expect not since.was_logged("gave up on")
+    wait(2h)
+    expect since.was_logged("gave up on")
+    set_peer("smtp", :ok)
+    wait(1h)
+    expect mail_to("ana", since).is_empty()
   })
 }
