@@ -30,7 +30,8 @@ The rules:
 17. Papers and a delegation, even their names and number, reach only the firm and the lawyer who can read that hearing's notes at that moment, even by a saved link. Only the firm changes them.
 18. A delegation is void for good once its lawyer is released, steps down or is taken off, or the hearing is canceled. A void one never reaches a lawyer, and no lawyer gets another's delegation or minutes.
 19. No file changes who is hired or what's owed, or shows the firm a lawyer's conflict.
-20. A hired lawyer's hearing never changes time without their being told, and a delayed mail never leaves them with an old time as the last word.
+20. A hired lawyer's hearing never changes time without their being told, and a delayed mail never leaves them with an old time as the last word, unless it's given up.
+21. Every mail about a hearing is tried for three days, whatever the relay answers, and holds up nobody else's.
 
 ## Other rules that a user would notice
 - A hearing's subject is its kind and a topic from a fixed list. The court's name is part of the case notes.

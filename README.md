@@ -81,7 +81,8 @@ Each change is refused if it would break one of these, which aren't proved:
 - That no route, including the mutations, tells a lawyer about notes or files that aren't theirs, a hearing's companies or a rival's quote. And that a conflict with one hearing looks to the firm like a withdrawn quote or like stepping down, and that files don't show it. src/access.tests plays each scene twice and compares the replies. A lawyer can still work out a hearing's group, and the firm a lawyer's conflicts, as Limits explains.
 - That each route refuses those who may not use it. The access test can't try accepting a quote as one of its lawyers, so src/hiring.tests does.
 - That a lawyer who is disabled or joins the firm loses their quotes and coming hearings, and that no hearing is rescheduled for them.
-- The two-year limit on a new time, and that a lawyer's last mail gives the newest time when the relay is slow, or down for a while. A relay that refuses a mail isn't tested, and that mail can be lost (see REVIEWS.md).
+- The two-year limit on a new time, and that a lawyer's last mail gives the newest time when the relay is slow, or down for a while.
+- That a mail about a hearing outlasts three days of any refusal, and a restart, while other people's goes out at once.
 - That a company isn't listed twice, and that a lawyer is prompted about new ones. The proofs take two entries for two companies.
 - That a lawyer's own hearings and updates are all shown to them, and that they're told when a move ends their quote.
 - A file's type and size, how many a hearing holds, when papers and minutes can be added or removed, the marks and their count, and the history, updates and mail about files.
@@ -92,7 +93,7 @@ Each change is refused if it would break one of these, which aren't proved:
 ## Limits
 - **Probing a conflict list is visible, and not impossible.** A coordinator can move a company into a hearing's group, and see whose quote ends or who steps down. But every lawyer is shown the move, and one whose quote it ends is told. A conflict also ends all of a lawyer's quotes and hearings for a group at the same instant, which withdrawing doesn't.
 - **Rescheduling can hint at a late conflict.** A lawyer who has gained one since the old start is taken off. The firm reads that they stepped down, but at the very instant of the rescheduling.
-- **Mail is tried for three days.** After a longer outage, a lawyer learns of a new time only from their Updates and their hearings.
+- **A mail about a hearing is given up after three days.** Until then it's tried at least every ten minutes, whatever the relay answers. After a longer outage or refusal, only the server's log says that it was lost, and a lawyer learns of a new time only from their Updates and their hearings.
 - **A lawyer can work out a hearing's group,** by adding a company to their list and watching which hearings leave the board. Nothing limits how often a list changes.
 - **Abbreviations and other spellings aren't caught.** "Banco Águia S.A." and "Banco Águia S/A" are one name, but "Bco. Águia" and "Banco Águia" are two more, and could be in other groups. A pair that was saved before punctuation was ignored stays, and should be moved into one group.
 - **A downloaded copy can't be taken back.** Removing a file, or ending a lawyer's access, only ends its link. A removed file also stays in earlier backups, and its name in the history.

@@ -69,10 +69,10 @@ pub fn send_queued() {
   (mailer, site_url) = (mail_settings.mailer(), mail_settings.site_url()) catch _ { return }
 
   // Each person's go one at a time, so that a slow one isn't overtaken once it's on its way.
-  options = jobs.Options { max_concurrent_per_owner: 1 }
+  options = jobs.Options { give_up: :after(72h), max_concurrent_per_owner: 1 }
   Letters {}.run(
     database,
-    :one_peer,
+    :exact,  // Under `:one_peer`, the relay's answer to one letter can pause them all.
     job => deliver(mailer, site_url, job.value),
     (_, tx, letter, delivery) => {
       if delivery is :reader_has_left { pass_to_admins(edit tx, letter) }
@@ -129,7 +129,13 @@ fn send(mailer: Mailer, site_url: Href, letter: Letter, member: Member) {
     text: "{headline}.\n\n{listing.place()}\n{times}\n\n{link}\n",
   }
 
-  with mail.Transport = mailer.relay { jobs.require_sent(mail.try_send("", message)) }
+  with mail.Transport = mailer.relay { require_taken(mail.try_send("", message)) }
+}
+
+// A relay words a full mailbox as it does a bad address, at which `require_sent` would give up.
+fn require_taken(verdict: error.Verdict<Text>) {
+  if verdict is :give_up(refusal, _) { fail error.other("{refusal}") }
+  jobs.require_sent(verdict)
 }
 
 // Letters are retried in any order, so any one could be the last that a lawyer reads. This gives
