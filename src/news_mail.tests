@@ -504,3 +504,65 @@ test "a mail that has been refused for over three days is given up, and that's l
     expect mail_to("ana", since).is_empty()
   })
 }
+
+// ## The mail that ends a hiring
+
+test "a lawyer who is released is given each time that the hiring had, and the next lawyer isn't" {
+  play(() => {
+    (firm, _, bia, id) = with_ana_told()
+    set_peer("smtp", :down)
+    for day in [22, 20, 25] { firm.send(rescheduling_to(firm, id, day, "09:00")) }
+    release(firm, id)
+    wait(1m)
+    since = checkpoint()
+    set_peer("smtp", :ok)
+    wait(1h)
+    expect since.outgoing_calls("MAIL ana").size == 1
+    expect mail_to("ana", since) == [
+      "You're no longer hired.",
+      "Campinas, SP",
+      "2027-03-25, 09:00–10:00 local time",
+      "Old time: 2027-03-20, 09:00–10:00 local time",
+      "Old time: 2027-03-22, 09:00–10:00 local time",
+      "https://app.example/updates",
+    ]
+
+    hire(firm, bia, id)
+    firm.send(Server.endings.cancel(situation(firm, id)))
+    expect mail_to("bia", since) == [
+      "Canceled.",
+      "Campinas, SP",
+      "2027-03-25, 09:00–10:00 local time",
+      "https://app.example/updates",
+    ]
+  })
+}
+
+test "being taken off at a rescheduling is mailed with both times, just as stepping down is" {
+  has_conflict = each(true, false)
+  play(() => {
+    (firm, ana) = (open_firm(), ready_lawyer("ana", 1))
+    id = post(firm, listing_at(1, "09:00"), "Voa Aérea")
+    hire(firm, ana, id)
+    wait(210m)
+    if has_conflict { declare(ana, "Voa Aérea") }
+    since = checkpoint()
+    firm.send(rescheduling_to(firm, id, 18, "14:00"))
+    if not has_conflict { ana.send(Server.endings.step_down(assignment(ana, id))) }
+    expect mail_to("ana", since) == [
+      "You're no longer hired.",
+      "Campinas, SP",
+      "2027-03-18, 14:00–15:00 local time",
+      "Old time: 2027-03-01, 09:00–10:00 local time",
+      "https://app.example/updates",
+    ]
+    expect since.outgoing_calls("MAIL ana").last()?.header("subject")
+      == "You're no longer hired: the hearing on 2027-03-18"
+    expect mail_to("admin", since) == [
+      "A lawyer stepped down.",
+      "Campinas, SP",
+      "2027-03-18, 14:00–15:00 local time",
+      "https://app.example/hearings/{id}",
+    ]
+  })
+}
