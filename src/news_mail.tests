@@ -3,13 +3,15 @@ import server/scenarios {
   Behavior, Checkpoint, PeerResponse, TestClient, checkpoint, kill, last_as_reply, set_peer,
   set_peer_behavior, start, wait,
 }
+import ../share/listing { Minutes }
 import ./account { signed_in }
 import ./main { play }
 import ./people { id_of, invited }
 import ./world {
-  assignment, declare, hire, listing_at, open_firm, post, ready_lawyer, situation, usual_notes,
-  usual_report, release, rescheduling_to, with_ana_hired,
+  assignment, company_id, declare, hire, listing_at, open_firm, post, ready_lawyer, situation,
+  usual_notes, usual_report, release, rescheduling_to, time_of, with_ana_hired,
 }
+import ./conflicts
 import ./endings
 import ./hearings
 import ./rows/hearing { CaseNotes }
@@ -565,4 +567,66 @@ test "being taken off at a rescheduling is mailed with both times, just as stepp
       "https://app.example/hearings/{id}",
     ]
   })
+}
+
+// There are few of these, so that a hearing often comes back to one.
+table Slot | day: Int | start: Str | minutes: Minutes {
+  posted   | 20       | "09:00"    | 60
+  longer   | 20       | "09:00"    | 90
+  later    | 25       | "09:00"    | 60
+  earlier  | 15       | "15:00"    | 60
+}
+
+type Ending = release | step_down | conflict | cancel
+type Slots = List<Slot> where it.size <= 5
+data Hiring { is_anas: Bool, relay: Relay, slots: Slots, ending: Ending }
+type Hirings = List<Hiring> where 1 <= it.size <= 3
+
+test "however a hiring ends, its last mail has every time that it had, once, and no other" (
+  hirings: Hirings,
+) {
+  set_time_limit(5m)
+  play(() => {
+    (firm, ana, bia) = (open_firm(), ready_lawyer("ana", 1), ready_lawyer("bia", 2))
+    (id, since) = (post(firm, listing_at(20, "09:00")), checkpoint())
+    var expected = Map<Text, List<Text>>()  // by lawyer
+    for hiring in hirings {
+      lawyer = if hiring.is_anas { copy ana } else { copy bia }
+      set_peer("smtp", response_of(hiring.relay), optional: true)
+      hire(firm, lawyer, id)
+      var times = Set.of([time_of(firm, id)])
+      for slot in hiring.slots {
+        firm.send(rescheduling_to(firm, id, slot.day, slot.start, slot.minutes))
+        times.add(time_of(firm, id))
+      }
+
+      end_hiring(hiring.ending, firm, lawyer, id)
+      last = time_of(firm, id)
+      headline = if hiring.ending is :cancel { "Canceled." } else { "You're no longer hired." }
+      var lines: List<Text> = [headline, "Campinas, SP", "{last} local time"]
+      for time in times {
+        if time != last { lines.push("Old time: {time} local time") }
+      }
+
+      lines.push("https://app.example/updates")
+      expected[lawyer.name] = lines
+      if hiring.ending is :cancel { break }
+    }
+
+    set_peer("smtp", :ok, optional: true)
+    wait(30m)
+    for name, lines in expected { expect mail_to(name, since) == lines }
+  })
+}
+
+fn end_hiring(ending: Ending, firm: TestClient, lawyer: TestClient, id: Str) {
+  match ending {
+    :release => make(:release, firm, lawyer, id)
+    :step_down => make(:step_down, firm, lawyer, id)
+    :cancel => make(:cancel, firm, lawyer, id)
+    :conflict => {
+      declare(lawyer, "Banco Águia")
+      lawyer.send(Server.conflicts.remove(company_id(lawyer, "Banco Águia")))
+    }
+  }
 }

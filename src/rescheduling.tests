@@ -21,7 +21,7 @@ import ./updates
 import ./board
 import ./world {
   accepting, quoting, assignment, board_of, declare, move_company, hire, lawyer_for, listing_at,
-  post, release, rescheduling_to, situation, usual_notes, usual_report, with_ana_hired,
+  post, release, rescheduling_to, situation, time_of, usual_notes, usual_report, with_ana_hired,
 }
 import ./schedule
 
@@ -38,10 +38,6 @@ fn with_files() -> (TestClient, TestClient, TestClient, Text) {
 
 fn wait_until(day: Int, start: Str) {
   wait(schedule.span_of(listing_at(day, start)).starts - Clock.now())
-}
-
-fn time_of(firm: TestClient, id: Str) -> Text {
-  firm.send(Server.dossier.get(id)).terms.listing.day_and_hours()
 }
 
 // Expects that `act` leaves the firm's file on a hearing as it was, and tells its lawyer nothing.

@@ -159,6 +159,10 @@ pub fn lawyer_for(firm: TestClient, id: Str) -> Text {
   firm.send(Server.dossier.get(id)).hired?.lawyer.name else ""
 }
 
+pub fn time_of(firm: TestClient, id: Str) -> Text {
+  firm.send(Server.dossier.get(id)).terms.listing.day_and_hours()
+}
+
 pub fn situation(firm: TestClient, id: Str) -> Seen<Situation> {
   Seen.of(firm.send(Server.dossier.get(id)).situation)
 }
