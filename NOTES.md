@@ -32,6 +32,7 @@ The rules:
 19. No file changes who is hired or what's owed, or shows the firm a lawyer's conflict.
 20. A hired lawyer's hearing never changes time without their being told, and a delayed mail never leaves them with an old time as the last word, unless it's given up.
 21. Every mail about a hearing is tried for three days, whatever the relay answers, and holds up nobody else's.
+22. The mail that ends a hiring names every time that the hearing had during it.
 
 ## Other rules that a user would notice
 - A hearing's subject is its kind and a topic from a fixed list. The court's name is part of the case notes.
@@ -70,6 +71,7 @@ Rescheduling:
 - It's refused if the lawyer is disabled, has joined the firm, or has changed their OAB registration since they were hired. A change of registration that an earlier release saved isn't known. One who has gained a conflict is taken off as the hearing takes its new time, which the firm sees as stepping down.
 - The lawyer gets one update and one mail, each with both times and no more than the board shows. The history shows the firm both times, and who rescheduled it.
 - Any mail that's still waiting for that lawyer gives the newest time when it's sent. One about a rescheduling is dropped if the hearing is back at that mail's old time.
+- A lawyer's "You're no longer hired" or "Canceled" gives the hearing's time, and then each other time that it had during that hiring, once, as "Old time". Those are in the order that the hearing first had them, and not by date. Another length counts as another time. The firm's mail has just the one.
 
 Files:
 - A file is a PDF, JPEG or PNG, going by its first bytes, of up to 10,000,000 bytes. Files are listed oldest first, with name, size and date, and for the firm their sender. Two can have one name. Each is downloaded under its name, byte for byte.

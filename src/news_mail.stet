@@ -120,6 +120,10 @@ fn send(mailer: Mailer, site_url: Href, letter: Letter, member: Member) {
   var times: Text = "{listing.day_and_hours()} local time"
   if event.what is :rescheduled(was) {
     times = "New time: {times}\nOld time: {was.day_and_hours()} local time"
+  } else if letter.audience is :lawyer and ends_hiring(event.what) {
+    for time in old_times(database.state(), letter.event_id, event) {
+      times.add("\nOld time: {time} local time")
+    }
   }
 
   message = smtp.Mail {
@@ -143,10 +147,22 @@ fn require_taken(verdict: error.Verdict<Text>) {
 fn listing_for_lawyer(db: State, event_id: Str, event: Event) -> Listing? {
   since = db.events.all_with_key(it => it.hearing, event.hearing_id).after(event_id).values()
   own = since.filter(later => later.lawyer_id == event.lawyer_id)
-  if own.any(later => later.what is :hired | :released | :stepped_down | :conflicted | :canceled) {
-    return none
-  }
+  if own.any(later => later.what is :hired or ends_hiring(later.what)) { return none }
 
   listing = own.last_where(later => later.what is :rescheduled(_))?.listing else event.listing
   if event.what == :rescheduled(listing) { none } else { some(listing) }
+}
+
+fn ends_hiring(what: Happening) -> Bool {
+  what is :released | :stepped_down | :conflicted | :canceled
+}
+
+// The other times that a hearing had during the hiring that has ended, in the order that it first
+// had them. The letters about those may have been dropped, so its lawyer could know it by any one.
+fn old_times(db: State, ending_id: Str, ending: Event) -> List<Text> {
+  events = db.events.all_with_key(it => it.hearing, ending.hearing_id).before(ending_id).values()
+  start = events.find_last_where(it => it.what is :hired) else panic("every hiring is recorded")
+  timed = events[start..].filter(it => it.what is :hired | :rescheduled(_))
+  times = Set.of(timed.map(it => it.listing.day_and_hours()))
+  times.keys().filter(time => time != ending.listing.day_and_hours())
 }
