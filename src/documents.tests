@@ -4,6 +4,7 @@ import test_tabs { BrowserTab, css }
 import server/scenarios { Checkpoint, TestClient, wait }
 import ./delegations { Addressee, ListedDelegation }
 import ./main { play }
+import ./people { id_of }
 import ./world { hire, listing_at, open_firm, post, ready_lawyer }
 import ./papers
 import ./dossier
@@ -161,5 +162,65 @@ test "a file's type goes by its contents, and it comes back under its own name" 
     expect reply.header("content-disposition")
       == "attachment; filename=\"{name}\"; filename*=UTF-8''{name}"
     expect reply.header("cache-control").contains("no-store")
+  })
+}
+
+// ## The name that a file downloads under
+
+type Shelf = papers | delegation | minutes
+
+// Saves a file with a hearing that has begun, and returns it as the firm's list has it.
+fn shelve(
+  shelf: Shelf,
+  firm: TestClient,
+  lawyer: TestClient,
+  id: Str,
+  file: Upload<max_bytes>,
+) -> ListedFile {
+  match shelf {
+    :papers => {
+      firm.send(Server.papers.add(id, Sending { files: [file] }))
+      papers_of(firm, id)[0]
+    }
+    :delegation => {
+      addressee = Addressee { hearing_id: id, lawyer_id: id_of(firm, lawyer.name) }
+      firm.send(Server.delegations.send(Seen.of(addressee), file))
+      delegations_of(firm, id)[0].file
+    }
+    :minutes => {
+      lawyer.send(Server.minutes.add(id, Sending { files: [file] }))
+      minutes_of(firm, id)[0]
+    }
+  }
+}
+
+fn with_hearing_begun() -> (TestClient, TestClient, Text) {
+  (firm, ana) = (open_firm(), ready_lawyer("ana", 1))
+  id = post(firm, listing_at(1, "06:10"))
+  hire(firm, ana, id)
+  wait(10m)
+  (firm, ana, id)
+}
+
+test "a file is listed as it was named, and downloads with its type's ending" {
+  shelf = each(Shelf.all)
+  (name, bytes, download) = each(
+    ("ata.pdf.bat", pdf_bytes("\r\ncalc.exe"), "ata.pdf.bat.pdf"),
+    ("run.html", pdf_bytes("a"), "run.html.pdf"),
+    ("ata", pdf_bytes("b"), "ata.pdf"),
+    ("foto.png", jpeg_bytes("c"), "foto.png.jpg"),
+    ("ATA.PDF", pdf_bytes("d"), "ATA.PDF"),
+    ("foto.jpeg", jpeg_bytes("e"), "foto.jpeg"),
+  )
+  play(() => {
+    (firm, ana, id) = with_hearing_begun()
+    file = shelve(shelf, firm, ana, id, file_of(name, bytes))
+    expect file.name == name
+    for reader in [firm, ana] {
+      reply = reader.get(link_to(id, file))
+      expect reply.bytes() == bytes
+      expect reply.header("content-disposition")
+        == "attachment; filename=\"{download}\"; filename*=UTF-8''{download}"
+    }
   })
 }
