@@ -224,3 +224,55 @@ test "a file is listed as it was named, and downloads with its type's ending" {
     }
   })
 }
+
+table Format | media_type: Str   | endings: List<Text> {
+  pdf        | "application/pdf" | [".pdf"]
+  jpeg       | "image/jpeg"      | [".jpg", ".jpeg"]
+  png        | "image/png"       | [".png"]
+}
+
+fn bytes_in(format: Format) -> List<u8> {
+  match format {
+    :pdf => pdf_bytes("")
+    :jpeg => jpeg_bytes("")
+    :png => png_bytes("")
+  }
+}
+
+// What a name is made of. With `filler`, it's as long as a saved name can be.
+table Piece | text: Text {
+  pdf       | ".pdf"
+  jpg       | ".jpg"
+  jpeg      | ".JpEg"
+  png       | ".PNG"
+  script    | ".bat"
+  no_dot    | "pdf"
+  dot       | "."
+  space     | " "
+  accent    | "ã"
+  quote     | "\"; x=\""
+  filler    | "a".repeat(251)
+}
+
+type Pieces = List<Piece> where 1 <= it.size <= 4
+
+test "whatever a file is called, the reply's name for it is that name, ending as its type does" (
+  pieces: Pieces,
+  format: Format,
+  shelf: Shelf,
+) {
+  set_time_limit(2m)
+  play(() => {
+    (firm, ana, id) = with_hearing_begun()
+    name = pieces.map(piece => piece.text).join("")
+    file = shelve(shelf, firm, ana, id, file_of(name, bytes_in(format)))
+    expect name.starts_with(file.name) and file.name.char_count() == min(name.char_count(), 255)
+    reply = firm.get(link_to(id, file))
+    expect reply.bytes() == bytes_in(format) and reply.header("content-type") == format.media_type
+
+    is_kept = format.endings.any(ending => file.name.lower_ascii().ends_with(ending))
+    header = reply.header("content-disposition")
+    expect header.cut_text("; filename*=UTF-8''").1?.percent_decode()
+      == if is_kept { file.name } else { file.name + format.endings[0] }
+  })
+}

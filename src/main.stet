@@ -4,6 +4,7 @@
 import cores
 import settings
 import system
+import server/attachments
 import server/backend
 import server/built_page
 import server/compression
@@ -32,6 +33,14 @@ claim never uses private_rows.read_as except [
   screening.has_conflict,
   screening.lists_only_known_companies,
 ]
+
+// A computer opens a file by its ending, so none is sent under an ending that isn't its type's.
+claim before attachments.send(_, _, _, media_type, name, _) {
+  lower = name.lower_ascii()
+  (media_type == "application/pdf" and lower.ends_with(".pdf"))
+    or (media_type == "image/jpeg" and (lower.ends_with(".jpg") or lower.ends_with(".jpeg")))
+    or (media_type == "image/png" and lower.ends_with(".png"))
+}
 
 fn main() {
   system.private_file_modes()  // so that this machine's other users can't read what it saves
