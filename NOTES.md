@@ -33,6 +33,7 @@ The rules:
 20. A hired lawyer's hearing never changes time without their being told, and a delayed mail never leaves them with an old time as the last word, unless it's given up.
 21. Every mail about a hearing is tried for three days, whatever the relay answers, and holds up nobody else's.
 22. The mail that ends a hiring names every time that the hearing had during it.
+23. No file downloads under an ending that isn't its type's.
 
 ## Other rules that a user would notice
 - A hearing's subject is its kind and a topic from a fixed list. The court's name is part of the case notes.
@@ -74,7 +75,7 @@ Rescheduling:
 - A lawyer's "You're no longer hired" or "Canceled" gives the hearing's time, and then each other time that it had during that hiring, once, as "Old time". Those are in the order that the hearing first had them, and not by date. Another length counts as another time. The firm's mail has just the one.
 
 Files:
-- A file is a PDF, JPEG or PNG, going by its first bytes, of up to 10,000,000 bytes. Files are listed oldest first, with name, size and date, and for the firm their sender. Two can have one name. Each is downloaded under its name, byte for byte.
+- A file is a PDF, JPEG or PNG, going by its first bytes, of up to 10,000,000 bytes. Files are listed oldest first, with name, size and date, and for the firm their sender. Two can have one name. Each is downloaded byte for byte, under its name. If that doesn't end as its type does, in any case, the download adds ".pdf", ".jpg" or ".png". A JPEG may also end in ".jpeg".
 - Up to five papers or minutes are sent at once. If one is refused, none is saved, and the message says why. Removing a file asks first, and ends its link.
 - The firm adds papers until the hearing is reported on or canceled, and removes them at any time. A hearing holds 20. They stay when the hearing or its lawyer changes.
 - The delegation is one file, for the lawyer who is hired now. The firm adds, replaces or removes it until the report. It's refused if the screen that sent it showed another lawyer. A replaced one is gone, with its link.

@@ -47,6 +47,7 @@ Who changes what:
 - A lawyer's board has exactly the hearings that are open, still to come and clear of their conflicts, each with its own listing. It's empty until they've given their details and confirmed their list. Its order is only tested.
 - A lawyer is sent a hearing's notes exactly when they're hired for it, haven't reported and have no conflict. The notes are that hearing's.
 - The lists of its papers and of their own valid delegation come with the notes, and never without. Of the minutes, they're sent just those from their present hiring. A link finds a lawyer exactly these files. Each file's name, size, date and bytes are only tested.
+- A file's link sends it as a PDF, JPEG or PNG, under a name that ends as that type does. That the rest of the name is the sender's, and that the reply's header carries it whole, are only tested.
 - A lawyer is sent only their own conflict list, and the firm is refused if it asks for one. Once they've confirmed it, they're sent every move that they haven't checked. Each move's names and date are only tested.
 - With a hearing, the firm is sent exactly the quotes whose lawyers have no conflict, each at its own fee. The counts in its list of hearings are only tested.
 - What a lawyer's screens and file links are sent, even as a refusal, tells them nothing of:

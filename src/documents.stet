@@ -63,7 +63,7 @@ pub fn listed_for_firm(db: State, document: Document) -> ListedFile {
   ListedFile { ..listed(document), sender: account.name_of(db, document.sender_id) }
 }
 
-// A picture is a download too, so that it keeps its exact name and no cache outlasts the access.
+// A picture is a download too, so that no cache outlasts the access.
 pub fn download(
   caller: http.SignedIn<Text>,
   edit out: http.Stream,
@@ -74,5 +74,19 @@ pub fn download(
   found = database.read(request, db => access.linked_file(db, caller, hearing_id, id))
     else fail error.not_found()
   SavedFile { file, name, media_type } = found.saved
-  attachments.send(request, database.upload_folder(), file, media_type, name, edit out)
+  saved_as = download_name(name, media_type)
+  attachments.send(request, database.upload_folder(), file, media_type, saved_as, edit out)
+}
+
+// A script can begin as a PDF does, and would be run if it kept a name such as ata.pdf.bat.
+fn download_name(name: Str, media_type: Str) -> Text {
+  lower = name.lower_ascii()
+  ending = match media_type {
+    "application/pdf" => ".pdf"
+    "image/jpeg" => if lower.ends_with(".jpeg") { ".jpeg" } else { ".jpg" }
+    "image/png" => ".png"
+    else => panic("no other type is accepted")
+  }
+
+  if lower.ends_with(ending) { name } else { name + ending }
 }

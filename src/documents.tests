@@ -146,11 +146,11 @@ test "from one to five files are sent at once" {
   })
 }
 
-test "a file's type goes by its contents, and it comes back under its own name" {
-  (name, bytes, media_type) = each(
-    ("scan.png", pdf_bytes("a"), "application/pdf"),
-    ("photo", jpeg_bytes("b"), "image/jpeg"),
-    ("page.pdf", png_bytes("c"), "image/png"),
+test "a file's type goes by its contents, and it comes back as a download of that type" {
+  (name, bytes, media_type, download) = each(
+    ("scan.png", pdf_bytes("a"), "application/pdf", "scan.png.pdf"),
+    ("photo", jpeg_bytes("b"), "image/jpeg", "photo.jpg"),
+    ("page.pdf", png_bytes("c"), "image/png", "page.pdf.png"),
   )
   play(() => {
     (firm, ana) = (open_firm(), ready_lawyer("ana", 1))
@@ -160,7 +160,7 @@ test "a file's type goes by its contents, and it comes back under its own name" 
     reply = ana.get(link_to(id, papers_of(firm, id)[0]))
     expect reply.bytes() == bytes and reply.header("content-type") == media_type
     expect reply.header("content-disposition")
-      == "attachment; filename=\"{name}\"; filename*=UTF-8''{name}"
+      == "attachment; filename=\"{download}\"; filename*=UTF-8''{download}"
     expect reply.header("cache-control").contains("no-store")
   })
 }
