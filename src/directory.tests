@@ -100,7 +100,7 @@ fn rename(firm: TestClient, group_id: Str, name: BusinessName, new_name: Busines
 }
 
 // Each of these is a space, is typed as punctuation, or doesn't show at all.
-table Gap      | text: Str {
+pub table Gap  | text: Str {
   space        | " "
   tab          | "\t"
   no_break     | "\u{a0}"

@@ -1,6 +1,7 @@
 // Finding a company by typing. Add each new field that searches the directory.
 import test_tabs { BrowserTab, css, role }
 import server/scenarios { TestClient }
+import ./directory { Gap }
 import ./main { play }
 import ./world { open_with_lawyers }
 
@@ -41,5 +42,61 @@ test "each search finds a company under any name that the directory calls the sa
 
     tab.type(search.field, "Bco. Águia")
     expect tab.count(role(:option)) == 0 and tab.count(css(".group")) == 0
+  })
+}
+
+const company_name = "D'Ávila & Cia. S/A"
+const group_name = "Três-Rios (Sul)"
+
+type Place = Int where 0 <= it <= 20
+type Gaps = List<(Place, Gap)> where it.size <= 3
+
+// A name as someone might type it, with or without its own marks, and with some others put in.
+data Typing { is_group: Bool, is_bare: Bool, gaps: Gaps }
+type Typings = List<Typing> where 1 <= it.size <= 6
+
+fn text_of(typing: Typing) -> Text {
+  name = match (typing.is_group, typing.is_bare) {
+    (false, false) => company_name
+    (false, true) => "DAVILACIASA"
+    (true, false) => group_name
+    (true, true) => "tresriossul"
+  }
+
+  var letters = List<Text>()
+  for letter in name.chars { letters.push("{letter}") }
+  for (place, gap) in typing.gaps { letters.insert(min(place, letters.size), gap.text) }
+  letters.join("")
+}
+
+fn open_with_marks(search: Search) -> BrowserTab {
+  (firm, _, bia) = open_with_lawyers()
+  firm.send(Server.directory.add_group(group_name, company_name))
+  open_search(search, firm, bia)
+}
+
+test "however a company's name or its group's is spaced and punctuated, a search finds just it" (
+  search: Search,
+  typings: Typings,
+) {
+  set_time_limit(5m)
+  play(() => {
+    tab = open_with_marks(search)
+    for typing in typings {
+      expect finds(search, tab, text_of(typing), company_name)
+      expect tab.count(if search is :directory { css(".group") } else { role(:option) }) == 1
+    }
+  })
+}
+
+test "a search finds any part of a name as it's written, even a mark alone" {
+  search = each(Search.all)
+  play(() => {
+    tab = open_with_marks(search)
+    for typed in ["'", "&", " & ", "-", "a. s/", "ios (s"] {
+      expect finds(search, tab, typed, company_name) and not finds(search, tab, typed, "Lojas Sol")
+    }
+
+    if search is not :directory { expect finds(search, tab, "S/A Três", company_name) }
   })
 }
