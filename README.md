@@ -85,6 +85,7 @@ Each change is refused if it would break one of these, which aren't proved:
 - The two-year limit on a new time, and that a lawyer's last mail gives the newest time when the relay is slow, or down for a while.
 - That a mail about a hearing outlasts three days of any refusal, and a restart, while other people's goes out at once. And that the one which ends a hiring names every time that it had.
 - That a company isn't listed twice, and that a lawyer is prompted about new ones. The proofs take two entries for two companies.
+- That each search of the directory finds a company or a group however its name is spaced and punctuated.
 - That a lawyer's own hearings and updates are all shown to them, and that they're told when a move ends their quote.
 - A file's type and size, how many a hearing holds, when papers and minutes can be added or removed, the marks and their count, and the history, updates and mail about files.
 - That files come back byte for byte, also after a restart. test/largest_files.mjs sends the built server 50 MB at once.
@@ -96,7 +97,7 @@ Each change is refused if it would break one of these, which aren't proved:
 - **Rescheduling can hint at a late conflict.** A lawyer who has gained one since the old start is taken off. The firm reads that they stepped down, but at the very instant of the rescheduling.
 - **A mail about a hearing is given up after three days.** Until then it's tried at least every ten minutes, whatever the relay answers. After a longer outage or refusal, only the server's log says that it was lost, and a lawyer learns of a new time only from their Updates and their hearings.
 - **A lawyer can work out a hearing's group,** by adding a company to their list and watching which hearings leave the board. Nothing limits how often a list changes.
-- **Abbreviations and other spellings aren't caught.** "Banco Águia S.A." and "Banco Águia S/A" are one name, but "Bco. Águia" and "Banco Águia" are two more, and could be in other groups. A pair that was saved before punctuation was ignored stays, and should be moved into one group.
+- **Abbreviations and other spellings aren't caught.** "Banco Águia S.A." and "Banco Águia S/A" are one name, but "Bco. Águia" and "Banco Águia" are two more, and could be in other groups. A search for one doesn't find the other. A pair that was saved before punctuation was ignored stays, and should be moved into one group.
 - **A downloaded copy can't be taken back.** Removing a file, or ending a lawyer's access, only ends its link. A removed file also stays in earlier backups, and its name in the history.
 - **Files aren't scanned, or stripped of a photo's location.** They're kept and sent exactly as they came, since many are signed. A type is told by the first bytes alone, and nothing checks a signature or whose name is in a delegation.
 - **Whoever runs the server, its log and its mail is trusted.** Its files aren't encrypted, the log shows who added a conflict, and whoever reads the mail relay can reset a lawyer's password.

@@ -2,10 +2,11 @@
 import calls { Edit }
 import unicode
 import server/backend { Staff, Tx, User }
+import ../share/names { likeness, name_key }
 import ./endings
 import ./moves
 import ./quotes
-import ./rows/company { Company, Group, likeness, name_key }
+import ./rows/company { Company, Group }
 import ./state { State }
 
 pub type BusinessName = company.BusinessName

@@ -5,12 +5,12 @@ import extra/data_table { Query, ServerPage }
 import server/backend { Now, Staff }
 import ../share/lack { Lack }
 import ../share/listing { Listing }
+import ../share/names { name_key }
 import ../share/phase { Phase }
 import ./access
 import ./account
 import ./directory
 import ./documents
-import ./rows/company { name_key }
 import ./rows/hearing { Hearing }
 import ./screening
 import ./state { State }

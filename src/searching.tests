@@ -1,5 +1,5 @@
 // Finding a company by typing. Add each new field that searches the directory.
-import test_tabs { BrowserTab, css, role }
+import test_tabs { BrowserTab, css }
 import server/scenarios { TestClient }
 import ./directory { Gap }
 import ./main { play }
@@ -19,7 +19,7 @@ fn open_search(search: Search, firm: TestClient, lawyer: TestClient) -> BrowserT
 
 fn finds(search: Search, tab: BrowserTab, typed: Str, company: Str) -> Bool {
   tab.type(search.field, typed)
-  shown = if search is :directory { css(".group li") } else { role(:option) }
+  shown = if search is :directory { css(".group li") } else { css("[role=option]") }
   tab.texts(shown).any(text => text.starts_with(company))
 }
 
@@ -41,7 +41,7 @@ test "each search finds a company under any name that the directory calls the sa
     }
 
     tab.type(search.field, "Bco. Águia")
-    expect tab.count(role(:option)) == 0 and tab.count(css(".group")) == 0
+    expect tab.count(css("[role=option]")) == 0 and tab.count(css(".group")) == 0
   })
 }
 
@@ -84,7 +84,7 @@ test "however a company's name or its group's is spaced and punctuated, a search
     tab = open_with_marks(search)
     for typing in typings {
       expect finds(search, tab, text_of(typing), company_name)
-      expect tab.count(if search is :directory { css(".group") } else { role(:option) }) == 1
+      expect tab.count(if search is :directory { css(".group") } else { css("[role=option]") }) == 1
     }
   })
 }
@@ -93,7 +93,7 @@ test "a search finds any part of a name as it's written, even a mark alone" {
   search = each(Search.all)
   play(() => {
     tab = open_with_marks(search)
-    for typed in ["'", "&", " & ", "-", "a. s/", "ios (s"] {
+    for typed in ["'", "&", " & ", "-", "cia. s/", "ios (s"] {
       expect finds(search, tab, typed, company_name) and not finds(search, tab, typed, "Lojas Sol")
     }
 

@@ -1,13 +1,23 @@
 // Finding a company in the directory by typing.
 import text_search
+import unicode
 import widgets/combobox { Option }
+import ../../share/names { likeness }
 import ../../src/directory { ListedGroup }
+
+// This ignores whatever the directory does when it calls two names the same. Nothing would be left
+// of a mark alone, such as "&", so that's looked for as it is.
+pub fn name_has(name: Str, typed: Str) -> Bool {
+  wanted = likeness(typed)
+  if wanted.is_empty() { return text_search.contains(name, unicode.trim(typed)) }
+  likeness(name).contains(wanted)
+}
 
 // The companies whose name or group has what was typed.
 pub fn matching(groups: [ListedGroup], typed: Str) -> List<Option> {
   groups.flat_map(group => {
     group.companies
-      .filter(company => text_search.contains("{company.name} {group.name}", typed))
+      .filter(company => name_has("{company.name} {group.name}", typed))
       .map(company => Option { value: company.id, label: company.name })
   })
 }

@@ -1,9 +1,9 @@
 // The directory of corporate groups.
 import icons { Icon }
-import text_search
 import widgets/menus { Menu, MenuItem }
 import ../../src/account
 import ../../src/directory { ListedGroup }
+import ./companies { name_has }
 import ./directory_forms { AddCompaniesDialog, CompanyDialog, NewGroupDialog, RenameGroupDialog }
 import ./layout { Shell }
 
@@ -47,8 +47,8 @@ view DirectoryScreen(edit search: Text = "") at "/directory" in Shell {
 }
 
 fn is_match(group: ListedGroup, search: Str) -> Bool {
-  text_search.contains(group.name, search)
-    or group.companies.any(company => text_search.contains(company.name, search))
+  name_has(group.name, search)
+    or group.companies.any(company => name_has(company.name, search))
 }
 
 type Task = add_companies | rename | edit_company(id: Text)
