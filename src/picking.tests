@@ -1,0 +1,137 @@
+// A company that's typed and not picked is never dropped. Add each new form that has a picker.
+import calls { Edit }
+import test_tabs { BrowserTab, css }
+import server/scenarios { TestClient, wait }
+import ./account { joined }
+import ./conflicts
+import ./docket
+import ./dossier
+import ./main { play }
+import ./profiles { in_campinas }
+import ./world {
+  board_of, company_id, fees_quoted, listing_at, open_with_lawyers, post, quoting, time_of,
+}
+
+with scenarios, test_tabs
+
+const unpicked = "Pick this company from the list, or clear what you've typed."
+const bank = "Banco Águia S.A."
+
+const hearing_form: List<(Text, Text)> = [
+  ("Town", "Campinas"),
+  ("State", "São Paulo"),
+  ("Date", "2027-03-20"),
+  ("Time at the court", "09:00"),
+  ("Subject", "Flights and baggage"),
+  ("Case number", "0001-23"),
+  ("Court and address", "1st Court"),
+]
+
+// A new hearing's form, filled in, with Voa Aérea picked.
+fn open_filled_form(firm: TestClient) -> BrowserTab {
+  tab = firm.open_tab("/hearings/new")
+  for (field, text) in hearing_form { tab.type(field, text) }
+  pick(tab, "Companies involved", "Voa Aérea")
+  tab
+}
+
+fn pick(tab: BrowserTab, field: Str, company: Str) {
+  tab.type(field, company)
+  tab.click(css("[role=option]"))
+}
+
+fn type_and_leave(tab: BrowserTab, field: Str, text: Str) {
+  tab.type(field, text)
+  tab.press("tab")
+}
+
+fn parties_of(firm: TestClient, id: Str) -> List<Text> {
+  firm.send(Server.dossier.get(id)).parties.map(party => party.name).sorted()
+}
+
+test "a hearing isn't posted until the company that's typed is picked" {
+  play(() => {
+    (firm, ana, bia) = open_with_lawyers()
+    tab = open_filled_form(firm)
+    type_and_leave(tab, "Companies involved", bank)
+    entries = hearing_form.map(((field, _)) => tab.value(field))
+    tab.click("Post hearing")
+    expect board_of(bia).is_empty() and tab.texts(css(".field .field-error")) == [unpicked]
+    expect tab.value("Companies involved") == bank
+    expect hearing_form.map(((field, _)) => tab.value(field)) == entries
+
+    pick(tab, "Companies involved", bank)
+    expect not tab.is_visible(unpicked)
+    tab.click("Post hearing")
+    expect parties_of(firm, board_of(bia)[0]) == [bank, "Voa Aérea"] and board_of(ana).is_empty()
+  })
+}
+
+test "spaces alone don't stop a hearing from being posted" {
+  play(() => {
+    (firm, _, bia) = open_with_lawyers()
+    tab = open_filled_form(firm)
+    type_and_leave(tab, "Companies involved", each(" ", "  \u{a0}"))
+    tab.click("Post hearing")
+    expect parties_of(firm, board_of(bia)[0]) == ["Voa Aérea"]
+  })
+}
+
+test "a change isn't saved until text that matches no company is cleared" {
+  play(() => {
+    (firm, _, bia) = open_with_lawyers()
+    id = post(firm, listing_at(20, "09:00"), "Voa Aérea")
+    bia.send(quoting(firm, id, 200))
+    tab = firm.open_tab("/hearings/{id}")
+    tab.click("Change")
+    tab.type("Companies involved", "Banco Novo")
+    tab.type("Time at the court", "11:00")
+    tab.click("Save")
+    expect time_of(firm, id) == "2027-03-20, 09:00–10:00" and fees_quoted(firm, id) == [200]
+    expect tab.is_visible(unpicked) and tab.value("Companies involved") == "Banco Novo"
+
+    type_and_leave(tab, "Companies involved", "")
+    tab.click("Save")
+    expect time_of(firm, id) == "2027-03-20, 11:00–12:00" and parties_of(firm, id) == ["Voa Aérea"]
+  })
+}
+
+test "Enter lists the only match, and a list isn't confirmed while there's other text" {
+  play(() => {
+    (_, _, bia) = open_with_lawyers()
+    confirmed_at = bia.send(Server.conflicts.mine()).confirmed_at
+    tab = bia.open_tab("/conflicts")
+    tab.type("Add a company", bank)
+    tab.press("enter")
+    expect tab.texts(css(".group strong")) == [bank] and tab.value("Add a company") == ""
+
+    type_and_leave(tab, "Add a company", "Lojas")
+    tab.click("My list is complete")
+    expect tab.is_visible(unpicked) and tab.value("Add a company") == "Lojas"
+    expect not tab.is_visible("Your list is confirmed.")
+    expect bia.send(Server.conflicts.mine()).confirmed_at == confirmed_at
+  })
+}
+
+// A lawyer who has given their details, and has never confirmed a list.
+fn new_lawyer() -> TestClient {
+  lawyer = joined("cida")
+  _ = lawyer.send(Server.profiles.save(Edit.of(none, some(in_campinas(3)))))
+  lawyer
+}
+
+test "a new lawyer who leaves text in the field still has no board" {
+  play(() => {
+    ((firm, _, _), cida) = (open_with_lawyers(), new_lawyer())
+    id = post(firm, listing_at(20, "09:00"), "Voa Aérea")
+    tab = cida.open_tab("/board")
+    type_and_leave(tab, "Add a company", "Lojas")
+    tab.click("I have no conflicts")
+    expect board_of(cida).is_empty()
+    expect tab.is_visible(unpicked) and tab.value("Add a company") == "Lojas"
+
+    pick(tab, "Add a company", "Lojas")
+    tab.click("My list is complete")
+    expect board_of(cida) == [id]
+  })
+}
