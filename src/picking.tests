@@ -3,13 +3,13 @@ import calls { Edit }
 import test_tabs { BrowserTab, css }
 import server/scenarios { TestClient, wait }
 import ./account { joined }
+import ./board
 import ./conflicts
-import ./docket
 import ./dossier
 import ./main { play }
 import ./profiles { in_campinas }
 import ./world {
-  board_of, company_id, fees_quoted, listing_at, open_with_lawyers, post, quoting, time_of,
+  board_of, declare, fees_quoted, listing_at, open_with_lawyers, post, quoting, time_of,
 }
 
 with scenarios, test_tabs
@@ -133,5 +133,114 @@ test "a new lawyer who leaves text in the field still has no board" {
     pick(tab, "Add a company", "Lojas")
     tab.click("My list is complete")
     expect board_of(cida) == [id]
+  })
+}
+
+table Form   | field: Str           | button: Str {
+  posting    | "Companies involved" | "Post hearing"
+  changing   | "Companies involved" | "Save"
+  conflicts  | "Add a company"      | "My list is complete"
+  first_list | "Add a company"      | "My list is complete"
+}
+
+table Words | text: Str {
+  whole     | "Banco Águia S.A."
+  part      | "Lojas"
+  several   | " Águia "
+  picked    | "Voa Aérea"
+  unknown   | "Banco Novo"
+  mark      | "?"
+  spaces    | "  "
+  nothing   | ""
+}
+
+type Step = type(Words) | type_and_escape(Words) | pick_card | remove_card | refresh | send
+type Steps = List<Step> where it.size <= 6
+
+const card = "Cartão Águia"
+
+// Opens a form that has Voa Aérea in it, and is ready to be sent. A hearing is then on March 20.
+fn open_form(form: Form, firm: TestClient, lawyer: TestClient) -> BrowserTab {
+  if form is :posting { return open_filled_form(firm) }
+  if form is :changing {
+    tab = firm.open_tab("/hearings/{post(firm, listing_at(19, "09:00"), "Voa Aérea")}")
+    tab.click("Change")
+    tab.type("Date", "2027-03-20")
+    return tab
+  }
+
+  declare(lawyer, "Voa Aérea")
+  lawyer.open_tab(if form is :conflicts { "/conflicts" } else { "/board" })
+}
+
+// How many companies the form has saved or confirmed, or none if it hasn't been sent.
+fn companies_saved(form: Form, firm: TestClient, cida: TestClient, bia: TestClient) -> Int? {
+  if form is :conflicts | :first_list {
+    list = cida.send(Server.conflicts.mine())
+    return list.confirmed_at.map(_ => Int(list.company_ids.size))
+  }
+
+  opening = try bia.send(Server.board.list()).first_where(it => it.posting.listing.day.day == 20)
+  parties_of(firm, opening.posting.id).size
+}
+
+test "whatever is done in a form, typed text stays, and it's sent just when there's none" (
+  form: Form,
+  steps: Steps,
+) {
+  set_time_limit(5m)
+  play(() => {
+    ((firm, _, bia), cida) = (open_with_lawyers(), new_lawyer())
+    tab = open_form(form, firm, cida)
+    var typed = "", has_card = false
+    for step in steps + [:send] {
+      match step {
+        :type(words) | :type_and_escape(words) => {
+          typed = words.text
+          tab.type(form.field, typed)
+          is_list_open = tab.attribute(form.field, "aria-expanded") == "true"
+          tab.press(if step is :type_and_escape(_) and is_list_open { "escape" } else { "tab" })
+        }
+        :pick_card => if not has_card {
+          pick(tab, form.field, card)
+          tab.press("tab")
+          (typed, has_card) = ("", true)
+        }
+        :remove_card => if has_card {
+          tab.click(css("button[aria-label^=Remove][aria-label$='{card}']"))
+          if form is :conflicts | :first_list { tab.click("Yes, remove it") }
+          has_card = false
+        }
+        :refresh => {
+          _ = post(firm, listing_at(5, "09:00"), "Lojas Sol")
+          wait(5s)
+        }
+        :send => {
+          tab.click(form.button)
+          saved = companies_saved(form, firm, cida, bia)
+          if typed.is_blank() {
+            expect saved == if has_card { 2 } else { 1 }
+            return
+          }
+
+          expect saved is none and tab.is_visible(unpicked)
+        }
+      }
+
+      expect tab.value(form.field) == typed
+    }
+  })
+}
+
+test "a list isn't confirmed without a company that was picked and couldn't be saved" {
+  play(() => {
+    (_, cida) = (open_with_lawyers(), new_lawyer())
+    tab = cida.open_tab("/conflicts")
+    tab.set_network(:lost_request(1000), only: "/_calls/conflicts/add")
+    pick(tab, "Add a company", "Lojas")
+    tab.click("I have no conflicts")
+    wait(5m)
+    expect cida.send(Server.conflicts.mine()).confirmed_at is none
+    expect tab.value("Add a company") == "Lojas" and tab.is_visible(unpicked)
   })
 }
