@@ -34,6 +34,7 @@ The rules:
 21. Every mail about a hearing is tried for three days, whatever the relay answers, and holds up nobody else's.
 22. The mail that ends a hiring names every time that the hearing had during it.
 23. No file downloads under an ending that isn't its type's.
+24. No hearing is saved, and no list confirmed, without a company that its user typed and left in the field.
 
 ## Other rules that a user would notice
 - A hearing's subject is its kind and a topic from a fixed list. The court's name is part of the case notes.
@@ -54,6 +55,8 @@ The rules:
 - An account whose registration was freed can never be enabled again, so it can't send a report that's still due. Its past hearings and owed fees stay as they are.
 - Names in the directory are unique, whatever their case, accents, spacing, punctuation and invisible characters. A symbol such as "+" still counts. Pairs that were saved before that rule stay, and can be moved. Only an empty group can be removed.
 - The Directory's search and both company pickers find any part of a company's or a group's name, and ignore all that its uniqueness does. Punctuation that's typed alone, such as "&", finds the names that have it.
+- Text in a company picker stays until it's picked or cleared. While there's any but spaces, posting, saving and confirming are refused, with a message by the field.
+- Under Conflicts, Enter adds a company if it's the only match, and with several it adds none. In a hearing it adds the one that's highlighted. A conflict that can't be saved goes back in the field, and confirming waits for any that's being saved.
 - A lawyer is prompted to check their list when the directory gains companies that it doesn't block, or any company changes group, but not by a rename. Their board stays open meanwhile. If the directory has just changed in either way, they have to press again to confirm.
 - A lawyer's conflicts screen lists every move since they last confirmed, whatever they list and even if it was undone, with the company, both groups and the date. It uses today's names, and adds the company's name before the move if that was another. Moves that were made before they were recorded aren't listed.
 - Case notes and reports aren't stored on the device as they're typed, so the page asks before an unsaved one is left. A phone may not ask at a reload.

@@ -85,6 +85,7 @@ Each change is refused if it would break one of these, which aren't proved:
 - The two-year limit on a new time, and that a lawyer's last mail gives the newest time when the relay is slow, or down for a while.
 - That a mail about a hearing outlasts three days of any refusal, and a restart, while other people's goes out at once. And that the one which ends a hiring names every time that it had.
 - That a company isn't listed twice, and that a lawyer is prompted about new ones. The proofs take two entries for two companies.
+- That no hearing is saved, and no list confirmed, while a company is typed and not picked. It's the page that refuses, since the server is never sent that text.
 - That each search of the directory finds a company or a group however its name is spaced and punctuated.
 - That a lawyer's own hearings and updates are all shown to them, and that they're told when a move ends their quote.
 - A file's type and size, how many a hearing holds, when papers and minutes can be added or removed, the marks and their count, and the history, updates and mail about files.

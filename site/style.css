@@ -44,6 +44,7 @@ fieldset[name=code] { display: contents }
 .group li { display: flex; align-items: center; justify-content: space-between; gap: 0.5rem; min-height: 2.25rem; margin: 0; border-top: 1px solid var(--border) }
 .moves ul { margin: 0.25rem 0 0 }
 .directory-search { width: min(24rem, 100%) }
+#company { width: 100% }
 .company-option { display: flex; flex: 1; justify-content: space-between; gap: 1rem }
 .company-option small { color: var(--muted-foreground) }
 
@@ -56,6 +57,7 @@ fieldset[name=code] { display: contents }
 .card.stack > p, .quotes .alert { margin: 0 }
 form.full { max-width: none }
 .field { display: grid; gap: 0.375rem }
+#parties ~ small { flex-basis: 100%; padding-inline: 0.375rem }
 .facts { display: grid; align-items: baseline; grid-template-columns: auto minmax(0, 1fr); gap: 0.5rem 1.5rem; margin: 0 }
 .facts dt { color: var(--muted-foreground); font-weight: 400 }
 .facts dd { margin: 0 }

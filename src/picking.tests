@@ -113,6 +113,35 @@ test "Enter lists the only match, and a list isn't confirmed while there's other
   })
 }
 
+test "Enter lists nothing unless just one company matches, and never confirms" {
+  typed = each("Águia", "Banco Novo", " ")
+  play(() => {
+    (_, cida) = (open_with_lawyers(), new_lawyer())
+    tab = cida.open_tab("/conflicts")
+    tab.type("Add a company", typed)
+    tab.press("enter")
+    list = cida.send(Server.conflicts.mine())
+    expect list.company_ids.is_empty() and list.confirmed_at is none
+    expect tab.value("Add a company") == typed
+  })
+}
+
+test "on a slow line, each pick is saved before the list is confirmed, and later typing stays" {
+  later = each("", "Voa")
+  play(() => {
+    (_, cida) = (open_with_lawyers(), new_lawyer())
+    tab = cida.open_tab("/conflicts")
+    tab.set_network(:late_request(10s))
+    for company in [bank, "Lojas Sol"] { pick(tab, "Add a company", company) }
+    type_and_leave(tab, "Add a company", later)
+    tab.click("I have no conflicts")
+    wait(1m)
+    list = cida.send(Server.conflicts.mine())
+    expect list.company_ids.size == 2 and (list.confirmed_at is none) == (later == "Voa")
+    expect tab.value("Add a company") == later
+  })
+}
+
 // A lawyer who has given their details, and has never confirmed a list.
 fn new_lawyer() -> TestClient {
   lawyer = joined("cida")
@@ -207,8 +236,13 @@ test "whatever is done in a form, typed text stays, and it's sent just when ther
           (typed, has_card) = ("", true)
         }
         :remove_card => if has_card {
-          tab.click(css("button[aria-label^=Remove][aria-label$='{card}']"))
-          if form is :conflicts | :first_list { tab.click("Yes, remove it") }
+          if form is :posting | :changing {
+            tab.click("Remove: {card}")
+          } else {
+            tab.click("Remove {card}")
+            tab.click("Yes, remove it")
+          }
+
           has_card = false
         }
         :refresh => {
@@ -241,6 +275,6 @@ test "a list isn't confirmed without a company that was picked and couldn't be s
     tab.click("I have no conflicts")
     wait(5m)
     expect cida.send(Server.conflicts.mine()).confirmed_at is none
-    expect tab.value("Add a company") == "Lojas" and tab.is_visible(unpicked)
+    expect tab.value("Add a company") == "Lojas Sol" and tab.is_visible(unpicked)
   })
 }

@@ -22,6 +22,13 @@ pub fn matching(groups: [ListedGroup], typed: Str) -> List<Option> {
   })
 }
 
+// Why a form can't be sent while its picker has this text, if it can't. The text may be a company
+// that its user thinks is included.
+pub fn unpicked_problem(typed: Str) -> Text? {
+  if unicode.trim(typed).is_empty() { return none }
+  "Pick this company from the list, or clear what you've typed."
+}
+
 pub fn group_of(groups: [ListedGroup], company_id: Str) -> ListedGroup? {
   groups.first_where(group => group.companies.any(company => company.id == company_id))
 }

@@ -1,5 +1,5 @@
 // A lawyer's private list of conflicts.
-import calls
+import calls { Seen }
 import icons { Icon }
 import locale
 import widgets/combobox { Combobox, Option }
@@ -26,30 +26,19 @@ view ConflictsScreen() at "/conflicts" in Shell {
 }
 
 pub view ConflictEditor(mine: OwnConflicts, groups: [ListedGroup]) {
+  var typed = ""
+  var problem: Text? = none
   live blocked = groups.filter(group => group.companies.any(it => mine.company_ids.has(it.id)))
 
-  <div class="stack">
-    <CompanyPicker mine={mine} groups={groups}/>
-    if @blocked.is_empty() {
-      <p class="empty">"You haven't listed any conflicts."</p>
-    }
-    <div class="cards">
-      for group in @blocked {
-        <BlockedGroup group={group} declared={mine.company_ids}/>
-      }
-    </div>
-    <Confirmation mine={mine} groups={groups}/>
-  </div>
-}
+  fn set_typed(text: Str) {
+    @typed = text
+    @problem = none
+  }
 
-view CompanyPicker(mine: OwnConflicts, groups: [ListedGroup]) {
-  var typed = ""
-  live options = companies.matching(groups, @typed).filter(it => not mine.company_ids.has(it.value))
-
+  // A company that can't be saved goes back in the field, so that no list is confirmed without it.
   action add(company: Option) {
     queue if running
 
-    @typed = ""
     is_in_hand = mine.groups_in_hand.has(companies.group_of(groups, company.value)?.id else "")
     detail = "Listing it takes you off that hearing. The firm is only told that you stepped down."
     if is_in_hand
@@ -62,20 +51,78 @@ view CompanyPicker(mine: OwnConflicts, groups: [ListedGroup]) {
       return
     }
 
-    await Server.conflicts.add(company.value)
+    await Server.conflicts.add(company.value) catch e {
+      if @typed.is_blank() { set_typed(company.label) }
+      fail e
+    }
   }
 
-  <Combobox
-    aria-label="Add a company"
-    placeholder="Add a company, by its name or its group's"
-    text={@typed}
-    options={@options}
-    no_options="The directory has no other company with that name."
-    on.input={@typed = value}
-    on.pick={add(value)}
-  >
-    view row(option) { <CompanyOption option={option} groups={groups}/> }
-  </Combobox>
+  fn confirm(seen: Seen<DirectorySize>) {
+    await until not add.running
+    @problem = companies.unpicked_problem(@typed)
+    if @problem is not none {
+      Window.focus("company")
+      return
+    }
+
+    await Server.conflicts.confirm(seen)
+    toasts.show("Your list is confirmed.", kind: :success)
+  }
+
+  <div class="stack">
+    <CompanyPicker
+      mine={mine}
+      groups={groups}
+      typed={@typed}
+      problem={@problem}
+      on.input={set_typed(value)}
+      on.pick={
+        set_typed("")
+        add(value)
+      }
+    />
+    if @blocked.is_empty() {
+      <p class="empty">"You haven't listed any conflicts."</p>
+    }
+    <div class="cards">
+      for group in @blocked {
+        <BlockedGroup group={group} declared={mine.company_ids}/>
+      }
+    </div>
+    <Confirmation mine={mine} groups={groups} on.confirm={await confirm(value)}/>
+  </div>
+}
+
+view CompanyPicker(
+  mine: OwnConflicts,
+  groups: [ListedGroup],
+  typed: Str,
+  problem: Text?,
+  on.input: Text,
+  on.pick: Option,
+) {
+  live options = companies.matching(groups, typed).filter(it => not mine.company_ids.has(it.value))
+
+  // Enter doesn't guess among several, since a conflict ends quotes for good.
+  <div on.keydown.enter={if @options is [only] and not typed.is_blank() { on.pick(only) }}>
+    <Combobox
+      id="company"
+      aria-label="Add a company"
+      aria-invalid={problem is not none}
+      aria-describedby={if problem is not none { "company-problem" }}
+      placeholder="Add a company, by its name or its group's"
+      text={typed}
+      options={@options}
+      no_options="The directory has no other company with that name."
+      on.input={on.input(value)}
+      on.pick={on.pick(value)}
+    >
+      view row(option) { <CompanyOption option={option} groups={groups}/> }
+    </Combobox>
+    if problem is some(message) {
+      <small id="company-problem" class="field-error" role="alert">{message}</small>
+    }
+  </div>
 }
 
 view BlockedGroup(group: ListedGroup, declared: [Text]) {
@@ -113,7 +160,7 @@ view DeclaredCompany(company: ListedCompany) {
   </li>
 }
 
-view Confirmation(mine: OwnConflicts, groups: [ListedGroup]) {
+view Confirmation(mine: OwnConflicts, groups: [ListedGroup], on.confirm: Seen<DirectorySize>) {
   live decision = calls.deciding_on(DirectorySize {
     companies: groups.sum(group => Int(group.companies.size)),
     moves: mine.move_count,
@@ -130,10 +177,7 @@ view Confirmation(mine: OwnConflicts, groups: [ListedGroup]) {
   <div class="row">
     <button
       class.primary={mine.confirmed_at is none or @has_news}
-      on.click={
-        await Server.conflicts.confirm(@decision.seen)
-        toasts.show("Your list is confirmed.", kind: :success)
-      }
+      on.click={await on.confirm(@decision.seen)}
     >
       <Icon name={icons.shield_check}/>
       if mine.company_ids.is_empty() { "I have no conflicts" } else { "My list is complete" }

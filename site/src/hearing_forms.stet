@@ -163,6 +163,7 @@ view ListingFields(edit listing: Draft<Listing>) {
   </div>
 }
 
+// The input is a part of the form too, since only then does its `form-problem` stop the form.
 view PartiesField(edit parties: Draft<Parties>, groups: [ListedGroup]) {
   var typed = ""
   live ids = @parties.map(party => party.text())
@@ -175,6 +176,8 @@ view PartiesField(edit parties: Draft<Parties>, groups: [ListedGroup]) {
       chosen={@chosen}
       options={companies.matching(groups, @typed)}
       no_options="No such company. Add it in the directory first."
+      form-part={edit @parties}
+      form-problem={companies.unpicked_problem(@typed)}
       on.search={@typed = value}
       on.change={
         @parties.clear()
