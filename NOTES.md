@@ -1,7 +1,7 @@
 # Notes
 
 ## Open questions about the spec
-None.
+- **Should the mail that ends a second hiring also name the first one's times?** While mail is down, a lawyer may be released, quote for the same hearing on a new day, and be hired and released again. The first "You're no longer hired" is then dropped, and the second has only its own hiring's times, as the ticket says. So no mail names the first day, though their Updates does.
 
 ## Rules that must always hold
 Who may see and do what:
