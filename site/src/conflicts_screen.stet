@@ -52,7 +52,7 @@ pub view ConflictEditor(mine: OwnConflicts, groups: [ListedGroup]) {
     }
 
     await Server.conflicts.add(company.value) catch e {
-      if @typed.is_blank() { set_typed(company.label) }
+      if companies.unpicked_problem(@typed) is none { set_typed(company.label) }
       fail e
     }
   }

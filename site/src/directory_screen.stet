@@ -47,8 +47,7 @@ view DirectoryScreen(edit search: Text = "") at "/directory" in Shell {
 }
 
 fn is_match(group: ListedGroup, search: Str) -> Bool {
-  name_has(group.name, search)
-    or group.companies.any(company => name_has(company.name, search))
+  name_has(group.name, search) or group.companies.any(company => name_has(company.name, search))
 }
 
 type Task = add_companies | rename | edit_company(id: Text)
