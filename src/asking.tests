@@ -1,0 +1,125 @@
+// A lawyer is asked before a conflict takes her off a hearing, however she picks the company.
+import test_tabs { BrowserTab, css, role }
+import server/scenarios { TestClient, checkpoint, wait }
+import ./cases
+import ./conflicts
+import ./dossier
+import ./main { play }
+import ./world { company_id, hire, lawyer_for, listing_at, open_firm, post, ready_lawyer }
+
+with scenarios, test_tabs
+
+const field = "Add a company"
+const agree = "List it and step down"
+
+// The firm, Bia, and the Voa Aérea hearing that she's hired for, on March 20 at 09:00.
+fn with_bia_hired() -> (TestClient, TestClient, Text) {
+  (firm, bia) = (open_firm(), ready_lawyer("bia", 2))
+  id = post(firm, listing_at(20, "09:00"), "Voa Aérea")
+  hire(firm, bia, id)
+  wait(1m)
+  (firm, bia, id)
+}
+
+// Measuring the field moves a test to Chromium, where a key does what it really does.
+fn open_conflicts(lawyer: TestClient) -> BrowserTab {
+  tab = lawyer.open_tab("/conflicts")
+  _ = tab.bounding_box(field)
+  tab
+}
+
+fn enter(tab: BrowserTab, text: Str) {
+  tab.type(field, text)
+  tab.press("enter")
+}
+
+fn is_asked(tab: BrowserTab, company: Str) -> Bool {
+  tab.is_visible("You're hired for a hearing that involves {company} or its group.")
+}
+
+fn has_question(tab: BrowserTab) -> Bool { tab.count(css("dialog")) > 0 }
+
+fn listed(lawyer: TestClient) -> List<Text> { lawyer.send(Server.conflicts.mine()).company_ids }
+
+test "Enter asks a hired lawyer, and the question stays until she agrees to step down" {
+  play(() => {
+    (firm, bia, id) = with_bia_hired()
+    tab = open_conflicts(bia)
+    enter(tab, "Voa Aérea")
+    expect is_asked(tab, "Voa Aérea")
+    wait(1m)
+    expect is_asked(tab, "Voa Aérea") and listed(bia).is_empty() and lawyer_for(firm, id) == "bia"
+
+    tab.click(agree)
+    expect tab.texts(css(".group strong")) == ["Voa Aérea"]
+    expect tab.texts(css(".group header")) == ["Grupo Voa Blocked"]
+    expect bia.send(Server.cases.get(id)) fails e and e.kind is :not_found
+    hearing = firm.open_tab("/hearings/{id}")
+    expect hearing.is_visible("Needs a lawyer")
+    expect hearing.texts(css(".history span"))[0] == "bia stepped down."
+  })
+}
+
+test "saying no changes nothing, and Enter then asks again" {
+  is_by_escape = each(false, true)
+  play(() => {
+    (firm, bia, id) = with_bia_hired()
+    (tab, since) = (open_conflicts(bia), checkpoint())
+    enter(tab, "Voa Milhas")
+    expect is_asked(tab, "Voa Milhas")
+    if is_by_escape { tab.press("escape") } else { tab.click("Cancel") }
+    wait(1m)
+    expect not has_question(tab) and tab.value(field) == ""
+    expect listed(bia).is_empty() and lawyer_for(firm, id) == "bia"
+    expect since.outgoing_calls("MAIL").is_empty()
+
+    enter(tab, "Voa Milhas")
+    expect is_asked(tab, "Voa Milhas")
+  })
+}
+
+test "Enter that's held down neither answers the question nor asks it twice" {
+  is_by_arrow = each(false, true)
+  play(() => {
+    (firm, bia, id) = with_bia_hired()
+    tab = open_conflicts(bia)
+    tab.type(field, "Voa Milhas")
+    if is_by_arrow { tab.press("down") }
+    tab.key_down("enter")
+    for pause in [500ms, 30ms, 30ms, 2s] {
+      wait(pause)
+      tab.key_repeat("enter")
+      expect is_asked(tab, "Voa Milhas")
+    }
+
+    tab.key_up("enter")
+    expect is_asked(tab, "Voa Milhas")
+    tab.click("Cancel")
+    wait(1m)
+    expect not has_question(tab) and listed(bia).is_empty() and lawyer_for(firm, id) == "bia"
+  })
+}
+
+test "Enter asks nothing about another group, or about several matches" {
+  play(() => {
+    (firm, bia, id) = with_bia_hired()
+    tab = open_conflicts(bia)
+    for (text, left) in [("Banco Águia", ""), ("Voa", "Voa")] {
+      enter(tab, text)
+      expect not has_question(tab) and tab.value(field) == left
+      expect listed(bia) == [company_id(firm, "Banco Águia")] and lawyer_for(firm, id) == "bia"
+    }
+  })
+}
+
+test "Enter asks nothing once the hearing has begun, and its notes are closed" {
+  play(() => {
+    (firm, bia, id) = with_bia_hired()
+    wait(19 * 24h + 3h + 29m)  // It's now March 20 at 09:30 in Campinas.
+    expect bia.send(Server.cases.get(id)).file is not none
+    tab = open_conflicts(bia)
+    enter(tab, "Voa Aérea")
+    expect not has_question(tab) and listed(bia) == [company_id(firm, "Voa Aérea")]
+    expect lawyer_for(firm, id) == "bia" and bia.send(Server.cases.get(id)).file is none
+  })
+}
