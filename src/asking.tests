@@ -123,3 +123,87 @@ test "Enter asks nothing once the hearing has begun, and its notes are closed" {
     expect lawyer_for(firm, id) == "bia" and bia.send(Server.cases.get(id)).file is none
   })
 }
+
+// ## Any picks
+
+table Company | title: Str     | group: Int {
+  bank        | "Banco Águia"  | 1
+  card        | "Cartão Águia" | 1
+  airline     | "Voa Aérea"    | 2
+  miles       | "Voa Milhas"   | 2
+}
+
+type Way = click | tap | enter(is_after_arrow: Bool, is_held: Bool)
+type Answer = yes | cancel | escape
+
+// With `is_hired_first`, the firm hires her for a hearing of that company's, if it can.
+data Pick { company: Company, way: Way, answer: Answer, is_hired_first: Bool }
+type Picks = List<Pick> where 1 <= it.size <= 3
+
+fn pick(tab: BrowserTab, company: Company, way: Way) {
+  tab.type(field, company.title)
+  match way {
+    :click => tab.click(role(:option))
+    :tap => tab.tap(role(:option))
+    :enter(is_after_arrow, is_held) => {
+      if is_after_arrow { tab.press("down") }
+      tab.key_down("enter")
+      if is_held {
+        for _ in 0..3 {
+          wait(500ms)
+          tab.key_repeat("enter")
+        }
+      }
+
+      tab.key_up("enter")
+    }
+  }
+}
+
+fn reply(tab: BrowserTab, answer: Answer) {
+  match answer {
+    :yes => tab.click(agree)
+    :cancel => tab.click("Cancel")
+    :escape => tab.press("escape")
+  }
+}
+
+test "however a company is picked, it's listed, unless it'd cost her a hearing and she says no" (
+  picks: Picks,
+) {
+  set_time_limit(5m)
+  play(() => {
+    (firm, bia, first_id) = with_bia_hired()
+    tab = open_conflicts(bia)
+    var hers: List<(Text, Company)> = [(first_id, :airline)], conflicts = List<Company>()
+    for day, Pick { company, way, answer, is_hired_first } in picks {
+      if conflicts.has(company) { continue }
+      if is_hired_first and conflicts.all(it => it.group != company.group) {
+        id = post(firm, listing_at(day + 10, "09:00"), company.title)
+        hire(firm, bia, id)
+        hers.push((id, company))
+        wait(5s)
+      }
+
+      pick(tab, company, way)
+      wait(1m)
+      needs_asking = hers.any(((_, party)) => party.group == company.group)
+      expect is_asked(tab, company.title) == needs_asking
+      if needs_asking {
+        expect listed(bia).size == conflicts.size
+        reply(tab, answer)
+        wait(5s)
+      }
+
+      if not needs_asking or answer is :yes {
+        conflicts.push(company)
+        hers.retain(((_, party)) => party.group != company.group)
+      }
+
+      expect not has_question(tab) and tab.value(field) == ""
+      expect listed(bia).sorted() == conflicts.map(it => company_id(firm, it.title)).sorted()
+      kept = bia.send(Server.cases.list()).map(it => it.assignment.id)
+      expect kept.sorted() == hers.map(((id, _)) => id).sorted()
+    }
+  })
+}
