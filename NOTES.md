@@ -1,7 +1,7 @@
 # Notes
 
 ## Open questions about the spec
-- **Should the mail that ends a second hiring also name the first one's times?** While mail is down, a lawyer may be released, quote for the same hearing on a new day, and be hired and released again. The first "You're no longer hired" is then dropped, and the second has only its own hiring's times, as the ticket says. So no mail names the first day, though their Updates does.
+None.
 
 ## Rules that must always hold
 Who may see and do what:
@@ -32,7 +32,7 @@ The rules:
 19. No file changes who is hired or what's owed, or shows the firm a lawyer's conflict.
 20. A hired lawyer's hearing never changes time without their being told, and a delayed mail never leaves them with an old time as the last word, unless it's given up.
 21. Every mail about a hearing is tried for three days, whatever the relay answers, and holds up nobody else's.
-22. The mail that ends a hiring names every time that the hearing had during it.
+22. The mail that ends a hiring names every time that the hearing had during it, and none from an earlier hiring.
 23. No file downloads under an ending that isn't its type's.
 24. No hearing is saved, and no list confirmed, without a company that its user typed and left in the field.
 
