@@ -32,9 +32,11 @@ The rules:
 19. No file changes who is hired or what's owed, or shows the firm a lawyer's conflict.
 20. A hired lawyer's hearing never changes time without their being told, and a delayed mail never leaves them with an old time as the last word, unless it's given up.
 21. Every mail about a hearing is tried for three days, whatever the relay answers, and holds up nobody else's.
-22. The mail that ends a hiring names every time that the hearing had during it, and none from an earlier hiring.
+22. The mail that ends a hiring names every time that the hearing had during it, and no other.
 23. No file downloads under an ending that isn't its type's.
 24. No hearing is saved, and no list confirmed, without a company that its user typed and left in the field.
+25. A company that a lawyer picks, by mouse or by keyboard, is listed, or they're asked about it, or they're told why it wasn't saved.
+26. A conflict with a coming hearing that a lawyer had when their screen last updated is listed only once they've agreed.
 
 ## Other rules that a user would notice
 - A hearing's subject is its kind and a topic from a fixed list. The court's name is part of the case notes.
@@ -57,6 +59,7 @@ The rules:
 - The Directory's search and both company pickers find any part of a company's or a group's name, and ignore all that its uniqueness does. Punctuation that's typed alone, such as "&", finds the names that have it.
 - Text in a company picker stays until it's picked or cleared. While there's any but spaces, posting, saving and confirming are refused, with a message by the field.
 - Under Conflicts, Enter adds a company if it's the only match, and with several it adds none. In a hearing it adds the one that's highlighted. A conflict that can't be saved goes back in the field, and confirming waits for any that's being saved.
+- A lawyer who picks a company from the group of a coming hearing of theirs is asked whether to "List it and step down". The question stays until it's answered, and the press that picked the company doesn't answer it, even if it's held down. Saying no lists nothing, and leaves the field empty.
 - A lawyer is prompted to check their list when the directory gains companies that it doesn't block, or any company changes group, but not by a rename. Their board stays open meanwhile. If the directory has just changed in either way, they have to press again to confirm.
 - A lawyer's conflicts screen lists every move since they last confirmed, whatever they list and even if it was undone, with the company, both groups and the date. It uses today's names, and adds the company's name before the move if that was another. Moves that were made before they were recorded aren't listed.
 - Case notes and reports aren't stored on the device as they're typed, so the page asks before an unsaved one is left. A phone may not ask at a reload.

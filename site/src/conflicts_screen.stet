@@ -103,8 +103,9 @@ view CompanyPicker(
 ) {
   live options = companies.matching(groups, typed).filter(it => not mine.company_ids.has(it.value))
 
-  // Enter doesn't guess among several, since a conflict ends quotes for good.
-  <div on.keydown.enter={if @options is [only] and not typed.is_blank() { on.pick(only) }}>
+  // Enter doesn't guess among several, since a conflict ends quotes for good. Unless it's
+  // prevented, the same press goes on to a button of the question that it opens.
+  <div on.keydown.enter.prevent={if @options is [only] and not typed.is_blank() { on.pick(only) }}>
     <Combobox
       id="company"
       aria-label="Add a company"
