@@ -3,6 +3,7 @@ import test_tabs { BrowserTab, css, role }
 import server/scenarios { TestClient, checkpoint, wait }
 import ./cases
 import ./conflicts
+import ./directory
 import ./dossier
 import ./main { play }
 import ./world { company_id, hire, lawyer_for, listing_at, open_firm, post, ready_lawyer }
@@ -121,6 +122,41 @@ test "Enter asks nothing once the hearing has begun, and its notes are closed" {
     enter(tab, "Voa Aérea")
     expect not has_question(tab) and listed(bia) == [company_id(firm, "Voa Aérea")]
     expect lawyer_for(firm, id) == "bia" and bia.send(Server.cases.get(id)).file is none
+  })
+}
+
+// Picks a company from a group of its own, whose save is answered some 7 seconds later.
+fn start_slow_save(tab: BrowserTab, firm: TestClient, company: Str) {
+  firm.send(Server.directory.add_group(company, company))
+  wait(5s)
+  tab.set_network(:lost_request(3), only: "/_calls/conflicts/add")
+  enter(tab, company)
+}
+
+test "the question doesn't wait for an earlier save, and so come while she's typing" {
+  play(() => {
+    (firm, bia, _) = with_bia_hired()
+    tab = open_conflicts(bia)
+    start_slow_save(tab, firm, "Lojas Sol")
+    enter(tab, "Voa Milhas")
+    expect is_asked(tab, "Voa Milhas") and listed(bia).is_empty()
+    tab.click(agree)
+    wait(1m)
+    expect not has_question(tab) and tab.texts(css(".group strong")) == ["Voa Milhas", "Lojas Sol"]
+  })
+}
+
+test "she's asked about a hearing that reaches her screen while the pick waits its turn" {
+  play(() => {
+    (firm, bia, _) = with_bia_hired()
+    tab = open_conflicts(bia)
+    start_slow_save(tab, firm, "Lojas Sol")
+    enter(tab, "Banco Águia")
+    id = post(firm, listing_at(21, "09:00"), "Cartão Águia")
+    hire(firm, bia, id)
+    wait(1m)
+    expect lawyer_for(firm, id) == "bia" and is_asked(tab, "Banco Águia")
+    expect listed(bia) == [company_id(firm, "Lojas Sol")]
   })
 }
 
