@@ -169,18 +169,19 @@ table Company | title: Str     | group: Int {
   miles       | "Voa Milhas"   | 2
 }
 
-type Way = click | tap | enter(is_after_arrow: Bool, is_held: Bool)
+type Way = click | enter(is_after_arrow: Bool, is_held: Bool)
 type Answer = yes | cancel | escape
 
-// With `is_hired_first`, the firm hires her for a hearing of that company's, if it can.
-data Pick { company: Company, way: Way, answer: Answer, is_hired_first: Bool }
+// What goes on around a pick. She's hired for a hearing of that company's, unless it's blocked.
+type Setting = quiet | hired_first | slow_line | hired_while_it_waits | offline
+
+data Pick { company: Company, way: Way, answer: Answer, setting: Setting }
 type Picks = List<Pick> where 1 <= it.size <= 3
 
 fn pick(tab: BrowserTab, company: Company, way: Way) {
   tab.type(field, company.title)
   match way {
     :click => tab.click(role(:option))
-    :tap => tab.tap(role(:option))
     :enter(is_after_arrow, is_held) => {
       if is_after_arrow { tab.press("down") }
       tab.key_down("enter")
@@ -204,40 +205,63 @@ fn reply(tab: BrowserTab, answer: Answer) {
   }
 }
 
-test "however a company is picked, it's listed, unless it'd cost her a hearing and she says no" (
+fn hire_against(company: Company, day: Int, firm: TestClient, bia: TestClient) -> (Text, Company) {
+  id = post(firm, listing_at(day, "09:00"), company.title)
+  hire(firm, bia, id)
+  (id, company)
+}
+
+test "any pick is listed, declined or said to have failed, and costs her no hearing unasked" (
   picks: Picks,
 ) {
   set_time_limit(5m)
   play(() => {
     (firm, bia, first_id) = with_bia_hired()
-    tab = open_conflicts(bia)
-    var hers: List<(Text, Company)> = [(first_id, :airline)], conflicts = List<Company>()
-    for day, Pick { company, way, answer, is_hired_first } in picks {
-      if conflicts.has(company) { continue }
-      if is_hired_first and conflicts.all(it => it.group != company.group) {
-        id = post(firm, listing_at(day + 10, "09:00"), company.title)
-        hire(firm, bia, id)
-        hers.push((id, company))
+    tab = bia.open_tab("/conflicts")
+    var hers: List<(Text, Company)> = [(first_id, :airline)], names = List<Text>()
+    for turn, Pick { company, way, answer, setting } in picks {
+      if names.has(company.title) { continue }
+      is_blocked = Company.all.any(it => it.group == company.group and names.has(it.title))
+      if setting is :hired_first and not is_blocked {
+        hers.push(hire_against(company, 10 + turn, firm, bia))
         wait(5s)
       }
 
+      if setting is :slow_line | :hired_while_it_waits {
+        start_slow_save(tab, firm, "Loja {turn}")
+        names.push("Loja {turn}")
+      }
+
+      if setting is :offline { tab.set_network(:offline, optional: true) }
       pick(tab, company, way)
+      expect is_asked(tab, company.title) == hers.any(((_, party)) => party.group == company.group)
+      if setting is :hired_while_it_waits and not is_blocked {
+        hers.push(hire_against(company, 10 + turn, firm, bia))
+      }
+
       wait(1m)
       needs_asking = hers.any(((_, party)) => party.group == company.group)
       expect is_asked(tab, company.title) == needs_asking
       if needs_asking {
-        expect listed(bia).size == conflicts.size
+        expect listed(bia).size == names.size
         reply(tab, answer)
-        wait(5s)
+        wait(1m)
       }
 
-      if not needs_asking or answer is :yes {
-        conflicts.push(company)
+      is_wanted = not needs_asking or answer is :yes
+      has_failed = is_wanted and setting is :offline
+      if has_failed {
+        expect tab.is_visible("The server can't be reached. Please try again.")
+      } else if is_wanted {
+        names.push(company.title)
         hers.retain(((_, party)) => party.group != company.group)
       }
 
-      expect not has_question(tab) and tab.value(field) == ""
-      expect listed(bia).sorted() == conflicts.map(it => company_id(firm, it.title)).sorted()
+      tab.set_network(:ok)
+      wait(1m)
+      expect not has_question(tab)
+        and tab.value(field) == if has_failed { company.title } else { "" }
+      expect listed(bia).sorted() == names.map(name => company_id(firm, name)).sorted()
       kept = bia.send(Server.cases.list()).map(it => it.assignment.id)
       expect kept.sorted() == hers.map(((id, _)) => id).sorted()
     }
