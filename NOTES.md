@@ -58,8 +58,8 @@ The rules:
 - Names in the directory are unique, whatever their case, accents, spacing, punctuation and invisible characters. A symbol such as "+" still counts. Pairs that were saved before that rule stay, and can be moved. Only an empty group can be removed.
 - The Directory's search and both company pickers find any part of a company's or a group's name, and ignore all that its uniqueness does. Punctuation that's typed alone, such as "&", finds the names that have it.
 - Text in a company picker stays until it's picked or cleared. While there's any but spaces, posting, saving and confirming are refused, with a message by the field.
-- Under Conflicts, Enter adds a company if it's the only match, and with several it adds none. In a hearing it adds the one that's highlighted. A conflict that can't be saved goes back in the field, and confirming waits for any that's being saved.
-- A lawyer who picks a company from the group of a coming hearing of theirs is asked whether to "List it and step down". The question stays until it's answered, and the press that picked the company doesn't answer it, even if it's held down. Saying no lists nothing, and leaves the field empty.
+- Under Conflicts, Enter adds a company if it's the only match, and with several it adds none. In a hearing it adds the one that's highlighted. A conflict that can't be saved goes back in the field, and confirming waits for any that's being saved or asked about.
+- A lawyer who picks a company from the group of a coming hearing of theirs is asked at once whether to "List it and step down". If the hearing only reaches their screen while the pick waits for an earlier save, they're asked then. The question stays until it's answered, and the press that picked the company doesn't answer it, even if it's held down. Saying no lists nothing, and leaves the field empty.
 - A lawyer is prompted to check their list when the directory gains companies that it doesn't block, or any company changes group, but not by a rename. Their board stays open meanwhile. If the directory has just changed in either way, they have to press again to confirm.
 - A lawyer's conflicts screen lists every move since they last confirmed, whatever they list and even if it was undone, with the company, both groups and the date. It uses today's names, and adds the company's name before the move if that was another. Moves that were made before they were recorded aren't listed.
 - Case notes and reports aren't stored on the device as they're typed, so the page asks before an unsaved one is left. A phone may not ask at a reload.

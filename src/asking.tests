@@ -160,6 +160,22 @@ test "she's asked about a hearing that reaches her screen while the pick waits i
   })
 }
 
+test "a confirmation that's waiting for a save also waits for her answer" {
+  play(() => {
+    (_, bia, _) = with_bia_hired()
+    tab = open_conflicts(bia)
+    confirmed_at = bia.send(Server.conflicts.mine()).confirmed_at
+    tab.set_network(:late_request(10s))
+    enter(tab, "Banco Águia")
+    tab.click("I have no conflicts")
+    enter(tab, "Voa Milhas")
+    wait(1m)
+    expect bia.send(Server.conflicts.mine()).confirmed_at == confirmed_at
+    tab.click(agree)
+    expect tab.is_visible("Your list is confirmed.") and listed(bia).size == 2
+  })
+}
+
 // ## Any picks
 
 table Company | title: Str     | group: Int {

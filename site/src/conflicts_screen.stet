@@ -29,28 +29,42 @@ pub view ConflictEditor(mine: OwnConflicts, groups: [ListedGroup]) {
   var typed = ""
   var problem: Text? = none
   live blocked = groups.filter(group => group.companies.any(it => mine.company_ids.has(it.id)))
+  live in_hand = groups.filter(group => mine.groups_in_hand.has(group.id))
+
+  // An action keeps the parameters that it was called with, however long it waits its turn.
+  var latest_in_hand = @in_hand
+
+  task follow_hearings {
+    restart on @in_hand
+
+    @latest_in_hand = @in_hand
+  }
+
+  fn is_in_hand(company: Option) -> Bool {
+    companies.group_of(@latest_in_hand, company.value) is not none
+  }
 
   fn set_typed(text: Str) {
     @typed = text
     @problem = none
   }
 
+  // The question doesn't wait for earlier saves, or it could come while the lawyer is typing.
+  action pick(company: Option) {
+    overlap if running
+
+    set_typed("")
+    must_ask = is_in_hand(company)
+    if must_ask and not await agrees_to_step_down(company) { return }
+    add(company, has_agreed: must_ask)
+  }
+
   // A company that can't be saved goes back in the field, so that no list is confirmed without it.
-  action add(company: Option) {
+  action add(company: Option, has_agreed: Bool) {
     queue if running
 
-    is_in_hand = mine.groups_in_hand.has(companies.group_of(groups, company.value)?.id else "")
-    detail = "Listing it takes you off that hearing. The firm is only told that you stepped down."
-    if is_in_hand
-        and not await dialog.confirm(
-          "You're hired for a hearing that involves {company.label} or its group.",
-          detail: detail,
-          accept: "List it and step down",
-          is_destructive: true,
-        ) {
-      return
-    }
-
+    await next_draw()  // The save before this one may have brought a new hearing.
+    if not has_agreed and is_in_hand(company) and not await agrees_to_step_down(company) { return }
     await Server.conflicts.add(company.value) catch e {
       if companies.unpicked_problem(@typed) is none { set_typed(company.label) }
       fail e
@@ -58,7 +72,7 @@ pub view ConflictEditor(mine: OwnConflicts, groups: [ListedGroup]) {
   }
 
   fn confirm(seen: Seen<DirectorySize>) {
-    await until not add.running
+    await until not pick.running and not add.running
     @problem = companies.unpicked_problem(@typed)
     if @problem is not none {
       Window.focus("company")
@@ -76,10 +90,7 @@ pub view ConflictEditor(mine: OwnConflicts, groups: [ListedGroup]) {
       typed={@typed}
       problem={@problem}
       on.input={set_typed(value)}
-      on.pick={
-        set_typed("")
-        add(value)
-      }
+      on.pick={pick(value)}
     />
     if @blocked.is_empty() {
       <p class="empty">"You haven't listed any conflicts."</p>
@@ -91,6 +102,15 @@ pub view ConflictEditor(mine: OwnConflicts, groups: [ListedGroup]) {
     </div>
     <Confirmation mine={mine} groups={groups} on.confirm={await confirm(value)}/>
   </div>
+}
+
+fn agrees_to_step_down(company: Option) -> Bool {
+  await dialog.confirm(
+    "You're hired for a hearing that involves {company.label} or its group.",
+    detail: "Listing it takes you off that hearing. The firm is only told that you stepped down.",
+    accept: "List it and step down",
+    is_destructive: true,
+  )
 }
 
 view CompanyPicker(
