@@ -3,7 +3,7 @@ import test_tabs { BrowserTab, css }
 import server/scenarios { TestClient }
 import ./directory { Gap }
 import ./main { play }
-import ./world { open_with_lawyers }
+import ./world { listing_at, open_firm, open_with_lawyers, post }
 
 with scenarios, test_tabs
 
@@ -98,5 +98,44 @@ test "a search finds any part of a name as it's written, even a mark alone" {
     }
 
     if search is not :directory { expect finds(search, tab, "S/A Três", company_name) }
+  })
+}
+
+// ## When a hearing's form has nothing to offer
+
+const none_left = "The directory has no other company with that name. Add a new one there first."
+
+type Form = post | change
+
+fn pick(tab: BrowserTab, company: Str) {
+  tab.type("Companies involved", company)
+  tab.click(css("[role=option]"))
+}
+
+fn open_with_airline(form: Form) -> BrowserTab {
+  firm = open_firm()
+  if form is :post {
+    tab = firm.open_tab("/hearings/new")
+    pick(tab, "Voa Aérea")
+    return tab
+  }
+
+  tab = firm.open_tab("/hearings/{post(firm, listing_at(20, "09:00"), "Voa Aérea")}")
+  tab.click("Change")
+  tab
+}
+
+test "a hearing's form doesn't say that a company which it already has doesn't exist" {
+  form = each(Form.all)
+  play(() => {
+    tab = open_with_airline(form)
+    for typed in ["Voa Aérea", "Banco Novo"] {
+      tab.type("Companies involved", typed)
+      expect tab.is_visible(none_left) and tab.count(css("[role=option]")) == 0
+    }
+
+    tab.type("Companies involved", "Voa")
+    expect tab.texts(css("[role=option]")) == ["Voa Milhas Grupo Voa"]
+    expect not tab.is_visible(none_left)
   })
 }
