@@ -139,3 +139,30 @@ test "a hearing's form doesn't say that a company which it already has doesn't e
     expect not tab.is_visible(none_left)
   })
 }
+
+// Each text, with the companies of `open_firm` that it matches.
+const matches: List<(Text, List<Text>)> = [
+  ("Voa Aérea", ["Voa Aérea"]),
+  ("milhas", ["Voa Milhas"]),
+  ("Grupo Voa", ["Voa Aérea", "Voa Milhas"]),
+  ("aguia", ["Banco Águia", "Cartão Águia"]),
+  ("Grupo", ["Banco Águia", "Cartão Águia", "Voa Aérea", "Voa Milhas"]),
+  ("Banco Novo", []),
+]
+
+test "whatever a hearing has, its form offers the other matches, or says that there's no other" {
+  set_time_limit(2m)
+  form = each(Form.all)
+  others = ["Voa Milhas", "Banco Águia", "Cartão Águia"]
+  picked = each(0..=others.size)
+  play(() => {
+    tab = open_with_airline(form)
+    for company in others[..picked] { pick(tab, company) }
+    for (typed, companies) in matches {
+      left = companies.filter(it => others[picked..].has(it))
+      tab.type("Companies involved", typed)
+      expect tab.texts(css("[role=option]")).map(it => Text(it.cut_text(" Grupo").0)) == left
+      expect tab.is_visible(none_left) == left.is_empty()
+    }
+  })
+}
