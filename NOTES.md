@@ -57,6 +57,7 @@ The rules:
 - An account whose registration was freed can never be enabled again, so it can't send a report that's still due. Its past hearings and owed fees stay as they are.
 - Names in the directory are unique, whatever their case, accents, spacing, punctuation and invisible characters. A symbol such as "+" still counts. Pairs that were saved before that rule stay, and can be moved. Only an empty group can be removed.
 - The Directory's search and both company pickers find any part of a company's or a group's name, and ignore all that its uniqueness does. Punctuation that's typed alone, such as "&", finds the names that have it.
+- A picker leaves out the companies that are already picked. If what's typed leaves nothing to offer, it says "The directory has no other company with that name.", and a hearing's adds "Add a new one there first."
 - Text in a company picker stays until it's picked or cleared. While there's any but spaces, posting, saving and confirming are refused, with a message by the field.
 - Under Conflicts, Enter adds a company if it's the only match, and with several it adds none. In a hearing it adds the one that's highlighted. A conflict that can't be saved goes back in the field, and confirming waits for any that's being saved or asked about.
 - A lawyer who picks a company from the group of a coming hearing of theirs is asked at once whether to "List it and step down". If the hearing only reaches their screen while the pick waits for an earlier save, they're asked then. The question stays until it's answered, and the press that picked the company doesn't answer it, even if it's held down. Saying no lists nothing, and leaves the field empty.

@@ -175,7 +175,7 @@ view PartiesField(edit parties: Draft<Parties>, groups: [ListedGroup]) {
       id="parties"
       chosen={@chosen}
       options={companies.matching(groups, @typed)}
-      no_options="No such company. Add it in the directory first."
+      no_options="The directory has no other company with that name. Add a new one there first."
       form-part={edit @parties}
       form-problem={companies.unpicked_problem(@typed)}
       on.search={@typed = value}
