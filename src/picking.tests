@@ -27,11 +27,15 @@ const hearing_form: List<(Text, Text)> = [
   ("Court and address", "1st Court"),
 ]
 
-// A new hearing's form, filled in, with Voa Aérea picked.
-fn open_filled_form(firm: TestClient) -> BrowserTab {
-  tab = firm.open_tab("/hearings/new")
+// Fills in a new hearing's form, and picks Voa Aérea.
+pub fn fill_in_hearing(tab: BrowserTab) {
   for (field, text) in hearing_form { tab.type(field, text) }
   pick(tab, "Companies involved", "Voa Aérea")
+}
+
+fn open_filled_form(firm: TestClient) -> BrowserTab {
+  tab = firm.open_tab("/hearings/new")
+  fill_in_hearing(tab)
   tab
 }
 

@@ -14,7 +14,8 @@ let closed
 export let log = ""
 
 export async function start() {
-  const env = { ...process.env, ADMIN_EMAIL: admin.email, ADMIN_PASSWORD: admin.password }
+  const settings = { ADMIN_EMAIL: admin.email, ADMIN_PASSWORD: admin.password, SMTP: "log" }
+  const env = { ...process.env, ...settings }
   server = spawn(PROGRAM, { env, stdio: ["ignore", "ignore", "pipe"] })
   closed = once(server, "close")
   server.stderr.setEncoding("utf8").on("data", text => {
