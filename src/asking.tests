@@ -4,7 +4,6 @@ import server/scenarios { TestClient, checkpoint, wait }
 import ./cases
 import ./conflicts
 import ./directory
-import ./dossier
 import ./main { play }
 import ./world { company_id, hire, lawyer_for, listing_at, open_firm, post, ready_lawyer }
 

@@ -166,7 +166,9 @@ view ListingFields(edit listing: Draft<Listing>) {
 // The input is a part of the form too, since only then does its `form-problem` stop the form.
 view PartiesField(edit parties: Draft<Parties>, groups: [ListedGroup]) {
   var typed = ""
-  live ids = @parties.map(party => party.text())
+
+  // These are copies, since the server panics if it draws a live value that borrows.
+  live ids = @parties.map(party => Text(party.text()))
   live chosen = companies.matching(groups, "").filter(option => @ids.has(option.value))
 
   <div class="field" form-part={edit @parties}>
