@@ -71,7 +71,7 @@ The rules:
 - Travel doesn't count as overlap: one hearing may begin as another ends, even in another town. The coordinator is shown the lawyer's other hearings that day before accepting.
 - A hearing's real time is worked out when it's posted or changed. If Brazil brought back summer time, those already posted could be an hour out when overlaps are judged.
 - Anyone may join and quote, and the coordinator has to check their OAB number before accepting. Someone who is registered in two states can have two accounts, and be hired on both at once.
-- The screens are in English.
+- The screens are in English. Loading one puts no panic in the server's log.
 
 Rescheduling:
 - The firm gives a hearing that has a lawyer a new day, start and length, by the court's clock and within the limits for posting one. It can until the lawyer reports, also after the old start, but not while there are minutes from this hiring.

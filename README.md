@@ -86,16 +86,19 @@ Each change is refused if it would break one of these, which aren't proved:
 - That a mail about a hearing outlasts three days of any refusal, and a restart, while other people's goes out at once. And that the one which ends a hiring names every time that it had.
 - That a company isn't listed twice, and that a lawyer is prompted about new ones. The proofs take two entries for two companies.
 - That no hearing is saved, and no list confirmed, while a company is typed and not picked. It's the page that refuses, since the server is never sent that text.
-- That each search of the directory finds a company or a group however its name is spaced and punctuated.
+- That a company which a lawyer picks is listed, asked about or said to have failed, and that they're asked before it takes them off a hearing. src/asking.tests tries the mouse and the keyboard, a held Enter in Chromium, a slow line and an outage.
+- That each search of the directory finds a company or a group however its name is spaced and punctuated, and what a hearing's picker says when it has none to offer.
 - That a lawyer's own hearings and updates are all shown to them, and that they're told when a move ends their quote.
 - A file's type and size, how many a hearing holds, when papers and minutes can be added or removed, the marks and their count, and the history, updates and mail about files.
 - That files come back byte for byte, also after a restart. test/largest_files.mjs sends the built server 50 MB at once.
+- That loading a screen logs no panic. test/first_screens.mjs loads every address from the built server. Hearings that have begun are only loaded by `stet test --browser src/first_screens.tests`, which the commands above don't run.
 - That a long conflict list doesn't slow screening down.
 - Races, lost replies, crashes, old screens, mail, and everything on the page.
 
 ## Limits
 - **Probing a conflict list is visible, and not impossible.** A coordinator can move a company into a hearing's group, and see whose quote ends or who steps down. But every lawyer is shown the move, and one whose quote it ends is told. A conflict also ends all of a lawyer's quotes and hearings for a group at the same instant, which withdrawing doesn't.
 - **Rescheduling can hint at a late conflict.** A lawyer who has gained one since the old start is taken off. The firm reads that they stepped down, but at the very instant of the rescheduling.
+- **The question before a conflict goes by the lawyer's screen.** If they were hired too lately for it to know, the conflict is listed and takes them off that hearing unasked. They get the usual update and mail.
 - **A mail about a hearing is given up after three days.** Until then it's tried at least every ten minutes, whatever the relay answers. After a longer outage or refusal, only the server's log says that it was lost, and a lawyer learns of a new time only from their Updates and their hearings.
 - **The id of a lawyer's update can count their rivals' quotes.** It's in the server's reply, and not on the screen (see REVIEWS.md).
 - **A lawyer can work out a hearing's group,** by adding a company to their list and watching which hearings leave the board. Nothing limits how often a list changes.
