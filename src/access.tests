@@ -5,31 +5,32 @@ import server/scenarios { TestClient, anonymous, wait }
 import server/two_worlds
 import ../share/listing { Listing }
 import ../share/report { Report }
-import ./account { joined, signed_in }
 import ./board
 import ./conflicts
+import ./delegations
 import ./directory
-import ./documents {
-  Sending, adding_minutes, adding_papers, minutes_of, delegating, delegations_of, file_of, link_to,
-  papers_of,
-}
+import ./documents { Sending }
 import ./endings
 import ./hearings
+import ./helpers/accounts { id_of, invited, joined, signed_in }
+import ./helpers/uploads {
+  adding_minutes, adding_papers, delegating, delegations_of, file_of, link_to, minutes_of,
+  papers_of,
+}
+import ./helpers/world {
+  accepting, assignment, company_id, confirming, declare, hire, in_campinas, listing_at,
+  move_company, open_firm, post, quoting, ready_lawyer, release, relist, rescheduling_to, situation,
+  usual_notes, usual_report,
+}
 import ./main { play }
-import ./people { id_of, invited }
-import ./profiles { in_campinas }
+import ./minutes
+import ./papers
+import ./people
+import ./profiles
 import ./quotes
 import ./rows/hearing { CaseNotes, Prose }
 import ./rows/profile { Details }
 import ./settling
-import ./world {
-  accepting, assignment, company_id, confirming, declare, hire, listing_at, open_firm, post,
-  quoting, ready_lawyer, situation, usual_notes, usual_report, move_company, release, relist,
-  rescheduling_to,
-}
-import ./papers
-import ./delegations
-import ./minutes
 
 // This fails if a user can see or change what's another's, or use what's only for staff. It finds
 // each export by itself. What the app is meant to share is listed here.

@@ -4,8 +4,8 @@ import server/scenarios { TestClient, checkpoint, wait }
 import ./cases
 import ./conflicts
 import ./directory
+import ./helpers/world { company_id, hire, lawyer_for, listing_at, open_firm, post, ready_lawyer }
 import ./main { play }
-import ./world { company_id, hire, lawyer_for, listing_at, open_firm, post, ready_lawyer }
 
 with scenarios, test_tabs
 
@@ -193,7 +193,7 @@ type Setting = quiet | hired_first | slow_line | hired_while_it_waits | offline
 data Pick { company: Company, way: Way, answer: Answer, setting: Setting }
 type Picks = List<Pick> where 1 <= it.size <= 3
 
-fn pick(tab: BrowserTab, company: Company, way: Way) {
+fn pick_by(tab: BrowserTab, company: Company, way: Way) {
   tab.type(field, company.title)
   match way {
     :click => tab.click(role(:option))
@@ -248,7 +248,7 @@ test "any pick is listed, declined or said to have failed, and costs her no hear
       }
 
       if setting is :offline { tab.set_network(:offline, optional: true) }
-      pick(tab, company, way)
+      pick_by(tab, company, way)
       expect is_asked(tab, company.title) == hers.any(((_, party)) => party.group == company.group)
       if setting is :hired_while_it_waits and not is_blocked {
         hers.push(hire_against(company, 10 + turn, firm, bia))

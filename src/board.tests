@@ -1,12 +1,12 @@
 import test_tabs { css }
 import server/scenarios { wait }
-import ./account { joined }
-import ./main { play }
-import ./world {
+import ../share/listing { Listing }
+import ./conflicts
+import ./helpers/accounts { joined }
+import ./helpers/world {
   board_of, company_id, declare, listing_at, move_company, open_firm, post, posting, ready_lawyer,
 }
-import ./conflicts
-import ../share/listing { Listing }
+import ./main { play }
 
 with scenarios
 

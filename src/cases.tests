@@ -1,7 +1,7 @@
 import test_tabs { css }
 import server/scenarios
+import ./helpers/world { hire, listing_at, open_firm, post, quoting, ready_lawyer, usual_notes }
 import ./main { play }
-import ./world { hire, listing_at, open_firm, post, quoting, ready_lawyer, usual_notes }
 
 with scenarios
 

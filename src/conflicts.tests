@@ -1,9 +1,10 @@
-import test_tabs { css, role }
+import test_tabs { css }
 import server/scenarios { move_clock, wait }
-import ./account { joined }
-import ./main { play }
-import ./world { company_id, confirming, declare, open_firm, ready_lawyer }
 import ./directory
+import ./helpers/accounts { joined }
+import ./helpers/pickers { pick }
+import ./helpers/world { company_id, confirming, declare, open_firm, ready_lawyer }
+import ./main { play }
 
 with scenarios
 
@@ -11,8 +12,7 @@ test "a lawyer lists a company, sees that its group is blocked, and removes it" 
   play(() => {
     _ = open_firm()
     tab = joined("ana").open_tab("/conflicts")
-    tab.type("Add a company", "cartao")
-    tab.click(role(:option))
+    pick(tab, "Add a company", "cartao")
     expect tab.texts(css(".group h2")) == ["Grupo Águia"]
     expect tab.texts(css(".group strong")) == ["Cartão Águia"]
     expect tab.texts(css(".group .muted span")) == ["Banco Águia"]

@@ -1,20 +1,21 @@
 import tasks
 import test_tabs { css }
 import server/scenarios { TestClient, checkpoint, wait }
-import ./documents {
+import ./cases
+import ./endings
+import ./helpers/accounts { id_of, invited }
+import ./helpers/uploads {
   adding_papers, can_open, choose_pdf, delegating, delegations_of, file_of, history_of_files,
   names_of, news_of_files, papers_of,
 }
-import ./main { play }
-import ./people { id_of, invited }
-import ./world {
-  assignment, declare, hire, listing_at, move_company, release, with_ana_hired, open_firm, post,
-  ready_lawyer, situation, usual_report,
+import ./helpers/world {
+  assignment, declare, hire, listing_at, move_company, post, release, situation, usual_report,
+  with_ana_hired,
 }
-import ./endings
-import ./cases
-import ./settling
+import ./main { play }
 import ./papers
+import ./people
+import ./settling
 
 with scenarios
 

@@ -1,8 +1,9 @@
 import test_tabs { css }
 import server/scenarios { TestClient, anonymous }
-import ./account { joined, signed_in }
+import ./helpers/accounts { joined, signed_in }
+import ./helpers/pickers { Gap }
+import ./helpers/world { company_id, open_with_lawyers }
 import ./main { play }
-import ./world { company_id, open_with_lawyers }
 
 with scenarios
 
@@ -97,38 +98,6 @@ test "a group can have its own punctuation changed" {
 fn rename(firm: TestClient, group_id: Str, name: BusinessName, new_name: BusinessName) {
   change = Edit.of(CompanyDetails { name, group_id }, CompanyDetails { name: new_name, group_id })
   _ = firm.send(Server.directory.update_company(company_id(firm, name), change))
-}
-
-// Each of these is a space, is typed as punctuation, or doesn't show at all.
-pub table Gap  | text: Str {
-  space        | " "
-  tab          | "\t"
-  no_break     | "\u{a0}"
-  narrow       | "\u{202f}"
-  zero_width   | "\u{200b}"
-  joiner       | "\u{2060}"
-  soft_hyphen  | "\u{ad}"
-  direction    | "\u{200e}"
-  byte_order   | "\u{feff}"
-  period       | "."
-  comma        | ","
-  slash        | "/"
-  hyphen       | "-"
-  underscore   | "_"
-  ampersand    | "&"
-  opening      | "("
-  closing      | ")"
-  apostrophe   | "'"
-  bar          | "|"
-  backtick     | "`"
-  acute        | "\u{b4}"
-  guillemet    | "\u{ab}"
-  curly_quote  | "\u{2019}"
-  raised_comma | "\u{2bc}"
-  en_dash      | "\u{2013}"
-  minus        | "\u{2212}"
-  fraction     | "\u{2044}"
-  ellipsis     | "\u{2026}"
 }
 
 type Place = Int where 0 <= it <= 10

@@ -3,12 +3,12 @@ import server/scenarios { TestClient, wait }
 import ../share/listing { Listing }
 import ../share/places { Town }
 import ./endings
+import ./helpers/world {
+  declare, hire, listing_at, open_firm, post, quoting, ready_lawyer, situation, usual_report,
+}
 import ./main { play }
 import ./rows/quote { Fee }
 import ./settling
-import ./world {
-  declare, hire, listing_at, open_firm, post, quoting, ready_lawyer, situation, usual_report,
-}
 
 with scenarios
 

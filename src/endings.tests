@@ -1,13 +1,15 @@
 import tasks
 import test_tabs { css }
 import server/scenarios { becomes_true, wait }
-import ./main { play }
-import ./people { id_of }
-import ./world {
+import ./directory
+import ./helpers/accounts { id_of }
+import ./helpers/pickers { pick }
+import ./helpers/world {
   accepting, assignment, board_of, declare, fees_quoted, hire, lawyer_for, listing_at, move_company,
   open_firm, post, quoting, ready_lawyer, situation, usual_notes,
 }
-import ./directory
+import ./main { play }
+import ./people
 
 with scenarios
 
@@ -127,8 +129,7 @@ test "a lawyer is warned before a conflict takes them off a hearing" with test_t
     hire(firm, ana, id)
     tab = ana.open_tab("/conflicts")
     for (answer, lawyer) in [("Cancel", "ana"), ("List it and step down", "")] {
-      tab.type("Add a company", "cartao")
-      tab.click(css("[role=option]"))
+      pick(tab, "Add a company", "cartao")
       tab.click(answer)
       expect lawyer_for(firm, id) == lawyer
     }

@@ -2,10 +2,10 @@
 // which can't wait for a hearing to begin.
 import test_tabs { browser_only, css }
 import server/scenarios { checkpoint, wait }
+import ./helpers/pickers { fill_in_hearing }
+import ./helpers/world { open_firm, situation, usual_report, with_ana_hired }
 import ./main { play }
-import ./picking { fill_in_hearing }
 import ./settling
-import ./world { open_firm, situation, usual_report, with_ana_hired }
 
 with scenarios, test_tabs
 

@@ -1,13 +1,14 @@
-import test_tabs { css, role }
+import test_tabs { css }
 import time
 import server/scenarios { kill, start }
-import ./account { joined }
 import ./dossier
-import ./main { play }
-import ./people { invited }
-import ./world {
+import ./helpers/accounts { invited, joined }
+import ./helpers/pickers { pick }
+import ./helpers/world {
   board_of, declare, listing_at, open_firm, post, posting, ready_lawyer, relist, usual_notes,
 }
+import ./main { play }
+import ./people
 
 with scenarios
 
@@ -86,8 +87,7 @@ test "a company that's added to a hearing brings its conflicts with it" with tes
 
     tab = firm.open_tab("/hearings/{id}")
     tab.click("Change")
-    tab.type("Companies involved", "milhas")
-    tab.click(css("[role=option]"))
+    pick(tab, "Companies involved", "milhas")
     tab.click("Save")
     expect tab.texts(css(".case dd div")) == ["Banco Águia Grupo Águia", "Voa Milhas Grupo Voa"]
     expect board_of(ana).is_empty()
@@ -107,8 +107,7 @@ test "a coordinator posts a hearing, moves it and edits its notes" with test_tab
     tab.type("Court and address", "1st Court")
     tab.click("Post hearing")
     expect tab.is_visible("Choose from 1 to 20 companies.")
-    tab.type("Companies involved", "milhas")
-    tab.click(css("[role=option]"))
+    pick(tab, "Companies involved", "milhas")
     tab.click("Post hearing")
     expect tab.texts(css("hgroup :is(h1, p)")) == [
       "Manaus, AM",

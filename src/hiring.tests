@@ -6,13 +6,13 @@ import ../share/listing { Listing }
 import ./cases
 import ./conflicts
 import ./dossier
-import ./main { play }
-import ./people { invited }
-import ./profiles { in_campinas }
-import ./world {
-  accepting, board_of, company_id, moving, declare, hire, lawyer_for, listing_at, move_company,
-  open_firm, post, quoting, ready_lawyer, relist,
+import ./helpers/accounts { invited }
+import ./helpers/world {
+  accepting, board_of, company_id, declare, hire, in_campinas, lawyer_for, listing_at, move_company,
+  moving, open_firm, post, quoting, ready_lawyer, relist,
 }
+import ./main { play }
+import ./profiles
 
 with scenarios
 

@@ -3,13 +3,13 @@ import test_tabs { css }
 import server/scenarios { wait }
 import ./endings
 import ./hearings
-import ./main { play }
-import ./rows/hearing { CaseNotes }
-import ./settling
-import ./world {
+import ./helpers/world {
   assignment, declare, hire, listing_at, open_firm, post, quoting, ready_lawyer, relist, situation,
   usual_notes, usual_report,
 }
+import ./main { play }
+import ./rows/hearing { CaseNotes }
+import ./settling
 
 test "the history says who has had the case, and a conflict reads as stepping down"
     with scenarios, test_tabs {

@@ -2,21 +2,22 @@ import tasks
 import test_tabs { css }
 import server/scenarios { TestClient, checkpoint, wait }
 import ../share/report { Report }
-import ./documents {
+import ./docket
+import ./dossier
+import ./helpers/accounts { invited }
+import ./helpers/inbox { count_mails, mail_to }
+import ./helpers/uploads {
   adding_minutes, adding_papers, can_open, choose_pdf, delegating, delegations_of, file_of,
   history_of_files, jpeg_bytes, minutes_of, names_of, news_of_files, papers_of, png_bytes,
 }
-import ./main { play }
-import ./news_mail { count_mails, mail_to }
-import ./people { invited }
-import ./world {
+import ./helpers/world {
   declare, hire, listing_at, open_firm, post, ready_lawyer, release, relist, situation,
   usual_report, with_ana_hired,
 }
-import ./settling
-import ./dossier
-import ./docket
+import ./main { play }
 import ./papers
+import ./people
+import ./settling
 
 with scenarios
 

@@ -1,6 +1,6 @@
 // Plays generated stories on the server, and on a plain model that's written from NOTES.md. The
 // proofs say what's never saved or shown, and this also finds what's wrongly refused.
-import calls { Edit, ExportCall, Seen }
+import calls { Edit, Seen }
 import server/scenarios { TestClient, kill, start, wait }
 import ../share/lack { Lack }
 import ../share/listing { Listing, Timing }
@@ -9,25 +9,26 @@ import ../share/report { Report }
 import ./cases { Assignment }
 import ./conflicts
 import ./delegations { Addressee }
-import ./documents { ListedFile, adding_minutes, adding_papers, can_open, file_of, pdf_bytes }
+import ./docket
+import ./documents { ListedFile }
 import ./dossier
 import ./endings
 import ./hearings { Terms }
-import ./hiring { Offer }
-import ./main { play }
-import ./people { id_of }
-import ./quotes
-import ./rows/hearing { CaseNotes, Prose }
-import ./settling
-import ./world {
+import ./helpers/accounts { id_of }
+import ./helpers/uploads { adding_minutes, adding_papers, can_open, file_of, pdf_bytes }
+import ./helpers/world {
   board_of, company_id, listing_at, move_company, open_firm, posting, quoting, ready_lawyer,
   situation, usual_notes, usual_report,
 }
-import ./updates
-import ./docket
-import ./papers
+import ./hiring { Offer }
+import ./main { play }
 import ./minutes
+import ./papers
+import ./quotes
 import ./rescheduling
+import ./rows/hearing { CaseNotes, Prose }
+import ./settling
+import ./updates
 
 table Who | oab_number: Int | fee: Int {
   ana     | 1               | 200

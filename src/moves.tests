@@ -2,14 +2,14 @@ import calls { Edit }
 import tasks
 import test_tabs { BrowserTab, css }
 import server/scenarios { TestClient, kill, move_clock, start, wait }
-import ./account { joined }
 import ./conflicts
 import ./directory { CompanyDetails }
-import ./main { play }
-import ./world {
+import ./helpers/accounts { joined }
+import ./helpers/world {
   board_of, company_id, confirming, declare, listing_at, move_company, moving, open_with_lawyers,
   post,
 }
+import ./main { play }
 
 with scenarios
 

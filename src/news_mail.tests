@@ -1,35 +1,28 @@
 import calls { Edit }
 import server/scenarios {
-  Behavior, Checkpoint, PeerResponse, TestClient, checkpoint, kill, last_as_reply, set_peer,
-  set_peer_behavior, start, wait,
+  Behavior, PeerResponse, TestClient, checkpoint, kill, last_as_reply, set_peer, set_peer_behavior,
+  start, wait,
 }
 import ../share/listing { Minutes }
-import ./account { signed_in }
-import ./main { play }
-import ./people { id_of, invited }
-import ./world {
-  assignment, company_id, declare, hire, listing_at, open_firm, post, ready_lawyer, situation,
-  usual_notes, usual_report, release, rescheduling_to, time_of, with_ana_hired,
-}
 import ./conflicts
+import ./dossier
 import ./endings
 import ./hearings
+import ./helpers/accounts { id_of, invited, signed_in }
+import ./helpers/inbox { count_mails, mail_to }
+import ./helpers/uploads { adding_papers }
+import ./helpers/world {
+  assignment, company_id, declare, hire, listing_at, open_firm, post, ready_lawyer, release,
+  rescheduling_to, situation, time_of, usual_notes, usual_report, with_ana_hired,
+}
+import ./main { play }
+import ./people
 import ./rows/hearing { CaseNotes }
 import ./rows/profile { OabNumber }
-import ./documents { adding_papers }
-import ./dossier
 import ./settling
 import ./updates
 
 with scenarios
-
-// The lines of the newest mail to someone, if they've had one.
-pub fn mail_to(name: Str, since: Checkpoint) -> List<Text> {
-  wait(1m)
-  sent = since.outgoing_calls("MAIL {name}@example.com")
-  if sent.is_empty() { return [] }
-  last_as_reply(sent).body.lines().filter(line => not line.is_blank()).map(line => Text(line))
-}
 
 test "a lawyer is mailed that they're hired, with nothing of the case, despite a restart" {
   play(() => {
@@ -100,10 +93,6 @@ test "a coordinator who has left the firm isn't mailed about the hearings that t
     declare(ana, "Banco Águia")
     expect mail_to("carla", since).is_empty()
   })
-}
-
-pub fn count_mails(name: Str, headline: Str, since: Checkpoint) -> Int {
-  since.outgoing_calls("MAIL {name}@example.com").count(it => it.contains(headline))
 }
 
 test "each enabled admin hears that a lawyer stepped down, just if the poster is disabled" {

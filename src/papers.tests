@@ -1,21 +1,21 @@
 import tasks
 import test_tabs { css }
 import server/scenarios { anonymous, checkpoint, kill, start, wait }
-import ./documents {
-  adding_papers, choose_pdf, delegating, drop_pdfs, history_of_files, news_of_files, can_open,
-  link_to, names_of, papers_of, pdf_bytes,
+import ./board
+import ./cases
+import ./endings
+import ./helpers/accounts { invited }
+import ./helpers/inbox { mail_to }
+import ./helpers/uploads {
+  adding_papers, can_open, choose_pdf, delegating, drop_pdfs, history_of_files, link_to, names_of,
+  news_of_files, papers_of, pdf_bytes,
 }
-import ./main { play }
-import ./news_mail { mail_to }
-import ./people { invited }
-import ./world {
+import ./helpers/world {
   hire, listing_at, open_firm, post, quoting, ready_lawyer, relist, situation, usual_report,
   with_ana_hired,
 }
-import ./board
-import ./cases
+import ./main { play }
 import ./settling
-import ./endings
 import ./updates
 
 with scenarios

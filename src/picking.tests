@@ -2,46 +2,27 @@
 import calls { Edit }
 import test_tabs { BrowserTab, css }
 import server/scenarios { TestClient, wait }
-import ./account { joined }
 import ./board
 import ./conflicts
 import ./dossier
-import ./main { play }
-import ./profiles { in_campinas }
-import ./world {
-  board_of, declare, fees_quoted, listing_at, open_with_lawyers, post, quoting, time_of,
+import ./helpers/accounts { joined }
+import ./helpers/pickers { fill_in_hearing, hearing_form, pick }
+import ./helpers/world {
+  board_of, declare, fees_quoted, in_campinas, listing_at, open_with_lawyers, post, quoting,
+  time_of,
 }
+import ./main { play }
+import ./profiles
 
 with scenarios, test_tabs
 
 const unpicked = "Pick this company from the list, or clear what you've typed."
 const bank = "Banco Águia S.A."
 
-const hearing_form: List<(Text, Text)> = [
-  ("Town", "Campinas"),
-  ("State", "São Paulo"),
-  ("Date", "2027-03-20"),
-  ("Time at the court", "09:00"),
-  ("Subject", "Flights and baggage"),
-  ("Case number", "0001-23"),
-  ("Court and address", "1st Court"),
-]
-
-// Fills in a new hearing's form, and picks Voa Aérea.
-pub fn fill_in_hearing(tab: BrowserTab) {
-  for (field, text) in hearing_form { tab.type(field, text) }
-  pick(tab, "Companies involved", "Voa Aérea")
-}
-
 fn open_filled_form(firm: TestClient) -> BrowserTab {
   tab = firm.open_tab("/hearings/new")
   fill_in_hearing(tab)
   tab
-}
-
-fn pick(tab: BrowserTab, field: Str, company: Str) {
-  tab.type(field, company)
-  tab.click(css("[role=option]"))
 }
 
 fn type_and_leave(tab: BrowserTab, field: Str, text: Str) {

@@ -1,19 +1,8 @@
 import test_tabs
 import server/scenarios { wait }
-import ./account { joined, signed_in }
+import ./helpers/accounts { joined, signed_in }
+import ./helpers/world { hire, in_campinas, listing_at, open_firm, post, ready_lawyer }
 import ./main { play }
-import ./rows/profile { OabNumber }
-import ./world { hire, listing_at, open_firm, post, ready_lawyer }
-
-pub fn in_campinas(oab_number: OabNumber) -> Details {
-  Details {
-    town: "Campinas",
-    uf: :sp,
-    oab_number,
-    phone: "(19) 99876-5432",
-    pix_key: "pix-{oab_number}",
-  }
-}
 
 test "a lawyer fills in their details, and is told of a mistake" with scenarios, test_tabs {
   play(() => {

@@ -1,18 +1,15 @@
 import test_tabs { css }
-import server/backend
-import server/saved_state
 import server/scenarios { checkpoint, wait }
-import ./account { joined }
+import ./board
 import ./conflicts
-import ./main { play }
-import ./world {
+import ./dossier
+import ./helpers/accounts { joined }
+import ./helpers/world {
   accepting, board_of, company_id, declare, fees_quoted, listing_at, move_company, open_firm,
   open_with_lawyers, post, quoting, ready_lawyer, relist,
 }
-import ./dossier
-import ./state { with_hidden_quote }
+import ./main { play }
 import ./updates
-import ./board
 
 with scenarios
 
@@ -92,12 +89,6 @@ test "listing a company and removing it again ends a quote, just as withdrawing 
     expect bia.send(Server.updates.list()).is_empty()
     expect firm.send(Server.dossier.get(id)) == unquoted
   })
-}
-
-test "a quote that an earlier release had hidden doesn't come back when its conflict is removed" {
-  var db = with_hidden_quote(), tx = saved_state.fake_tx("ana", Moment.epoch())
-  conflicts.remove(backend.fake_user("ana"), edit db, edit tx, "card")
-  expect db.quotes.size() == 0 and db.events.size() == 0
 }
 
 // ## Through the page

@@ -3,17 +3,17 @@ import calls { Edit, ExportCall, Seen }
 import tasks
 import test_tabs { BrowserTab, css }
 import server/scenarios { TestClient, kill, start, wait }
-import ./account { joined }
+import ./dossier
+import ./helpers/accounts { id_of, invited, joined }
+import ./helpers/world {
+  hire, in_campinas, listing_at, open_firm, post, quoting, ready_lawyer, situation, usual_report,
+}
 import ./main { play }
-import ./people { Holder, id_of, invited }
-import ./profiles { in_campinas }
+import ./people { Holder }
+import ./profiles
 import ./roles { Role }
 import ./rows/profile { Details }
-import ./world {
-  hire, lawyer_for, listing_at, open_firm, post, quoting, ready_lawyer, situation, usual_report,
-}
 import ./settling
-import ./dossier
 
 with scenarios
 

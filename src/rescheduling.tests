@@ -4,26 +4,28 @@ import test_tabs { BrowserTab, css }
 import time
 import server/scenarios { TestClient, checkpoint, kill, start, wait }
 import ../share/listing { Minutes }
+import ./board
 import ./cases
 import ./docket
-import ./documents {
+import ./endings
+import ./helpers/accounts { id_of, invited }
+import ./helpers/inbox { mail_to }
+import ./helpers/uploads {
   adding_minutes, adding_papers, can_open, delegating, delegations_of, minutes_of, papers_of,
 }
-import ./endings
+import ./helpers/world {
+  accepting, assignment, board_of, declare, hire, in_campinas, lawyer_for, listing_at, move_company,
+  post, quoting, release, rescheduling_to, situation, time_of, usual_notes, usual_report,
+  with_ana_hired,
+}
 import ./main { play }
 import ./minutes
-import ./news_mail { mail_to }
-import ./people { Holder, id_of, invited }
-import ./profiles { in_campinas }
+import ./people { Holder }
+import ./profiles
 import ./rows/profile { Details }
+import ./schedule
 import ./settling
 import ./updates
-import ./board
-import ./world {
-  accepting, quoting, assignment, board_of, declare, move_company, hire, lawyer_for, listing_at,
-  post, release, rescheduling_to, situation, time_of, usual_notes, usual_report, with_ana_hired,
-}
-import ./schedule
 
 with scenarios
 

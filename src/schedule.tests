@@ -3,8 +3,8 @@ import unicode
 import server/scenarios
 import ../share/listing { Minutes }
 import ../share/places { Town }
+import ./helpers/world { hire, listing_at, open_firm, post, quoting, ready_lawyer }
 import ./main { play }
-import ./world { hire, listing_at, open_firm, post, quoting, ready_lawyer }
 
 // The hour in UTC of a hearing at noon.
 fn utc_hour(town: Town, uf: Uf) -> Int {

@@ -5,13 +5,12 @@ import server/backend
 import server/private_rows { Private }
 import ./board
 import ./conflicts
-import ./profiles { in_campinas }
+import ./helpers/world { in_campinas, listing_at }
 import ./rows/company { BusinessName }
 import ./rows/conflict_list { ConflictList }
 import ./rows/hearing { Parties }
 import ./rows/profile { Profile }
 import ./schedule
-import ./world { listing_at }
 
 const directory_size = 2_000
 

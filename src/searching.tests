@@ -1,9 +1,10 @@
 // Finding a company by typing. Add each new field that searches the directory.
 import test_tabs { BrowserTab, css }
 import server/scenarios { TestClient }
-import ./directory { Gap }
+import ./directory
+import ./helpers/pickers { Gap, pick }
+import ./helpers/world { listing_at, open_firm, open_with_lawyers, post }
 import ./main { play }
-import ./world { listing_at, open_firm, open_with_lawyers, post }
 
 with scenarios, test_tabs
 
@@ -107,16 +108,11 @@ const none_left = "The directory has no other company with that name. Add a new 
 
 type Form = post | change
 
-fn pick(tab: BrowserTab, company: Str) {
-  tab.type("Companies involved", company)
-  tab.click(css("[role=option]"))
-}
-
 fn open_with_airline(form: Form) -> BrowserTab {
   firm = open_firm()
   if form is :post {
     tab = firm.open_tab("/hearings/new")
-    pick(tab, "Voa Aérea")
+    pick(tab, "Companies involved", "Voa Aérea")
     return tab
   }
 
@@ -157,7 +153,7 @@ test "whatever a hearing has, its form offers the other matches, or says that th
   picked = each(0..=others.size)
   play(() => {
     tab = open_with_airline(form)
-    for company in others[..picked] { pick(tab, company) }
+    for company in others[..picked] { pick(tab, "Companies involved", company) }
     for (typed, companies) in matches {
       left = companies.filter(it => others[picked..].has(it))
       tab.type("Companies involved", typed)

@@ -2,10 +2,10 @@ import tasks
 import test_tabs { css }
 import server/scenarios { wait }
 import ../share/report { Report }
-import ./main { play }
-import ./people { invited }
-import ./world { hire, listing_at, open_firm, post, ready_lawyer, situation, usual_report }
 import ./endings
+import ./helpers/accounts { invited }
+import ./helpers/world { hire, listing_at, open_firm, post, ready_lawyer, situation, usual_report }
+import ./main { play }
 
 with scenarios
 

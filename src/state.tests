@@ -1,15 +1,16 @@
 // These tests break each rule on purpose. The mutations never do, so nothing else would notice if
 // a rule were weakened or removed.
 import server/attachments
+import server/backend
 import server/backend_uploads { SavedFile }
 import ../share/listing { Listing }
 import ../share/report { Outcome, Report }
-import ./profiles { in_campinas }
+import ./conflicts
+import ./helpers/world { in_campinas, listing_at, usual_notes, usual_report }
 import ./rows/hearing { Engagement, Stage, Work }
 import ./rows/move { MovedGroup }
 import ./rows/quote { Fee }
 import ./schedule
-import ./world { listing_at, usual_notes, usual_report }
 
 // The bank and the card are in one group, and the airline is in another. Ana has quoted for
 // the morning's hearing, which involves the bank.
@@ -88,13 +89,6 @@ const anas_work = Work { engagement: ana_at_250, report: usual_report }
 fn with_ana_hired() -> State {
   var db = sample()
   set_stage(edit db, "morning", :hired(ana_at_250))
-  db
-}
-
-// An earlier release kept a quote when its lawyer listed a conflict.
-pub fn with_hidden_quote() -> State {
-  var db = sample()
-  declare(edit db, "ana", "card")
   db
 }
 
@@ -323,6 +317,13 @@ test "a quote that meets a conflict ends for good" {
     move_company(edit db, listed, group_id)
     db.quotes.remove(("morning", "ana"))
   }) == ""
+}
+
+test "a quote that an earlier release had hidden doesn't come back when its conflict is removed" {
+  var db = sample(), tx = saved_state.fake_tx("ana", Moment.epoch())
+  declare(edit db, "ana", "card")
+  conflicts.remove(backend.fake_user("ana"), edit db, edit tx, "card")
+  expect db.quotes.size() == 0 and db.events.size() == 0
 }
 
 test "an open hearing is filled in time, at the quoted fee" {

@@ -1,8 +1,8 @@
 // A long text is never thrown away without a question. Add each new form that has a textarea.
 import test_tabs { BrowserTab }
 import server/scenarios { wait }
+import ./helpers/world { hire, listing_at, open_firm, post, ready_lawyer }
 import ./main { play }
-import ./world { hire, listing_at, open_firm, post, ready_lawyer }
 
 with scenarios, test_tabs
 

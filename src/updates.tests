@@ -3,13 +3,13 @@ import test_tabs { css }
 import server/scenarios { TestClient, wait }
 import ./endings
 import ./hearings
-import ./main { play }
-import ./rows/hearing { CaseNotes }
-import ./settling
-import ./world {
+import ./helpers/world {
   declare, hire, listing_at, move_company, open_firm, post, quoting, ready_lawyer, situation,
   usual_notes, usual_report,
 }
+import ./main { play }
+import ./rows/hearing { CaseNotes }
+import ./settling
 
 with scenarios
 

@@ -2,24 +2,24 @@
 import calls { Edit, ExportCall, Seen }
 import time
 import server/scenarios { TestClient, wait }
-import ../share/listing { Listing, Minutes, Timing }
-import ../share/report { Report }
-import ./access { Posting }
-import ./account { joined, signed_in }
-import ./board
-import ./cases { Assignment }
-import ./dossier { Situation }
-import ./hearings { NewHearing, Terms }
-import ./hiring { Offer }
-import ./profiles { in_campinas }
-import ./quotes
-import ./rows/hearing { CaseNotes, Parties }
-import ./rows/profile { OabNumber }
-import ./directory { BusinessName, CompanyDetails }
-import ./conflicts { DirectorySize }
-import ./rows/quote { Fee }
-import ./endings
-import ./rescheduling
+import ../../share/listing { Listing, Minutes, Timing }
+import ../../share/report { Report }
+import ../access { Posting }
+import ../board
+import ../cases { Assignment }
+import ../conflicts { DirectorySize }
+import ../directory { BusinessName, CompanyDetails }
+import ../dossier { Situation }
+import ../endings
+import ../hearings { NewHearing, Terms }
+import ../hiring { Offer }
+import ../profiles
+import ../quotes
+import ../rescheduling
+import ../rows/hearing { CaseNotes, Parties }
+import ../rows/profile { Details, OabNumber }
+import ../rows/quote { Fee }
+import ./accounts { joined, signed_in }
 
 // Signs the admin in, and lists two groups.
 pub fn open_firm() -> TestClient {
@@ -49,6 +49,16 @@ pub fn company_id(client: TestClient, name: Str) -> Text {
 
 pub fn declare(lawyer: TestClient, company: Str) {
   lawyer.send(Server.conflicts.add(company_id(lawyer, company)))
+}
+
+pub fn in_campinas(oab_number: OabNumber) -> Details {
+  Details {
+    town: "Campinas",
+    uf: :sp,
+    oab_number,
+    phone: "(19) 99876-5432",
+    pix_key: "pix-{oab_number}",
+  }
 }
 
 // A lawyer who has given their details, and confirmed that they have no conflicts.
