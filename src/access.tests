@@ -19,14 +19,13 @@ import ./helpers/uploads {
 }
 import ./helpers/world {
   accepting, assignment, company_id, confirming, declare, hire, in_campinas, listing_at,
-  move_company, open_firm, post, quoting, ready_lawyer, release, relist, rescheduling_to, situation,
-  usual_notes, usual_report,
+  move_company, open_firm, post, quoting, ready_lawyer, release, relist, rescheduling_to,
+  set_details, situation, usual_notes, usual_report,
 }
 import ./main { play }
 import ./minutes
 import ./papers
 import ./people
-import ./profiles
 import ./quotes
 import ./rows/hearing { CaseNotes, Prose }
 import ./rows/profile { Details }
@@ -102,7 +101,7 @@ test "a lawyer who was taken off by a conflict can't tell that the notes change"
   is_declared = each(true, false)
   two_worlds.run(play, worlds => {
     (firm, ana) = (open_office(), ready_lawyer("ana", 1))
-    id = post(firm, listing_at(2, "09:00"), "Banco Águia")
+    id = post(firm, listing_at(2, "09:00"), "Banco Águia S.A.")
     declare(ana, "Voa Milhas")
     hire(firm, ana, id)
     if is_declared {
@@ -128,7 +127,7 @@ test "a lawyer with a conflict can't tell what the notes of a hearing that has b
     play,
     worlds => {
       (firm, ana) = (open_office(), ready_lawyer("ana", 1))
-      id = post(firm, listing_at(1, "06:10"), "Banco Águia")
+      id = post(firm, listing_at(1, "06:10"), "Banco Águia S.A.")
       hire(firm, ana, id)
       wait(10m)
       declare(ana, "Cartão Águia")
@@ -170,7 +169,7 @@ test "a lawyer with a conflict can't tell which files changed" with scenarios {
     play,
     worlds => {
       (firm, ana) = (open_office(), ready_lawyer("ana", 1))
-      id = post(firm, listing_at(1, "06:10"), "Banco Águia")
+      id = post(firm, listing_at(1, "06:10"), "Banco Águia S.A.")
       hire(firm, ana, id)
       wait(10m)
       declare(ana, "Cartão Águia")
@@ -212,7 +211,7 @@ test "the next lawyer can't tell that an earlier one sent minutes or had a deleg
 // that it can't find its own way to. That takes five minutes.
 fn open_office() -> TestClient {
   (firm, (lawyer, _)) = (open_firm(), invited("bystander"))
-  _ = lawyer.send(Server.profiles.save(Edit.of(none, some(in_campinas(99)))))
+  set_details(lawyer, in_campinas(99))
   lawyer.send(confirming(lawyer))
   id = post(firm, listing_at(1, "06:05"))
   firm.send(adding_papers(id, ["Bystander.pdf"]))
@@ -265,7 +264,7 @@ test "the board doesn't tell which company a hearing involves" with scenarios {
     worlds => {
       (firm, ana) = (open_office(), ready_lawyer("ana", 1))
       (for_bank, for_airline) = (
-        world.posting(firm, listing_at(2, "09:00"), ["Banco Águia"]),
+        world.posting(firm, listing_at(2, "09:00"), ["Banco Águia S.A."]),
         world.posting(firm, listing_at(2, "09:00"), ["Voa Aérea"]),
       )
       _ = worlds.secretly_either(
@@ -342,8 +341,7 @@ fn set_up_users(name: Str) -> Customer {
   expect signed_out.post("/_calls/sign_out", "").status() == 204
   ((clerk, _), (leaver, leaver_id)) =
     (invited("clerk-{name}", :coordinator), invited("left-{name}", :coordinator))
-  details = Details { ..in_campinas(name.size), pix_key: "pix-{name}" }
-  _ = user.send(Server.profiles.save(Edit.of(none, some(details))))
+  set_details(user, Details { ..in_campinas(name.size), pix_key: "pix-{name}" })
   admin.send(Server.directory.add_group("Group {name.size}", "Company {name.size}"))
   declare(user, "Company {name.size}")
   give_work(admin, user, name)

@@ -104,10 +104,10 @@ test "Enter asks nothing about another group, or about several matches" {
   play(() => {
     (firm, bia, id) = with_bia_hired()
     tab = open_conflicts(bia)
-    for (text, left) in [("Banco Águia", ""), ("Voa", "Voa")] {
+    for (text, left) in [("Banco Águia S.A.", ""), ("Voa", "Voa")] {
       enter(tab, text)
       expect not has_question(tab) and tab.value(field) == left
-      expect listed(bia) == [company_id(firm, "Banco Águia")] and lawyer_for(firm, id) == "bia"
+      expect listed(bia) == [company_id(firm, "Banco Águia S.A.")] and lawyer_for(firm, id) == "bia"
     }
   })
 }
@@ -136,12 +136,12 @@ test "the question doesn't wait for an earlier save, and so come while she's typ
   play(() => {
     (firm, bia, _) = with_bia_hired()
     tab = open_conflicts(bia)
-    start_slow_save(tab, firm, "Lojas Sol")
+    start_slow_save(tab, firm, "Fala Móvel")
     enter(tab, "Voa Milhas")
     expect is_asked(tab, "Voa Milhas") and listed(bia).is_empty()
     tab.click(agree)
     wait(1m)
-    expect not has_question(tab) and tab.texts(css(".group strong")) == ["Voa Milhas", "Lojas Sol"]
+    expect not has_question(tab) and tab.texts(css(".group strong")) == ["Fala Móvel", "Voa Milhas"]
   })
 }
 
@@ -149,13 +149,13 @@ test "she's asked about a hearing that reaches her screen while the pick waits i
   play(() => {
     (firm, bia, _) = with_bia_hired()
     tab = open_conflicts(bia)
-    start_slow_save(tab, firm, "Lojas Sol")
-    enter(tab, "Banco Águia")
+    start_slow_save(tab, firm, "Fala Móvel")
+    enter(tab, "Banco Águia S.A.")
     id = post(firm, listing_at(21, "09:00"), "Cartão Águia")
     hire(firm, bia, id)
     wait(1m)
-    expect lawyer_for(firm, id) == "bia" and is_asked(tab, "Banco Águia")
-    expect listed(bia) == [company_id(firm, "Lojas Sol")]
+    expect lawyer_for(firm, id) == "bia" and is_asked(tab, "Banco Águia S.A.")
+    expect listed(bia) == [company_id(firm, "Fala Móvel")]
   })
 }
 
@@ -165,7 +165,7 @@ test "a confirmation that's waiting for a save also waits for her answer" {
     tab = open_conflicts(bia)
     confirmed_at = bia.send(Server.conflicts.mine()).confirmed_at
     tab.set_network(:late_request(10s))
-    enter(tab, "Banco Águia")
+    enter(tab, "Banco Águia S.A.")
     tab.click("I have no conflicts")
     enter(tab, "Voa Milhas")
     wait(1m)
@@ -177,11 +177,11 @@ test "a confirmation that's waiting for a save also waits for her answer" {
 
 // ## Any picks
 
-table Company | title: Str     | group: Int {
-  bank        | "Banco Águia"  | 1
-  card        | "Cartão Águia" | 1
-  airline     | "Voa Aérea"    | 2
-  miles       | "Voa Milhas"   | 2
+table Company | title: Str         | group: Int {
+  bank        | "Banco Águia S.A." | 1
+  card        | "Cartão Águia"     | 1
+  airline     | "Voa Aérea"        | 2
+  miles       | "Voa Milhas"       | 2
 }
 
 type Way = click | enter(is_after_arrow: Bool, is_held: Bool)

@@ -4,7 +4,8 @@ import ../share/listing { Listing }
 import ./conflicts
 import ./helpers/accounts { joined }
 import ./helpers/world {
-  board_of, company_id, declare, listing_at, move_company, open_firm, post, posting, ready_lawyer,
+  board_of, company_id, declare, listing_at, move_company, open_firm, open_with_lawyers, post,
+  posting, ready_lawyer,
 }
 import ./main { play }
 
@@ -12,11 +13,11 @@ with scenarios
 
 test "a conflict with one company hides every hearing that involves its group" {
   play(() => {
-    (firm, ana, bia) = (open_firm(), ready_lawyer("ana", 1), ready_lawyer("bia", 2))
-    bank = post(firm, listing_at(2, "09:00"), "Banco Águia")
+    (firm, ana, bia) = open_with_lawyers()
+    bank = post(firm, listing_at(2, "09:00"), "Banco Águia S.A.")
     card = post(firm, listing_at(3, "09:00"), "Cartão Águia")
     airline = post(firm, listing_at(4, "09:00"), "Voa Aérea")
-    both = firm.send(posting(firm, listing_at(5, "09:00"), ["Voa Aérea", "Banco Águia"]))
+    both = firm.send(posting(firm, listing_at(5, "09:00"), ["Voa Aérea", "Banco Águia S.A."]))
     declare(ana, "Cartão Águia")
     expect board_of(ana) == [airline]
     expect board_of(bia) == [bank, card, airline, both]
@@ -29,7 +30,7 @@ test "a conflict with one company hides every hearing that involves its group" {
 test "a conflict follows a company into the group that buys it" {
   play(() => {
     (firm, ana) = (open_firm(), ready_lawyer("ana", 1))
-    bank = post(firm, listing_at(2, "09:00"), "Banco Águia")
+    bank = post(firm, listing_at(2, "09:00"), "Banco Águia S.A.")
     airline = post(firm, listing_at(3, "09:00"), "Voa Aérea")
     declare(ana, "Voa Milhas")
     expect board_of(ana) == [bank]

@@ -1,13 +1,15 @@
 import test_tabs { css }
 import server/scenarios
-import ./helpers/world { hire, listing_at, open_firm, post, quoting, ready_lawyer, usual_notes }
+import ./helpers/world {
+  hire, listing_at, open_firm, open_with_lawyers, post, quoting, ready_lawyer, usual_notes,
+}
 import ./main { play }
 
 with scenarios
 
 test "accepting a quote opens the case notes to that lawyer, and to no other" {
   play(() => {
-    (firm, ana, bia) = (open_firm(), ready_lawyer("ana", 1), ready_lawyer("bia", 2))
+    (firm, ana, bia) = open_with_lawyers()
     id = post(firm, listing_at(2, "09:00"))
     for lawyer in [copy ana, copy bia] { lawyer.send(quoting(firm, id, 300)) }
     expect ana.send(Server.cases.get(id)) fails e and e.kind is :not_found

@@ -15,7 +15,7 @@ test "a lawyer lists a company, sees that its group is blocked, and removes it" 
     pick(tab, "Add a company", "cartao")
     expect tab.texts(css(".group h2")) == ["Grupo Águia"]
     expect tab.texts(css(".group strong")) == ["Cartão Águia"]
-    expect tab.texts(css(".group .muted span")) == ["Banco Águia"]
+    expect tab.texts(css(".group .muted span")) == ["Banco Águia S.A."]
 
     tab.click("Remove Cartão Águia")
     tab.click("Yes, remove it")
@@ -27,7 +27,7 @@ test "a lawyer is shown the new companies that their list doesn't block" with te
   play(() => {
     firm = open_firm()
     ana = ready_lawyer("ana", 1)
-    declare(ana, "Banco Águia")
+    declare(ana, "Banco Águia S.A.")
     wait(1h)
     firm.send(
       Server.directory.add_companies(firm.send(Server.directory.list())[0].id, "Águia Seguros")
@@ -91,7 +91,7 @@ test "a lawyer is prompted about every company that they hadn't been shown when 
 test "each lawyer has a list of their own, of companies in the directory" {
   play(() => {
     (firm, ana, bia) = (open_firm(), joined("ana"), joined("bia"))
-    bank = company_id(firm, "Banco Águia")
+    bank = company_id(firm, "Banco Águia S.A.")
     for _ in 0..2 { ana.send(Server.conflicts.add(bank)) }
     bia.send(Server.conflicts.remove(bank))
     expect ana.send(Server.conflicts.mine()).company_ids == [bank]

@@ -70,7 +70,7 @@ test "however a hiring ends, its delegation is void" {
   play(() => {
     (firm, ana, _, id) = with_ana_hired()
     firm.send(delegating(firm, id, "subs.pdf"))
-    declare(ana, "Banco Águia")
+    declare(ana, "Banco Águia S.A.")
     match ending {
       :released => release(firm, id)
       :stepped_down => ana.send(Server.endings.step_down(assignment(ana, id)))

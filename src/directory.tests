@@ -2,7 +2,7 @@ import test_tabs { css }
 import server/scenarios { TestClient, anonymous }
 import ./helpers/accounts { joined, signed_in }
 import ./helpers/pickers { Gap }
-import ./helpers/world { company_id, open_with_lawyers }
+import ./helpers/world { company_id, id_of_group, open_firm }
 import ./main { play }
 
 with scenarios
@@ -55,18 +55,18 @@ test "a company can't be listed again by adding a space to its name, or an invis
 
 test "a company can't be listed again with other punctuation, but can have its own changed" {
   play(() => {
-    (firm, _, _) = open_with_lawyers()
+    firm = open_firm()
     groups = firm.send(Server.directory.list())
     for group in groups {
       for again in ["Banco Águia SA", "Banco Águia S/A"] {
         expect firm.send(Server.directory.add_companies(group.id, again)) fails e
-          and e.message == "Banco Águia S.A. is already listed, under Águia."
+          and e.message == "Banco Águia S.A. is already listed, under Grupo Águia."
       }
     }
 
-    (aguia, voa) = (copy groups[0].id, copy groups[2].id)
+    (aguia, voa) = (id_of_group(firm, "Grupo Águia"), id_of_group(firm, "Grupo Voa"))
     expect rename(firm, voa, "Voa Aérea", "Lojas-Sol") fails e
-      and e.message == "Lojas Sol is already listed, under Sol."
+      and e.message == "Lojas Sol is already listed, under Grupo Sol."
     rename(firm, aguia, "Banco Águia S.A.", "Banco Águia S/A")
     firm.send(Server.directory.add_companies(aguia, "Banco Águia 2 S.A."))
     expect firm.send(Server.directory.list())[0].companies.map(it => Text(it.name))
@@ -89,9 +89,10 @@ test "a pair that was saved when punctuation counted stays, and each is told of 
 
 test "a group can have its own punctuation changed" {
   play(() => {
-    (firm, _, _) = open_with_lawyers()
-    id = copy firm.send(Server.directory.list())[0].id
-    expect firm.send(Server.directory.rename_group(id, Edit.of("Águia", "Águia!"))) == "Águia!"
+    firm = open_firm()
+    (id, change) =
+      (id_of_group(firm, "Grupo Águia"), Edit.of(BusinessName("Grupo Águia"), "Grupo Águia!"))
+    expect firm.send(Server.directory.rename_group(id, change)) == "Grupo Águia!"
   })
 }
 

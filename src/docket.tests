@@ -17,7 +17,7 @@ fn post_in(
   town: Town,
   day: Int,
   start: Str,
-  company: Str = "Banco Águia",
+  company: Str = "Banco Águia S.A.",
 ) -> Text {
   post(firm, Listing { ..listing_at(day, start), town }, company)
 }

@@ -1,12 +1,11 @@
 import tasks
 import test_tabs { css }
 import server/scenarios { becomes_true, wait }
-import ./directory
 import ./helpers/accounts { id_of }
 import ./helpers/pickers { pick }
 import ./helpers/world {
   accepting, assignment, board_of, declare, fees_quoted, hire, lawyer_for, listing_at, move_company,
-  open_firm, post, quoting, ready_lawyer, situation, usual_notes,
+  open_firm, open_with_lawyers, post, quoting, ready_lawyer, situation, usual_notes,
 }
 import ./main { play }
 import ./people
@@ -15,7 +14,7 @@ with scenarios
 
 test "when a lawyer is replaced, the notes pass to the new one, and the old one is free" {
   play(() => {
-    (firm, ana, bia) = (open_firm(), ready_lawyer("ana", 1), ready_lawyer("bia", 2))
+    (firm, ana, bia) = open_with_lawyers()
     id = post(firm, listing_at(2, "09:00"))
     hire(firm, ana, id)
     firm.send(Server.endings.release(situation(firm, id)))
@@ -28,7 +27,7 @@ test "when a lawyer is replaced, the notes pass to the new one, and the old one 
 
 test "an old screen can't release a lawyer, or cancel on one, that it doesn't show" {
   play(() => {
-    (firm, ana, bia) = (open_firm(), ready_lawyer("ana", 1), ready_lawyer("bia", 2))
+    (firm, ana, bia) = open_with_lawyers()
     id = post(firm, listing_at(2, "09:00"))
     while_open = situation(firm, id)
     hire(firm, ana, id)
@@ -59,14 +58,13 @@ test "once a hearing has begun, only the firm can take its lawyer off it" {
 
 test "a new conflict takes a lawyer off just the coming hearings that it touches" {
   play(() => {
-    (firm, ana, bia) = (open_firm(), ready_lawyer("ana", 1), ready_lawyer("bia", 2))
-    firm.send(Server.directory.add_group("Grupo Fala", "Fala Móvel"))
+    (firm, ana, bia) = open_with_lawyers()
     (begun, coming, bias) = (
       post(firm, listing_at(1, "07:00")),
       post(firm, listing_at(2, "09:00")),
       post(firm, listing_at(3, "09:00")),
     )
-    unrelated = post(firm, listing_at(4, "09:00"), "Fala Móvel")
+    unrelated = post(firm, listing_at(4, "09:00"), "Lojas Sol")
     declare(ana, "Voa Milhas")
     for id in [copy begun, copy coming, copy unrelated] { hire(firm, ana, id) }
     hire(firm, bia, bias)
@@ -75,7 +73,7 @@ test "a new conflict takes a lawyer off just the coming hearings that it touches
     if each(true, false) {
       declare(ana, "Cartão Águia")
     } else {
-      move_company(firm, "Banco Águia", "Grupo Voa")
+      move_company(firm, "Banco Águia S.A.", "Grupo Voa")
     }
 
     expect [copy begun, coming, bias, unrelated].map(id => lawyer_for(firm, id))

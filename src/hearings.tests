@@ -15,7 +15,7 @@ with scenarios
 test "a hearing is posted once, even if it's sent again after the server is killed" {
   play(() => {
     firm = open_firm()
-    call = posting(firm, listing_at(2, "09:00"), ["Voa Milhas", "Banco Águia"])
+    call = posting(firm, listing_at(2, "09:00"), ["Voa Milhas", "Banco Águia S.A."])
     same_call = firm.with_header("idempotency-key", "first")
     id = same_call.send(call)
     kill()
@@ -81,7 +81,7 @@ test "a coordinator who is demoted can't get the notes back by repeating a call"
 test "a company that's added to a hearing brings its conflicts with it" with test_tabs {
   play(() => {
     (firm, ana) = (open_firm(), ready_lawyer("ana", 1))
-    id = post(firm, listing_at(2, "09:00"), "Banco Águia")
+    id = post(firm, listing_at(2, "09:00"), "Banco Águia S.A.")
     declare(ana, "Voa Aérea")
     expect board_of(ana) == [id]
 
@@ -89,7 +89,8 @@ test "a company that's added to a hearing brings its conflicts with it" with tes
     tab.click("Change")
     pick(tab, "Companies involved", "milhas")
     tab.click("Save")
-    expect tab.texts(css(".case dd div")) == ["Banco Águia Grupo Águia", "Voa Milhas Grupo Voa"]
+    expect tab.texts(css(".case dd div"))
+      == ["Banco Águia S.A. Grupo Águia", "Voa Milhas Grupo Voa"]
     expect board_of(ana).is_empty()
   })
 }

@@ -1,4 +1,3 @@
-import calls { Edit }
 import tasks
 import test_tabs { css }
 import server/scenarios { wait }
@@ -9,17 +8,16 @@ import ./dossier
 import ./helpers/accounts { invited }
 import ./helpers/world {
   accepting, board_of, company_id, declare, hire, in_campinas, lawyer_for, listing_at, move_company,
-  moving, open_firm, post, quoting, ready_lawyer, relist,
+  moving, open_firm, open_with_lawyers, post, quoting, ready_lawyer, relist, set_details,
 }
 import ./main { play }
-import ./profiles
 
 with scenarios
 
 test "a quote that was fine when it was sent is checked again at acceptance" {
   play(() => {
     (firm, ana) = (open_firm(), ready_lawyer("ana", 1))
-    id = post(firm, listing_at(2, "09:00"), "Banco Águia")
+    id = post(firm, listing_at(2, "09:00"), "Banco Águia S.A.")
     declare(ana, "Voa Milhas")
     ana.send(quoting(firm, id, 250))
     from_old_screen = accepting(firm, id)
@@ -54,7 +52,7 @@ test "a quote isn't accepted if its lawyer has changed their OAB number since it
     id = post(firm, listing_at(2, "09:00"))
     ana.send(quoting(firm, id, 250))
     as_checked = accepting(firm, id)
-    _ = ana.send(Server.profiles.save(Edit.of(some(in_campinas(1)), some(in_campinas(2)))))
+    set_details(ana, in_campinas(2))
     expect firm.send(as_checked) fails e and e.code == "changed_elsewhere"
   })
 }
@@ -137,7 +135,7 @@ test "a conflict that races with the acceptance leaves nobody hired, whichever i
   is_declared = each(true, false)
   play(() => {
     (firm, ana, (carla, _)) = (open_firm(), ready_lawyer("ana", 1), invited("carla", :coordinator))
-    id = post(firm, listing_at(2, "09:00"), "Banco Águia")
+    id = post(firm, listing_at(2, "09:00"), "Banco Águia S.A.")
     declare(ana, "Voa Milhas")
     ana.send(quoting(firm, id, 250))
     (press, listing_it, buying_it) = (
@@ -164,7 +162,7 @@ test "a conflict that races with the acceptance leaves nobody hired, whichever i
 
 test "a hearing that has a lawyer leaves the board, and can't be filled again or moved" {
   play(() => {
-    (firm, ana, bia) = (open_firm(), ready_lawyer("ana", 1), ready_lawyer("bia", 2))
+    (firm, ana, bia) = open_with_lawyers()
     id = post(firm, listing_at(2, "09:00"))
     bia.send(quoting(firm, id, 300))
     accepting_bia = accepting(firm, id)
@@ -185,7 +183,7 @@ test "a hearing that has a lawyer leaves the board, and can't be filled again or
 test "a coordinator sees each lawyer's day, and hires one, though the reply is lost"
     with test_tabs {
   play(() => {
-    (firm, ana, bia) = (open_firm(), ready_lawyer("ana", 1), ready_lawyer("bia", 2))
+    (firm, ana, bia) = open_with_lawyers()
     id = post(firm, listing_at(2, "09:00"))
     ana.send(quoting(firm, id, 200))
     bia.send(quoting(firm, id, 300))

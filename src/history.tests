@@ -4,7 +4,7 @@ import server/scenarios { wait }
 import ./endings
 import ./hearings
 import ./helpers/world {
-  assignment, declare, hire, listing_at, open_firm, post, quoting, ready_lawyer, relist, situation,
+  assignment, declare, hire, listing_at, open_with_lawyers, post, quoting, relist, situation,
   usual_notes, usual_report,
 }
 import ./main { play }
@@ -14,14 +14,14 @@ import ./settling
 test "the history says who has had the case, and a conflict reads as stepping down"
     with scenarios, test_tabs {
   play(() => {
-    (firm, ana, bia) = (open_firm(), ready_lawyer("ana", 1), ready_lawyer("bia", 2))
+    (firm, ana, bia) = open_with_lawyers()
     id = post(firm, listing_at(2, "09:00"))
     relist(firm, id, listing_at(1, "07:00"))
     bia.send(quoting(firm, id, 900))
     hire(firm, ana, id)
     ana.send(Server.endings.step_down(assignment(ana, id)))
     hire(firm, ana, id)
-    declare(ana, "Banco Águia")
+    declare(ana, "Banco Águia S.A.")
     hire(firm, bia, id)
     firm.send(Server.endings.release(situation(firm, id)))
     hire(firm, bia, id)

@@ -36,7 +36,7 @@ table Who | oab_number: Int | fee: Int {
 }
 
 table Business | title: Str {
-  bank         | "Banco Águia"
+  bank         | "Banco Águia S.A."
   card         | "Cartão Águia"
   airline      | "Voa Aérea"
 }

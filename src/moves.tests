@@ -1,13 +1,13 @@
 import calls { Edit }
 import tasks
 import test_tabs { BrowserTab, css }
-import server/scenarios { TestClient, kill, move_clock, start, wait }
+import server/scenarios { kill, move_clock, start, wait }
 import ./conflicts
 import ./directory { CompanyDetails }
 import ./helpers/accounts { joined }
 import ./helpers/world {
-  board_of, company_id, confirming, declare, listing_at, move_company, moving, open_with_lawyers,
-  post,
+  board_of, company_id, confirming, declare, id_of_group, listing_at, move_company, moving,
+  open_firm, open_with_lawyers, post,
 }
 import ./main { play }
 
@@ -18,17 +18,18 @@ fn moves_on(tab: BrowserTab) -> List<Text> { tab.texts(css(".moves li")) }
 test "a move prompts each lawyer until they confirm on a screen that shows it" with test_tabs {
   play(() => {
     (firm, ana, bia) = open_with_lawyers()
+    declare(ana, "Banco Águia S.A.")
     id = post(firm, listing_at(2, "09:00"), "Cartão Águia")
     tab = bia.open_tab("/conflicts")
     tab.set_network(:offline)
-    move_company(firm, "Cartão Águia", "Sol")
+    move_company(firm, "Cartão Águia", "Grupo Sol")
     expect board_of(ana) == [id]
 
     board = ana.open_tab("/board")
     expect board.texts(css(".alert")) == ["A company has changed group. Check your conflicts"]
     expect board.texts(css(".agenda strong")) == ["Campinas, SP"]
 
-    moved: List<Text> = ["Cartão Águia went from Águia to Sol on Mar 1, 2027."]
+    moved: List<Text> = ["Cartão Águia went from Grupo Águia to Grupo Sol on Mar 1, 2027."]
     tab.click("I have no conflicts")
     tab.set_network(:ok)
     wait(1m)
@@ -43,36 +44,32 @@ test "a move prompts each lawyer until they confirm on a screen that shows it" w
   })
 }
 
-fn group_id(firm: TestClient, name: Str) -> Text {
-  copy (firm.send(Server.directory.list()).first_where(it => it.name == name)
-    else panic("no such group")).id
-}
-
 test "a rename doesn't prompt, and neither it nor removing a group hides a move" with test_tabs {
   play(() => {
     (firm, ana, _) = open_with_lawyers()
-    (id, voa, sol) = (company_id(firm, "Voa Aérea"), group_id(firm, "Voa"), group_id(firm, "Sol"))
-    saved = CompanyDetails { name: "Voa Aérea", group_id: voa }
-    renamed = CompanyDetails { ..saved, name: "Voa Linhas" }
+    id = company_id(firm, "Lojas Sol")
+    (sol, voa) = (id_of_group(firm, "Grupo Sol"), id_of_group(firm, "Grupo Voa"))
+    saved = CompanyDetails { name: "Lojas Sol", group_id: sol }
+    renamed = CompanyDetails { ..saved, name: "Sol Varejo" }
     _ = firm.send(Server.directory.update_company(id, Edit.of(saved, renamed)))
-    _ = firm.send(Server.directory.rename_group(voa, Edit.of("Voa", "Grupo Voa")))
+    _ = firm.send(Server.directory.rename_group(sol, Edit.of("Grupo Sol", "Rede Sol")))
     expect ana.open_tab("/conflicts").count(css(".alert")) == 0
 
-    sold = CompanyDetails { name: "Sol Linhas", group_id: sol }
+    sold = CompanyDetails { name: "Voa Lojas", group_id: voa }
     _ = firm.send(Server.directory.update_company(id, Edit.of(renamed, sold)))
-    firm.send(Server.directory.remove_group(voa))
-    _ = firm.send(Server.directory.rename_group(sol, Edit.of("Sol", "Grupo Sol")))
+    firm.send(Server.directory.remove_group(sol))
+    _ = firm.send(Server.directory.rename_group(voa, Edit.of("Grupo Voa", "Rede Voa")))
     wait(48h)
     expect moves_on(ana.open_tab("/conflicts"))
-      == ["Sol Linhas (formerly Voa Linhas) went from Grupo Voa to Grupo Sol on Mar 1, 2027."]
+      == ["Voa Lojas (formerly Sol Varejo) went from Rede Sol to Rede Voa on Mar 1, 2027."]
   })
 }
 
 test "a new lawyer is shown no earlier moves, but can't confirm past one on an old screen" {
   play(() => {
-    ((firm, _, _), caio) = (open_with_lawyers(), joined("caio"))
+    (firm, caio) = (open_firm(), joined("caio"))
     press = confirming(caio)
-    move_company(firm, "Cartão Águia", "Sol")
+    move_company(firm, "Cartão Águia", "Grupo Sol")
     expect caio.send(Server.conflicts.mine()).moved_since.is_empty()
     expect caio.send(press) fails e and e.code == "changed_elsewhere"
     caio.send(confirming(caio))
@@ -83,8 +80,10 @@ test "a new lawyer is shown no earlier moves, but can't confirm past one on an o
 test "moves that race with a confirmation are all listed afterward" {
   play(() => {
     (firm, ana, _) = open_with_lawyers()
-    (press, sales) =
-      (confirming(ana), [moving(firm, "Cartão Águia", "Sol"), moving(firm, "Voa Aérea", "Sol")])
+    (press, sales) = (
+      confirming(ana),
+      [moving(firm, "Cartão Águia", "Grupo Sol"), moving(firm, "Voa Aérea", "Grupo Sol")],
+    )
     _ = simulate(only: [], () => tasks.map_index(3, i => {
       if i == 2 { ana.post_call(press) } else { firm.post_call(sales[i]) }
     }))
@@ -103,11 +102,17 @@ test "a lawyer is shown just the moves that weren't on the screen that they last
   set_time_limit(2m)
   play(() => {
     (firm, ana, _) = open_with_lawyers()
+    declare(ana, "Banco Águia S.A.")
     var press = confirming(ana), made = List<(Text, Text)>(), on_screen = 0, checked = 0
     for step in steps {
       match step {
         :move_card => {
-          (from, to) = if made.size % 2 == 0 { ("Águia", "Sol") } else { ("Sol", "Águia") }
+          (from, to) = if made.size % 2 == 0 {
+            ("Grupo Águia", "Grupo Sol")
+          } else {
+            ("Grupo Sol", "Grupo Águia")
+          }
+
           move_company(firm, "Cartão Águia", to)
           made.push((from, to))
         }

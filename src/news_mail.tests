@@ -12,8 +12,9 @@ import ./helpers/accounts { id_of, invited, signed_in }
 import ./helpers/inbox { count_mails, mail_to }
 import ./helpers/uploads { adding_papers }
 import ./helpers/world {
-  assignment, company_id, declare, hire, listing_at, open_firm, post, ready_lawyer, release,
-  rescheduling_to, situation, time_of, usual_notes, usual_report, with_ana_hired,
+  assignment, company_id, declare, hire, listing_at, open_firm, open_with_lawyers, post,
+  ready_lawyer, release, rescheduling_to, situation, time_of, usual_notes, usual_report,
+  with_ana_hired,
 }
 import ./main { play }
 import ./people
@@ -47,7 +48,7 @@ test "a conflict is mailed just as stepping down is" {
     hire(firm, ana, id)
     since = checkpoint()
     if each(true, false) {
-      declare(ana, "Banco Águia")
+      declare(ana, "Banco Águia S.A.")
     } else {
       ana.send(Server.endings.step_down(assignment(ana, id)))
     }
@@ -70,7 +71,7 @@ test "an edit to the notes of a hearing that has begun is mailed alike, conflict
     hire(firm, ana, id)
     wait(1h)
     since = checkpoint()
-    if each(true, false) { declare(ana, "Banco Águia") }
+    if each(true, false) { declare(ana, "Banco Águia S.A.") }
     edited = CaseNotes { ..usual_notes, instructions: "Fight on." }
     _ = firm.send(Server.hearings.change_notes(id, Edit.of(usual_notes, edited)))
     expect mail_to("ana", since) == [
@@ -90,7 +91,7 @@ test "a coordinator who has left the firm isn't mailed about the hearings that t
     hire(firm, ana, post(carla, listing_at(2, "09:00")))
     firm.send(Server.people.set_role(carla_id, :lawyer))
     since = checkpoint()
-    declare(ana, "Banco Águia")
+    declare(ana, "Banco Águia S.A.")
     expect mail_to("carla", since).is_empty()
   })
 }
@@ -151,7 +152,7 @@ test "whoever leaves, the firm's mail reaches the poster or else each admin, onc
 
     match news {
       :stepping_down => ana.send(Server.endings.step_down(assignment(ana, id)))
-      :conflict => declare(ana, "Banco Águia")
+      :conflict => declare(ana, "Banco Águia S.A.")
       :report => ana.send(Server.settling.report(id, usual_report))
     }
 
@@ -353,7 +354,7 @@ fn make(move: Move, firm: TestClient, lawyer: TestClient, id: Str) {
 
 // Ana is hired for March 20 at 09:00, and has had that mail.
 fn with_ana_told() -> (TestClient, TestClient, TestClient, Text) {
-  (firm, ana, bia) = (open_firm(), ready_lawyer("ana", 1), ready_lawyer("bia", 2))
+  (firm, ana, bia) = open_with_lawyers()
   (id, since) = (post(firm, listing_at(20, "09:00"), "Voa Aérea"), checkpoint())
   hire(firm, ana, id)
   expect mail_to("ana", since)[0] == "You're hired."
@@ -576,7 +577,7 @@ test "however a hiring ends, its last mail has every time that it had, once, and
 ) {
   set_time_limit(5m)
   play(() => {
-    (firm, ana, bia) = (open_firm(), ready_lawyer("ana", 1), ready_lawyer("bia", 2))
+    (firm, ana, bia) = open_with_lawyers()
     (id, since) = (post(firm, listing_at(20, "09:00")), checkpoint())
     var expected = Map<Text, List<Text>>()  // by lawyer
     for hiring in hirings {
@@ -614,8 +615,8 @@ fn end_hiring(ending: Ending, firm: TestClient, lawyer: TestClient, id: Str) {
     :step_down => make(:step_down, firm, lawyer, id)
     :cancel => make(:cancel, firm, lawyer, id)
     :conflict => {
-      declare(lawyer, "Banco Águia")
-      lawyer.send(Server.conflicts.remove(company_id(lawyer, "Banco Águia")))
+      declare(lawyer, "Banco Águia S.A.")
+      lawyer.send(Server.conflicts.remove(company_id(lawyer, "Banco Águia S.A.")))
     }
   }
 }

@@ -11,8 +11,8 @@ import ./helpers/uploads {
   news_of_files, papers_of, pdf_bytes,
 }
 import ./helpers/world {
-  hire, listing_at, open_firm, post, quoting, ready_lawyer, relist, situation, usual_report,
-  with_ana_hired,
+  hire, listing_at, open_firm, open_with_lawyers, post, quoting, ready_lawyer, relist, situation,
+  usual_report, with_ana_hired,
 }
 import ./main { play }
 import ./settling
@@ -23,7 +23,7 @@ with scenarios
 // The ticket's case 1.
 test "papers open to the lawyer who is hired, until they report" {
   play(() => {
-    (firm, ana, bia) = (open_firm(), ready_lawyer("ana", 1), ready_lawyer("bia", 2))
+    (firm, ana, bia) = open_with_lawyers()
     id = post(firm, listing_at(2, "09:00"), "Voa Aérea")
     ana.send(quoting(firm, id, 200))
     bia.send(quoting(firm, id, 300))
@@ -102,7 +102,7 @@ test "two coordinators race for the last places, and one's papers are all saved"
 
 test "papers stay when the hearing and its lawyer change" {
   play(() => {
-    (firm, ana, bia) = (open_firm(), ready_lawyer("ana", 1), ready_lawyer("bia", 2))
+    (firm, ana, bia) = open_with_lawyers()
     id = post(firm, listing_at(2, "09:00"))
     hire(firm, ana, id)
     firm.send(adding_papers(id, ["a.pdf"]))

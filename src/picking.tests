@@ -1,18 +1,15 @@
 // A company that's typed and not picked is never dropped. Add each new form that has a picker.
-import calls { Edit }
 import test_tabs { BrowserTab, css }
 import server/scenarios { TestClient, wait }
 import ./board
 import ./conflicts
 import ./dossier
-import ./helpers/accounts { joined }
 import ./helpers/pickers { fill_in_hearing, hearing_form, pick }
 import ./helpers/world {
-  board_of, declare, fees_quoted, in_campinas, listing_at, open_with_lawyers, post, quoting,
-  time_of,
+  board_of, declare, fees_quoted, listing_at, new_lawyer, open_firm, open_with_lawyers, post,
+  quoting, time_of,
 }
 import ./main { play }
-import ./profiles
 
 with scenarios, test_tabs
 
@@ -37,6 +34,7 @@ fn parties_of(firm: TestClient, id: Str) -> List<Text> {
 test "a hearing isn't posted until the company that's typed is picked" {
   play(() => {
     (firm, ana, bia) = open_with_lawyers()
+    declare(ana, bank)
     tab = open_filled_form(firm)
     type_and_leave(tab, "Companies involved", bank)
     entries = hearing_form.map(((field, _)) => tab.value(field))
@@ -101,7 +99,7 @@ test "Enter lists the only match, and a list isn't confirmed while there's other
 test "Enter lists nothing unless just one company matches, and never confirms" {
   typed = each("Águia", "Banco Novo", " ")
   play(() => {
-    (_, cida) = (open_with_lawyers(), new_lawyer())
+    (_, cida) = (open_firm(), new_lawyer("cida", 3))
     tab = cida.open_tab("/conflicts")
     tab.type("Add a company", typed)
     tab.press("enter")
@@ -114,7 +112,7 @@ test "Enter lists nothing unless just one company matches, and never confirms" {
 test "on a slow line, each pick is saved before the list is confirmed, and later typing stays" {
   later = each("", "Voa")
   play(() => {
-    (_, cida) = (open_with_lawyers(), new_lawyer())
+    (_, cida) = (open_firm(), new_lawyer("cida", 3))
     tab = cida.open_tab("/conflicts")
     tab.set_network(:late_request(10s))
     for company in [bank, "Lojas Sol"] { pick(tab, "Add a company", company) }
@@ -127,16 +125,9 @@ test "on a slow line, each pick is saved before the list is confirmed, and later
   })
 }
 
-// A lawyer who has given their details, and has never confirmed a list.
-fn new_lawyer() -> TestClient {
-  lawyer = joined("cida")
-  _ = lawyer.send(Server.profiles.save(Edit.of(none, some(in_campinas(3)))))
-  lawyer
-}
-
 test "a new lawyer who leaves text in the field still has no board" {
   play(() => {
-    ((firm, _, _), cida) = (open_with_lawyers(), new_lawyer())
+    (firm, cida) = (open_firm(), new_lawyer("cida", 3))
     id = post(firm, listing_at(20, "09:00"), "Voa Aérea")
     tab = cida.open_tab("/board")
     type_and_leave(tab, "Add a company", "Lojas")
@@ -204,7 +195,7 @@ test "whatever is done in a form, typed text stays, and it's sent just when ther
 ) {
   set_time_limit(5m)
   play(() => {
-    ((firm, _, bia), cida) = (open_with_lawyers(), new_lawyer())
+    ((firm, _, bia), cida) = (open_with_lawyers(), new_lawyer("cida", 3))
     tab = open_form(form, firm, cida)
     var typed = "", has_card = false
     for step in steps + [:send] {
@@ -253,7 +244,7 @@ test "whatever is done in a form, typed text stays, and it's sent just when ther
 
 test "a list isn't confirmed without a company that was picked and couldn't be saved" {
   play(() => {
-    (_, cida) = (open_with_lawyers(), new_lawyer())
+    (_, cida) = (open_firm(), new_lawyer("cida", 3))
     tab = cida.open_tab("/conflicts")
     tab.set_network(:lost_request(1000), only: "/_calls/conflicts/add")
     pick(tab, "Add a company", "Lojas")

@@ -15,7 +15,7 @@ with scenarios
 
 test "nobody quotes for a hearing that isn't on their board" {
   play(() => {
-    (firm, ana, bia) = (open_firm(), ready_lawyer("ana", 1), ready_lawyer("bia", 2))
+    (firm, ana, bia) = open_with_lawyers()
     id = post(firm, listing_at(1, "07:00"))
     gone = "That hearing is no longer on your board."
     declare(ana, "Cartão Águia")
@@ -46,18 +46,20 @@ test "moving a hearing ends its quotes, and refuses one for the old day" {
 test "a quote that a move ended doesn't come back with the company, and its lawyer is told" {
   play(() => {
     (firm, ana, bia) = open_with_lawyers()
+    declare(ana, "Banco Águia S.A.")
     id = post(firm, listing_at(2, "09:00"), "Voa Aérea")
     ana.send(quoting(firm, id, 200))
     bia.send(quoting(firm, id, 300))
     (from_old_screen, since) = (accepting(firm, id), checkpoint())
-    for group in ["Voa", "Águia"] { move_company(firm, "Banco Águia S.A.", group) }
+    for group in ["Grupo Voa", "Grupo Águia"] { move_company(firm, "Banco Águia S.A.", group) }
 
     expect fees_quoted(firm, id) == [300]
     expect firm.send(from_old_screen) fails e and e.message == "That quote no longer stands."
     expect firm.send(Server.dossier.get(id)).history.map(line => line.text)
       == ["Admin posted the hearing."]
     for lawyer in [copy ana, copy bia] {
-      expect lawyer.send(Server.conflicts.mine()).moved_since.map(it => it.to) == ["Voa", "Águia"]
+      expect lawyer.send(Server.conflicts.mine()).moved_since.map(it => it.to)
+        == ["Grupo Voa", "Grupo Águia"]
     }
 
     expect ana.send(Server.updates.list()).map(it => (it.text, it.is_new))

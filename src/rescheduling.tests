@@ -1,4 +1,3 @@
-import calls { Edit }
 import tasks
 import test_tabs { BrowserTab, css }
 import time
@@ -15,13 +14,12 @@ import ./helpers/uploads {
 }
 import ./helpers/world {
   accepting, assignment, board_of, declare, hire, in_campinas, lawyer_for, listing_at, move_company,
-  post, quoting, release, rescheduling_to, situation, time_of, usual_notes, usual_report,
-  with_ana_hired,
+  post, quoting, release, rescheduling_to, set_details, situation, time_of, usual_notes,
+  usual_report, with_ana_hired,
 }
 import ./main { play }
 import ./minutes
 import ./people { Holder }
-import ./profiles
 import ./rows/profile { Details }
 import ./schedule
 import ./settling
@@ -258,7 +256,7 @@ test "a conflict since the old start takes the lawyer off, and reads to the firm
   play(() => {
     (firm, ana, bia, id) = with_files()
     paper = copy papers_of(firm, id)[0]
-    declare(ana, "Banco Águia")
+    declare(ana, "Banco Águia S.A.")
     wait_until(2, "11:00")
     if exit is :listed_conflict { declare(ana, "Voa Milhas") }
     if exit is :moved_company { move_company(firm, "Voa Aérea", "Grupo Águia") }
@@ -321,10 +319,6 @@ test "it's refused for a lawyer who has been disabled or has joined the firm, un
     firm.send(next_week)
     expect lawyer_for(firm, id) == "ana"
   })
-}
-
-fn set_details(lawyer: TestClient, details: Details) {
-  _ = lawyer.send(Server.profiles.save(Edit.of(lawyer.send(Server.profiles.mine()), some(details))))
 }
 
 test "it can't book one OAB registration twice, through an account that has given it up" {

@@ -141,15 +141,15 @@ const matches: List<(Text, List<Text>)> = [
   ("Voa Aérea", ["Voa Aérea"]),
   ("milhas", ["Voa Milhas"]),
   ("Grupo Voa", ["Voa Aérea", "Voa Milhas"]),
-  ("aguia", ["Banco Águia", "Cartão Águia"]),
-  ("Grupo", ["Banco Águia", "Cartão Águia", "Voa Aérea", "Voa Milhas"]),
+  ("aguia", ["Banco Águia S.A.", "Cartão Águia"]),
+  ("Grupo", ["Banco Águia S.A.", "Cartão Águia", "Lojas Sol", "Voa Aérea", "Voa Milhas"]),
   ("Banco Novo", []),
 ]
 
 test "whatever a hearing has, its form offers the other matches, or says that there's no other" {
   set_time_limit(2m)
   form = each(Form.all)
-  others = ["Voa Milhas", "Banco Águia", "Cartão Águia"]
+  others = ["Voa Milhas", "Banco Águia S.A.", "Cartão Águia", "Lojas Sol"]
   picked = each(0..=others.size)
   play(() => {
     tab = open_with_airline(form)

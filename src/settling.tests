@@ -4,14 +4,16 @@ import server/scenarios { wait }
 import ../share/report { Report }
 import ./endings
 import ./helpers/accounts { invited }
-import ./helpers/world { hire, listing_at, open_firm, post, ready_lawyer, situation, usual_report }
+import ./helpers/world {
+  hire, listing_at, open_firm, open_with_lawyers, post, ready_lawyer, situation, usual_report,
+}
 import ./main { play }
 
 with scenarios
 
 test "a hearing is reported once, by its lawyer, and then paid for once, by the firm" {
   play(() => {
-    (firm, ana, bia) = (open_firm(), ready_lawyer("ana", 1), ready_lawyer("bia", 2))
+    (firm, ana, bia) = open_with_lawyers()
     id = post(firm, listing_at(1, "07:00"))
     hire(firm, ana, id)
     reporting = Server.settling.report(id, usual_report)
@@ -125,7 +127,7 @@ test "a lawyer reports, the firm pays, and the lawyer's totals follow" with test
 
 test "a hearing that wasn't held is owed for, and one that its lawyer missed isn't" with test_tabs {
   play(() => {
-    (firm, ana, bia) = (open_firm(), ready_lawyer("ana", 1), ready_lawyer("bia", 2))
+    (firm, ana, bia) = open_with_lawyers()
     (missed, not_held) = (post(firm, listing_at(1, "07:00")), post(firm, listing_at(1, "07:30")))
     hire(firm, ana, missed, 200)
     hire(firm, bia, not_held, 300)

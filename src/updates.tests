@@ -23,10 +23,10 @@ test "each lawyer who quoted hears the answer, unless the hearing is now hidden 
       (open_firm(), ready_lawyer("ana", 1), ready_lawyer("bia", 2), ready_lawyer("caio", 3))
     id = post(firm, listing_at(2, "09:00"))
     for lawyer in [copy bia, copy caio] { lawyer.send(quoting(firm, id, 900)) }
-    declare(caio, "Banco Águia")
+    declare(caio, "Banco Águia S.A.")
     declare(ana, "Voa Aérea")
     hire(firm, ana, id)
-    move_company(firm, "Banco Águia", "Grupo Voa")
+    move_company(firm, "Banco Águia S.A.", "Grupo Voa")
 
     expect news_for(ana) == [
       "You were taken off this hearing, because of a conflict on your list.",

@@ -1,7 +1,7 @@
 // The firm, the directory and the lawyers that most scenes start from.
 import calls { Edit, ExportCall, Seen }
 import time
-import server/scenarios { TestClient, wait }
+import server/scenarios { TestClient }
 import ../../share/listing { Listing, Minutes, Timing }
 import ../../share/report { Report }
 import ../access { Posting }
@@ -21,30 +21,28 @@ import ../rows/profile { Details, OabNumber }
 import ../rows/quote { Fee }
 import ./accounts { joined, signed_in }
 
-// Signs the admin in, and lists two groups.
+// Signs the admin in, and lists three groups.
 pub fn open_firm() -> TestClient {
   firm = signed_in("admin")
-  firm.send(Server.directory.add_group("Grupo Águia", "Banco Águia\nCartão Águia"))
+  firm.send(Server.directory.add_group("Grupo Águia", "Banco Águia S.A.\nCartão Águia"))
   firm.send(Server.directory.add_group("Grupo Voa", "Voa Aérea\nVoa Milhas"))
+  firm.send(Server.directory.add_group("Grupo Sol", "Lojas Sol"))
   firm
 }
 
-// Three groups, and two lawyers who have confirmed their lists. Ana's has the bank, and Bia's is
-// empty.
+// The firm, Ana and Bia, who have both confirmed that they have no conflicts.
 pub fn open_with_lawyers() -> (TestClient, TestClient, TestClient) {
-  firm = signed_in("admin")
-  firm.send(Server.directory.add_group("Águia", "Banco Águia S.A.\nCartão Águia"))
-  firm.send(Server.directory.add_group("Voa", "Voa Aérea"))
-  firm.send(Server.directory.add_group("Sol", "Lojas Sol"))
-  wait(1s)
-  (ana, bia) = (ready_lawyer("ana", 1), ready_lawyer("bia", 2))
-  declare(ana, "Banco Águia S.A.")
-  (firm, ana, bia)
+  (open_firm(), ready_lawyer("ana", 1), ready_lawyer("bia", 2))
 }
 
 pub fn company_id(client: TestClient, name: Str) -> Text {
   companies = client.send(Server.directory.list()).flat_map(group => group.companies)
   copy (companies.first_where(it => it.name == name) else panic("no such company")).id
+}
+
+pub fn id_of_group(client: TestClient, name: Str) -> Text {
+  groups = client.send(Server.directory.list())
+  copy (groups.first_where(it => it.name == name) else panic("no such group")).id
 }
 
 pub fn declare(lawyer: TestClient, company: Str) {
@@ -61,10 +59,20 @@ pub fn in_campinas(oab_number: OabNumber) -> Details {
   }
 }
 
-// A lawyer who has given their details, and confirmed that they have no conflicts.
-pub fn ready_lawyer(name: Str, oab_number: OabNumber) -> TestClient {
+pub fn set_details(lawyer: TestClient, details: Details) {
+  _ = lawyer.send(Server.profiles.save(Edit.of(lawyer.send(Server.profiles.mine()), some(details))))
+}
+
+// A lawyer who has given their details, and has never confirmed a list.
+pub fn new_lawyer(name: Str, oab_number: OabNumber) -> TestClient {
   lawyer = joined(name)
-  _ = lawyer.send(Server.profiles.save(Edit.of(none, some(in_campinas(oab_number)))))
+  set_details(lawyer, in_campinas(oab_number))
+  lawyer
+}
+
+// One who has also confirmed that they have no conflicts.
+pub fn ready_lawyer(name: Str, oab_number: OabNumber) -> TestClient {
+  lawyer = new_lawyer(name, oab_number)
   lawyer.send(confirming(lawyer))
   lawyer
 }
@@ -107,7 +115,7 @@ pub fn posting(
 }
 
 // Posts a hearing that involves one company, and returns its id.
-pub fn post(firm: TestClient, listing: Listing, company: Str = "Banco Águia") -> Text {
+pub fn post(firm: TestClient, listing: Listing, company: Str = "Banco Águia S.A.") -> Text {
   firm.send(posting(firm, listing, [company]))
 }
 
@@ -183,7 +191,7 @@ pub fn assignment(lawyer: TestClient, id: Str) -> Seen<Assignment> {
 
 // The firm, Ana, Bia and a hearing for which Ana is hired. It begins 27 hours into the scene.
 pub fn with_ana_hired() -> (TestClient, TestClient, TestClient, Text) {
-  (firm, ana, bia) = (open_firm(), ready_lawyer("ana", 1), ready_lawyer("bia", 2))
+  (firm, ana, bia) = open_with_lawyers()
   id = post(firm, listing_at(2, "09:00"), "Voa Aérea")
   hire(firm, ana, id, 200)
   (firm, ana, bia, id)
