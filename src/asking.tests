@@ -4,22 +4,16 @@ import server/scenarios { TestClient, checkpoint, wait }
 import ./cases
 import ./conflicts
 import ./directory
-import ./helpers/world { company_id, hire, lawyer_for, listing_at, open_firm, post, ready_lawyer }
+import ./helpers/world {
+  company_id, hire, lawyer_for, listing_at, post, wait_until, with_ana_hired,
+}
 import ./main { play }
 
 with scenarios, test_tabs
 
 const field = "Add a company"
 const agree = "List it and step down"
-
-// The firm, Bia, and the Voa Aérea hearing that she's hired for, on March 20 at 09:00.
-fn with_bia_hired() -> (TestClient, TestClient, Text) {
-  (firm, bia) = (open_firm(), ready_lawyer("bia", 2))
-  id = post(firm, listing_at(20, "09:00"), "Voa Aérea")
-  hire(firm, bia, id)
-  wait(1m)
-  (firm, bia, id)
-}
+const march_20 = listing_at(20, "09:00")
 
 // Measuring the field moves a test to Chromium, where a key does what it really does.
 fn open_conflicts(lawyer: TestClient) -> BrowserTab {
@@ -43,34 +37,34 @@ fn listed(lawyer: TestClient) -> List<Text> { lawyer.send(Server.conflicts.mine(
 
 test "Enter asks a hired lawyer, and the question stays until she agrees to step down" {
   play(() => {
-    (firm, bia, id) = with_bia_hired()
-    tab = open_conflicts(bia)
+    (firm, ana, _, id) = with_ana_hired(march_20)
+    tab = open_conflicts(ana)
     enter(tab, "Voa Aérea")
     expect is_asked(tab, "Voa Aérea")
     wait(1m)
-    expect is_asked(tab, "Voa Aérea") and listed(bia).is_empty() and lawyer_for(firm, id) == "bia"
+    expect is_asked(tab, "Voa Aérea") and listed(ana).is_empty() and lawyer_for(firm, id) == "ana"
 
     tab.click(agree)
     expect tab.texts(css(".group strong")) == ["Voa Aérea"]
     expect tab.texts(css(".group header")) == ["Grupo Voa Blocked"]
-    expect bia.send(Server.cases.get(id)) fails e and e.kind is :not_found
+    expect ana.send(Server.cases.get(id)) fails e and e.kind is :not_found
     hearing = firm.open_tab("/hearings/{id}")
     expect hearing.is_visible("Needs a lawyer")
-    expect hearing.texts(css(".history span"))[0] == "bia stepped down."
+    expect hearing.texts(css(".history span"))[0] == "ana stepped down."
   })
 }
 
 test "saying no changes nothing, and Enter then asks again" {
   is_by_escape = each(false, true)
   play(() => {
-    (firm, bia, id) = with_bia_hired()
-    (tab, since) = (open_conflicts(bia), checkpoint())
+    (firm, ana, _, id) = with_ana_hired(march_20)
+    (tab, since) = (open_conflicts(ana), checkpoint())
     enter(tab, "Voa Milhas")
     expect is_asked(tab, "Voa Milhas")
     if is_by_escape { tab.press("escape") } else { tab.click("Cancel") }
     wait(1m)
     expect not has_question(tab) and tab.value(field) == ""
-    expect listed(bia).is_empty() and lawyer_for(firm, id) == "bia"
+    expect listed(ana).is_empty() and lawyer_for(firm, id) == "ana"
     expect since.outgoing_calls("MAIL").is_empty()
 
     enter(tab, "Voa Milhas")
@@ -81,8 +75,8 @@ test "saying no changes nothing, and Enter then asks again" {
 test "Enter that's held down neither answers the question nor asks it twice" {
   is_by_arrow = each(false, true)
   play(() => {
-    (firm, bia, id) = with_bia_hired()
-    tab = open_conflicts(bia)
+    (firm, ana, _, id) = with_ana_hired(march_20)
+    tab = open_conflicts(ana)
     tab.type(field, "Voa Milhas")
     if is_by_arrow { tab.press("down") }
     tab.key_down("enter")
@@ -96,31 +90,31 @@ test "Enter that's held down neither answers the question nor asks it twice" {
     expect is_asked(tab, "Voa Milhas")
     tab.click("Cancel")
     wait(1m)
-    expect not has_question(tab) and listed(bia).is_empty() and lawyer_for(firm, id) == "bia"
+    expect not has_question(tab) and listed(ana).is_empty() and lawyer_for(firm, id) == "ana"
   })
 }
 
 test "Enter asks nothing about another group, or about several matches" {
   play(() => {
-    (firm, bia, id) = with_bia_hired()
-    tab = open_conflicts(bia)
+    (firm, ana, _, id) = with_ana_hired(march_20)
+    tab = open_conflicts(ana)
     for (text, left) in [("Banco Águia S.A.", ""), ("Voa", "Voa")] {
       enter(tab, text)
       expect not has_question(tab) and tab.value(field) == left
-      expect listed(bia) == [company_id(firm, "Banco Águia S.A.")] and lawyer_for(firm, id) == "bia"
+      expect listed(ana) == [company_id(firm, "Banco Águia S.A.")] and lawyer_for(firm, id) == "ana"
     }
   })
 }
 
 test "Enter asks nothing once the hearing has begun, and its notes are closed" {
   play(() => {
-    (firm, bia, id) = with_bia_hired()
-    wait(19 * 24h + 3h + 29m)  // It's now March 20 at 09:30 in Campinas.
-    expect bia.send(Server.cases.get(id)).file is not none
-    tab = open_conflicts(bia)
+    (firm, ana, _, id) = with_ana_hired(march_20)
+    wait_until(20, "09:30")
+    expect ana.send(Server.cases.get(id)).file is not none
+    tab = open_conflicts(ana)
     enter(tab, "Voa Aérea")
-    expect not has_question(tab) and listed(bia) == [company_id(firm, "Voa Aérea")]
-    expect lawyer_for(firm, id) == "bia" and bia.send(Server.cases.get(id)).file is none
+    expect not has_question(tab) and listed(ana) == [company_id(firm, "Voa Aérea")]
+    expect lawyer_for(firm, id) == "ana" and ana.send(Server.cases.get(id)).file is none
   })
 }
 
@@ -134,11 +128,11 @@ fn start_slow_save(tab: BrowserTab, firm: TestClient, company: Str) {
 
 test "the question doesn't wait for an earlier save, and so come while she's typing" {
   play(() => {
-    (firm, bia, _) = with_bia_hired()
-    tab = open_conflicts(bia)
+    (firm, ana, _, _) = with_ana_hired(march_20)
+    tab = open_conflicts(ana)
     start_slow_save(tab, firm, "Fala Móvel")
     enter(tab, "Voa Milhas")
-    expect is_asked(tab, "Voa Milhas") and listed(bia).is_empty()
+    expect is_asked(tab, "Voa Milhas") and listed(ana).is_empty()
     tab.click(agree)
     wait(1m)
     expect not has_question(tab) and tab.texts(css(".group strong")) == ["Fala Móvel", "Voa Milhas"]
@@ -147,31 +141,31 @@ test "the question doesn't wait for an earlier save, and so come while she's typ
 
 test "she's asked about a hearing that reaches her screen while the pick waits its turn" {
   play(() => {
-    (firm, bia, _) = with_bia_hired()
-    tab = open_conflicts(bia)
+    (firm, ana, _, _) = with_ana_hired(march_20)
+    tab = open_conflicts(ana)
     start_slow_save(tab, firm, "Fala Móvel")
     enter(tab, "Banco Águia S.A.")
     id = post(firm, listing_at(21, "09:00"), "Cartão Águia")
-    hire(firm, bia, id)
+    hire(firm, ana, id)
     wait(1m)
-    expect lawyer_for(firm, id) == "bia" and is_asked(tab, "Banco Águia S.A.")
-    expect listed(bia) == [company_id(firm, "Fala Móvel")]
+    expect lawyer_for(firm, id) == "ana" and is_asked(tab, "Banco Águia S.A.")
+    expect listed(ana) == [company_id(firm, "Fala Móvel")]
   })
 }
 
 test "a confirmation that's waiting for a save also waits for her answer" {
   play(() => {
-    (_, bia, _) = with_bia_hired()
-    tab = open_conflicts(bia)
-    confirmed_at = bia.send(Server.conflicts.mine()).confirmed_at
+    (_, ana, _, _) = with_ana_hired(march_20)
+    tab = open_conflicts(ana)
+    confirmed_at = ana.send(Server.conflicts.mine()).confirmed_at
     tab.set_network(:late_request(10s))
     enter(tab, "Banco Águia S.A.")
     tab.click("I have no conflicts")
     enter(tab, "Voa Milhas")
     wait(1m)
-    expect bia.send(Server.conflicts.mine()).confirmed_at == confirmed_at
+    expect ana.send(Server.conflicts.mine()).confirmed_at == confirmed_at
     tab.click(agree)
-    expect tab.is_visible("Your list is confirmed.") and listed(bia).size == 2
+    expect tab.is_visible("Your list is confirmed.") and listed(ana).size == 2
   })
 }
 
@@ -220,9 +214,9 @@ fn reply(tab: BrowserTab, answer: Answer) {
   }
 }
 
-fn hire_against(company: Company, day: Int, firm: TestClient, bia: TestClient) -> (Text, Company) {
+fn hire_against(company: Company, day: Int, firm: TestClient, ana: TestClient) -> (Text, Company) {
   id = post(firm, listing_at(day, "09:00"), company.title)
-  hire(firm, bia, id)
+  hire(firm, ana, id)
   (id, company)
 }
 
@@ -231,14 +225,14 @@ test "any pick is listed, declined or said to have failed, and costs her no hear
 ) {
   set_time_limit(5m)
   play(() => {
-    (firm, bia, first_id) = with_bia_hired()
-    tab = bia.open_tab("/conflicts")
+    (firm, ana, _, first_id) = with_ana_hired(march_20)
+    tab = ana.open_tab("/conflicts")
     var hers: List<(Text, Company)> = [(first_id, :airline)], names = List<Text>()
     for turn, Pick { company, way, answer, setting } in picks {
       if names.has(company.title) { continue }
       is_blocked = Company.all.any(it => it.group == company.group and names.has(it.title))
       if setting is :hired_first and not is_blocked {
-        hers.push(hire_against(company, 10 + turn, firm, bia))
+        hers.push(hire_against(company, 10 + turn, firm, ana))
         wait(5s)
       }
 
@@ -251,14 +245,14 @@ test "any pick is listed, declined or said to have failed, and costs her no hear
       pick_by(tab, company, way)
       expect is_asked(tab, company.title) == hers.any(((_, party)) => party.group == company.group)
       if setting is :hired_while_it_waits and not is_blocked {
-        hers.push(hire_against(company, 10 + turn, firm, bia))
+        hers.push(hire_against(company, 10 + turn, firm, ana))
       }
 
       wait(1m)
       needs_asking = hers.any(((_, party)) => party.group == company.group)
       expect is_asked(tab, company.title) == needs_asking
       if needs_asking {
-        expect listed(bia).size == names.size
+        expect listed(ana).size == names.size
         reply(tab, answer)
         wait(1m)
       }
@@ -276,8 +270,8 @@ test "any pick is listed, declined or said to have failed, and costs her no hear
       wait(1m)
       expect not has_question(tab)
         and tab.value(field) == if has_failed { company.title } else { "" }
-      expect listed(bia).sorted() == names.map(name => company_id(firm, name)).sorted()
-      kept = bia.send(Server.cases.list()).map(it => it.assignment.id)
+      expect listed(ana).sorted() == names.map(name => company_id(firm, name)).sorted()
+      kept = ana.send(Server.cases.list()).map(it => it.assignment.id)
       expect kept.sorted() == hers.map(((id, _)) => id).sorted()
     }
   })

@@ -1,13 +1,13 @@
 // The rules on any file, whether it's a paper, a delegation or minutes.
 import calls { Seen, Upload }
-import server/scenarios { TestClient, wait }
+import server/scenarios { TestClient }
 import ./delegations { Addressee }
 import ./helpers/accounts { id_of }
 import ./helpers/uploads {
   adding_papers, delegations_of, file_of, jpeg_bytes, link_to, minutes_of, names_of, papers_of,
   pdf_bytes, png_bytes,
 }
-import ./helpers/world { hire, listing_at, open_firm, post, ready_lawyer }
+import ./helpers/world { listing_at, open_firm, post, wait_until, with_ana_hired }
 import ./main { play }
 import ./minutes
 import ./papers
@@ -67,9 +67,7 @@ test "a file's type goes by its contents, and it comes back as a download of tha
     ("page.pdf", png_bytes("c"), "image/png", "page.pdf.png"),
   )
   play(() => {
-    (firm, ana) = (open_firm(), ready_lawyer("ana", 1))
-    id = post(firm, listing_at(2, "09:00"))
-    hire(firm, ana, id)
+    (firm, ana, _, id) = with_ana_hired()
     firm.send(Server.papers.add(id, Sending { files: [file_of(name, bytes)] }))
     reply = ana.get(link_to(id, papers_of(firm, id)[0]))
     expect reply.bytes() == bytes and reply.header("content-type") == media_type
@@ -108,14 +106,6 @@ fn shelve(
   }
 }
 
-fn with_hearing_begun() -> (TestClient, TestClient, Text) {
-  (firm, ana) = (open_firm(), ready_lawyer("ana", 1))
-  id = post(firm, listing_at(1, "06:10"))
-  hire(firm, ana, id)
-  wait(10m)
-  (firm, ana, id)
-}
-
 test "a file is listed as it was named, and downloads with its type's ending" {
   shelf = each(Shelf.all)
   (name, bytes, download) = each(
@@ -127,7 +117,8 @@ test "a file is listed as it was named, and downloads with its type's ending" {
     ("foto.jpeg", jpeg_bytes("e"), "foto.jpeg"),
   )
   play(() => {
-    (firm, ana, id) = with_hearing_begun()
+    (firm, ana, _, id) = with_ana_hired(listing_at(1, "06:10"))
+    wait_until(1, "06:10")
     file = shelve(shelf, firm, ana, id, file_of(name, bytes))
     expect file.name == name
     for reader in [firm, ana] {
@@ -177,7 +168,8 @@ test "whatever a file is called, the reply's name for it is that name, ending as
 ) {
   set_time_limit(2m)
   play(() => {
-    (firm, ana, id) = with_hearing_begun()
+    (firm, ana, _, id) = with_ana_hired(listing_at(1, "06:10"))
+    wait_until(1, "06:10")
     name = pieces.map(piece => piece.text).join("")
     file = shelve(shelf, firm, ana, id, file_of(name, bytes_in(format)))
     expect name.starts_with(file.name) and file.name.char_count() == min(name.char_count(), 255)

@@ -5,7 +5,7 @@ import ./helpers/accounts { id_of }
 import ./helpers/pickers { pick }
 import ./helpers/world {
   accepting, assignment, board_of, declare, fees_quoted, hire, lawyer_for, listing_at, move_company,
-  open_firm, open_with_lawyers, post, quoting, ready_lawyer, situation, usual_notes,
+  open_firm, open_with_lawyers, post, quoting, ready_lawyer, situation, usual_notes, with_ana_hired,
 }
 import ./main { play }
 import ./people
@@ -14,9 +14,7 @@ with scenarios
 
 test "when a lawyer is replaced, the notes pass to the new one, and the old one is free" {
   play(() => {
-    (firm, ana, bia) = open_with_lawyers()
-    id = post(firm, listing_at(2, "09:00"))
-    hire(firm, ana, id)
+    (firm, ana, bia, id) = with_ana_hired()
     firm.send(Server.endings.release(situation(firm, id)))
     hire(firm, bia, id)
     expect ana.send(Server.cases.get(id)) fails e and e.kind is :not_found
@@ -45,9 +43,7 @@ test "an old screen can't release a lawyer, or cancel on one, that it doesn't sh
 
 test "once a hearing has begun, only the firm can take its lawyer off it" {
   play(() => {
-    (firm, ana) = (open_firm(), ready_lawyer("ana", 1))
-    id = post(firm, listing_at(1, "07:00"))
-    hire(firm, ana, id)
+    (firm, ana, _, id) = with_ana_hired(listing_at(1, "07:00"))
     wait(1h)
     expect ana.send(Server.endings.step_down(assignment(ana, id))) fails e
       and e.message.starts_with("This hearing has already begun.")
@@ -137,9 +133,7 @@ test "a lawyer is warned before a conflict takes them off a hearing" with test_t
 test "the notes leave a lawyer's open screen when the firm releases them or cancels"
     with test_tabs {
   play(() => {
-    (firm, ana) = (open_firm(), ready_lawyer("ana", 1))
-    id = post(firm, listing_at(2, "09:00"))
-    hire(firm, ana, id)
+    (firm, ana, _, id) = with_ana_hired()
     (tab, office) = (ana.open_tab("/cases/{id}"), firm.open_tab("/hearings/{id}"))
     expect tab.is_visible(usual_notes.instructions)
 
@@ -157,9 +151,7 @@ test "the notes leave a lawyer's open screen when the firm releases them or canc
 
 test "a lawyer steps down, and the hearing goes back on the board" with test_tabs {
   play(() => {
-    (firm, ana) = (open_firm(), ready_lawyer("ana", 1))
-    id = post(firm, listing_at(2, "09:00"))
-    hire(firm, ana, id)
+    (_, ana, _, id) = with_ana_hired()
     tab = ana.open_tab("/cases/{id}")
     tab.click("Step down")
     tab.click("Yes, step down")

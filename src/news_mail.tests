@@ -13,7 +13,7 @@ import ./helpers/inbox { count_mails, mail_to }
 import ./helpers/uploads { adding_papers }
 import ./helpers/world {
   assignment, company_id, declare, hire, listing_at, open_firm, open_with_lawyers, post,
-  ready_lawyer, release, rescheduling_to, situation, time_of, usual_notes, usual_report,
+  ready_lawyer, release, rescheduling_to, situation, time_of, usual_notes, usual_report, wait_until,
   with_ana_hired,
 }
 import ./main { play }
@@ -239,7 +239,6 @@ test "every mail that was waiting gives a rescheduled hearing's newest time" {
   pause = each(0m, 20m)
   play(() => {
     (firm, ana, _, id) = with_ana_hired()
-    wait(1m)
     set_peer("smtp", :down)
     make(:edit_notes, firm, ana, id)
     firm.send(rescheduling_to(firm, id, 2, "15:00"))
@@ -267,7 +266,6 @@ test "every mail that was waiting gives a rescheduled hearing's newest time" {
 test "a waiting mail isn't sent to say that a hearing has moved to the time that it had" {
   play(() => {
     (firm, _, _, id) = with_ana_hired()
-    wait(1m)
     set_peer("smtp", :down)
     for start in ["15:00", "09:00"] { firm.send(rescheduling_to(firm, id, 2, start)) }
     wait(1m)
@@ -352,15 +350,6 @@ fn make(move: Move, firm: TestClient, lawyer: TestClient, id: Str) {
 
 // ## A relay that refuses a mail
 
-// Ana is hired for March 20 at 09:00, and has had that mail.
-fn with_ana_told() -> (TestClient, TestClient, TestClient, Text) {
-  (firm, ana, bia) = open_with_lawyers()
-  (id, since) = (post(firm, listing_at(20, "09:00"), "Voa Aérea"), checkpoint())
-  hire(firm, ana, id)
-  expect mail_to("ana", since)[0] == "You're hired."
-  (firm, ana, bia, id)
-}
-
 // The relay gives this answer to one address, until it's set to `:ok`.
 fn refuse(name: Str, code: Int) {
   set_peer_behavior("smtp", Behavior { response: :status(code), path: "{name}@example.com" })
@@ -369,7 +358,7 @@ fn refuse(name: Str, code: Int) {
 test "a new time reaches a mailbox that was full for two days, and holds up nobody else's mail" {
   (code, has_restart) = (each(552, 550), each(false, true))
   play(() => {
-    (firm, _, bia, id) = with_ana_told()
+    (firm, _, bia, id) = with_ana_hired(listing_at(20, "09:00"))
     since = checkpoint()
     refuse("ana", code)
     firm.send(rescheduling_to(firm, id, 15, "15:00"))
@@ -428,7 +417,7 @@ type Hours = Int where 0 <= it <= 71
 // Bia's mail sets out just after the first refusal, when a pause for everyone would have begun.
 fn expect_mail_to_survive(notice: Notice, code: Int, refused_for: Duration, has_restart: Bool) {
   play(() => {
-    (firm, ana, bia, id) = with_ana_told()
+    (firm, ana, bia, id) = with_ana_hired(listing_at(20, "09:00"))
     since = checkpoint()
     refuse(notice.reader, code)
     bring_about(notice, firm, ana, id)
@@ -483,7 +472,7 @@ test "many mails that are being refused hold up nobody else's" {
 
 test "a mail that has been refused for over three days is given up, and that's logged" {
   play(() => {
-    (firm, _, _, id) = with_ana_told()
+    (firm, _, _, id) = with_ana_hired(listing_at(20, "09:00"))
     since = checkpoint()
     refuse("ana", 552)
     firm.send(rescheduling_to(firm, id, 15, "15:00"))
@@ -501,7 +490,7 @@ test "a mail that has been refused for over three days is given up, and that's l
 
 test "a lawyer who is released is given each time that the hiring had, and the next lawyer isn't" {
   play(() => {
-    (firm, _, bia, id) = with_ana_told()
+    (firm, _, bia, id) = with_ana_hired(listing_at(20, "09:00"))
     set_peer("smtp", :down)
     for day in [22, 20, 25] { firm.send(rescheduling_to(firm, id, day, "09:00")) }
     release(firm, id)
@@ -533,10 +522,8 @@ test "a lawyer who is released is given each time that the hiring had, and the n
 test "being taken off at a rescheduling is mailed with both times, just as stepping down is" {
   has_conflict = each(true, false)
   play(() => {
-    (firm, ana) = (open_firm(), ready_lawyer("ana", 1))
-    id = post(firm, listing_at(1, "09:00"), "Voa Aérea")
-    hire(firm, ana, id)
-    wait(210m)
+    (firm, ana, _, id) = with_ana_hired(listing_at(1, "09:00"))
+    wait_until(1, "09:30")
     if has_conflict { declare(ana, "Voa Aérea") }
     since = checkpoint()
     firm.send(rescheduling_to(firm, id, 18, "14:00"))

@@ -73,9 +73,7 @@ test "a paper doesn't open by the link of another hearing" {
 // The ticket's case 2.
 test "a hearing holds 20 papers, even of one name, and only the firm adds them" {
   play(() => {
-    (firm, ana) = (open_firm(), ready_lawyer("ana", 1))
-    id = post(firm, listing_at(2, "09:00"))
-    hire(firm, ana, id)
+    (firm, ana, _, id) = with_ana_hired()
     expect ana.send(adding_papers(id, ["a.pdf"])) fails e and e.kind is :forbidden
     for _ in 0..19 { firm.send(adding_papers(id, ["a.pdf"])) }
     expect firm.send(adding_papers(id, ["b.pdf", "c.pdf"])) fails e
@@ -102,9 +100,7 @@ test "two coordinators race for the last places, and one's papers are all saved"
 
 test "papers stay when the hearing and its lawyer change" {
   play(() => {
-    (firm, ana, bia) = open_with_lawyers()
-    id = post(firm, listing_at(2, "09:00"))
-    hire(firm, ana, id)
+    (firm, ana, bia, id) = with_ana_hired()
     firm.send(adding_papers(id, ["a.pdf"]))
     firm.send(Server.endings.release(situation(firm, id)))
     relist(firm, id, listing_at(9, "09:00"))
@@ -176,9 +172,7 @@ test "an update's id doesn't give away how many files were sent" {
 
 test "the firm sends and removes papers, and the lawyer's screen follows" with test_tabs {
   play(() => {
-    (firm, ana) = (open_firm(), ready_lawyer("ana", 1))
-    id = post(firm, listing_at(2, "09:00"))
-    hire(firm, ana, id)
+    (firm, ana, _, id) = with_ana_hired()
     (office, tab) = (firm.open_tab("/hearings/{id}"), ana.open_tab("/cases/{id}"))
     expect office.is_visible("There are no papers.")
     expect tab.is_visible("The firm hasn't added any papers.")

@@ -15,29 +15,24 @@ import ./helpers/uploads {
 import ./helpers/world {
   accepting, assignment, board_of, declare, hire, in_campinas, lawyer_for, listing_at, move_company,
   post, quoting, release, rescheduling_to, set_details, situation, time_of, usual_notes,
-  usual_report, with_ana_hired,
+  usual_report, wait_until, with_ana_hired,
 }
 import ./main { play }
 import ./minutes
 import ./people { Holder }
 import ./rows/profile { Details }
-import ./schedule
 import ./settling
 import ./updates
 
 with scenarios
 
-// What the ticket's cases start from. It's 06:01 in Campinas, and the hearing is tomorrow at 09:00.
+// Ana's hearing is tomorrow at 09:00. It has a paper and a delegation, and she's had those mails.
 fn with_files() -> (TestClient, TestClient, TestClient, Text) {
   (firm, ana, bia, id) = with_ana_hired()
   firm.send(adding_papers(id, ["a.pdf"]))
   firm.send(delegating(firm, id, "subs.pdf"))
   wait(1m)
   (firm, ana, bia, id)
-}
-
-fn wait_until(day: Int, start: Str) {
-  wait(schedule.span_of(listing_at(day, start)).starts - Clock.now())
 }
 
 // Expects that `act` leaves the firm's file on a hearing as it was, and tells its lawyer nothing.

@@ -6,6 +6,7 @@ import ./endings
 import ./helpers/accounts { invited }
 import ./helpers/world {
   hire, listing_at, open_firm, open_with_lawyers, post, ready_lawyer, situation, usual_report,
+  with_ana_hired,
 }
 import ./main { play }
 
@@ -13,9 +14,7 @@ with scenarios
 
 test "a hearing is reported once, by its lawyer, and then paid for once, by the firm" {
   play(() => {
-    (firm, ana, bia) = open_with_lawyers()
-    id = post(firm, listing_at(1, "07:00"))
-    hire(firm, ana, id)
+    (firm, ana, bia, id) = with_ana_hired(listing_at(1, "07:00"))
     reporting = Server.settling.report(id, usual_report)
     expect ana.send(reporting) fails e and e.message == "This hearing hasn't begun yet."
     wait(1h)
@@ -38,9 +37,7 @@ test "a hearing is reported once, by its lawyer, and then paid for once, by the 
 
 test "a report races with a release, and the fee is owed just if the report was taken" {
   play(() => {
-    (firm, ana) = (open_firm(), ready_lawyer("ana", 1))
-    id = post(firm, listing_at(1, "06:10"))
-    hire(firm, ana, id)
+    (firm, ana, _, id) = with_ana_hired(listing_at(1, "06:10"))
     wait(10m)
     (reporting, releasing) =
       (Server.settling.report(id, usual_report), Server.endings.release(situation(firm, id)))
@@ -73,9 +70,7 @@ test "two coordinators race to record one payment, and the second is told" {
 
 test "an early report doesn't free the rest of the hearing's time" {
   play(() => {
-    (firm, ana) = (open_firm(), ready_lawyer("ana", 1))
-    id = post(firm, listing_at(1, "07:00"))
-    hire(firm, ana, id)
+    (firm, ana, _, id) = with_ana_hired(listing_at(1, "07:00"))
     wait(1h)
     ana.send(Server.settling.report(id, usual_report))
     expect hire(firm, ana, post(firm, listing_at(1, "07:30"))) fails e
@@ -85,9 +80,7 @@ test "an early report doesn't free the rest of the hearing's time" {
 
 test "a page from an earlier release can't send the outcome that stood for both" {
   play(() => {
-    (firm, ana) = (open_firm(), ready_lawyer("ana", 1))
-    id = post(firm, listing_at(1, "06:10"))
-    hire(firm, ana, id)
+    (_, ana, _, id) = with_ana_hired(listing_at(1, "06:10"))
     wait(10m)
     expect ana.send(Server.settling.report(id, Report {
       ..usual_report,

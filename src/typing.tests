@@ -1,7 +1,7 @@
 // A long text is never thrown away without a question. Add each new form that has a textarea.
 import test_tabs { BrowserTab }
 import server/scenarios { wait }
-import ./helpers/world { hire, listing_at, open_firm, post, ready_lawyer }
+import ./helpers/world { listing_at, with_ana_hired }
 import ./main { play }
 
 with scenarios, test_tabs
@@ -15,9 +15,7 @@ table LongForm  | field: Str                    | is_dialog: Bool {
 }
 
 fn open_form(form: LongForm) -> BrowserTab {
-  (firm, ana) = (open_firm(), ready_lawyer("ana", 1))
-  id = post(firm, listing_at(1, "06:10"))
-  hire(firm, ana, id)
+  (firm, ana, _, id) = with_ana_hired(listing_at(1, "06:10"))
   wait(10m)
   if form is :report { return ana.open_tab("/cases/{id}") }
   if form is :new_hearing { return firm.open_tab("/hearings/new") }

@@ -5,7 +5,7 @@ import ./endings
 import ./hearings
 import ./helpers/world {
   declare, hire, listing_at, move_company, open_firm, post, quoting, ready_lawyer, situation,
-  usual_notes, usual_report,
+  usual_notes, usual_report, with_ana_hired,
 }
 import ./main { play }
 import ./rows/hearing { CaseNotes }
@@ -39,9 +39,7 @@ test "each lawyer who quoted hears the answer, unless the hearing is now hidden 
 
 test "a lawyer hears of changes to the notes only until they've reported" {
   play(() => {
-    (firm, ana) = (open_firm(), ready_lawyer("ana", 1))
-    id = post(firm, listing_at(1, "07:00"))
-    hire(firm, ana, id)
+    (firm, ana, _, id) = with_ana_hired(listing_at(1, "07:00"))
     edited = CaseNotes { ..usual_notes, court: "3rd Court" }
     _ = firm.send(Server.hearings.change_notes(id, Edit.of(usual_notes, edited)))
     wait(1h)
@@ -53,9 +51,7 @@ test "a lawyer hears of changes to the notes only until they've reported" {
 
 test "an update that comes after the list was shown stays new" {
   play(() => {
-    (firm, ana) = (open_firm(), ready_lawyer("ana", 1))
-    id = post(firm, listing_at(2, "09:00"))
-    hire(firm, ana, id)
+    (firm, ana, _, id) = with_ana_hired()
     shown = ana.send(Server.updates.list())
     firm.send(Server.endings.cancel(situation(firm, id)))
     for through in [shown[0].id, "~made up"] { ana.send(Server.updates.mark_read(through)) }

@@ -1,7 +1,7 @@
 // The firm, the directory and the lawyers that most scenes start from.
 import calls { Edit, ExportCall, Seen }
 import time
-import server/scenarios { TestClient }
+import server/scenarios { TestClient, checkpoint, wait }
 import ../../share/listing { Listing, Minutes, Timing }
 import ../../share/report { Report }
 import ../access { Posting }
@@ -19,7 +19,9 @@ import ../rescheduling
 import ../rows/hearing { CaseNotes, Parties }
 import ../rows/profile { Details, OabNumber }
 import ../rows/quote { Fee }
+import ../schedule
 import ./accounts { joined, signed_in }
+import ./inbox { count_mails }
 
 // Signs the admin in, and lists three groups.
 pub fn open_firm() -> TestClient {
@@ -94,6 +96,11 @@ pub fn listing_at(day: Int, start: Str) -> Listing {
     start: time.TimeOfDay.parse(start) else panic("no such time"),
     subject: :banking,
   }
+}
+
+// Waits until that time in Campinas.
+pub fn wait_until(day: Int, start: Str) {
+  wait(schedule.span_of(listing_at(day, start)).starts - Clock.now())
 }
 
 pub const usual_notes = CaseNotes {
@@ -189,11 +196,15 @@ pub fn assignment(lawyer: TestClient, id: Str) -> Seen<Assignment> {
   Seen.of(lawyer.send(Server.cases.get(id)).assignment)
 }
 
-// The firm, Ana, Bia and a hearing for which Ana is hired. It begins 27 hours into the scene.
-pub fn with_ana_hired() -> (TestClient, TestClient, TestClient, Text) {
+// The firm, Ana, Bia and a Voa Aérea hearing. Ana is hired for it at R$ 200, and has had that mail.
+pub fn with_ana_hired(
+  listing: Listing = listing_at(2, "09:00"),
+) -> (TestClient, TestClient, TestClient, Text) {
   (firm, ana, bia) = open_with_lawyers()
-  id = post(firm, listing_at(2, "09:00"), "Voa Aérea")
+  (id, since) = (post(firm, listing, "Voa Aérea"), checkpoint())
   hire(firm, ana, id, 200)
+  wait(1s)
+  expect count_mails("ana", "You're hired.", since) == 1
   (firm, ana, bia, id)
 }
 
