@@ -10,7 +10,6 @@ import ./conflicts
 import ./delegations
 import ./directory
 import ./documents { Sending }
-import ./endings
 import ./hearings
 import ./helpers/accounts { id_of, invited, joined, signed_in }
 import ./helpers/uploads {
@@ -18,9 +17,9 @@ import ./helpers/uploads {
   papers_of,
 }
 import ./helpers/world {
-  accepting, assignment, company_id, confirming, declare, hire, in_campinas, listing_at,
-  move_company, open_firm, post, quoting, ready_lawyer, release, relist, rescheduling_to,
-  set_details, situation, usual_notes, usual_report,
+  accepting, company_id, confirming, declare, hire, in_campinas, listing_at, move_company,
+  open_firm, pay, post, quoting, ready_lawyer, release, releasing, relist, rescheduling_to,
+  set_details, step_down, stepping_down, usual_notes, usual_report,
 }
 import ./main { play }
 import ./minutes
@@ -68,7 +67,7 @@ test "no lawyer but the one who is hired learns anything of the case notes" with
       (open_office(), ready_lawyer("ana", 1), ready_lawyer("bia", 2), ready_lawyer("caio", 3))
     id = post(firm, listing_at(2, "09:00"))
     hire(firm, ana, id)
-    firm.send(Server.endings.release(situation(firm, id)))
+    release(firm, id)
     bia.send(quoting(firm, id, 900))
     hire(firm, caio, id)
     _ = worlds.secretly_either(
@@ -216,9 +215,9 @@ fn open_office() -> TestClient {
   id = post(firm, listing_at(1, "06:05"))
   firm.send(adding_papers(id, ["Bystander.pdf"]))
   hire(firm, lawyer, id)
-  lawyer.send(Server.endings.step_down(assignment(lawyer, id)))
+  step_down(lawyer, id)
   hire(firm, lawyer, id)
-  firm.send(Server.endings.release(situation(firm, id)))
+  release(firm, id)
   hire(firm, lawyer, id)
   firm.send(rescheduling_to(firm, id, 1, "06:05"))  // A new time would add too many values to try.
   firm.send(delegating(firm, id, "Bystander.pdf"))
@@ -228,7 +227,7 @@ fn open_office() -> TestClient {
   lawyer.send(adding_minutes(id, ["Bystander.pdf"]))
   lawyer.send(Server.minutes.remove(id, minutes_of(firm, id)[0].id))
   lawyer.send(Server.settling.report(id, usual_report))
-  firm.send(Server.settling.record_payment(situation(firm, id)))
+  pay(firm, id)
   firm.send(Server.people.invite("Unwanted", "unwanted@example.com", :lawyer))
   firm.send(Server.people.withdraw(id_of(firm, "unwanted")))
   firm
@@ -241,14 +240,14 @@ test "the firm can't tell a conflict from a hired lawyer who steps down" with sc
     (id, card) = (post(firm, listing_at(2, "09:00")), company_id(firm, "Cartão Águia"))
     hire(firm, ana, id)
     firm.send(delegating(firm, id, "subs.pdf"))
-    (as_hired, stepping_down) = (situation(firm, id), Server.endings.step_down(assignment(ana, id)))
+    (as_hired, leaving) = (releasing(firm, id), stepping_down(ana, id))
     _ = worlds.secretly_either(
       owner: ana,
       outsiders: [firm, bia],
       () => ana.post_call(Server.conflicts.add(card)),
-      () => ana.post_call(stepping_down),
+      () => ana.post_call(leaving),
     )
-    _ = firm.post_call(Server.endings.release(as_hired))
+    _ = firm.post_call(as_hired)
   })
 }
 
@@ -382,12 +381,12 @@ fn give_work(firm: TestClient, lawyer: TestClient, name: Str) {
   paper = file_of("For {name}.pdf", "%PDF-1.7 Only for {name}.")
   firm.send(Server.papers.add(ids[0], Sending { files: [paper] }))
   expect lawyer.get(link_to(ids[0], papers_of(firm, ids[0])[0])).status() == 200
-  lawyer.send(Server.endings.step_down(assignment(lawyer, ids[2])))
+  step_down(lawyer, ids[2])
   lawyer.send(quoting(firm, ids[3], 250))
   wait(3m)
   firm.send(rescheduling_to(firm, ids[0], 20, "09:00"))  // The same time, so it can be sent again.
   lawyer.send(Server.settling.report(ids[1], Report { outcome: :settled, summary: "By {name}." }))
   lawyer.send(adding_minutes(ids[1], ["By {name}.pdf"]))
   hire(firm, lawyer, ids[2])
-  firm.send(Server.endings.release(situation(firm, ids[2])))
+  release(firm, ids[2])
 }

@@ -2,15 +2,14 @@ import tasks
 import test_tabs { css }
 import server/scenarios { TestClient, checkpoint, wait }
 import ./cases
-import ./endings
 import ./helpers/accounts { id_of, invited }
 import ./helpers/uploads {
   adding_papers, can_open, choose_pdf, delegating, delegations_of, file_of, history_of_files,
   names_of, news_of_files, papers_of,
 }
 import ./helpers/world {
-  assignment, declare, hire, listing_at, move_company, post, release, situation, usual_report,
-  with_ana_hired,
+  cancel, declare, hire, listing_at, move_company, post, release, releasing, step_down,
+  stepping_down, usual_report, with_ana_hired,
 }
 import ./main { play }
 import ./papers
@@ -73,7 +72,7 @@ test "however a hiring ends, its delegation is void" {
     declare(ana, "Banco Águia S.A.")
     match ending {
       :released => release(firm, id)
-      :stepped_down => ana.send(Server.endings.step_down(assignment(ana, id)))
+      :stepped_down => step_down(ana, id)
       :listed_conflict => declare(ana, "Voa Milhas")
       :moved => move_company(firm, "Voa Aérea", "Grupo Águia")
       :disabled => firm.send(Server.people.set_disabled(id_of(firm, "ana"), true))
@@ -168,7 +167,7 @@ test "canceling voids the delegation, and leaves the papers with the firm" {
     (firm, ana, _, id) = with_ana_hired()
     firm.send(adding_papers(id, ["a.pdf", "b.pdf"]))
     firm.send(delegating(firm, id, "subs.pdf"))
-    firm.send(Server.endings.cancel(situation(firm, id)))
+    cancel(firm, id)
     for file in papers_of(firm, id) + [delegations_of(firm, id)[0].file] {
       expect can_open(firm, id, file) and not can_open(ana, id, file)
     }
@@ -243,10 +242,7 @@ test "a screen that has just changed its lawyer stops the next delegation" with 
 test "a delegation that arrives doesn't stop a release, or stepping down" {
   play(() => {
     (firm, ana, _, id) = with_ana_hired()
-    (client, ending) = each(
-      (copy firm, Server.endings.release(situation(firm, id))),
-      (copy ana, Server.endings.step_down(assignment(ana, id))),
-    )
+    (client, ending) = each((copy firm, releasing(firm, id)), (copy ana, stepping_down(ana, id)))
     firm.send(delegating(firm, id, "subs.pdf"))
     client.send(ending)
   })

@@ -2,9 +2,8 @@ import test_tabs { BrowserTab, css }
 import server/scenarios { TestClient, wait }
 import ../share/listing { Listing }
 import ../share/places { Town }
-import ./endings
 import ./helpers/world {
-  declare, hire, listing_at, open_firm, post, quoting, ready_lawyer, situation, usual_report,
+  cancel, declare, hire, listing_at, open_firm, pay, post, quoting, ready_lawyer, usual_report,
 }
 import ./main { play }
 import ./rows/quote { Fee }
@@ -35,7 +34,7 @@ fn busy_firm() -> TestClient {
     }
   )
   hire(firm, ana, post_in(firm, "Marília", 1, "10:00"), 800)
-  firm.send(Server.endings.cancel(situation(firm, post_in(firm, "Poá", 8, "09:00"))))
+  cancel(firm, post_in(firm, "Poá", 8, "09:00"))
 
   // Of Santos's quotes, Ana's and Bia's stand. Caio has a conflict, and Ana is busy for Franca's.
   (santos, franca) =
@@ -50,7 +49,7 @@ fn busy_firm() -> TestClient {
 
   wait(6h)
   for id in done { ana.send(Server.settling.report(id, usual_report)) }
-  firm.send(Server.settling.record_payment(situation(firm, done[0])))
+  pay(firm, done[0])
   firm
 }
 

@@ -4,8 +4,9 @@ import server/scenarios { becomes_true, wait }
 import ./helpers/accounts { id_of }
 import ./helpers/pickers { pick }
 import ./helpers/world {
-  accepting, assignment, board_of, declare, fees_quoted, hire, lawyer_for, listing_at, move_company,
-  open_firm, open_with_lawyers, post, quoting, ready_lawyer, situation, usual_notes, with_ana_hired,
+  accepting, board_of, canceling, declare, fees_quoted, hire, lawyer_for, listing_at, move_company,
+  open_firm, open_with_lawyers, post, quoting, ready_lawyer, release, releasing, step_down,
+  stepping_down, usual_notes, with_ana_hired,
 }
 import ./main { play }
 import ./people
@@ -15,7 +16,7 @@ with scenarios
 test "when a lawyer is replaced, the notes pass to the new one, and the old one is free" {
   play(() => {
     (firm, ana, bia, id) = with_ana_hired()
-    firm.send(Server.endings.release(situation(firm, id)))
+    release(firm, id)
     hire(firm, bia, id)
     expect ana.send(Server.cases.get(id)) fails e and e.kind is :not_found
     expect bia.send(Server.cases.get(id)).file?.notes == usual_notes
@@ -27,16 +28,16 @@ test "an old screen can't release a lawyer, or cancel on one, that it doesn't sh
   play(() => {
     (firm, ana, bia) = open_with_lawyers()
     id = post(firm, listing_at(2, "09:00"))
-    while_open = situation(firm, id)
+    while_open = canceling(firm, id)
     hire(firm, ana, id)
-    (with_ana, anas_own) = (situation(firm, id), assignment(ana, id))
-    ana.send(Server.endings.step_down(anas_own))
+    (with_ana, anas_own) = (releasing(firm, id), stepping_down(ana, id))
+    ana.send(anas_own)
     hire(firm, bia, id)
 
-    expect firm.send(Server.endings.cancel(while_open)) fails e and e.code == "changed_elsewhere"
-    expect firm.send(Server.endings.release(with_ana)) fails e and e.code == "changed_elsewhere"
-    expect ana.send(Server.endings.step_down(anas_own)) fails e and e.kind is :not_found
-    expect bia.send(Server.endings.cancel(situation(firm, id))) fails e and e.kind is :forbidden
+    expect firm.send(while_open) fails e and e.code == "changed_elsewhere"
+    expect firm.send(with_ana) fails e and e.code == "changed_elsewhere"
+    expect ana.send(anas_own) fails e and e.kind is :not_found
+    expect bia.send(canceling(firm, id)) fails e and e.kind is :forbidden
     expect lawyer_for(firm, id) == "bia"
   })
 }
@@ -45,9 +46,8 @@ test "once a hearing has begun, only the firm can take its lawyer off it" {
   play(() => {
     (firm, ana, _, id) = with_ana_hired(listing_at(1, "07:00"))
     wait(1h)
-    expect ana.send(Server.endings.step_down(assignment(ana, id))) fails e
-      and e.message.starts_with("This hearing has already begun.")
-    firm.send(Server.endings.release(situation(firm, id)))
+    expect step_down(ana, id) fails e and e.message.starts_with("This hearing has already begun.")
+    release(firm, id)
     expect firm.send(Server.dossier.get(id)).phase is :missed
   })
 }

@@ -3,7 +3,7 @@
 import test_tabs { browser_only, css }
 import server/scenarios { checkpoint, wait }
 import ./helpers/pickers { fill_in_hearing }
-import ./helpers/world { open_firm, situation, usual_report, with_ana_hired }
+import ./helpers/world { open_firm, pay, usual_report, with_ana_hired }
 import ./main { play }
 import ./settling
 
@@ -31,9 +31,7 @@ test "no screen logs a panic as it's loaded, from a hearing's start to its payme
     wait(28h)
     for step in 0..3 {
       if step == 1 { ana.send(Server.settling.report(id, usual_report)) }
-      if step == 2 {
-        firm.send(Server.settling.record_payment(situation(firm, id)))
-      }
+      if step == 2 { pay(firm, id) }
 
       for address in ["/hearings?shelf=everything", "/hearings/{id}"] { firms_tab.visit(address) }
       for address in ["/board", "/cases", "/cases/{id}", "/updates"] { anas_tab.visit(address) }

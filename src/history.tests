@@ -1,14 +1,10 @@
-import calls { Edit }
 import test_tabs { css }
 import server/scenarios { wait }
-import ./endings
-import ./hearings
 import ./helpers/world {
-  assignment, declare, hire, listing_at, open_with_lawyers, post, quoting, relist, situation,
-  usual_notes, usual_report,
+  declare, edit_notes, hire, listing_at, open_with_lawyers, pay, post, quoting, release, relist,
+  step_down, usual_report,
 }
 import ./main { play }
-import ./rows/hearing { CaseNotes }
 import ./settling
 
 test "the history says who has had the case, and a conflict reads as stepping down"
@@ -19,20 +15,17 @@ test "the history says who has had the case, and a conflict reads as stepping do
     relist(firm, id, listing_at(1, "07:00"))
     bia.send(quoting(firm, id, 900))
     hire(firm, ana, id)
-    ana.send(Server.endings.step_down(assignment(ana, id)))
+    step_down(ana, id)
     hire(firm, ana, id)
     declare(ana, "Banco Águia S.A.")
     hire(firm, bia, id)
-    firm.send(Server.endings.release(situation(firm, id)))
+    release(firm, id)
     hire(firm, bia, id)
-    _ = firm.send(Server.hearings.change_notes(id, Edit.of(usual_notes, CaseNotes {
-      ..usual_notes,
-      court: "3rd",
-    })))
+    edit_notes(firm, id)
 
     wait(1h)
     bia.send(Server.settling.report(id, usual_report))
-    firm.send(Server.settling.record_payment(situation(firm, id)))
+    pay(firm, id)
 
     expect firm.open_tab("/hearings/{id}").texts(css(".history span")).reversed() == [
       "Admin posted the hearing.", "Admin changed the hearing.",

@@ -11,7 +11,7 @@ import ./helpers/uploads {
   history_of_files, jpeg_bytes, minutes_of, names_of, news_of_files, papers_of, png_bytes,
 }
 import ./helpers/world {
-  declare, hire, listing_at, open_firm, post, ready_lawyer, release, relist, situation,
+  declare, hire, listing_at, open_firm, pay, paying, post, ready_lawyer, release, relist,
   usual_report, with_ana_hired,
 }
 import ./main { play }
@@ -23,10 +23,6 @@ with scenarios
 
 fn own_minutes(lawyer: TestClient, id: Str) -> List<Text> {
   names_of(lawyer.send(Server.cases.get(id)).minutes)
-}
-
-fn pay(firm: TestClient, id: Str) {
-  firm.send(Server.settling.record_payment(situation(firm, id)))
 }
 
 // The ticket's case 5.
@@ -175,12 +171,9 @@ test "a removal races with the payment, and no file goes after the fee is paid" 
     wait(28h)
     ana.send(adding_minutes(id, ["ata.pdf"]))
     ana.send(Server.settling.report(id, usual_report))
-    (removing, paying) = (
-      Server.minutes.remove(id, minutes_of(firm, id)[0].id),
-      Server.settling.record_payment(situation(firm, id)),
-    )
+    (removing, payment) = (Server.minutes.remove(id, minutes_of(firm, id)[0].id), paying(firm, id))
     replies = simulate(only: [], () => tasks.map_index(2, i => {
-      if i == 0 { ana.post_call(removing) } else { firm.post_call(paying) }
+      if i == 0 { ana.post_call(removing) } else { firm.post_call(payment) }
     }))
 
     expect firm.send(Server.dossier.get(id)).history[0].text == "Admin marked the fee as paid."

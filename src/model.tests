@@ -17,8 +17,8 @@ import ./hearings { Terms }
 import ./helpers/accounts { id_of }
 import ./helpers/uploads { adding_minutes, adding_papers, can_open, file_of, pdf_bytes }
 import ./helpers/world {
-  board_of, company_id, listing_at, move_company, open_firm, posting, quoting, ready_lawyer,
-  situation, usual_notes, usual_report,
+  board_of, cancel, company_id, listing_at, move_company, open_firm, pay, posting, quoting,
+  ready_lawyer, release, situation, usual_notes, usual_report,
 }
 import ./hiring { Offer }
 import ./main { play }
@@ -404,9 +404,9 @@ fn Office.send(self, model: Model, step: Step) {
     :report_absence(who, case) => @lawyers[Int(who)].send(
       Server.settling.report(@ids[Int(case)], Report { ..usual_report, outcome: :not_attended })
     )
-    :release(case) => @firm.send(Server.endings.release(situation(@firm, @ids[Int(case)])))
-    :cancel(case) => @firm.send(Server.endings.cancel(situation(@firm, @ids[Int(case)])))
-    :pay(case) => @firm.send(Server.settling.record_payment(situation(@firm, @ids[Int(case)])))
+    :release(case) => release(@firm, @ids[Int(case)])
+    :cancel(case) => cancel(@firm, @ids[Int(case)])
+    :pay(case) => pay(@firm, @ids[Int(case)])
     :add_papers(case, batch) =>
       @firm.send(adding_papers(@ids[Int(case)], model.next_names(batch.size).map(it => it[..])))
     :remove_paper(case) => @firm.send(Server.papers.remove(@ids[Int(case)], file_id))

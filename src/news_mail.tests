@@ -1,4 +1,3 @@
-import calls { Edit }
 import server/scenarios {
   Behavior, PeerResponse, TestClient, checkpoint, kill, last_as_reply, set_peer, set_peer_behavior,
   start, wait,
@@ -6,19 +5,16 @@ import server/scenarios {
 import ../share/listing { Minutes }
 import ./conflicts
 import ./dossier
-import ./endings
-import ./hearings
 import ./helpers/accounts { id_of, invited, signed_in }
 import ./helpers/inbox { count_mails, mail_to }
 import ./helpers/uploads { adding_papers }
 import ./helpers/world {
-  assignment, company_id, declare, hire, listing_at, open_firm, open_with_lawyers, post,
-  ready_lawyer, release, rescheduling_to, situation, time_of, usual_notes, usual_report, wait_until,
+  cancel, company_id, declare, edit_notes, hire, listing_at, open_firm, open_with_lawyers, post,
+  ready_lawyer, release, rescheduling_to, step_down, time_of, usual_report, wait_until,
   with_ana_hired,
 }
 import ./main { play }
 import ./people
-import ./rows/hearing { CaseNotes }
 import ./rows/profile { OabNumber }
 import ./settling
 import ./updates
@@ -47,11 +43,7 @@ test "a conflict is mailed just as stepping down is" {
     id = post(firm, listing_at(2, "09:00"))
     hire(firm, ana, id)
     since = checkpoint()
-    if each(true, false) {
-      declare(ana, "Banco Águia S.A.")
-    } else {
-      ana.send(Server.endings.step_down(assignment(ana, id)))
-    }
+    if each(true, false) { declare(ana, "Banco Águia S.A.") } else { step_down(ana, id) }
 
     expect mail_to("ana", since)[0] == "You're no longer hired."
     expect mail_to("admin", since) == [
@@ -72,8 +64,7 @@ test "an edit to the notes of a hearing that has begun is mailed alike, conflict
     wait(1h)
     since = checkpoint()
     if each(true, false) { declare(ana, "Banco Águia S.A.") }
-    edited = CaseNotes { ..usual_notes, instructions: "Fight on." }
-    _ = firm.send(Server.hearings.change_notes(id, Edit.of(usual_notes, edited)))
+    edit_notes(firm, id)
     expect mail_to("ana", since) == [
       "The case notes were updated.",
       "Campinas, SP",
@@ -107,7 +98,7 @@ test "each enabled admin hears that a lawyer stepped down, just if the poster is
     hire(carla, bia, id)
     if is_disabled { firm.send(Server.people.set_disabled(carla_id, true)) }
     since = checkpoint()
-    bia.send(Server.endings.step_down(assignment(bia, id)))
+    step_down(bia, id)
     wait(1h)
     counts =
       ["admin", "dora", "edu", "carla"].map(it => count_mails(it, "A lawyer stepped down", since))
@@ -151,7 +142,7 @@ test "whoever leaves, the firm's mail reaches the poster or else each admin, onc
     }
 
     match news {
-      :stepping_down => ana.send(Server.endings.step_down(assignment(ana, id)))
+      :stepping_down => step_down(ana, id)
       :conflict => declare(ana, "Banco Águia S.A.")
       :report => ana.send(Server.settling.report(id, usual_report))
     }
@@ -192,7 +183,7 @@ test "a mail that's waiting for the only admin goes to the one who replaces them
     leave(firm, carla_id, :disabled)
     wait(1m)
     set_peer("smtp", :down)
-    ana.send(Server.endings.step_down(assignment(ana, id)))
+    step_down(ana, id)
     wait(20m)
     firm.send(Server.people.set_role(dora_id, :admin))
     leave(signed_in("dora"), id_of(firm, "admin"), :disabled)
@@ -212,7 +203,7 @@ test "a lawyer who is released after an outage of the mail isn't then told that 
     hire(firm, ana, id)
     wait(20m)
     set_peer("smtp", :ok)
-    firm.send(Server.endings.release(situation(firm, id)))
+    release(firm, id)
     wait(30m)
     expect mail_to("ana", since)[0] == "You're no longer hired."
   })
@@ -226,7 +217,7 @@ test "a mail doesn't set out while the relay is still taking that lawyer's last"
     hire(firm, ana, id)
     wait(1s)
     set_peer("smtp", :ok)
-    firm.send(Server.endings.release(situation(firm, id)))
+    release(firm, id)
     wait(5s)
     expect not since.outgoing_calls("MAIL ana").any(it => it.contains("no longer hired"))
     expect mail_to("ana", since)[0] == "You're no longer hired."
@@ -240,7 +231,7 @@ test "every mail that was waiting gives a rescheduled hearing's newest time" {
   play(() => {
     (firm, ana, _, id) = with_ana_hired()
     set_peer("smtp", :down)
-    make(:edit_notes, firm, ana, id)
+    edit_notes(firm, id)
     firm.send(rescheduling_to(firm, id, 2, "15:00"))
     wait(pause)
     firm.send(rescheduling_to(firm, id, 2, "16:00"))
@@ -333,18 +324,14 @@ fn response_of(relay: Relay) -> PeerResponse {
 
 fn make(move: Move, firm: TestClient, lawyer: TestClient, id: Str) {
   match move {
-    :release => firm.send(Server.endings.release(situation(firm, id)))
-    :step_down => lawyer.send(Server.endings.step_down(assignment(lawyer, id)))
-    :cancel => firm.send(Server.endings.cancel(situation(firm, id)))
+    :release => release(firm, id)
+    :step_down => step_down(lawyer, id)
+    :cancel => cancel(firm, id)
     :postpone | :bring_forward => {
       day = firm.send(Server.dossier.get(id)).terms.listing.day.day
       firm.send(rescheduling_to(firm, id, if move is :postpone { day + 1 } else { 2 }, "09:00"))
     }
-    :edit_notes => {
-      notes = firm.send(Server.dossier.get(id)).notes
-      edited = CaseNotes { ..notes, court: if notes.court == "1st" { "2nd" } else { "1st" } }
-      _ = firm.send(Server.hearings.change_notes(id, Edit.of(notes, edited)))
-    }
+    :edit_notes => edit_notes(firm, id)
   }
 }
 
@@ -400,11 +387,11 @@ fn bring_about(notice: Notice, firm: TestClient, ana: TestClient, id: Str) {
   match notice {
     :hired => hire(firm, ana, post(firm, listing_at(10, "09:00")))
     :rescheduled => make(:postpone, firm, ana, id)
-    :notes_edited => make(:edit_notes, firm, ana, id)
+    :notes_edited => edit_notes(firm, id)
     :papers_added => firm.send(adding_papers(id, ["a.pdf"]))
-    :released => make(:release, firm, ana, id)
-    :canceled => make(:cancel, firm, ana, id)
-    :stepped_down => make(:step_down, firm, ana, id)
+    :released => release(firm, id)
+    :canceled => cancel(firm, id)
+    :stepped_down => step_down(ana, id)
   }
 }
 
@@ -509,7 +496,7 @@ test "a lawyer who is released is given each time that the hiring had, and the n
     ]
 
     hire(firm, bia, id)
-    firm.send(Server.endings.cancel(situation(firm, id)))
+    cancel(firm, id)
     expect mail_to("bia", since) == [
       "Canceled.",
       "Campinas, SP",
@@ -527,7 +514,7 @@ test "being taken off at a rescheduling is mailed with both times, just as stepp
     if has_conflict { declare(ana, "Voa Aérea") }
     since = checkpoint()
     firm.send(rescheduling_to(firm, id, 18, "14:00"))
-    if not has_conflict { ana.send(Server.endings.step_down(assignment(ana, id))) }
+    if not has_conflict { step_down(ana, id) }
     expect mail_to("ana", since) == [
       "You're no longer hired.",
       "Campinas, SP",
@@ -598,9 +585,9 @@ test "however a hiring ends, its last mail has every time that it had, once, and
 
 fn end_hiring(ending: Ending, firm: TestClient, lawyer: TestClient, id: Str) {
   match ending {
-    :release => make(:release, firm, lawyer, id)
-    :step_down => make(:step_down, firm, lawyer, id)
-    :cancel => make(:cancel, firm, lawyer, id)
+    :release => release(firm, id)
+    :step_down => step_down(lawyer, id)
+    :cancel => cancel(firm, id)
     :conflict => {
       declare(lawyer, "Banco Águia S.A.")
       lawyer.send(Server.conflicts.remove(company_id(lawyer, "Banco Águia S.A.")))

@@ -3,7 +3,6 @@ import test_tabs { css }
 import server/scenarios { anonymous, checkpoint, kill, start, wait }
 import ./board
 import ./cases
-import ./endings
 import ./helpers/accounts { invited }
 import ./helpers/inbox { mail_to }
 import ./helpers/uploads {
@@ -11,7 +10,7 @@ import ./helpers/uploads {
   news_of_files, papers_of, pdf_bytes,
 }
 import ./helpers/world {
-  hire, listing_at, open_firm, open_with_lawyers, post, quoting, ready_lawyer, relist, situation,
+  hire, listing_at, open_firm, open_with_lawyers, post, quoting, ready_lawyer, release, relist,
   usual_report, with_ana_hired,
 }
 import ./main { play }
@@ -102,7 +101,7 @@ test "papers stay when the hearing and its lawyer change" {
   play(() => {
     (firm, ana, bia, id) = with_ana_hired()
     firm.send(adding_papers(id, ["a.pdf"]))
-    firm.send(Server.endings.release(situation(firm, id)))
+    release(firm, id)
     relist(firm, id, listing_at(9, "09:00"))
     hire(firm, bia, id)
     paper = papers_of(firm, id)[0]

@@ -6,7 +6,7 @@ import server/scenarios { TestClient, kill, start, wait }
 import ./dossier
 import ./helpers/accounts { id_of, invited, joined }
 import ./helpers/world {
-  hire, in_campinas, listing_at, open_firm, post, quoting, ready_lawyer, situation, usual_report,
+  hire, in_campinas, listing_at, open_firm, pay, post, quoting, ready_lawyer, usual_report,
 }
 import ./main { play }
 import ./people { Holder }
@@ -77,9 +77,7 @@ test "whoever has a registration, it can be freed just once their hearings are o
     if progress is not :not_hired { hire(firm, bia, id, 300) }
     wait(200m)
     if progress is :reported | :paid { bia.send(Server.settling.report(id, usual_report)) }
-    if progress is :paid {
-      firm.send(Server.settling.record_payment(situation(firm, id)))
-    }
+    if progress is :paid { pay(firm, id) }
 
     wait(10m)
     if role is not :lawyer { firm.send(Server.people.set_role(bia_id, role)) }

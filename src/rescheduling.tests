@@ -6,15 +6,14 @@ import ../share/listing { Minutes }
 import ./board
 import ./cases
 import ./docket
-import ./endings
 import ./helpers/accounts { id_of, invited }
 import ./helpers/inbox { mail_to }
 import ./helpers/uploads {
   adding_minutes, adding_papers, can_open, delegating, delegations_of, minutes_of, papers_of,
 }
 import ./helpers/world {
-  accepting, assignment, board_of, declare, hire, in_campinas, lawyer_for, listing_at, move_company,
-  post, quoting, release, rescheduling_to, set_details, situation, time_of, usual_notes,
+  accepting, board_of, cancel, declare, hire, in_campinas, lawyer_for, listing_at, move_company,
+  post, quoting, release, rescheduling_to, set_details, situation, step_down, time_of, usual_notes,
   usual_report, wait_until, with_ana_hired,
 }
 import ./main { play }
@@ -108,7 +107,7 @@ test "the lawyer can step down until the new start" {
     (firm, ana, bia, id) = with_files()
     firm.send(rescheduling_to(firm, id, 9, "14:00", 90))
     wait_until(2, "11:00")
-    ana.send(Server.endings.step_down(assignment(ana, id)))
+    step_down(ana, id)
     expect bia.send(Server.board.list()).map(it => it.posting.listing.day_and_hours())
       == ["2027-03-09, 14:00–15:30"]
     expect delegations_of(firm, id)[0].is_void and firm.send(Server.docket.figures()).owed == 0
@@ -181,7 +180,7 @@ test "it's refused from a screen that showed another time or lawyer, and for any
     expect carla.send(with_ana) fails e and e.message.contains("another lawyer")
 
     with_bia = rescheduling_to(carla, id, 2, "16:00")
-    firm.send(Server.endings.cancel(situation(firm, id)))
+    cancel(firm, id)
     expect carla.send(with_bia) fails e and e.message.contains("canceled")
     expect time_of(firm, id) == "2027-03-02, 15:00–16:00"
   })
@@ -263,7 +262,7 @@ test "a conflict since the old start takes the lawyer off, and reads to the firm
 
     since = checkpoint()
     firm.send(rescheduling_to(firm, id, 9, "14:00"))
-    if exit is :steps_down { ana.send(Server.endings.step_down(assignment(ana, id))) }
+    if exit is :steps_down { step_down(ana, id) }
     file = firm.send(Server.dossier.get(id))
     expect file.phase is :wanted and file.delegations[0].is_void and board_of(bia) == [id]
     expect file.history[..2].map(it => it.text) == [
@@ -400,7 +399,7 @@ test "a form that was open when its hearing changed is refused, however often it
         wait(5s)
         hire(firm, bia, id, 200)
       }
-      :canceled => firm.send(Server.endings.cancel(situation(firm, id)))
+      :canceled => cancel(firm, id)
     }
 
     (why, start) = match meanwhile {

@@ -2,11 +2,10 @@ import tasks
 import test_tabs { css }
 import server/scenarios { wait }
 import ../share/report { Report }
-import ./endings
 import ./helpers/accounts { invited }
 import ./helpers/world {
-  hire, listing_at, open_firm, open_with_lawyers, post, ready_lawyer, situation, usual_report,
-  with_ana_hired,
+  cancel, hire, listing_at, open_firm, open_with_lawyers, pay, paying, post, ready_lawyer, release,
+  releasing, usual_report, with_ana_hired,
 }
 import ./main { play }
 
@@ -18,20 +17,19 @@ test "a hearing is reported once, by its lawyer, and then paid for once, by the 
     reporting = Server.settling.report(id, usual_report)
     expect ana.send(reporting) fails e and e.message == "This hearing hasn't begun yet."
     wait(1h)
-    expect firm.send(Server.settling.record_payment(situation(firm, id))) fails e
-      and e.message == "Nothing is owed until the lawyer has reported."
+    expect pay(firm, id) fails e and e.message == "Nothing is owed until the lawyer has reported."
     expect bia.send(reporting) fails e and e.kind is :not_found
 
     ana.send(reporting)
     expect ana.send(reporting) fails e and e.message == "You've already reported on this hearing."
     expect ana.send(Server.cases.get(id)).file is none
-    expect firm.send(Server.endings.cancel(situation(firm, id))) fails e and e.kind is :invalid
-    expect firm.send(Server.endings.release(situation(firm, id))) fails e and e.kind is :invalid
+    expect cancel(firm, id) fails e and e.kind is :invalid
+    expect release(firm, id) fails e and e.kind is :invalid
 
-    paying = Server.settling.record_payment(situation(firm, id))
-    expect ana.send(paying) fails e and e.kind is :forbidden
-    firm.send(paying)
-    expect firm.send(paying) fails e and e.message == "That fee has already been marked as paid."
+    payment = paying(firm, id)
+    expect ana.send(payment) fails e and e.kind is :forbidden
+    firm.send(payment)
+    expect firm.send(payment) fails e and e.message == "That fee has already been marked as paid."
   })
 }
 
@@ -39,10 +37,9 @@ test "a report races with a release, and the fee is owed just if the report was 
   play(() => {
     (firm, ana, _, id) = with_ana_hired(listing_at(1, "06:10"))
     wait(10m)
-    (reporting, releasing) =
-      (Server.settling.report(id, usual_report), Server.endings.release(situation(firm, id)))
+    (reporting, letting_go) = (Server.settling.report(id, usual_report), releasing(firm, id))
     replies = simulate(only: [], () => tasks.map_index(2, i => {
-      if i == 0 { ana.post_call(reporting) } else { firm.post_call(releasing) }
+      if i == 0 { ana.post_call(reporting) } else { firm.post_call(letting_go) }
     }))
 
     expect replies.count(reply => reply.status() == 200) == 1
@@ -59,8 +56,8 @@ test "two coordinators race to record one payment, and the second is told" {
     hire(firm, ana, id)
     wait(10m)
     ana.send(Server.settling.report(id, usual_report))
-    paying = Server.settling.record_payment(situation(firm, id))
-    replies = simulate(only: [], () => tasks.map_index(2, i => coordinators[i].post_call(paying)))
+    payment = paying(firm, id)
+    replies = simulate(only: [], () => tasks.map_index(2, i => coordinators[i].post_call(payment)))
     expect replies.count(reply => reply.status() == 200) == 1
     expect replies.count(reply => reply.contains("already been marked as paid")) == 1
     expect firm.send(Server.dossier.get(id)).history.count(line => line.text.contains("as paid"))
@@ -148,7 +145,7 @@ test "a hearing that wasn't held is owed for, and one that its lawyer missed isn
     expect tab.is_visible("The case notes closed when you sent your report.")
     expect not office.is_visible("Mark as paid") and not office.is_visible("Release lawyer")
     expect ana.send(Server.settling.report(missed, usual_report)) fails e and e.kind is :invalid
-    expect firm.send(Server.settling.record_payment(situation(firm, missed))) fails e
+    expect pay(firm, missed) fails e
       and e.message == "Nothing is owed, since the lawyer didn't attend."
 
     tab.click("My hearings")

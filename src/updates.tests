@@ -1,14 +1,10 @@
-import calls { Edit }
 import test_tabs { css }
 import server/scenarios { TestClient, wait }
-import ./endings
-import ./hearings
 import ./helpers/world {
-  declare, hire, listing_at, move_company, open_firm, post, quoting, ready_lawyer, situation,
-  usual_notes, usual_report, with_ana_hired,
+  cancel, declare, edit_notes, hire, listing_at, move_company, open_firm, post, quoting,
+  ready_lawyer, release, usual_report, with_ana_hired,
 }
 import ./main { play }
-import ./rows/hearing { CaseNotes }
 import ./settling
 
 with scenarios
@@ -40,11 +36,10 @@ test "each lawyer who quoted hears the answer, unless the hearing is now hidden 
 test "a lawyer hears of changes to the notes only until they've reported" {
   play(() => {
     (firm, ana, _, id) = with_ana_hired(listing_at(1, "07:00"))
-    edited = CaseNotes { ..usual_notes, court: "3rd Court" }
-    _ = firm.send(Server.hearings.change_notes(id, Edit.of(usual_notes, edited)))
+    edit_notes(firm, id)
     wait(1h)
     ana.send(Server.settling.report(id, usual_report))
-    _ = firm.send(Server.hearings.change_notes(id, Edit.of(edited, usual_notes)))
+    edit_notes(firm, id)
     expect news_for(ana) == ["The case notes were updated.", "Your quote was accepted."]
   })
 }
@@ -53,7 +48,7 @@ test "an update that comes after the list was shown stays new" {
   play(() => {
     (firm, ana, _, id) = with_ana_hired()
     shown = ana.send(Server.updates.list())
-    firm.send(Server.endings.cancel(situation(firm, id)))
+    cancel(firm, id)
     for through in [shown[0].id, "~made up"] { ana.send(Server.updates.mark_read(through)) }
     expect news_for(ana) == ["This hearing was canceled."]
   })
@@ -64,7 +59,7 @@ test "the menu counts new updates until they're marked as read" with test_tabs {
     (firm, ana) = (open_firm(), ready_lawyer("ana", 1))
     (kept, lost) = (post(firm, listing_at(2, "09:00")), post(firm, listing_at(3, "09:00")))
     for id in [kept, copy lost] { hire(firm, ana, id) }
-    firm.send(Server.endings.release(situation(firm, lost)))
+    release(firm, lost)
 
     tab = ana.open_tab("/updates")
     expect tab.texts(css("nav .count")) == ["3"] and tab.count("Open") == 1

@@ -1,4 +1,5 @@
-// The firm, the directory and the lawyers that most scenes start from.
+// What most scenes start from, and the steps that they take. A helper whose name ends in -ing only
+// makes a call ready, as the screen shows things now, to be sent late or by someone else.
 import calls { Edit, ExportCall, Seen }
 import time
 import server/scenarios { TestClient, checkpoint, wait }
@@ -6,7 +7,7 @@ import ../../share/listing { Listing, Minutes, Timing }
 import ../../share/report { Report }
 import ../access { Posting }
 import ../board
-import ../cases { Assignment }
+import ../cases
 import ../conflicts { DirectorySize }
 import ../directory { BusinessName, CompanyDetails }
 import ../dossier { Situation }
@@ -20,8 +21,11 @@ import ../rows/hearing { CaseNotes, Parties }
 import ../rows/profile { Details, OabNumber }
 import ../rows/quote { Fee }
 import ../schedule
+import ../settling
 import ./accounts { joined, signed_in }
 import ./inbox { count_mails }
+
+// ## The directory and the lawyers
 
 // Signs the admin in, and lists three groups.
 pub fn open_firm() -> TestClient {
@@ -87,6 +91,22 @@ pub fn confirming(lawyer: TestClient) -> ExportCall<()> {
   }))
 }
 
+pub fn move_company(firm: TestClient, name: BusinessName, to_group: Str) {
+  _ = firm.send(moving(firm, name, to_group))
+}
+
+pub fn moving(firm: TestClient, name: BusinessName, to_group: Str) -> ExportCall<CompanyDetails> {
+  groups = firm.send(Server.directory.list())
+  from = groups.first_where(it => it.companies.any(company => company.name == name))
+    else panic("not listed")
+  to = groups.first_where(it => it.name == to_group) else panic("no such group")
+  change =
+    Edit.of(CompanyDetails { name, group_id: from.id }, CompanyDetails { name, group_id: to.id })
+  Server.directory.update_company(company_id(firm, name), change)
+}
+
+// ## Hearings
+
 // An hour's hearing in Campinas, on a day in March 2027. A scene starts at 06:00 there on the 1st.
 pub fn listing_at(day: Int, start: Str) -> Listing {
   Listing {
@@ -126,6 +146,12 @@ pub fn post(firm: TestClient, listing: Listing, company: Str = "Banco Águia S.A
   firm.send(posting(firm, listing, [company]))
 }
 
+pub fn edit_notes(firm: TestClient, id: Str) {
+  notes = firm.send(Server.dossier.get(id)).notes
+  edited = CaseNotes { ..notes, court: if notes.court == "1st" { "2nd" } else { "1st" } }
+  _ = firm.send(Server.hearings.change_notes(id, Edit.of(notes, edited)))
+}
+
 pub fn relist(firm: TestClient, id: Str, listing: Listing) {
   terms = firm.send(Server.dossier.get(id)).terms
   _ = firm.send(Server.hearings.change_terms(id, Edit.of(terms, Terms { ..terms, listing })))
@@ -136,19 +162,7 @@ pub fn board_of(lawyer: TestClient) -> List<Text> {
   lawyer.send(Server.board.list()).map(opening => opening.posting.id)
 }
 
-pub fn move_company(firm: TestClient, name: BusinessName, to_group: Str) {
-  _ = firm.send(moving(firm, name, to_group))
-}
-
-pub fn moving(firm: TestClient, name: BusinessName, to_group: Str) -> ExportCall<CompanyDetails> {
-  groups = firm.send(Server.directory.list())
-  from = groups.first_where(it => it.companies.any(company => company.name == name))
-    else panic("not listed")
-  to = groups.first_where(it => it.name == to_group) else panic("no such group")
-  change =
-    Edit.of(CompanyDetails { name, group_id: from.id }, CompanyDetails { name, group_id: to.id })
-  Server.directory.update_company(company_id(firm, name), change)
-}
+// ## Quoting and hiring
 
 // Quotes for a hearing, as it's posted now. Its listing is asked of the firm, so this can also try
 // one that the lawyer can't see.
@@ -192,10 +206,6 @@ pub fn situation(firm: TestClient, id: Str) -> Seen<Situation> {
   Seen.of(firm.send(Server.dossier.get(id)).situation)
 }
 
-pub fn assignment(lawyer: TestClient, id: Str) -> Seen<Assignment> {
-  Seen.of(lawyer.send(Server.cases.get(id)).assignment)
-}
-
 // The firm, Ana, Bia and a Voa Aérea hearing. Ana is hired for it at R$ 200, and has had that mail.
 pub fn with_ana_hired(
   listing: Listing = listing_at(2, "09:00"),
@@ -208,8 +218,6 @@ pub fn with_ana_hired(
   (firm, ana, bia, id)
 }
 
-pub fn release(firm: TestClient, id: Str) { firm.send(Server.endings.release(situation(firm, id))) }
-
 // Reschedules a hearing, as the firm sees it now, to a day in March 2027.
 pub fn rescheduling_to(
   firm: TestClient,
@@ -220,4 +228,27 @@ pub fn rescheduling_to(
 ) -> ExportCall<()> {
   at = listing_at(day, start)
   Server.rescheduling.save(situation(firm, id), Timing { day: at.day, start: at.start, minutes })
+}
+
+// ## Ending a hiring, and paying
+
+pub fn release(firm: TestClient, id: Str) { firm.send(releasing(firm, id)) }
+pub fn cancel(firm: TestClient, id: Str) { firm.send(canceling(firm, id)) }
+pub fn step_down(lawyer: TestClient, id: Str) { lawyer.send(stepping_down(lawyer, id)) }
+pub fn pay(firm: TestClient, id: Str) { firm.send(paying(firm, id)) }
+
+pub fn releasing(firm: TestClient, id: Str) -> ExportCall<()> {
+  Server.endings.release(situation(firm, id))
+}
+
+pub fn canceling(firm: TestClient, id: Str) -> ExportCall<()> {
+  Server.endings.cancel(situation(firm, id))
+}
+
+pub fn stepping_down(lawyer: TestClient, id: Str) -> ExportCall<()> {
+  Server.endings.step_down(Seen.of(lawyer.send(Server.cases.get(id)).assignment))
+}
+
+pub fn paying(firm: TestClient, id: Str) -> ExportCall<()> {
+  Server.settling.record_payment(situation(firm, id))
 }
