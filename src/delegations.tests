@@ -8,12 +8,11 @@ import ./helpers/uploads {
   names_of, news_of_files, papers_of,
 }
 import ./helpers/world {
-  cancel, declare, hire, listing_at, move_company, post, release, releasing, step_down,
-  stepping_down, usual_report, with_ana_hired,
+  Ending, bring_about, cancel, hire, listing_at, post, release, releasing, stepping_down,
+  usual_report, with_ana_hired,
 }
 import ./main { play }
 import ./papers
-import ./people
 import ./settling
 
 with scenarios
@@ -62,23 +61,12 @@ test "a delegation is replaced, and then is void for good" {
   })
 }
 
-type Ending = released | stepped_down | listed_conflict | moved | disabled | joined_firm
-
 test "however a hiring ends, its delegation is void" {
   ending = each(Ending.all)
   play(() => {
     (firm, ana, _, id) = with_ana_hired()
     firm.send(delegating(firm, id, "subs.pdf"))
-    declare(ana, "Banco Águia S.A.")
-    match ending {
-      :released => release(firm, id)
-      :stepped_down => step_down(ana, id)
-      :listed_conflict => declare(ana, "Voa Milhas")
-      :moved => move_company(firm, "Voa Aérea", "Grupo Águia")
-      :disabled => firm.send(Server.people.set_disabled(id_of(firm, "ana"), true))
-      :joined_firm => firm.send(Server.people.set_role(id_of(firm, "ana"), :coordinator))
-    }
-
+    bring_about(ending, firm, ana, id)
     expect shown_to_firm(firm, id) == ["subs.pdf void ana"]
   })
 }

@@ -4,9 +4,9 @@ import server/scenarios { becomes_true, wait }
 import ./helpers/accounts { id_of }
 import ./helpers/pickers { pick }
 import ./helpers/world {
-  accepting, board_of, canceling, declare, fees_quoted, hire, lawyer_for, listing_at, move_company,
-  open_firm, open_with_lawyers, post, quoting, ready_lawyer, release, releasing, step_down,
-  stepping_down, usual_notes, with_ana_hired,
+  Ending, accepting, board_of, bring_about, canceling, declare, fees_quoted, hire, lawyer_for,
+  listing_at, move_company, open_firm, open_with_lawyers, post, quoting, ready_lawyer, release,
+  releasing, step_down, stepping_down, usual_notes, with_ana_hired,
 }
 import ./main { play }
 import ./people
@@ -81,18 +81,13 @@ test "a new conflict takes a lawyer off just the coming hearings that it touches
 test "a lawyer who is disabled or joins the firm loses their quotes and coming hearings" {
   play(() => {
     (firm, ana) = (open_firm(), ready_lawyer("ana", 1))
-    (hired, quoted) = (post(firm, listing_at(2, "09:00")), post(firm, listing_at(3, "09:00")))
+    (hired, quoted) =
+      (post(firm, listing_at(2, "09:00"), "Voa Aérea"), post(firm, listing_at(3, "09:00")))
     hire(firm, ana, hired)
     ana.send(quoting(firm, quoted, 200))
     from_old_screen = accepting(firm, quoted)
 
-    id = id_of(firm, "ana")
-    if each(true, false) {
-      firm.send(Server.people.set_disabled(id, true))
-    } else {
-      firm.send(Server.people.set_role(id, :coordinator))
-    }
-
+    bring_about(each(Ending.disabled, :joined_firm), firm, ana, hired)
     expect lawyer_for(firm, hired) == ""
     expect firm.send(from_old_screen) fails e and e.message == "That quote no longer stands."
   })

@@ -9,9 +9,9 @@ import ./helpers/accounts { id_of, invited, signed_in }
 import ./helpers/inbox { count_mails, mail_to }
 import ./helpers/uploads { adding_papers }
 import ./helpers/world {
-  cancel, company_id, declare, edit_notes, hire, listing_at, open_firm, open_with_lawyers, post,
-  ready_lawyer, release, rescheduling_to, step_down, time_of, usual_report, wait_until,
-  with_ana_hired,
+  Ending, bring_about, cancel, company_id, declare, edit_notes, hire, listing_at, open_firm,
+  open_with_lawyers, post, ready_lawyer, release, rescheduling_to, step_down, time_of, usual_report,
+  wait_until, with_ana_hired,
 }
 import ./main { play }
 import ./people
@@ -39,12 +39,8 @@ test "a lawyer is mailed that they're hired, with nothing of the case, despite a
 
 test "a conflict is mailed just as stepping down is" {
   play(() => {
-    (firm, ana) = (open_firm(), ready_lawyer("ana", 1))
-    id = post(firm, listing_at(2, "09:00"))
-    hire(firm, ana, id)
-    since = checkpoint()
-    if each(true, false) { declare(ana, "Banco Águia S.A.") } else { step_down(ana, id) }
-
+    ((firm, ana, _, id), since) = (with_ana_hired(), checkpoint())
+    bring_about(each(Ending.listed_conflict, :stepped_down), firm, ana, id)
     expect mail_to("ana", since)[0] == "You're no longer hired."
     expect mail_to("admin", since) == [
       "A lawyer stepped down.",
@@ -106,7 +102,7 @@ test "each enabled admin hears that a lawyer stepped down, just if the poster is
   })
 }
 
-type News = stepping_down | conflict | report
+type News = stepped_down | listed_conflict | reported
 type Fate = stays | disabled | demoted
 data Leaving { fate: Fate, is_before_news: Bool }
 
@@ -134,7 +130,7 @@ test "whoever leaves, the firm's mail reaches the poster or else each admin, onc
     _ = invited("edu", :coordinator)
     id = post(carla, listing_at(1, "07:00"))
     hire(carla, ana, id)
-    wait(if news is :report { 1h } else { 1m })
+    wait(if news is :reported { 1h } else { 1m })
 
     set_peer("smtp", :down)
     for (who, leaving) in leavers.filter(it => it.1.is_before_news) {
@@ -142,9 +138,9 @@ test "whoever leaves, the firm's mail reaches the poster or else each admin, onc
     }
 
     match news {
-      :stepping_down => step_down(ana, id)
-      :conflict => declare(ana, "Banco Águia S.A.")
-      :report => ana.send(Server.settling.report(id, usual_report))
+      :stepped_down => step_down(ana, id)
+      :listed_conflict => declare(ana, "Banco Águia S.A.")
+      :reported => ana.send(Server.settling.report(id, usual_report))
     }
 
     wait(5m)
@@ -160,7 +156,7 @@ test "whoever leaves, the firm's mail reaches the poster or else each admin, onc
     since = checkpoint()
     set_peer("smtp", :ok)
     wait(1h)
-    headline = if news is :report { "A report has come in" } else { "A lawyer stepped down" }
+    headline = if news is :reported { "A report has come in" } else { "A lawyer stepped down" }
     expect ["carla", "admin", "dora", "edu"].map(it => count_mails(it, headline, since))
       == match (poster.fate, other_admin.fate) {
         (:stays, _) => [1, 0, 0, 0]
@@ -283,24 +279,42 @@ test "a waiting mail tells a lawyer who was released nothing of the next one's n
   })
 }
 
+// The endings that leave the lawyer's account and the directory as they were.
+type PlainEnding = Ending where it is :released | :canceled | :stepped_down | :listed_conflict
+
+// A conflict is taken off the list again, so that the lawyer can be hired afresh.
+fn end_hiring(ending: PlainEnding, firm: TestClient, lawyer: TestClient, id: Str) {
+  bring_about(ending, firm, lawyer, id)
+  if ending is :listed_conflict {
+    lawyer.send(Server.conflicts.remove(company_id(lawyer, "Voa Milhas")))
+  }
+}
+
+type Change = edit_notes | postpone | bring_forward
+
 // A hearing that has no lawyer is filled, whichever of these is drawn.
-type Move = release | step_down | edit_notes | cancel | postpone | bring_forward
+type Step = end(PlainEnding) | change(Change)
 type Relay = working | down | slow
 type Pause = Int where 0 <= it <= 20  // in minutes
-type Moves = List<(Move, Relay, Pause)> where 2 <= it.size <= 6
+type Steps = List<(Step, Relay, Pause)> where 2 <= it.size <= 6
 
 test "whatever the relay does, a lawyer's last mail is right about whether and when they're hired" (
-  moves: Moves,
+  steps: Steps,
 ) {
   set_time_limit(5m)
   play(() => {
     (firm, ana) = (open_firm(), ready_lawyer("ana", 1))
-    (id, since) = (post(firm, listing_at(2, "09:00")), checkpoint())
+    (id, since) = (post(firm, listing_at(2, "09:00"), "Voa Aérea"), checkpoint())
     var is_hired = false
-    for (move, relay, pause) in moves {
+    for (step, relay, pause) in steps {
       set_peer("smtp", response_of(relay), optional: true)
-      if is_hired { make(move, firm, ana, id) } else { hire(firm, ana, id) }
-      is_hired = not is_hired or move is :edit_notes | :postpone | :bring_forward
+      match step {
+        _ if not is_hired => hire(firm, ana, id)
+        :end(ending) => end_hiring(ending, firm, ana, id)
+        :change(change) => make(change, firm, id)
+      }
+
+      is_hired = not is_hired or step is :change(_)
       if firm.send(Server.dossier.get(id)).phase is :canceled { break }
       wait(1m * pause)
     }
@@ -322,17 +336,10 @@ fn response_of(relay: Relay) -> PeerResponse {
   }
 }
 
-fn make(move: Move, firm: TestClient, lawyer: TestClient, id: Str) {
-  match move {
-    :release => release(firm, id)
-    :step_down => step_down(lawyer, id)
-    :cancel => cancel(firm, id)
-    :postpone | :bring_forward => {
-      day = firm.send(Server.dossier.get(id)).terms.listing.day.day
-      firm.send(rescheduling_to(firm, id, if move is :postpone { day + 1 } else { 2 }, "09:00"))
-    }
-    :edit_notes => edit_notes(firm, id)
-  }
+fn make(change: Change, firm: TestClient, id: Str) {
+  if change is :edit_notes { return edit_notes(firm, id) }
+  day = firm.send(Server.dossier.get(id)).terms.listing.day.day
+  firm.send(rescheduling_to(firm, id, if change is :postpone { day + 1 } else { 2 }, "09:00"))
 }
 
 // ## A relay that refuses a mail
@@ -383,10 +390,10 @@ table Notice   | reader: Str | headline: Str {
   stepped_down | "admin"     | "A lawyer stepped down"
 }
 
-fn bring_about(notice: Notice, firm: TestClient, ana: TestClient, id: Str) {
+fn give(notice: Notice, firm: TestClient, ana: TestClient, id: Str) {
   match notice {
     :hired => hire(firm, ana, post(firm, listing_at(10, "09:00")))
-    :rescheduled => make(:postpone, firm, ana, id)
+    :rescheduled => make(:postpone, firm, id)
     :notes_edited => edit_notes(firm, id)
     :papers_added => firm.send(adding_papers(id, ["a.pdf"]))
     :released => release(firm, id)
@@ -407,7 +414,7 @@ fn expect_mail_to_survive(notice: Notice, code: Int, refused_for: Duration, has_
     (firm, ana, bia, id) = with_ana_hired(listing_at(20, "09:00"))
     since = checkpoint()
     refuse(notice.reader, code)
-    bring_about(notice, firm, ana, id)
+    give(notice, firm, ana, id)
     wait(1s)
     hire(firm, bia, post(firm, listing_at(21, "09:00")))
     wait(1s)
@@ -541,9 +548,8 @@ table Slot | day: Int | start: Str | minutes: Minutes {
   earlier  | 15       | "15:00"    | 60
 }
 
-type Ending = release | step_down | conflict | cancel
 type Slots = List<Slot> where it.size <= 5
-data Hiring { is_anas: Bool, relay: Relay, slots: Slots, ending: Ending }
+data Hiring { is_anas: Bool, relay: Relay, slots: Slots, ending: PlainEnding }
 type Hirings = List<Hiring> where 1 <= it.size <= 3
 
 test "however a hiring ends, its last mail has every time that it had, once, and no other" (
@@ -552,7 +558,7 @@ test "however a hiring ends, its last mail has every time that it had, once, and
   set_time_limit(5m)
   play(() => {
     (firm, ana, bia) = open_with_lawyers()
-    (id, since) = (post(firm, listing_at(20, "09:00")), checkpoint())
+    (id, since) = (post(firm, listing_at(20, "09:00"), "Voa Aérea"), checkpoint())
     var expected = Map<Text, List<Text>>()  // by lawyer
     for hiring in hirings {
       lawyer = if hiring.is_anas { copy ana } else { copy bia }
@@ -566,7 +572,7 @@ test "however a hiring ends, its last mail has every time that it had, once, and
 
       end_hiring(hiring.ending, firm, lawyer, id)
       last = time_of(firm, id)
-      headline = if hiring.ending is :cancel { "Canceled." } else { "You're no longer hired." }
+      headline = if hiring.ending is :canceled { "Canceled." } else { "You're no longer hired." }
       var lines: List<Text> = [headline, "Campinas, SP", "{last} local time"]
       for time in times {
         if time != last { lines.push("Old time: {time} local time") }
@@ -574,23 +580,11 @@ test "however a hiring ends, its last mail has every time that it had, once, and
 
       lines.push("https://app.example/updates")
       expected[lawyer.name] = lines
-      if hiring.ending is :cancel { break }
+      if hiring.ending is :canceled { break }
     }
 
     set_peer("smtp", :ok, optional: true)
     wait(30m)
     for name, lines in expected { expect mail_to(name, since) == lines }
   })
-}
-
-fn end_hiring(ending: Ending, firm: TestClient, lawyer: TestClient, id: Str) {
-  match ending {
-    :release => release(firm, id)
-    :step_down => step_down(lawyer, id)
-    :cancel => cancel(firm, id)
-    :conflict => {
-      declare(lawyer, "Banco Águia S.A.")
-      lawyer.send(Server.conflicts.remove(company_id(lawyer, "Banco Águia S.A.")))
-    }
-  }
 }

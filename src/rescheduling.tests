@@ -12,8 +12,8 @@ import ./helpers/uploads {
   adding_minutes, adding_papers, can_open, delegating, delegations_of, minutes_of, papers_of,
 }
 import ./helpers/world {
-  accepting, board_of, cancel, declare, hire, in_campinas, lawyer_for, listing_at, move_company,
-  post, quoting, release, rescheduling_to, set_details, situation, step_down, time_of, usual_notes,
+  Ending, accepting, board_of, bring_about, cancel, hire, in_campinas, lawyer_for, listing_at, post,
+  quoting, release, rescheduling_to, set_details, situation, step_down, time_of, usual_notes,
   usual_report, wait_until, with_ana_hired,
 }
 import ./main { play }
@@ -243,17 +243,13 @@ test "of a rescheduling and a change that rules it out, at the same time, just o
 
 // ## A lawyer who couldn't be hired now
 
-type Exit = steps_down | listed_conflict | moved_company
-
 test "a conflict since the old start takes the lawyer off, and reads to the firm as stepping down" {
-  exit = each(Exit.all)
+  ending = each(Ending.stepped_down, :listed_conflict, :moved_company)
   play(() => {
     (firm, ana, bia, id) = with_files()
     paper = copy papers_of(firm, id)[0]
-    declare(ana, "Banco Águia S.A.")
     wait_until(2, "11:00")
-    if exit is :listed_conflict { declare(ana, "Voa Milhas") }
-    if exit is :moved_company { move_company(firm, "Voa Aérea", "Grupo Águia") }
+    if ending is not :stepped_down { bring_about(ending, firm, ana, id) }
     expect_no_change(firm, ana, id, () => {
       firm.send(rescheduling_to(firm, id, 2, "09:00"))
       expect firm.send(rescheduling_to(firm, id, 2, "10:00")) fails e
@@ -262,14 +258,15 @@ test "a conflict since the old start takes the lawyer off, and reads to the firm
 
     since = checkpoint()
     firm.send(rescheduling_to(firm, id, 9, "14:00"))
-    if exit is :steps_down { step_down(ana, id) }
+    if ending is :stepped_down { step_down(ana, id) }
     file = firm.send(Server.dossier.get(id))
     expect file.phase is :wanted and file.delegations[0].is_void and board_of(bia) == [id]
     expect file.history[..2].map(it => it.text) == [
       "ana stepped down.",
       "Admin rescheduled the hearing from 2027-03-02, 09:00–10:00 to 2027-03-09, 14:00–15:00.",
     ]
-    expect not can_open(ana, id, paper) and board_of(ana).is_empty() == (exit is not :steps_down)
+    expect not can_open(ana, id, paper)
+      and board_of(ana).is_empty() == (ending is not :stepped_down)
     expect ana.send(Server.updates.list())[1].was == listing_at(2, "09:00")
     expect mail_to("ana", since)[0] == "You're no longer hired."
     expect mail_to("admin", since)[0] == "A lawyer stepped down."

@@ -14,6 +14,7 @@ import ../dossier { Situation }
 import ../endings
 import ../hearings { NewHearing, Terms }
 import ../hiring { Offer }
+import ../people
 import ../profiles
 import ../quotes
 import ../rescheduling
@@ -22,7 +23,7 @@ import ../rows/profile { Details, OabNumber }
 import ../rows/quote { Fee }
 import ../schedule
 import ../settling
-import ./accounts { joined, signed_in }
+import ./accounts { id_of, joined, signed_in }
 import ./inbox { count_mails }
 
 // ## The directory and the lawyers
@@ -251,4 +252,30 @@ pub fn stepping_down(lawyer: TestClient, id: Str) -> ExportCall<()> {
 
 pub fn paying(firm: TestClient, id: Str) -> ExportCall<()> {
   Server.settling.record_payment(situation(firm, id))
+}
+
+// Each way that a hiring ends.
+pub type Ending =
+  | released
+  | canceled
+  | stepped_down
+  | listed_conflict
+  | moved_company
+  | disabled
+  | joined_firm
+
+// The hearing has to involve Voa Aérea. Once it has begun, the last four leave its lawyer on it.
+pub fn bring_about(ending: Ending, firm: TestClient, lawyer: TestClient, id: Str) {
+  match ending {
+    :released => release(firm, id)
+    :canceled => cancel(firm, id)
+    :stepped_down => step_down(lawyer, id)
+    :listed_conflict => declare(lawyer, "Voa Milhas")
+    :moved_company => {
+      declare(lawyer, "Banco Águia S.A.")
+      move_company(firm, "Voa Aérea", "Grupo Águia")
+    }
+    :disabled => firm.send(Server.people.set_disabled(id_of(firm, lawyer.name), true))
+    :joined_firm => firm.send(Server.people.set_role(id_of(firm, lawyer.name), :coordinator))
+  }
 }
