@@ -26,7 +26,6 @@ fn shown_to(lawyer: TestClient, id: Str) -> Text? {
   lawyer.send(Server.cases.get(id)).file?.delegation?.name
 }
 
-// The ticket's case 3.
 test "a delegation is replaced, and then is void for good" {
   play(() => {
     ((firm, ana, bia, id), since) = (with_ana_hired(), checkpoint())
@@ -71,7 +70,6 @@ test "however a hiring ends, its delegation is void" {
   })
 }
 
-// The ticket's case 4.
 test "a delegation is refused if its screen showed another lawyer, or there is none" {
   play(() => {
     ((firm, _, bia, id), (carla, _)) = (with_ana_hired(), invited("carla", :coordinator))
@@ -126,7 +124,6 @@ test "a lawyer is told when their delegation is removed, and not when a void one
   })
 }
 
-// The ticket's case 2 has the first part.
 test "only the firm changes a delegation, to a PDF or a picture, and until the report" {
   play(() => {
     (firm, ana, _, id) = with_ana_hired()
@@ -149,7 +146,6 @@ test "only the firm changes a delegation, to a PDF or a picture, and until the r
   })
 }
 
-// The second half of the ticket's case 8.
 test "canceling voids the delegation, and leaves the papers with the firm" {
   play(() => {
     (firm, ana, _, id) = with_ana_hired()
@@ -169,7 +165,6 @@ test "canceling voids the delegation, and leaves the papers with the firm" {
 
 // ## Through the page
 
-// The marks in the ticket's case 3.
 test "a coming hearing is marked, counted and listed until its lawyer has a delegation"
     with test_tabs {
   play(() => {

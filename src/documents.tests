@@ -14,7 +14,6 @@ import ./papers
 
 with scenarios
 
-// The ticket's case 2.
 test "a file of 10,000,000 bytes is kept, and one with a byte more is refused" {
   play(() => {
     firm = open_firm()

@@ -25,7 +25,6 @@ fn own_minutes(lawyer: TestClient, id: Str) -> List<Text> {
   names_of(lawyer.send(Server.cases.get(id)).minutes)
 }
 
-// The ticket's case 5.
 test "a late conflict closes the papers and the delegation, and not the minutes" {
   has_conflict = each(true, false)
   play(() => {
@@ -51,7 +50,6 @@ test "a late conflict closes the papers and the delegation, and not the minutes"
   })
 }
 
-// The ticket's case 6.
 test "minutes come once the hearing has begun, even late, and stay once the fee is paid" {
   play(() => {
     (firm, ana, bia, id) = with_ana_hired()
@@ -99,7 +97,6 @@ test "minutes come once the hearing has begun, even late, and stay once the fee 
   })
 }
 
-// The ticket's case 7, which is also tried with the same lawyer hired again.
 test "ten files from an earlier hiring stay with the firm, and count for nothing" {
   is_rehired = each(false, true)
   play(() => {
@@ -133,7 +130,6 @@ test "ten files from an earlier hiring stay with the firm, and count for nothing
   })
 }
 
-// The first half of the ticket's case 8.
 test "a lawyer who couldn't attend sends no minutes" {
   play(() => {
     (firm, ana, _, id) = with_ana_hired()
@@ -183,7 +179,6 @@ test "a removal races with the payment, and no file goes after the fee is paid" 
 
 // ## Through the page
 
-// The marks and the warning in the ticket's cases 6 and 7.
 test "a fee that's owed with no minutes is marked on both sides, and paying it warns"
     with test_tabs {
   play(() => {

@@ -220,8 +220,7 @@ test "a mail doesn't set out while the relay is still taking that lawyer's last"
   })
 }
 
-// The rescheduling ticket's case 8. After a pause, the first mail's next try comes after the
-// second's.
+// After a pause, the first mail's next try comes after the second's.
 test "every mail that was waiting gives a rescheduled hearing's newest time" {
   pause = each(0m, 20m)
   play(() => {

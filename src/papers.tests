@@ -19,7 +19,6 @@ import ./updates
 
 with scenarios
 
-// The ticket's case 1.
 test "papers open to the lawyer who is hired, until they report" {
   play(() => {
     (firm, ana, bia) = open_with_lawyers()
@@ -69,7 +68,6 @@ test "a paper doesn't open by the link of another hearing" {
   })
 }
 
-// The ticket's case 2.
 test "a hearing holds 20 papers, even of one name, and only the firm adds them" {
   play(() => {
     (firm, ana, _, id) = with_ana_hired()

@@ -44,7 +44,6 @@ fn expect_no_change(firm: TestClient, lawyer: TestClient, id: Str, act: fn()) {
   expect firm.post_call(Server.dossier.get(id)).body == file
 }
 
-// The ticket's case 1.
 test "a rescheduled hearing keeps its lawyer, fee and files, and she's told both times once" {
   play(() => {
     ((firm, ana, bia, id), (carla, _)) = (with_files(), invited("carla", :coordinator))
@@ -82,7 +81,6 @@ test "a rescheduled hearing keeps its lawyer, fee and files, and she's told both
   })
 }
 
-// The ticket's case 2.
 test "a report and minutes go by the new time, and the report ends rescheduling" {
   play(() => {
     (firm, ana, _, id) = with_files()
@@ -101,7 +99,6 @@ test "a report and minutes go by the new time, and the report ends rescheduling"
   })
 }
 
-// The ticket's case 3.
 test "the lawyer can step down until the new start" {
   play(() => {
     (firm, ana, bia, id) = with_files()
@@ -114,7 +111,7 @@ test "the lawyer can step down until the new start" {
   })
 }
 
-// The ticket's case 4. The page's tests have the lengths, which don't fit the call's type.
+// The page's tests have the lengths, which don't fit the call's type.
 test "the new time has the limits for posting, and the same time changes nothing" {
   play(() => {
     (firm, ana, _, id) = with_files()
@@ -140,7 +137,6 @@ test "the new time has the limits for posting, and the same time changes nothing
   })
 }
 
-// The ticket's case 5.
 test "a hearing whose report is due is rescheduled, once its minutes are removed" {
   play(() => {
     (firm, ana, _, id) = with_files()
@@ -161,7 +157,6 @@ test "a hearing whose report is due is rescheduled, once its minutes are removed
   })
 }
 
-// The ticket's case 6.
 test "it's refused from a screen that showed another time or lawyer, and for any lawyer" {
   play(() => {
     ((firm, ana, bia, id), (carla, _)) = (with_files(), invited("carla", :coordinator))
@@ -186,7 +181,6 @@ test "it's refused from a screen that showed another time or lawyer, and for any
   })
 }
 
-// The ticket's case 7.
 test "the new time is by the court's clock" {
   play(() => {
     (firm, _, bia, _) = with_files()
@@ -343,7 +337,6 @@ fn filled_in(tab: BrowserTab) -> List<Text> {
   [tab.value("Date"), tab.value("Time at the court"), tab.value("Minutes to allow")]
 }
 
-// The ticket's case 1, and the lengths in case 4.
 test "a coordinator reschedules a hearing, and both sides see the new time" with test_tabs {
   play(() => {
     (firm, ana, _, id) = with_files()
@@ -381,7 +374,6 @@ test "a coordinator reschedules a hearing, and both sides see the new time" with
 
 type Meanwhile = rescheduled | another_lawyer | canceled
 
-// The ticket's case 6.
 test "a form that was open when its hearing changed is refused, however often it's sent"
     with test_tabs {
   meanwhile = each(Meanwhile.all)
