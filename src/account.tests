@@ -1,6 +1,8 @@
-import test_tabs { open_tab }
+import test_tabs { css, open_tab }
 import server/scenarios { anonymous, checkpoint }
-import ./helpers/accounts { joined, mailed_code, post_join, sign_in_by_form }
+import ./helpers/accounts {
+  join_by_form, joined, mailed_code, post_join, sign_in_by_form, signed_in,
+}
 import ./main { play }
 
 test "signing in takes the right password, which its owner can change" with scenarios, test_tabs {
@@ -14,6 +16,17 @@ test "signing in takes the right password, which its owner can change" with scen
     tab.type("New password", "another-password")
     tab.click("Change password")
     expect tab.is_visible("Your password has been changed.")
+  })
+}
+
+test "a visitor joins by the form and the mailed code, and is a lawyer" with scenarios, test_tabs {
+  play(() => {
+    tab = open_tab("/")
+    join_by_form(tab, "ann")
+    expect tab.is_visible("Tell the firm who you are")
+    office = signed_in("admin").open_tab("/people")
+    names_and_roles = office.texts(css("tbody td:is(:first-child, :nth-child(4))"))
+    expect names_and_roles == ["Admin", "Admin", "ann", "Lawyer"]
   })
 }
 

@@ -2,7 +2,8 @@ import test_tabs { css }
 import server/scenarios { wait }
 import ../share/listing { Listing }
 import ./conflicts
-import ./helpers/accounts { joined }
+import ./directory
+import ./helpers/accounts { joined, signed_in }
 import ./helpers/world {
   board_of, company_id, declare, listing_at, move_company, open_firm, open_with_lawyers, post,
   posting, ready_lawyer,
@@ -95,5 +96,24 @@ test "the board goes day by day, and starts with the lawyer's own state" with te
     expect tab.texts(css(".agenda strong")) == ["Campinas, SP", "Recife, PE", "Jundiaí, SP"]
     tab.type("Search", "flight")
     expect tab.texts(css(".agenda strong")) == ["Recife, PE"]
+  })
+}
+
+test "an open board prompts about a new company until the list is confirmed, and keeps its hearings"
+    with test_tabs {
+  play(() => {
+    firm = signed_in("admin")
+    firm.send(Server.directory.add_group("Grupo Voa", "Voa Aérea"))
+    _ = post(firm, listing_at(2, "09:00"), "Voa Aérea")
+    tab = ready_lawyer("bia", 2).open_tab("/board")
+    expect tab.count(css(".alert")) == 0 and tab.texts(css(".agenda strong")) == ["Campinas, SP"]
+
+    firm.send(Server.directory.add_group("Grupo Sol", "Lojas Sol"))
+    wait(5s)
+    expect tab.texts(css(".alert")) == ["The directory has new companies. Check your conflicts"]
+    expect tab.texts(css(".agenda strong")) == ["Campinas, SP"]
+
+    for target in ["Check your conflicts", "I have no conflicts", "Board"] { tab.click(target) }
+    expect tab.count(css(".alert")) == 0 and tab.texts(css(".agenda strong")) == ["Campinas, SP"]
   })
 }

@@ -1,9 +1,12 @@
 import test_tabs { css }
-import server/scenarios
+import server/scenarios { becomes_true }
+import ./helpers/accounts { id_of, sign_in_by_form }
 import ./helpers/world {
   hire, listing_at, open_firm, open_with_lawyers, post, quoting, ready_lawyer, usual_notes,
+  wait_until, with_ana_hired,
 }
 import ./main { play }
+import ./people
 
 with scenarios
 
@@ -41,5 +44,26 @@ test "a lawyer's hearings are listed by date, and each opens its notes" with tes
       "2nd Small Claims Court",
       "Settle for up to R$ 3,000.",
     ]
+  })
+}
+
+test "a disabled lawyer's open screen hides the notes, and keeps her report for when she's back"
+    with test_tabs {
+  play(() => {
+    (firm, ana, _, id) = with_ana_hired()
+    wait_until(2, "09:30")
+    tab = ana.open_tab("/cases/{id}")
+    tab.type("What happened", "The judge was late.")
+    expect tab.is_visible(usual_notes.instructions)
+
+    ana_id = id_of(firm, "ana")
+    firm.send(Server.people.set_disabled(ana_id, true))
+    expect becomes_true(1m, () => tab.is_visible("Your session has ended."))
+    expect not tab.is_visible(usual_notes.instructions)
+
+    firm.send(Server.people.set_disabled(ana_id, false))
+    sign_in_by_form(tab, "ana", "a-password")
+    expect tab.is_visible(usual_notes.instructions)
+    expect tab.value("What happened") == "The judge was late."
   })
 }

@@ -1,4 +1,4 @@
-import test_tabs { open_tab }
+import test_tabs { css, open_tab }
 import server/scenarios { anonymous, checkpoint }
 import ./helpers/accounts { id_of, invited, mailed_code, signed_in }
 import ./main { play }
@@ -22,6 +22,24 @@ test "an admin invites a coordinator, demotes them, and disables them" with scen
     expect ann.send(Server.people.list()) fails e and e.kind is :forbidden
     for target in ["Change ann@example.com", "Disable", "Yes, disable"] { office.click(target) }
     expect ann.send(Server.people.list()) fails e and e.kind is :signed_out
+  })
+}
+
+test "an invitation that's withdrawn leaves the list, and its link is refused"
+    with scenarios, test_tabs {
+  play(() => {
+    (admin, since) = (signed_in("admin"), checkpoint())
+    admin.send(Server.people.invite("dora", "dora@example.com", :coordinator))
+    (code, office) = (mailed_code("dora", since), admin.open_tab("/people"))
+    expect office.texts(css("td :is(strong, .badge)")) == ["Admin", "dora", "Invited"]
+
+    for target in ["Change dora@example.com", "Withdraw invitation"] { office.click(target) }
+    expect office.texts(css("td :is(strong, .badge)")) == ["Admin"]
+
+    tab = open_tab("/reset#{code}", browser: "dora's")
+    tab.type("Password", "a-password")
+    tab.click("Set password")
+    expect tab.is_visible("This link has been used or has expired.")
   })
 }
 

@@ -1,5 +1,5 @@
 import test_tabs { css }
-import server/scenarios { checkpoint, wait }
+import server/scenarios { TestClient, checkpoint, wait }
 import ./board
 import ./conflicts
 import ./dossier
@@ -93,6 +93,25 @@ test "listing a company and removing it again ends a quote, just as withdrawing 
   })
 }
 
+fn quoted_by(firm: TestClient, id: Str) -> List<Text> {
+  firm.send(Server.dossier.get(id)).quotes.map(quote => quote.lawyer.name)
+}
+
+test "of two equal quotes the earlier comes first, and one that's sent again counts as later" {
+  play(() => {
+    ((firm, ana, bia), caio) = (open_with_lawyers(), ready_lawyer("caio", 3))
+    id = post(firm, listing_at(2, "09:00"), "Voa Aérea")
+    for (lawyer, fee) in [(copy bia, 200), (ana, 200), (caio, 150)] {
+      lawyer.send(quoting(firm, id, Fee(fee)))
+      wait(1m)
+    }
+
+    expect quoted_by(firm, id) == ["caio", "bia", "ana"]
+    bia.send(quoting(firm, id, 200))
+    expect quoted_by(firm, id) == ["caio", "ana", "bia"]
+  })
+}
+
 // ## Through the page
 
 test "a lawyer quotes, requotes and withdraws, and the firm sees the cheapest first"
@@ -137,5 +156,25 @@ test "a fee that isn't a whole number of reais is refused, and not misread" with
     }
 
     expect tab.is_visible("Enter a fee of 1 to 50,000 whole reais.")
+  })
+}
+
+test "a message of 301 letters is refused and stays in the form, and one of 300 is sent whole"
+    with test_tabs {
+  play(() => {
+    (firm, _, bia) = open_with_lawyers()
+    id = post(firm, listing_at(2, "09:00"), "Voa Aérea")
+    tab = bia.open_tab("/board")
+    tab.click("Quote for Campinas, Mar 2, 09:00–10:00")
+    tab.type("Your fee, in whole reais", "200")
+    tab.type("Message (optional)", "ã".repeat(301))
+    tab.click("Send quote")
+    expect tab.is_visible("Keep your message to 300 characters.")
+    expect tab.value("Message (optional)") == "ã".repeat(301) and fees_quoted(firm, id).is_empty()
+
+    tab.type("Message (optional)", "ã".repeat(300))
+    tab.click("Send quote")
+    expect firm.open_tab("/hearings/{id}").texts(css(".quotes :is(strong, .fee, q)"))
+      == ["bia", "R$ 200", "ã".repeat(300)]
   })
 }

@@ -1,13 +1,15 @@
 import tasks
 import test_tabs { css }
-import server/scenarios { wait }
+import server/scenarios { checkpoint, wait }
 import ../share/report { Report }
 import ./helpers/accounts { invited }
+import ./helpers/inbox { mail_to }
 import ./helpers/world {
   cancel, hire, listing_at, open_firm, open_with_lawyers, pay, paying, post, ready_lawyer, release,
-  releasing, usual_report, with_ana_hired,
+  releasing, usual_report, wait_until, with_ana_hired,
 }
 import ./main { play }
+import ./updates
 
 with scenarios
 
@@ -83,6 +85,27 @@ test "a page from an earlier release can't send the outcome that stood for both"
       ..usual_report,
       outcome: :not_held,
     })) fails e and e.message.starts_with("Reload the page")
+  })
+}
+
+test "a lawyer who is paid gets an update and a mail, and nobody else gets one" {
+  play(() => {
+    (firm, ana, _, id) = with_ana_hired()
+    wait_until(2, "10:00")
+    ana.send(Server.settling.report(id, usual_report))
+    wait(1m)
+    since = checkpoint()
+    pay(firm, id)
+
+    newest = copy ana.send(Server.updates.list())[0]
+    expect newest.text == "The firm has paid your fee." and newest.is_new
+    expect mail_to("ana", since) == [
+      "Your fee was paid.",
+      "Campinas, SP",
+      "2027-03-02, 09:00–10:00 local time",
+      "https://app.example/updates",
+    ]
+    expect since.outgoing_calls("MAIL").size == 1
   })
 }
 

@@ -54,6 +54,17 @@ test "an update that comes after the list was shown stays new" {
   })
 }
 
+test "a lawyer has their latest 100 updates" {
+  play(() => {
+    (firm, ana, _, id) = with_ana_hired()
+    for (edits, oldest) in [(99, "Your quote was accepted."), (1, "The case notes were updated.")] {
+      for _ in 0..edits { edit_notes(firm, id) }
+      shown = ana.send(Server.updates.list())
+      expect shown.size == 100 and shown[99].text == oldest
+    }
+  })
+}
+
 test "the menu counts new updates until they're marked as read" with test_tabs {
   play(() => {
     (firm, ana) = (open_firm(), ready_lawyer("ana", 1))
