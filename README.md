@@ -108,7 +108,7 @@ Each change is refused if it would break one of these, which aren't proved:
 - **Whoever runs the server, its log and its mail is trusted.** Its files aren't encrypted, the log shows who added a conflict, and whoever reads the mail relay can reset a lawyer's password.
 
 ## The code
-Start with src/state.stet and src/rules.stet for the data and its rules, src/screening.stet for conflicts and overlaps, and src/access.stet and src/privacy.stet for who sees what. src/rows/ has the saved types, site/src/ the screens, and share/ what both sides use. Run `stet accept` after changing a saved type.
+Start with src/state.stet and src/rules/ for the data and its rules, src/screening.stet for conflicts and overlaps, and src/access.stet and src/privacy.stet for who sees what. src/rows/ has the saved types, site/src/ the screens, and share/ what both sides use. Run `stet accept` after changing a saved type.
 
 The page uses Stet's look, data_table, combobox, dialog, menus, tabs and toasts, and the file button, drop zone and progress of uploads. It leaves out that package's queue, which sends one file at a time, since files that are sent together are saved together. It leaves out tree_view, since the directory has only two levels, and cards show every company of a group without a click. The board is a list of days and not a table, since lawyers read it as a diary.
 
