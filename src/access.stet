@@ -9,7 +9,7 @@ import ./roles
 import ./rows/conflict_list { ConflictList }
 import ./rows/document { Document, Folder }
 import ./rows/event { Event }
-import ./rows/hearing { CaseFile, Hearing }
+import ./rows/hearing { DatedNotes, Hearing }
 import ./rows/profile { Profile }
 import ./rows/quote { Quote }
 import ./screening { has_conflict }
@@ -158,15 +158,15 @@ pub fn reads_notes(db: State, lawyer: Lawyer, id: Str) -> Bool {
 }
 
 // This is the only way for a lawyer to see case notes.
-pub fn file_for_lawyer(db: State, lawyer: Lawyer, id: Str) -> CaseFile? {
+pub fn notes_for_lawyer(db: State, lawyer: Lawyer, id: Str) -> DatedNotes? {
   claim (result is not none) == is_engaged(db, lawyer.id, id)
   claim if result is not none {
-    db.case_files.row(id) is some(saved) and result == contents(saved)
+    db.case_notes.row(id) is some(saved) and result == contents(saved)
   }
 
   if not reads_notes(db, lawyer, id) { return none }
-  stored = db.case_files.get(id) else panic("a hearing is posted with its file")
-  stored.read(private_rows.read_as(id)) else panic("a file is saved under its hearing's id")
+  stored = db.case_notes.get(id) else panic("a hearing is posted with its notes")
+  stored.read(private_rows.read_as(id)) else panic("notes are saved under their hearing's id")
 }
 
 // The latest 100 events that concern a lawyer, newest first.
@@ -189,14 +189,14 @@ pub fn all_hearings(db: State, _staff: Staff) -> List<(Text, Hearing)> {
 }
 
 // Only the server can make a Staff, and only for a coordinator or an admin.
-pub fn file_for_firm(db: State, _staff: Staff, id: Str) -> CaseFile {
-  claim succeeds == (db.case_files.row(id) is not none)
+pub fn notes_for_firm(db: State, _staff: Staff, id: Str) -> DatedNotes {
+  claim succeeds == (db.case_notes.row(id) is not none)
   claim if succeeds {
-    db.case_files.row(id) is some(saved) and result == contents(saved)
+    db.case_notes.row(id) is some(saved) and result == contents(saved)
   }
 
-  stored = db.case_files.get(id) else fail calls.not_found("There's no such hearing.")
-  stored.read(private_rows.read_as(id)) else panic("a file is saved under its hearing's id")
+  stored = db.case_notes.get(id) else fail calls.not_found("There's no such hearing.")
+  stored.read(private_rows.read_as(id)) else panic("notes are saved under their hearing's id")
 }
 
 // The quotes for a hearing, with their lawyers' ids. One that an earlier release kept despite a

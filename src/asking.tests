@@ -110,11 +110,11 @@ test "Enter asks nothing once the hearing has begun, and its notes are closed" {
   play(() => {
     (firm, ana, _, id) = with_ana_hired(march_20)
     wait_until(20, "09:30")
-    expect ana.send(Server.cases.get(id)).file is not none
+    expect ana.send(Server.cases.get(id)).briefing is not none
     tab = open_conflicts(ana)
     enter(tab, "Voa Aérea")
     expect not has_question(tab) and listed(ana) == [company_id(firm, "Voa Aérea")]
-    expect lawyer_for(firm, id) == "ana" and ana.send(Server.cases.get(id)).file is none
+    expect lawyer_for(firm, id) == "ana" and ana.send(Server.cases.get(id)).briefing is none
   })
 }
 

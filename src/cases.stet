@@ -1,5 +1,6 @@
 // The hearings that a lawyer has been hired for.
 import calls
+import json { Json }
 import server/backend { Now, User }
 import ../share/lack { Lack }
 import ../share/listing { Listing }
@@ -16,7 +17,8 @@ pub data Assignment { key id: Text, listing: Listing, fee: Int, phase: Phase }
 // down.
 pub data ListedCase { assignment: Assignment, lack: Lack? }
 
-pub data OpenFile {
+// What a lawyer is given to prepare with. It opens and closes as a whole.
+pub data Briefing {
   parties: List<Party>,
   notes: CaseNotes,
   updated_at: Moment,
@@ -24,14 +26,17 @@ pub data OpenFile {
   delegation: ListedFile?,
 }
 
-// `file` is none once the lawyer may no longer read it.
+// `briefing` is none once the lawyer may no longer read it.
 pub data Case {
   assignment: Assignment,
   lack: Lack?,
-  file: OpenFile?,
+  briefing: Briefing?,
   work: Work?,
   minutes: List<ListedFile>,
 }
+
+// Pages that are already open know it by this name.
+pub Case is Json { briefing as "file" }
 
 // The earliest comes first.
 export query list(user: User, db: State, now: Now) -> List<ListedCase> {
@@ -45,14 +50,14 @@ export query list(user: User, db: State, now: Now) -> List<ListedCase> {
 
 export query get(user: User, db: State, now: Now, id: Text) -> Case {
   // The notes are sent exactly to the lawyer who is engaged, and they're this hearing's own.
-  claim (succeeds and result.file is not none)
+  claim (succeeds and result.briefing is not none)
     == (user.role < 1 and access.is_engaged(db, user.id, id))
-  claim if succeeds and result.file is some(sent) {
-    db.case_files.row(id) is some(saved) and access.contents(saved)?.notes == sent.notes
+  claim if succeeds and result.briefing is some(sent) {
+    db.case_notes.row(id) is some(saved) and access.contents(saved)?.notes == sent.notes
   }
 
   // It lists just the files that they may see.
-  claim if succeeds and result.file is some(sent) {
+  claim if succeeds and result.briefing is some(sent) {
     sent.papers == access.papers_due(db, user.id, id).map(documents.listed)
       and sent.delegation == access.delegation_due(db, user.id, id).map(documents.listed)
   }
@@ -64,7 +69,7 @@ export query get(user: User, db: State, now: Now, id: Text) -> Case {
   lawyer = access.lawyer(user)
   hearing = find(db, lawyer, id)
   files = access.files_for_lawyer(db, lawyer, id)
-  file = access.file_for_lawyer(db, lawyer, id).map(saved => OpenFile {
+  briefing = access.notes_for_lawyer(db, lawyer, id).map(saved => Briefing {
     parties: directory.parties(db, hearing.parties),
     notes: saved.notes,
     updated_at: saved.updated_at,
@@ -75,7 +80,7 @@ export query get(user: User, db: State, now: Now, id: Text) -> Case {
   Case {
     assignment: Assignment(id, hearing, now),
     lack: own_lack(db, lawyer, id, hearing, now),
-    file,
+    briefing,
     work: if hearing.stage is :done(work) { some(work) } else { none },
     minutes: files.minutes.map(documents.listed),
   }

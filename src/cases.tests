@@ -18,7 +18,7 @@ test "accepting a quote opens the case notes to that lawyer, and to no other" {
     expect ana.send(Server.cases.get(id)) fails e and e.kind is :not_found
 
     hire(firm, ana, id, 250)
-    expect ana.send(Server.cases.get(id)).file?.notes == usual_notes
+    expect ana.send(Server.cases.get(id)).briefing?.notes == usual_notes
     expect bia.send(Server.cases.get(id)) fails e and e.kind is :not_found
     expect bia.send(Server.cases.list()).is_empty()
   })

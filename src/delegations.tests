@@ -23,7 +23,7 @@ fn shown_to_firm(firm: TestClient, id: Str) -> List<Text> {
 }
 
 fn shown_to(lawyer: TestClient, id: Str) -> Text? {
-  lawyer.send(Server.cases.get(id)).file?.delegation?.name
+  lawyer.send(Server.cases.get(id)).briefing?.delegation?.name
 }
 
 test "a delegation is replaced, and then is void for good" {
@@ -44,7 +44,7 @@ test "a delegation is replaced, and then is void for good" {
     firm.send(adding_papers(id, ["a.pdf"]))
     release(firm, id)
     hire(firm, bia, id, 200)
-    expect bia.send(Server.cases.get(id)).file?.papers.size == 1 and shown_to(bia, id) is none
+    expect bia.send(Server.cases.get(id)).briefing?.papers.size == 1 and shown_to(bia, id) is none
     expect shown_to_firm(firm, id) == ["subs-A2.pdf void ana"]
     expect can_open(firm, id, second) and not can_open(bia, id, second)
 

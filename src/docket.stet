@@ -73,7 +73,7 @@ fn has_words(db: State, staff: Staff, id: Str, hearing: Hearing, words: [Text]) 
   text = text_search.fold(
     [
       hearing.listing.place(),
-      access.file_for_firm(db, staff, id).notes.case_number,
+      access.notes_for_firm(db, staff, id).notes.case_number,
       companies.join(" "),
       lawyer_name(db, hearing) else "",
     ].join(" ")
@@ -89,7 +89,7 @@ fn entry(db: State, staff: Staff, id: Str, hearing: Hearing, now: Moment) -> Ent
     listing: hearing.listing,
     phase: hearing.phase(now),
     lack: documents.lack(db, id, hearing, now),
-    case_number: access.file_for_firm(db, staff, id).notes.case_number,
+    case_number: access.notes_for_firm(db, staff, id).notes.case_number,
     companies: directory.parties(db, hearing.parties).map(party => party.name),
     lawyer: lawyer_name(db, hearing),
     quote_count: fees.size,

@@ -80,7 +80,7 @@ export query get(staff: Staff, db: State, now: Now, id: Text) -> Dossier {
     situation: Situation(id, hearing),
     terms: hearings.terms_of(hearing),
     parties: directory.parties(db, hearing.parties),
-    notes: access.file_for_firm(db, staff, id).notes,
+    notes: access.notes_for_firm(db, staff, id).notes,
     papers: papers.for_firm(db, staff, id),
     delegations: delegations.for_firm(db, staff, id, hearing),
     minutes: minutes.for_firm(db, staff, id, hearing),

@@ -19,7 +19,7 @@ test "when a lawyer is replaced, the notes pass to the new one, and the old one 
     release(firm, id)
     hire(firm, bia, id)
     expect ana.send(Server.cases.get(id)) fails e and e.kind is :not_found
-    expect bia.send(Server.cases.get(id)).file?.notes == usual_notes
+    expect bia.send(Server.cases.get(id)).briefing?.notes == usual_notes
     hire(firm, ana, post(firm, listing_at(2, "09:00")))
   })
 }
@@ -74,7 +74,7 @@ test "a new conflict takes a lawyer off just the coming hearings that it touches
 
     expect [copy begun, coming, bias, unrelated].map(id => lawyer_for(firm, id))
       == ["ana", "", "bia", "ana"]
-    expect ana.send(Server.cases.get(begun)).file is none
+    expect ana.send(Server.cases.get(begun)).briefing is none
   })
 }
 

@@ -6,7 +6,7 @@ import ../share/listing { Listing }
 import ./access
 import ./history
 import ./quotes
-import ./rows/hearing { CaseFile, CaseNotes, Hearing, Parties }
+import ./rows/hearing { DatedNotes, CaseNotes, Hearing, Parties }
 import ./schedule { Span }
 import ./state { State }
 
@@ -21,7 +21,7 @@ export mutation post(staff: Staff, edit db: State, edit tx: Tx, new: NewHearing)
   id = tx.new_id()
   hearing = Hearing { listing, span, parties, stage: :open, posted_by: staff.id }
   db.hearings.insert(id, hearing)
-  db.case_files.insert(id, Private(id, CaseFile { notes: new.notes, updated_at: tx.now }))
+  db.case_notes.insert(id, Private(id, DatedNotes { notes: new.notes, updated_at: tx.now }))
   history.record(edit db, edit tx, id, hearing, :posted)
   id
 }
@@ -58,10 +58,10 @@ export mutation change_notes(
   id: Text,
   change: Edit<CaseNotes>,
 ) -> CaseNotes {
-  saved = access.file_for_firm(db, staff, id).notes
+  saved = access.notes_for_firm(db, staff, id).notes
   notes = change.over(saved)
   if notes == saved { return notes }
-  db.case_files.put(id, Private(id, CaseFile { notes, updated_at: tx.now }))
+  db.case_notes.put(id, Private(id, DatedNotes { notes, updated_at: tx.now }))
   hearing = access.hearing(db, staff, id)
   history.record_for_reader(edit db, edit tx, id, hearing, :notes_edited)
   notes

@@ -51,7 +51,7 @@ test "a hearing's companies come from the directory" {
   })
 }
 
-test "a lawyer can't post a hearing, or open or change the firm's file on one" {
+test "a lawyer can't post a hearing, or open or change the firm's dossier on one" {
   play(() => {
     (firm, ana) = (open_firm(), joined("ana"))
     id = post(firm, listing_at(2, "09:00"))

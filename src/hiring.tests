@@ -126,7 +126,7 @@ test "two coordinators race to fill one hearing, and only the winner's lawyer ge
       simulate(only: [], () => tasks.map_index(2, i => coordinators[i].post_call(presses[i])))
     winner = replies.find_where(reply => reply.status() == 200) else panic("neither was accepted")
     expect replies[1 - winner].contains("This hearing no longer needs a lawyer.")
-    expect lawyers[winner].send(Server.cases.get(id)).file is not none
+    expect lawyers[winner].send(Server.cases.get(id)).briefing is not none
     expect lawyers[1 - winner].send(Server.cases.get(id)) fails e and e.kind is :not_found
   })
 }

@@ -23,8 +23,8 @@ import ./state { database }
 // Only these can look inside a private row.
 claim never uses private_rows.read_as except [
   access.own_conflicts,
-  access.file_for_firm,
-  access.file_for_lawyer,
+  access.notes_for_firm,
+  access.notes_for_lawyer,
   access.folder_for_firm,
   access.document_for_firm,
   access.names_for_firm,

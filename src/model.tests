@@ -443,13 +443,13 @@ fn Office.expect_to_show(self, model: Model) {
   boards = @lawyers.map(lawyer => board_of(lawyer))
   for case in Case.all {
     (id, matter) = (@ids[Int(case)], model.matters[Int(case)])
-    file = @firm.send(Server.dossier.get(id))
-    expect file.phase == model.phase(matter)
-      and file.terms.listing == listing_in(matter.slot, matter.delay)
-    expect file.hired.map(it => (it.lawyer.name, it.fee))
+    dossier = @firm.send(Server.dossier.get(id))
+    expect dossier.phase == model.phase(matter)
+      and dossier.terms.listing == listing_in(matter.slot, matter.delay)
+    expect dossier.hired.map(it => (it.lawyer.name, it.fee))
       == matter.lawyer().map(who => (Text(who.name), who.fee))
     standing = Who.all.filter(who => matter.quoted.has(who))
-    expect file.quotes.map(it => Int(it.fee)) == standing.map(who => who.fee)
+    expect dossier.quotes.map(it => Int(it.fee)) == standing.map(who => who.fee)
 
     for who in Who.all {
       expect boards[Int(who)].has(id) == model.is_offered(who, matter)
@@ -457,9 +457,9 @@ fn Office.expect_to_show(self, model: Model) {
       if matter.lawyer() != who {
         expect @lawyers[Int(who)].send(reading) fails e and e.kind is :not_found
       } else if matter.status is :hired(_) and not model.is_barred(who, matter) {
-        expect @lawyers[Int(who)].send(reading).file?.notes == notes_on(case)
+        expect @lawyers[Int(who)].send(reading).briefing?.notes == notes_on(case)
       } else {
-        expect @lawyers[Int(who)].send(reading).file is none
+        expect @lawyers[Int(who)].send(reading).briefing is none
       }
     }
   }
@@ -481,8 +481,8 @@ fn Office.expect_files(edit self, model: Model) {
 
     who = model.matters[Int(case)].lawyer() else continue
     own = @lawyers[Int(who)].send(Server.cases.get(id))
-    var shown: List<ListedFile> = copy own.file?.papers else []
-    if own.file?.delegation is some(delegation) { shown.push(delegation) }
+    var shown: List<ListedFile> = copy own.briefing?.papers else []
+    if own.briefing?.delegation is some(delegation) { shown.push(delegation) }
     shown.extend(own.minutes)
     expect shown.map(it => it.name) == held.filter(it => model.may_see(who, it)).map(it => it.name)
     expect own.lack == model.lack(case)

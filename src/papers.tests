@@ -37,7 +37,7 @@ test "papers open to the lawyer who is hired, until they report" {
     }
 
     hire(firm, ana, id, 200)
-    expect ana.send(Server.cases.get(id)).file?.papers
+    expect ana.send(Server.cases.get(id)).briefing?.papers
       == kept.map(it => ListedFile { ..it, sender: none })
     for i, encoded in ["Peti%C3%A7%C3%A3o%20inicial.pdf", "Contesta%C3%A7%C3%A3o.pdf"] {
       reply = ana.get(link_to(id, kept[i]))

@@ -14,7 +14,7 @@ import ./directory
 import ./profiles
 import ./rows/conflict_list { ConflictList }
 import ./rows/document { Document, Folder }
-import ./rows/hearing { CaseFile }
+import ./rows/hearing { DatedNotes }
 import ./rows/profile { Profile }
 import ./rows/quote { Quote }
 import ./screening { has_conflict }
@@ -35,7 +35,7 @@ fn outcome<T>(query: fn() -> T fails CallError | error.Error) -> Outcome<T> {
 
 // A row that's someone's secret, and what it might have been instead.
 pub type Secret =
-  | notes(hearing_id: Text, file: CaseFile)
+  | notes(hearing_id: Text, notes: DatedNotes)
   | conflict_list(lawyer_id: Text, list: ConflictList)
   | quote(hearing_id: Text, lawyer_id: Text, quote: Quote?)
   | details(lawyer_id: Text, profile: Profile)
@@ -71,7 +71,7 @@ fn is_own_hiring(db: State, user: User, id: Str, hiring: Int) -> Bool {
 
 fn save(edit db: State, secret: Secret) {
   match secret {
-    :notes(id, file) => db.case_files.put(id, Private(id, file))
+    :notes(id, notes) => db.case_notes.put(id, Private(id, notes))
     :conflict_list(lawyer_id, list) => db.conflicts.put(lawyer_id, Private(lawyer_id, list))
     :quote(id, lawyer_id, some(quote)) => db.quotes.put((id, lawyer_id), quote)
     :quote(id, lawyer_id, none) => db.quotes.remove((id, lawyer_id))

@@ -82,7 +82,7 @@ test "whoever has a registration, it can be freed just once their hearings are o
     wait(10m)
     if role is not :lawyer { firm.send(Server.people.set_role(bia_id, role)) }
     firm.send(Server.people.set_disabled(bia_id, true))
-    file = firm.send(Server.dossier.get(id))
+    dossier = firm.send(Server.dossier.get(id))
 
     wait(29m)
     if progress is not :not_hired {
@@ -93,7 +93,7 @@ test "whoever has a registration, it can be freed just once their hearings are o
 
     _ = free_by_page(firm)
     expect real.send(taking_777()) == in_campinas(777)
-    expect firm.send(Server.dossier.get(id)) == file
+    expect firm.send(Server.dossier.get(id)) == dossier
     if progress is :reported {
       office = firm.open_tab("/hearings/{id}")
       expect office.texts(css(".hired :is(strong, .fee, code)")) == ["bia", "R$ 300", "pix-777"]

@@ -34,14 +34,14 @@ fn with_files() -> (TestClient, TestClient, TestClient, Text) {
   (firm, ana, bia, id)
 }
 
-// Expects that `act` leaves the firm's file on a hearing as it was, and tells its lawyer nothing.
+// Expects that `act` leaves a hearing's dossier as it was, and tells its lawyer nothing.
 fn expect_no_change(firm: TestClient, lawyer: TestClient, id: Str, act: fn()) {
   wait(1m)
-  (since, file, news) =
+  (since, dossier, news) =
     (checkpoint(), firm.post_call(Server.dossier.get(id)).body, lawyer.send(Server.updates.list()))
   act()
   expect mail_to(lawyer.name, since).is_empty() and lawyer.send(Server.updates.list()) == news
-  expect firm.post_call(Server.dossier.get(id)).body == file
+  expect firm.post_call(Server.dossier.get(id)).body == dossier
 }
 
 test "a rescheduled hearing keeps its lawyer, fee and files, and she's told both times once" {
@@ -52,14 +52,14 @@ test "a rescheduled hearing keeps its lawyer, fee and files, and she's told both
     carla.send(rescheduling_to(carla, id, 9, "14:00", 90))
     listing = Listing { ..listing_at(9, "14:00"), minutes: 90 }
     for _ in 0..2 {
-      (file, case) = (firm.send(Server.dossier.get(id)), ana.send(Server.cases.get(id)))
-      expect file.terms.listing == listing and case.assignment.listing == listing
-      expect file.hired?.lawyer.name == "ana"
-        and file.hired?.fee == 200
+      (dossier, case) = (firm.send(Server.dossier.get(id)), ana.send(Server.cases.get(id)))
+      expect dossier.terms.listing == listing and case.assignment.listing == listing
+      expect dossier.hired?.lawyer.name == "ana"
+        and dossier.hired?.fee == 200
         and case.assignment.fee == 200
-      expect case.file?.notes == usual_notes and links.all(link => can_open(ana, id, link))
-      expect file.lack is none and case.lack is none
-      expect file.history[0].text
+      expect case.briefing?.notes == usual_notes and links.all(link => can_open(ana, id, link))
+      expect dossier.lack is none and case.lack is none
+      expect dossier.history[0].text
         == "carla rescheduled the hearing from 2027-03-02, 09:00–10:00 to 2027-03-09, 14:00–15:30."
 
       news = ana.send(Server.updates.list())
@@ -253,9 +253,9 @@ test "a conflict since the old start takes the lawyer off, and reads to the firm
     since = checkpoint()
     firm.send(rescheduling_to(firm, id, 9, "14:00"))
     if ending is :stepped_down { step_down(ana, id) }
-    file = firm.send(Server.dossier.get(id))
-    expect file.phase is :wanted and file.delegations[0].is_void and board_of(bia) == [id]
-    expect file.history[..2].map(it => it.text) == [
+    dossier = firm.send(Server.dossier.get(id))
+    expect dossier.phase is :wanted and dossier.delegations[0].is_void and board_of(bia) == [id]
+    expect dossier.history[..2].map(it => it.text) == [
       "ana stepped down.",
       "Admin rescheduled the hearing from 2027-03-02, 09:00–10:00 to 2027-03-09, 14:00–15:00.",
     ]

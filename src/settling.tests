@@ -24,7 +24,7 @@ test "a hearing is reported once, by its lawyer, and then paid for once, by the 
 
     ana.send(reporting)
     expect ana.send(reporting) fails e and e.message == "You've already reported on this hearing."
-    expect ana.send(Server.cases.get(id)).file is none
+    expect ana.send(Server.cases.get(id)).briefing is none
     expect cancel(firm, id) fails e and e.kind is :invalid
     expect release(firm, id) fails e and e.kind is :invalid
 

@@ -9,7 +9,7 @@ import ./rows/company { Company, CompanyIndexes, Group, GroupIndexes }
 import ./rows/conflict_list { ConflictList }
 import ./rows/document { Document, Folder }
 import ./rows/event { Event, EventIndexes }
-import ./rows/hearing { CaseFile, Hearing, HearingIndexes }
+import ./rows/hearing { DatedNotes, Hearing, HearingIndexes }
 import ./rows/move { Move }
 import ./rows/profile { Profile, ProfileIndexes }
 import ./rows/quote { Quote, QuoteIndexes }
@@ -43,7 +43,7 @@ pub type State {
 
   // By hearing.
   pub hearings: store.Table<Text, Hearing, store.InMemory, HearingIndexes> = store.Table(),
-  pub case_files: store.Table<Text, Private<CaseFile>> = store.Table(),
+  pub case_notes: store.Table<Text, Private<DatedNotes>> = store.Table(),
   pub papers: store.Table<Text, Private<Folder>> = store.Table(),
 
   // By hearing and hiring. Each row's owner is the lawyer of that hiring.
@@ -57,7 +57,7 @@ pub type State {
   pub events: store.Table<Text, Event, store.InMemory, EventIndexes> = store.Table(),
 }
 
-pub State is store.Tables
+pub State is store.Tables { case_notes as "case_files" }
 
 pub const database = saved_state.Database<State>.new()
 
@@ -92,7 +92,7 @@ pub State is saved_state.Stored {
       conflicts: _,
       last_read: _,
       hearings: _,
-      case_files: _,
+      case_notes: _,
       papers: _,
       delegations: _,
       minutes: _,

@@ -257,9 +257,9 @@ test "only a lawyer changes their conflict list" {
 
 test "only the firm writes up a case" {
   rule = "only the firm writes up a case"
-  notes = Private("morning", CaseFile { notes: usual_notes, updated_at: Moment.epoch() })
-  expect broken_by("firm", db => db.case_files.put("morning", notes)) == ""
-  expect broken_by("ana", db => db.case_files.put("morning", notes)) == rule
+  notes = Private("morning", DatedNotes { notes: usual_notes, updated_at: Moment.epoch() })
+  expect broken_by("firm", db => db.case_notes.put("morning", notes)) == ""
+  expect broken_by("ana", db => db.case_notes.put("morning", notes)) == rule
   expect broken_by("firm", db => db.papers.put("morning", folder_of("morning"))) == ""
   expect broken_by("ana", db => db.papers.put("morning", folder_of("morning"))) == rule
   expect broken_by("firm", db => db.hearings.put("new", hearing_at("09:00"))) == ""

@@ -22,15 +22,15 @@ view CaseScreen(id: Text) at "/cases/{id}" in Shell {
     <ListingHeading listing={@assignment.listing} phase={@assignment.phase} lack={@case.lack}/>
   </header>
   <div class="halves">
-    if @case.file is some(file) {
+    if @case.briefing is some(briefing) {
       <div class="stack">
-        <CaseCard parties={file.parties} notes={file.notes}>
+        <CaseCard parties={briefing.parties} notes={briefing.notes}>
           <small class="muted">
-            "Updated " <RelativeTime at={file.updated_at} is_past={true}/>
+            "Updated " <RelativeTime at={briefing.updated_at} is_past={true}/>
           </small>
         </CaseCard>
-        <DelegationCard hearing_id={id} file={file.delegation}/>
-        <PapersCard hearing_id={id} files={file.papers}/>
+        <DelegationCard hearing_id={id} file={briefing.delegation}/>
+        <PapersCard hearing_id={id} files={briefing.papers}/>
       </div>
     } else if @case.work is not none {
       <p class="empty">"The case notes closed when you sent your report."</p>

@@ -178,11 +178,11 @@ pub fn fees_quoted(firm: TestClient, id: Str) -> List<Int> {
 
 // Accepts the cheapest quote, as the firm sees it now.
 pub fn accepting(firm: TestClient, id: Str) -> ExportCall<()> {
-  file = firm.send(Server.dossier.get(id))
-  quote = file.quotes[0]
+  dossier = firm.send(Server.dossier.get(id))
+  quote = dossier.quotes[0]
   Server.hiring.accept(Seen.of(Offer {
     hearing_id: id,
-    terms: file.terms,
+    terms: dossier.terms,
     lawyer_id: quote.lawyer_id,
     registration: quote.lawyer.registration,
     fee: quote.fee,

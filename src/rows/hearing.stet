@@ -17,7 +17,7 @@ pub type Prose = Text where it.char_count() <= 20_000, "Keep this to 20,000 char
 // `court` is kept with the notes, since with the time it would be enough to look the case up.
 pub data CaseNotes { case_number: Line, court: Line, instructions: Prose }
 
-pub data CaseFile { notes: CaseNotes, updated_at: Moment }
+pub data DatedNotes { notes: CaseNotes, updated_at: Moment }
 
 pub data Engagement { lawyer_id: Text, fee: Fee }
 

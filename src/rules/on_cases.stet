@@ -5,10 +5,10 @@ import ../rows/hearing { Hearing }
 import ../state { State }
 
 pub fn rules(before: State, after: State, edit tx: saved_state.Tx) {
-  State { hearings, case_files, papers, events, .. } = after
+  State { hearings, case_notes, papers, events, .. } = after
   is_firm = roles.is_firm(tx.role)
 
-  firm_writes_cases = case_files.all_changes(before.case_files, (_, _, _) => is_firm)
+  firm_writes_cases = case_notes.all_changes(before.case_notes, (_, _, _) => is_firm)
     and papers.all_changes(before.papers, (_, _, _) => is_firm)
     and hearings.all_changes(before.hearings, (_, was, hearing) => {
       is_firm or is_lawyers_own_step(tx.user_id, was, hearing, tx.now)
