@@ -8,7 +8,7 @@ import ../share/file_limits { max_bytes }
 import ./access
 import ./account
 import ./documents { ListedFile }
-import ./history
+import ./history { Told }
 import ./rows/event { Happening }
 import ./rows/hearing { Hearing }
 import ./state { State }
@@ -61,13 +61,15 @@ NewDelegation is backend_uploads.Change {
     }
 
     key = (id, hearing.hiring)
+    var what = Happening.delegation_added, files: List<SavedFile> = [copy file]
     if db.delegations.get(key) is some(replaced) {
-      files = [access.document_for_firm(staff, replaced).saved, copy file]
-      history.record_for_reader(edit db, edit tx, id, hearing, :delegation_replaced, files: files)
-    } else {
-      history.record_for_reader(edit db, edit tx, id, hearing, :delegation_added, files: [file])
+      what = :delegation_replaced
+      files.insert(0, access.document_for_firm(staff, replaced).saved)
     }
 
+    // The event has to get its id before the file gets its own. An id counts those that were made
+    // before it, so the event's would tell a lawyer who has a conflict that a file was added.
+    history.record(edit db, edit tx, id, hearing, what, tell: :hired_lawyer, files: files)
     db.delegations.put(key, Private(engagement.lawyer_id, documents.receive(edit tx, file)))
   }
 }
@@ -81,13 +83,10 @@ export mutation remove(staff: Staff, edit db: State, edit tx: Tx, hearing_id: Te
   db.delegations.remove(key)
 
   // No lawyer may hear of a void one.
-  what = Happening.delegation_removed
+  told: Told = if hearing.has_ended_hiring(key.1) { :no_lawyer } else { :hired_lawyer }
   files = [access.document_for_firm(staff, stored).saved]
-  if hearing.has_ended_hiring(key.1) {
-    history.record_for(edit db, edit tx, hearing_id, hearing, what, none, files: files)
-  } else {
-    history.record_for_reader(edit db, edit tx, hearing_id, hearing, what, files: files)
-  }
+  what = Happening.delegation_removed
+  history.record(edit db, edit tx, hearing_id, hearing, what, tell: told, files: files)
 }
 
 fn check_not_reported(hearing: Hearing) {

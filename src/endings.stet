@@ -27,7 +27,7 @@ export mutation cancel(staff: Staff, edit db: State, edit tx: Tx, seen: Seen<Sit
   if saved.stage is not :open | :hired(_) { fail calls.invalid("This hearing is already closed.") }
   db.hearings.put(id, Hearing { ..saved, stage: :canceled })
   quotes.close_all(edit db, edit tx, id, saved)
-  history.record(edit db, edit tx, id, saved, :canceled)
+  history.record(edit db, edit tx, id, saved, :canceled, tell: :hired_lawyer)
 }
 
 export mutation step_down(user: User, edit db: State, edit tx: Tx, seen: Seen<Assignment>) {
@@ -88,5 +88,5 @@ pub fn retire_lawyer(edit db: State, edit tx: Tx, lawyer_id: Str) {
 
 pub fn reopen(edit db: State, edit tx: Tx, id: Str, hearing: Hearing, why: Happening) {
   db.hearings.put(id, Hearing { ..hearing, stage: :open })
-  history.record(edit db, edit tx, id, hearing, why)
+  history.record(edit db, edit tx, id, hearing, why, tell: :hired_lawyer)
 }

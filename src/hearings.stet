@@ -22,7 +22,7 @@ export mutation post(staff: Staff, edit db: State, edit tx: Tx, new: NewHearing)
   hearing = Hearing { listing, span, parties, stage: :open, posted_by: staff.id }
   db.hearings.insert(id, hearing)
   db.case_notes.insert(id, Private(id, DatedNotes { notes: new.notes, updated_at: tx.now }))
-  history.record(edit db, edit tx, id, hearing, :posted)
+  history.record(edit db, edit tx, id, hearing, :posted, tell: :no_lawyer)
   id
 }
 
@@ -47,7 +47,7 @@ export mutation change_terms(
   span = checked_span(db, terms, tx.now)
   db.hearings.put(id, Hearing { ..saved, listing: terms.listing, span, parties: terms.parties })
   quotes.close_all(edit db, edit tx, id, saved)
-  history.record(edit db, edit tx, id, saved, :changed)
+  history.record(edit db, edit tx, id, saved, :changed, tell: :no_lawyer)
   terms
 }
 
@@ -63,7 +63,7 @@ export mutation change_notes(
   if notes == saved { return notes }
   db.case_notes.put(id, Private(id, DatedNotes { notes, updated_at: tx.now }))
   hearing = access.hearing(db, staff, id)
-  history.record_for_reader(edit db, edit tx, id, hearing, :notes_edited)
+  history.record(edit db, edit tx, id, hearing, :notes_edited, tell: :hired_lawyer)
   notes
 }
 

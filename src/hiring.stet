@@ -44,7 +44,7 @@ export mutation accept(staff: Staff, edit db: State, edit tx: Tx, seen: Seen<Off
   }
 
   db.hearings.put(hearing_id, hired)
-  history.record(edit db, edit tx, hearing_id, hired, :hired)
+  history.record(edit db, edit tx, hearing_id, saved, :hired, tell: :lawyer(lawyer_id))
   db.quotes.remove((hearing_id, lawyer_id))
   quotes.close_all(edit db, edit tx, hearing_id, saved)
 }

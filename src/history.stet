@@ -2,6 +2,7 @@
 import server/backend { Staff, Tx }
 import server/backend_uploads { SavedFile }
 import server/private_rows { Private }
+import ../share/listing { Listing }
 import ./access
 import ./account
 import ./news_mail
@@ -9,52 +10,46 @@ import ./rows/event { Event, Happening }
 import ./rows/hearing { Hearing }
 import ./state { State }
 
-// The event concerns the lawyer that `hearing` has, if it has one.
-pub fn record(edit db: State, edit tx: Tx, id: Str, hearing: Hearing, what: Happening) {
-  record_for(edit db, edit tx, id, hearing, what, hearing.engagement()?.lawyer_id)
-}
+// Which lawyer gets an update about an event, and any mail that goes with it. `hired_lawyer` is
+// nobody if the hearing has none, or they have reported. One who has a conflict is still told, or
+// the firm could tell that from the mail that isn't sent.
+pub type Told = no_lawyer | hired_lawyer | lawyer(id: Text)
 
-// For a change to the notes, the papers or the delegation. A lawyer who has reported can't read
-// them any more, so isn't told. One who has a conflict is, or the firm could tell that from the
-// mail that isn't sent. Call this before giving new files their ids, since an id counts those that
-// were made before it, and they're sent the event's.
-pub fn record_for_reader(
+// `was` is always the hearing as the change found it, so a lawyer who loses it is still its
+// `hired_lawyer`, and one who quoted isn't shown a listing that came later.
+pub fn record(
   edit db: State,
   edit tx: Tx,
   id: Str,
-  hearing: Hearing,
+  was: Hearing,
   what: Happening,
+  tell: Told,
   files: [SavedFile] = [],
 ) {
-  reader_id = if hearing.stage is :hired(engagement) { some(engagement.lawyer_id) } else { none }
-  record_for(edit db, edit tx, id, hearing, what, reader_id, files: files)
+  var event = new_event(tx, id, was, what, tell)
+  if not files.is_empty() { event.file_names = Private(id, files.map(file => file.name)) }
+  save(edit db, edit tx, was, event)
 }
 
-pub fn record_for(
-  edit db: State,
-  edit tx: Tx,
-  id: Str,
-  hearing: Hearing,
-  what: Happening,
-  lawyer_id: Text?,
-  files: [SavedFile] = [],
-) {
-  event = Event {
-    hearing_id: id,
-    listing: hearing.listing,
-    what,
-    lawyer_id,
-    actor_id: tx.user_id,
-    at: tx.now,
-    file_names: if files.is_empty() {
-      none
-    } else {
-      some(Private(id, files.map(file => file.name)))
-    },
+// The hired lawyer is told. This is the one event that has the listing from after its change.
+pub fn record_new_time(edit db: State, edit tx: Tx, id: Str, was: Hearing, listing: Listing) {
+  event = new_event(tx, id, was, :rescheduled(was.listing), :hired_lawyer)
+  save(edit db, edit tx, was, Event { ..event, listing })
+}
+
+fn new_event(tx: Tx, id: Str, was: Hearing, what: Happening, tell: Told) -> Event {
+  lawyer_id = match tell {
+    :lawyer(lawyer_id) => some(lawyer_id)
+    :hired_lawyer if was.stage is :hired(engagement) => some(engagement.lawyer_id)
+    :hired_lawyer | :no_lawyer => none
   }
 
+  Event { hearing_id: id, listing: was.listing, what, lawyer_id, actor_id: tx.user_id, at: tx.now }
+}
+
+fn save(edit db: State, edit tx: Tx, was: Hearing, take event: Event) {
   event_id = tx.new_id()
-  news_mail.queue(edit tx, event_id, event, hearing)
+  news_mail.queue(edit tx, event_id, event, was)
   db.events.insert(event_id, event)
 }
 

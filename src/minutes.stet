@@ -9,6 +9,7 @@ import ./access
 import ./cases
 import ./documents { ListedFile, Sending }
 import ./history
+import ./rows/event { Happening }
 import ./rows/hearing { Hearing }
 import ./state { State }
 
@@ -33,14 +34,15 @@ data NewMinutes { hearing_id: Text, files: Sending }
 
 NewMinutes is backend_uploads.Change {
   fn save(self, user: User, edit db: State, edit tx: Tx, files: [SavedFile]) {
+    id = @hearing_id
     lawyer = access.lawyer(user)
-    hearing = cases.find(db, lawyer, @hearing_id)
+    hearing = cases.find(db, lawyer, id)
     if not hearing.has_begun(tx.now) { fail calls.invalid("This hearing hasn't begun yet.") }
     if hearing.phase(tx.now) is :not_attended {
       fail calls.invalid("You reported that you couldn't attend, so you can't send minutes.")
     }
 
-    kept = access.files_for_lawyer(db, lawyer, @hearing_id).minutes
+    kept = access.files_for_lawyer(db, lawyer, id).minutes
     if kept.size + files.size > max_minutes {
       fail calls.invalid(
         "The minutes can be up to {max_minutes} files, and you've sent {kept.size}."
@@ -48,8 +50,8 @@ NewMinutes is backend_uploads.Change {
     }
 
     added = documents.receive_all(edit tx, files)
-    db.minutes.put((@hearing_id, hearing.hiring), Private(lawyer.id, kept + added))
-    history.record_for(edit db, edit tx, @hearing_id, hearing, :minutes_added, none, files: files)
+    db.minutes.put((id, hearing.hiring), Private(lawyer.id, kept + added))
+    history.record(edit db, edit tx, id, hearing, :minutes_added, tell: :no_lawyer, files: files)
   }
 }
 
@@ -67,7 +69,7 @@ export mutation remove(user: User, edit db: State, edit tx: Tx, hearing_id: Text
     db.minutes.put((hearing_id, hearing.hiring), Private(lawyer.id, rest))
   }
 
-  history.record_for(edit db, edit tx, hearing_id, hearing, :minutes_removed, none, files: [
-    removed.saved,
-  ])
+  files = [removed.saved]
+  what = Happening.minutes_removed
+  history.record(edit db, edit tx, hearing_id, hearing, what, tell: :no_lawyer, files: files)
 }

@@ -8,6 +8,7 @@ import ./access
 import ./documents { ListedFile, Sending }
 import ./history
 import ./rows/document { Folder }
+import ./rows/event { Happening }
 import ./state { State }
 
 fn folder(db: State, staff: Staff, hearing_id: Str) -> Folder {
@@ -28,19 +29,22 @@ data NewPapers { hearing_id: Text, files: Sending }
 
 NewPapers is backend_uploads.Change {
   fn save(self, staff: Staff, edit db: State, edit tx: Tx, files: [SavedFile]) {
-    hearing = access.hearing(db, staff, @hearing_id)
+    id = @hearing_id
+    hearing = access.hearing(db, staff, id)
     if hearing.stage is not :open | :hired(_) {
       fail calls.invalid("This hearing is closed, so papers can't be added.")
     }
 
-    kept = folder(db, staff, @hearing_id)
+    kept = folder(db, staff, id)
     if kept.size + files.size > max_papers {
       fail calls.invalid("A hearing holds {max_papers} papers, and this one has {kept.size}.")
     }
 
-    history.record_for_reader(edit db, edit tx, @hearing_id, hearing, :papers_added, files: files)
+    // The event has to get its id before the files get theirs. An id counts those that were made
+    // before it, so the event's would tell a lawyer who has a conflict how many files there are.
+    history.record(edit db, edit tx, id, hearing, :papers_added, tell: :hired_lawyer, files: files)
     added = documents.receive_all(edit tx, files)
-    db.papers.put(@hearing_id, Private(@hearing_id, kept + added))
+    db.papers.put(id, Private(id, kept + added))
   }
 }
 
@@ -48,7 +52,7 @@ export mutation remove(staff: Staff, edit db: State, edit tx: Tx, hearing_id: Te
   hearing = access.hearing(db, staff, hearing_id)
   (removed, rest) = documents.take_out(folder(db, staff, hearing_id), id)
   db.papers.put(hearing_id, Private(hearing_id, rest))
-  history.record_for_reader(edit db, edit tx, hearing_id, hearing, :paper_removed, files: [
-    removed.saved,
-  ])
+  files = [removed.saved]
+  what = Happening.paper_removed
+  history.record(edit db, edit tx, hearing_id, hearing, what, tell: :hired_lawyer, files: files)
 }

@@ -59,7 +59,7 @@ fn check_not_accepted(db: State, lawyer: Lawyer, hearing_id: Str) {
 pub fn close_all(edit db: State, edit tx: Tx, id: Str, hearing: Hearing) {
   for (key, _) in db.quotes.remove_range(:under(id)) {
     if not screening.has_conflict(db, key.1, hearing.parties) {
-      history.record_for(edit db, edit tx, id, hearing, :passed_over, key.1)
+      history.record(edit db, edit tx, id, hearing, :passed_over, tell: :lawyer(key.1))
     }
   }
 }
@@ -92,6 +92,6 @@ pub fn tell_of_move(edit db: State, edit tx: Tx, ended: [(Text, Text)]) {
 
   for (id, lawyer_id) in ended {
     hearing = db.hearings.get(id) else panic("a barred quote has a hearing")
-    history.record_for(edit db, edit tx, id, hearing, :ended_by_move, lawyer_id)
+    history.record(edit db, edit tx, id, hearing, :ended_by_move, tell: :lawyer(lawyer_id))
   }
 }

@@ -71,7 +71,7 @@ export mutation save(
 
   moved = Hearing { ..saved, listing, span }
   db.hearings.put(id, moved)
-  history.record(edit db, edit tx, id, moved, :rescheduled(saved.listing))
+  history.record_new_time(edit db, edit tx, id, saved, listing)
 
   // They may have gained a conflict since the old start. A refusal would tell the firm of it.
   if screening.must_be_dropped(db, moved, tx.now) {

@@ -23,7 +23,7 @@ export mutation report(user: User, edit db: State, edit tx: Tx, id: Text, report
   }
 
   db.hearings.put(id, Hearing { ..saved, stage: :done(Work { engagement, report }) })
-  history.record(edit db, edit tx, id, saved, :reported)
+  history.record(edit db, edit tx, id, saved, :reported, tell: :hired_lawyer)
 }
 
 // No money moves here. The firm pays by Pix, and this records that it has. `saw_minutes` is whether
@@ -53,5 +53,5 @@ export mutation record_payment(
   }
 
   db.hearings.put(id, Hearing { ..saved, stage: :done(Work { ..work, paid_at: tx.now }) })
-  history.record(edit db, edit tx, id, saved, :paid)
+  history.record(edit db, edit tx, id, saved, :paid, tell: :lawyer(work.engagement.lawyer_id))
 }
