@@ -143,8 +143,9 @@ fn save(edit db: State, edit tx: Tx, lawyer: Lawyer, take list: ConflictList) {
     db.conflicts.row(lawyer.id) is some(saved) and identical(access.contents(saved), some(old list))
   }
 
+  // A quote ends if the old list barred it, or the new one does.
   own_quotes = db.quotes.all_with_key(it => it.lawyer, lawyer.id).keys()
-  quotes.end_barred(edit db, own_quotes)
+  quotes.end_hidden(edit db, own_quotes)
   db.conflicts.put(lawyer.id, Private(lawyer.id, list))
   quotes.end_barred(edit db, own_quotes)
   endings.drop_conflicted(

@@ -95,8 +95,9 @@ export mutation update_company(
     fail calls.invalid(reason, field: "name")
   }
 
+  // A quote ends if it was barred before the move, or is after it. Only the second kind is news.
   is_move = details.group_id != saved.group_id
-  if is_move { quotes.end_barred(edit db, db.quotes.all().keys()) }
+  if is_move { quotes.end_hidden(edit db, db.quotes.all().keys()) }
   db.companies.put(id, Company { ..saved, name: details.name, group_id: details.group_id })
   if is_move {
     moves.record(edit db, id, saved, details.group_id, tx.now)

@@ -64,8 +64,11 @@ pub fn close_all(edit db: State, edit tx: Tx, id: Str, hearing: Hearing) {
   }
 }
 
-// Ends each of these quotes whose lawyer has a conflict, and returns their keys. Call it before a
-// list or a group changes as well as after, since an earlier release only hid such quotes.
+// An earlier release only hid a quote that met a conflict. This ends any that are left among these,
+// for a change that could lift their conflict and so bring them back.
+pub fn end_hidden(edit db: State, keys: [(Text, Text)]) { end_barred(edit db, keys) }
+
+// Ends each of these quotes whose lawyer has a conflict, and returns their keys.
 pub fn end_barred(edit db: State, keys: [(Text, Text)]) -> ignorable List<(Text, Text)> {
   claim identical(db, State { ..old db, quotes: db.quotes })
 
