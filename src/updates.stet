@@ -2,8 +2,8 @@
 import server/backend { User }
 import ../share/listing { Listing }
 import ./access
-import ./rows/event { Happening }
 import ./state { State }
+import ./wording
 
 // `case_id` is the hearing's id, while it's still the lawyer's own. `was` is its listing before it
 // was rescheduled, if that's the news.
@@ -17,34 +17,13 @@ pub data Update {
   is_new: Bool,
 }
 
-// Every change to the files reads alike, since a lawyer who has a conflict is told of it too.
-const files_updated = "The case files were updated."
-
-table told_to_lawyer(what: Happening) -> Str {
-  :hired                             => "Your quote was accepted."
-  :passed_over                       => "Your quote was closed without being accepted."
-  :ended_by_move                     => "A change to the directory ended your quote."
-  :rescheduled(_)                    => "This hearing was rescheduled."
-  :notes_edited                      => "The case notes were updated."
-  :papers_added or :paper_removed    => files_updated
-  :delegation_added or :delegation_replaced or :delegation_removed => files_updated
-  :minutes_added or :minutes_removed => files_updated
-  :released                          => "The firm released you from this hearing."
-  :stepped_down                      => "You stepped down."
-  :conflicted                        => "You were taken off this hearing, because of a conflict on your list."
-  :canceled                          => "This hearing was canceled."
-  :reported                          => "You sent your report."
-  :paid                              => "The firm has paid your fee."
-  :posted or :changed                => "This hearing was listed."
-}
-
 // The newest comes first. What a lawyer did themselves isn't new to them.
 export query list(user: User, db: State) -> List<Update> {
   lawyer = access.lawyer(user)
   last_read = access.last_read(db, lawyer)
   access.own_events(db, lawyer).map(((id, event)) => Update {
     id,
-    text: told_to_lawyer(event.what),
+    text: wording.for_lawyer(event.what).update,
     listing: event.listing,
     was: if event.what is :rescheduled(was) { some(was) } else { none },
     case_id: access.own_hearing(db, lawyer, event.hearing_id).map(_ => event.hearing_id),
