@@ -169,6 +169,19 @@ test "a confirmation that's waiting for a save also waits for her answer" {
   })
 }
 
+test "picks that are waiting are still saved once she has gone on to another screen" {
+  play(() => {
+    (firm, ana, _, _) = with_ana_hired(march_20)
+    tab = ana.open_tab("/conflicts")
+    start_slow_save(tab, firm, "Fala Móvel")
+    enter(tab, "Lojas Sol")
+    tab.click("Directory")
+    expect tab.address() == "/directory" and listed(ana).is_empty()
+    wait(1m)
+    expect listed(ana) == ["Fala Móvel", "Lojas Sol"].map(name => company_id(firm, name))
+  })
+}
+
 // ## Any picks
 
 table Company | title: Str         | group: Int {

@@ -2,13 +2,14 @@
 import calls { Seen }
 import icons { Icon }
 import locale
-import widgets/combobox { Combobox, Option }
+import widgets/combobox { Option }
 import widgets/dialog
 import widgets/toasts
 import ../../src/conflicts { DirectorySize, OwnConflicts }
 import ../../src/directory { ListedCompany, ListedGroup }
 import ../../src/moves { ListedMove }
-import ./companies { CompanyOption }
+import ./conflict_field { CompanyPicker, company_field }
+import ./conflict_picks { pick_queue }
 import ./layout { Shell }
 
 view ConflictsScreen() at "/conflicts" in Shell {
@@ -26,72 +27,28 @@ view ConflictsScreen() at "/conflicts" in Shell {
 }
 
 pub view ConflictEditor(mine: OwnConflicts, groups: [ListedGroup]) {
-  var typed = ""
-  var problem: Text? = none
   live blocked = groups.filter(group => group.companies.any(it => mine.company_ids.has(it.id)))
-  live in_hand = groups.filter(group => mine.groups_in_hand.has(group.id))
+  live field = company_field()
+  live picks = pick_queue(
+    groups.filter(group => mine.groups_in_hand.has(group.id)),
+    on.unsaved: @field.put_back(value),
+  )
 
-  // An action keeps the parameters that it was called with, however long it waits its turn.
-  var latest_in_hand = @in_hand
-
-  task follow_hearings {
-    restart on @in_hand
-
-    @latest_in_hand = @in_hand
+  fn pick(company: Option) {
+    @field.set("")
+    @picks.add(company)
   }
 
-  fn is_in_hand(company: Option) -> Bool {
-    companies.group_of(@latest_in_hand, company.value) is not none
-  }
-
-  fn set_typed(text: Str) {
-    @typed = text
-    @problem = none
-  }
-
-  // The question doesn't wait for earlier saves, or it could come while the lawyer is typing.
-  action pick(company: Option) {
-    overlap if running
-
-    set_typed("")
-    must_ask = is_in_hand(company)
-    if must_ask and not await agrees_to_step_down(company) { return }
-    add(company, has_agreed: must_ask)
-  }
-
-  // A company that can't be saved goes back in the field, so that no list is confirmed without it.
-  action add(company: Option, has_agreed: Bool) {
-    queue if running
-
-    await next_draw()  // The save before this one may have brought a new hearing.
-    if not has_agreed and is_in_hand(company) and not await agrees_to_step_down(company) { return }
-    await Server.conflicts.add(company.value) catch e {
-      if companies.unpicked_problem(@typed) is none { set_typed(company.label) }
-      fail e
-    }
-  }
-
+  // A company that isn't on the list yet is among the picks or in the field, so both must be empty.
   fn confirm(seen: Seen<DirectorySize>) {
-    await until not pick.running and not add.running
-    @problem = companies.unpicked_problem(@typed)
-    if @problem is not none {
-      Window.focus("company")
-      return
-    }
-
+    await until @picks.is_empty
+    if not @field.check_empty() { return }
     await Server.conflicts.confirm(seen)
     toasts.show("Your list is confirmed.", kind: :success)
   }
 
   <div class="stack">
-    <CompanyPicker
-      mine={mine}
-      groups={groups}
-      typed={@typed}
-      problem={@problem}
-      on.input={set_typed(value)}
-      on.pick={pick(value)}
-    />
+    <CompanyPicker field={@field} mine={mine} groups={groups} on.pick={pick(value)}/>
     if @blocked.is_empty() {
       <p class="empty">"You haven't listed any conflicts."</p>
     }
@@ -101,48 +58,6 @@ pub view ConflictEditor(mine: OwnConflicts, groups: [ListedGroup]) {
       }
     </div>
     <Confirmation mine={mine} groups={groups} on.confirm={await confirm(value)}/>
-  </div>
-}
-
-fn agrees_to_step_down(company: Option) -> Bool {
-  await dialog.confirm(
-    "You're hired for a hearing that involves {company.label} or its group.",
-    detail: "Listing it takes you off that hearing. The firm is only told that you stepped down.",
-    accept: "List it and step down",
-    is_destructive: true,
-  )
-}
-
-view CompanyPicker(
-  mine: OwnConflicts,
-  groups: [ListedGroup],
-  typed: Str,
-  problem: Text?,
-  on.input: Text,
-  on.pick: Option,
-) {
-  live options = companies.matching(groups, typed).filter(it => not mine.company_ids.has(it.value))
-
-  // Enter doesn't guess among several, since a conflict ends quotes for good. Unless it's
-  // prevented, the same press goes on to a button of the question that it opens.
-  <div on.keydown.enter.prevent={if @options is [only] and not typed.is_blank() { on.pick(only) }}>
-    <Combobox
-      id="company"
-      aria-label="Add a company"
-      aria-invalid={problem is not none}
-      aria-describedby={if problem is not none { "company-problem" }}
-      placeholder="Add a company, by its name or its group's"
-      text={typed}
-      options={@options}
-      no_options="The directory has no other company with that name."
-      on.input={on.input(value)}
-      on.pick={on.pick(value)}
-    >
-      view row(option) { <CompanyOption option={option} groups={groups}/> }
-    </Combobox>
-    if problem is some(message) {
-      <small id="company-problem" class="field-error" role="alert">{message}</small>
-    }
   </div>
 }
 
