@@ -1,114 +1,106 @@
 # Stand-In
 
-A law firm's board for one-off court hearings in Brazil. Coordinators post hearings, and independent lawyers quote for those that their private conflict lists allow. Accepting a quote opens the case notes, the case's papers and a delegation of powers to that lawyer, who reports afterward, sends the court's minutes and is marked as paid. If the court moves a hearing, the firm reschedules it and keeps its lawyer. NOTES.md has the rules.
+Stand-In is a web app for a Brazilian law firm that needs local lawyers to attend one-off court hearings. The firm's coordinators post each hearing on a board, which shows only its town, time and subject. Independent lawyers keep a private list of the companies that they can't act for, and quote for the hearings that their list allows.
 
-    ADMIN_EMAIL=you@example.com ADMIN_PASSWORD=… stet run --watch    # http://127.0.0.1:8081, and it prints its mail
-    stet prove --thorough && stet test --thorough --scripts          # needs Node 22.15 or later, and Chromium
+When a coordinator accepts a quote, that lawyer is hired, and can read the case notes, the case's papers and a delegation of powers. If the court moves the hearing, the firm reschedules it and keeps its lawyer. Afterward the lawyer reports and sends the court's minutes. The firm pays by Pix, outside the app, and records that it has.
 
-Sign in as that admin, add some groups under Directory, and post a hearing. Whoever creates an account is a lawyer. Invite coordinators under People. Any admin can demote or disable another.
+SPEC.md is the owner's brief, and NOTES.md has the rules in detail.
+
+## Running it
+You need Stet, and Node 22.15 or later. Run this in the project's folder, and open http://127.0.0.1:8081 once it says that it's serving.
+
+    ADMIN_EMAIL=admin@example.com ADMIN_PASSWORD=try-stand-in stet run --watch
+
+That password is only for trying the app on your own machine. No mail is sent there, and each one is printed in the terminal instead.
+
+To hire your first lawyer:
+1. Sign in as admin@example.com, with the password try-stand-in.
+2. Under **Directory**, press **New group**. Name it Grupo Voa, enter Voa Aérea as its company, and press **Add group**.
+3. Under **Hearings**, press **Post a hearing**. Enter Campinas, São Paulo, a day next week, a time and a subject. Type Voa under "Companies involved", and pick Voa Aérea. Make up a case number and a court, and press **Post hearing**.
+4. Open the same address in a private window, to be the lawyer. Press **Create an account**, enter ana@example.com, the name Ana and a password, and press **Join**. Copy the code from the terminal, and press **Join** again.
+5. Give Ana's details, with São Paulo as her state, and press **Save details**. Then press **I have no conflicts**. Her board has the hearing, but not its company. It would be empty if she had listed Voa Aérea.
+6. Press **Quote**, enter 200, and press **Send quote**.
+7. Back in the firm's window, the hearing now has her quote. Press **Accept**, and then **Hire**. Ana finds the hearing and its case notes under **My hearings**.
+
+Whoever creates an account is a lawyer. An admin invites coordinators under People, and can demote or disable any other admin.
+
+This runs the proofs and then the tests. It needs Chromium too, and can take twenty minutes.
+
+    stet prove --thorough && stet test --thorough --scripts
 
 ## What's proved
 A lawyer has a *conflict* with a hearing if they've listed a company from the group of any company in it. A *move* puts a company in another group. A *hiring* lasts from an accepted quote until that lawyer leaves the hearing or it's canceled, and a report doesn't end it.
 
-### For every change to the data, even by code that's added later
-Conflicts:
-- Nobody is hired for a hearing that they have a conflict with.
-- Nobody stays hired for a coming hearing once they have a conflict with it, whether they add to their list, a company moves or the hearing is rescheduled.
-- A quote ends for good when its lawyer's list or a move gives it a conflict. One that an earlier release had only hidden doesn't come back either.
-- Every move is recorded, with both groups and the time, and the record never changes.
-- Every company is in a group, and no company is ever removed.
+These are the promises that matter most. The first three hold for every change to the data, even by code that's added later, and the others for what today's server sends.
+1. **Nobody is hired against a conflict.** Nor does anyone stay hired for a coming hearing once they have a conflict with it, whether they add to their list, a company moves or the hearing is rescheduled.
+2. **No account is hired for two hearings that overlap.** Turning a court's local time into a real one is only tested.
+3. **A lawyer is hired at the fee that they quoted,** by the firm and before the hearing begins. A report and its fee never change, and a payment is recorded only once.
+4. **Case notes reach only the lawyer who is engaged.** A lawyer is sent them exactly when they're hired for that hearing, haven't reported and have no conflict. The papers and their own valid delegation open and close with the notes, even by a saved link.
+5. **A lawyer's board has exactly the hearings that are open, still to come and clear of their conflicts.** It's empty until they've given their details and confirmed their list.
+6. **A lawyer is sent only their own conflict list,** and the firm is refused if it asks for one. That doesn't prove that the firm can't work a list out, as Limits explains.
 
-Overlaps:
-- No account is hired for two hearings that overlap.
-- A hearing's real time is worked out again whenever its listing changes, and lasts the minutes that are listed. Turning the court's local time into a real one is only tested.
-- An account keeps its OAB registration until its hearings are over. If it then changes it, none of those hearings is rescheduled for that account. A change that was made before rescheduling was added isn't known.
-- Only an admin frees a registration, for good, and only once the account's hearings are over. That account is never hired again or kept on for a new time, so whoever takes the registration can't overlap its hearings.
+The proofs trust the store, sign-in and roles, and that the server's clock is never set back. They say nothing of the page, or of a call that panics. When the server starts, it tests an earlier release's data for overlaps and for unknown groups and companies, but not against the other rules.
 
-Hiring and rescheduling:
-- Only the firm hires, and only for a hearing that has no lawyer and hasn't begun, at the fee that the lawyer quoted.
-- Nobody who works for the firm quotes. A hearing's quotes end when it's filled or canceled, or its listing or companies change.
-- A hearing's place, subject, companies and fee don't change while it has a lawyer, and only the firm changes its time.
-- A lawyer is kept on for a new time only if that's still to come, and there's no report and no minutes from this hiring.
-- Whenever a hired hearing's time changes, a record of both times is saved for its lawyer. Showing that in their updates and the history, and mailing it, are only tested.
+### Smaller promises
+These also hold for every change to the data, and src/rules/ states them exactly.
+- Only the firm changes the directory, case notes, papers or a delegation. Only the lawyer themselves changes their details or list, writes their quote, reports or changes their minutes, except that an admin can free their registration.
+- No company is removed or left without a group, every move is recorded, and no record or line of history is changed.
+- A quote ends for good when a list or a move gives it a conflict, or its hearing is filled, changed or canceled. Nobody who works for the firm quotes.
+- Only a hearing's time changes under its lawyer, and only to one that's still to come, before any report or minutes. A record of both times is then saved for them.
+- An account keeps its OAB registration until its hearings are over. If it's then changed or freed, none of them is rescheduled for that account, and a freed one is never hired again. A change from before rescheduling was added isn't known.
+- A delegation is void for good once its hiring ends. No file changes who is hired or what's owed, and a hearing that its lawyer reported not attending is never owed or paid.
 
-Fees:
-- A report and its fee never change, and a payment is recorded once.
-- A hearing that its lawyer reported not attending is never owed or paid. Adding up the fees is only tested.
-
-Who changes what:
-- Only the firm changes the directory, case notes, papers or a delegation.
-- Only the lawyer themselves changes their details or conflict list, writes their quote or reports on their hearing. The one exception is an admin's freeing of their registration.
-- A delegation is saved only for the lawyer who is hired now, and none changes after the report. Once that hiring ends it's void for good, even if they're hired again.
-- Only a hearing's present lawyer changes minutes, and only those from their present hiring.
-- Changing a file never changes who is hired or what's owed.
-- No line of history is changed or removed.
-
-### What today's server sends
-- A lawyer's board has exactly the hearings that are open, still to come and clear of their conflicts, each with its own listing. It's empty until they've given their details and confirmed their list. Its order is only tested.
-- A lawyer is sent a hearing's notes exactly when they're hired for it, haven't reported and have no conflict. The notes are that hearing's.
-- The lists of its papers and of their own valid delegation come with the notes, and never without. Of the minutes, they're sent just those from their present hiring. A link finds a lawyer exactly these files. Each file's name, size, date and bytes are only tested.
-- A file's link sends it as a PDF, JPEG or PNG, under a name that ends as that type does. That the rest of the name is the sender's, and that the reply's header carries it whole, are only tested.
-- A lawyer is sent only their own conflict list, and the firm is refused if it asks for one. Once they've confirmed it, they're sent every move that they haven't checked. Each move's names and date are only tested.
-- With a hearing, the firm is sent exactly the quotes whose lawyers have no conflict, each at its own fee. The counts in its list of hearings are only tested.
-- What a lawyer's screens and file links are sent, even as a refusal, tells them nothing of:
-  - the notes, papers or delegation of a hearing whose notes are closed to them;
-  - a delegation or minutes from another hiring;
-  - another lawyer's conflict list, quotes or details.
-
-  That covers the eight queries in src/privacy.stet, and no new one until it's added there. It doesn't cover a hearing's companies, or another lawyer's agreed fee or report. Nor does it cover the replies to saves, the updates that those create, mail or timing.
-- Only ten functions can look inside saved notes, files, conflict lists or the file names in the history. What each returns is proved, apart from which files a link finds for the firm. One of them tells any code whether a lawyer has a conflict, so this doesn't prove that the firm can't work a list out.
-
-### What today's server saves
-Several of these go by what a screen showed. The proofs begin with what the page sends, and it's only tested that this is what the screen showed.
-- Adding a conflict saves it, removing one removes just that one, and confirming the list leaves it as it is. Of the three, only confirming counts moves as checked, and it's refused if the screen had missed one.
-- A quote is saved at the lawyer's fee, and only for a hearing that's on their board, with the listing that the screen showed.
-- Accepting hires the lawyer that the screen showed, at that fee, and for that listing and those companies. A quote passes the check exactly when it still stands, the hearing is open and still to come, and the lawyer has no conflict, is free then and hasn't had their registration freed.
-- A delegation is saved only for the lawyer that the screen showed.
-- Rescheduling is saved only if the hearing still has the lawyer, fee and listing that the screen showed, and it sets the day, start and length that were asked for. The place, subject, companies, notes and files stay as they are, and so does every other hearing.
-- At the new time the lawyer stays, in the same hiring and at the same fee, unless they have a conflict, which takes them off. Saving the same time again changes nothing.
-
-### What the proofs take on trust
-They trust the store, sign-in and roles, and that the server's clock is never set back. They say nothing of the page, or of a call that panics. When the server starts, it tests an earlier release's data for overlaps and for unknown groups and companies, but not against the other rules.
+These hold for today's server.
+- What a lawyer's screens and file links are sent, even as a refusal, tells them nothing of notes or files that are closed to them, or of another lawyer's conflict list, quotes or details. That covers the eight queries and the link in src/privacy.stet. It doesn't cover a hearing's companies, another lawyer's agreed fee or report, the replies to saves, the updates that those create, mail or timing.
+- Only the ten functions that src/main.stet lists can look inside saved notes, files or conflict lists.
+- With a hearing, the firm is sent exactly the quotes whose lawyers have no conflict. A lawyer who has confirmed their list is sent every move that they haven't checked.
+- Adding or removing a conflict changes just that one. A quote, an acceptance, a delegation and a rescheduling are saved only for the listing, fee or lawyer that the page says it showed, and a list is confirmed only if the page had every move.
+- A file's link sends it as a PDF, JPEG or PNG, under a name that ends as that type does.
 
 ## What's checked as it runs
-Each change is refused if it would break one of these, which aren't proved:
+These aren't proved, but a change is refused if it would break one.
 - Hearings and conflict lists name only the directory's companies. The proof that a new company brings no conflict rests on this.
-- An OAB registration is on one account only, apart from those that it was freed from.
-- An account whose registration was freed is disabled.
+- An OAB registration is on one account only, apart from those that it was freed from, and those are disabled.
 - Only the firm sets someone else's name.
 
 ## What's only tested
-- That valid requests are accepted. src/model.tests plays generated stories on the server and on a plain model, and compares them after each step.
-- That no route, including the mutations, tells a lawyer about notes or files that aren't theirs, a hearing's companies or a rival's quote. And that a conflict with one hearing looks to the firm like a withdrawn quote or like stepping down, and that files don't show it. src/access.tests plays each scene twice and compares the replies. A lawyer can still work out a hearing's group, and the firm a lawyer's conflicts, as Limits explains.
-- That each route refuses those who may not use it. The access test can't try accepting a quote as one of its lawyers, so src/hiring.tests does.
-- That a lawyer who is disabled or joins the firm loses their quotes and coming hearings, and that no hearing is rescheduled for them.
-- The two-year limit on a new time, and that a lawyer's last mail gives the newest time when the relay is slow, or down for a while.
-- That a mail about a hearing outlasts three days of any refusal, and a restart, while other people's goes out at once. And that the one which ends a hiring names every time that it had.
-- That a company isn't listed twice, and that a lawyer is prompted about new ones. The proofs take two entries for two companies.
-- That no hearing is saved, and no list confirmed, while a company is typed and not picked. It's the page that refuses, since the server is never sent that text.
-- That a company which a lawyer picks is listed, asked about or said to have failed, and that they're asked before it takes them off a hearing. src/asking.tests tries the mouse and the keyboard, a held Enter in Chromium, a slow line and an outage.
-- That each search of the directory finds a company or a group however its name is spaced and punctuated, and what a hearing's picker says when it has none to offer.
-- That a lawyer's own hearings and updates are all shown to them, and that they're told when a move ends their quote.
-- A file's type and size, how many a hearing holds, when papers and minutes can be added or removed, the marks and their count, and the history, updates and mail about files.
-- That files come back byte for byte, also after a restart. test/largest_files.mjs sends the built server 50 MB at once.
-- That loading a screen logs no panic. test/first_screens.mjs loads every address from the built server. Hearings that have begun are only loaded by `stet test --browser src/first_screens.tests`, which the commands above don't run.
-- That a long conflict list doesn't slow screening down.
-- Races, lost replies, crashes, old screens, mail, and everything on the page.
+- **Valid requests are accepted.** src/model.tests plays generated stories on the server and on a plain model, and compares them after each step. Races, lost replies, crashes and old screens have tests too.
+- **Each route refuses those who may not use it.** src/access.tests tries them all but accepting a quote, which src/hiring.tests does.
+- **Secrets stay out of the other replies.** src/access.tests plays each scene twice, changing one secret, and compares what every route sends. It does that for notes and files, a hearing's companies, a rival's standing quote, and a conflict as the firm sees it. Limits lists the leaks that remain, such as the count of rivals in an update's id once quotes are closed.
+- **Lawyers are told what happens.** That covers their own hearings, their updates, the prompt about new companies, and all mail, also when the relay is slow, down or refusing.
+- **A lawyer who is disabled or joins the firm** loses their quotes and coming hearings, and no hearing is rescheduled for them.
+- **A company isn't listed twice.** The proofs take two entries for two companies.
+- **Files keep to their limits, and come back byte for byte.** That covers their type, size, name and number, and when they can be added or removed. test/largest_files.mjs sends the built server 50 MB at once, and then restarts it.
+- **Lists and figures are right.** That covers their order, counts and totals of fees, the history, and the two-year limit on a hearing's date. A long conflict list doesn't slow them down.
+- **The page works.** It sends what it showed, finds a company however its name is typed, drops none that's typed or picked, and asks before a conflict takes a lawyer off a hearing. No screen logs a panic as it's loaded, though a hearing that has begun is only tried by `stet test --browser src/first_screens.tests`.
 
 ## Limits
+A conflict can be missed.
+- **Abbreviations and other spellings aren't caught.** "Banco Águia S.A." and "Banco Águia S/A" are one name, but "Bco. Águia" and "Banco Águia" are two more, and could be in other groups. A search for one doesn't find the other. A pair that was saved before punctuation was ignored stays, and should be moved into one group.
+- **A lawyer can be hired for a company that was added since they last confirmed.** They're prompted to check their list, but their board stays open, and nothing shows the firm that the list is out of date.
+- **Two renames can take a name to another group, with no prompt.** Lawyers are shown moves and not renames, so a company in another group can be given the name that a blocked one had.
+- **"Keep mine" drops a company that a colleague has just added to a hearing.** When two coordinators change one at once, the second isn't shown what the first added, and the history doesn't name it.
+
+A secret can be worked out.
 - **Probing a conflict list is visible, and not impossible.** A coordinator can move a company into a hearing's group, and see whose quote ends or who steps down. But every lawyer is shown the move, and one whose quote it ends is told. A conflict also ends all of a lawyer's quotes and hearings for a group at the same instant, which withdrawing doesn't.
 - **Rescheduling can hint at a late conflict.** A lawyer who has gained one since the old start is taken off. The firm reads that they stepped down, but at the very instant of the rescheduling.
-- **The question before a conflict goes by the lawyer's screen.** If they were hired too lately for it to know, the conflict is listed and takes them off that hearing unasked. They get the usual update and mail.
-- **A mail about a hearing is given up after three days.** Until then it's tried at least every ten minutes, whatever the relay answers. After a longer outage or refusal, only the server's log says that it was lost, and a lawyer learns of a new time only from their Updates and their hearings.
-- **The id of a lawyer's update can count their rivals' quotes.** It's in the server's reply, and not on the screen (see REVIEWS.md).
 - **A lawyer can work out a hearing's group,** by adding a company to their list and watching which hearings leave the board. Nothing limits how often a list changes.
-- **Abbreviations and other spellings aren't caught.** "Banco Águia S.A." and "Banco Águia S/A" are one name, but "Bco. Águia" and "Banco Águia" are two more, and could be in other groups. A search for one doesn't find the other. A pair that was saved before punctuation was ignored stays, and should be moved into one group.
+- **The id of a lawyer's update can count their rivals' quotes.** It's in the server's reply, and not on the screen.
 - **A downloaded copy can't be taken back.** Removing a file, or ending a lawyer's access, only ends its link. A removed file also stays in earlier backups, and its name in the history.
-- **Files aren't scanned, or stripped of a photo's location.** They're kept and sent exactly as they came, since many are signed. A type is told by the first bytes alone, and nothing checks a signature or whose name is in a delegation.
 - **Whoever runs the server, its log and its mail is trusted.** Its files aren't encrypted, the log shows who added a conflict, and whoever reads the mail relay can reset a lawyer's password.
 
+Someone may not be asked or told.
+- **The question before a conflict goes by the lawyer's screen.** If they were hired too lately for it to know, the conflict is listed and takes them off that hearing unasked. They get the usual update and mail.
+- **A mail about a hearing is given up after three days.** Until then it's tried at least every ten minutes, whatever the relay answers. After a longer outage or refusal, only the server's log says that it was lost, and a lawyer learns of a new time only from their Updates and their hearings.
+- **Disabling a hired lawyer doesn't mail the hearing's poster.** The hearing goes back on the board, and only the lawyer is mailed.
+
+Some things aren't checked, recorded or undone.
+- **A mistaken rescheduling can't be undone once the old start has passed.** A new time has to be still to come, and the lawyer can't report until then.
+- **Nothing records which Pix key a fee was paid to.** A lawyer can change theirs at any time, even while a coordinator is marking the fee paid.
+- **Files aren't scanned, or stripped of a photo's location.** They're kept and sent exactly as they came, since many are signed. A type is told by the first bytes alone, and nothing checks a signature or whose name is in a delegation.
+
 ## The code
-Start with src/state.stet and src/rules/ for the data and its rules, src/screening.stet for conflicts and overlaps, and src/access.stet and src/privacy.stet for who sees what. src/rows/ has the saved types, site/src/ the screens, and share/ what both sides use. Run `stet accept` after changing a saved type.
+src/ is the server, site/src/ has the screens, and share/ has what both use. Start with src/state.stet for the data, src/rows/ for its saved types, and src/rules/ for the rules that every change has to keep. src/screening.stet finds conflicts and overlaps, and src/access.stet and src/privacy.stet say who sees what. AGENTS.md has what to know before changing any of it.
 
 The page uses Stet's look, data_table, combobox, dialog, menus, tabs and toasts, and the file button, drop zone and progress of uploads. It leaves out that package's queue, which sends one file at a time, since files that are sent together are saved together. It leaves out tree_view, since the directory has only two levels, and cards show every company of a group without a click. The board is a list of days and not a table, since lawyers read it as a diary.
 
