@@ -26,31 +26,37 @@ pub fn record(
   tell: Told,
   files: [SavedFile] = [],
 ) {
-  var event = new_event(tx, id, was, what, tell)
-  if not files.is_empty() { event.file_names = Private(id, files.map(file => file.name)) }
-  save(edit db, edit tx, was, event)
+  event = Event {
+    hearing_id: id,
+    listing: was.listing,
+    what,
+    lawyer_id: lawyer_told(was, tell),
+    actor_id: tx.user_id,
+    at: tx.now,
+    file_names: if files.is_empty() {
+      none
+    } else {
+      some(Private(id, files.map(file => file.name)))
+    },
+  }
+
+  event_id = tx.new_id()
+  news_mail.queue(edit tx, event_id, event, was)
+  db.events.insert(event_id, event)
 }
 
 // The hired lawyer is told. This is the one event that has the listing from after its change.
 pub fn record_new_time(edit db: State, edit tx: Tx, id: Str, was: Hearing, listing: Listing) {
-  event = new_event(tx, id, was, :rescheduled(was.listing), :hired_lawyer)
-  save(edit db, edit tx, was, Event { ..event, listing })
+  what = Happening.rescheduled(was.listing)
+  record(edit db, edit tx, id, Hearing { ..was, listing }, what, tell: :hired_lawyer)
 }
 
-fn new_event(tx: Tx, id: Str, was: Hearing, what: Happening, tell: Told) -> Event {
-  lawyer_id = match tell {
-    :lawyer(lawyer_id) => some(lawyer_id)
-    :hired_lawyer if was.stage is :hired(engagement) => some(engagement.lawyer_id)
-    :hired_lawyer | :no_lawyer => none
+fn lawyer_told(was: Hearing, tell: Told) -> Text? {
+  match tell {
+    :no_lawyer => none
+    :hired_lawyer => if was.stage is :hired(engagement) { engagement.lawyer_id } else { none }
+    :lawyer(id) => id
   }
-
-  Event { hearing_id: id, listing: was.listing, what, lawyer_id, actor_id: tx.user_id, at: tx.now }
-}
-
-fn save(edit db: State, edit tx: Tx, was: Hearing, take event: Event) {
-  event_id = tx.new_id()
-  news_mail.queue(edit tx, event_id, event, was)
-  db.events.insert(event_id, event)
 }
 
 pub data HistoryLine { text: Text, at: Moment }

@@ -109,12 +109,46 @@ pub State is saved_state.Stored {
     on_times.rules(before, after, edit tx)
     on_fees.rules(before, after, edit tx)
     on_files.rules(before, after, edit tx)
+
+    // The harms that those rules are there to prevent, said of all the hearings at once. Without a
+    // `proved require` of its own, this function wouldn't pass theirs on to each mutation.
+    if not tx.skips_proof {
+      proved require if on_conflicts.every_company_is_known(before)
+          and on_conflicts.nobody_is_conflicted(before, tx.now) {
+        on_conflicts.nobody_is_conflicted(after, tx.now)
+      }
+
+      proved require if on_registrations.freed_hearings_are_over(before, tx.now) {
+        on_registrations.freed_hearings_are_over(after, tx.now)
+      }
+
+      proved require on_hiring.no_hiring_comes_back(before, after)
+    }
   }
 
   // These are also tested on all the rows that a new release starts with.
   fn invariants(before: State, after: State, edit checks: saved_state.Checks) {
     on_directory.invariants(before, after, edit checks)
     on_conflicts.invariants(before, after, edit checks)
+
+    // A rule only reads the rows that changed. These lines carry that one over to all of them, and
+    // the guard reads them all only at a start.
+    checks.guard_rule(
+      "no stored row names an unknown company",
+      before.companies.size() > 0 or on_conflicts.has_no_unknown_company(after),
+    )
+    proved require if on_conflicts.every_company_is_known(before) and checks.have_passed() {
+      on_conflicts.every_company_is_known(after)
+    }
+
+    // And the same for overlaps.
     on_times.invariants(before, after, edit checks)
+    checks.guard_rule(
+      "no stored hearings overlap",
+      before.hearings.size() > 0 or on_times.has_no_double_booking(after),
+    )
+    proved require if on_times.nobody_is_double_booked(before) and checks.have_passed() {
+      on_times.nobody_is_double_booked(after)
+    }
   }
 }

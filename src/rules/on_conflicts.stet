@@ -46,13 +46,6 @@ pub fn rules(before: State, after: State, edit tx: saved_state.Tx) {
 
   kept_clear = tx.keeps_rule("nobody stays hired against a new conflict", still_clear)
   proved require kept_clear
-
-  // The harm that these rules are there to prevent, said of all the hearings at once.
-  if not tx.skips_proof {
-    proved require if every_company_is_known(before) and nobody_is_conflicted(before, tx.now) {
-      nobody_is_conflicted(after, tx.now)
-    }
-  }
 }
 
 pub fn invariants(before: State, after: State, edit checks: saved_state.Checks) {
@@ -68,15 +61,6 @@ pub fn invariants(before: State, after: State, edit checks: saved_state.Checks) 
       (id, _, _) => screening.lists_only_known_companies(after, id),
     )
   checks.guard_rule("hearings and conflict lists name only the directory's companies", are_listed)
-
-  // The proof for a start needs this, which reads all the rows.
-  checks.guard_rule(
-    "no stored row names an unknown company",
-    before.companies.size() > 0 or has_no_unknown_company(after),
-  )
-  proved require if every_company_is_known(before) and checks.have_passed() {
-    every_company_is_known(after)
-  }
 }
 
 // ## Quotes
@@ -124,8 +108,9 @@ fn nobody_has_conflict_ahead(after: State, now: Moment) -> Bool {
   all.all(((_, hearing)) => not must_be_dropped(after, hearing, now))
 }
 
-// No hearing that's still to come has a lawyer who has a conflict with it.
-spec fn nobody_is_conflicted(db: State, now: Moment) -> Bool {
+// The harm that these rules are there to prevent: a hearing that's still to come, whose lawyer has
+// a conflict with it.
+pub spec fn nobody_is_conflicted(db: State, now: Moment) -> Bool {
   every id: Text { not is_hired_against_conflict(db, db.hearings.row(id), now) }
 }
 
@@ -143,7 +128,7 @@ pub proof fn waiting_brings_no_conflict(db: State, now: Moment, later: Moment) {
 // ## Unknown companies
 
 // Without this, adding a company could bring a conflict that no rule looks for.
-spec fn every_company_is_known(db: State) -> Bool {
+pub spec fn every_company_is_known(db: State) -> Bool {
   every id: Text {
     (every declared in screening.declared_by(db, id) { db.companies.row(declared) is not none })
       and if db.hearings.row(id) is some(hearing) {
@@ -152,7 +137,7 @@ spec fn every_company_is_known(db: State) -> Bool {
   }
 }
 
-fn has_no_unknown_company(db: State) -> Bool {
+pub fn has_no_unknown_company(db: State) -> Bool {
   claim if result { every_company_is_known(db) }
 
   db.conflicts.all().to_list().all(((id, _)) => screening.lists_only_known_companies(db, id))

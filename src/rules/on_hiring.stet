@@ -48,10 +48,6 @@ pub fn rules(before: State, after: State, edit tx: saved_state.Tx) {
     hearings.all_changes(before.hearings, (_, was, hearing) => is_hiring_numbered(was, hearing))
   kept_numbers = tx.keeps_rule("each hiring takes the next number", hirings_numbered)
   proved require kept_numbers
-
-  if not tx.skips_proof {
-    proved require no_hiring_comes_back(before, after)
-  }
 }
 
 // A hearing that wasn't open has no quotes to end.
@@ -97,7 +93,7 @@ fn is_hiring_numbered(was: Hearing?, hearing: Hearing?) -> Bool {
 }
 
 // The harm that `is_hiring_numbered` is there to prevent: a void delegation that's valid again.
-spec fn no_hiring_comes_back(before: State, after: State) -> Bool {
+pub spec fn no_hiring_comes_back(before: State, after: State) -> Bool {
   every id: Text {
     every number: Int {
       if before.hearings.row(id) is some(was) and was.has_ended_hiring(number) {

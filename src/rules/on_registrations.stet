@@ -49,13 +49,6 @@ pub fn rules(before: State, after: State, edit tx: saved_state.Tx) {
 
   kept_registered = tx.keeps_rule("nobody is hired once their registration is freed", registered)
   proved require kept_registered
-
-  // The harm that the rules on freeing a registration are there to prevent.
-  if not tx.skips_proof {
-    proved require if freed_hearings_are_over(before, tx.now) {
-      freed_hearings_are_over(after, tx.now)
-    }
-  }
 }
 
 fn is_rescheduled_as_registered(after: State, was: Hearing?, hearing: Hearing?) -> Bool {
@@ -73,7 +66,7 @@ fn is_hired_while_registered(after: State, was: Hearing?, hearing: Hearing?) -> 
 
 // A hearing is filled before it begins. So whoever takes a freed registration can't be hired for
 // one that overlaps any of these.
-spec fn freed_hearings_are_over(db: State, now: Moment) -> Bool {
+pub spec fn freed_hearings_are_over(db: State, now: Moment) -> Bool {
   every id: Text {
     if db.hearings.row(id) is some(saved)
         and saved.engagement() is some(agreed)

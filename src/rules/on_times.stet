@@ -1,5 +1,6 @@
 // When a hearing is, how it's rescheduled, and that no lawyer has two at once.
 import server/saved_state
+import ../../share/listing { Listing }
 import ../rows/hearing { Hearing }
 import ../schedule
 import ../screening { is_free }
@@ -41,15 +42,6 @@ pub fn invariants(before: State, after: State, edit checks: saved_state.Checks) 
 
   kept_booked_once = checks.keeps_rule("nobody is hired for hearings that overlap", booked_once)
   proved require kept_booked_once
-
-  // That rule only reads the rows that changed. These lines carry it over to all of them.
-  checks.guard_rule(
-    "no stored hearings overlap",
-    before.hearings.size() > 0 or has_no_double_booking(after),
-  )
-  proved require if nobody_is_double_booked(before) and checks.have_passed() {
-    nobody_is_double_booked(after)
-  }
 }
 
 // ## A new time
@@ -93,12 +85,32 @@ fn is_new_time_told(
   (some(earlier), some(later)) = (was, hearing) else return true
   engagement = earlier.engagement() else return true
   not is_retimed(earlier, later)
-    or after.events.all_with_key(it => it.hearing, id).to_list().any(((event_id, event)) => {
-      not before.events.has(event_id)
-        and event.lawyer_id == engagement.lawyer_id
-        and event.what == :rescheduled(earlier.listing)
-        and event.listing == later.listing
-    })
+    or has_new_event(before, after, id, engagement.lawyer_id, earlier.listing, later.listing)
+}
+
+fn has_new_event(
+  before: State,
+  after: State,
+  id: Str,
+  lawyer_id: Str,
+  from: Listing,
+  to: Listing,
+) -> Bool {
+  claim result == (any event_id: Text {
+    before.events.row(event_id) is none
+      and after.events.row(event_id) is some(event)
+      and event.hearing_id == id
+      and event.lawyer_id == lawyer_id
+      and event.what == :rescheduled(from)
+      and event.listing == to
+  })
+
+  after.events.all_with_key(it => it.hearing, id).to_list().any(((event_id, event)) => {
+    not before.events.has(event_id)
+      and event.lawyer_id == lawyer_id
+      and event.what == :rescheduled(from)
+      and event.listing == to
+  })
 }
 
 // ## Overlaps
@@ -111,7 +123,7 @@ fn is_booked_once(after: State, id: Str, was: Hearing?, hearing: Hearing?) -> Bo
 }
 
 // The harm that `is_booked_once` is there to prevent, said of all the hearings at once.
-spec fn nobody_is_double_booked(db: State) -> Bool {
+pub spec fn nobody_is_double_booked(db: State) -> Bool {
   every first_id: Text {
     every second_id: Text {
       if first_id != second_id
@@ -126,7 +138,7 @@ spec fn nobody_is_double_booked(db: State) -> Bool {
 }
 
 // This reads every hearing, so it's only for a start, when the stored rows are tested.
-fn has_no_double_booking(db: State) -> Bool {
+pub fn has_no_double_booking(db: State) -> Bool {
   claim if result { nobody_is_double_booked(db) }
 
   db.hearings.all().to_list().all(((id, hearing)) => is_booked_once(db, id, none, hearing))
