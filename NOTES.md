@@ -44,7 +44,7 @@ Hearings and quotes:
 - A hearing's subject is its kind and a topic from a fixed list. The court's name is part of the case notes.
 - A hearing involves 1 to 20 companies, on either side, and a conflict with any of them blocks it. It lasts 10 to 480 minutes, and is posted at most two years ahead.
 - Times are by the court's clock, which goes by its state, apart from western Amazonas and Fernando de Noronha. Those are recognized by the town's name, whatever is written around it, but not if it's misspelled. If Brazil brought back summer time, hearings that are already posted could be an hour out when overlaps are judged.
-- A quote has a fee of 1 to 50,000 whole reais, and a message of up to 300 characters. The firm sees the cheapest first, and of two that are equal, the one that was last sent earlier.
+- A quote has a fee of 1 to 50,000 whole reais, and a message of up to 300 characters. The firm sees the cheapest first, and of two that are equal, the earlier. One that's sent again counts from then.
 - A lawyer may quote for hearings that overlap each other, but not for one that overlaps a hearing that they're hired for.
 - Travel doesn't count as overlap: one hearing may begin as another ends, even in another town. The coordinator is shown the lawyer's other hearings that day before accepting.
 - Case notes and reports aren't stored on the device as they're typed, so the page asks before an unsaved one is left. A phone may not ask at a reload.
@@ -59,13 +59,12 @@ Leaving a hearing, reporting and fees:
 Rescheduling:
 - The firm gives a hearing that has a lawyer a new day, start and length, by the court's clock and within the limits for posting one. It can until the lawyer reports, also after the old start, but not while there are minutes from this hiring.
 - The lawyer, fee, case notes, papers and delegation carry over, and everything then goes by the new time. The lawyer doesn't have to agree, and can step down until the new start. Nothing is owed for the old one.
-- It's refused if the new time overlaps another hearing of that lawyer's, or if the hearing's lawyer, fee or listing isn't what it was when the form was opened. It's also refused if the lawyer is disabled, has joined the firm, or has changed their OAB registration since they were hired. A refusal says why.
-- The lawyer gets one update and one mail, each with both times. The history shows the firm both times, and who rescheduled it. Saving the same time again tells nobody.
+- It's refused if the new time overlaps another hearing of that lawyer's, or if the hearing's lawyer, fee or listing isn't what it was when the form was opened. It's also refused if the lawyer is disabled, has joined the firm, or has changed their OAB registration since they were hired. A refusal says why, and changes nothing.
+- The lawyer gets one update and one mail, each with both times. The history shows the firm both times, and who rescheduled it. Saving the same time again changes nothing and tells nobody.
 
 Accounts and registrations:
 - Anyone may join and quote, and the coordinator has to check their OAB number before accepting. Someone who is registered in two states can have two accounts, and be hired on both at once.
-- A lawyer who is disabled, or joins the firm, loses their quotes and their coming hearings. They can't report on one that has begun, or send or remove its minutes, until that's undone.
-- An OAB registration can be on one account only. A lawyer can't change its state or number while they have a hearing that isn't over.
+- A lawyer who is disabled, or joins the firm, keeps a hearing that has begun. They can't report on it, or send or remove its minutes, until that's undone.
 - People shows the registration of each account that has given one, even if it has since joined the firm, and can be searched by it.
 - An admin can free a disabled account's registration, after confirming, unless that account has a hearing that isn't over. Only then can another account take it. The freed account keeps its past hearings and owed fees, but can never be enabled again, so it can't send a report that's still due.
 

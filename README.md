@@ -7,7 +7,7 @@ When a coordinator accepts a quote, that lawyer is hired, and can read the case 
 SPEC.md is the owner's brief, and NOTES.md has the rules in detail.
 
 ## Running it
-You need Stet, and Node 22.15 or later. Run this in the project's folder, and open http://127.0.0.1:8081 once it says that it's serving.
+You need Stet, and Node 22.15 or later. Run this in the project's folder. The first build takes a minute or two, and then it tells you to open http://127.0.0.1:8081.
 
     ADMIN_EMAIL=admin@example.com ADMIN_PASSWORD=try-stand-in stet run --watch
 
@@ -35,7 +35,7 @@ These are the promises that matter most. The first three hold for every change t
 1. **Nobody is hired against a conflict.** Nor does anyone stay hired for a coming hearing once they have a conflict with it, whether they add to their list, a company moves or the hearing is rescheduled.
 2. **No account is hired for two hearings that overlap.** Turning a court's local time into a real one is only tested.
 3. **A lawyer is hired at the fee that they quoted,** by the firm and before the hearing begins. A report and its fee never change, and a payment is recorded only once.
-4. **Case notes reach only the lawyer who is engaged.** A lawyer is sent them exactly when they're hired for that hearing, haven't reported and have no conflict. The papers and their own valid delegation open and close with the notes, even by a saved link.
+4. **Case notes reach no lawyer but the one who is engaged.** A lawyer is sent them exactly when they're hired for that hearing, haven't reported and have no conflict. The papers and their own valid delegation open and close with the notes, even by a saved link.
 5. **A lawyer's board has exactly the hearings that are open, still to come and clear of their conflicts.** It's empty until they've given their details and confirmed their list.
 6. **A lawyer is sent only their own conflict list,** and the firm is refused if it asks for one. That doesn't prove that the firm can't work a list out, as Limits explains.
 
@@ -46,7 +46,7 @@ These also hold for every change to the data, and src/rules/ states them exactly
 - Only the firm changes the directory, case notes, papers or a delegation. Only the lawyer themselves changes their details or list, writes their quote, reports or changes their minutes, except that an admin can free their registration.
 - No company is removed or left without a group, every move is recorded, and no record or line of history is changed.
 - A quote ends for good when a list or a move gives it a conflict, or its hearing is filled, changed or canceled. Nobody who works for the firm quotes.
-- Only a hearing's time changes under its lawyer, and only to one that's still to come, before any report or minutes. A record of both times is then saved for them.
+- Only a hearing's time changes under its lawyer, and only to one that's still to come, before they report or send minutes. A record of both times is then saved for them.
 - An account keeps its OAB registration until its hearings are over. If it's then changed or freed, none of them is rescheduled for that account, and a freed one is never hired again. A change from before rescheduling was added isn't known.
 - A delegation is void for good once its hiring ends. No file changes who is hired or what's owed, and a hearing that its lawyer reported not attending is never owed or paid.
 
@@ -71,8 +71,8 @@ These aren't proved, but a change is refused if it would break one.
 - **A lawyer who is disabled or joins the firm** loses their quotes and coming hearings, and no hearing is rescheduled for them.
 - **A company isn't listed twice.** The proofs take two entries for two companies.
 - **Files keep to their limits, and come back byte for byte.** That covers their type, size, name and number, and when they can be added or removed. test/largest_files.mjs sends the built server 50 MB at once, and then restarts it.
-- **Lists and figures are right.** That covers their order, counts and totals of fees, the history, and the two-year limit on a hearing's date. A long conflict list doesn't slow them down.
-- **The page works.** It sends what it showed, finds a company however its name is typed, drops none that's typed or picked, and asks before a conflict takes a lawyer off a hearing. No screen logs a panic as it's loaded, though a hearing that has begun is only tried by `stet test --browser src/first_screens.tests`.
+- **Lists and figures are right.** That covers their order, counts and totals of fees, the history, and the two-year limit on a hearing's date. A long conflict list doesn't slow screening down.
+- **The page does as NOTES.md says.** It sends what it showed, finds a company however its name is typed, drops none that's typed or picked, and asks before a conflict takes a lawyer off a hearing. No screen logs a panic as it's loaded, though a hearing that has begun is only tried by `stet test --browser src/first_screens.tests`.
 
 ## Limits
 A conflict can be missed.
