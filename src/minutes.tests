@@ -183,7 +183,9 @@ test "a fee that's owed with no minutes is marked on both sides, and paying it w
     with test_tabs {
   play(() => {
     (firm, ana, _, id) = with_ana_hired()
-    expect not ana.open_tab("/cases/{id}").is_visible("Add minutes")
+    early = ana.open_tab("/cases/{id}")
+    expect not early.is_visible("Add minutes")
+    early.close()  // An open tab makes a long wait slow.
     wait(28h)
     (office, list) = (firm.open_tab("/hearings/{id}"), firm.open_tab("/hearings?shelf=everything"))
     (tab, own_list) = (ana.open_tab("/cases/{id}"), ana.open_tab("/cases"))

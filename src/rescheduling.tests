@@ -418,6 +418,7 @@ test "the firm has the button from the hiring until the report" with test_tabs {
     (firm, ana, _, id) = with_files()
     unfilled = firm.open_tab("/hearings/{post(firm, listing_at(3, "09:00"))}")
     expect unfilled.is_visible("Change") and not unfilled.is_visible("Reschedule")
+    unfilled.close()  // An open tab makes a long wait slow.
     wait_until(2, "11:00")
     office = firm.open_tab("/hearings/{id}")
     expect office.is_visible("Reschedule") and not office.is_visible("Change")
